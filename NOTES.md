@@ -1,0 +1,60 @@
+# Notes
+
+## Open questions
+- **May a player see their own twitches once a habit is over?** "While it's active" could be read
+  as allowing that. They never do. They're told the old habit, and can work the twitches out.
+- **When is a player told that they've named their habit?** It stays active until the next deal, so
+  saying "right" any sooner would show them an active habit. A guess is therefore sealed, and judged
+  at the next deal, or as the game ends.
+- **How do others "react"?** Staying and folding say very little, so there's also the *stare*: a side
+  bet on a rival's cards, which everyone sees being made. It pays a rival to use what they've
+  learned, and using it gives the ear's owner a clue.
+- **Are folded cards shown?** Yes, once the hand is over. Otherwise a habit that goes with bad cards
+  could hardly be learned.
+
+## Rules that always hold
+Secrets
+- Nobody is shown their own twitches.
+- Nobody is shown anyone's habit while it's active. That includes the host and the site's admins.
+- Nobody sees a rival's cards until the hand is over.
+- Only you see what your stare bet on, what you guessed wrongly, and what you've crossed out.
+- Only the people at a table see it, and only those who were dealt in see its game. There are no
+  spectators, since they'd see every ear.
+- The house's regulars know only what a person in their seat would.
+
+Play
+- An ear twitches on exactly those hands that meet its habit's condition.
+- A habit changes only when its owner has named it, and only from the next deal. The new one is
+  never the same as the old.
+- Cards that have been dealt never change, and nor does a choice or a stare that's been made.
+- The pot goes to the highest total among those who stayed in.
+- No chip is made or lost.
+- You act only for yourself, on your turn, and in the hand that your screen showed. The exception is
+  that someone who keeps the table waiting, or sits out, is folded.
+
+Tables
+- Nobody gets a seat without the table's invitation, or has two. A table seats six.
+- Only the host starts or ends a game, seats a regular, removes someone or closes the table.
+
+## Other rules that a player would notice
+- Anyone with an account can host, up to 20 tables at a time.
+- Everyone at a table can pass its invitation on. Removing a person changes the invitation, so that
+  they can't use it to come back.
+- Someone who joins during a game waits for the next. Nobody leaves or is removed from a game that
+  they're playing in, and a table can't be closed during one.
+- A game has 12, 20 or 30 hands, and the host can end it early between two of them. Starting another
+  game replaces the last one's results.
+- The deck has four each of 1 to 10, and is shuffled for every hand.
+- Everyone starts with 50 chips. Chips can go below zero, so nobody is knocked out.
+- The ante is 1 chip, and staying in costs 2 more. The first turn moves round by a seat each hand.
+- If everyone else has folded, the last player takes the pot, even if they're sitting out.
+- Equal totals split the pot. Odd chips go to the winners who chose first.
+- Habits are drawn independently, so two players may have the same one.
+- A player may stare once in a hand, even after folding, and whether or not the ear is twitching. A
+  right stare takes 2 chips from its target, and a wrong one pays them 3.
+- A player may have one sealed guess in a hand, and can change or withdraw it until it's judged. A
+  right one takes 4 chips from each rival, and a wrong one pays each of them 1.
+- The next hand is dealt when everyone is ready. After a minute's wait, any other player can deal it
+  anyway, or fold the player whose turn it is, who then sits out until they say that they're back.
+- Someone who sits out still pays the ante, and their ear still twitches.
+- Staff and admins look after accounts, and have no powers at any table.

@@ -4,6 +4,7 @@ import server/two_worlds
 import ./account { joined, signed_in }
 import ./main { play }
 import ./people { invited }
+import ./seats { code_of, id_in_seat, table_for }
 
 // This fails if a user can see or change what's another's, or use what's only for staff. It finds
 // each export by itself.
@@ -12,6 +13,8 @@ test "each route keeps users apart" with scenarios {
   access_test.run(play, set_up_users, [
     :shared("/_calls/account/join"),
     :shared("/_calls/reset/*"),
+    :shared_input("/_calls/seats/invitation", "code"),
+    :shared_input("/_calls/seats/join", "code"),
   ])
 }
 
@@ -43,8 +46,15 @@ fn set_up_users(name: Str) -> Customer {
   expect signed_out.post("/_calls/sign_out", "").status() == 204
   ((clerk, _), (leaver, leaver_id)) =
     (invited("clerk-{name}", :staff), invited("left-{name}", :staff))
+  guest = joined("guest-{name}")
+  table_id = table_for([copy user, copy guest, copy leaver])
+  guest.send(Server.seats.leave(table_id))
+  _ = guest.send(Server.seats.join(code_of(user, table_id)))
+  user.send(Server.seats.remove(table_id, id_in_seat(user, table_id, 2)))
+  _ = guest.send(Server.seats.join(code_of(user, table_id)))
+
   Customer {
-    people: [user],
+    people: [user, guest],
     staff: [copy admin, copy clerk],  // They may see every user's data.
     staff_only: ["/_calls/people/*"],
     refused: [(signed_out, "/_calls/account/my_name"), (clerk, only_for_admins)],

@@ -14,17 +14,23 @@ pub type UserName = Text
 pub type TableName = Text
   where not it.is_blank() and it.char_count() <= 40, "Name the table in up to 40 characters."
 
-pub data CardTable { name: TableName, host_id: Text, players: List<Player> }
+// Whoever has `code` may take a seat.
+pub data CardTable { name: TableName, host_id: Text, code: Text, players: List<Player> }
   where players.size <= max_seats
 
 pub fn CardTable.has_seat_for(self, player_id: Str) -> Bool {
   @players.any(player => player.id == player_id)
 }
 
-pub data TableIndexes { host: store.Index<Text>, player: store.Index<Text> }
+pub data TableIndexes {
+  code: store.Index<Text>,
+  host: store.Index<Text>,
+  player: store.Index<Text>,
+}
 
 pub TableIndexes is store.Indexes<Text, CardTable> {
   fn add_keys(edit self, _id: Text, table: CardTable) {
+    @code.add_unique(table.code)
     @host.add(table.host_id)
     for player in table.players { @player.add(player.id) }
   }
@@ -70,5 +76,25 @@ pub State is saved_state.Stored {
     is_own_table =
       tables.all_new_values(before.tables, table => table.host_id, id => id == tx.user_id)
     tx.guard_rule("nobody opens a table in someone else's name", is_own_table)
+
+    is_own_seat = tables.all_changes(before.tables, (_, old_table, new_table) => {
+      previous = old_table else return true
+      previous.host_id == tx.user_id
+        or (new_table is some(table) and only_seat_differs(previous, table, tx.user_id))
+    })
+
+    tx.guard_rule("all that a guest can change at a table is their own seat", is_own_seat)
+
+    has_one_seat = tables.all_new_values(
+      before.tables,
+      table => table.players.map(player => player.id),
+      ids => Set.of(ids).size == ids.size,
+    )
+    tx.guard_rule("nobody has two seats at a table", has_one_seat)
   }
+}
+
+fn only_seat_differs(a: CardTable, b: CardTable, player_id: Str) -> Bool {
+  CardTable { ..a, players: a.players.filter(player => player.id != player_id) }
+    == CardTable { ..b, players: b.players.filter(player => player.id != player_id) }
 }

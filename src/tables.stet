@@ -1,14 +1,18 @@
-// Opening a table, and listing a person's own.
+// Opening and closing a table, and seeing who is at it.
 import calls
-import server/backend { Tx, User }
+import server/backend { After, Tx, User }
 import ./access
 import ./account
+import ./invite_code
 import ./player { Player }
 import ./state { CardTable, State }
 
 pub type TableName = state.TableName
 
 pub data ListedTable { key id: Text, name: Text, players: List<Text> }
+
+pub data Guest { key id: Text, name: Text, is_host: Bool, is_me: Bool }
+pub data Lobby { id: Text, name: Text, code: Text, is_mine: Bool, guests: List<Guest> }
 
 const max_hosted = 20
 
@@ -20,14 +24,43 @@ export query mine(user: User, db: State) -> List<ListedTable> {
   })
 }
 
-// Returns the new table's id.
-export mutation open(user: User, edit db: State, edit tx: Tx, name: TableName) -> Text {
-  if db.tables.count_by(it => it.host, user.id) >= max_hosted {
-    fail calls.invalid("You already host {max_hosted} tables. Close one to make room.")
+export query lobby(user: User, db: State, table_id: Text) -> Lobby {
+  table = access.table(db, user, table_id)
+  Lobby {
+    id: table_id,
+    name: table.name,
+    code: invite_code.hyphenated(table.code),
+    is_mine: access.is_host(user, table),
+    guests: table.players.map(player => Guest {
+      id: player.id,
+      name: player.name,
+      is_host: player.id == table.host_id,
+      is_me: player.id == user.id,
+    }),
   }
+}
 
-  id = tx.new_id()
-  host = Player { id: user.id, name: account.name_of(db, user.id) }
-  db.tables.insert(id, CardTable { name, host_id: user.id, players: [host] })
-  id
+// Returns the new table's id.
+export mutation open(_: User, name: TableName) -> After<Opening, Text> {
+  After(Opening { name, code: invite_code.random() })
+}
+
+data Opening { name: TableName, code: Text }
+
+Opening is backend.Change {
+  fn save(self, user: User, edit db: State, edit tx: Tx) -> Text {
+    if db.tables.count_by(it => it.host, user.id) >= max_hosted {
+      fail calls.invalid("You already host {max_hosted} tables. Close one to make room.")
+    }
+
+    id = tx.new_id()
+    host = Player { id: user.id, name: account.name_of(db, user.id) }
+    db.tables.insert(id, CardTable { name: @name, host_id: user.id, code: @code, players: [host] })
+    id
+  }
+}
+
+export mutation close(user: User, edit db: State, table_id: Text) {
+  _ = access.hosted_table(db, user, table_id)
+  db.tables.remove(table_id)
 }

@@ -1,0 +1,64 @@
+// Taking a seat at a table, and giving one up.
+import calls
+import server/backend { After, Tx, User }
+import ../share/house_rules { max_seats }
+import ./access
+import ./account
+import ./invite_code
+import ./player { Player }
+import ./state { CardTable, State }
+
+// What someone who has the code may know before they sit down.
+pub data Invitation { table_name: Text, players: List<Text> }
+
+export query invitation(_: User, db: State, code: Text) -> Invitation {
+  (_, table) = access.invited_table(db, code)
+  Invitation { table_name: table.name, players: table.players.map(player => player.name) }
+}
+
+// Returns the table's id.
+export mutation join(user: User, edit db: State, code: Text) -> Text {
+  (id, table) = access.invited_table(db, code)
+  if not table.has_seat_for(user.id) {
+    db.tables.put(id, with_player(table, Player {
+      id: user.id,
+      name: account.name_of(db, user.id),
+    }))
+  }
+
+  id
+}
+
+export mutation leave(user: User, edit db: State, table_id: Text) {
+  table = access.table(db, user, table_id)
+  db.tables.put(table_id, without_player(table, user.id))
+}
+
+export mutation remove(_: User, table_id: Text, player_id: Text) -> After<Removal, ()> {
+  After(Removal { table_id, player_id, new_code: invite_code.random() })
+}
+
+data Removal { table_id: Text, player_id: Text, new_code: Text }
+
+Removal is backend.Change {
+  fn save(self, user: User, edit db: State, edit _tx: Tx) {
+    table = access.hosted_table(db, user, @table_id)
+    if not table.has_seat_for(@player_id) { fail calls.not_found("They've already left.") }
+
+    // They know the old code, and could come straight back with it.
+    db.tables.put(@table_id, CardTable { ..without_player(table, @player_id), code: @new_code })
+  }
+}
+
+fn with_player(table: CardTable, player: Player) -> CardTable {
+  if table.players.size >= max_seats { fail calls.invalid("All {max_seats} seats are taken.") }
+  CardTable { ..table, players: table.players + [player] }
+}
+
+fn without_player(table: CardTable, player_id: Str) -> CardTable {
+  if player_id == table.host_id {
+    fail calls.invalid("The host can't leave, but can close the table.")
+  }
+
+  CardTable { ..table, players: table.players.filter(player => player.id != player_id) }
+}

@@ -1,0 +1,77 @@
+import tasks
+import server/scenarios { TestClient }
+import ./account { joined }
+import ./main { play }
+import ./tables
+
+with scenarios
+
+// Opens a table for the first of these people, seats the rest in order, and returns its id.
+pub fn table_for(people: [TestClient]) -> Text {
+  id = people[0].send(Server.tables.open("Fridays"))
+  for guest in people[1..] { _ = guest.send(Server.seats.join(code_of(people[0], id))) }
+  id
+}
+
+pub fn code_of(guest: TestClient, table_id: Str) -> Text {
+  guest.send(Server.tables.lobby(table_id)).code
+}
+
+pub fn id_in_seat(guest: TestClient, table_id: Str, seat: Int) -> Text {
+  copy guest.send(Server.tables.lobby(table_id)).guests[seat].id
+}
+
+fn names_at(guest: TestClient, table_id: Str) -> List<Text> {
+  guest.send(Server.tables.lobby(table_id)).guests.map(other => other.name)
+}
+
+test "a code gets a friend one seat, however they type it and however often" {
+  play(() => {
+    (ann, bo) = (joined("ann"), joined("bo"))
+    id = table_for([copy ann])
+    expect bo.send(Server.tables.lobby(id)) fails e and e.kind is :not_found
+    expect bo.send(Server.seats.join("AAAAA-AAAAA")) fails e and e.message.contains("No table has")
+    expect bo.send(Server.seats.join(code_of(ann, id).lower_ascii())) == id
+    expect bo.send(Server.seats.join(code_of(ann, id))) == id
+    expect names_at(bo, id) == ["ann", "bo"]
+  })
+}
+
+test "seven friends race for five seats, and five get one" {
+  play(() => {
+    simulate(only: [], () => {
+      ann = joined("ann")
+      id = table_for([copy ann])
+      code = code_of(ann, id)
+      friends = ["bo", "cy", "di", "ed", "flo", "gus", "hal"].map(name => joined(name))
+      replies = tasks.map_index(friends.size, i => friends[i].post_call(Server.seats.join(code)))
+      expect replies.count(reply => reply.contains("All 6 seats are taken.")) == 2
+      expect names_at(ann, id).size == 6
+    })
+  })
+}
+
+test "someone who is removed can't come back with the code that they had" {
+  play(() => {
+    (ann, bo) = (joined("ann"), joined("bo"))
+    id = table_for([copy ann, copy bo])
+    old_code = code_of(bo, id)
+    ann.send(Server.seats.remove(id, id_in_seat(ann, id, 1)))
+    expect bo.send(Server.seats.join(old_code)) fails e and e.kind is :not_found
+    expect bo.send(Server.tables.mine()).is_empty()
+  })
+}
+
+test "a guest can leave, and only the host can remove someone or close the table" {
+  play(() => {
+    (ann, bo) = (joined("ann"), joined("bo"))
+    id = table_for([copy ann, copy bo, joined("cy")])
+    expect bo.send(Server.seats.remove(id, id_in_seat(bo, id, 2))) fails e and e.kind is :forbidden
+    expect bo.send(Server.tables.close(id)) fails e and e.kind is :forbidden
+    expect ann.send(Server.seats.leave(id)) fails e and e.message.contains("The host can't leave")
+    bo.send(Server.seats.leave(id))
+    expect names_at(ann, id) == ["ann", "cy"]
+    ann.send(Server.tables.close(id))
+    expect ann.send(Server.tables.mine()).is_empty()
+  })
+}

@@ -5,9 +5,31 @@
 :root {
   --font-heading: "Iowan Old Style", "Palatino Linotype", Palatino, Georgia, serif;
   --radius: 0.7rem;
+  --gold: #f4c95d;
+  --felt-shade: #00000030;
+  --felt-muted: #c4ddd0;
 }
 
 .brand { font-family: var(--font-heading); font-size: 1.15rem; white-space: nowrap }
+.centered { align-items: center; justify-items: center; text-align: center }
+.centered .row { justify-content: center }
+h1 { overflow-wrap: anywhere }
+
+/* The card table's cloth is the same in light and dark. */
+.felt {
+  --primary: var(--gold);
+  --primary-foreground: #2b2105;
+  padding: 1.25rem;
+  border: 0.4rem solid #5b3a24;
+  border-radius: 1.5rem;
+  background: radial-gradient(ellipse at 50% 35%, #23704f, #124532);
+  box-shadow: inset 0 0 1.5rem #00000059;
+  color: #fffaf0;
+}
+
+@media (width < 48rem) {
+  .felt { padding: 0.6rem; border-width: 0.25rem; border-radius: 1.1rem }
+}
 
 .sign-in { width: 100%; max-width: 24rem; margin-inline: auto }
 .signed-out { visibility: hidden }

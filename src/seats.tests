@@ -1,6 +1,7 @@
 import tasks
+import test_tabs { becomes_true, css, open_tab }
 import server/scenarios { TestClient }
-import ./account { joined }
+import ./account { join_by_form, joined }
 import ./main { play }
 import ./tables
 
@@ -73,5 +74,45 @@ test "a guest can leave, and only the host can remove someone or close the table
     expect names_at(ann, id) == ["ann", "cy"]
     ann.send(Server.tables.close(id))
     expect ann.send(Server.tables.mine()).is_empty()
+  })
+}
+
+// ## Through the page
+
+test "a host's link takes a newcomer through signing up to a seat" with test_tabs {
+  play(() => {
+    host = joined("ann").open_tab("/")
+    host.type("Table name", "Fridays")
+    host.click("Open the table")
+    host.click("Copy link")
+    path = "/join/{host.texts(css(".invite-code"))[0]}"
+    expect host.copied() is some(link) and link.starts_with("http") and link.ends_with(path)
+
+    friend = open_tab(path, browser: "phone")
+    join_by_form(friend, "bo")
+    expect friend.is_visible("You're invited to Fridays")
+    friend.click("Take a seat")
+    expect becomes_true(2s, () => host.texts(css(".places strong")) == ["ann", "bo"])
+    expect friend.count(css(".vacant")) == 4 and not friend.is_visible("Close this table")
+  })
+}
+
+test "a wrong code is explained, and a guest who is removed is told" with test_tabs {
+  play(() => {
+    (ann, guest) = (joined("ann"), joined("bo").open_tab("/"))
+    id = table_for([copy ann])
+    guest.type("Their code", "nonsense")
+    guest.click("Take a seat")
+    expect guest.has_text(css("main"), "No table has that code.")
+    guest.type("Their code", code_of(ann, id))
+    guest.click("Take a seat")
+
+    host = ann.open_tab("/tables/{id}")
+    host.click("Remove bo")
+    host.click("Remove")
+    expect becomes_true(2s, () => guest.has_text(css("h1"), "You don't have a seat"))
+    host.click("Close this table")
+    host.click("Close it")
+    expect host.has_text(css("main"), "You aren't at a table yet.")
   })
 }

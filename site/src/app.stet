@@ -4,9 +4,11 @@ import site
 import ./layout { Layout }
 import ./account_screen
 import ./home_screen
+import ./join_screen
 import ./people_screen
 import ./reset_screens
 import ./sign_in { SignInForm }
+import ./table_screen
 
 const config = site.Config {}
 

@@ -1,5 +1,8 @@
 // The first screen has a person's tables, and the ways to get another.
+import router
+import ../../src/seats
 import ../../src/tables { ListedTable }
+import ./hare { Hare }
 import ./layout { Field, Shell }
 
 view HomeScreen() at "/" in Shell {
@@ -9,27 +12,51 @@ view HomeScreen() at "/" in Shell {
     <h1>"Your tables"</h1>
     if @my_tables.is_empty() {
       <p class="empty">"You aren't at a table yet. Open one, or join a friend's."</p>
+    } else {
+      <ul class="table-list">
+        for table in @my_tables { <TableCard table={table}/> }
+      </ul>
     }
-    <ul class="table-list">
-      for table in @my_tables { <TableCard table={table}/> }
-    </ul>
-    <form
-      class="card"
-      on.submit={
-        _ = await Server.tables.open(form)
-        form.reset()
-      }
-    >
-      <h2>"Host a table"</h2>
-      <Field label="Table name" name="name" placeholder="Friday night" required autocomplete="off"/>
-      <button class="primary">"Open the table"</button>
-    </form>
+    <div class="columns"><HostForm/> <JoinForm/></div>
   </main>
 }
 
 view TableCard(table: ListedTable) {
-  <li class="card">
-    <h2>{table.name}</h2>
-    <p>{table.players.join(", ")}</p>
+  <li>
+    <a class="felt dark" href="/tables/{table.id}" aria-label={table.name}>
+      <div class="hares">
+        for seat in 0..table.players.size { <Hare seat={seat}/> }
+      </div>
+      <h2>{table.name}</h2>
+      <p>{table.players.join(", ")}</p>
+    </a>
   </li>
+}
+
+view HostForm() {
+  <form
+    class="card"
+    on.submit={
+      id = await Server.tables.open(form)
+      router.push("/tables/{id}")
+    }
+  >
+    <h2>"Host a table"</h2>
+    <Field label="Table name" name="name" placeholder="Friday night" required autocomplete="off"/>
+    <button class="primary">"Open the table"</button>
+  </form>
+}
+
+view JoinForm() {
+  <form
+    class="card"
+    on.submit={
+      id = await Server.seats.join(form)
+      router.push("/tables/{id}")
+    }
+  >
+    <h2>"Join a friend"</h2>
+    <Field label="Their code" name="code" placeholder="ABCDE-FGHJK" required autocomplete="off"/>
+    <button>"Take a seat"</button>
+  </form>
 }

@@ -1,0 +1,103 @@
+// A table between games, where people take their seats.
+import browser { window }
+import icons { Icon }
+import router
+import widgets/dialog
+import widgets/toasts
+import ../../share/house_rules { max_seats }
+import ../../src/seats
+import ../../src/tables { Guest, Lobby }
+import ./hare { Hare }
+
+pub view TableLobby(lobby: Lobby) {
+  <div class="felt dark">
+    <ul class="places" aria-label="Seats" tabindex="-1">
+      for seat, guest in lobby.guests key guest.id {
+        <Place lobby={lobby} seat={seat} guest={guest}/>
+      }
+      for seat in lobby.guests.size..max_seats { <li class="vacant">"Empty seat"</li> }
+    </ul>
+  </div>
+  <div class="columns">
+    <InviteCard code={lobby.code}/>
+  </div>
+  <div>
+    if lobby.is_mine { <CloseButton lobby={lobby}/> } else { <LeaveButton lobby={lobby}/> }
+  </div>
+}
+
+view Place(lobby: Lobby, seat: Int, guest: Guest) {
+  <li>
+    <Hare seat={seat}/>
+    <strong>{guest.name}</strong>
+    <small>
+      if guest.is_host { "Host" } else if guest.is_me { "You" } else { "Guest" }
+    </small>
+    if lobby.is_mine and not guest.is_host {
+      <button
+        class="ghost icon small"
+        aria-label="Remove {guest.name}"
+        on.click={
+          detail = "The invitation will change, so that they can't use it again."
+          if await dialog.confirm("Remove {guest.name}?", detail: detail, accept: "Remove") {
+            await Server.seats.remove(lobby.id, guest.id)
+          }
+        }
+      >
+        <Icon name={icons.x}/>
+      </button>
+    }
+  </li>
+}
+
+view InviteCard(code: Str) {
+  <section class="card stack">
+    <h2>"Invite your friends"</h2>
+    <p class="muted">"Send them the link, or read out this code."</p>
+    <div class="row">
+      <strong class="invite-code">{code}</strong>
+      <button
+        class="end"
+        on.click={
+          if await Clipboard.write("{window.origin}/join/{code}") {
+            toasts.show("The link is copied.", kind: :success)
+          } else {
+            toasts.show("Your browser wouldn't copy it. Give them the code instead.", kind: :error)
+          }
+        }
+      >
+        <Icon name={icons.link}/>
+        "Copy link"
+      </button>
+    </div>
+  </section>
+}
+
+view CloseButton(lobby: Lobby) {
+  <button
+    class="ghost"
+    on.click={
+      question = "Close {lobby.name} for everyone?"
+      if await dialog.confirm(question, accept: "Close it", is_destructive: true) {
+        await Server.tables.close(lobby.id)
+        router.replace("/")
+      }
+    }
+  >
+    "Close this table"
+  </button>
+}
+
+view LeaveButton(lobby: Lobby) {
+  <button
+    class="ghost"
+    on.click={
+      if await dialog.confirm("Leave {lobby.name}?", accept: "Leave") {
+        await Server.seats.leave(lobby.id)
+        router.replace("/")
+      }
+    }
+  >
+    "Leave this table"
+  </button>
+}

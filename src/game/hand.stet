@@ -1,0 +1,102 @@
+// One hand of cards: whose turn it is, who wins, and what that does to their chips.
+import ../../share/habits { Cards }
+import ../../share/house_rules { ante, cost_to_stay }
+
+pub type Choice = stay | fold
+
+// One player's part in a hand.
+pub data Holding { cards: Cards, twitches: Bool, choice: Choice? = none }
+
+// `holdings` is by seat, and `opener` is the seat that chooses first.
+pub data Hand { opener: Size, holdings: List<Holding> } where opener < holdings.size
+
+pub fn Holding.stays(self) -> Bool { @choice == some(:stay) }
+
+pub fn Holding.stake(self) -> Int {
+  if @stays() { ante + cost_to_stay } else { ante }
+}
+
+// Each seat, in the order that they choose.
+pub fn Hand.order(self) -> List<Int> {
+  claim every seat in 0..@holdings.size { result.has(seat) }
+  claim every seat in result { 0 <= seat < @holdings.size }
+
+  seats = List.filled_by(@holdings.size, seat => seat)
+  prove every seat in 0..@holdings.size { seats[seat] == seat }
+  seats.sorted_by(seat => seat < @opener)
+}
+
+// The seat that has to choose next, or none if everyone has.
+pub fn Hand.turn(self) -> Int? { @order().first_where(seat => @holdings[seat].choice is none) }
+
+pub fn Hand.is_over(self) -> Bool { @holdings.all(holding => holding.choice is not none) }
+
+pub fn Hand.is_last_one_in(self, seat: Int) -> Bool {
+  @order().all(other => other == seat or @holdings[other].choice == some(:fold))
+}
+
+// The last one in has won already, so can't fold and leave the pot to nobody.
+pub fn Hand.choose(edit self, seat: Int, choice: Choice) {
+  require @turn() == seat
+
+  made = if @is_last_one_in(seat) { Choice.stay } else { choice }
+  @holdings[seat].choice = made
+}
+
+pub fn Hand.pot(self) -> Int { @holdings.sum(holding => holding.stake()) }
+
+// The seats that stayed in with the highest total, in the order that they chose.
+pub fn Hand.winners(self) -> List<Int> {
+  claim every seat, holding in @holdings {
+    result.has(seat)
+      == (holding.stays() and every rival in @holdings {
+        not rival.stays() or rival.cards.total() <= holding.cards.total()
+      })
+  }
+
+  @order().filter(seat => @holdings[seat].stays() and not @is_beaten(@holdings[seat].cards))
+}
+
+fn Hand.is_beaten(self, cards: Cards) -> Bool {
+  @holdings.any(rival => rival.stays() and rival.cards.total() > cards.total())
+}
+
+// What each seat takes from the pot. Odd chips go to the winners who chose first.
+pub fn Hand.winnings(self) -> List<Int> {
+  claim result.size == @holdings.size
+  claim if @holdings.any(holding => holding.stays()) { result.sum() == @pot() }
+  claim every seat, chips in result { chips == 0 or @winners().has(seat) }
+
+  winners = @winners()
+  prove @holdings.filter(holding => holding.stays()).max_by(holding => holding.cards.total())
+      is none
+    or not winners.is_empty()
+  var shares = List.filled(@holdings.size, 0), left = @pot()
+  for place, seat in winners {
+    invariant shares.sum() + left == @pot()
+    invariant if place == winners.size > 0 { left == 0 }
+
+    share = left.ceil_div(winners.size - place)
+    shares[seat] += share
+    left -= share
+  }
+
+  shares
+}
+
+// How many chips each seat has gained, or lost if it's negative. Nothing that depends on a card
+// counts until the hand is over.
+pub fn Hand.gains(self) -> List<Int> {
+  claim result.size == @holdings.size
+  claim if @is_over() and @holdings.any(holding => holding.stays()) { result.sum() == 0 }
+
+  var gains = if @is_over() { @winnings() } else { List.filled(@holdings.size, 0) }
+  spec paid_out = gains.sum()
+  for seat, holding in @holdings {
+    invariant gains.sum() == paid_out - @holdings[..seat].sum(earlier => earlier.stake())
+
+    gains[seat] -= holding.stake()
+  }
+
+  gains
+}

@@ -2,5 +2,12 @@
 
 pub const max_seats = 6
 
+pub const starting_chips = 50
 pub const ante = 1
 pub const cost_to_stay = 2
+
+pub table Length | hands: Size | label: Str {
+  short | 12 | "Quick"
+  usual | 20 | "Standard"
+  long | 30 | "All evening"
+}

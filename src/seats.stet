@@ -5,7 +5,7 @@ import ../share/house_rules { max_seats }
 import ./access
 import ./account
 import ./invite_code
-import ./player { Player }
+import ./game/player { Player }
 import ./state { CardTable, State }
 
 // What someone who has the code may know before they sit down.

@@ -4,7 +4,7 @@ import server/members
 import server/saved_state
 import server/store
 import ../share/house_rules { max_seats }
-import ./player { Player }
+import ./game/player { Player }
 import ./roles { Role }
 
 // A form shows the message that follows each `where`.

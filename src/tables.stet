@@ -4,7 +4,7 @@ import server/backend { After, Tx, User }
 import ./access
 import ./account
 import ./invite_code
-import ./player { Player }
+import ./game/player { Player }
 import ./state { CardTable, State }
 
 pub type TableName = state.TableName

@@ -1,0 +1,109 @@
+// A game, from its first deal to its last. Its secrets are in private fields, so the rest of the
+// server can make moves but can't look.
+import calls
+import server/store
+import ../../share/habits { Habit }
+import ../../share/house_rules { starting_chips }
+import ./hand { Choice, Hand, Holding }
+import ./luck { Draw, Luck }
+import ./player { Player }
+
+pub data Seat { player: Player, is_ready: Bool = false }
+
+pub type Game {
+  pub readonly seats: List<Seat>,
+  pub readonly is_over: Bool = false,
+  habits: List<Habit>,  // the active ones, by seat
+  past: List<Hand> = [],
+  hand: Hand,
+  deals_left: List<List<Draw>>,
+}
+
+pub Game is store.Row
+
+// `luck` may have been drawn for more seats than there are players.
+pub fn Game.new(players: [Player], luck: Luck) -> Game {
+  require 2 <= players.size <= luck.habits.size and not luck.deals.is_empty()
+
+  habits: List<Habit> = luck.habits[..players.size]
+  deals = luck.deals.map(deal => deal[..players.size].list())
+  Game {
+    seats: players.map(player => Seat { player }),
+    hand: dealt(deals[0], habits, opener: 0),
+    habits,
+    deals_left: deals[1..],
+  }
+}
+
+fn dealt(draws: [Draw], habits: [Habit], opener: Size) -> Hand {
+  claim result.holdings.size == habits.size
+  claim every seat, holding in result.holdings {
+    holding.twitches == habits[seat].fits(holding.cards)
+  }
+
+  holdings = List.filled_by(habits.size, seat => Holding {
+    cards: draws[seat].cards,
+    twitches: habits[seat].fits(draws[seat].cards),
+  })
+
+  Hand { opener, holdings }
+}
+
+pub fn Game.seat_of(self, player_id: Str) -> Int? {
+  @seats.find_where(seat => seat.player.id == player_id)
+}
+
+// The first hand is number 1.
+pub fn Game.hand_number(self) -> Int { @past.size + 1 }
+
+pub fn Game.length(self) -> Int { @hand_number() + @deals_left.size }
+
+// By seat. They're worked out from the hands, so there's no total to go wrong.
+fn Game.chips(self) -> List<Int> {
+  gains = @past.map(hand => hand.gains()) + [@hand.gains()]
+  List.filled_by(@seats.size, seat => starting_chips + gains.sum(in_hand => in_hand[seat]))
+}
+
+// ## Moves
+
+// A move says which hand it's for, since the screen that it came from may be behind.
+pub fn Game.check_is_at(self, hand_number: Int) {
+  claim succeeds == (not @is_over and hand_number == @past.size + 1)
+
+  if @is_over { fail calls.invalid("That game is over.") }
+  if hand_number != @hand_number() { fail calls.invalid("The next hand has been dealt.") }
+}
+
+pub fn Game.choose(edit self, seat: Int, choice: Choice) {
+  if @hand.turn() != seat { fail calls.invalid("It isn't your turn.") }
+  @hand.choose(seat, choice)
+}
+
+pub fn Game.get_ready(edit self, seat: Int) {
+  @check_hand_is_over()
+  @seats[seat].is_ready = true
+  if @seats.all(other => other.is_ready) { @move_on() }
+}
+
+pub fn Game.end_early(edit self) {
+  @check_hand_is_over()
+  @deals_left.clear()
+  @move_on()
+}
+
+fn Game.check_hand_is_over(self) {
+  if not @hand.is_over() { fail calls.invalid("This hand has to be played out first.") }
+}
+
+// Deals the next hand, or ends the game after its last.
+fn Game.move_on(edit self) {
+  if @deals_left.is_empty() {
+    @is_over = true
+    return
+  }
+
+  draws = @deals_left.remove(0)
+  next = dealt(draws, @habits, opener: (@hand.opener + 1) % @seats.size)
+  @past.push(replace(edit @hand, next))
+  for edit seat in @seats { seat.is_ready = false }
+}

@@ -1,0 +1,55 @@
+import ./luck { stacked }
+
+pub fn players(names: [Str]) -> List<Player> { names.map(name => Player { id: name, name }) }
+
+// In each of three hands, Ann's 7 and 7 set her ear off, and so do Bo's 4 and 9. Cy's don't.
+pub fn sample() -> Game {
+  Game(players(["ann", "bo", "cy"]), stacked([(:pair, 7, 7), (:odd, 4, 9), (:big_card, 1, 2)]))
+}
+
+pub fn play_out(edit game: Game, choice: Choice = :stay) {
+  while game.hand.turn() is some(seat) { game.choose(seat, choice) }
+}
+
+pub fn next_hand(edit game: Game) {
+  play_out(edit game)
+  for seat in 0..game.seats.size { game.get_ready(seat) }
+}
+
+test "an ear twitches when its habit fits the cards" {
+  expect sample().hand.holdings.map(holding => holding.twitches) == [true, true, false]
+}
+
+test "a player chooses once, on their turn" {
+  var game = sample()
+  expect game.choose(1, :stay) fails e and e.message == "It isn't your turn."
+  game.choose(0, :fold)
+  expect game.choose(0, :stay) fails e and e.message == "It isn't your turn."
+}
+
+test "the next hand is dealt when everyone is ready, and the next seat opens it" {
+  var game = sample()
+  expect game.get_ready(0) fails e and e.message == "This hand has to be played out first."
+  play_out(edit game)
+  for seat in [0, 1, 1] { game.get_ready(seat) }
+  expect game.hand_number() == 1
+  game.get_ready(2)
+  expect game.hand_number() == 2 and game.hand.turn() == 1
+  expect game.chips() == [55, 46, 46]  // Each has paid the new ante.
+  expect game.check_is_at(1) fails e and e.message == "The next hand has been dealt."
+}
+
+test "the game ends after its last hand" {
+  var game = sample()
+  for _ in 0..3 { next_hand(edit game) }
+  expect game.is_over and game.hand_number() == 3 and game.chips() == [68, 41, 41]
+  expect game.check_is_at(3) fails e and e.message == "That game is over."
+}
+
+test "a game can end early, but not in the middle of a hand" {
+  var game = sample()
+  expect game.end_early() fails _
+  play_out(edit game)
+  game.end_early()
+  expect game.is_over and game.length() == 1
+}

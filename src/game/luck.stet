@@ -1,0 +1,28 @@
+// All of a game's chance is drawn before it starts, so that the rest is plain functions.
+import ../../share/habits { Cards, Habit, all_cards }
+
+// What one seat gets at a deal.
+pub data Draw { cards: Cards }
+
+// `habits` is by seat. `deals` is by hand, and then by seat.
+pub data Luck { habits: List<Habit>, deals: List<List<Draw>> }
+
+// Each habit is drawn by itself, so that knowing your rivals' says nothing about yours.
+pub fn shuffle(seats: Size, hands: Size) -> Luck {
+  Luck {
+    habits: List.filled_by(seats, _ => Habit.all[Random.below(Habit.all.size)]),
+    deals: List.filled_by(hands, _ => one_deal(seats)),
+  }
+}
+
+fn one_deal(seats: Size) -> List<Draw> {
+  var deck = all_cards().flat_map(card => List.filled(4, card))
+  var draws = List<Draw>()
+  for _ in 0..seats {
+    first = deck.swap_remove(Random.below(deck.size))
+    second = deck.swap_remove(Random.below(deck.size))
+    draws.push(Draw { cards: Cards(first, second) })
+  }
+
+  draws
+}

@@ -1,0 +1,19 @@
+import ../../share/habits { Card }
+
+// Deals the same cards in every hand.
+pub fn stacked(seats: [(Habit, Card, Card)], hands: Size = 3) -> Luck {
+  deal = seats.map(((_, a, b)) => Draw { cards: Cards(a, b) })
+  Luck { habits: seats.map(seat => seat.0), deals: List.filled(hands, deal) }
+}
+
+test "every card and habit comes up, but never a fifth of one card" {
+  var seen = Set<Int>()
+  for deal in shuffle(6, 500).deals {
+    cards: List<Int> = deal.flat_map(draw => [Int(draw.cards.low), Int(draw.cards.high)])
+    expect cards.all(card => cards.count(other => other == card) <= 4)
+    for card in cards { seen.add(card) }
+  }
+
+  expect seen.size == 10
+  expect Set.of(shuffle(500, 0).habits).size == 12
+}

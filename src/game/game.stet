@@ -1,10 +1,14 @@
 // A game, from its first deal to its last. Its secrets are in private fields, so the rest of the
 // server can make moves but can't look.
+part seeing
+
 import calls
 import server/store
 import ../../share/habits { Habit }
 import ../../share/house_rules { starting_chips }
-import ./hand { Choice, Hand, Holding }
+import ../../share/moves { Choice }
+import ../../share/sight { SeenHand, SeenHolding, SeenSeat, Sight }
+import ./hand { Hand, Holding }
 import ./luck { Draw, Luck }
 import ./player { Player }
 

@@ -1,3 +1,4 @@
+import ../../share/habits { Cards }
 import ./luck { stacked }
 
 pub fn players(names: [Str]) -> List<Player> { names.map(name => Player { id: name, name }) }
@@ -52,4 +53,29 @@ test "a game can end early, but not in the middle of a hand" {
   play_out(edit game)
   game.end_early()
   expect game.is_over and game.length() == 1
+}
+
+// ## What each player sees
+
+test "a player sees their own cards and their rivals' ears" {
+  holdings = sample().sight(1).hand.holdings
+  expect holdings.map(holding => holding.cards) == [none, some(Cards(4, 9)), none]
+  expect holdings.map(holding => holding.twitches) == [some(true), none, some(false)]
+}
+
+test "every card is shown after the hand, but still not a player's own ear" {
+  var game = sample()
+  play_out(edit game, :fold)
+  expect game.sight(0).hand.holdings.all(holding => holding.cards is not none)
+  for _ in 0..3 { next_hand(edit game) }
+  last = game.sight(0)
+  expect (last.past + [last.hand]).all(hand => hand.holdings[0].twitches is none)
+}
+
+test "the habits are shown only once the game is over" {
+  var game = sample()
+  play_out(edit game)
+  expect game.sight(0).seats.all(seat => seat.last_habit is none)
+  game.end_early()
+  expect game.sight(0).seats.filter_map(seat => seat.last_habit) == [:pair, :odd, :big_card]
 }

@@ -1,8 +1,7 @@
 // One hand of cards: whose turn it is, who wins, and what that does to their chips.
 import ../../share/habits { Cards }
 import ../../share/house_rules { ante, cost_to_stay }
-
-pub type Choice = stay | fold
+import ../../share/moves { Choice }
 
 // One player's part in a hand.
 pub data Holding { cards: Cards, twitches: Bool, choice: Choice? = none }

@@ -1,0 +1,3 @@
+// What a player can do in a hand.
+
+pub type Choice = stay | fold

@@ -1,0 +1,32 @@
+// A game as it looks from one seat. This is all that a page is ever sent of it.
+import ./habits { Cards, Habit }
+import ./moves { Choice }
+
+pub data SeenHolding {
+  cards: Cards?,  // A rival's are none until the hand is over.
+  twitches: Bool?,  // Your own is always none.
+  choice: Choice?,
+  winnings: Int,  // from the pot
+  gain: Int,  // in all, which may be negative
+}
+
+// `holdings` is by seat, and `order` has the seats in the order that they choose.
+pub data SeenHand { number: Int, order: List<Int>, turn: Int?, pot: Int, holdings: List<SeenHolding> }
+
+pub data SeenSeat {
+  name: Text,
+  chips: Int,
+  is_ready: Bool,
+  last_habit: Habit?,  // This is none until the game is over.
+}
+
+pub data Sight {
+  me: Int,
+  length: Int,
+  is_over: Bool,
+  seats: List<SeenSeat>,
+  past: List<SeenHand>,
+  hand: SeenHand,
+}
+
+pub fn SeenHand.is_over(self) -> Bool { @turn is none }

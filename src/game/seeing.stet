@@ -1,0 +1,73 @@
+// What each player may see of a game.
+part of game
+
+pub fn Game.sight(self, me: Int) -> Sight {
+  // Nobody is shown their own twitches, in this hand or any before it.
+  claim every hand in result.past { hides_twitch(hand, me) }
+  claim hides_twitch(result.hand, me)
+
+  // Every rival's ear is shown as it is.
+  claim every seat, holding in @hand.holdings {
+    seat == me or result.hand.holdings[seat].twitches == some(holding.twitches)
+  }
+
+  Sight {
+    me,
+    length: @length(),
+    is_over: @is_over,
+    seats: seen_seats(@seats, @chips(), if @is_over { @habits } else { none }),
+    past: seen_hands(@past, me),
+    hand: seen_hand(@hand, @hand_number(), me),
+  }
+}
+
+spec fn hides_twitch(hand: SeenHand, me: Int) -> Bool {
+  every seat, holding in hand.holdings { seat != me or holding.twitches is none }
+}
+
+fn seen_seats(seats: [Seat], chips: [Int], last_habits: List<Habit>?) -> List<SeenSeat> {
+  List.filled_by(seats.size, seat => SeenSeat {
+    name: seats[seat].player.name,
+    chips: chips[seat],
+    is_ready: seats[seat].is_ready,
+    last_habit: last_habits.map(habits => habits[seat]),
+  })
+}
+
+fn seen_hands(hands: [Hand], me: Int) -> List<SeenHand> {
+  List.filled_by(hands.size, index => seen_hand(hands[index], index + 1, me))
+}
+
+fn seen_hand(hand: Hand, number: Int, me: Int) -> SeenHand {
+  claim result.holdings.size == hand.holdings.size
+  claim every seat, seen in result.holdings {
+    seen.twitches == (if seat == me { none } else { some(hand.holdings[seat].twitches) })
+  }
+
+  // Until everyone has chosen, you see your own cards and no others.
+  claim every seat, seen in result.holdings {
+    seen.cards
+      == (if seat == me or hand.is_over() { some(hand.holdings[seat].cards) } else { none })
+  }
+
+  (is_over, gains, winnings) = (hand.is_over(), hand.gains(), hand.winnings())
+  holdings = List.filled_by(hand.holdings.size, seat => {
+    holding = hand.holdings[seat]
+    SeenHolding {
+      cards: if seat == me or is_over { holding.cards } else { none },
+      twitches: if seat == me { none } else { holding.twitches },
+      choice: holding.choice,
+      winnings: if is_over { winnings[seat] } else { 0 },
+      gain: gains[seat],
+    }
+  })
+
+  SeenHand { number, order: hand.order(), turn: hand.turn(), pot: hand.pot(), holdings }
+}
+
+// While a game is going on, no sight of it would differ if the active habits were other ones.
+pub fn hides_habits(game: Game, me: Int, other_habits: List<Habit>) -> Bool {
+  claim result
+
+  game.is_over or game.sight(me) == Game { ..game, habits: other_habits }.sight(me)
+}

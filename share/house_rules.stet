@@ -7,7 +7,7 @@ pub const ante = 1
 pub const cost_to_stay = 2
 
 pub table Length | hands: Size | label: Str {
-  short | 12 | "Quick"
-  usual | 20 | "Standard"
-  long | 30 | "All evening"
+  short          | 12          | "Quick"
+  usual          | 20          | "Standard"
+  long           | 30          | "All evening"
 }

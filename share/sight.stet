@@ -3,15 +3,21 @@ import ./habits { Cards, Habit }
 import ./moves { Choice }
 
 pub data SeenHolding {
-  cards: Cards?,  // A rival's are none until the hand is over.
+  cards: Cards?,    // A rival's are none until the hand is over.
   twitches: Bool?,  // Your own is always none.
   choice: Choice?,
   winnings: Int,  // from the pot
-  gain: Int,  // in all, which may be negative
+  gain: Int,      // in all, which may be negative
 }
 
 // `holdings` is by seat, and `order` has the seats in the order that they choose.
-pub data SeenHand { number: Int, order: List<Int>, turn: Int?, pot: Int, holdings: List<SeenHolding> }
+pub data SeenHand {
+  number: Int,
+  order: List<Int>,
+  turn: Int?,
+  pot: Int,
+  holdings: List<SeenHolding>,
+}
 
 pub data SeenSeat {
   name: Text,

@@ -2,8 +2,14 @@
 // test the user themselves.
 import calls
 import server/backend { User }
+import server/private_rows { Private }
+import ../share/moves { HandId }
+import ../share/sight { Sight }
+import ./game/game { Game }
 import ./invite_code
 import ./state { CardTable, State }
+
+// ## Tables
 
 // The tables at which `user` has a seat, with their ids, newest first.
 pub fn tables(db: State, user: User) -> List<(Text, CardTable)> {
@@ -32,4 +38,43 @@ pub fn hosted_table(db: State, user: User, id: Str) -> CardTable {
 pub fn invited_table(db: State, code: Str) -> (Text, CardTable) {
   db.tables.find(it => it.code, invite_code.read(code))
     else fail calls.not_found("No table has that code. Ask the host for the latest one.")
+}
+
+// ## Games
+// Only the functions below can look inside a saved game, as main.stet claims.
+
+// The game from the user's own seat, or none if they weren't dealt in.
+pub fn sight(db: State, user: User, game_id: Str) -> Sight? {
+  stored = try db.games.get(game_id)
+  game = try stored.read(private_rows.read_as(stored.owner))
+  game.sight(try game.seat_of(user.id))
+}
+
+// The ids of those who are playing at this table now. There are none between games.
+pub fn now_playing(db: State, at: CardTable) -> List<Text> {
+  game_id = at.game_id else return []
+  stored = db.games.get(game_id) else panic("a table's game is kept")
+  game = stored.read(private_rows.read_as(stored.owner)) else never
+  if game.is_over { [] } else { game.seats.map(seat => seat.player.id) }
+}
+
+pub fn is_in_play(db: State, at: CardTable) -> Bool { not now_playing(db, at).is_empty() }
+
+// Makes a move from the user's own seat, and saves the game. A query has no `edit db` to call this.
+pub fn make_move<E>(edit db: State, user: User, hand: HandId, move: fn(edit Game, Int) fails E) {
+  stored = db.games.get(hand.game_id) else fail not_dealt_in()
+  var game = copy (stored.read(private_rows.read_as(stored.owner)) else never)
+  seat = game.seat_of(user.id) else fail not_dealt_in()
+  game.check_is_at(hand.number)
+  move(edit game, seat)
+  db.games.put(hand.game_id, Private(stored.owner, game))
+}
+
+pub fn check_hosts_game(db: State, user: User, game_id: Str) {
+  stored = db.games.get(game_id) else fail not_dealt_in()
+  _ = hosted_table(db, user, stored.owner)
+}
+
+fn not_dealt_in() -> calls.CallError {
+  calls.not_found("You aren't in that game, or a new one has started.")
 }

@@ -2,6 +2,7 @@ import server/access_test { Customer }
 import server/scenarios { anonymous }
 import server/two_worlds
 import ./account { joined, signed_in }
+import ./games { Party }
 import ./main { play }
 import ./people { invited }
 import ./seats { code_of, id_in_seat, table_for }
@@ -50,8 +51,8 @@ fn set_up_users(name: Str) -> Customer {
   table_id = table_for([copy user, copy guest, copy leaver])
   guest.send(Server.seats.leave(table_id))
   _ = guest.send(Server.seats.join(code_of(user, table_id)))
-  user.send(Server.seats.remove(table_id, id_in_seat(user, table_id, 2)))
-  _ = guest.send(Server.seats.join(code_of(user, table_id)))
+  user.send(Server.seats.remove(table_id, id_in_seat(user, table_id, 1)))
+  play_a_little(Party { table_id, people: [copy user, copy guest] })
 
   Customer {
     people: [user, guest],
@@ -60,4 +61,14 @@ fn set_up_users(name: Str) -> Customer {
     refused: [(signed_out, "/_calls/account/my_name"), (clerk, only_for_admins)],
     leavers: [(leaver, admin.new_call(Server.people.set_disabled(leaver_id, true)))],
   }
+}
+
+// Makes each kind of move, and leaves a second game under way.
+fn play_a_little(party: Party) {
+  host = party.people[0]
+  host.send(Server.games.start(party.table_id, :short))
+  party.next_hand()
+  party.play_out()
+  host.send(Server.games.end_early(party.hand()))
+  host.send(Server.games.start(party.table_id, :short))
 }

@@ -3,7 +3,9 @@ import server/backend
 import server/http
 import ./account
 import ./account_mail
+import ./games
 import ./people
+import ./playing
 import ./reset
 import ./seats
 import ./state { database }
@@ -19,7 +21,9 @@ pub fn config() -> http.Config {
 // A file's add_routes serves its queries and mutations.
 pub fn add(edit router: backend.Router) {
   account.add_routes(edit router)
+  games.add_routes(edit router)
   people.add_routes(edit router)
+  playing.add_routes(edit router)
   reset.add_routes(edit router)
   seats.add_routes(edit router)
   tables.add_routes(edit router)

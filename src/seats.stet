@@ -31,7 +31,7 @@ export mutation join(user: User, edit db: State, code: Text) -> Text {
 
 export mutation leave(user: User, edit db: State, table_id: Text) {
   table = access.table(db, user, table_id)
-  db.tables.put(table_id, without_player(table, user.id))
+  db.tables.put(table_id, without_player(db, table, user.id))
 }
 
 export mutation remove(_: User, table_id: Text, player_id: Text) -> After<Removal, ()> {
@@ -46,7 +46,7 @@ Removal is backend.Change {
     if not table.has_seat_for(@player_id) { fail calls.not_found("They've already left.") }
 
     // They know the old code, and could come straight back with it.
-    db.tables.put(@table_id, CardTable { ..without_player(table, @player_id), code: @new_code })
+    db.tables.put(@table_id, CardTable { ..without_player(db, table, @player_id), code: @new_code })
   }
 }
 
@@ -55,9 +55,13 @@ fn with_player(table: CardTable, player: Player) -> CardTable {
   CardTable { ..table, players: table.players + [player] }
 }
 
-fn without_player(table: CardTable, player_id: Str) -> CardTable {
+fn without_player(db: State, table: CardTable, player_id: Str) -> CardTable {
   if player_id == table.host_id {
     fail calls.invalid("The host can't leave, but can close the table.")
+  }
+
+  if access.now_playing(db, table).has(player_id) {
+    fail calls.invalid("A player keeps their seat until the game is over.")
   }
 
   CardTable { ..table, players: table.players.filter(player => player.id != player_id) }

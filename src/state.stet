@@ -1,9 +1,11 @@
 // What the server saves, and the rules that it follows. Rows are held in memory, and each change is
 // synced to a log on disk before the reply is sent.
 import server/members
+import server/private_rows { Private }
 import server/saved_state
 import server/store
 import ../share/house_rules { max_seats }
+import ./game/game { Game }
 import ./game/player { Player }
 import ./roles { Role }
 
@@ -14,9 +16,13 @@ pub type UserName = Text
 pub type TableName = Text
   where not it.is_blank() and it.char_count() <= 40, "Name the table in up to 40 characters."
 
-// Whoever has `code` may take a seat.
-pub data CardTable { name: TableName, host_id: Text, code: Text, players: List<Player> }
-  where players.size <= max_seats
+pub data CardTable {
+  name: TableName,
+  host_id: Text,
+  code: Text,  // Whoever has this may take a seat.
+  players: List<Player>,
+  game_id: Text? = none,  // the latest game, which may be over
+} where players.size <= max_seats
 
 pub fn CardTable.has_seat_for(self, player_id: Str) -> Bool {
   @players.any(player => player.id == player_id)
@@ -40,6 +46,9 @@ pub type State {
   // By user id. Show these to others, and not email addresses.
   pub names: store.Table<Text, UserName> = store.Table(),
   pub tables: store.Table<Text, CardTable, store.InMemory, TableIndexes> = store.Table(),  // by id
+
+  // By id. A game's owner is its table's id.
+  pub games: store.Table<Text, Private<Game>> = store.Table(),
 }
 
 pub State is store.Tables
@@ -65,7 +74,7 @@ pub State is saved_state.Stored {
   // This runs after every change, whichever mutation, job or sign-up made it. If a rule is broken,
   // nothing is saved.
   fn rules(before: State, after: State, edit tx: saved_state.Tx) {
-    State { names, tables } = after
+    State { names, tables, games: _ } = after
 
     only_own_name = names.all_changes(before.names, (member_id, _, _) => member_id == tx.user_id)
     tx.guard_rule(

@@ -12,7 +12,15 @@ pub type TableName = state.TableName
 pub data ListedTable { key id: Text, name: Text, players: List<Text> }
 
 pub data Guest { key id: Text, name: Text, is_host: Bool, is_me: Bool }
-pub data Lobby { id: Text, name: Text, code: Text, is_mine: Bool, guests: List<Guest> }
+
+pub data Lobby {
+  id: Text,
+  name: Text,
+  code: Text,
+  is_mine: Bool,
+  is_in_play: Bool,
+  guests: List<Guest>,
+}
 
 const max_hosted = 20
 
@@ -31,6 +39,7 @@ export query lobby(user: User, db: State, table_id: Text) -> Lobby {
     name: table.name,
     code: invite_code.hyphenated(table.code),
     is_mine: access.is_host(user, table),
+    is_in_play: access.is_in_play(db, table),
     guests: table.players.map(player => Guest {
       id: player.id,
       name: player.name,
@@ -61,6 +70,11 @@ Opening is backend.Change {
 }
 
 export mutation close(user: User, edit db: State, table_id: Text) {
-  _ = access.hosted_table(db, user, table_id)
+  table = access.hosted_table(db, user, table_id)
+  if access.is_in_play(db, table) {
+    fail calls.invalid("End the game before you close the table.")
+  }
+
+  if table.game_id is some(game_id) { db.games.remove(game_id) }
   db.tables.remove(table_id)
 }

@@ -36,3 +36,8 @@ pub data Sight {
 }
 
 pub fn SeenHand.is_over(self) -> Bool { @turn is none }
+
+// The other seats, in order from the one that chooses after the player's.
+pub fn Sight.rivals(self) -> List<Int> {
+  List.filled_by(@seats.size - 1, i => (@me + 1 + i) % @seats.size)
+}

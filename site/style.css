@@ -38,3 +38,7 @@ h1 { overflow-wrap: anywhere }
 .sign-in-again > .row { order: -1 }
 .sign-in-again::backdrop { background: var(--background) }
 fieldset[name=code] { display: contents }
+
+@keyframes turn-over {
+  from { rotate: y 90deg }
+}

@@ -1,4 +1,5 @@
 import tasks
+import test_tabs { BrowserTab }
 import server/scenarios { TestClient, kill }
 import ../share/moves { Choice }
 import ./account { joined, signed_in }
@@ -26,6 +27,8 @@ pub fn Party.seen(self, seat: Int) -> SeenGame {
 pub fn Party.sight(self, seat: Int) -> Sight { @seen(seat).sight }
 
 pub fn Party.hand(self) -> HandId { @seen(0).hand_id }
+
+pub fn Party.tab(self, seat: Int) -> BrowserTab { @people[seat].open_tab("/tables/{@table_id}") }
 
 pub fn Party.play_out(self, choice: Choice = :stay) {
   while @sight(0).hand.turn is some(seat) {

@@ -4,7 +4,8 @@ import icons { Icon }
 import router
 import widgets/dialog
 import widgets/toasts
-import ../../share/house_rules { max_seats }
+import ../../share/house_rules { Length, max_seats }
+import ../../src/games
 import ../../src/seats
 import ../../src/tables { Guest, Lobby }
 import ./hare { Hare }
@@ -20,6 +21,7 @@ pub view TableLobby(lobby: Lobby) {
   </div>
   <div class="columns">
     <InviteCard code={lobby.code}/>
+    <StartCard lobby={lobby}/>
   </div>
   <div>
     if lobby.is_mine { <CloseButton lobby={lobby}/> } else { <LeaveButton lobby={lobby}/> }
@@ -70,6 +72,31 @@ view InviteCard(code: Str) {
         "Copy link"
       </button>
     </div>
+  </section>
+}
+
+view StartCard(lobby: Lobby) {
+  <section class="card stack">
+    <h2>"The next game"</h2>
+    if lobby.is_in_play {
+      <p class="muted">"A game is under way. You'll be dealt into the next one."</p>
+    } else if not lobby.is_mine {
+      <p class="muted">"The host will deal when everyone's here."</p>
+    } else if lobby.guests.size < 2 {
+      <p class="muted">"You need at least one rival."</p>
+    } else {
+      <form on.submit={await Server.games.start(lobby.id, form)}>
+        <label>
+          "Length"
+          <select name="length" value="usual">
+            for length in Length.all {
+              <option value={length.name}>"{length.label}: {length.hands} hands"</option>
+            }
+          </select>
+        </label>
+        <button class="primary">"Deal the first hand"</button>
+      </form>
+    }
   </section>
 }
 

@@ -1,0 +1,35 @@
+.felt { display: grid; grid-template-columns: minmax(0, 1fr); gap: 1rem }
+.rivals, .near-side, .middle { display: flex; justify-content: center; gap: 0.6rem }
+.middle { align-items: center; gap: 1rem }
+.near-side { flex-wrap: wrap; align-items: center; gap: 0.75rem 1.25rem }
+
+.pot {
+  display: grid;
+  flex: none;
+  place-content: center;
+  width: 4.25rem;
+  height: 4.25rem;
+  margin: 0;
+  border: 5px dashed #fffaf0;
+  border-radius: 50%;
+  background: #b8403a;
+  box-shadow: 0 0 0 2px #b8403a, 0 4px 8px #00000066;
+  line-height: 1;
+  text-align: center;
+}
+
+.pot strong { font-size: 1.5rem }
+.pot small { color: inherit; font-size: 0.7rem }
+.news { flex: 0 1 19rem; margin: 0; font: 1.25rem / 1.25 var(--font-heading); overflow-wrap: anywhere }
+
+.controls { display: grid; gap: 0.5rem; width: 12rem; outline: none }
+.controls > :global(button) { min-height: 2.6rem; font-size: 1rem }
+.controls :global(.waiting) { margin: 0; color: var(--felt-muted); text-align: center; overflow-wrap: anywhere }
+
+@media (width < 48rem) {
+  .felt { gap: 0.75rem }
+  .rivals { flex-wrap: wrap; gap: 0.35rem }
+  .middle { padding-inline: 0.5rem }
+  .news { font-size: 1.1rem }
+  .controls { grid-auto-columns: 1fr; grid-auto-flow: column; align-items: center; width: 100%; min-height: 2.6rem }
+}

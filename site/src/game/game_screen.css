@@ -1,0 +1,15 @@
+.game {
+  display: grid;
+  grid-template-columns: minmax(0, 1fr);
+  gap: 0.75rem 1.25rem;
+  align-content: start;
+  align-items: start;
+  width: 100%;
+  max-width: 84rem;
+  margin-inline: auto;
+  padding: 0.75rem clamp(0.5rem, 2vw, 1.5rem) 2rem;
+}
+
+header { display: flex; flex-wrap: wrap; grid-column: 1 / -1; gap: 0.25rem 0.75rem; align-items: center; min-height: 2rem }
+h1 { margin: 0; font-size: 1.4rem }
+.badge { margin: 0 }

@@ -1,0 +1,48 @@
+.seat {
+  --card-width: 2.4rem;
+  --hare-size: 4.75rem;
+  display: grid;
+  flex: 0 1 10.5rem;
+  grid-template-columns: minmax(0, 1fr);
+  gap: 0.45rem;
+  align-content: start;
+  justify-items: center;
+  min-width: 0;
+  padding: 0.7rem 0.5rem;
+  border-radius: 1rem;
+  background: var(--felt-shade);
+  text-align: center;
+  transition: box-shadow 0.2s;
+}
+
+.has-turn { box-shadow: 0 0 0 2px #fffaf0 }
+.has-won { box-shadow: 0 0 0 2px var(--gold), 0 0 1.5rem #f4c95d66 }
+.has-folded :global(.cards) { opacity: 0.6 }
+
+.head, .held { display: grid; gap: 0.3rem; justify-items: center }
+.ear { padding: 0 0.55rem; border-radius: 1rem; color: var(--felt-muted); font-size: 0.8rem }
+.is-twitching { background: var(--gold); color: #2b2105; font-weight: 700 }
+
+.who { max-width: 100%; line-height: 1.3 }
+.who strong { display: block; overflow: hidden; text-overflow: ellipsis; white-space: nowrap }
+.chips, .doing { color: var(--felt-muted); font-size: 0.85rem }
+.gain { margin-inline-start: 0.35rem; color: #ffb4a8; font-size: 0.85rem; font-weight: 700 }
+.is-up, .has-won .doing { color: var(--gold); font-weight: 700 }
+
+.mine {
+  --card-width: 3.75rem;
+  flex: none;
+  grid-template-columns: repeat(3, auto);
+  gap: 0.25rem 1rem;
+  align-items: center;
+  padding-inline: 1rem;
+}
+
+@media (prefers-reduced-motion: no-preference) {
+  .seat { --card-entrance: turn-over }
+}
+
+@media (width < 48rem) {
+  .seat { --card-width: 2rem; --hare-size: 3.25rem; flex-basis: 6.5rem; padding: 0.5rem 0.25rem }
+  .mine { --card-width: 3rem; flex: 1; justify-content: space-around }
+}

@@ -1,0 +1,58 @@
+// One player's place at the table during a game.
+import ../../../share/sight { Sight }
+import ../hare { Ears, Hare }
+import ./cards { CardPair }
+import ./words
+
+pub view Seat(sight: Sight, seat: Int) {
+  live player = sight.seats[seat]
+  live holding = sight.hand.holdings[seat]
+  live ears = match @holding.twitches {
+    some(true) => Ears.twitching
+    some(false) => Ears.still
+    none => Ears.hidden
+  }
+
+  <article
+    class="seat"
+    class.mine={seat == sight.me}
+    class.has-turn={sight.hand.turn == seat}
+    class.has-folded={@holding.choice == some(:fold)}
+    class.has-won={@holding.winnings > 0}
+    aria-label={words.name(sight, seat)}
+  >
+    <div class="head">
+      <Hare seat={seat} ears={@ears}/>
+      <span class="ear" class.is-twitching={@ears is :twitching}>{ear_label(@ears)}</span>
+    </div>
+    <div class="who">
+      <strong>{words.name(sight, seat)}</strong>
+      <span class="chips">{words.chips(@player.chips)}</span>
+      if sight.hand.is_over() {
+        <span class="gain" class.is-up={@holding.gain > 0}>{words.signed(@holding.gain)}</span>
+      }
+    </div>
+    <div class="held" key={sight.hand.number}>
+      <CardPair cards={@holding.cards}/>
+      <span class="doing">{doing(sight, seat)}</span>
+    </div>
+  </article>
+}
+
+table ear_label(ears: Ears) -> Str {
+  :twitching => "Twitching!"
+  :still     => "Ear is still"
+  :hidden    => "You can't tell"
+}
+
+fn doing(sight: Sight, seat: Int) -> Text {
+  holding = sight.hand.holdings[seat]
+  if sight.seats[seat].is_ready { return "Ready" }
+  if holding.winnings > 0 { return "Won {holding.winnings}" }
+  match holding.choice {
+    some(:stay) => "Stayed in"
+    some(:fold) => "Folded"
+    none if sight.hand.turn == seat => "Choosing…"
+    none => "Yet to choose"
+  }
+}

@@ -1,0 +1,125 @@
+// Playing a hand through the page.
+import test_tabs { BrowserTab, becomes_true, css, wait }
+import server/scenarios
+import ../share/habits { Cards }
+import ./account { joined }
+import ./games { Party, party_of }
+import ./main { play }
+import ./seats { table_for }
+
+with scenarios, test_tabs
+
+// The texts of a part of someone's place at the table.
+pub fn at_seat(tab: BrowserTab, name: Str, part: Str) -> List<Text> {
+  tab.texts(css(".seat[aria-label={name}] {part}"))
+}
+
+pub fn own_cards(party: Party, seat: Int) -> Cards {
+  party.sight(seat).hand.holdings[seat].cards else panic("they see their own")
+}
+
+fn faces(cards: Cards) -> List<Text> { ["{cards.low}", "{cards.high}"] }
+
+test "the host deals, and everyone's screen follows the turns" {
+  play(() => {
+    people = [joined("ann"), joined("bo")]
+    party = Party { table_id: table_for(people), people }
+    (ann, bo) = (party.tab(0), party.tab(1))
+    expect not bo.is_visible("Deal the first hand")
+    ann.type("Length", "short")
+    ann.click("Deal the first hand")
+    expect becomes_true(2s, () => bo.is_visible("Hand 1 of 12"))
+    expect bo.is_visible("Waiting for ann") and not bo.is_visible("Fold")
+    expect ann.title() == "Your turn · Fridays" and bo.title() == "Fridays"
+
+    ann.click("Fold")
+    wait(2s)
+    bo.click("Take the pot")
+    expect bo.is_visible("You took the pot unopposed, holding {own_cards(party, 1).total()}.")
+    expect at_seat(bo, "You", ".chips") == ["51 chips"] and at_seat(bo, "ann", ".gain") == ["−1"]
+    bo.click("Next hand")
+    expect bo.is_visible("Waiting for ann")
+    wait(2s)
+    ann.click("Next hand")
+    expect ann.is_visible("Hand 2 of 12") and ann.is_visible("It's bo's turn.")
+  })
+}
+
+// What Cy should read if he folds, after Ann and Bo have stayed in with these totals.
+fn showdown(anns: Int, bos: Int) -> (Text, List<Text>) {
+  if anns > bos {
+    return ("ann took the pot with {anns}.", ["54 chips", "47 chips", "49 chips"])
+  }
+
+  if bos > anns {
+    return ("bo took the pot with {bos}.", ["47 chips", "54 chips", "49 chips"])
+  }
+
+  ("ann and bo split the pot with {bos}.", ["51 chips", "50 chips", "49 chips"])
+}
+
+test "a showdown shows the cards, the pot, the winner and the chips" {
+  play(() => {
+    party = party_of(["ann", "bo", "cy"])
+    (anns, bos, tab) = (own_cards(party, 0), own_cards(party, 1), party.tab(2))
+    expect at_seat(tab, "You", ".face") == faces(own_cards(party, 2))
+    expect tab.count(css(".back")) == 4 and tab.texts(css(".pot strong")) == ["3"]
+    for seat in 0..2 {
+      party.people[seat].send(Server.playing.choose(party.hand(), :stay))
+    }
+
+    wait(2s)
+    tab.click("Fold")
+
+    expect at_seat(tab, "ann", ".face") == faces(anns) and at_seat(tab, "bo", ".face") == faces(bos)
+    expect tab.texts(css(".pot strong")) == ["7"]
+    (news, chips) = showdown(anns.total(), bos.total())
+    expect tab.is_visible(news) and tab.texts(css(".chips")) == chips
+  })
+}
+
+test "a rival's ear is drawn twitching on just the hands that it does, and your own never" {
+  play(() => {
+    party = party_of(["ann", "bo"])
+    tab = party.tab(0)
+    var drawn = List<Bool>()
+    for _ in 0..12 {
+      wait(1s)
+      is_drawn = tab.count(css(".seat[aria-label=bo] .twitching")) == 1
+      expect at_seat(tab, "bo", ".ear") == [if is_drawn { "Twitching!" } else { "Ear is still" }]
+      expect tab.count(css(".mine .twitching")) == 0
+      expect at_seat(tab, "You", ".ear") == ["You can't tell"]
+      drawn.push(is_drawn)
+      party.next_hand()
+    }
+
+    last = party.sight(0)
+    habit = last.seats[1].last_habit else never
+    hands = last.past + [last.hand]
+    expect drawn == hands.map(hand => habit.fits(hand.holdings[1].cards else never))
+  })
+}
+
+test "a choice counts once, whatever the network does" {
+  play(() => {
+    party = party_of(["ann", "bo"])
+    tab = party.tab(0)
+    tab.set_network(each(:lost_request(1), :lost_reply(1), :repeat(5s)))
+    tab.click("Stay in for 2")
+    wait(45s)
+    expect at_seat(tab, "You", ".chips") == ["47 chips"] and tab.is_visible("It's bo's turn.")
+    expect not tab.has_text(css("body"), "It isn't your turn.")
+  })
+}
+
+test "a second device that's behind is told why its choice didn't count" {
+  play(() => {
+    party = party_of(["ann", "bo"])
+    tab = party.tab(0)
+    tab.set_network(:late_request(2s))
+    tab.click("Fold")
+    party.people[0].send(Server.playing.choose(party.hand(), :stay))
+    expect becomes_true(10s, () => tab.has_text(css("body"), "It isn't your turn."))
+    expect party.sight(0).hand.holdings[0].choice == some(:stay)
+  })
+}

@@ -6,6 +6,10 @@ pub const starting_chips = 50
 pub const ante = 1
 pub const cost_to_stay = 2
 
+// Whoever names their habit takes this from each rival, and a wrong guess pays each of them.
+pub const guess_prize = 4
+pub const guess_penalty = 1
+
 pub table Length | hands: Size | label: Str {
   short          | 12          | "Quick"
   usual          | 20          | "Standard"

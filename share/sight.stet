@@ -2,10 +2,14 @@
 import ./habits { Cards, Habit }
 import ./moves { Choice }
 
+// A rival's guess isn't seen until it's judged, and a wrong one's habit never is.
+pub type SeenGuess = sealed(Habit) | right(Habit) | wrong(Habit?)
+
 pub data SeenHolding {
   cards: Cards?,    // A rival's are none until the hand is over.
   twitches: Bool?,  // Your own is always none.
   choice: Choice?,
+  guess: SeenGuess?,
   winnings: Int,  // from the pot
   gain: Int,      // in all, which may be negative
 }

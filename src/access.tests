@@ -6,6 +6,7 @@ import ./games { Party }
 import ./main { play }
 import ./people { invited }
 import ./seats { code_of, id_in_seat, table_for }
+import ./playing
 
 // This fails if a user can see or change what's another's, or use what's only for staff. It finds
 // each export by itself.
@@ -67,6 +68,7 @@ fn set_up_users(name: Str) -> Customer {
 fn play_a_little(party: Party) {
   host = party.people[0]
   host.send(Server.games.start(party.table_id, :short))
+  host.send(Server.playing.guess(party.hand(), :pair))
   party.next_hand()
   party.play_out()
   host.send(Server.games.end_early(party.hand()))

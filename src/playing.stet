@@ -1,11 +1,17 @@
 // The moves that a player can make. None takes a seat, so nobody can move for someone else.
 import server/backend { User }
+import ../share/habits { Habit }
 import ../share/moves { Choice, HandId }
 import ./access
 import ./state { State }
 
 export mutation choose(user: User, edit db: State, hand: HandId, choice: Choice) {
   access.make_move(edit db, user, hand, (game, seat) => game.choose(seat, choice))
+}
+
+// With no habit, this withdraws the guess.
+export mutation guess(user: User, edit db: State, hand: HandId, habit: Habit?) {
+  access.make_move(edit db, user, hand, (game, seat) => game.guess(seat, habit))
 }
 
 export mutation get_ready(user: User, edit db: State, hand: HandId) {

@@ -7,8 +7,8 @@ import server/store
 import ../../share/habits { Habit }
 import ../../share/house_rules { starting_chips }
 import ../../share/moves { Choice }
-import ../../share/sight { SeenHand, SeenHolding, SeenSeat, Sight }
-import ./hand { Hand, Holding }
+import ../../share/sight { SeenGuess, SeenHand, SeenHolding, SeenSeat, Sight }
+import ./hand { Guess, Hand, Holding }
 import ./luck { Draw, Luck }
 import ./player { Player }
 
@@ -83,6 +83,14 @@ pub fn Game.choose(edit self, seat: Int, choice: Choice) {
   @hand.choose(seat, choice)
 }
 
+// Seals a guess at the player's own habit, or withdraws it. It isn't judged yet, since the habit is
+// active until the next deal.
+pub fn Game.guess(edit self, seat: Int, habit: Habit?) {
+  claim identical(@habits, old @habits)
+
+  @hand.holdings[seat].guess = habit.map(named => Guess.sealed(named))
+}
+
 pub fn Game.get_ready(edit self, seat: Int) {
   @check_hand_is_over()
   @seats[seat].is_ready = true
@@ -99,15 +107,39 @@ fn Game.check_hand_is_over(self) {
   if not @hand.is_over() { fail calls.invalid("This hand has to be played out first.") }
 }
 
-// Deals the next hand, or ends the game after its last.
+// Judges the guesses, and then deals the next hand, or ends the game after its last.
 fn Game.move_on(edit self) {
+  // A habit is replaced if its owner named it, and otherwise stays.
+  claim every seat, habit in old @habits {
+    @is_over or (@habits[seat] != habit) == (old @hand.holdings[seat].guess == some(:sealed(habit)))
+  }
+
+  @hand = judged(@hand, @habits)
   if @deals_left.is_empty() {
     @is_over = true
     return
   }
 
   draws = @deals_left.remove(0)
+  @habits = next_habits(@habits, @hand, draws)
   next = dealt(draws, @habits, opener: (@hand.opener + 1) % @seats.size)
   @past.push(replace(edit @hand, next))
   for edit seat in @seats { seat.is_ready = false }
+}
+
+fn judged(hand: Hand, habits: [Habit]) -> Hand {
+  holdings = List.filled_by(hand.holdings.size, seat => {
+    holding = hand.holdings[seat]
+    some(:sealed(named)) = holding.guess else return holding
+    Holding { ..holding, guess: if named == habits[seat] { :right(named) } else { :wrong(named) } }
+  })
+
+  Hand { opener: hand.opener, holdings }
+}
+
+fn next_habits(habits: [Habit], hand: Hand, draws: [Draw]) -> List<Habit> {
+  List.filled_by(habits.size, seat => {
+    was_named = hand.holdings[seat].guess is some(:right(_))
+    if was_named { draws[seat].habit_after(habits[seat]) } else { habits[seat] }
+  })
 }

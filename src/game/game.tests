@@ -79,3 +79,45 @@ test "the habits are shown only once the game is over" {
   game.end_early()
   expect game.sight(0).seats.filter_map(seat => seat.last_habit) == [:pair, :odd, :big_card]
 }
+
+// ## Naming a habit
+
+test "a named habit is replaced from the next deal, and not before" {
+  var game = sample()
+  game.guess(0, :pair)
+  play_out(edit game)
+  expect game.sight(1).hand.holdings[0].twitches == true and game.chips() == [56, 47, 47]
+
+  next_hand(edit game)
+  expect game.habits == [:neighbors, :odd, :big_card]
+  bos = game.sight(1)
+  expect bos.past[0].holdings[0].twitches == true and bos.hand.holdings[0].twitches == false
+  expect bos.past[0].holdings[0].guess == some(:right(:pair))
+  expect game.chips() == [63, 42, 42]  // She has 4 from each, and all have paid the new ante.
+}
+
+test "a wrong guess costs a chip to each rival, who don't see what it was" {
+  var game = sample()
+  game.guess(0, :even)  // This fits her cards, but isn't her habit.
+  next_hand(edit game)
+  expect game.habits[0] == :pair and game.chips() == [53, 47, 47]
+  expect game.sight(0).past[0].holdings[0].guess == some(:wrong(:even))
+  expect game.sight(1).past[0].holdings[0].guess == some(:wrong(none))
+}
+
+test "only the last guess in a hand counts, and rivals see no sign of a sealed one" {
+  var game = sample()
+  game.guess(0, :pair)
+  expect game.sight(1) == sample().sight(1)
+  game.guess(0, none)
+  next_hand(edit game)
+  expect game.habits[0] == :pair and game.chips() == [55, 46, 46]
+}
+
+test "a guess in the last hand is judged as the game ends" {
+  var game = sample()
+  play_out(edit game)
+  game.guess(1, :odd)
+  game.end_early()
+  expect game.chips() == [52, 55, 43] and game.sight(0).seats[1].last_habit == some(:odd)
+}

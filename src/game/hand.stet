@@ -1,10 +1,13 @@
 // One hand of cards: whose turn it is, who wins, and what that does to their chips.
-import ../../share/habits { Cards }
-import ../../share/house_rules { ante, cost_to_stay }
+import ../../share/habits { Cards, Habit }
+import ../../share/house_rules { ante, cost_to_stay, guess_penalty, guess_prize }
 import ../../share/moves { Choice }
 
+// What a player has named as their own habit. It's judged at the next deal.
+pub type Guess = sealed(Habit) | right(Habit) | wrong(Habit)
+
 // One player's part in a hand.
-pub data Holding { cards: Cards, twitches: Bool, choice: Choice? = none }
+pub data Holding { cards: Cards, twitches: Bool, choice: Choice? = none, guess: Guess? = none }
 
 // `holdings` is by seat, and `opener` is the seat that chooses first.
 pub data Hand { opener: Size, holdings: List<Holding> } where opener < holdings.size
@@ -97,5 +100,28 @@ pub fn Hand.gains(self) -> List<Int> {
     gains[seat] -= holding.stake()
   }
 
+  if not @is_over() { return gains }
+  spec from_pot = gains.sum()
+  for payment in @guess_payments() {
+    invariant gains.sum() == from_pot
+
+    gains[payment.from] -= payment.chips
+    gains[payment.to] += payment.chips
+  }
+
   gains
+}
+
+// Chips that pass between two seats, outside the pot.
+data Payment { from: Int, to: Int, chips: Int }
+
+fn Hand.guess_payments(self) -> List<Payment> {
+  @order().flat_map(seat => {
+    rivals = @order().filter(other => other != seat)
+    match @holdings[seat].guess {
+      some(:right(_)) => rivals.map(from => Payment { from, to: seat, chips: guess_prize })
+      some(:wrong(_)) => rivals.map(to => Payment { from: seat, to, chips: guess_penalty })
+      some(:sealed(_)) | none => []
+    }
+  })
 }

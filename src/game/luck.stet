@@ -1,8 +1,17 @@
 // All of a game's chance is drawn before it starts, so that the rest is plain functions.
 import ../../share/habits { Cards, Habit, all_cards }
 
-// What one seat gets at a deal.
-pub data Draw { cards: Cards }
+pub type Shift = Int where 1 <= it < Habit.all.size
+
+// What one seat gets at a deal. `shift` picks their next habit, if they've just named the last.
+pub data Draw { cards: Cards, shift: Shift = 1 }
+
+// Each of the other habits is equally likely.
+pub fn Draw.habit_after(self, named: Habit) -> Habit {
+  claim result != named
+
+  Habit.all[(Int(named) + @shift) % Habit.all.size]
+}
 
 // `habits` is by seat. `deals` is by hand, and then by seat.
 pub data Luck { habits: List<Habit>, deals: List<List<Draw>> }
@@ -21,7 +30,7 @@ fn one_deal(seats: Size) -> List<Draw> {
   for _ in 0..seats {
     first = deck.swap_remove(Random.below(deck.size))
     second = deck.swap_remove(Random.below(deck.size))
-    draws.push(Draw { cards: Cards(first, second) })
+    draws.push(Draw { cards: Cards(first, second), shift: 1 + Random.below(Habit.all.size - 1) })
   }
 
   draws

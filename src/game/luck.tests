@@ -17,3 +17,8 @@ test "every card and habit comes up, but never a fifth of one card" {
   expect seen.size == 10
   expect Set.of(shuffle(500, 0).habits).size == 12
 }
+
+test "any other habit can follow a named one" {
+  draws = shuffle(6, 100).deals.flat_map(deal => deal)
+  expect Set.of(draws.map(draw => draw.habit_after(:odd))).size == 11
+}

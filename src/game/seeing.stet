@@ -57,12 +57,21 @@ fn seen_hand(hand: Hand, number: Int, me: Int) -> SeenHand {
       cards: if seat == me or is_over { holding.cards } else { none },
       twitches: if seat == me { none } else { holding.twitches },
       choice: holding.choice,
+      guess: seen_guess(holding.guess, is_mine: seat == me),
       winnings: if is_over { winnings[seat] } else { 0 },
       gain: gains[seat],
     }
   })
 
   SeenHand { number, order: hand.order(), turn: hand.turn(), pot: hand.pot(), holdings }
+}
+
+table seen_guess(guess: Guess?, is_mine: Bool) -> SeenGuess? {
+  some(:right(habit))  | _     => :right(habit)
+  some(:wrong(habit))  | true  => :wrong(habit)
+  some(:wrong(_))      | false => :wrong(none)
+  some(:sealed(habit)) | true  => :sealed(habit)
+  _                    | _     => none
 }
 
 // While a game is going on, no sight of it would differ if the active habits were other ones.

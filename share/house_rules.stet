@@ -6,6 +6,10 @@ pub const starting_chips = 50
 pub const ante = 1
 pub const cost_to_stay = 2
 
+// A right stare takes this from its target. A wrong one pays them more, so that blind stares lose.
+pub const stare_prize = 2
+pub const stare_penalty = 3
+
 // Whoever names their habit takes this from each rival, and a wrong guess pays each of them.
 pub const guess_prize = 4
 pub const guess_penalty = 1

@@ -5,10 +5,14 @@ import ./moves { Choice }
 // A rival's guess isn't seen until it's judged, and a wrong one's habit never is.
 pub type SeenGuess = sealed(Habit) | right(Habit) | wrong(Habit?)
 
+// Only the player who stared sees the bet. `is_right` is none until the hand is over.
+pub data SeenStare { target: Int, bet: Habit?, is_right: Bool? }
+
 pub data SeenHolding {
   cards: Cards?,    // A rival's are none until the hand is over.
   twitches: Bool?,  // Your own is always none.
   choice: Choice?,
+  stare: SeenStare?,
   guess: SeenGuess?,
   winnings: Int,  // from the pot
   gain: Int,      // in all, which may be negative

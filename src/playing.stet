@@ -1,12 +1,16 @@
 // The moves that a player can make. None takes a seat, so nobody can move for someone else.
 import server/backend { User }
 import ../share/habits { Habit }
-import ../share/moves { Choice, HandId }
+import ../share/moves { Choice, HandId, Stare }
 import ./access
 import ./state { State }
 
 export mutation choose(user: User, edit db: State, hand: HandId, choice: Choice) {
   access.make_move(edit db, user, hand, (game, seat) => game.choose(seat, choice))
+}
+
+export mutation stare(user: User, edit db: State, hand: HandId, at: Stare) {
+  access.make_move(edit db, user, hand, (game, seat) => game.stare(seat, at))
 }
 
 // With no habit, this withdraws the guess.

@@ -6,8 +6,8 @@ import calls
 import server/store
 import ../../share/habits { Habit }
 import ../../share/house_rules { starting_chips }
-import ../../share/moves { Choice }
-import ../../share/sight { SeenGuess, SeenHand, SeenHolding, SeenSeat, Sight }
+import ../../share/moves { Choice, Stare }
+import ../../share/sight { SeenGuess, SeenHand, SeenHolding, SeenSeat, SeenStare, Sight }
 import ./hand { Guess, Hand, Holding }
 import ./luck { Draw, Luck }
 import ./player { Player }
@@ -81,6 +81,20 @@ pub fn Game.check_is_at(self, hand_number: Int) {
 pub fn Game.choose(edit self, seat: Int, choice: Choice) {
   if @hand.turn() != seat { fail calls.invalid("It isn't your turn.") }
   @hand.choose(seat, choice)
+}
+
+// A still ear can be stared at too, or a stare would tell its target that they were twitching.
+pub fn Game.stare(edit self, seat: Int, stare: Stare) {
+  if @hand.is_over() {
+    fail calls.invalid("It's too late to stare. The cards are face up.")
+  }
+
+  if @hand.holdings[seat].stare is not none { fail calls.invalid("You get one stare in a hand.") }
+  if stare.target == seat or stare.target >= @seats.size {
+    fail calls.invalid("You can only stare at a rival.")
+  }
+
+  @hand.holdings[seat].stare = stare
 }
 
 // Seals a guess at the player's own habit, or withdraws it. It isn't judged yet, since the habit is

@@ -80,6 +80,36 @@ test "the habits are shown only once the game is over" {
   expect game.sight(0).seats.filter_map(seat => seat.last_habit) == [:pair, :odd, :big_card]
 }
 
+// ## Stares
+
+test "a right stare takes 2 chips and a wrong one pays 3, by the cards and not the habit" {
+  var game = sample()
+  game.stare(1, Stare { target: 0, bet: :even })
+  game.stare(2, Stare { target: 1, bet: :pair })
+  expect game.chips() == [49, 49, 49]
+  play_out(edit game)
+  expect game.chips() == [54, 52, 44]
+}
+
+test "a stare's target sees it, and later whether it was right, but never the bet" {
+  var game = sample()
+  game.stare(1, Stare { target: 0, bet: :pair })
+  expect game.sight(1).hand.holdings[1].stare == SeenStare { target: 0, bet: :pair, is_right: none }
+  play_out(edit game)
+  expect game.sight(0).hand.holdings[1].stare == SeenStare { target: 0, bet: none, is_right: true }
+}
+
+test "a player gets one stare, at a rival, while the cards are face down" {
+  var game = sample()
+  expect game.stare(0, Stare { target: each(0, 3), bet: :odd }) fails e
+    and e.message == "You can only stare at a rival."
+  game.choose(0, :fold)
+  game.stare(0, Stare { target: 2, bet: :odd })
+  expect game.stare(0, Stare { target: 1, bet: :odd }) fails e and e.message.contains("one stare")
+  play_out(edit game)
+  expect game.stare(1, Stare { target: 0, bet: :pair }) fails e and e.message.contains("too late")
+}
+
 // ## Naming a habit
 
 test "a named habit is replaced from the next deal, and not before" {

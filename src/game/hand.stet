@@ -1,13 +1,21 @@
 // One hand of cards: whose turn it is, who wins, and what that does to their chips.
 import ../../share/habits { Cards, Habit }
-import ../../share/house_rules { ante, cost_to_stay, guess_penalty, guess_prize }
-import ../../share/moves { Choice }
+import ../../share/house_rules {
+  ante, cost_to_stay, guess_penalty, guess_prize, stare_penalty, stare_prize,
+}
+import ../../share/moves { Choice, Stare }
 
 // What a player has named as their own habit. It's judged at the next deal.
 pub type Guess = sealed(Habit) | right(Habit) | wrong(Habit)
 
 // One player's part in a hand.
-pub data Holding { cards: Cards, twitches: Bool, choice: Choice? = none, guess: Guess? = none }
+pub data Holding {
+  cards: Cards,
+  twitches: Bool,
+  choice: Choice? = none,
+  stare: Stare? = none,
+  guess: Guess? = none,
+}
 
 // `holdings` is by seat, and `opener` is the seat that chooses first.
 pub data Hand { opener: Size, holdings: List<Holding> } where opener < holdings.size
@@ -102,7 +110,7 @@ pub fn Hand.gains(self) -> List<Int> {
 
   if not @is_over() { return gains }
   spec from_pot = gains.sum()
-  for payment in @guess_payments() {
+  for payment in @stare_payments() + @guess_payments() {
     invariant gains.sum() == from_pot
 
     gains[payment.from] -= payment.chips
@@ -114,6 +122,19 @@ pub fn Hand.gains(self) -> List<Int> {
 
 // Chips that pass between two seats, outside the pot.
 data Payment { from: Int, to: Int, chips: Int }
+
+pub fn Hand.is_right(self, stare: Stare) -> Bool { stare.bet.fits(@holdings[stare.target].cards) }
+
+fn Hand.stare_payments(self) -> List<Payment> {
+  @order().filter_map(seat => {
+    stare = try @holdings[seat].stare
+    if @is_right(stare) {
+      return Payment { from: stare.target, to: seat, chips: stare_prize }
+    }
+
+    Payment { from: seat, to: stare.target, chips: stare_penalty }
+  })
+}
 
 fn Hand.guess_payments(self) -> List<Payment> {
   @order().flat_map(seat => {

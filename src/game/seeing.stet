@@ -57,6 +57,7 @@ fn seen_hand(hand: Hand, number: Int, me: Int) -> SeenHand {
       cards: if seat == me or is_over { holding.cards } else { none },
       twitches: if seat == me { none } else { holding.twitches },
       choice: holding.choice,
+      stare: holding.stare.map(stare => seen_stare(hand, stare, is_mine: seat == me)),
       guess: seen_guess(holding.guess, is_mine: seat == me),
       winnings: if is_over { winnings[seat] } else { 0 },
       gain: gains[seat],
@@ -64,6 +65,14 @@ fn seen_hand(hand: Hand, number: Int, me: Int) -> SeenHand {
   })
 
   SeenHand { number, order: hand.order(), turn: hand.turn(), pot: hand.pot(), holdings }
+}
+
+fn seen_stare(hand: Hand, stare: Stare, is_mine: Bool) -> SeenStare {
+  SeenStare {
+    target: stare.target,
+    bet: if is_mine { stare.bet } else { none },
+    is_right: if hand.is_over() { hand.is_right(stare) } else { none },
+  }
 }
 
 table seen_guess(guess: Guess?, is_mine: Bool) -> SeenGuess? {

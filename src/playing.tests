@@ -1,7 +1,7 @@
 // Playing a hand through the page.
 import test_tabs { BrowserTab, becomes_true, css, wait }
 import server/scenarios
-import ../share/habits { Cards }
+import ../share/habits { Cards, Habit }
 import ./account { joined }
 import ./games { Party, party_of }
 import ./main { play }
@@ -121,5 +121,63 @@ test "a second device that's behind is told why its choice didn't count" {
     party.people[0].send(Server.playing.choose(party.hand(), :stay))
     expect becomes_true(10s, () => tab.has_text(css("body"), "It isn't your turn."))
     expect party.sight(0).hand.holdings[0].choice == some(:stay)
+  })
+}
+
+test "a stare is seen by its target, and is settled when the cards are shown" {
+  play(() => {
+    party = party_of(["ann", "bo", "cy"])
+    (ann, bo, is_right) = (party.tab(0), party.tab(1), each(true, false))
+    bet = if (own_cards(party, 1).total() % 2 == 1) == is_right {
+      "Odd total"
+    } else {
+      "Even total"
+    }
+
+    ann.click("Stare at bo")
+    ann.click(bet)
+    ann.click(css("dialog button.primary"))
+    expect at_seat(ann, "You", ".stare") == ["Staring at bo: {bet}"]
+    expect not ann.is_visible("Stare at cy")
+    expect becomes_true(2s, () => at_seat(bo, "ann", ".stare") == ["Staring at you"])
+
+    party.play_out(:fold)
+    wait(2s)
+    expect at_seat(bo, "ann", ".stare") == [if is_right { "Read you right" } else { "Misread you" }]
+    expect at_seat(bo, "You", ".chips") == [if is_right { "47 chips" } else { "52 chips" }]
+  })
+}
+
+test "a player who tries each habit in turn is wrong until they're right, and everyone hears" {
+  play(() => {
+    party = party_of(["ann", "bo", "cy"])
+    (ann, bo) = (party.tab(0), party.tab(1))
+    for habit in Habit.all[..11] {
+      ann.click("Name my habit")
+      expect ann.has_text(css("dialog"), "you win 8 chips and a new habit. If not, it costs you 2.")
+      ann.click(habit.label)
+      ann.click("Seal my guess")
+      expect ann.is_visible("Your guess, {habit.condition}, is sealed until the next deal.")
+      party.next_hand()
+      wait(2s)
+      if ann.is_visible("You named it! Your ear twitched on {habit.condition}.") {
+        expect bo.texts(css(".verdict"))
+          == ["ann named it! Their ear twitched on {habit.condition}."]
+        return
+      }
+
+      expect ann.is_visible("You guessed wrong. Your habit wasn't {habit.condition}.")
+      expect bo.texts(css(".verdict")) == ["ann tried to name their habit, and missed."]
+    }
+  })
+}
+
+test "a guess can be withdrawn" {
+  play(() => {
+    party = party_of(["ann", "bo"])
+    party.people[0].send(Server.playing.guess(party.hand(), :pair))
+    tab = party.tab(0)
+    tab.click("Withdraw it")
+    expect tab.is_visible("Name my habit") and party.sight(0).hand.holdings[0].guess is none
   })
 }

@@ -3,6 +3,17 @@
 .middle { align-items: center; gap: 1rem }
 .near-side { flex-wrap: wrap; align-items: center; gap: 0.75rem 1.25rem }
 
+.verdict {
+  margin: 0;
+  padding: 0.4rem 0.9rem;
+  border-radius: 0.7rem;
+  background: #fffaf0;
+  color: #26201f;
+  font-weight: 600;
+  text-align: center;
+  overflow-wrap: anywhere;
+}
+
 .pot {
   display: grid;
   flex: none;

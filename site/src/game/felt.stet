@@ -2,20 +2,38 @@
 import ../../../share/moves { HandId }
 import ../../../share/sight { Sight }
 import ./controls { Controls }
+import ./guesses { GuessButton }
 import ./seat { Seat }
+import ./stares { StareButton }
 import ./words
 
 pub view Felt(sight: Sight, hand_id: HandId) {
+  live may_stare = not sight.hand.is_over() and sight.hand.holdings[sight.me].stare is none
+
   <section class="felt dark" aria-label="The table">
+    if sight.past.last() is some(previous) {
+      for i, verdict in guesses.verdicts(sight, previous) key i {
+        <p class="verdict" role="status">{verdict}</p>
+      }
+    }
     <div class="rivals">
-      for seat in sight.rivals() { <Seat sight={sight} seat={seat}/> }
+      for seat in sight.rivals() {
+        <Seat sight={sight} seat={seat}>
+          // The keys close a dialog that's left open when the next hand is dealt.
+          if @may_stare {
+            <StareButton key={hand_id.number} sight={sight} hand_id={hand_id} target={seat}/>
+          }
+        </Seat>
+      }
     </div>
     <div class="middle">
       <p class="pot"><small>"Pot"</small> <strong>"{sight.hand.pot}"</strong></p>
       <p class="news" role="status">{news(sight)}</p>
     </div>
     <div class="near-side">
-      <Seat sight={sight} seat={sight.me}/>
+      <Seat sight={sight} seat={sight.me}>
+        <GuessButton key={hand_id.number} sight={sight} hand_id={hand_id}/>
+      </Seat>
       <div class="controls" tabindex="-1"><Controls sight={sight} hand_id={hand_id}/></div>
     </div>
   </section>

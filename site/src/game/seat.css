@@ -29,6 +29,15 @@
 .gain { margin-inline-start: 0.35rem; color: #ffb4a8; font-size: 0.85rem; font-weight: 700 }
 .is-up, .has-won .doing { color: var(--gold); font-weight: 700 }
 
+/* These keep their room while they're empty, so that a stare doesn't move the buttons below. */
+.stare { min-height: 1.25rem; max-width: 100%; margin: 0; font-size: 0.85rem; overflow-wrap: anywhere }
+.extra { display: flex; gap: 0.5rem; align-items: center; min-height: 1.9rem }
+.at-me { padding-inline: 0.5rem; border-radius: 0.7rem; background: #b8403a; font-weight: 700 }
+
+.mine .stare { grid-column: 1 / 3; width: 0; min-width: 100% }
+.mine .extra:has(:global(.sealed)) { grid-column: 1 / -1; width: 0; min-width: 100%; justify-content: center }
+.extra :global(.sealed) { margin: 0; font-size: 0.85rem }
+
 .mine {
   --card-width: 3.75rem;
   flex: none;

@@ -2,9 +2,11 @@
 import ../../../share/sight { Sight }
 import ../hare { Ears, Hare }
 import ./cards { CardPair }
+import ./stares
 import ./words
 
-pub view Seat(sight: Sight, seat: Int) {
+// `children` is for any button that goes with this player.
+pub view Seat(sight: Sight, seat: Int, children: view()) {
   live player = sight.seats[seat]
   live holding = sight.hand.holdings[seat]
   live ears = match @holding.twitches {
@@ -36,6 +38,10 @@ pub view Seat(sight: Sight, seat: Int) {
       <CardPair cards={@holding.cards}/>
       <span class="doing">{doing(sight, seat)}</span>
     </div>
+    <p class="stare" class.at-me={@holding.stare?.target == sight.me}>
+      if @holding.stare is some(stare) { {stares.describe(sight, stare)} }
+    </p>
+    <div class="extra">children()</div>
   </article>
 }
 

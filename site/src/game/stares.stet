@@ -1,0 +1,41 @@
+// Staring at a rival, and seeing who is staring at whom.
+import icons { Icon }
+import ../../../share/house_rules { stare_penalty, stare_prize }
+import ../../../share/moves { HandId, Stare }
+import ../../../share/sight { SeenStare, Sight }
+import ../../../src/playing
+import ./habit_dialog { HabitDialog }
+
+pub view StareButton(sight: Sight, hand_id: HandId, target: Size) {
+  live name = sight.seats[target].name
+  var is_asking = false
+
+  <button class="small" aria-label="Stare at {@name}" on.click={@is_asking = true}>
+    <Icon name={icons.eye}/>
+    "Stare"
+  </button>
+  if @is_asking {
+    <HabitDialog
+      title="What is {@name} holding?"
+      accept="Stare"
+      on.pick={await Server.playing.stare(hand_id, Stare { target, bet: value })}
+      on.close={@is_asking = false}
+    >
+      <p>
+        "If their cards fit, you take {stare_prize} chips from them. If not, you pay them {stare_penalty}. "
+        "They'll see you staring, but not what you picked."
+      </p>
+    </HabitDialog>
+  }
+}
+
+pub fn describe(sight: Sight, stare: SeenStare) -> Text {
+  target = if stare.target == sight.me { "you" } else { sight.seats[stare.target].name }
+  what = match stare.is_right {
+    none => "Staring at {target}"
+    some(true) => "Read {target} right"
+    some(false) => "Misread {target}"
+  }
+
+  if stare.bet is some(bet) { "{what}: {bet.label}" } else { what }
+}

@@ -1,6 +1,6 @@
 // A game as it looks from one seat. This is all that a page is ever sent of it.
 import ./habits { Cards, Habit }
-import ./moves { Choice }
+import ./moves { Choice, Mark }
 
 // A rival's guess isn't seen until it's judged, and a wrong one's habit never is.
 pub type SeenGuess = sealed(Habit) | right(Habit) | wrong(Habit?)
@@ -41,6 +41,7 @@ pub data Sight {
   seats: List<SeenSeat>,
   past: List<SeenHand>,
   hand: SeenHand,
+  crossed_out: List<Mark>,
 }
 
 pub fn SeenHand.is_over(self) -> Bool { @turn is none }

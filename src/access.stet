@@ -55,7 +55,7 @@ pub fn now_playing(db: State, at: CardTable) -> List<Text> {
   game_id = at.game_id else return []
   stored = db.games.get(game_id) else panic("a table's game is kept")
   game = stored.read(private_rows.read_as(stored.owner)) else never
-  if game.is_over { [] } else { game.seats.map(seat => seat.player.id) }
+  if game.is_over { [] } else { game.players().map(player => player.id) }
 }
 
 pub fn is_in_play(db: State, at: CardTable) -> Bool { not now_playing(db, at).is_empty() }

@@ -1,7 +1,7 @@
 import server/access_test { Customer }
 import server/scenarios { anonymous }
 import server/two_worlds
-import ../share/moves { Stare }
+import ../share/moves { Mark, Stare }
 import ./account { joined, signed_in }
 import ./games { Party }
 import ./main { play }
@@ -71,6 +71,7 @@ fn play_a_little(party: Party) {
   host.send(Server.games.start(party.table_id, :short))
   host.send(Server.playing.guess(party.hand(), :pair))
   host.send(Server.playing.stare(party.hand(), Stare { target: 1, bet: :odd }))
+  host.send(Server.playing.cross_out(party.hand(), Mark { subject: 1, habit: :odd }, true))
   party.next_hand()
   party.play_out()
   host.send(Server.games.end_early(party.hand()))

@@ -1,5 +1,5 @@
 // Playing a hand through the page.
-import test_tabs { BrowserTab, becomes_true, css, wait }
+import test_tabs { BrowserTab, becomes_true, css, role, wait }
 import server/scenarios
 import ../share/habits { Cards, Habit }
 import ./account { joined }
@@ -179,5 +179,60 @@ test "a guess can be withdrawn" {
     tab = party.tab(0)
     tab.click("Withdraw it")
     expect tab.is_visible("Name my habit") and party.sight(0).hand.holdings[0].guess is none
+  })
+}
+
+// ## The notebook
+
+fn pile(tab: BrowserTab, title: Str, only: Str = "") -> List<Text> {
+  tab.texts(css("aside dd[aria-label='{title}'] {only} .face"))
+}
+
+test "the notebook sorts a rival's hands by their ear, and rings those that fit a theory" {
+  play(() => {
+    party = party_of(["ann", "bo", "cy"])
+    var twitched = List<Cards>(), still = List<Cards>()
+    for _ in 0..10 {
+      edit sorted = if party.sight(1).hand.holdings[2].twitches == true { twitched } else { still }
+      sorted.push(own_cards(party, 2))
+      party.next_hand()
+    }
+
+    tab = party.tab(0)
+    tab.click(role(:tab, "cy"))
+    expect pile(tab, "Twitched on") == twitched.flat_map(faces)
+    expect pile(tab, "Was still on") == still.flat_map(faces)
+    tab.click("Try A 9 or a 10")
+    expect pile(tab, "Was still on", ".fits") == still.filter(it => it.high >= 9).flat_map(faces)
+  })
+}
+
+test "a player's own page has the hands that were stared at" {
+  play(() => {
+    party = party_of(["ann", "bo"])
+    first = own_cards(party, 0)
+    bet = if first.total() % 2 == 1 { Habit.odd } else { Habit.even }
+    party.people[1].send(Server.playing.stare(party.hand(), Stare { target: 0, bet }))
+    party.next_hand()
+    second = own_cards(party, 0)
+    party.next_hand()
+
+    tab = party.tab(0)
+    tab.click(role(:tab, "You"))
+    expect pile(tab, "They stared, and were right") == faces(first)
+    expect pile(tab, "They stared, and were wrong").is_empty()
+    expect pile(tab, "Nobody stared") == faces(second)
+  })
+}
+
+test "what's crossed out is kept for that player, on that rival's page" {
+  play(() => {
+    party = party_of(["ann", "bo", "cy"])
+    tab = party.tab(0)
+    for label in ["Cross out Pair", "Cross out Odd total", "Bring back Pair"] { tab.click(label) }
+    tab.reload()
+    expect tab.texts(css(".crossed")) == ["Odd total"]
+    tab.click(role(:tab, "cy"))
+    expect tab.count(css(".crossed")) == 0 and party.sight(2).crossed_out.is_empty()
   })
 }

@@ -6,16 +6,16 @@ import calls
 import server/store
 import ../../share/habits { Habit }
 import ../../share/house_rules { starting_chips }
-import ../../share/moves { Choice, Stare }
+import ../../share/moves { Choice, Mark, Stare }
 import ../../share/sight { SeenGuess, SeenHand, SeenHolding, SeenSeat, SeenStare, Sight }
 import ./hand { Guess, Hand, Holding }
 import ./luck { Draw, Luck }
 import ./player { Player }
 
-pub data Seat { player: Player, is_ready: Bool = false }
+data Seat { player: Player, is_ready: Bool = false, crossed_out: List<Mark> = [] }
 
 pub type Game {
-  pub readonly seats: List<Seat>,
+  seats: List<Seat>,
   pub readonly is_over: Bool = false,
   habits: List<Habit>,  // the active ones, by seat
   past: List<Hand> = [],
@@ -52,6 +52,9 @@ fn dealt(draws: [Draw], habits: [Habit], opener: Size) -> Hand {
 
   Hand { opener, holdings }
 }
+
+// By seat.
+pub fn Game.players(self) -> List<Player> { @seats.map(seat => seat.player) }
 
 pub fn Game.seat_of(self, player_id: Str) -> Int? {
   @seats.find_where(seat => seat.player.id == player_id)
@@ -105,6 +108,12 @@ pub fn Game.guess(edit self, seat: Int, habit: Habit?) {
   @hand.holdings[seat].guess = habit.map(named => Guess.sealed(named))
 }
 
+pub fn Game.cross_out(edit self, seat: Int, mark: Mark, is_crossed: Bool) {
+  if mark.subject >= @seats.size { fail calls.invalid("Nobody is in that seat.") }
+  @seats[seat].crossed_out.retain(other => other != mark)
+  if is_crossed { @seats[seat].crossed_out.push(mark) }
+}
+
 pub fn Game.get_ready(edit self, seat: Int) {
   @check_hand_is_over()
   @seats[seat].is_ready = true
@@ -137,8 +146,14 @@ fn Game.move_on(edit self) {
   draws = @deals_left.remove(0)
   @habits = next_habits(@habits, @hand, draws)
   next = dealt(draws, @habits, opener: (@hand.opener + 1) % @seats.size)
+  @seats = @seats.map(seat => seat.after(@hand))
   @past.push(replace(edit @hand, next))
-  for edit seat in @seats { seat.is_ready = false }
+}
+
+// A note about a habit goes when the habit does.
+fn Seat.after(self, hand: Hand) -> Seat {
+  crossed_out = @crossed_out.filter(mark => not hand.holdings[mark.subject].named_habit())
+  Seat { ..self, is_ready: false, crossed_out }
 }
 
 fn judged(hand: Hand, habits: [Habit]) -> Hand {
@@ -153,7 +168,10 @@ fn judged(hand: Hand, habits: [Habit]) -> Hand {
 
 fn next_habits(habits: [Habit], hand: Hand, draws: [Draw]) -> List<Habit> {
   List.filled_by(habits.size, seat => {
-    was_named = hand.holdings[seat].guess is some(:right(_))
-    if was_named { draws[seat].habit_after(habits[seat]) } else { habits[seat] }
+    if hand.holdings[seat].named_habit() {
+      draws[seat].habit_after(habits[seat])
+    } else {
+      habits[seat]
+    }
   })
 }

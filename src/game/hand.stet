@@ -22,6 +22,8 @@ pub data Hand { opener: Size, holdings: List<Holding> } where opener < holdings.
 
 pub fn Holding.stays(self) -> Bool { @choice == some(:stay) }
 
+pub fn Holding.named_habit(self) -> Bool { @guess is some(:right(_)) }
+
 pub fn Holding.stake(self) -> Int {
   if @stays() { ante + cost_to_stay } else { ante }
 }

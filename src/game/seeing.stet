@@ -18,6 +18,7 @@ pub fn Game.sight(self, me: Int) -> Sight {
     seats: seen_seats(@seats, @chips(), if @is_over { @habits } else { none }),
     past: seen_hands(@past, me),
     hand: seen_hand(@hand, @hand_number(), me),
+    crossed_out: @seats[me].crossed_out,
   }
 }
 

@@ -13,3 +13,7 @@
 header { display: flex; flex-wrap: wrap; grid-column: 1 / -1; gap: 0.25rem 0.75rem; align-items: center; min-height: 2rem }
 h1 { margin: 0; font-size: 1.4rem }
 .badge { margin: 0 }
+
+@media (width >= 70rem) {
+  .game { grid-template-columns: minmax(0, 1fr) 25rem }
+}

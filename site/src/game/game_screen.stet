@@ -4,6 +4,7 @@ import ../../../share/moves { HandId }
 import ../../../src/games { SeenGame }
 import ../../../src/tables { Lobby }
 import ./felt { Felt }
+import ./notebook { Notebook }
 
 pub view GameScreen(lobby: Lobby, game: SeenGame) {
   live sight = game.sight
@@ -18,6 +19,7 @@ pub view GameScreen(lobby: Lobby, game: SeenGame) {
       </div>
     </header>
     <Felt sight={@sight} hand_id={game.hand_id}/>
+    <Notebook sight={@sight} hand_id={game.hand_id}/>
   </main>
 }
 

@@ -1,0 +1,41 @@
+// What a player has seen that bears on each active habit. It stops short of drawing conclusions,
+// since that's the game.
+import ./habits { Cards, Habit }
+import ./sight { SeenHand, Sight }
+
+// The finished hands that this seat has played since they last got a new habit.
+fn hands_with_habit(sight: Sight, seat: Int) -> List<SeenHand> {
+  last_named = sight.past.find_last_where(hand => hand.holdings[seat].guess is some(:right(_)))
+  first = last_named.map(index => index + 1) else 0
+  (sight.past[first..] + [sight.hand]).filter(hand => hand.is_over())
+}
+
+// A rival's cards in the hands when their ear twitched, or else in those when it didn't.
+pub fn cards_by_ear(sight: Sight, rival: Int, twitched: Bool) -> List<Cards> {
+  hands_with_habit(sight, rival)
+    .filter(hand => hand.holdings[rival].twitches == twitched)
+    .filter_map(hand => hand.holdings[rival].cards)
+}
+
+// How the table treated a player's hand. It was read if any stare at it was right.
+pub type Reaction = read | misread | ignored
+
+pub fn own_cards_by_reaction(sight: Sight, reaction: Reaction) -> List<Cards> {
+  hands_with_habit(sight, sight.me)
+    .filter(hand => reaction_to(hand, sight.me) == reaction)
+    .filter_map(hand => hand.holdings[sight.me].cards)
+}
+
+fn reaction_to(hand: SeenHand, seat: Int) -> Reaction {
+  stares = hand.holdings.filter_map(holding => holding.stare).filter(stare => stare.target == seat)
+  if stares.is_empty() { return :ignored }
+  if stares.any(stare => stare.is_right == true) { :read } else { :misread }
+}
+
+// What the player has wrongly named their active habit.
+pub fn wrong_guesses(sight: Sight) -> List<Habit> {
+  hands_with_habit(sight, sight.me).filter_map(hand => {
+    some(:wrong(habit)) = hand.holdings[sight.me].guess else return none
+    habit
+  })
+}

@@ -1,0 +1,39 @@
+.notebook { display: grid; grid-template-columns: minmax(0, 1fr); gap: 0.5rem; --hare-size: 1.7rem }
+h2 { margin: 0; font: 700 1.15rem var(--font-heading) }
+
+.notebook :global([role=tablist]) { gap: 0 }
+
+.notebook :global([role=tab]) {
+  display: grid;
+  flex: 1;
+  grid-template-columns: minmax(0, 1fr);
+  gap: 0;
+  justify-items: center;
+  min-width: 0;
+  height: auto;
+  padding: 0.25rem 0.15rem;
+}
+
+.tab-name { max-width: 100%; overflow: hidden; font-size: 0.8rem; text-overflow: ellipsis }
+
+.evidence { display: block; margin: 0 }
+dt { color: var(--foreground); font-size: 0.85rem; font-weight: 600 }
+dd { display: flex; flex-wrap: wrap; gap: 0.2rem; align-items: center; min-height: 2.6rem; margin: 0.1rem 0 0.5rem }
+.exhibit { display: flex; padding: 0.25rem; border-radius: 0.45rem; --card-entrance: none; --card-width: 1.45rem }
+.fits { background: var(--gold); box-shadow: inset 0 0 0 1px #8a6a10 }
+
+.hint { min-height: 2.5em; margin: 0 0 0.4rem; color: var(--muted-foreground); font-size: 0.85rem; line-height: 1.25 }
+
+.suspects {
+  display: grid;
+  grid-template-columns: repeat(auto-fill, minmax(9.5rem, 1fr));
+  gap: 0.3rem;
+  margin: 0;
+  padding: 0;
+  list-style: none;
+}
+
+.suspects li { display: flex; align-items: center; margin: 0; border: 1px solid var(--border); border-radius: 0.5rem }
+.suspects li:has([aria-pressed=true]) { border-color: #8a6a10; background: #f4c95d55 }
+.theory { flex: 1; padding: 0.35rem 0.6rem; background: none; text-align: start }
+.crossed .theory { color: var(--muted-foreground); text-decoration: line-through 2px #b8403a }

@@ -1,0 +1,132 @@
+// The player's notebook has a page on each ear at the table. It lays out the evidence, and leaves
+// the thinking to them.
+import icons { Icon }
+import widgets/tabs
+import ../../../share/evidence { Reaction }
+import ../../../share/habits { Cards, Habit }
+import ../../../share/moves { HandId, Mark }
+import ../../../share/sight { Sight }
+import ../../../src/playing
+import ../hare { Ears, Hare }
+import ./cards { CardPair }
+import ./words
+
+pub view Notebook(sight: Sight, hand_id: HandId) {
+  var subject = sight.rivals()[0]
+
+  <aside class="card notebook" aria-label="Your notebook">
+    <h2>"Your notebook"</h2>
+    <tabs.Tabs
+      id="notebook"
+      aria-label="Whose ear"
+      items={sight.rivals() + [sight.me]}
+      selected={@subject}
+      on.select={@subject = value}
+    >
+      view label(seat) {
+        <Hare seat={seat} ears={if seat == sight.me { Ears.hidden } else { Ears.still }}/>
+        <span class="tab-name">{words.name(sight, seat)}</span>
+      }
+    </tabs.Tabs>
+    <tabs.Panel id="notebook">
+      <NotebookPage key={@subject} sight={sight} hand_id={hand_id} subject={@subject}/>
+    </tabs.Panel>
+  </aside>
+}
+
+view NotebookPage(sight: Sight, hand_id: HandId, subject: Size) {
+  var theory: Habit? = none
+
+  <Evidence sight={sight} subject={subject} theory={@theory}/>
+  <p class="hint">
+    if @theory is some(habit) {
+      "Ringed: the hands where an ear would twitch on {habit.condition}."
+    } else {
+      "Pick a habit to ring the hands that fit it, or cross it out."
+    }
+  </p>
+  <ul class="suspects">
+    for habit in Habit.all {
+      <Suspect
+        sight={sight}
+        hand_id={hand_id}
+        mark={Mark { subject, habit }}
+        theory={edit @theory}
+      />
+    }
+  </ul>
+}
+
+// The hands that a seat has held with its active habit. Those that fit `theory` are ringed.
+pub view Evidence(sight: Sight, subject: Int, theory: Habit?) {
+  <dl class="evidence">
+    if subject == sight.me {
+      for reaction in Reaction.all {
+        <Pile
+          title={pile_title(reaction)}
+          hands={evidence.own_cards_by_reaction(sight, reaction)}
+          theory={theory}
+        />
+      }
+    } else {
+      <Pile
+        title="Twitched on"
+        hands={evidence.cards_by_ear(sight, subject, true)}
+        theory={theory}
+      />
+      <Pile
+        title="Was still on"
+        hands={evidence.cards_by_ear(sight, subject, false)}
+        theory={theory}
+      />
+    }
+  </dl>
+}
+
+table pile_title(reaction: Reaction) -> Str {
+  :read    => "They stared, and were right"
+  :misread => "They stared, and were wrong"
+  :ignored => "Nobody stared"
+}
+
+view Pile(title: Str, hands: List<Cards>, theory: Habit?) {
+  <dt>{title}</dt>
+  <dd aria-label={title}>
+    if hands.is_empty() { <span class="muted">"No hands yet"</span> }
+    for i, cards in hands key i {
+      <span class="exhibit" class.fits={theory?.fits(cards) == true}>
+        <CardPair cards={cards}/>
+      </span>
+    }
+  </dd>
+}
+
+view Suspect(sight: Sight, hand_id: HandId, mark: Mark, edit theory: Habit?) {
+  live habit = mark.habit
+  live was_guessed = mark.subject == sight.me and evidence.wrong_guesses(sight).has(@habit)
+
+  // A mark shows at once, while it's still being saved.
+  live saving = Server.playing.cross_out.pending.last_where(call => call.args.mark == mark)
+  live is_crossed = @was_guessed or (@saving?.args.is_crossed else sight.crossed_out.has(mark))
+
+  <li class.crossed={@is_crossed}>
+    <button
+      class="plain theory"
+      aria-label="Try {@habit.label}"
+      aria-pressed={@theory == @habit}
+      on.click={@theory = if @theory == @habit { none } else { @habit }}
+    >
+      {@habit.label}
+    </button>
+    <button
+      class="ghost icon small"
+      aria-label={
+        if @is_crossed { "Bring back {@habit.label}" } else { "Cross out {@habit.label}" }
+      }
+      disabled={@was_guessed}
+      on.click={Server.playing.cross_out(hand_id, mark, not @is_crossed)}
+    >
+      <Icon name={if @is_crossed { icons.undo_2 } else { icons.x }}/>
+    </button>
+  </li>
+}

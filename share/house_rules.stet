@@ -14,6 +14,9 @@ pub const stare_penalty = 3
 pub const guess_prize = 4
 pub const guess_penalty = 1
 
+// How long the table has to wait for someone before it can hurry them.
+pub const patience = 60s
+
 pub table Length | hands: Size | label: Str {
   short          | 12          | "Quick"
   usual          | 20          | "Standard"

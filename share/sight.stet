@@ -30,7 +30,8 @@ pub data SeenHand {
 pub data SeenSeat {
   name: Text,
   chips: Int,
-  is_ready: Bool,
+  is_ready: Bool,  // for the next hand
+  is_away: Bool,
   last_habit: Habit?,  // This is none until the game is over.
 }
 

@@ -1,7 +1,7 @@
 // Who may see and do what. Queries and mutations get their rows from these functions, and don't
 // test the user themselves.
 import calls
-import server/backend { User }
+import server/backend { Tx, User }
 import server/private_rows { Private }
 import ../share/moves { HandId }
 import ../share/sight { Sight }
@@ -50,6 +50,12 @@ pub fn sight(db: State, user: User, game_id: Str) -> Sight? {
   game.sight(try game.seat_of(user.id))
 }
 
+pub fn may_hurry(db: State, user: User, game_id: Str, now: Moment) -> Bool {
+  stored = db.games.get(game_id) else return false
+  game = stored.read(private_rows.read_as(stored.owner)) else never
+  game.seat_of(user.id) is some(seat) and game.may_hurry(seat, now)
+}
+
 // The ids of those who are playing at this table now. There are none between games.
 pub fn now_playing(db: State, at: CardTable) -> List<Text> {
   game_id = at.game_id else return []
@@ -61,13 +67,20 @@ pub fn now_playing(db: State, at: CardTable) -> List<Text> {
 pub fn is_in_play(db: State, at: CardTable) -> Bool { not now_playing(db, at).is_empty() }
 
 // Makes a move from the user's own seat, and saves the game. A query has no `edit db` to call this.
-pub fn make_move<E>(edit db: State, user: User, hand: HandId, move: fn(edit Game, Int) fails E) {
+pub fn make_move<E>(edit db: State, tx: Tx, hand: HandId, move: fn(edit Game, Int) fails E) {
   stored = db.games.get(hand.game_id) else fail not_dealt_in()
   var game = copy (stored.read(private_rows.read_as(stored.owner)) else never)
-  seat = game.seat_of(user.id) else fail not_dealt_in()
+  seat = game.seat_of(tx.user_id) else fail not_dealt_in()
   game.check_is_at(hand.number)
-  move(edit game, seat)
+  game.timed(tx.now, current => move(edit current, seat))
   db.games.put(hand.game_id, Private(stored.owner, game))
+}
+
+pub fn take_house_turn(edit db: State, edit tx: Tx, game_id: Str) {
+  stored = db.games.get(game_id) else panic("a row that's due is there")
+  var game = copy (stored.read(private_rows.read_as(stored.owner)) else never)
+  game.timed(tx.now, current => current.take_house_turn())
+  db.games.put(game_id, Private(stored.owner, game))
 }
 
 pub fn check_hosts_game(db: State, user: User, game_id: Str) {

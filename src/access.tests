@@ -1,5 +1,5 @@
 import server/access_test { Customer }
-import server/scenarios { anonymous }
+import server/scenarios { anonymous, wait }
 import server/two_worlds
 import ../share/moves { Mark, Stare }
 import ./account { joined, signed_in }
@@ -73,6 +73,9 @@ fn play_a_little(party: Party) {
   host.send(Server.playing.stare(party.hand(), Stare { target: 1, bet: :odd }))
   host.send(Server.playing.cross_out(party.hand(), Mark { subject: 1, habit: :odd }, true))
   party.next_hand()
+  wait(1m)
+  host.send(Server.playing.hurry(party.hand()))
+  party.people[1].send(Server.playing.set_away(party.hand(), false))
   party.play_out()
   host.send(Server.games.end_early(party.hand()))
   host.send(Server.games.start(party.table_id, :short))

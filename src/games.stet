@@ -35,12 +35,12 @@ Start is backend.Change {
 
     if table.game_id is some(previous) { db.games.remove(previous) }
     game_id = tx.new_id()
-    db.games.insert(game_id, Private(@table_id, Game(table.players, @luck)))
+    db.games.insert(game_id, Private(@table_id, Game(table.players, @luck, tx.now)))
     db.tables.put(@table_id, CardTable { ..table, game_id })
   }
 }
 
-export mutation end_early(user: User, edit db: State, hand: HandId) {
+export mutation end_early(user: User, edit db: State, edit tx: Tx, hand: HandId) {
   access.check_hosts_game(db, user, hand.game_id)
-  access.make_move(edit db, user, hand, (game, _) => game.end_early())
+  access.make_move(edit db, tx, hand, (game, _) => game.end_early())
 }

@@ -18,7 +18,13 @@ import ./routes
 import ./state { database }
 
 // Nothing else can look inside a saved game.
-claim never uses private_rows.read_as except [access.sight, access.now_playing, access.make_move]
+claim never uses private_rows.read_as except [
+  access.sight,
+  access.may_hurry,
+  access.now_playing,
+  access.make_move,
+  access.take_house_turn,
+]
 
 fn main() {
   system.private_file_modes()  // so that this machine's other users can't read what it saves

@@ -4,6 +4,7 @@ import server/http
 import ./account
 import ./account_mail
 import ./games
+import ./house
 import ./people
 import ./playing
 import ./reset
@@ -28,6 +29,7 @@ pub fn add(edit router: backend.Router) {
   seats.add_routes(edit router)
   tables.add_routes(edit router)
   backend.add_sign_out(edit router, database)
+  router.background(() => house.take_turns())
   router.background(() => account_mail.send_codes(database))
   router.background(() => account_mail.send_links(database))
 }

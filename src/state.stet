@@ -42,13 +42,21 @@ pub TableIndexes is store.Indexes<Text, CardTable> {
   }
 }
 
+pub data GameIndexes { house_turn: store.Due }
+
+pub GameIndexes is store.Indexes<Text, Private<Game>> {
+  fn add_keys(edit self, _id: Text, stored: Private<Game>) {
+    @house_turn.add(stored.read_for_index(@house_turn).house_time())
+  }
+}
+
 pub type State {
   // By user id. Show these to others, and not email addresses.
   pub names: store.Table<Text, UserName> = store.Table(),
   pub tables: store.Table<Text, CardTable, store.InMemory, TableIndexes> = store.Table(),  // by id
 
   // By id. A game's owner is its table's id.
-  pub games: store.Table<Text, Private<Game>> = store.Table(),
+  pub games: store.Table<Text, Private<Game>, store.InMemory, GameIndexes> = store.Table(),
 }
 
 pub State is store.Tables

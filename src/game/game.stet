@@ -1,18 +1,26 @@
 // A game, from its first deal to its last. Its secrets are in private fields, so the rest of the
 // server can make moves but can't look.
+part pace
 part seeing
 
 import calls
 import server/store
 import ../../share/habits { Habit }
-import ../../share/house_rules { starting_chips }
+import ../../share/house_rules { patience, starting_chips }
 import ../../share/moves { Choice, Mark, Stare }
 import ../../share/sight { SeenGuess, SeenHand, SeenHolding, SeenSeat, SeenStare, Sight }
 import ./hand { Guess, Hand, Holding }
 import ./luck { Draw, Luck }
 import ./player { Player }
 
-data Seat { player: Player, is_ready: Bool = false, crossed_out: List<Mark> = [] }
+data Seat {
+  player: Player,
+  is_ready: Bool = false,
+  is_away: Bool = false,
+  crossed_out: List<Mark> = [],
+}
+
+fn Seat.is_played_by_house(self) -> Bool { @is_away }
 
 pub type Game {
   seats: List<Seat>,
@@ -21,12 +29,13 @@ pub type Game {
   past: List<Hand> = [],
   hand: Hand,
   deals_left: List<List<Draw>>,
+  waiting_since: Moment,
 }
 
 pub Game is store.Row
 
 // `luck` may have been drawn for more seats than there are players.
-pub fn Game.new(players: [Player], luck: Luck) -> Game {
+pub fn Game.new(players: [Player], luck: Luck, now: Moment) -> Game {
   require 2 <= players.size <= luck.habits.size and not luck.deals.is_empty()
 
   habits: List<Habit> = luck.habits[..players.size]
@@ -36,6 +45,7 @@ pub fn Game.new(players: [Player], luck: Luck) -> Game {
     hand: dealt(deals[0], habits, opener: 0),
     habits,
     deals_left: deals[1..],
+    waiting_since: now,
   }
 }
 
@@ -117,7 +127,13 @@ pub fn Game.cross_out(edit self, seat: Int, mark: Mark, is_crossed: Bool) {
 pub fn Game.get_ready(edit self, seat: Int) {
   @check_hand_is_over()
   @seats[seat].is_ready = true
-  if @seats.all(other => other.is_ready) { @move_on() }
+  @move_on_if_ready()
+}
+
+// Someone has to have asked for the next hand, or an empty table would play on by itself.
+fn Game.move_on_if_ready(edit self) {
+  is_wanted = @seats.any(seat => seat.is_ready)
+  if is_wanted and @seats.all(seat => seat.is_ready or seat.is_played_by_house()) { @move_on() }
 }
 
 pub fn Game.end_early(edit self) {

@@ -6,7 +6,8 @@ pub fn players(names: [Str]) -> List<Player> { names.map(name => Player { id: na
 
 // In each of three hands, Ann's 7 and 7 set her ear off, and so do Bo's 4 and 9. Cy's don't.
 pub fn sample() -> Game {
-  Game(players(["ann", "bo", "cy"]), stacked([(:pair, 7, 7), (:odd, 4, 9), (:big_card, 1, 2)]))
+  luck = stacked([(:pair, 7, 7), (:odd, 4, 9), (:big_card, 1, 2)])
+  Game(players(["ann", "bo", "cy"]), luck, Moment.epoch())
 }
 
 pub fn play_out(edit game: Game, choice: Choice = :stay) {
@@ -184,4 +185,28 @@ test "a player's own hands are sorted by how the table stared at them" {
   expect counts == [1, 0, 1]
   expect evidence.own_cards_by_reaction(game.sight(2), :misread) == [Cards(1, 2)]
   expect evidence.wrong_guesses(game.sight(0)) == [:even]
+}
+
+// ## Pace
+
+test "a rival can hurry someone after a minute, which only a turn starts again" {
+  var game = sample()
+  start = Moment.epoch()
+  game.timed(start + 30s, current => current.choose(0, :stay))
+  game.timed(start + 80s, current => current.guess(1, :pair))
+  expect not game.may_hurry(0, start + 89s)
+  expect game.may_hurry(0, start + 90s) and not game.may_hurry(1, start + 90s)
+  game.hurry(0, start + 90s)
+  expect game.hand.holdings[1].choice == some(:fold) and game.seats[1].is_away
+}
+
+test "the next hand doesn't wait for someone who sits out, but isn't dealt to an empty table" {
+  var game = sample()
+  play_out(edit game)
+  for seat in 0..3 { game.set_away(seat, true) }
+  expect game.hand_number() == 1
+  for seat in 0..2 { game.set_away(seat, false) }
+  game.get_ready(0)
+  game.set_away(1, true)
+  expect game.hand_number() == 2
 }

@@ -6,7 +6,12 @@ import ../../../src/playing
 import ./words
 
 pub view Controls(sight: Sight, hand_id: HandId) {
-  if sight.hand.turn == sight.me {
+  if sight.seats[sight.me].is_away {
+    <p class="waiting">"You're sitting out."</p>
+    <button class="primary" on.click={await Server.playing.set_away(hand_id, false)}>
+      "I'm back"
+    </button>
+  } else if sight.hand.turn == sight.me {
     <Choices sight={sight} hand_id={hand_id}/>
   } else if sight.hand.is_over() and not sight.seats[sight.me].is_ready {
     <button class="primary" on.click={await Server.playing.get_ready(hand_id)}>
@@ -14,6 +19,7 @@ pub view Controls(sight: Sight, hand_id: HandId) {
     </button>
   } else {
     <p class="waiting">"Waiting for {words.listed(awaited(sight))}"</p>
+    <HurryButton sight={sight} hand_id={hand_id}/>
   }
 }
 
@@ -32,7 +38,17 @@ view Choices(sight: Sight, hand_id: HandId) {
   }
 }
 
+view HurryButton(sight: Sight, hand_id: HandId) {
+  live may_hurry = Server.playing.may_hurry(hand_id.game_id)
+
+  if @may_hurry == true {
+    <button on.click={await Server.playing.hurry(hand_id)}>
+      if sight.hand.is_over() { "Go on anyway" } else { "Fold for them" }
+    </button>
+  }
+}
+
 fn awaited(sight: Sight) -> List<Text> {
   if sight.hand.turn is some(seat) { return [sight.seats[seat].name] }
-  sight.seats.filter(seat => not seat.is_ready).map(seat => seat.name)
+  sight.seats.filter(seat => not seat.is_ready and not seat.is_away).map(seat => seat.name)
 }

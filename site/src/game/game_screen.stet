@@ -2,6 +2,7 @@
 import widgets/dialog
 import ../../../share/moves { HandId }
 import ../../../src/games { SeenGame }
+import ../../../src/playing
 import ../../../src/tables { Lobby }
 import ./felt { Felt }
 import ./notebook { Notebook }
@@ -15,6 +16,11 @@ pub view GameScreen(lobby: Lobby, game: SeenGame) {
       <h1>{lobby.name}</h1>
       <p class="badge">"Hand {@sight.hand.number} of {@sight.length}"</p>
       <div class="row end">
+        if not @sight.seats[@sight.me].is_away {
+          <button class="ghost small" on.click={await Server.playing.set_away(game.hand_id, true)}>
+            "Sit out"
+          </button>
+        }
         if lobby.is_mine and @sight.hand.is_over() { <EndButton hand_id={game.hand_id}/> }
       </div>
     </header>

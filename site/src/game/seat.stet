@@ -55,6 +55,7 @@ fn doing(sight: Sight, seat: Int) -> Text {
   holding = sight.hand.holdings[seat]
   if sight.seats[seat].is_ready { return "Ready" }
   if holding.winnings > 0 { return "Won {holding.winnings}" }
+  if sight.seats[seat].is_away { return "Sitting out" }
   match holding.choice {
     some(:stay) => "Stayed in"
     some(:fold) => "Folded"

@@ -1,0 +1,51 @@
+// Keeping a game moving when someone has wandered off.
+part of game
+
+// The house waits this long before it moves for a seat, so that people can follow along.
+const house_pause = 2s
+
+// Makes a move, and restarts the clock if the table is now waiting for something else.
+pub fn Game.timed<E>(edit self, now: Moment, move: fn(edit Game) fails E) {
+  before = (@hand_number(), @hand.turn())
+  move(edit self)
+  if (@hand_number(), @hand.turn()) != before { @waiting_since = now }
+}
+
+pub fn Game.set_away(edit self, seat: Int, is_away: Bool) {
+  @seats[seat].is_away = is_away
+  @move_on_if_ready()
+}
+
+pub fn Game.may_hurry(self, seat: Int, now: Moment) -> Bool {
+  claim if result { now - @waiting_since >= 1m }
+
+  not @is_over
+    and not @seats[seat].is_away
+    and @hand.turn() != seat
+    and @house_turn() is none
+    and now - @waiting_since >= patience
+}
+
+// Folds the player who is keeping everyone waiting, or between hands, deals the next.
+pub fn Game.hurry(edit self, seat: Int, now: Moment) {
+  if not @may_hurry(seat, now) {
+    fail calls.invalid("Everyone gets a minute before they're hurried.")
+  }
+
+  slow = @hand.turn() else return @move_on()
+  @seats[slow].is_away = true
+  @hand.choose(slow, :fold)
+}
+
+// The seat whose turn it is, if that's for the house to take.
+fn Game.house_turn(self) -> Int? {
+  seat = try @hand.turn()
+  if @seats[seat].is_played_by_house() { seat } else { none }
+}
+
+pub fn Game.house_time(self) -> Moment? { @house_turn().map(_ => @waiting_since + house_pause) }
+
+pub fn Game.take_house_turn(edit self) {
+  seat = @house_turn() else panic("it's only called at house_time")
+  @hand.choose(seat, :fold)
+}

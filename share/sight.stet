@@ -31,6 +31,7 @@ pub data SeenSeat {
   name: Text,
   chips: Int,
   is_ready: Bool,  // for the next hand
+  is_regular: Bool,
   is_away: Bool,
   last_habit: Habit?,  // This is none until the game is over.
 }

@@ -1,5 +1,6 @@
 import test_tabs { wait }
 import server/scenarios { kill, start }
+import ./account { joined }
 import ./games { party_of }
 import ./main { play }
 import ./playing { at_seat }
@@ -50,5 +51,18 @@ test "the house still folds for someone who sits out after a restart" {
     start([])
     wait(5s)
     expect party.sight(0).hand.holdings[1].choice == some(:fold)
+  })
+}
+
+test "a newcomer can practice with the regulars, who take their own turns" {
+  play(() => {
+    tab = joined("ann").open_tab("/")
+    tab.click("Play a practice game")
+    tab.click("Stay in for 2")
+    expect tab.is_visible("It's Bramble's turn.")
+    wait(6s)
+    tab.click("Next hand")
+    wait(6s)
+    expect tab.is_visible("Hand 2 of 20") and tab.title() == "Your turn · Practice table"
   })
 }

@@ -4,6 +4,7 @@ import server/backend { After, Tx, User }
 import ../share/house_rules { max_seats }
 import ./access
 import ./account
+import ./game/regulars { Regular }
 import ./invite_code
 import ./game/player { Player }
 import ./state { CardTable, State }
@@ -29,6 +30,13 @@ export mutation join(user: User, edit db: State, code: Text) -> Text {
   id
 }
 
+// Seats the first of the house's regulars who isn't here yet.
+export mutation add_regular(user: User, edit db: State, table_id: Text) {
+  table = access.hosted_table(db, user, table_id)
+  free = Regular.all.map(regular => Player.of(regular)).filter(it => not table.has_seat_for(it.id))
+  db.tables.put(table_id, with_player(table, free.first() else fail table_is_full()))
+}
+
 export mutation leave(user: User, edit db: State, table_id: Text) {
   table = access.table(db, user, table_id)
   db.tables.put(table_id, without_player(db, table, user.id))
@@ -43,17 +51,21 @@ data Removal { table_id: Text, player_id: Text, new_code: Text }
 Removal is backend.Change {
   fn save(self, user: User, edit db: State, edit _tx: Tx) {
     table = access.hosted_table(db, user, @table_id)
-    if not table.has_seat_for(@player_id) { fail calls.not_found("They've already left.") }
+    removed = table.players.first_where(player => player.id == @player_id)
+      else fail calls.not_found("They've already left.")
 
-    // They know the old code, and could come straight back with it.
-    db.tables.put(@table_id, CardTable { ..without_player(db, table, @player_id), code: @new_code })
+    // A person knows the old code, and could come straight back with it.
+    code = if removed.regular is none { @new_code } else { table.code }
+    db.tables.put(@table_id, CardTable { ..without_player(db, table, @player_id), code })
   }
 }
 
 fn with_player(table: CardTable, player: Player) -> CardTable {
-  if table.players.size >= max_seats { fail calls.invalid("All {max_seats} seats are taken.") }
+  if table.players.size >= max_seats { fail table_is_full() }
   CardTable { ..table, players: table.players + [player] }
 }
+
+fn table_is_full() -> calls.CallError { calls.invalid("All {max_seats} seats are taken.") }
 
 fn without_player(db: State, table: CardTable, player_id: Str) -> CardTable {
   if player_id == table.host_id {

@@ -77,6 +77,20 @@ test "a guest can leave, and only the host can remove someone or close the table
   })
 }
 
+test "the host can fill the table with regulars, and removing one keeps the code" {
+  play(() => {
+    (ann, bo) = (joined("ann"), joined("bo"))
+    id = table_for([copy ann, copy bo])
+    code = code_of(ann, id)
+    expect bo.send(Server.seats.add_regular(id)) fails e and e.kind is :forbidden
+    for _ in 0..4 { ann.send(Server.seats.add_regular(id)) }
+    expect ann.send(Server.seats.add_regular(id)) fails e and e.message == "All 6 seats are taken."
+    ann.send(Server.seats.remove(id, id_in_seat(ann, id, 3)))
+    expect names_at(bo, id) == ["ann", "bo", "Bramble", "Thistle", "Hazel"]
+    expect code_of(ann, id) == code
+  })
+}
+
 // ## Through the page
 
 test "a host's link takes a newcomer through signing up to a seat" with test_tabs {

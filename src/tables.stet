@@ -11,7 +11,7 @@ pub type TableName = state.TableName
 
 pub data ListedTable { key id: Text, name: Text, players: List<Text> }
 
-pub data Guest { key id: Text, name: Text, is_host: Bool, is_me: Bool }
+pub data Guest { key id: Text, name: Text, is_host: Bool, is_me: Bool, is_regular: Bool }
 
 pub data Lobby {
   id: Text,
@@ -45,6 +45,7 @@ export query lobby(user: User, db: State, table_id: Text) -> Lobby {
       name: player.name,
       is_host: player.id == table.host_id,
       is_me: player.id == user.id,
+      is_regular: player.regular is not none,
     }),
   }
 }

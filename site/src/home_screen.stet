@@ -1,5 +1,6 @@
 // The first screen has a person's tables, and the ways to get another.
 import router
+import ../../src/games
 import ../../src/seats
 import ../../src/tables { ListedTable }
 import ./hare { Hare }
@@ -11,7 +12,7 @@ view HomeScreen() at "/" in Shell {
   <main class="flow">
     <h1>"Your tables"</h1>
     if @my_tables.is_empty() {
-      <p class="empty">"You aren't at a table yet. Open one, or join a friend's."</p>
+      <PracticeOffer/>
     } else {
       <ul class="table-list">
         for table in @my_tables { <TableCard table={table}/> }
@@ -19,6 +20,28 @@ view HomeScreen() at "/" in Shell {
     }
     <div class="columns"><HostForm/> <JoinForm/></div>
   </main>
+}
+
+view PracticeOffer() {
+  <div class="felt dark stack centered">
+    <div class="row">
+      <Hare seat={1}/> <Hare seat={0} ears={:hidden}/> <Hare seat={2} ears={:twitching}/>
+    </div>
+    <p>
+      "You aren't at a table yet. Bramble and Clover, the house's regulars, will show you how it goes."
+    </p>
+    <button
+      class="primary"
+      on.click={
+        id = await Server.tables.open("Practice table")
+        for _ in 0..2 { await Server.seats.add_regular(id) }
+        await Server.games.start(id, :usual)
+        router.push("/tables/{id}")
+      }
+    >
+      "Play a practice game"
+    </button>
+  </div>
 }
 
 view TableCard(table: ListedTable) {

@@ -16,7 +16,16 @@ pub view TableLobby(lobby: Lobby) {
       for seat, guest in lobby.guests key guest.id {
         <Place lobby={lobby} seat={seat} guest={guest}/>
       }
-      for seat in lobby.guests.size..max_seats { <li class="vacant">"Empty seat"</li> }
+      for seat in lobby.guests.size..max_seats {
+        <li class="vacant">
+          "Empty seat"
+          if lobby.is_mine and seat == lobby.guests.size {
+            <button class="small" on.click={await Server.seats.add_regular(lobby.id)}>
+              "Add a regular"
+            </button>
+          }
+        </li>
+      }
     </ul>
   </div>
   <div class="columns">
@@ -32,16 +41,15 @@ view Place(lobby: Lobby, seat: Int, guest: Guest) {
   <li>
     <Hare seat={seat}/>
     <strong>{guest.name}</strong>
-    <small>
-      if guest.is_host { "Host" } else if guest.is_me { "You" } else { "Guest" }
-    </small>
+    <small>{standing(guest)}</small>
     if lobby.is_mine and not guest.is_host {
       <button
         class="ghost icon small"
         aria-label="Remove {guest.name}"
         on.click={
           detail = "The invitation will change, so that they can't use it again."
-          if await dialog.confirm("Remove {guest.name}?", detail: detail, accept: "Remove") {
+          if guest.is_regular
+              or await dialog.confirm("Remove {guest.name}?", detail: detail, accept: "Remove") {
             await Server.seats.remove(lobby.id, guest.id)
           }
         }
@@ -50,6 +58,12 @@ view Place(lobby: Lobby, seat: Int, guest: Guest) {
       </button>
     }
   </li>
+}
+
+fn standing(guest: Guest) -> Str {
+  if guest.is_host { return "Host" }
+  if guest.is_regular { return "House regular" }
+  if guest.is_me { "You" } else { "Guest" }
 }
 
 view InviteCard(code: Str) {
@@ -83,7 +97,9 @@ view StartCard(lobby: Lobby) {
     } else if not lobby.is_mine {
       <p class="muted">"The host will deal when everyone's here."</p>
     } else if lobby.guests.size < 2 {
-      <p class="muted">"You need at least one rival."</p>
+      <p class="muted">
+        "You need a rival. Invite a friend, or add one of the house's regulars, who are played by the computer."
+      </p>
     } else {
       <form on.submit={await Server.games.start(lobby.id, form)}>
         <label>

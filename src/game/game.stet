@@ -12,6 +12,7 @@ import ../../share/sight { SeenGuess, SeenHand, SeenHolding, SeenSeat, SeenStare
 import ./hand { Guess, Hand, Holding }
 import ./luck { Draw, Luck }
 import ./player { Player }
+import ./regulars
 
 data Seat {
   player: Player,
@@ -20,7 +21,7 @@ data Seat {
   crossed_out: List<Mark> = [],
 }
 
-fn Seat.is_played_by_house(self) -> Bool { @is_away }
+fn Seat.is_played_by_house(self) -> Bool { @is_away or @player.regular is not none }
 
 pub type Game {
   seats: List<Seat>,

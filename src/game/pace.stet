@@ -1,4 +1,4 @@
-// Keeping a game moving when someone has wandered off.
+// Keeping a game moving when a seat is a regular's, or its player has wandered off.
 part of game
 
 // The house waits this long before it moves for a seat, so that people can follow along.
@@ -47,5 +47,9 @@ pub fn Game.house_time(self) -> Moment? { @house_turn().map(_ => @waiting_since 
 
 pub fn Game.take_house_turn(edit self) {
   seat = @house_turn() else panic("it's only called at house_time")
-  @hand.choose(seat, :fold)
+  regular = @seats[seat].player.regular else return @hand.choose(seat, :fold)
+  seen = @sight(seat)
+  @hand.holdings[seat].stare = regulars.stare(seen)
+  @guess(seat, regulars.guess(seen))
+  @hand.choose(seat, regular.choice(seen))
 }

@@ -31,6 +31,7 @@ fn seen_seats(seats: [Seat], chips: [Int], last_habits: List<Habit>?) -> List<Se
     name: seats[seat].player.name,
     chips: chips[seat],
     is_ready: seats[seat].is_ready,
+    is_regular: seats[seat].player.regular is not none,
     is_away: seats[seat].is_away,
     last_habit: last_habits.map(habits => habits[seat]),
   })

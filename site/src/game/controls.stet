@@ -50,5 +50,7 @@ view HurryButton(sight: Sight, hand_id: HandId) {
 
 fn awaited(sight: Sight) -> List<Text> {
   if sight.hand.turn is some(seat) { return [sight.seats[seat].name] }
-  sight.seats.filter(seat => not seat.is_ready and not seat.is_away).map(seat => seat.name)
+  sight.seats
+    .filter(seat => not (seat.is_ready or seat.is_away or seat.is_regular))
+    .map(seat => seat.name)
 }

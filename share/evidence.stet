@@ -1,6 +1,7 @@
 // What a player has seen that bears on each active habit. It stops short of drawing conclusions,
 // since that's the game.
 import ./habits { Cards, Habit }
+import ./moves { Mark }
 import ./sight { SeenHand, Sight }
 
 // The finished hands that this seat has played since they last got a new habit.
@@ -38,4 +39,8 @@ pub fn wrong_guesses(sight: Sight) -> List<Habit> {
     some(:wrong(habit)) = hand.holdings[sight.me].guess else return none
     habit
   })
+}
+
+pub fn was_guessed(sight: Sight, mark: Mark) -> Bool {
+  mark.subject == sight.me and wrong_guesses(sight).has(mark.habit)
 }

@@ -45,7 +45,9 @@ test "the next hand can be dealt without someone who hasn't asked for it" {
 test "the house still folds for someone who sits out after a restart" {
   play(() => {
     party = party_of(["ann", "bo"])
-    party.tab(1).click("Sit out")
+    tab = party.tab(1)
+    tab.click("More")
+    tab.click("Sit out")
     party.people[0].send(Server.playing.choose(party.hand(), :stay))
     kill()
     start([])

@@ -157,7 +157,7 @@ test "a player who tries each habit in turn is wrong until they're right, and ev
       expect ann.has_text(css("dialog"), "you win 8 chips and a new habit. If not, it costs you 2.")
       ann.click(habit.label)
       ann.click("Seal my guess")
-      expect ann.is_visible("Your guess, {habit.condition}, is sealed until the next deal.")
+      expect ann.is_visible("Sealed: {habit.label}")
       party.next_hand()
       wait(2s)
       if ann.is_visible("You named it! Your ear twitched on {habit.condition}.") {
@@ -167,6 +167,8 @@ test "a player who tries each habit in turn is wrong until they're right, and ev
       }
 
       expect ann.is_visible("You guessed wrong. Your habit wasn't {habit.condition}.")
+      ann.click(role(:tab, "You"))
+      expect ann.is_disabled("Bring back {habit.label}")
       expect bo.texts(css(".verdict")) == ["ann tried to name their habit, and missed."]
     }
   })
@@ -177,7 +179,7 @@ test "a guess can be withdrawn" {
     party = party_of(["ann", "bo"])
     party.people[0].send(Server.playing.guess(party.hand(), :pair))
     tab = party.tab(0)
-    tab.click("Withdraw it")
+    tab.click("Withdraw your guess of Pair")
     expect tab.is_visible("Name my habit") and party.sight(0).hand.holdings[0].guess is none
   })
 }
@@ -232,6 +234,9 @@ test "what's crossed out is kept for that player, on that rival's page" {
     for label in ["Cross out Pair", "Cross out Odd total", "Bring back Pair"] { tab.click(label) }
     tab.reload()
     expect tab.texts(css(".crossed")) == ["Odd total"]
+    tab.click("Stare at bo")
+    expect tab.texts(css("dialog .crossed")) == ["Odd total"]
+    tab.click("Cancel")
     tab.click(role(:tab, "cy"))
     expect tab.count(css(".crossed")) == 0 and party.sight(2).crossed_out.is_empty()
   })

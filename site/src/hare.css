@@ -11,6 +11,7 @@
 .pale { fill: #fffaf0 }
 .pink { fill: #eba3a0 }
 .ink { fill: #26201f }
+.hat { stroke: #ffffff47 }
 .band { fill: #b8403a }
 .line, .whiskers, .flutter, .question { fill: none; stroke-linecap: round }
 .line { stroke: #4a3a34; stroke-width: 1.6 }

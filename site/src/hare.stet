@@ -34,9 +34,9 @@ view Ear(x: Int, lean: Int) {
 
 view Hat() {
   <g transform="rotate(-5 60 74)">
-    <path class="ink" d="M36 72l-4-54q28-9 56 0l-4 54z"/>
+    <path class="ink hat" d="M36 72l-4-54q28-9 56 0l-4 54z"/>
     <path class="band" d="M35 59h50l-1 12h-48z"/>
-    <ellipse class="ink" cx="60" cy="75" rx="41" ry="7"/>
+    <ellipse class="ink hat" cx="60" cy="75" rx="41" ry="7"/>
     <path class="question" d="M52 31c0-10 16-10 16 0 0 7-8 6-8 13M60 51v.5"/>
   </g>
 }

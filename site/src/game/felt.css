@@ -1,4 +1,4 @@
-.felt { display: grid; grid-template-columns: minmax(0, 1fr); gap: 1rem }
+.felt { display: grid; grid-template-columns: minmax(0, 1fr); gap: 0.75rem }
 .rivals, .near-side, .middle { display: flex; justify-content: center; gap: 0.6rem }
 .middle { align-items: center; gap: 1rem }
 .near-side { flex-wrap: wrap; align-items: center; gap: 0.75rem 1.25rem }

@@ -5,15 +5,15 @@
   align-content: start;
   align-items: start;
   width: 100%;
-  max-width: 84rem;
+  max-width: 74rem;
   margin-inline: auto;
   padding: 0.75rem clamp(0.5rem, 2vw, 1.5rem) 2rem;
 }
 
-header { display: flex; flex-wrap: wrap; grid-column: 1 / -1; gap: 0.25rem 0.75rem; align-items: center; min-height: 2rem }
-h1 { margin: 0; font-size: 1.4rem }
-.badge { margin: 0 }
+header { display: flex; grid-column: 1 / -1; gap: 0.25rem 0.75rem; align-items: center; min-height: 2rem }
+h1 { margin: 0; overflow: hidden; font-size: 1.4rem; text-overflow: ellipsis; white-space: nowrap }
+.badge { margin: 0 auto 0 0 }
 
 @media (width >= 70rem) {
-  .game { grid-template-columns: minmax(0, 1fr) 25rem }
+  .game { grid-template-columns: minmax(0, 1fr) 23rem }
 }

@@ -1,6 +1,9 @@
 // A game that's under way.
+import icons { Icon }
 import widgets/dialog
+import widgets/menus
 import ../../../share/moves { HandId }
+import ../../../share/sight { Sight }
 import ../../../src/games { SeenGame }
 import ../../../src/playing
 import ../../../src/tables { Lobby }
@@ -15,30 +18,32 @@ pub view GameScreen(lobby: Lobby, game: SeenGame) {
     <header>
       <h1>{lobby.name}</h1>
       <p class="badge">"Hand {@sight.hand.number} of {@sight.length}"</p>
-      <div class="row end">
-        if not @sight.seats[@sight.me].is_away {
-          <button class="ghost small" on.click={await Server.playing.set_away(game.hand_id, true)}>
-            "Sit out"
-          </button>
-        }
-        if lobby.is_mine and @sight.hand.is_over() { <EndButton hand_id={game.hand_id}/> }
-      </div>
+      <GameMenu sight={@sight} hand_id={game.hand_id} is_host={lobby.is_mine}/>
     </header>
     <Felt sight={@sight} hand_id={game.hand_id}/>
     <Notebook sight={@sight} hand_id={game.hand_id}/>
   </main>
 }
 
-view EndButton(hand_id: HandId) {
-  <button
-    class="ghost small"
-    on.click={
-      detail = "The chips stand as they are, and every habit is revealed."
-      if await dialog.confirm("End the game now?", detail: detail, accept: "End it") {
-        await Server.games.end_early(hand_id)
-      }
+view GameMenu(sight: Sight, hand_id: HandId, is_host: Bool) {
+  <menus.Menu class="ghost icon" aria-label="More">
+    view label() { <Icon name={icons.ellipsis}/> }
+    if not sight.seats[sight.me].is_away {
+      <menus.MenuItem on.click={await Server.playing.set_away(hand_id, true)}>
+        "Sit out"
+      </menus.MenuItem>
     }
-  >
-    "End the game"
-  </button>
+    if is_host {
+      <menus.MenuItem disabled={not sight.hand.is_over()} on.click={await end_early(hand_id)}>
+        if sight.hand.is_over() { "End the game" } else { "End the game (between hands)" }
+      </menus.MenuItem>
+    }
+  </menus.Menu>
+}
+
+fn end_early(hand_id: HandId) {
+  detail = "The chips stand as they are, and every habit is revealed."
+  if await dialog.confirm("End the game now?", detail: detail, accept: "End it") {
+    await Server.games.end_early(hand_id)
+  }
 }

@@ -1,4 +1,5 @@
 // Naming your own habit, and hearing how everyone's guesses went.
+import icons { Icon }
 import ../../../share/house_rules { guess_penalty, guess_prize }
 import ../../../share/moves { HandId }
 import ../../../share/sight { SeenHand, Sight }
@@ -11,15 +12,21 @@ pub view GuessButton(sight: Sight, hand_id: HandId) {
   var is_asking = false
 
   if sight.hand.holdings[sight.me].guess is some(:sealed(habit)) {
-    <p class="sealed">"Your guess, {habit.condition}, is sealed until the next deal."</p>
-    <button class="small" on.click={await Server.playing.guess(hand_id, none)}>
-      "Withdraw it"
+    <button
+      class="small sealed"
+      aria-label="Withdraw your guess of {habit.label}"
+      on.click={await Server.playing.guess(hand_id, none)}
+    >
+      "Sealed: {habit.label}"
+      <Icon name={icons.x}/>
     </button>
   } else {
     <button class="small" on.click={@is_asking = true}>"Name my habit"</button>
   }
   if @is_asking {
     <HabitDialog
+      sight={sight}
+      subject={sight.me}
       title="What makes your ear twitch?"
       accept="Seal my guess"
       on.pick={await Server.playing.guess(hand_id, value)}

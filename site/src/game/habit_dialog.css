@@ -3,3 +3,4 @@ h2 { overflow-wrap: anywhere }
 .options { display: grid; grid-template-columns: repeat(3, 1fr); gap: 0.4rem }
 .options button { min-height: 2.5rem; padding-inline: 0.25rem }
 .options [aria-pressed=true] { background: var(--primary); color: var(--primary-foreground) }
+.crossed { color: var(--muted-foreground); text-decoration: line-through 2px #d9615a }

@@ -1,8 +1,20 @@
 import widgets/dialog
+import ../../../share/evidence
 import ../../../share/habits { Habit }
+import ../../../share/moves { Mark }
+import ../../../share/sight { Sight }
+import ./exhibits { Exhibits }
 
-// Asks the player to pick one of the habits. `children` explains what for.
-pub view HabitDialog(title: Str, accept: Str, children: view(), on.pick: Habit, on.close) {
+// Asks the player to pick a habit, with their notes on `subject` in view. `children` says what for.
+pub view HabitDialog(
+  sight: Sight,
+  subject: Size,
+  title: Str,
+  accept: Str,
+  children: view(),
+  on.pick: Habit,
+  on.close,
+) {
   var picked: Habit? = none
 
   <dialog.Dialog class="habit-dialog" aria-label={title} on.close={on.close()}>
@@ -15,9 +27,16 @@ pub view HabitDialog(title: Str, accept: Str, children: view(), on.pick: Habit, 
     >
       <h2>{title}</h2>
       children()
+      <Exhibits sight={sight} subject={subject} theory={@picked}/>
       <div class="options" role="group" aria-label="Habits">
         for habit in Habit.all {
-          <button type="button" aria-pressed={@picked == habit} on.click={@picked = habit}>
+          mark = Mark { subject, habit }
+          <button
+            type="button"
+            class.crossed={sight.crossed_out.has(mark) or evidence.was_guessed(sight, mark)}
+            aria-pressed={@picked == habit}
+            on.click={@picked = habit}
+          >
             {habit.label}
           </button>
         }

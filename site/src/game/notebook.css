@@ -16,12 +16,6 @@ h2 { margin: 0; font: 700 1.15rem var(--font-heading) }
 
 .tab-name { max-width: 100%; overflow: hidden; font-size: 0.8rem; text-overflow: ellipsis }
 
-.evidence { display: block; margin: 0 }
-dt { color: var(--foreground); font-size: 0.85rem; font-weight: 600 }
-dd { display: flex; flex-wrap: wrap; gap: 0.2rem; align-items: center; min-height: 2.6rem; margin: 0.1rem 0 0.5rem }
-.exhibit { display: flex; padding: 0.25rem; border-radius: 0.45rem; --card-entrance: none; --card-width: 1.45rem }
-.fits { background: var(--gold); box-shadow: inset 0 0 0 1px #8a6a10 }
-
 .hint { min-height: 2.5em; margin: 0 0 0.4rem; color: var(--muted-foreground); font-size: 0.85rem; line-height: 1.25 }
 
 .suspects {

@@ -2,13 +2,13 @@
 // the thinking to them.
 import icons { Icon }
 import widgets/tabs
-import ../../../share/evidence { Reaction }
-import ../../../share/habits { Cards, Habit }
+import ../../../share/evidence
+import ../../../share/habits { Habit }
 import ../../../share/moves { HandId, Mark }
 import ../../../share/sight { Sight }
 import ../../../src/playing
 import ../hare { Ears, Hare }
-import ./cards { CardPair }
+import ./exhibits { Exhibits }
 import ./words
 
 pub view Notebook(sight: Sight, hand_id: HandId) {
@@ -37,7 +37,7 @@ pub view Notebook(sight: Sight, hand_id: HandId) {
 view NotebookPage(sight: Sight, hand_id: HandId, subject: Size) {
   var theory: Habit? = none
 
-  <Evidence sight={sight} subject={subject} theory={@theory}/>
+  <Exhibits sight={sight} subject={subject} theory={@theory}/>
   <p class="hint">
     if @theory is some(habit) {
       "Ringed: the hands where an ear would twitch on {habit.condition}."
@@ -57,53 +57,9 @@ view NotebookPage(sight: Sight, hand_id: HandId, subject: Size) {
   </ul>
 }
 
-// The hands that a seat has held with its active habit. Those that fit `theory` are ringed.
-pub view Evidence(sight: Sight, subject: Int, theory: Habit?) {
-  <dl class="evidence">
-    if subject == sight.me {
-      for reaction in Reaction.all {
-        <Pile
-          title={pile_title(reaction)}
-          hands={evidence.own_cards_by_reaction(sight, reaction)}
-          theory={theory}
-        />
-      }
-    } else {
-      <Pile
-        title="Twitched on"
-        hands={evidence.cards_by_ear(sight, subject, true)}
-        theory={theory}
-      />
-      <Pile
-        title="Was still on"
-        hands={evidence.cards_by_ear(sight, subject, false)}
-        theory={theory}
-      />
-    }
-  </dl>
-}
-
-table pile_title(reaction: Reaction) -> Str {
-  :read    => "They stared, and were right"
-  :misread => "They stared, and were wrong"
-  :ignored => "Nobody stared"
-}
-
-view Pile(title: Str, hands: List<Cards>, theory: Habit?) {
-  <dt>{title}</dt>
-  <dd aria-label={title}>
-    if hands.is_empty() { <span class="muted">"No hands yet"</span> }
-    for i, cards in hands key i {
-      <span class="exhibit" class.fits={theory?.fits(cards) == true}>
-        <CardPair cards={cards}/>
-      </span>
-    }
-  </dd>
-}
-
 view Suspect(sight: Sight, hand_id: HandId, mark: Mark, edit theory: Habit?) {
   live habit = mark.habit
-  live was_guessed = mark.subject == sight.me and evidence.wrong_guesses(sight).has(@habit)
+  live was_guessed = evidence.was_guessed(sight, mark)
 
   // A mark shows at once, while it's still being saved.
   live saving = Server.playing.cross_out.pending.last_where(call => call.args.mark == mark)

@@ -17,10 +17,10 @@
 
 .has-turn { box-shadow: 0 0 0 2px #fffaf0 }
 .has-won { box-shadow: 0 0 0 2px var(--gold), 0 0 1.5rem #f4c95d66 }
-.has-folded :global(.cards) { opacity: 0.6 }
+.has-folded .held :global(.cards) { opacity: 0.72 }
 
 .head, .held { display: grid; gap: 0.3rem; justify-items: center }
-.ear { padding: 0 0.55rem; border-radius: 1rem; color: var(--felt-muted); font-size: 0.8rem }
+.ear { white-space: nowrap; padding: 0 0.55rem; border-radius: 1rem; color: var(--felt-muted); font-size: 0.8rem }
 .is-twitching { background: var(--gold); color: #2b2105; font-weight: 700 }
 
 .who { max-width: 100%; line-height: 1.3 }
@@ -29,14 +29,16 @@
 .gain { margin-inline-start: 0.35rem; color: #ffb4a8; font-size: 0.85rem; font-weight: 700 }
 .is-up, .has-won .doing { color: var(--gold); font-weight: 700 }
 
-/* These keep their room while they're empty, so that a stare doesn't move the buttons below. */
-.stare { min-height: 1.25rem; max-width: 100%; margin: 0; font-size: 0.85rem; overflow-wrap: anywhere }
-.extra { display: flex; gap: 0.5rem; align-items: center; min-height: 1.9rem }
+/* This keeps its room while it's empty, so that a stare doesn't move the buttons below. */
+.stare { min-height: 1.25rem; max-width: 100%; margin: 0; font-size: 0.8rem; overflow-wrap: anywhere }
 .at-me { padding-inline: 0.5rem; border-radius: 0.7rem; background: #b8403a; font-weight: 700 }
 
+/* A rival's button lies on their cards. */
+.seat:not(.mine) > :is(.held, .extra) { grid-area: 3 / 1 }
+.seat:not(.mine) > .extra { z-index: 1; display: grid; place-items: center; height: calc(var(--card-width) * 1.36) }
+
 .mine .stare { grid-column: 1 / 3; width: 0; min-width: 100% }
-.mine .extra:has(:global(.sealed)) { grid-column: 1 / -1; width: 0; min-width: 100%; justify-content: center }
-.extra :global(.sealed) { margin: 0; font-size: 0.85rem }
+.mine .extra { display: flex; justify-content: center; width: 9.5rem }
 
 .mine {
   --card-width: 3.75rem;

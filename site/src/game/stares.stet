@@ -16,12 +16,19 @@ pub view StareButton(sight: Sight, hand_id: HandId, target: Size) {
   </button>
   if @is_asking {
     <HabitDialog
+      sight={sight}
+      subject={target}
       title="What is {@name} holding?"
       accept="Stare"
       on.pick={await Server.playing.stare(hand_id, Stare { target, bet: value })}
       on.close={@is_asking = false}
     >
       <p>
+        if sight.hand.holdings[target].twitches == true {
+          "Their ear is twitching. "
+        } else {
+          "Their ear is still. "
+        }
         "If their cards fit, you take {stare_prize} chips from them. If not, you pay them {stare_penalty}. "
         "They'll see you staring, but not what you picked."
       </p>

@@ -8,7 +8,7 @@ import ./sight { SeenHand, Sight }
 fn hands_with_habit(sight: Sight, seat: Int) -> List<SeenHand> {
   last_named = sight.past.find_last_where(hand => hand.holdings[seat].guess is some(:right(_)))
   first = last_named.map(index => index + 1) else 0
-  (sight.past[first..] + [sight.hand]).filter(hand => hand.is_over())
+  sight.finished_hands()[first..]
 }
 
 // A rival's cards in the hands when their ear twitched, or else in those when it didn't.

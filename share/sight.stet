@@ -52,3 +52,7 @@ pub fn SeenHand.is_over(self) -> Bool { @turn is none }
 pub fn Sight.rivals(self) -> List<Int> {
   List.filled_by(@seats.size - 1, i => (@me + 1 + i) % @seats.size)
 }
+
+pub fn Sight.finished_hands(self) -> List<SeenHand> {
+  if @hand.is_over() { @past + [@hand] } else { @past }
+}

@@ -1,7 +1,8 @@
 import tasks
-import test_tabs { BrowserTab }
+import test_tabs { BrowserTab, css }
 import server/scenarios { TestClient, kill }
-import ../share/moves { Choice }
+import ../share/habits { Habit }
+import ../share/moves { Choice, Stare }
 import ./account { joined, signed_in }
 import ./main { play }
 import ./playing
@@ -13,10 +14,10 @@ with scenarios
 // People who are playing a game together, by seat. The first is the host.
 pub data Party { table_id: Text, people: List<TestClient> }
 
-pub fn party_of(names: [Str]) -> Party {
+pub fn party_of(names: [Str], length: Length = :short) -> Party {
   people = names.map(name => joined(name))
   table_id = table_for(people)
-  people[0].send(Server.games.start(table_id, :short))
+  people[0].send(Server.games.start(table_id, length))
   Party { table_id, people }
 }
 
@@ -133,5 +134,67 @@ test "a game goes on where it was after the server is killed" {
     kill()
     scenarios.start([])
     expect party.sight(0) == before
+  })
+}
+
+// ## Through the page
+
+test "the results rank the players, share a place in a tie, and tell every habit" with test_tabs {
+  play(() => {
+    party = party_of(["ann", "bo", "cy"])
+    party.play_out(:fold)
+    tab = party.tab(0)
+    for button in ["More", "End the game", "End it"] { tab.click(button) }
+    expect tab.is_visible("cy won the game") and tab.is_visible("Deal the first hand")
+    expect tab.texts(css(".standings strong")) == ["cy", "You", "bo"]
+    expect tab.texts(css(".place")) == ["1st", "2nd", "2nd"]
+    expect tab.texts(css(".final-chips")) == ["52 chips", "49 chips", "49 chips"]
+    habits = party.sight(0).seats.filter_map(seat => seat.last_habit)
+    expect tab.texts(css(".habit"))
+      == [2, 0, 1].map(seat => "Last habit: twitching on {habits[seat].condition}")
+  })
+}
+
+test "the history has each finished hand, newest first" with test_tabs {
+  play(() => {
+    party = party_of(["ann", "bo"])
+    for number in 1..=2 {
+      if number == 2 {
+        is_odd = playing.own_cards(party, 0).total() % 2 == 1
+        bet = if is_odd { Habit.odd } else { Habit.even }
+        party.people[1].send(Server.playing.stare(party.hand(), Stare { target: 0, bet }))
+      }
+
+      party.play_out(:fold)
+      party.next_hand()
+    }
+
+    tab = party.tab(0)
+    tab.click("Hand by hand")
+    expect tab.texts(css(".result")) == ["Won −1", "Folded +1", "Folded −1", "Won +1"]
+    expect tab.texts(css(".entry small:not(.twitched)")) == ["Read you right"]
+    twitches = party.sight(0).past.count(hand => hand.holdings[1].twitches == true)
+    expect tab.count(css(".twitched")) == twitches
+  })
+}
+
+test "the history of the longest game is all there" with test_tabs {
+  play(() => {
+    party = party_of(["ann", "bo"], :long)
+    for _ in 0..30 { party.next_hand() }
+    tab = party.tab(0)
+    tab.click("Hand by hand")
+    expect tab.count(css(".entry")) == 60
+  })
+}
+
+test "each person's list says where their table has got to" with test_tabs {
+  play(() => {
+    (party, late) = (party_of(["ann", "bo"]), joined("cy"))
+    _ = late.send(Server.seats.join(code_of(party.people[0], party.table_id)))
+    _ = late.send(Server.tables.open("Mondays"))
+    statuses = (party.people + [late]).flat_map(it => it.open_tab("/").texts(css(".table-status")))
+    expect statuses
+      == ["Your turn", "Hand 1 of 12", "Waiting for a deal", "You're in the next game"]
   })
 }

@@ -9,7 +9,9 @@ import ./state { CardTable, State }
 
 pub type TableName = state.TableName
 
-pub data ListedTable { key id: Text, name: Text, players: List<Text> }
+pub type Status = between_games | playing_without_me | playing(hand: Int, of: Int) | my_turn
+
+pub data ListedTable { key id: Text, name: Text, players: List<Text>, status: Status }
 
 pub data Guest { key id: Text, name: Text, is_host: Bool, is_me: Bool, is_regular: Bool }
 
@@ -29,7 +31,15 @@ export query mine(user: User, db: State) -> List<ListedTable> {
     id,
     name: table.name,
     players: table.players.map(player => player.name),
+    status: status_of(db, user, table),
   })
+}
+
+fn status_of(db: State, user: User, table: CardTable) -> Status {
+  game_id = table.game_id else return :between_games
+  if not access.is_in_play(db, table) { return :between_games }
+  sight = access.sight(db, user, game_id) else return :playing_without_me
+  if sight.hand.turn == sight.me { :my_turn } else { :playing(sight.hand.number, sight.length) }
 }
 
 export query lobby(user: User, db: State, table_id: Text) -> Lobby {

@@ -12,3 +12,5 @@
 .table-list h2 { margin: 0; font-size: 1.3rem; overflow-wrap: anywhere }
 .table-list p { margin: 0; color: var(--felt-muted); overflow-wrap: anywhere }
 .hares { display: flex; --hare-size: 2.4rem }
+.table-status { justify-self: start; padding: 0.1rem 0.7rem; border-radius: 1rem; background: var(--felt-shade) }
+.my-turn { background: var(--gold); color: #2b2105; font-weight: 700 }

@@ -52,6 +52,14 @@ view TableCard(table: ListedTable) {
       </div>
       <h2>{table.name}</h2>
       <p>{table.players.join(", ")}</p>
+      <span class="table-status" class.my-turn={table.status is :my_turn}>
+        match table.status {
+          :between_games => "Waiting for a deal"
+          :playing_without_me => "You're in the next game"
+          :playing(hand, length) => "Hand {hand} of {length}"
+          :my_turn => "Your turn"
+        }
+      </span>
     </a>
   </li>
 }

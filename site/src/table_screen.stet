@@ -1,7 +1,10 @@
-// One table, which shows its game to those who are playing, and otherwise its lobby.
+// One table, which shows its game to those who are playing, and otherwise the results and the
+// lobby.
 import ../../src/games
 import ../../src/tables
 import ./game/game_screen { GameScreen }
+import ./game/history { History }
+import ./game/results { Results }
 import ./layout { Shell }
 import ./lobby { TableLobby }
 
@@ -15,6 +18,14 @@ view TableScreen(id: Text) at "/tables/{id}" in Shell {
   } else {
     <main class="flow">
       <h1>{@lobby.name}</h1>
+      if @latest is some(game) {
+        <Results sight={game.sight}/>
+        <details>
+          <summary>"Hand by hand"</summary>
+          <History sight={game.sight}/>
+        </details>
+        <h2>"Another game?"</h2>
+      }
       <TableLobby lobby={@lobby}/>
     </main>
   }

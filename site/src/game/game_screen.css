@@ -13,6 +13,7 @@
 header { display: flex; grid-column: 1 / -1; gap: 0.25rem 0.75rem; align-items: center; min-height: 2rem }
 h1 { margin: 0; overflow: hidden; font-size: 1.4rem; text-overflow: ellipsis; white-space: nowrap }
 .badge { margin: 0 auto 0 0 }
+.hands { grid-column: 1 / -1 }
 
 @media (width >= 70rem) {
   .game { grid-template-columns: minmax(0, 1fr) 23rem }

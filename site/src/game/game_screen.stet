@@ -8,6 +8,7 @@ import ../../../src/games { SeenGame }
 import ../../../src/playing
 import ../../../src/tables { Lobby }
 import ./felt { Felt }
+import ./history { History }
 import ./notebook { Notebook }
 
 pub view GameScreen(lobby: Lobby, game: SeenGame) {
@@ -22,6 +23,10 @@ pub view GameScreen(lobby: Lobby, game: SeenGame) {
     </header>
     <Felt sight={@sight} hand_id={game.hand_id}/>
     <Notebook sight={@sight} hand_id={game.hand_id}/>
+    <details class="hands">
+      <summary>"Hand by hand"</summary>
+      <History sight={@sight}/>
+    </details>
   </main>
 }
 

@@ -24,6 +24,8 @@ claim never uses private_rows.read_as except [
   access.now_playing,
   access.make_move,
   access.take_house_turn,
+  state.State.rules,
+  state.State.invariants,
 ]
 
 fn main() {

@@ -50,13 +50,14 @@ pub GameIndexes is store.Indexes<Text, Private<Game>> {
   }
 }
 
+// By id. A game's owner is its table's id.
+pub type Games = store.Table<Text, Private<Game>, store.InMemory, GameIndexes>
+
 pub type State {
   // By user id. Show these to others, and not email addresses.
   pub names: store.Table<Text, UserName> = store.Table(),
   pub tables: store.Table<Text, CardTable, store.InMemory, TableIndexes> = store.Table(),  // by id
-
-  // By id. A game's owner is its table's id.
-  pub games: store.Table<Text, Private<Game>, store.InMemory, GameIndexes> = store.Table(),
+  pub games: Games = store.Table(),
 }
 
 pub State is store.Tables
@@ -82,7 +83,7 @@ pub State is saved_state.Stored {
   // This runs after every change, whichever mutation, job or sign-up made it. If a rule is broken,
   // nothing is saved.
   fn rules(before: State, after: State, edit tx: saved_state.Tx) {
-    State { names, tables, games: _ } = after
+    State { names, tables, games } = after
 
     only_own_name = names.all_changes(before.names, (member_id, _, _) => member_id == tx.user_id)
     tx.guard_rule(
@@ -108,7 +109,42 @@ pub State is saved_state.Stored {
       ids => Set.of(ids).size == ids.size,
     )
     tx.guard_rule("nobody has two seats at a table", has_one_seat)
+
+    keeps_play = all_moves(before, games, (was, game) => game.keeps_what_was_played(was))
+    tx.guard_rule("what has been dealt, chosen or stared never changes", keeps_play)
+
+    replaces_named = all_moves(before, games, (was, game) => game.replaces_just_named_habits(was))
+    tx.guard_rule("a habit changes when it's been named, at the next deal", replaces_named)
+
+    is_own_move =
+      all_moves(before, games, (was, game) => game.moves_only_for(was, tx.user_id, tx.now))
+    tx.guard_rule("nobody moves for another person, except to fold one who is away", is_own_move)
   }
+
+  // A new release also tests these on all the games that it starts with.
+  fn invariants(before: State, after: State, edit checks: saved_state.Checks) {
+    ears_are_true = all_saved(before, after.games, game => game.ears_are_true())
+    checks.guard_rule("an ear twitches on exactly the hands that fit its habit", ears_are_true)
+
+    chips_add_up = all_saved(before, after.games, game => game.chips_add_up())
+    checks.guard_rule("no chip is made or lost", chips_add_up)
+  }
+}
+
+// Tests each game that the change adds or edits.
+fn all_saved(before: State, games: Games, holds: fn(Game) -> Bool) -> Bool {
+  games.all_changes(before.games, (_, _, new_game) => holds(opened(new_game else return true)))
+}
+
+// Tests each game that the change edits, as it was and as it is.
+fn all_moves(before: State, games: Games, holds: fn(Game, Game) -> Bool) -> Bool {
+  games.all_changes(before.games, (_, old_game, new_game) => {
+    holds(opened(old_game else return true), opened(new_game else return true))
+  })
+}
+
+fn opened(stored: Private<Game>) -> read Game {
+  stored.read(private_rows.read_as(stored.owner)) else never
 }
 
 fn only_seat_differs(a: CardTable, b: CardTable, player_id: Str) -> Bool {

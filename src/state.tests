@@ -1,6 +1,9 @@
 // These tests break each rule in `State.rules` on purpose. The mutations never do, so nothing else
 // would notice if a rule were weakened or removed.
 
+import ../share/moves { Stare }
+import ./game/game { Cheat }
+
 fn players(ids: [Str]) -> List<Player> { ids.map(id => Player { id, name: id }) }
 
 fn anns_table(ids: [Str] = ["ann", "bo"], code: Str = "CODE") -> CardTable {
@@ -39,4 +42,50 @@ test "all that a guest can change at a table is their own seat" {
 
 test "nobody has two seats at a table" {
   expect not is_allowed("bo", current => current.tables.put("1", anns_table(["ann", "bo", "bo"])))
+}
+
+// ## Games
+
+// Returns the rule that `user_id` would break by this move, in a game where Ann has folded and
+// guessed her habit. It's `waited` since then. With `is_new`, the game is saved for the first time.
+fn broken_by<E>(
+  user_id: Str,
+  waited: Duration = 0s,
+  is_new: Bool = false,
+  move: fn(edit Game) fails E,
+) -> Text? {
+  var played = game.sample()
+  played.guess(0, :pair)
+  played.choose(0, :fold)
+  var before = State {}, after = State {}
+  if not is_new { before.games.put("1", Private("table", played)) }
+  move(edit played)
+  after.games.put("1", Private("table", played))
+
+  var tx = saved_state.fake_tx(user_id, Moment.epoch() + waited)
+  saved_state.run_rules(before, after, edit tx)
+  tx.broken_rule.map(rule => "{rule.text()}")
+}
+
+table rule_against(how: Cheat) -> (Str, Bool) {
+  :still_an_ear                    => ("an ear twitches on exactly the hands that fit its habit", true)
+  :fold_everyone                   => ("no chip is made or lost", true)
+  :swap_cards or :take_back_a_fold => ("what has been dealt, chosen or stared never changes", false)
+  :swap_habit_early                => ("a habit changes when it's been named, at the next deal", false)
+}
+
+test "each way to cheat breaks its rule" {
+  for how in Cheat.all {
+    (rule, is_new) = rule_against(how)
+    expect broken_by("ann", is_new: is_new, played => game.cheat(edit played, how)) == rule
+  }
+}
+
+test "nobody moves for another person, except to fold one who is away" {
+  expect broken_by("bo", played => played.choose(1, :stay)) is none
+  expect broken_by("cy", played => played.choose(1, :stay)) is not none
+  expect broken_by("cy", played => played.guess(0, :odd)) is not none
+  expect broken_by("cy", played => played.stare(1, Stare { target: 2, bet: :odd })) is not none
+  expect broken_by("cy", 60s, played => played.hurry(2, Moment.epoch() + 60s)) is none
+  expect broken_by("cy", 59s, played => played.hurry(2, Moment.epoch() + 60s)) is not none
 }

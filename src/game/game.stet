@@ -1,5 +1,6 @@
 // A game, from its first deal to its last. Its secrets are in private fields, so the rest of the
 // server can make moves but can't look.
+part fair_play
 part pace
 part seeing
 

@@ -1,9 +1,10 @@
 import server/access_test { Customer }
 import server/scenarios { anonymous, wait }
 import server/two_worlds
+import ../share/habits { Habit }
 import ../share/moves { Mark, Stare }
 import ./account { joined, signed_in }
-import ./games { Party }
+import ./games { Party, party_of }
 import ./main { play }
 import ./people { invited }
 import ./seats { code_of, id_in_seat, table_for }
@@ -34,6 +35,39 @@ test "only staff can tell what a member's email address is" with scenarios {
       () => admin.post_call(Server.people.invite("Ann", "amy@example.com", :member)),
     )
   })
+}
+
+type Secret = guess | bet | note
+
+test "nobody else can tell what a player has guessed, bet on or crossed out" with scenarios {
+  set_time_limit(5m)
+  secret = each(Secret.guess, Secret.bet, Secret.note)
+  two_worlds.run(play, worlds => {
+    party = party_of(["ann", "bo"])
+    (ann, bo, hand) = (party.people[0], party.people[1], party.hand())
+    _ = worlds.secretly_either(
+      owner: ann,
+      outsiders: [copy bo, signed_in("admin"), anonymous()],
+      () => ann.post_call(secret_move(secret, hand, :odd)),
+      () => ann.post_call(secret_move(secret, hand, :even)),
+    )
+
+    bo.send(Server.playing.stare(hand, Stare { target: 0, bet: :odd }))
+    bo.send(Server.playing.guess(hand, :odd))
+    bo.send(Server.playing.cross_out(hand, Mark { subject: 0, habit: :odd }, true))
+    _ = bo.post_call(Server.playing.choose(hand, :stay))
+    _ = bo.post_call(Server.playing.get_ready(hand))
+    _ = bo.post_call(Server.playing.hurry(hand))
+    _ = bo.post_call(Server.games.end_early(hand))
+  })
+}
+
+fn secret_move(secret: Secret, hand: HandId, habit: Habit) -> calls.ExportCall<()> {
+  match secret {
+    :guess => Server.playing.guess(hand, habit)
+    :bet => Server.playing.stare(hand, Stare { target: 1, bet: habit })
+    :note => Server.playing.cross_out(hand, Mark { subject: 1, habit }, true)
+  }
 }
 
 // List what a lower role may use after `except`, so that a route that's added later is refused too.

@@ -137,6 +137,34 @@ test "a game goes on where it was after the server is killed" {
   })
 }
 
+test "a choice is saved once, even if the server crashes or its disk fails" {
+  play(() => {
+    party = party_of(["ann", "bo"])
+    same_call = party.people[0].with_header("idempotency-key", "first-choice")
+    staying = Server.playing.choose(party.hand(), :stay)
+    _ = simulate(() => same_call.post_call(staying))
+    same_call.send(staying)
+    expect party.sight(1).hand.pot == 4 and party.sight(1).hand.turn == 1
+  })
+}
+
+test "if a player chooses just as they're hurried, only one of the two counts" {
+  play(() => {
+    simulate(only: [], () => {
+      party = party_of(["ann", "bo", "cy"])
+      hand = party.hand()
+      scenarios.wait(61s)
+      moves = [
+        Server.playing.choose(hand, :stay),
+        Server.playing.hurry(hand),
+        Server.playing.hurry(hand),
+      ]
+      replies = tasks.map_index(3, seat => party.people[seat].post_call(moves[seat]))
+      expect replies.count(reply => reply.status() == 400) == 2 and party.sight(0).hand.turn == 1
+    })
+  })
+}
+
 // ## Through the page
 
 test "the results rank the players, share a place in a tie, and tell every habit" with test_tabs {

@@ -1,0 +1,136 @@
+// Whole games of generated moves, legal or not, beside a plain model of the chips.
+import random
+import ../../share/habits { Cards }
+import ./regulars { Regular }
+
+type SeatCount = Int where 2 <= it <= 6
+
+fn drawn_luck(edit rng: random.Rng) -> Luck {
+  var deals = List<List<Draw>>()
+  for _ in 0..12 {
+    deals.push(List.filled_by(6, _ => Draw {
+      cards: Cards(1 + rng.below(10), 1 + rng.below(10)),
+      shift: 1 + rng.below(11),
+    }))
+  }
+
+  Luck { habits: List.filled_by(6, _ => Habit.all[rng.below(12)]), deals }
+}
+
+type Kind = stay | fold | stare | guess | cross_out | set_away | hurry | get_ready
+
+data Step { seat: Int, kind: Kind, target: Size, habit: Habit }
+
+fn drawn_step(edit rng: random.Rng, seats: SeatCount) -> Step {
+  Step {
+    seat: rng.below(seats),
+    kind: Kind.all[rng.below(Kind.all.size)],
+    target: rng.below(7),
+    habit: Habit.all[rng.below(12)],
+  }
+}
+
+// Returns the message if the step is refused.
+fn take_step(edit game: Game, step: Step, now: Moment) -> Text? {
+  Step { seat, kind, target, habit } = step
+  if game.house_time() is not none {
+    game.timed(now, current => current.take_house_turn())
+    return none
+  }
+
+  if game.seats[seat].player.regular is not none { return none }
+  game.timed(now, current => match kind {
+    :stay => current.choose(seat, :stay)
+    :fold => current.choose(seat, :fold)
+    :stare => current.stare(seat, Stare { target, bet: habit })
+    :guess => current.guess(seat, habit)
+    :cross_out => current.cross_out(seat, Mark { subject: target, habit }, true)
+    :set_away => current.set_away(seat, target == 0)
+    :hurry => current.hurry(seat, now)
+    :get_ready => current.get_ready(seat)
+  }) catch refusal {
+    return refusal.message
+  }
+
+  none
+}
+
+fn people(seats: SeatCount) -> List<Player> {
+  List.filled_by(seats, seat => Player { id: "{seat}", name: "{seat}" })
+}
+
+// What a seat gains in a finished hand, worked out from the rules as the page states them.
+fn model_gain(hand: Hand, me: Int) -> Int {
+  seats = hand.holdings.size
+  in_turn = List.filled_by(seats, i => (hand.opener + i) % seats)
+  stayers = in_turn.filter(seat => hand.holdings[seat].choice == some(:stay))
+  best = stayers.map(seat => hand.holdings[seat].cards.total()).max() else panic("nobody stayed")
+  winners = stayers.filter(seat => hand.holdings[seat].cards.total() == best)
+  var gain = if stayers.has(me) { -3 } else { -1 }
+  for chip in 0..seats + 2 * stayers.size {
+    if winners[chip % winners.size] == me { gain += 1 }
+  }
+
+  for seat, holding in hand.holdings {
+    if holding.stare is some(stare) {
+      won = if stare.bet.fits(hand.holdings[stare.target].cards) { 2 } else { -3 }
+      if seat == me { gain += won }
+      if stare.target == me { gain -= won }
+    }
+
+    from_each = match holding.guess {
+      some(:right(_)) => 4
+      some(:wrong(_)) => -1
+      else => 0
+    }
+
+    gain += if seat == me { from_each * (seats - 1) } else { -from_each }
+  }
+
+  gain
+}
+
+test "any game keeps the rules, ends, and pays what the model does" (seed: u32, seats: SeatCount) {
+  set_time_limit(2m)
+  var rng = random.new(seed), players = people(seats), now = Moment.epoch()
+  for seat in 1..seats {
+    if rng.chance(0.3) { players[seat] = Player.of(Regular.all[seat - 1]) }
+  }
+
+  var game = Game(players, drawn_luck(edit rng), now)
+  while not game.is_over {
+    (before, step) = (copy game, drawn_step(edit rng, seats))
+    now += 10s
+    if take_step(edit game, step, now) is not none { expect game == before }
+    if game == before { continue }
+    expect game.ears_are_true() and game.chips_add_up() and game.keeps_what_was_played(before)
+    expect game.replaces_just_named_habits(before)
+    expect game.moves_only_for(before, "{step.seat}", now)
+  }
+
+  hands = game.past + [game.hand]
+  expect hands.size == 12
+  expect game.chips() == List.filled_by(seats, seat => 50 + hands.sum(it => model_gain(it, seat)))
+}
+
+test "nothing that a player sees or is refused depends on their habit, until they name it" (
+  seed: u32,
+  seats: SeatCount,
+  other_habit: Habit,
+) {
+  set_time_limit(2m)
+  var rng = random.new(seed), now = Moment.epoch()
+  var luck = drawn_luck(edit rng)
+  var first = Game(people(seats), luck, now)
+  habits = [luck.habits[0], other_habit]
+  luck.habits[0] = other_habit
+  var second = Game(people(seats), luck, now)
+
+  while first.hand_number() <= 4 {
+    expect first.sight(0) == second.sight(0)
+    step = drawn_step(edit rng, seats)
+    if step.seat == 0 and step.kind is :guess and habits.has(step.habit) { continue }
+    now += 10s
+    expect take_step(edit first, step, now) == take_step(edit second, step, now)
+  }
+}

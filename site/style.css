@@ -11,7 +11,12 @@
 }
 
 .brand { font-family: var(--font-heading); font-size: 1.15rem; white-space: nowrap }
-.centered { align-items: center; justify-items: center; text-align: center }
+.bar-buttons { flex-wrap: nowrap; gap: 0.25rem }
+.rules-sheet { width: min(38rem, 100vw); max-width: none }
+.rules-sheet > .row { margin-bottom: 1rem }
+.rules-sheet h1 { margin: 0 }
+.centered { text-align: center }
+.centered > * { align-self: center; justify-self: center }
 .centered .row { justify-content: center }
 h1 { overflow-wrap: anywhere }
 
@@ -28,6 +33,7 @@ h1 { overflow-wrap: anywhere }
 }
 
 @media (width < 48rem) {
+  .brand { font-size: 1rem }
   .felt { padding: 0.6rem; border-width: 0.25rem; border-radius: 1.1rem }
 }
 

@@ -103,6 +103,7 @@ test "a host's link takes a newcomer through signing up to a seat" with test_tab
     expect host.copied() is some(link) and link.starts_with("http") and link.ends_with(path)
 
     friend = open_tab(path, browser: "phone")
+    expect friend.has_text(css("main"), "You've been invited to a table.")
     join_by_form(friend, "bo")
     expect friend.is_visible("You're invited to Fridays")
     friend.click("Take a seat")

@@ -1,4 +1,4 @@
-import test_tabs { css }
+import test_tabs { css, open_tab }
 import server/scenarios { kill, start }
 import ./account { joined }
 import ./main { play }
@@ -32,5 +32,15 @@ test "nobody hosts more than 20 tables" {
     ann = joined("ann")
     for _ in 0..20 { _ = ann.send(Server.tables.open("Fridays")) }
     expect ann.send(Server.tables.open("One more")) fails e and e.message.contains("Close one")
+  })
+}
+
+test "a visitor can read the rules, and a player can without leaving their screen" with test_tabs {
+  play(() => {
+    for tab in [open_tab("/"), joined("ann").open_tab("/")] {
+      tab.click("How to play")
+      expect tab.count(css(".habits li")) == 12
+      expect tab.has_text(css(".rules"), "take 2 chips from them if you're right, and pay them 3")
+    }
   })
 }

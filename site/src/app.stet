@@ -4,11 +4,12 @@ import site
 import ./layout { Layout }
 import ./account_screen
 import ./home_screen
+import ./how_to_play
 import ./join_screen
 import ./people_screen
 import ./reset_screens
-import ./sign_in { SignInForm }
 import ./table_screen
+import ./welcome { Welcome }
 
 const config = site.Config {}
 
@@ -17,7 +18,7 @@ const config = site.Config {}
 view ErrorPage(error: CallError) at else in Layout {
   // If a session has just ended, the layout is already offering a sign-in.
   if error.kind is :signed_out and not Server.session_ended {
-    <main class="flow narrow"><SignInForm/></main>
+    <Welcome/>
   } else {
     <main class="flow narrow">
       <h1>{error.message}</h1>

@@ -5,12 +5,12 @@ pub type Ears = still | twitching | hidden
 
 pub view Hare(seat: Int, ears: Ears = :still) {
   <svg class="hare fur-{seat}" viewBox="0 0 120 140" aria-hidden="true">
+    if ears is :twitching {
+      <path class="flutter" d="M76 14q5-6 12-7M80 24q3-4 8-5M110 62q5-4 7-11"/>
+    }
     if ears is not :hidden {
       <Ear x={45} lean={-9}/>
       <g class.twitching={ears is :twitching}><Ear x={75} lean={9}/></g>
-    }
-    if ears is :twitching {
-      <path class="flutter" d="M76 14q5-6 12-7M80 24q3-4 8-5M110 62q5-4 7-11"/>
     }
     <path class="fur" d="M60 62c22 0 34 18 37 38 3 22-15 35-37 35s-40-13-37-35c3-20 15-38 37-38z"/>
     <ellipse class="pale" cx="60" cy="116" rx="19" ry="14"/>

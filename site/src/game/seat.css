@@ -26,7 +26,8 @@
 .who { max-width: 100%; line-height: 1.3 }
 .who strong { display: block; overflow: hidden; text-overflow: ellipsis; white-space: nowrap }
 .chips, .doing { color: var(--felt-muted); font-size: 0.85rem }
-.gain { margin-inline-start: 0.35rem; color: #ffb4a8; font-size: 0.85rem; font-weight: 700 }
+.chips { white-space: nowrap }
+.gain { display: inline-block; margin-inline-start: 0.35rem; color: #ffb4a8; font-size: 0.85rem; font-weight: 700 }
 .is-up, .has-won .doing { color: var(--gold); font-weight: 700 }
 
 /* This keeps its room while it's empty, so that a stare doesn't move the buttons below. */
@@ -54,6 +55,6 @@
 }
 
 @media (width < 48rem) {
-  .seat { --card-width: 2rem; --hare-size: 3.25rem; flex-basis: 6.5rem; padding: 0.5rem 0.25rem }
-  .mine { --card-width: 3rem; flex: 1; justify-content: space-around }
+  .seat { --card-width: 2rem; --hare-size: 3.25rem; flex: 1 1 6.2rem; max-width: 9rem; padding: 0.5rem 0.25rem }
+  .mine { --card-width: 3rem; flex: 1; column-gap: 0.25rem; justify-content: space-around; max-width: none }
 }

@@ -45,6 +45,8 @@ pub fn invited_table(db: State, code: Str) -> (Text, CardTable) {
 
 // The game from the user's own seat, or none if they weren't dealt in.
 pub fn sight(db: State, user: User, game_id: Str) -> Sight? {
+  claim before Game.sight(game, seat) { game.seat_of(user.id) == seat }
+
   stored = try db.games.get(game_id)
   game = try stored.read(private_rows.read_as(stored.owner))
   game.sight(try game.seat_of(user.id))

@@ -93,7 +93,8 @@ pub State is saved_state.Stored {
 
     is_own_table =
       tables.all_new_values(before.tables, table => table.host_id, id => id == tx.user_id)
-    tx.guard_rule("nobody opens a table in someone else's name", is_own_table)
+    kept_is_own_table = tx.keeps_rule("nobody opens a table in someone else's name", is_own_table)
+    proved require kept_is_own_table
 
     is_own_seat = tables.all_changes(before.tables, (_, old_table, new_table) => {
       previous = old_table else return true

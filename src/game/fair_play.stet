@@ -48,12 +48,6 @@ pub fn Game.moves_only_for(self, before: Game, player_id: Str, now: Moment) -> B
     (is_away == was.is_away or (is_away and now - before.waiting_since >= patience))
       and (moves.choice == old_moves.choice or is_away)
       and moves.stare == old_moves.stare
-      and guessed_habit(moves.guess) == guessed_habit(old_moves.guess)
+      and moves.guess?.habit() == old_moves.guess?.habit()
   })
-}
-
-fn guessed_habit(guess: Guess?) -> Habit? {
-  match try guess {
-    :sealed(habit) | :right(habit) | :wrong(habit) => habit
-  }
 }

@@ -69,6 +69,8 @@ fn dealt(draws: [Draw], habits: [Habit], opener: Size) -> Hand {
 pub fn Game.players(self) -> List<Player> { @seats.map(seat => seat.player) }
 
 pub fn Game.seat_of(self, player_id: Str) -> Int? {
+  claim if result is some(seat) { @seats[seat].player.id == player_id }
+
   @seats.find_where(seat => seat.player.id == player_id)
 }
 
@@ -152,7 +154,21 @@ fn Game.check_hand_is_over(self) {
 fn Game.move_on(edit self) {
   // A habit is replaced if its owner named it, and otherwise stays.
   claim every seat, habit in old @habits {
-    @is_over or (@habits[seat] != habit) == (old @hand.holdings[seat].guess == some(:sealed(habit)))
+    @is_over or (@habits[seat] != habit) == (old @hand.holdings[seat].guess?.habit() == habit)
+  }
+
+  // The new hand's ears follow the new habits, and the old hand's stay as they were.
+  claim every seat, holding in @hand.holdings {
+    @is_over or holding.twitches == @habits[seat].fits(holding.cards)
+  }
+
+  claim every seat, holding in old @hand.holdings {
+    @is_over or @past[@past.size - 1].holdings[seat].twitches == holding.twitches
+  }
+
+  // A guess that's shown to be right is of a habit that its owner no longer has.
+  claim every seat, habit in @habits {
+    @is_over or @past[@past.size - 1].holdings[seat].guess != some(:right(habit))
   }
 
   @hand = judged(@hand, @habits)
@@ -177,7 +193,7 @@ fn Seat.after(self, hand: Hand) -> Seat {
 fn judged(hand: Hand, habits: [Habit]) -> Hand {
   holdings = List.filled_by(hand.holdings.size, seat => {
     holding = hand.holdings[seat]
-    some(:sealed(named)) = holding.guess else return holding
+    named = holding.guess?.habit() else return holding
     Holding { ..holding, guess: if named == habits[seat] { :right(named) } else { :wrong(named) } }
   })
 

@@ -8,6 +8,12 @@ import ../../share/moves { Choice, Stare }
 // What a player has named as their own habit. It's judged at the next deal.
 pub type Guess = sealed(Habit) | right(Habit) | wrong(Habit)
 
+pub fn Guess.habit(self) -> Habit {
+  match self {
+    :sealed(habit) | :right(habit) | :wrong(habit) => habit
+  }
+}
+
 // One player's part in a hand.
 pub data Holding {
   cards: Cards,
@@ -50,6 +56,7 @@ pub fn Hand.is_last_one_in(self, seat: Int) -> Bool {
 // The last one in has won already, so can't fold and leave the pot to nobody.
 pub fn Hand.choose(edit self, seat: Int, choice: Choice) {
   require @turn() == seat
+  claim if @is_over() { @holdings.any(holding => holding.stays()) }
 
   made = if @is_last_one_in(seat) { Choice.stay } else { choice }
   @holdings[seat].choice = made

@@ -11,6 +11,13 @@ pub fn Game.sight(self, me: Int) -> Sight {
     seat == me or result.hand.holdings[seat].twitches == some(holding.twitches)
   }
 
+  // Until everyone has chosen, you see your own cards and no others.
+  claim every seat, seen in result.hand.holdings {
+    (seen.cards is not none) == (seat == me or @hand.is_over())
+  }
+
+  claim result.me == me
+
   Sight {
     me,
     length: @length(),
@@ -47,7 +54,6 @@ fn seen_hand(hand: Hand, number: Int, me: Int) -> SeenHand {
     seen.twitches == (if seat == me { none } else { some(hand.holdings[seat].twitches) })
   }
 
-  // Until everyone has chosen, you see your own cards and no others.
   claim every seat, seen in result.holdings {
     seen.cards
       == (if seat == me or hand.is_over() { some(hand.holdings[seat].cards) } else { none })

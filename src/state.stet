@@ -93,8 +93,8 @@ pub State is saved_state.Stored {
 
     is_own_table =
       tables.all_new_values(before.tables, table => table.host_id, id => id == tx.user_id)
-    kept_is_own_table = tx.keeps_rule("nobody opens a table in someone else's name", is_own_table)
-    proved require kept_is_own_table
+    kept_hosts = tx.keeps_rule("nobody opens a table in someone else's name", is_own_table)
+    proved require kept_hosts
 
     is_own_seat = tables.all_changes(before.tables, (_, old_table, new_table) => {
       previous = old_table else return true
@@ -102,7 +102,9 @@ pub State is saved_state.Stored {
         or (new_table is some(table) and only_seat_differs(previous, table, tx.user_id))
     })
 
-    tx.guard_rule("all that a guest can change at a table is their own seat", is_own_seat)
+    kept_seats =
+      tx.keeps_rule("all that a guest can change at a table is their own seat", is_own_seat)
+    proved require kept_seats
 
     has_one_seat = tables.all_new_values(
       before.tables,
@@ -110,6 +112,17 @@ pub State is saved_state.Stored {
       ids => Set.of(ids).size == ids.size,
     )
     tx.guard_rule("nobody has two seats at a table", has_one_seat)
+
+    is_by_host = games.all_changes(before.games, (_, old_game, new_game) => {
+      table_id = match (old_game, new_game) {
+        (some(stored), none) | (none, some(stored)) => stored.owner
+        else => return true
+      }
+
+      before.tables.get(table_id)?.host_id == tx.user_id
+    })
+
+    tx.guard_rule("only the host starts a game, or clears one away", is_by_host)
 
     keeps_play = all_moves(before, games, (was, game) => game.keeps_what_was_played(was))
     tx.guard_rule("what has been dealt, chosen or stared never changes", keeps_play)

@@ -57,14 +57,21 @@ fn broken_by<E>(
   var played = game.sample()
   played.guess(0, :pair)
   played.choose(0, :fold)
-  var before = State {}, after = State {}
+  var before = State {}
+  before.tables.put("table", anns_table())
   if not is_new { before.games.put("1", Private("table", played)) }
+  var after = copy before
   move(edit played)
   after.games.put("1", Private("table", played))
 
   var tx = saved_state.fake_tx(user_id, Moment.epoch() + waited)
   saved_state.run_rules(before, after, edit tx)
   tx.broken_rule.map(rule => "{rule.text()}")
+}
+
+test "only the host starts a game" {
+  expect broken_by("ann", is_new: true, _ => {}) is none
+  expect broken_by("bo", is_new: true, _ => {}) == "only the host starts a game, or clears one away"
 }
 
 table rule_against(how: Cheat) -> (Str, Bool) {

@@ -108,11 +108,16 @@ pub fn Hand.winnings(self) -> List<Int> {
 pub fn Hand.gains(self) -> List<Int> {
   claim result.size == @holdings.size
   claim if @is_over() and @holdings.any(holding => holding.stays()) { result.sum() == 0 }
+  claim @is_over() or every seat, holding in @holdings { result[seat] == -holding.stake() }
 
   var gains = if @is_over() { @winnings() } else { List.filled(@holdings.size, 0) }
   spec paid_out = gains.sum()
   for seat, holding in @holdings {
     invariant gains.sum() == paid_out - @holdings[..seat].sum(earlier => earlier.stake())
+
+    invariant @is_over() or every other, theirs in @holdings {
+      gains[other] == (if other < seat { -theirs.stake() } else { 0 })
+    }
 
     gains[seat] -= holding.stake()
   }

@@ -47,22 +47,19 @@ pub fn invited_table(db: State, code: Str) -> (Text, CardTable) {
 pub fn sight(db: State, user: User, game_id: Str) -> Sight? {
   claim before Game.sight(game, seat) { game.seat_of(user.id) == seat }
 
-  stored = try db.games.get(game_id)
-  game = try stored.read(private_rows.read_as(stored.owner))
+  game = opened(try db.games.get(game_id))
   game.sight(try game.seat_of(user.id))
 }
 
 pub fn may_hurry(db: State, user: User, game_id: Str, now: Moment) -> Bool {
-  stored = db.games.get(game_id) else return false
-  game = stored.read(private_rows.read_as(stored.owner)) else never
+  game = opened(db.games.get(game_id) else return false)
   game.seat_of(user.id) is some(seat) and game.may_hurry(seat, now)
 }
 
 // The ids of those who are playing at this table now. There are none between games.
 pub fn now_playing(db: State, at: CardTable) -> List<Text> {
   game_id = at.game_id else return []
-  stored = db.games.get(game_id) else panic("a table's game is kept")
-  game = stored.read(private_rows.read_as(stored.owner)) else never
+  game = opened(db.games.get(game_id) else panic("a table's game is kept"))
   if game.is_over { [] } else { game.players().map(player => player.id) }
 }
 
@@ -71,7 +68,7 @@ pub fn is_in_play(db: State, at: CardTable) -> Bool { not now_playing(db, at).is
 // Makes a move from the user's own seat, and saves the game. A query has no `edit db` to call this.
 pub fn make_move<E>(edit db: State, tx: Tx, hand: HandId, move: fn(edit Game, Int) fails E) {
   stored = db.games.get(hand.game_id) else fail not_dealt_in()
-  var game = copy (stored.read(private_rows.read_as(stored.owner)) else never)
+  var game = opened(stored)
   seat = game.seat_of(tx.user_id) else fail not_dealt_in()
   game.check_is_at(hand.number)
   game.timed(tx.now, current => move(edit current, seat))
@@ -80,7 +77,7 @@ pub fn make_move<E>(edit db: State, tx: Tx, hand: HandId, move: fn(edit Game, In
 
 pub fn take_house_turn(edit db: State, edit tx: Tx, game_id: Str) {
   stored = db.games.get(game_id) else panic("a row that's due is there")
-  var game = copy (stored.read(private_rows.read_as(stored.owner)) else never)
+  var game = opened(stored)
   game.timed(tx.now, current => current.take_house_turn())
   db.games.put(game_id, Private(stored.owner, game))
 }
@@ -88,6 +85,10 @@ pub fn take_house_turn(edit db: State, edit tx: Tx, game_id: Str) {
 pub fn check_hosts_game(db: State, user: User, game_id: Str) {
   stored = db.games.get(game_id) else fail not_dealt_in()
   _ = hosted_table(db, user, stored.owner)
+}
+
+fn opened(stored: Private<Game>) -> Game {
+  stored.read(private_rows.read_as(stored.owner)) else never
 }
 
 fn not_dealt_in() -> calls.CallError {

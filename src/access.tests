@@ -45,18 +45,21 @@ test "nobody else can tell what a player has guessed, bet on or crossed out" wit
   two_worlds.run(play, worlds => {
     party = party_of(["ann", "bo"])
     (ann, bo, hand) = (party.people[0], party.people[1], party.hand())
+
+    // A stare's outcome is public, so both bets have to be wrong.
+    wrong = Habit.all.filter(habit => not habit.fits(playing.own_cards(party, 1)))
     _ = worlds.secretly_either(
       owner: ann,
       outsiders: [copy bo, signed_in("admin"), anonymous()],
-      () => ann.post_call(secret_move(secret, hand, :odd)),
-      () => ann.post_call(secret_move(secret, hand, :even)),
+      () => ann.post_call(secret_move(secret, hand, wrong[0])),
+      () => ann.post_call(secret_move(secret, hand, wrong[1])),
     )
 
     bo.send(Server.playing.stare(hand, Stare { target: 0, bet: :odd }))
     bo.send(Server.playing.guess(hand, :odd))
     bo.send(Server.playing.cross_out(hand, Mark { subject: 0, habit: :odd }, true))
-    _ = bo.post_call(Server.playing.choose(hand, :stay))
-    _ = bo.post_call(Server.playing.get_ready(hand))
+    for person in party.people { person.send(Server.playing.choose(hand, :stay)) }
+    bo.send(Server.playing.get_ready(hand))
     _ = bo.post_call(Server.playing.hurry(hand))
     _ = bo.post_call(Server.games.end_early(hand))
   })

@@ -13,6 +13,7 @@ import server/http
 import server/private_rows
 import server/saved_state
 import ./access
+import ./game/game
 import ./people
 import ./routes
 import ./state { database }
@@ -27,6 +28,9 @@ claim never uses private_rows.read_as except [
   state.State.rules,
   state.State.invariants,
 ]
+
+// Nothing else can look at a game from a seat, so no move can answer with a rival's view.
+claim never uses game.Game.sight except [access.sight, game.Game.take_house_turn]
 
 fn main() {
   system.private_file_modes()  // so that this machine's other users can't read what it saves

@@ -54,7 +54,7 @@ pub GameIndexes is store.Indexes<Text, Private<Game>> {
 pub type Games = store.Table<Text, Private<Game>, store.InMemory, GameIndexes>
 
 pub type State {
-  // By user id. Show these to others, and not email addresses.
+  // By user id. Others are shown these, and not email addresses.
   pub names: store.Table<Text, UserName> = store.Table(),
   pub tables: store.Table<Text, CardTable, store.InMemory, TableIndexes> = store.Table(),  // by id
   pub games: Games = store.Table(),
@@ -69,8 +69,7 @@ pub const store_options: saved_state.Options = saved_state.Options {
   members: members.Options {
     token_transport: :cookie,
     names: :confirmed_emails,
-    // So that an admin who leaves can be removed by another. Any admin can then demote or disable
-    // the rest, so say that in your README.
+    // So that an admin who leaves can be removed by another.
     top_role: Role.admin.rank(),
   },
 }

@@ -19,7 +19,7 @@ pub data Lobby {
   id: Text,
   name: Text,
   code: Text,
-  is_mine: Bool,
+  is_host: Bool,
   is_in_play: Bool,
   guests: List<Guest>,
 }
@@ -48,7 +48,7 @@ export query lobby(user: User, db: State, table_id: Text) -> Lobby {
     id: table_id,
     name: table.name,
     code: invite_code.hyphenated(table.code),
-    is_mine: access.is_host(user, table),
+    is_host: access.is_host(user, table),
     is_in_play: access.is_in_play(db, table),
     guests: table.players.map(player => Guest {
       id: player.id,

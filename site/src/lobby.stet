@@ -19,7 +19,7 @@ pub view TableLobby(lobby: Lobby) {
       for seat in lobby.guests.size..max_seats {
         <li class="vacant">
           "Empty seat"
-          if lobby.is_mine and seat == lobby.guests.size {
+          if lobby.is_host and seat == lobby.guests.size {
             <button class="small" on.click={await Server.seats.add_regular(lobby.id)}>
               "Add a regular"
             </button>
@@ -33,7 +33,7 @@ pub view TableLobby(lobby: Lobby) {
     <StartCard lobby={lobby}/>
   </div>
   <div>
-    if lobby.is_mine { <CloseButton lobby={lobby}/> } else { <LeaveButton lobby={lobby}/> }
+    if lobby.is_host { <CloseButton lobby={lobby}/> } else { <LeaveButton lobby={lobby}/> }
   </div>
 }
 
@@ -42,7 +42,7 @@ view Place(lobby: Lobby, seat: Int, guest: Guest) {
     <Hare seat={seat}/>
     <strong>{guest.name}</strong>
     <small>{standing(guest)}</small>
-    if lobby.is_mine and not guest.is_host {
+    if lobby.is_host and not guest.is_host {
       <button
         class="ghost icon small"
         aria-label="Remove {guest.name}"
@@ -94,7 +94,7 @@ view StartCard(lobby: Lobby) {
     <h2>"The next game"</h2>
     if lobby.is_in_play {
       <p class="muted">"A game is under way. You'll be dealt into the next one."</p>
-    } else if not lobby.is_mine {
+    } else if not lobby.is_host {
       <p class="muted">"The host will deal when everyone's here."</p>
     } else if lobby.guests.size < 2 {
       <p class="muted">

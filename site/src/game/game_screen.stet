@@ -19,7 +19,7 @@ pub view GameScreen(lobby: Lobby, game: SeenGame) {
     <header>
       <h1>{lobby.name}</h1>
       <p class="badge">"Hand {@sight.hand.number} of {@sight.length}"</p>
-      <GameMenu sight={@sight} hand_id={game.hand_id} is_host={lobby.is_mine}/>
+      <GameMenu sight={@sight} hand_id={game.hand_id} is_host={lobby.is_host}/>
     </header>
     <Felt sight={@sight} hand_id={game.hand_id}/>
     <Notebook sight={@sight} hand_id={game.hand_id}/>

@@ -216,6 +216,31 @@ test "the history of the longest game is all there" with test_tabs {
   })
 }
 
+test "a tab that sleeps through the end of a game wakes up in the next" with test_tabs {
+  play(() => {
+    party = party_of(["ann", "bo", "cy"])
+    tab = party.tab(1)
+    tab.hide()
+    party.play_out()
+    party.people[0].send(Server.games.end_early(party.hand()))
+    party.people[2].send(Server.seats.leave(party.table_id))
+    party.people[0].send(Server.games.start(party.table_id, :usual))
+    tab.show()
+    expect tab.is_visible("Hand 1 of 20")
+    expect tab.texts(css("[role=tab][aria-selected=true]")) == ["ann"]
+  })
+}
+
+test "a player can invite a latecomer without leaving the game" with test_tabs {
+  play(() => {
+    party = party_of(["ann", "bo"])
+    tab = party.tab(1)
+    for button in ["More", "Copy the invitation"] { tab.click(button) }
+    code = code_of(party.people[0], party.table_id)
+    expect tab.copied() is some(link) and link.ends_with("/join/{code}")
+  })
+}
+
 test "each person's list says where their table has got to" with test_tabs {
   play(() => {
     (party, late) = (party_of(["ann", "bo"]), joined("cy"))

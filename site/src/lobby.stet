@@ -72,21 +72,20 @@ view InviteCard(code: Str) {
     <p class="muted">"Send them the link, or read out this code."</p>
     <div class="row">
       <strong class="invite-code">{code}</strong>
-      <button
-        class="end"
-        on.click={
-          if await Clipboard.write("{window.origin}/join/{code}") {
-            toasts.show("The link is copied.", kind: :success)
-          } else {
-            toasts.show("Your browser wouldn't copy it. Give them the code instead.", kind: :error)
-          }
-        }
-      >
+      <button class="end" on.click={await copy_invitation(code)}>
         <Icon name={icons.link}/>
         "Copy link"
       </button>
     </div>
   </section>
+}
+
+pub fn copy_invitation(code: Text) {
+  if await Clipboard.write("{window.origin}/join/{code}") {
+    toasts.show("The link is copied.", kind: :success)
+  } else {
+    toasts.show("Your browser wouldn't copy it. The code is {code}.", kind: :error, duration: 0s)
+  }
 }
 
 view StartCard(lobby: Lobby) {

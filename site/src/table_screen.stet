@@ -14,7 +14,7 @@ view TableScreen(id: Text) at "/tables/{id}" in Shell {
 
   <title>{@lobby.name}</title>
   if @latest is some(game) and not game.sight.is_over {
-    <GameScreen lobby={@lobby} game={game}/>
+    <GameScreen key={game.hand_id.game_id} lobby={@lobby} game={game}/>
   } else {
     <main class="flow">
       <h1>{@lobby.name}</h1>

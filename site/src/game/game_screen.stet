@@ -7,6 +7,7 @@ import ../../../share/sight { Sight }
 import ../../../src/games { SeenGame }
 import ../../../src/playing
 import ../../../src/tables { Lobby }
+import ../lobby { copy_invitation }
 import ./felt { Felt }
 import ./history { History }
 import ./notebook { Notebook }
@@ -19,7 +20,7 @@ pub view GameScreen(lobby: Lobby, game: SeenGame) {
     <header>
       <h1>{lobby.name}</h1>
       <p class="badge">"Hand {@sight.hand.number} of {@sight.length}"</p>
-      <GameMenu sight={@sight} hand_id={game.hand_id} is_host={lobby.is_host}/>
+      <GameMenu lobby={lobby} sight={@sight} hand_id={game.hand_id}/>
     </header>
     <Felt sight={@sight} hand_id={game.hand_id}/>
     <Notebook sight={@sight} hand_id={game.hand_id}/>
@@ -30,7 +31,7 @@ pub view GameScreen(lobby: Lobby, game: SeenGame) {
   </main>
 }
 
-view GameMenu(sight: Sight, hand_id: HandId, is_host: Bool) {
+view GameMenu(lobby: Lobby, sight: Sight, hand_id: HandId) {
   <menus.Menu class="ghost icon" aria-label="More">
     view label() { <Icon name={icons.ellipsis}/> }
     if not sight.seats[sight.me].is_away {
@@ -38,7 +39,8 @@ view GameMenu(sight: Sight, hand_id: HandId, is_host: Bool) {
         "Sit out"
       </menus.MenuItem>
     }
-    if is_host {
+    <menus.MenuItem on.click={await copy_invitation(lobby.code)}>"Copy the invitation"</menus.MenuItem>
+    if lobby.is_host {
       <menus.MenuItem disabled={not sight.hand.is_over()} on.click={await end_early(hand_id)}>
         if sight.hand.is_over() { "End the game" } else { "End the game (between hands)" }
       </menus.MenuItem>

@@ -201,6 +201,8 @@ test "the history has each finished hand, newest first" with test_tabs {
     tab.click("Hand by hand")
     expect tab.texts(css(".result")) == ["Won −1", "Folded +1", "Folded −1", "Won +1"]
     expect tab.texts(css(".entry small:not(.twitched)")) == ["Read you right"]
+    first = party.sight(0).past[0].holdings[1].cards else never
+    expect tab.texts(css(".entry .face"))[6..] == ["{first.low}", "{first.high}"]
     twitches = party.sight(0).past.count(hand => hand.holdings[1].twitches == true)
     expect tab.count(css(".twitched")) == twitches
   })

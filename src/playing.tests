@@ -32,11 +32,13 @@ test "the host deals, and everyone's screen follows the turns" {
     expect bo.is_visible("Waiting for ann") and not bo.is_visible("Fold")
     expect ann.title() == "Your turn · Fridays" and bo.title() == "Fridays"
 
+    expect ann.is_visible("Your turn. You're holding {own_cards(party, 0).total()}.")
     ann.click("Fold")
     wait(2s)
     bo.click("Take the pot")
     expect bo.is_visible("You took the pot unopposed, holding {own_cards(party, 1).total()}.")
     expect at_seat(bo, "You", ".chips") == ["51 chips"] and at_seat(bo, "ann", ".gain") == ["−1"]
+    expect at_seat(bo, "You", ".doing") == ["Won 4"]
     bo.click("Next hand")
     expect bo.is_visible("Waiting for ann")
     wait(2s)
@@ -135,6 +137,8 @@ test "a stare is seen by its target, and is settled when the cards are shown" {
     }
 
     ann.click("Stare at bo")
+    ear = if party.sight(2).hand.holdings[1].twitches == true { "twitching" } else { "still" }
+    expect ann.has_text(css("dialog"), "Their ear is {ear}.")
     ann.click(bet)
     ann.click(css("dialog button.primary"))
     expect at_seat(ann, "You", ".stare") == ["Staring at bo: {bet}"]
@@ -146,6 +150,12 @@ test "a stare is seen by its target, and is settled when the cards are shown" {
     expect at_seat(bo, "ann", ".stare") == [if is_right { "Read you right" } else { "Misread you" }]
     expect at_seat(bo, "You", ".chips") == [if is_right { "47 chips" } else { "52 chips" }]
   })
+}
+
+// A habit that would have made this seat's ear do the opposite of what Ann sees it doing.
+fn a_wrong_guess(party: Party, seat: Int) -> Habit {
+  (cards, twitches) = (own_cards(party, seat), party.sight(0).hand.holdings[seat].twitches)
+  Habit.all.first_where(habit => habit.fits(cards) != twitches) else never
 }
 
 test "a player who tries each habit in turn is wrong until they're right, and everyone hears" {
@@ -163,6 +173,11 @@ test "a player who tries each habit in turn is wrong until they're right, and ev
       if ann.is_visible("You named it! Your ear twitched on {habit.condition}.") {
         expect bo.texts(css(".verdict"))
           == ["ann named it! Their ear twitched on {habit.condition}."]
+        party.people[1].send(Server.playing.guess(party.hand(), a_wrong_guess(party, 1)))
+        party.play_out()
+        party.people[0].send(Server.games.end_early(party.hand()))
+        wait(2s)
+        expect bo.texts(css(".standings .badge")) == ["Named 1 habit"]
         return
       }
 

@@ -225,3 +225,22 @@ pub fn cheat(edit game: Game, how: Cheat) {
     :fold_everyone => for edit holding in game.hand.holdings { holding.choice = :fold }
   }
 }
+
+test "on a regular's turn they stare, guess and choose" {
+  luck = stacked([(:pair, 7, 7), (:odd, 4, 9)], hands: 4)
+  var game = Game(players(["ann"]) + [Player.of(:thistle)], luck, Moment.epoch())
+  for _ in 0..4 {
+    game.stare(0, Stare { target: 1, bet: :odd })
+    while game.hand.turn() is some(seat) {
+      if seat == 0 { game.choose(0, :stay) } else { game.take_house_turn() }
+    }
+
+    game.get_ready(0)
+  }
+
+  // Thistle's 4 and 9 fit three habits, of which a wide gap is the first. Ann's 7 and 7 fit four,
+  // and most of the hands that those allow have an even total.
+  thistles = game.hand.holdings[1]
+  expect thistles.guess == some(:wrong(:wide_gap))
+  expect thistles.stare == Stare { target: 0, bet: :even }
+}

@@ -39,7 +39,9 @@ view GameMenu(lobby: Lobby, sight: Sight, hand_id: HandId) {
         "Sit out"
       </menus.MenuItem>
     }
-    <menus.MenuItem on.click={await copy_invitation(lobby.code)}>"Copy the invitation"</menus.MenuItem>
+    <menus.MenuItem on.click={await copy_invitation(lobby.code)}>
+      "Copy the invitation"
+    </menus.MenuItem>
     if lobby.is_host {
       <menus.MenuItem disabled={not sight.hand.is_over()} on.click={await end_early(hand_id)}>
         if sight.hand.is_over() { "End the game" } else { "End the game (between hands)" }

@@ -48,6 +48,6 @@ table ordinal(place: Int) -> Text {
 
 fn headline(sight: Sight) -> Text {
   winners = sight.hand.order.sorted().filter(seat => place(sight, seat) == 1)
-  who = words.listed(winners.map(seat => words.name(sight, seat)))
+  who = words.names(sight, winners)
   if winners.size > 1 { "{who} tied for the win" } else { "{who} won the game" }
 }

@@ -12,15 +12,24 @@ pub fn signed(count: Int) -> Text {
 }
 
 // As in "Ann, Bo and Cy".
-pub fn listed(names: [Text]) -> Text {
-  if names.size < 2 { return names.join("") }
-  "{names[..names.size - 1].join(", ")} and {names[names.size - 1]}"
+pub fn listed(items: [Text]) -> Text {
+  if items.size < 2 { return items.join("") }
+  "{items[..items.size - 1].join(", ")} and {items[items.size - 1]}"
+}
+
+// Names these seats at the start of a sentence, as in "Bo and you".
+pub fn names(sight: Sight, seats: [Int]) -> Text {
+  listed(seats.map(seat => if seat == sight.me and seat != seats[0] {
+    "you"
+  } else {
+    name(sight, seat)
+  }))
 }
 
 // Says who took the pot of a hand that's over.
 pub fn outcome(sight: Sight, hand: SeenHand) -> Text {
   winners = hand.order.filter(seat => hand.holdings[seat].winnings > 0)
-  who = listed(winners.map(seat => name(sight, seat)))
+  who = names(sight, winners)
   total = hand.holdings[winners[0]].cards?.total() else panic("the hand is over")
   if winners.size > 1 { return "{who} split the pot with {total}." }
   if hand.holdings.count(holding => holding.choice == some(:stay)) == 1 {

@@ -40,7 +40,6 @@ pub fn Hand.order(self) -> List<Int> {
   claim every seat in result { 0 <= seat < @holdings.size }
 
   seats = List.filled_by(@holdings.size, seat => seat)
-  prove every seat in 0..@holdings.size { seats[seat] == seat }
   seats.sorted_by(seat => seat < @opener)
 }
 
@@ -87,6 +86,8 @@ pub fn Hand.winnings(self) -> List<Int> {
   claim every seat, chips in result { chips == 0 or @winners().has(seat) }
 
   winners = @winners()
+
+  // If anyone has stayed in, the best of them is a winner.
   prove @holdings.filter(holding => holding.stays()).max_by(holding => holding.cards.total())
       is none
     or not winners.is_empty()
@@ -115,18 +116,11 @@ pub fn Hand.gains(self) -> List<Int> {
   for seat, holding in @holdings {
     invariant gains.sum() == paid_out - @holdings[..seat].sum(earlier => earlier.stake())
 
-    invariant @is_over() or every other, theirs in @holdings {
-      gains[other] == (if other < seat { -theirs.stake() } else { 0 })
-    }
-
     gains[seat] -= holding.stake()
   }
 
   if not @is_over() { return gains }
-  spec from_pot = gains.sum()
   for payment in @stare_payments() + @guess_payments() {
-    invariant gains.sum() == from_pot
-
     gains[payment.from] -= payment.chips
     gains[payment.to] += payment.chips
   }

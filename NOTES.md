@@ -18,8 +18,8 @@ Secrets
 - Nobody is shown anyone's habit while it's active. That includes the host and the site's admins.
 - Nobody sees a rival's cards until the hand is over.
 - Only you see what your stare bet on, what you guessed wrongly, and what you've crossed out.
-- Only the people at a table see it, and only those who were dealt in see its game. There are no
-  spectators, since they'd see every ear.
+- Only the people at a table see it, though its invitation shows its name and who is there. Only those
+  who were dealt in see its game. There are no spectators, since they'd see every ear.
 - The house's regulars know only what a person in their seat would.
 
 Play
@@ -57,4 +57,10 @@ Tables
 - The next hand is dealt when everyone is ready. After a minute's wait, any other player can deal it
   anyway, or fold the player whose turn it is, who then sits out until they say that they're back.
 - Someone who sits out still pays the ante, and their ear still twitches.
+- The house takes two seconds over a regular's turn, or the turn of someone who sits out. Regulars are
+  always ready, but no hand is dealt unless a person asks for it.
+- A regular stares only at a twitching ear, and only when fairly sure.
+- The notebook sorts the evidence, but never rules a habit out, apart from your own wrong guesses. Its
+  page on a player starts afresh when they get a new habit.
+- When a game ends, everyone who played sees each player's last habit. Equal chips share a place.
 - Staff and admins look after accounts, and have no powers at any table.

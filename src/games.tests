@@ -115,13 +115,14 @@ test "a move from an earlier hand or game is refused" {
 
 test "one hand is dealt when everyone gets ready at once" {
   play(() => {
-    simulate(only: [], () => {
-      party = party_of(["ann", "bo", "cy"])
-      party.play_out()
-      hand = party.hand()
-      _ = tasks.map_index(6, i => party.people[i % 3].post_call(Server.playing.get_ready(hand)))
-      expect party.hand().number == 2 and party.sight(0).seats.all(seat => not seat.is_ready)
-    })
+    party = party_of(["ann", "bo", "cy"])
+    party.play_out()
+    hand = party.hand()
+    _ = simulate(
+      only: [],
+      () => tasks.map_index(6, i => party.people[i % 3].post_call(Server.playing.get_ready(hand))),
+    )
+    expect party.hand().number == 2 and party.sight(0).seats.all(seat => not seat.is_ready)
   })
 }
 
@@ -150,18 +151,19 @@ test "a choice is saved once, even if the server crashes or its disk fails" {
 
 test "if a player chooses just as they're hurried, only one of the two counts" {
   play(() => {
-    simulate(only: [], () => {
-      party = party_of(["ann", "bo", "cy"])
-      hand = party.hand()
-      scenarios.wait(61s)
-      moves = [
-        Server.playing.choose(hand, :stay),
-        Server.playing.hurry(hand),
-        Server.playing.hurry(hand),
-      ]
-      replies = tasks.map_index(3, seat => party.people[seat].post_call(moves[seat]))
-      expect replies.count(reply => reply.status() == 400) == 2 and party.sight(0).hand.turn == 1
-    })
+    party = party_of(["ann", "bo", "cy"])
+    hand = party.hand()
+    scenarios.wait(61s)
+    moves = [
+      Server.playing.choose(hand, :stay),
+      Server.playing.hurry(hand),
+      Server.playing.hurry(hand),
+    ]
+    replies = simulate(
+      only: [],
+      () => tasks.map_index(3, seat => party.people[seat].post_call(moves[seat])),
+    )
+    expect replies.count(reply => reply.status() == 400) == 2 and party.sight(0).hand.turn == 1
   })
 }
 

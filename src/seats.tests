@@ -40,15 +40,16 @@ test "a code gets a friend one seat, however they type it and however often" {
 
 test "seven friends race for five seats, and five get one" {
   play(() => {
-    simulate(only: [], () => {
-      ann = joined("ann")
-      id = table_for([copy ann])
-      code = code_of(ann, id)
-      friends = ["bo", "cy", "di", "ed", "flo", "gus", "hal"].map(name => joined(name))
-      replies = tasks.map_index(friends.size, i => friends[i].post_call(Server.seats.join(code)))
-      expect replies.count(reply => reply.contains("All 6 seats are taken.")) == 2
-      expect names_at(ann, id).size == 6
-    })
+    ann = joined("ann")
+    id = table_for([copy ann])
+    code = code_of(ann, id)
+    friends = ["bo", "cy", "di", "ed", "flo", "gus", "hal"].map(name => joined(name))
+    replies = simulate(
+      only: [],
+      () => tasks.map_index(friends.size, i => friends[i].post_call(Server.seats.join(code))),
+    )
+    expect replies.count(reply => reply.contains("All 6 seats are taken.")) == 2
+    expect names_at(ann, id).size == 6
   })
 }
 

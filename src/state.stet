@@ -123,6 +123,21 @@ pub State is saved_state.Stored {
 
     tx.guard_rule("only the host starts a game, or clears one away", is_by_host)
 
+    stays_over = all_moves(before, games, (was, game) => not was.is_over or game == was)
+    tx.guard_rule("a game that's over never changes", stays_over)
+
+    ends_when_due = games.all_changes(before.games, (_, old_game, new_game) => {
+      stored = old_game else return true
+      game = opened(new_game else return opened(stored).is_over)
+      is_host = before.tables.get(stored.owner)?.host_id == tx.user_id
+      game.ends_only_when_due(opened(stored), is_by_host: is_host)
+    })
+
+    tx.guard_rule("a game lasts until its last hand, or until the host ends it", ends_when_due)
+
+    is_as_shuffled = all_moves(before, games, (was, game) => game.deals_as_shuffled(was))
+    tx.guard_rule("hands are dealt one at a time, as they were shuffled", is_as_shuffled)
+
     keeps_play = all_moves(before, games, (was, game) => game.keeps_what_was_played(was))
     tx.guard_rule("what has been dealt, chosen or stared never changes", keeps_play)
 

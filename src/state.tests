@@ -46,6 +46,24 @@ test "nobody has two seats at a table" {
 
 // ## Games
 
+// Returns the rule that `user_id` would break by saving `game` in place of `was`. Either may be
+// none, for a game that's new or is cleared away. The first player is the table's host.
+pub fn rule_broken(was: Game?, game: Game?, user_id: Str, now: Moment) -> Text? {
+  seated = (was else game else never).players()
+  var before = State {}
+  before.tables.put("table", CardTable { ..anns_table(), host_id: seated[0].id, players: seated })
+  if was is some(saved) { before.games.put("1", Private("table", saved)) }
+  var after = copy before, tx = saved_state.fake_tx(user_id, now)
+  if game is some(saved) {
+    after.games.put("1", Private("table", saved))
+  } else {
+    after.games.remove("1")
+  }
+
+  saved_state.run_rules(before, after, edit tx)
+  tx.broken_rule.map(rule => "{rule.text()}")
+}
+
 // Returns the rule that `user_id` would break by this move, in a game where Ann has folded and
 // guessed her habit. It's `waited` since then. With `is_new`, the game is saved for the first time.
 fn broken_by<E>(
@@ -57,16 +75,9 @@ fn broken_by<E>(
   var played = game.sample()
   played.guess(0, :pair)
   played.choose(0, :fold)
-  var before = State {}
-  before.tables.put("table", anns_table())
-  if not is_new { before.games.put("1", Private("table", played)) }
-  var after = copy before
+  was = if is_new { none } else { some(copy played) }
   move(edit played)
-  after.games.put("1", Private("table", played))
-
-  var tx = saved_state.fake_tx(user_id, Moment.epoch() + waited)
-  saved_state.run_rules(before, after, edit tx)
-  tx.broken_rule.map(rule => "{rule.text()}")
+  rule_broken(was, played, user_id, Moment.epoch() + waited)
 }
 
 test "only the host starts a game" {

@@ -30,12 +30,36 @@ pub fn Game.keeps_what_was_played(self, before: Game) -> Bool {
 }
 
 pub fn Game.replaces_just_named_habits(self, before: Game) -> Bool {
-  was_dealt = @past.size > before.past.size
+  was_dealt = @was_dealt_since(before)
   before.hand.order().all(seat => {
     was_named = before.hand.holdings[seat].guess == some(:sealed(before.habits[seat]))
     (@habits[seat] != before.habits[seat]) == (was_dealt and was_named)
   })
 }
+
+// The end reveals every habit, so it comes only between hands, and early only if the host says so.
+pub fn Game.ends_only_when_due(self, before: Game, is_by_host: Bool) -> Bool {
+  if before.is_over or not @is_over { return true }
+  before.hand.is_over()
+    and not @was_dealt_since(before)
+    and (is_by_host or before.deals_left.is_empty())
+}
+
+// Hands are dealt one at a time, from the shuffle that the game began with. So nobody can bring the
+// end nearer by dropping some.
+pub fn Game.deals_as_shuffled(self, before: Game) -> Bool {
+  if not @was_dealt_since(before) {
+    return if @is_over { @deals_left.is_empty() } else { @deals_left == before.deals_left }
+  }
+
+  draws = before.deals_left.first() else return false
+  before.hand.is_over()
+    and @past.size == before.past.size + 1
+    and @deals_left == before.deals_left[1..]
+    and every seat, holding in @hand.holdings { holding.cards == draws[seat].cards }
+}
+
+fn Game.was_dealt_since(self, before: Game) -> Bool { @past.size > before.past.size }
 
 // Whether the change leaves every other person's moves to them. Someone who sits out may be folded.
 pub fn Game.moves_only_for(self, before: Game, player_id: Str, now: Moment) -> Bool {

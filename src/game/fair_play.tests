@@ -1,6 +1,8 @@
-// Whole games of generated moves, legal or not, beside a plain model of the chips.
+// Whole games of generated moves, legal or not, beside a plain model of the chips. After those come
+// changes that no move can make, which `State.rules` has to refuse.
 import random
 import ../../share/habits { Cards }
+import ../state { rule_broken }
 import ./regulars { Regular }
 
 type SeatCount = Int where 2 <= it <= 6
@@ -103,9 +105,8 @@ test "any game keeps the rules, ends, and pays what the model does" (seed: u32, 
     now += 10s
     if take_step(edit game, step, now) is not none { expect game == before }
     if game == before { continue }
-    expect game.ears_are_true() and game.chips_add_up() and game.keeps_what_was_played(before)
-    expect game.replaces_just_named_habits(before)
-    expect game.moves_only_for(before, "{step.seat}", now)
+    mover = if before.house_time() is none { players[step.seat].id } else { "" }
+    expect rule_broken(before, game, mover, now) is none
   }
 
   hands = game.past + [game.hand]
@@ -133,4 +134,78 @@ test "nothing that a player sees or is refused depends on their habit, until the
     now += 10s
     expect take_step(edit first, step, now) == take_step(edit second, step, now)
   }
+}
+
+// ## Cheats
+
+type Stage = mid_hand | between_hands | after_last_hand | ended
+
+// The sample game, which Ann hosts. In the middle of its first hand, she has folded.
+fn sample_at(stage: Stage) -> Game {
+  var game = sample()
+  game.choose(0, :fold)
+  if stage is :mid_hand { return game }
+  if stage is not :between_hands {
+    for _ in 0..2 { next_hand(edit game) }
+  }
+
+  play_out(edit game)
+  if stage is :ended { game.move_on() }
+  game
+}
+
+// Returns the rule that `user_id` would break by this change, once the table has `waited` so long.
+fn broken_by<E>(
+  user_id: Str,
+  was: Game,
+  waited: Duration = 60s,
+  change: fn(edit Game) fails E,
+) -> Text? {
+  now = was.waiting_since + waited
+  var game = copy was
+  game.timed(now, change)
+  rule_broken(was, game, user_id, now)
+}
+
+const lasts = "a game lasts until its last hand, or until the host ends it"
+
+test "only the host ends a game early, though anyone may end it after its last hand" {
+  expect broken_by("ann", sample_at(:between_hands), game => game.end_early()) is none
+  expect broken_by(each("bo", ""), sample_at(:between_hands), game => game.end_early()) == lasts
+  expect broken_by("bo", sample_at(:after_last_hand), game => game.move_on()) is none
+}
+
+test "not even the host ends a game in the middle of a hand, or clears it away before its end" {
+  expect broken_by("ann", sample_at(:mid_hand), game => { game.is_over = true }) == lasts
+  expect broken_by("ann", sample_at(:between_hands), game => {
+    game.move_on()
+    game.is_over = true
+  }) == lasts
+
+  expect rule_broken(sample_at(:after_last_hand), none, "ann", Moment.epoch()) == lasts
+  expect rule_broken(sample_at(:ended), none, "ann", Moment.epoch()) is none
+}
+
+test "a game that's over isn't reopened or played on" {
+  (ended, rule) = (sample_at(:ended), "a game that's over never changes")
+  expect broken_by("ann", ended, game => { game.is_over = false }) == rule
+  expect broken_by("ann", ended, game => game.guess(0, :pair)) == rule
+}
+
+test "no deal is dropped, changed, skipped or made in the middle of a hand" {
+  (between, rule) =
+    (sample_at(:between_hands), "hands are dealt one at a time, as they were shuffled")
+  expect broken_by("bo", between, game => game.move_on()) is none
+  expect broken_by("bo", between, game => game.deals_left.clear()) == rule
+  expect broken_by("bo", between, game => { game.deals_left[0][1].cards = Cards(9, 10) }) == rule
+  expect broken_by("bo", sample_at(:mid_hand), game => game.move_on()) == rule
+  expect broken_by("bo", between, game => {
+    game.move_on()
+    game.hand.holdings[1].cards = Cards(9, 10)
+  }) == rule
+
+  expect broken_by("bo", between, game => {
+    game.move_on()
+    game.deals_left.clear()
+  }) == rule
 }

@@ -129,8 +129,7 @@ pub State is saved_state.Stored {
     ends_when_due = games.all_changes(before.games, (_, old_game, new_game) => {
       stored = old_game else return true
       game = opened(new_game else return opened(stored).is_over)
-      is_host = before.tables.get(stored.owner)?.host_id == tx.user_id
-      game.ends_only_when_due(opened(stored), is_by_host: is_host)
+      game.ends_only_when_due(opened(stored), is_host_of(before, stored, tx.user_id))
     })
 
     tx.guard_rule("a game lasts until its last hand, or until the host ends it", ends_when_due)
@@ -147,6 +146,20 @@ pub State is saved_state.Stored {
     is_own_move =
       all_moves(before, games, (was, game) => game.moves_only_for(was, tx.user_id, tx.now))
     tx.guard_rule("nobody moves for another person, except to fold one who is away", is_own_move)
+
+    is_in_turn = all_moves(before, games, (was, game) => game.moves_in_turn(was))
+    tx.guard_rule("a choice or a stare is made only when it's open to that player", is_in_turn)
+
+    has_waited = games.all_changes(before.games, (_, old_game, new_game) => {
+      (some(stored), some(saved)) = (old_game, new_game) else return true
+      is_host = is_host_of(before, stored, tx.user_id)
+      opened(saved).waits_for_everyone(opened(stored), tx.user_id, is_host, tx.now)
+    })
+
+    tx.guard_rule("a game moves on when everyone is ready, or has had a minute", has_waited)
+
+    keeps_time = all_moves(before, games, (was, game) => game.keeps_time(was, tx.now))
+    tx.guard_rule("each wait is timed from its start", keeps_time)
   }
 
   // A new release also tests these on all the games that it starts with.
@@ -169,6 +182,10 @@ fn all_moves(before: State, games: Games, holds: fn(Game, Game) -> Bool) -> Bool
   games.all_changes(before.games, (_, old_game, new_game) => {
     holds(opened(old_game else return true), opened(new_game else return true))
   })
+}
+
+fn is_host_of(state: State, game: Private<Game>, user_id: Str) -> Bool {
+  state.tables.get(game.owner)?.host_id == user_id
 }
 
 fn opened(stored: Private<Game>) -> read Game {

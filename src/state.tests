@@ -76,7 +76,7 @@ fn broken_by<E>(
   played.guess(0, :pair)
   played.choose(0, :fold)
   was = if is_new { none } else { some(copy played) }
-  move(edit played)
+  played.timed(Moment.epoch() + waited, move)
   rule_broken(was, played, user_id, Moment.epoch() + waited)
 }
 

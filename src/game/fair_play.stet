@@ -61,17 +61,77 @@ pub fn Game.deals_as_shuffled(self, before: Game) -> Bool {
 
 fn Game.was_dealt_since(self, before: Game) -> Bool { @past.size > before.past.size }
 
-// Whether the change leaves every other person's moves to them. Someone who sits out may be folded.
+// Whether the change leaves every other player's moves, readiness and notes to them. Someone who
+// sits out may be folded, and the house, whose `player_id` is "", takes the regulars' turns.
 pub fn Game.moves_only_for(self, before: Game, player_id: Str, now: Moment) -> Bool {
-  hand = @same_hand_as(before)
-  before.hand.order().all(seat => {
-    (was, is_away) = (before.seats[seat], @seats[seat].is_away)
-    if was.player.id == player_id or was.player.regular is not none { return true }
+  if @was_dealt_since(before) and not @hand.holdings.all(is_untouched) { return false }
+  every seat, was in before.seats {
+    was.player.id == player_id
+      or (@keeps_seat_of(seat, before, now)
+        and (@keeps_moves_of(seat, before)
+          or (player_id == "" and was.player.regular is not none and before.hand.turn() == seat)))
+  }
+}
 
-    (old_moves, moves) = (before.hand.holdings[seat], hand.holdings[seat])
-    (is_away == was.is_away or (is_away and now - before.waiting_since >= patience))
-      and (moves.choice == old_moves.choice or is_away)
-      and moves.stare == old_moves.stare
-      and moves.guess?.habit() == old_moves.guess?.habit()
+fn is_untouched(holding: Holding) -> Bool {
+  holding.choice is none and holding.stare is none and holding.guess is none
+}
+
+// A deal clears a player's readiness, and their notes on each habit that it replaces.
+fn Game.keeps_seat_of(self, seat: Int, before: Game, now: Moment) -> Bool {
+  (was, is_now) = (before.seats[seat], @seats[seat])
+  is_hurried =
+    is_now.is_away and before.hand.turn() == seat and now - before.waiting_since >= patience
+  if is_now.is_away != was.is_away and not is_hurried { return false }
+  if not @was_dealt_since(before) {
+    return is_now.is_ready == was.is_ready and is_now.crossed_out == was.crossed_out
+  }
+
+  still_apply = was.crossed_out.filter(mark => @habits[mark.subject] == before.habits[mark.subject])
+  not is_now.is_ready and is_now.crossed_out == still_apply
+}
+
+// Someone who sits out stays in only as the last one in, which wins them the pot.
+fn Game.keeps_moves_of(self, seat: Int, before: Game) -> Bool {
+  (was, moves) = (before.hand.holdings[seat], @same_hand_as(before).holdings[seat])
+  others_folded = every other, holding in before.hand.holdings {
+    other == seat or holding.choice == some(:fold)
+  }
+
+  is_folded = @seats[seat].is_away
+    and moves.choice == some(if others_folded { Choice.stay } else { Choice.fold })
+  (moves.choice == was.choice or is_folded)
+    and moves.stare == was.stare
+    and moves.guess?.habit() == was.guess?.habit()
+}
+
+// A choice is made on its seat's turn, and a stare is at a rival whose cards are still face down.
+pub fn Game.moves_in_turn(self, before: Game) -> Bool {
+  hand = @same_hand_as(before)
+  every seat, was in before.hand.holdings {
+    moves = hand.holdings[seat]
+    (moves.choice == was.choice or before.hand.turn() == seat)
+      and (moves.stare == was.stare or (moves.stare?.target != seat and not before.hand.is_over()))
+  }
+}
+
+// Short of the host's ending the game, it moves on only when nobody else is still looking at the
+// last hand, or they've had their minute.
+pub fn Game.waits_for_everyone(
+  self,
+  before: Game,
+  player_id: Str,
+  is_by_host: Bool,
+  now: Moment,
+) -> Bool {
+  has_moved_on = @was_dealt_since(before) or (@is_over and not is_by_host)
+  not has_moved_on or now - before.waiting_since >= patience or before.seats.all(seat => {
+    seat.player.id == player_id or seat.is_ready or seat.is_away or seat.player.regular is not none
   })
+}
+
+// That minute starts when the turn passes or a hand is dealt, and at no other time.
+pub fn Game.keeps_time(self, before: Game, now: Moment) -> Bool {
+  is_new_wait = @was_dealt_since(before) or @hand.turn() != before.hand.turn()
+  @waiting_since == if is_new_wait { now } else { before.waiting_since }
 }

@@ -209,3 +209,88 @@ test "no deal is dropped, changed, skipped or made in the middle of a hand" {
     game.deals_left.clear()
   }) == rule
 }
+
+const own_moves = "nobody moves for another person, except to fold one who is away"
+
+test "someone who sits out is folded, and is only made to stay as the last one in" {
+  var away = sample_at(:mid_hand)
+  for seat in 1..3 { away.set_away(seat, true) }
+  mover = each("ann", "")
+  expect broken_by(mover, away, game => game.choose(1, :fold)) is none
+  expect broken_by(mover, away, game => game.choose(1, :stay)) == own_moves
+  expect broken_by(mover, away, game => game.set_away(1, false)) == own_moves
+
+  away.take_house_turn()
+  expect broken_by(mover, away, game => game.choose(2, :stay)) is none
+}
+
+test "only someone whose turn has lasted a minute is made to sit out" {
+  expect broken_by("ann", sample_at(:mid_hand), game => game.set_away(1, true)) is none
+  expect broken_by("ann", sample_at(:mid_hand), 59s, game => game.set_away(1, true)) == own_moves
+  expect broken_by("ann", sample_at(:mid_hand), game => game.set_away(2, true)) == own_moves
+}
+
+test "nobody changes another person's readiness or notes" {
+  var was = sample_at(:between_hands)
+  (kept, added) = (Mark { subject: 2, habit: :odd }, Mark { subject: 0, habit: :even })
+  was.cross_out(1, kept, true)
+  was.get_ready(1)
+  expect broken_by("bo", was, game => game.cross_out(1, added, true)) is none
+  expect broken_by("ann", was, game => game.cross_out(1, added, true)) == own_moves
+  expect broken_by("ann", was, game => game.cross_out(1, kept, false)) == own_moves
+  expect broken_by("ann", was, game => game.get_ready(2)) == own_moves
+  expect broken_by("ann", was, game => { game.seats[1].is_ready = false }) == own_moves
+}
+
+test "a deal is no cover for moving for someone else" {
+  var was = sample_at(:between_hands)
+  was.cross_out(1, Mark { subject: 2, habit: :odd }, true)
+  expect broken_by("ann", was, game => game.move_on()) is none
+  for cheat in 0..4 {
+    broken = broken_by("ann", was, game => {
+      game.move_on()
+      match cheat {
+        0 => game.choose(1, :fold)
+        1 => game.guess(1, :pair)
+        2 => game.seats[1].is_ready = true
+        else => game.seats[1].crossed_out.clear()
+      }
+    })
+
+    expect broken == own_moves
+  }
+}
+
+test "only the house moves for a regular, and only on their turn" {
+  var was = sample_at(:mid_hand)
+  for seat in 1..3 { was.seats[seat].player = Player.of(Regular.all[seat]) }
+  expect broken_by("", was, game => game.take_house_turn()) is none
+  expect broken_by("ann", was, game => game.take_house_turn()) == own_moves
+  expect broken_by("", was, game => game.guess(2, :pair)) == own_moves
+}
+
+test "nobody chooses out of turn, or stares at themselves or at cards that are face up" {
+  (mid_hand, rule) =
+    (sample_at(:mid_hand), "a choice or a stare is made only when it's open to that player")
+  at_cy = Stare { target: 2, bet: :odd }
+  expect broken_by("cy", mid_hand, game => { game.hand.holdings[2].choice = :stay }) == rule
+  expect broken_by("cy", mid_hand, game => { game.hand.holdings[2].stare = at_cy }) == rule
+  expect broken_by("bo", mid_hand, game => { game.hand.holdings[1].stare = at_cy }) is none
+  expect broken_by("bo", sample_at(:between_hands), game => { game.hand.holdings[1].stare = at_cy })
+    == rule
+}
+
+test "nobody is denied their minute to look at a hand" {
+  rule = "a game moves on when everyone is ready, or has had a minute"
+  expect broken_by("ann", sample_at(:between_hands), 59s, game => game.move_on()) == rule
+  expect broken_by("ann", sample_at(:between_hands), 0s, game => game.end_early()) is none
+  expect broken_by("bo", sample_at(:after_last_hand), 59s, game => game.move_on()) == rule
+}
+
+test "the clock is neither put back nor left running into the next turn" {
+  (was, rule) = (sample_at(:mid_hand), "each wait is timed from its start")
+  expect broken_by("cy", was, game => { game.waiting_since -= 1m }) == rule
+  var untimed = copy was
+  untimed.choose(1, :stay)
+  expect rule_broken(was, untimed, "bo", was.waiting_since + 59s) == rule
+}

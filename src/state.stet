@@ -112,6 +112,28 @@ pub State is saved_state.Stored {
     )
     tx.guard_rule("nobody has two seats at a table", has_one_seat)
 
+    sits_down_freely = tables.all_changes(before.tables, (_, old_table, new_table) => {
+      table = new_table else return true
+      table.players.all(player => {
+        player.id == tx.user_id
+          or player.regular is not none
+          or (old_table is some(was) and was.players.has(player))
+      })
+    })
+
+    tx.guard_rule("nobody seats another person", sits_down_freely)
+
+    keeps_game = tables.all_changes(before.tables, (_, old_table, new_table) => {
+      was = old_table else return true
+      game = opened(before.games.get(was.game_id else return true) else return true)
+      if game.is_over { return true }
+      table = new_table else return false
+      table.game_id == was.game_id
+        and was.players.all(player => game.seat_of(player.id) is none or table.players.has(player))
+    })
+
+    tx.guard_rule("a table keeps its game, and that game's players, until it's over", keeps_game)
+
     is_by_host = games.all_changes(before.games, (_, old_game, new_game) => {
       table_id = match (old_game, new_game) {
         (some(stored), none) | (none, some(stored)) => stored.owner
@@ -122,6 +144,21 @@ pub State is saved_state.Stored {
     })
 
     tx.guard_rule("only the host starts a game, or clears one away", is_by_host)
+
+    starts_fairly = games.all_changes(before.games, (_, old_game, new_game) => {
+      (none, some(stored)) = (old_game, new_game) else return true
+      opened(stored).is_unplayed()
+        and before.tables.get(stored.owner)?.players == opened(stored).players()
+    })
+
+    tx.guard_rule("a game starts from its first deal, with those at its table", starts_fairly)
+
+    keeps_players = games.all_changes(before.games, (_, old_game, new_game) => {
+      (some(stored), some(saved)) = (old_game, new_game) else return true
+      saved.owner == stored.owner and opened(saved).players() == opened(stored).players()
+    })
+
+    tx.guard_rule("a game keeps its table, and each player their seat", keeps_players)
 
     stays_over = all_moves(before, games, (was, game) => not was.is_over or game == was)
     tx.guard_rule("a game that's over never changes", stays_over)
@@ -142,6 +179,9 @@ pub State is saved_state.Stored {
 
     replaces_named = all_moves(before, games, (was, game) => game.replaces_just_named_habits(was))
     tx.guard_rule("a habit changes when it's been named, at the next deal", replaces_named)
+
+    judges_truly = all_moves(before, games, (was, game) => game.judges_guesses_truly(was))
+    tx.guard_rule("a guess is judged truly, and only as its hand is left behind", judges_truly)
 
     is_own_move =
       all_moves(before, games, (was, game) => game.moves_only_for(was, tx.user_id, tx.now))

@@ -28,8 +28,8 @@ test "only staff can set someone else's name" {
 }
 
 test "nobody opens a table in someone else's name" {
-  expect is_allowed("ann", current => current.tables.put("2", anns_table(code: "NEW")))
-  expect not is_allowed("bo", current => current.tables.put("2", anns_table(code: "NEW")))
+  expect is_allowed("ann", current => current.tables.put("2", anns_table(["ann"], code: "NEW")))
+  expect not is_allowed("bo", current => current.tables.put("2", anns_table(["bo"], code: "NEW")))
 }
 
 test "all that a guest can change at a table is their own seat" {
@@ -44,7 +44,40 @@ test "nobody has two seats at a table" {
   expect not is_allowed("bo", current => current.tables.put("1", anns_table(["ann", "bo", "bo"])))
 }
 
+test "nobody seats another person" {
+  expect not is_allowed("ann", current => current.tables.put("1", anns_table(["ann", "bo", "cy"])))
+  expect not is_allowed("ann", current => current.tables.put("2", anns_table(code: "NEW")))
+  with_regular = CardTable { ..anns_table(), players: anns_table().players + [Player.of(:hazel)] }
+  expect is_allowed("ann", current => current.tables.put("1", with_regular))
+}
+
 // ## Games
+
+// Returns whether the rules let Ann make this edit while her table plays the sample game, which Di
+// has come too late for.
+fn is_allowed_in_play(make_edit: fn(edit State)) -> Bool {
+  var before = State {}
+  before.tables.insert("1", in_play(["ann", "bo", "cy", "di"]))
+  before.games.insert("game", Private("1", game.sample()))
+  var after = copy before, tx = saved_state.fake_tx("ann", Moment.epoch())
+  make_edit(edit after)
+  saved_state.run_rules(before, after, edit tx)
+  tx.broken_rule is none
+}
+
+fn in_play(ids: [Str]) -> CardTable { CardTable { ..anns_table(ids), game_id: "game" } }
+
+test "a table keeps its game, and that game's players, until it's over" {
+  expect is_allowed_in_play(current => current.tables.put("1", in_play(["ann", "bo", "cy"])))
+  expect not is_allowed_in_play(current => current.tables.put("1", in_play(["ann", "bo", "di"])))
+  expect not is_allowed_in_play(current => current.tables.put("1", anns_table(["ann", "bo", "cy"])))
+  expect not is_allowed_in_play(current => current.tables.remove("1"))
+}
+
+test "a game isn't moved to another table, or dealt to anyone but those at its own" {
+  expect not is_allowed_in_play(current => current.games.put("game", Private("2", game.sample())))
+  expect not is_allowed_in_play(current => current.games.put("next", Private("1", game.sample())))
+}
 
 // Returns the rule that `user_id` would break by saving `game` in place of `was`. Either may be
 // none, for a game that's new or is cleared away. The first player is the table's host.
@@ -65,24 +98,31 @@ pub fn rule_broken(was: Game?, game: Game?, user_id: Str, now: Moment) -> Text? 
 }
 
 // Returns the rule that `user_id` would break by this move, in a game where Ann has folded and
-// guessed her habit. It's `waited` since then. With `is_new`, the game is saved for the first time.
+// guessed her habit. It's `waited` since then. With `is_earlier`, the move has somehow been saved
+// already, and Ann's next one is judged, which leaves only the invariants to notice.
 fn broken_by<E>(
   user_id: Str,
   waited: Duration = 0s,
-  is_new: Bool = false,
+  is_earlier: Bool = false,
   move: fn(edit Game) fails E,
 ) -> Text? {
   var played = game.sample()
   played.guess(0, :pair)
   played.choose(0, :fold)
-  was = if is_new { none } else { some(copy played) }
+  var was = copy played
   played.timed(Moment.epoch() + waited, move)
+  if is_earlier {
+    was = played
+    played.guess(0, :odd)
+  }
+
   rule_broken(was, played, user_id, Moment.epoch() + waited)
 }
 
 test "only the host starts a game" {
-  expect broken_by("ann", is_new: true, _ => {}) is none
-  expect broken_by("bo", is_new: true, _ => {}) == "only the host starts a game, or clears one away"
+  expect rule_broken(none, game.sample(), "ann", Moment.epoch()) is none
+  expect rule_broken(none, game.sample(), "bo", Moment.epoch())
+    == "only the host starts a game, or clears one away"
 }
 
 table rule_against(how: Cheat) -> (Str, Bool) {
@@ -94,8 +134,8 @@ table rule_against(how: Cheat) -> (Str, Bool) {
 
 test "each way to cheat breaks its rule" {
   for how in Cheat.all {
-    (rule, is_new) = rule_against(how)
-    expect broken_by("ann", is_new: is_new, played => game.cheat(edit played, how)) == rule
+    (rule, is_earlier) = rule_against(how)
+    expect broken_by("ann", is_earlier: is_earlier, played => game.cheat(edit played, how)) == rule
   }
 }
 

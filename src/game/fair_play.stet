@@ -14,6 +14,10 @@ pub fn Game.chips_add_up(self) -> Bool {
   @chips().sum() + in_pot == starting_chips * @seats.size
 }
 
+pub fn Game.is_unplayed(self) -> Bool {
+  not @is_over and @past.is_empty() and @hand.holdings.all(is_untouched)
+}
+
 // The hand that was being played in `before`, as it is now.
 fn Game.same_hand_as(self, before: Game) -> read Hand { @past.get(before.past.size) else @hand }
 
@@ -35,6 +39,24 @@ pub fn Game.replaces_just_named_habits(self, before: Game) -> Bool {
     was_named = before.hand.holdings[seat].guess == some(:sealed(before.habits[seat]))
     (@habits[seat] != before.habits[seat]) == (was_dealt and was_named)
   })
+}
+
+// A verdict is shown to the table, so a guess stays sealed for as long as its habit is active.
+pub fn Game.judges_guesses_truly(self, before: Game) -> Bool {
+  hand = @same_hand_as(before)
+  every seat, was in before.hand.holdings {
+    guess = hand.holdings[seat].guess
+    if @is_over or @was_dealt_since(before) {
+      guess == true_verdict(was.guess, before.habits[seat])
+    } else {
+      guess is none | some(:sealed(_))
+    }
+  }
+}
+
+fn true_verdict(guess: Guess?, habit: Habit) -> Guess? {
+  named = try guess?.habit()
+  if named == habit { :right(named) } else { :wrong(named) }
 }
 
 // The end reveals every habit, so it comes only between hands, and early only if the host says so.

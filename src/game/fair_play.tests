@@ -294,3 +294,34 @@ test "the clock is neither put back nor left running into the next turn" {
   untimed.choose(1, :stay)
   expect rule_broken(was, untimed, "bo", was.waiting_since + 59s) == rule
 }
+
+test "a game doesn't start partway through, or already over" {
+  rule = "a game starts from its first deal, with those at its table"
+  var second_hand = sample()
+  next_hand(edit second_hand)
+  for game in [sample_at(:mid_hand), second_hand, sample_at(:ended)] {
+    expect rule_broken(none, game, "ann", Moment.epoch()) == rule
+  }
+}
+
+test "players don't change seats, which would show them their own ears" {
+  expect broken_by("ann", sample_at(:mid_hand), game => game.seats.swap(0, 1))
+    == "a game keeps its table, and each player their seat"
+}
+
+test "a guess isn't judged early, falsely or not at all, even in the last hand" {
+  rule = "a guess is judged truly, and only as its hand is left behind"
+  var was = sample_at(each(Stage.between_hands, :after_last_hand))
+  was.guess(0, :odd)
+  expect broken_by("ann", was, game => game.move_on()) is none
+  expect broken_by("ann", was, game => { game.hand.holdings[0].guess = :wrong(:odd) }) == rule
+  for verdict in [Guess.right(:odd), :sealed(:odd), :wrong(:even)] {
+    broken = broken_by("ann", was, game => {
+      game.move_on()
+      edit hand = if game.is_over { game.hand } else { game.past[0] }
+      hand.holdings[0].guess = verdict
+    })
+
+    expect broken == rule
+  }
+}

@@ -6,15 +6,10 @@ pub fn Game.sight(self, me: Int) -> Sight {
   claim every hand in result.past { hides_twitch(hand, me) }
   claim hides_twitch(result.hand, me)
 
-  // Every rival's ear is shown as it is.
-  claim every seat, holding in @hand.holdings {
-    seat == me or result.hand.holdings[seat].twitches == some(holding.twitches)
-  }
-
-  // Until everyone has chosen, you see your own cards and no others.
-  claim every seat, seen in result.hand.holdings {
-    (seen.cards is not none) == (seat == me or @hand.is_over())
-  }
+  // This hand is shown as it is, and so is each one before it, which the notebook is built from.
+  claim shows_truly(result.hand, @hand, me)
+  claim result.past.size == @past.size
+  claim every index, hand in @past { shows_truly(result.past[index], hand, me) }
 
   claim result.me == me
 
@@ -33,6 +28,18 @@ spec fn hides_twitch(hand: SeenHand, me: Int) -> Bool {
   every seat, holding in hand.holdings { seat != me or holding.twitches is none }
 }
 
+// It has every rival's ear and every choice. Until everyone has chosen, you see your own cards and
+// no others. A habit that's been named is shown, which is where the notebook starts a new page.
+spec fn shows_truly(seen: SeenHand, hand: Hand, me: Int) -> Bool {
+  seen.holdings.size == hand.holdings.size and every seat, holding in hand.holdings {
+    shown = seen.holdings[seat]
+    (seat == me or shown.twitches == some(holding.twitches))
+      and shown.cards == (if seat == me or hand.is_over() { some(holding.cards) } else { none })
+      and shown.choice == holding.choice
+      and (shown.guess is some(:right(_))) == (holding.guess is some(:right(_)))
+  }
+}
+
 fn seen_seats(seats: [Seat], chips: [Int], last_habits: List<Habit>?) -> List<SeenSeat> {
   List.filled_by(seats.size, seat => SeenSeat {
     name: seats[seat].player.name,
@@ -49,15 +56,7 @@ fn seen_hands(hands: [Hand], me: Int) -> List<SeenHand> {
 }
 
 fn seen_hand(hand: Hand, number: Int, me: Int) -> SeenHand {
-  claim result.holdings.size == hand.holdings.size
-  claim every seat, seen in result.holdings {
-    seen.twitches == (if seat == me { none } else { some(hand.holdings[seat].twitches) })
-  }
-
-  claim every seat, seen in result.holdings {
-    seen.cards
-      == (if seat == me or hand.is_over() { some(hand.holdings[seat].cards) } else { none })
-  }
+  claim hides_twitch(result, me) and shows_truly(result, hand, me)
 
   (is_over, gains, winnings) = (hand.is_over(), hand.gains(), hand.winnings())
   holdings = List.filled_by(hand.holdings.size, seat => {

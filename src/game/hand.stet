@@ -38,6 +38,9 @@ pub fn Holding.stake(self) -> Int {
 pub fn Hand.order(self) -> List<Int> {
   claim every seat in 0..@holdings.size { result.has(seat) }
   claim every seat in result { 0 <= seat < @holdings.size }
+  claim every i in 0..result.size {
+    every j in 0..i { result[i] != result[j] }
+  }
 
   seats = List.filled_by(@holdings.size, seat => seat)
   seats.sorted_by(seat => seat < @opener)
@@ -65,6 +68,10 @@ pub fn Hand.pot(self) -> Int { @holdings.sum(holding => holding.stake()) }
 
 // The seats that stayed in with the highest total, in the order that they chose.
 pub fn Hand.winners(self) -> List<Int> {
+  claim every i in 0..result.size {
+    every j in 0..i { result[i] != result[j] }
+  }
+
   claim every seat, holding in @holdings {
     result.has(seat)
       == (holding.stays() and every rival in @holdings {
@@ -84,6 +91,9 @@ pub fn Hand.winnings(self) -> List<Int> {
   claim result.size == @holdings.size
   claim if @holdings.any(holding => holding.stays()) { result.sum() == @pot() }
   claim every seat, chips in result { chips == 0 or @winners().has(seat) }
+  claim every place, seat in @winners() {
+    result[seat] == even_share(@pot(), @winners().size, place)
+  }
 
   winners = @winners()
 
@@ -95,13 +105,30 @@ pub fn Hand.winnings(self) -> List<Int> {
   for place, seat in winners {
     invariant shares.sum() + left == @pot()
     invariant if place == winners.size > 0 { left == 0 }
+    invariant if winners.size > 0 {
+      left
+        == (winners.size - place) * (@pot() / winners.size) + max(0, @pot() % winners.size - place)
+    }
+
+    invariant every done in 0..place {
+      shares[winners[done]] == even_share(@pot(), winners.size, done)
+    }
+
+    invariant every later in place..winners.size { shares[winners[later]] == 0 }
 
     share = left.ceil_div(winners.size - place)
+    prove share == even_share(@pot(), winners.size, place)
     shares[seat] += share
     left -= share
   }
 
   shares
+}
+
+spec fn even_share(pot: Int, winners: Int, place: Int) -> Int {
+  require winners > 0
+
+  pot / winners + if place < pot % winners { 1 } else { 0 }
 }
 
 // How many chips each seat has gained, or lost if it's negative. Nothing that depends on a card
@@ -110,6 +137,12 @@ pub fn Hand.gains(self) -> List<Int> {
   claim result.size == @holdings.size
   claim if @is_over() and @holdings.any(holding => holding.stays()) { result.sum() == 0 }
   claim @is_over() or every seat, holding in @holdings { result[seat] == -holding.stake() }
+  claim if @is_over() {
+    every seat, holding in @holdings {
+      result[seat]
+        == @winnings()[seat] - holding.stake() + @payments().sum(payment => payment.gain_of(seat))
+    }
+  }
 
   var gains = if @is_over() { @winnings() } else { List.filled(@holdings.size, 0) }
   spec paid_out = gains.sum()
@@ -120,7 +153,13 @@ pub fn Hand.gains(self) -> List<Int> {
   }
 
   if not @is_over() { return gains }
-  for payment in @stare_payments() + @guess_payments() {
+  payments = @payments()
+  spec from_pot = gains
+  for done, payment in payments {
+    invariant every seat in 0..gains.size {
+      gains[seat] == from_pot[seat] + payments[..done].sum(paid => paid.gain_of(seat))
+    }
+
     gains[payment.from] -= payment.chips
     gains[payment.to] += payment.chips
   }
@@ -130,6 +169,12 @@ pub fn Hand.gains(self) -> List<Int> {
 
 // Chips that pass between two seats, outside the pot.
 data Payment { from: Int, to: Int, chips: Int }
+
+spec fn Payment.gain_of(self, seat: Int) -> Int {
+  (if @to == seat { @chips } else { 0 }) - (if @from == seat { @chips } else { 0 })
+}
+
+fn Hand.payments(self) -> List<Payment> { @stare_payments() + @guess_payments() }
 
 pub fn Hand.is_right(self, stare: Stare) -> Bool { stare.bet.fits(@holdings[stare.target].cards) }
 

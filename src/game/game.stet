@@ -2,6 +2,7 @@
 // server can make moves but can't look.
 part fair_play
 part pace
+part secrets
 part seeing
 
 import calls
@@ -10,7 +11,7 @@ import ../../share/habits { Habit }
 import ../../share/house_rules { patience, starting_chips }
 import ../../share/moves { Choice, Mark, Stare }
 import ../../share/sight { SeenGuess, SeenHand, SeenHolding, SeenSeat, SeenStare, Sight }
-import ./hand { Guess, Hand, Holding }
+import ./hand { Guess, Hand, Holding, same_gains, same_winnings }
 import ./luck { Draw, Luck }
 import ./player { Player }
 import ./regulars

@@ -1,4 +1,6 @@
 // One hand of cards: whose turn it is, who wins, and what that does to their chips.
+part hand_secrets
+
 import ../../share/habits { Cards, Habit }
 import ../../share/house_rules {
   ante, cost_to_stay, guess_penalty, guess_prize, stare_penalty, stare_prize,
@@ -139,8 +141,7 @@ pub fn Hand.gains(self) -> List<Int> {
   claim @is_over() or every seat, holding in @holdings { result[seat] == -holding.stake() }
   claim if @is_over() {
     every seat, holding in @holdings {
-      result[seat]
-        == @winnings()[seat] - holding.stake() + @payments().sum(payment => payment.gain_of(seat))
+      result[seat] == @winnings()[seat] - holding.stake() + @side_gain(seat)
     }
   }
 
@@ -153,49 +154,86 @@ pub fn Hand.gains(self) -> List<Int> {
   }
 
   if not @is_over() { return gains }
-  payments = @payments()
   spec from_pot = gains
-  for done, payment in payments {
-    invariant every seat in 0..gains.size {
-      gains[seat] == from_pot[seat] + payments[..done].sum(paid => paid.gain_of(seat))
+  for seat in 0..@holdings.size {
+    invariant every other in 0..gains.size {
+      gains[other] == from_pot[other] + if other < seat { @side_gain(other) } else { 0 }
     }
 
-    gains[payment.from] -= payment.chips
-    gains[payment.to] += payment.chips
+    invariant gains.sum() == from_pot.sum() + range_list(0, seat).sum(other => @side_gain(other))
+
+    gains[seat] += @settle_with_rivals(seat)
   }
 
+  proof side_gains_cancel_out(self)
   gains
 }
 
-// Chips that pass between two seats, outside the pot.
-data Payment { from: Int, to: Int, chips: Int }
-
-spec fn Payment.gain_of(self, seat: Int) -> Int {
-  (if @to == seat { @chips } else { 0 }) - (if @from == seat { @chips } else { 0 })
-}
-
-fn Hand.payments(self) -> List<Payment> { @stare_payments() + @guess_payments() }
-
 pub fn Hand.is_right(self, stare: Stare) -> Bool { stare.bet.fits(@holdings[stare.target].cards) }
 
-fn Hand.stare_payments(self) -> List<Payment> {
-  @order().filter_map(seat => {
-    stare = try @holdings[seat].stare
-    if @is_right(stare) {
-      return Payment { from: stare.target, to: seat, chips: stare_prize }
-    }
+// What a seat gains from its own stare and guess, and from everyone else's.
+fn Hand.settle_with_rivals(self, seat: Int) -> Int {
+  require 0 <= seat < @holdings.size
+  claim result == @side_gain(seat)
 
-    Payment { from: seat, to: stare.target, chips: stare_penalty }
-  })
+  var gain = 0
+  for rival in 0..@holdings.size {
+    invariant gain
+      == range_list(0, rival).sum(other => @prize(seat, other))
+        - range_list(0, rival).sum(other => @prize(other, seat))
+
+    if rival != seat { gain += @won_from(seat, rival) - @won_from(rival, seat) }
+  }
+
+  gain
 }
 
-fn Hand.guess_payments(self) -> List<Payment> {
-  @order().flat_map(seat => {
-    rivals = @order().filter(other => other != seat)
-    match @holdings[seat].guess {
-      some(:right(_)) => rivals.map(from => Payment { from, to: seat, chips: guess_prize })
-      some(:wrong(_)) => rivals.map(to => Payment { from: seat, to, chips: guess_penalty })
-      some(:sealed(_)) | none => []
+// What a seat's stare and guess win from one rival. It's negative if they were wrong.
+fn Hand.won_from(self, seat: Int, rival: Int) -> Int {
+  holding = @holdings[seat]
+  by_stare = match holding.stare {
+    some(stare) if stare.target == rival => if @is_right(stare) {
+      stare_prize
+    } else {
+      -stare_penalty
     }
+    else => 0
+  }
+
+  match holding.guess {
+    some(:right(_)) => by_stare + guess_prize
+    some(:wrong(_)) => by_stare - guess_penalty
+    some(:sealed(_)) | none => by_stare
+  }
+}
+
+spec fn Hand.side_gain(self, seat: Int) -> Int {
+  seats = range_list(0, @holdings.size)
+  seats.sum(rival => @prize(seat, rival)) - seats.sum(rival => @prize(rival, seat))
+}
+
+// The stakes as NOTES.md gives them.
+spec fn Hand.prize(self, seat: Int, rival: Int) -> Int {
+  (some(mine), some(theirs)) = (@holdings.get(seat), @holdings.get(rival)) else return 0
+  if seat == rival { return 0 }
+  (if mine.stare is some(stare) and stare.target == rival {
+    if stare.bet.fits(theirs.cards) { 2 } else { -3 }
+  } else {
+    0
   })
+    + (if mine.guess is some(:right(_)) { 4 } else { 0 })
+    - (if mine.guess is some(:wrong(_)) { 1 } else { 0 })
+}
+
+proof fn side_gains_cancel_out(hand: Hand) {
+  claim range_list(0, hand.holdings.size).sum(seat => hand.side_gain(seat)) == 0
+
+  seats = range_list(0, hand.holdings.size)
+  sum_by_rows_or_columns(
+    seats,
+    seats,
+    (seat, rival) => hand.prize(seat, rival),
+    seat => seats.sum(rival => hand.prize(seat, rival)),
+    seat => seats.sum(rival => hand.prize(rival, seat)),
+  )
 }

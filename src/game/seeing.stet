@@ -90,10 +90,3 @@ table seen_guess(guess: Guess?, is_mine: Bool) -> SeenGuess? {
   some(:sealed(habit)) | true  => :sealed(habit)
   _                    | _     => none
 }
-
-// While a game is going on, no sight of it would differ if the active habits were other ones.
-pub fn hides_habits(game: Game, me: Int, other_habits: List<Habit>) -> Bool {
-  claim result
-
-  game.is_over or game.sight(me) == Game { ..game, habits: other_habits }.sight(me)
-}

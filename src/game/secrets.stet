@@ -71,3 +71,32 @@ proof fn same_hand(a: Hand, b: Hand, number: Int, me: Int) {
   same_gains(a, b, me)
   same_winnings(a, b, me)
 }
+
+// The same for any user. Someone who wasn't dealt in may know only who is playing, and whether the
+// game is over.
+pub spec fn Game.looks_alike_to(self, other: Game, user_id: Str) -> Bool {
+  @is_over == other.is_over and @seats.size == other.seats.size and every seat in 0..@seats.size {
+    @seats[seat].player == other.seats[seat].player
+      and (@seats[seat].player.id != user_id or @is_alike_for(other, seat))
+  }
+}
+
+pub proof fn Game.keeps_secrets_from(self, other: Game, user_id: Str) {
+  claim if @looks_alike_to(other, user_id) { @players() == other.players() }
+  claim if @looks_alike_to(other, user_id) { @seat_of(user_id) == other.seat_of(user_id) }
+  claim if @looks_alike_to(other, user_id) and @seat_of(user_id) is not none {
+    @hand.turn() == other.hand.turn()
+  }
+
+  claim if @looks_alike_to(other, user_id)
+      and @seat_of(user_id) is some(me)
+      and @sight(me) returns first
+      and other.sight(me) returns second {
+    first == second
+  }
+
+  if @looks_alike_to(other, user_id) and @seat_of(user_id) is some(me) {
+    sight_keeps_secrets(self, other, me)
+    same_winnings(@hand, other.hand, me)
+  }
+}

@@ -34,6 +34,23 @@ pub type Game {
   deals_left: List<List<Draw>>,
   waiting_since: Moment,
 }
+  claim @seats.size >= 2 and @seats.size == @habits.size == @hand.holdings.size
+  // An ear twitches just when its habit fits the cards.
+  claim every seat, holding in @hand.holdings {
+    holding.twitches == @habits[seat].fits(holding.cards)
+  }
+  // No guess at an active habit has been judged.
+  claim @is_over or every holding in @hand.holdings { holding.guess is none | some(:sealed(_)) }
+  // A game isn't over, and nobody is ready for more, until the hand has been played out.
+  claim if @is_over { @hand.is_over() and @deals_left.is_empty() }
+  claim @hand.is_over() or every seat in @seats { not seat.is_ready }
+  // No pot is left to nobody.
+  claim any holding in @hand.holdings { holding.choice != some(:fold) }
+  claim every hand in @past {
+    hand.holdings.size == @seats.size
+      and hand.is_over()
+      and hand.holdings.any(holding => holding.stays())
+  }
 
 pub Game is store.Row
 
@@ -142,6 +159,9 @@ fn Game.move_on_if_ready(edit self) {
 }
 
 pub fn Game.end_early(edit self) {
+  claim succeeds == (old @hand).is_over()
+  claim if succeeds { @is_over }
+
   @check_hand_is_over()
   @deals_left.clear()
   @move_on()
@@ -153,6 +173,22 @@ fn Game.check_hand_is_over(self) {
 
 // Judges the guesses, and then deals the next hand, or ends the game after its last.
 fn Game.move_on(edit self) {
+  proved require @hand.is_over()
+
+  // The game ends just when there's nothing left to deal, and with the habits that were guessed at.
+  claim @is_over == (old @deals_left).is_empty()
+  claim if @is_over {
+    @habits == old @habits and @past == old @past
+  } else {
+    @past.size == old @past.size + 1
+  }
+
+  // Every guess is judged truly, and nothing else about its hand changes, even if it's the last.
+  claim every seat, was in old @hand.holdings {
+    played = if @is_over { @hand } else { @past[@past.size - 1] }
+    played.holdings[seat] == Holding { ..was, guess: true_verdict(was.guess, old @habits[seat]) }
+  }
+
   // A habit is replaced if its owner named it, and otherwise stays.
   claim every seat, habit in old @habits {
     @is_over or (@habits[seat] != habit) == (old @hand.holdings[seat].guess?.habit() == habit)

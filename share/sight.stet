@@ -50,6 +50,8 @@ pub fn SeenHand.is_over(self) -> Bool { @turn is none }
 
 // The other seats, in order from the one that chooses after the player's.
 pub fn Sight.rivals(self) -> List<Int> {
+  claim not result.has(@me)
+
   List.filled_by(@seats.size - 1, i => (@me + 1 + i) % @seats.size)
 }
 

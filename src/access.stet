@@ -76,6 +76,7 @@ pub fn make_move<E>(edit db: State, tx: Tx, hand: HandId, move: fn(edit Game, In
 }
 
 pub fn take_house_turn(edit db: State, edit tx: Tx, game_id: Str) {
+  if tx.user_id != "" { panic("only the house's own job takes its turns") }
   stored = db.games.get(game_id) else panic("a row that's due is there")
   var game = opened(stored)
   game.timed(tx.now, current => current.take_house_turn())

@@ -33,9 +33,9 @@ Start is backend.Change {
     if access.is_in_play(db, table) { fail calls.invalid("A game has already started.") }
     if table.players.size < 2 { fail calls.invalid("A game needs at least two players.") }
 
-    if table.game_id is some(previous) { db.games.remove(previous) }
     game_id = tx.new_id()
     db.games.insert(game_id, Private(@table_id, Game(table.players, @luck, tx.now)))
+    if table.game_id is some(previous) { db.games.remove(previous) }
     db.tables.put(@table_id, CardTable { ..table, game_id })
   }
 }

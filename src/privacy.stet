@@ -2,6 +2,7 @@
 // game/secrets.stet says what a player may know. Add a proof for each new query that reads a game.
 import server/backend { Now, User }
 import server/private_rows { Private }
+import ./access
 import ./game/game { Game }
 import ./games
 import ./playing
@@ -61,10 +62,22 @@ fn cannot_tell<T: Owned, E>(
   stored = db.games.get(swap.game_id) else return proof_only(true)
   game = stored.read(private_rows.read_as(stored.owner)) else never
   before = outcome(() => query(db))
+  spec was = db
   db.games.put(swap.game_id, Private(stored.owner, swap.other))
   after = outcome(() => query(db))
   proof game.keeps_secrets_from(swap.other, user.id)
+  prove every id: Text {
+    if game.looks_alike_to(swap.other, user.id) { same_sight(was, db, user, id) }
+  }
+
   proof_only(not game.looks_alike_to(swap.other, user.id) or identical(before, after))
+}
+
+spec fn same_sight(a: State, b: State, user: User, game_id: Str) -> Bool {
+  if access.sight(a, user, game_id) returns first
+      and access.sight(b, user, game_id) returns second {
+    identical(first, second)
+  }
 }
 
 type Outcome<T, E> = replied(T) | refused(E)

@@ -80,7 +80,7 @@ pub State is saved_state.Stored {
   staff_role = Role.staff.rank()  // The lowest rank for an export that takes `Staff`.
 
   // This runs after every change, whichever mutation, job or sign-up made it. If a rule is broken,
-  // nothing is saved.
+  // nothing is saved. Each `keeps_rule` is also proved, for every route and job.
   fn rules(before: State, after: State, edit tx: saved_state.Tx) {
     State { names, tables, games } = after
 
@@ -121,7 +121,8 @@ pub State is saved_state.Stored {
       })
     })
 
-    tx.guard_rule("nobody seats another person", sits_down_freely)
+    kept_seating = tx.keeps_rule("nobody seats another person", sits_down_freely)
+    proved require kept_seating
 
     keeps_game = tables.all_changes(before.tables, (_, old_table, new_table) => {
       was = old_table else return true
@@ -132,84 +133,124 @@ pub State is saved_state.Stored {
         and was.players.all(player => game.seat_of(player.id) is none or table.players.has(player))
     })
 
-    tx.guard_rule("a table keeps its game, and that game's players, until it's over", keeps_game)
+    kept_game =
+      tx.keeps_rule("a table keeps its game, and that game's players, until it's over", keeps_game)
+    proved require kept_game
 
-    is_by_host = games.all_changes(before.games, (_, old_game, new_game) => {
-      table_id = match (old_game, new_game) {
-        (some(stored), none) | (none, some(stored)) => stored.owner
-        else => return true
-      }
-
-      before.tables.get(table_id)?.host_id == tx.user_id
-    })
-
-    tx.guard_rule("only the host starts a game, or clears one away", is_by_host)
-
-    starts_fairly = games.all_changes(before.games, (_, old_game, new_game) => {
-      (none, some(stored)) = (old_game, new_game) else return true
-      opened(stored).is_unplayed()
-        and before.tables.get(stored.owner)?.players == opened(stored).players()
-    })
-
-    tx.guard_rule("a game starts from its first deal, with those at its table", starts_fairly)
-
-    keeps_players = games.all_changes(before.games, (_, old_game, new_game) => {
-      (some(stored), some(saved)) = (old_game, new_game) else return true
-      saved.owner == stored.owner and opened(saved).players() == opened(stored).players()
-    })
-
-    tx.guard_rule("a game keeps its table, and each player their seat", keeps_players)
-
-    stays_over = all_moves(before, games, (was, game) => not was.is_over or game == was)
-    tx.guard_rule("a game that's over never changes", stays_over)
-
-    ends_when_due = games.all_changes(before.games, (_, old_game, new_game) => {
-      stored = old_game else return true
-      game = opened(new_game else return opened(stored).is_over)
-      game.ends_only_when_due(opened(stored), is_host_of(before, stored, tx.user_id))
-    })
-
-    tx.guard_rule("a game lasts until its last hand, or until the host ends it", ends_when_due)
-
-    is_as_shuffled = all_moves(before, games, (was, game) => game.deals_as_shuffled(was))
-    tx.guard_rule("hands are dealt one at a time, as they were shuffled", is_as_shuffled)
-
-    keeps_play = all_moves(before, games, (was, game) => game.keeps_what_was_played(was))
-    tx.guard_rule("what has been dealt, chosen or stared never changes", keeps_play)
-
-    replaces_named = all_moves(before, games, (was, game) => game.replaces_just_named_habits(was))
-    tx.guard_rule("a habit changes when it's been named, at the next deal", replaces_named)
-
-    judges_truly = all_moves(before, games, (was, game) => game.judges_guesses_truly(was))
-    tx.guard_rule("a guess is judged truly, and only as its hand is left behind", judges_truly)
-
-    is_own_move =
-      all_moves(before, games, (was, game) => game.moves_only_for(was, tx.user_id, tx.now))
-    tx.guard_rule("nobody moves for another person, except to fold one who is away", is_own_move)
-
-    is_in_turn = all_moves(before, games, (was, game) => game.moves_in_turn(was))
-    tx.guard_rule("a choice or a stare is made only when it's open to that player", is_in_turn)
-
-    has_waited = games.all_changes(before.games, (_, old_game, new_game) => {
-      (some(stored), some(saved)) = (old_game, new_game) else return true
-      is_host = is_host_of(before, stored, tx.user_id)
-      opened(saved).waits_for_everyone(opened(stored), tx.user_id, is_host, tx.now)
-    })
-
-    tx.guard_rule("a game moves on when everyone is ready, or has had a minute", has_waited)
-
-    keeps_time = all_moves(before, games, (was, game) => game.keeps_time(was, tx.now))
-    tx.guard_rule("each wait is timed from its start", keeps_time)
+    game_rules(before, games, edit tx)
+    move_rules(before, games, edit tx)
   }
 
   // A new release also tests these on all the games that it starts with.
   fn invariants(before: State, after: State, edit checks: saved_state.Checks) {
     ears_are_true = all_saved(before, after.games, game => game.ears_are_true())
-    checks.guard_rule("an ear twitches on exactly the hands that fit its habit", ears_are_true)
+    kept_ears =
+      checks.keeps_rule("an ear twitches on exactly the hands that fit its habit", ears_are_true)
+    proved require kept_ears
 
     chips_add_up = all_saved(before, after.games, game => game.chips_add_up())
-    checks.guard_rule("no chip is made or lost", chips_add_up)
+    kept_chips = checks.keeps_rule("no chip is made or lost", chips_add_up)
+    proved require kept_chips
   }
+}
+
+// How a game starts, goes from hand to hand, and ends.
+fn game_rules(before: State, games: Games, edit tx: saved_state.Tx) {
+  is_started_by_host = games.all_changes(before.games, (_, old_game, new_game) => {
+    old_game is not none or is_host_of(before, new_game else return true, tx.user_id)
+  })
+
+  kept_starter = tx.keeps_rule("only the host starts a game", is_started_by_host)
+  proved require kept_starter
+
+  is_cleared_by_host = games.all_changes(before.games, (_, old_game, new_game) => {
+    new_game is not none or is_host_of(before, old_game else return true, tx.user_id)
+  })
+
+  tx.guard_rule("only the host clears a game away", is_cleared_by_host)
+
+  starts_fairly = games.all_changes(before.games, (_, old_game, new_game) => {
+    (none, some(stored)) = (old_game, new_game) else return true
+    opened(stored).is_unplayed()
+      and before.tables.get(stored.owner)?.players == opened(stored).players()
+  })
+
+  kept_start =
+    tx.keeps_rule("a game starts from its first deal, with those at its table", starts_fairly)
+  proved require kept_start
+
+  keeps_players = games.all_changes(before.games, (_, old_game, new_game) => {
+    (some(stored), some(saved)) = (old_game, new_game) else return true
+    saved.owner == stored.owner and opened(saved).players() == opened(stored).players()
+  })
+
+  kept_players = tx.keeps_rule("a game keeps its table, and each player their seat", keeps_players)
+  proved require kept_players
+
+  stays_over = all_moves(before, games, (was, game) => not was.is_over or game == was)
+  kept_results = tx.keeps_rule("a game that's over never changes", stays_over)
+  proved require kept_results
+
+  ends_when_due = games.all_changes(before.games, (_, old_game, new_game) => {
+    stored = old_game else return true
+    game = opened(new_game else return opened(stored).is_over)
+    game.ends_only_when_due(opened(stored), is_host_of(before, stored, tx.user_id))
+  })
+
+  kept_end =
+    tx.keeps_rule("a game lasts until its last hand, or until the host ends it", ends_when_due)
+  proved require kept_end
+
+  is_as_shuffled = all_moves(before, games, (was, game) => game.deals_as_shuffled(was))
+  kept_deals = tx.keeps_rule("hands are dealt one at a time, as they were shuffled", is_as_shuffled)
+  proved require kept_deals
+
+  keeps_play = all_moves(before, games, (was, game) => game.keeps_what_was_played(was))
+  kept_play = tx.keeps_rule("what has been dealt, chosen or stared never changes", keeps_play)
+  proved require kept_play
+
+  replaces_named = all_moves(before, games, (was, game) => game.replaces_just_named_habits(was))
+  kept_habits =
+    tx.keeps_rule("a habit changes when it's been named, at the next deal", replaces_named)
+  proved require kept_habits
+
+  judges_truly = all_moves(before, games, (was, game) => game.judges_guesses_truly(was))
+  kept_verdicts =
+    tx.keeps_rule("a guess is judged truly, and only as its hand is left behind", judges_truly)
+  proved require kept_verdicts
+}
+
+// Who may move for whom, and when.
+fn move_rules(before: State, games: Games, edit tx: saved_state.Tx) {
+  hurries_fairly =
+    all_moves(before, games, (was, game) => game.hurries_fairly(was, tx.user_id, tx.now))
+  kept_hurrying =
+    tx.keeps_rule("only someone who keeps the table waiting is made to sit out", hurries_fairly)
+  proved require kept_hurrying
+
+  is_own_move = all_moves(before, games, (was, game) => game.moves_only_for(was, tx.user_id))
+  kept_moves =
+    tx.keeps_rule("nobody moves for another person, except to fold one who is away", is_own_move)
+  proved require kept_moves
+
+  is_in_turn = all_moves(before, games, (was, game) => game.moves_in_turn(was))
+  kept_turns =
+    tx.keeps_rule("a choice or a stare is made only when it's open to that player", is_in_turn)
+  proved require kept_turns
+
+  has_waited = games.all_changes(before.games, (_, old_game, new_game) => {
+    (some(stored), some(saved)) = (old_game, new_game) else return true
+    is_host = is_host_of(before, stored, tx.user_id)
+    opened(saved).waits_for_everyone(opened(stored), tx.user_id, is_host, tx.now)
+  })
+
+  kept_waiting =
+    tx.keeps_rule("a game moves on when everyone is ready, or has had a minute", has_waited)
+  proved require kept_waiting
+
+  keeps_time = all_moves(before, games, (was, game) => game.keeps_time(was, tx.now))
+  kept_time = tx.keeps_rule("each wait is timed from its start", keeps_time)
+  proved require kept_time
 }
 
 // Tests each game that the change adds or edits.

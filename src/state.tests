@@ -121,8 +121,7 @@ fn broken_by<E>(
 
 test "only the host starts a game" {
   expect rule_broken(none, game.sample(), "ann", Moment.epoch()) is none
-  expect rule_broken(none, game.sample(), "bo", Moment.epoch())
-    == "only the host starts a game, or clears one away"
+  expect rule_broken(none, game.sample(), "bo", Moment.epoch()) == "only the host starts a game"
 }
 
 table rule_against(how: Cheat) -> (Str, Bool) {

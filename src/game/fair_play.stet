@@ -3,10 +3,7 @@
 part of game
 
 pub fn Game.ears_are_true(self) -> Bool {
-  @hand.order().all(seat => {
-    holding = @hand.holdings[seat]
-    holding.twitches == @habits[seat].fits(holding.cards)
-  })
+  every seat, holding in @hand.holdings { holding.twitches == @habits[seat].fits(holding.cards) }
 }
 
 pub fn Game.chips_add_up(self) -> Bool {
@@ -24,21 +21,21 @@ fn Game.same_hand_as(self, before: Game) -> read Hand { @past.get(before.past.si
 pub fn Game.keeps_what_was_played(self, before: Game) -> Bool {
   if @past.size < before.past.size or @past[..before.past.size] != before.past { return false }
   hand = @same_hand_as(before)
-  before.hand.order().all(seat => {
-    (was, now) = (before.hand.holdings[seat], hand.holdings[seat])
+  every seat, was in before.hand.holdings {
+    now = hand.holdings[seat]
     now.cards == was.cards
       and now.twitches == was.twitches
       and (was.choice is none or now.choice == was.choice)
       and (was.stare is none or now.stare == was.stare)
-  })
+  }
 }
 
 pub fn Game.replaces_just_named_habits(self, before: Game) -> Bool {
   was_dealt = @was_dealt_since(before)
-  before.hand.order().all(seat => {
-    was_named = before.hand.holdings[seat].guess == some(:sealed(before.habits[seat]))
+  every seat, was in before.hand.holdings {
+    was_named = was.guess == some(:sealed(before.habits[seat]))
     (@habits[seat] != before.habits[seat]) == (was_dealt and was_named)
-  })
+  }
 }
 
 // A verdict is shown to the table, so a guess stays sealed for as long as its habit is active.
@@ -85,11 +82,11 @@ fn Game.was_dealt_since(self, before: Game) -> Bool { @past.size > before.past.s
 
 // Whether the change leaves every other player's moves, readiness and notes to them. Someone who
 // sits out may be folded, and the house, whose `player_id` is "", takes the regulars' turns.
-pub fn Game.moves_only_for(self, before: Game, player_id: Str, now: Moment) -> Bool {
+pub fn Game.moves_only_for(self, before: Game, player_id: Str) -> Bool {
   if @was_dealt_since(before) and not @hand.holdings.all(is_untouched) { return false }
   every seat, was in before.seats {
     was.player.id == player_id
-      or (@keeps_seat_of(seat, before, now)
+      or (@keeps_seat_of(seat, before)
         and (@keeps_moves_of(seat, before)
           or (player_id == "" and was.player.regular is not none and before.hand.turn() == seat)))
   }
@@ -100,17 +97,18 @@ fn is_untouched(holding: Holding) -> Bool {
 }
 
 // A deal clears a player's readiness, and their notes on each habit that it replaces.
-fn Game.keeps_seat_of(self, seat: Int, before: Game, now: Moment) -> Bool {
+fn Game.keeps_seat_of(self, seat: Int, before: Game) -> Bool {
   (was, is_now) = (before.seats[seat], @seats[seat])
-  is_hurried =
-    is_now.is_away and before.hand.turn() == seat and now - before.waiting_since >= patience
-  if is_now.is_away != was.is_away and not is_hurried { return false }
   if not @was_dealt_since(before) {
     return is_now.is_ready == was.is_ready and is_now.crossed_out == was.crossed_out
   }
 
-  still_apply = was.crossed_out.filter(mark => @habits[mark.subject] == before.habits[mark.subject])
-  not is_now.is_ready and is_now.crossed_out == still_apply
+  not is_now.is_ready
+    and is_now.crossed_out == on_unchanged_habits(was.crossed_out, before.habits, @habits)
+}
+
+fn on_unchanged_habits(marks: [Mark], before: [Habit], after: [Habit]) -> List<Mark> {
+  marks.filter(mark => before.get(mark.subject) == after.get(mark.subject))
 }
 
 // Someone who sits out stays in only as the last one in, which wins them the pot.
@@ -125,6 +123,17 @@ fn Game.keeps_moves_of(self, seat: Int, before: Game) -> Bool {
   (moves.choice == was.choice or is_folded)
     and moves.stare == was.stare
     and moves.guess?.habit() == was.guess?.habit()
+}
+
+// Each player says whether they're sitting out, unless their turn has lasted a minute.
+pub fn Game.hurries_fairly(self, before: Game, player_id: Str, now: Moment) -> Bool {
+  every seat, was in before.seats {
+    was.player.id == player_id
+      or @seats[seat].is_away == was.is_away
+      or (@seats[seat].is_away
+        and before.hand.turn() == seat
+        and now - before.waiting_since >= patience)
+  }
 }
 
 // A choice is made on its seat's turn, and a stare is at a rival whose cards are still face down.

@@ -184,6 +184,8 @@ test "not even the host ends a game in the middle of a hand, or clears it away b
 
   expect rule_broken(sample_at(:after_last_hand), none, "ann", Moment.epoch()) == lasts
   expect rule_broken(sample_at(:ended), none, "ann", Moment.epoch()) is none
+  expect rule_broken(sample_at(:ended), none, "bo", Moment.epoch())
+    == "only the host clears a game away"
 }
 
 test "a game that's over isn't reopened or played on" {
@@ -211,6 +213,7 @@ test "no deal is dropped, changed, skipped or made in the middle of a hand" {
 }
 
 const own_moves = "nobody moves for another person, except to fold one who is away"
+const hurrying = "only someone who keeps the table waiting is made to sit out"
 
 test "someone who sits out is folded, and is only made to stay as the last one in" {
   var away = sample_at(:mid_hand)
@@ -218,7 +221,7 @@ test "someone who sits out is folded, and is only made to stay as the last one i
   mover = each("ann", "")
   expect broken_by(mover, away, game => game.choose(1, :fold)) is none
   expect broken_by(mover, away, game => game.choose(1, :stay)) == own_moves
-  expect broken_by(mover, away, game => game.set_away(1, false)) == own_moves
+  expect broken_by(mover, away, game => game.set_away(1, false)) == hurrying
 
   away.take_house_turn()
   expect broken_by(mover, away, game => game.choose(2, :stay)) is none
@@ -226,8 +229,8 @@ test "someone who sits out is folded, and is only made to stay as the last one i
 
 test "only someone whose turn has lasted a minute is made to sit out" {
   expect broken_by("ann", sample_at(:mid_hand), game => game.set_away(1, true)) is none
-  expect broken_by("ann", sample_at(:mid_hand), 59s, game => game.set_away(1, true)) == own_moves
-  expect broken_by("ann", sample_at(:mid_hand), game => game.set_away(2, true)) == own_moves
+  expect broken_by("ann", sample_at(:mid_hand), 59s, game => game.set_away(1, true)) == hurrying
+  expect broken_by("ann", sample_at(:mid_hand), game => game.set_away(2, true)) == hurrying
 }
 
 test "nobody changes another person's readiness or notes" {

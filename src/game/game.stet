@@ -51,6 +51,19 @@ pub type Game {
       and hand.is_over()
       and hand.holdings.any(holding => holding.stays())
   }
+  // Every move keeps the rules of play that don't depend on who makes it, and leaves the clock to
+  // `timed`. The proofs of `State.rules` rest on this.
+  claim every pub method except [timed] {
+    @waiting_since == old @waiting_since
+      and if succeeds and not old @is_over {
+        @players() == (old self).players()
+          and @keeps_what_was_played(old self)
+          and @replaces_just_named_habits(old self)
+          and @judges_guesses_truly(old self)
+          and @deals_as_shuffled(old self)
+          and @moves_in_turn(old self)
+      }
+  }
 
 pub Game is store.Row
 
@@ -99,8 +112,39 @@ pub fn Game.length(self) -> Int { @hand_number() + @deals_left.size }
 
 // By seat. They're worked out from the hands, so there's no total to go wrong.
 fn Game.chips(self) -> List<Int> {
+  claim result.sum() + (if @hand.is_over() { 0 } else { @hand.pot() })
+    == starting_chips * @seats.size
+
   gains = @past.map(hand => hand.gains()) + [@hand.gains()]
-  List.filled_by(@seats.size, seat => starting_chips + gains.sum(in_hand => in_hand[seat]))
+  prove every index in 0..@past.size {
+    gains[index].sum() == 0 and gains[index].size == @seats.size
+  }
+
+  prove gains[@past.size].sum() == if @hand.is_over() { 0 } else { -@hand.pot() }
+  prove gains.sum(in_hand => in_hand.sum()) == gains[@past.size].sum()
+  chips = List.filled_by(@seats.size, seat => starting_chips + gains.sum(in_hand => in_hand[seat]))
+  proof totals_add_up(chips, gains)
+  chips
+}
+
+proof fn totals_add_up(chips: [Int], gains: [List<Int>]) {
+  require every in_hand in gains { in_hand.size == chips.size }
+  require every seat, total in chips {
+    total == starting_chips + gains.sum(in_hand => in_hand[seat])
+  }
+
+  claim chips.sum() == starting_chips * chips.size + gains.sum(in_hand => in_hand.sum())
+
+  seats = range_list(0, chips.size)
+  prove every in_hand in gains { in_hand.sum() == seats.sum(seat => in_hand.get(seat) else 0) }
+  sum_by_rows_or_columns(
+    gains,
+    seats,
+    (in_hand, seat) => in_hand.get(seat) else 0,
+    in_hand => in_hand.sum(),
+    seat => (chips.get(seat) else 0) - starting_chips,
+  )
+  prove chips.sum() == seats.sum(seat => chips.get(seat) else 0)
 }
 
 // ## Moves
@@ -114,6 +158,8 @@ pub fn Game.check_is_at(self, hand_number: Int) {
 }
 
 pub fn Game.choose(edit self, seat: Int, choice: Choice) {
+  claim if succeeds { @moves_only_for(old self, old @seats[seat].player.id) }
+
   if @hand.turn() != seat { fail calls.invalid("It isn't your turn.") }
   @hand.choose(seat, choice)
 }
@@ -147,6 +193,8 @@ pub fn Game.cross_out(edit self, seat: Int, mark: Mark, is_crossed: Bool) {
 }
 
 pub fn Game.get_ready(edit self, seat: Int) {
+  claim if succeeds { @moves_only_for(old self, old @seats[seat].player.id) }
+
   @check_hand_is_over()
   @seats[seat].is_ready = true
   @move_on_if_ready()
@@ -189,6 +237,21 @@ fn Game.move_on(edit self) {
     played.holdings[seat] == Holding { ..was, guess: true_verdict(was.guess, old @habits[seat]) }
   }
 
+  // A deal starts everyone afresh, but keeps their notes on the habits that stay.
+  claim @is_over or @hand.holdings.all(is_untouched)
+  claim @seats.size == old @seats.size
+  claim every seat, was in old @seats {
+    if @is_over {
+      @seats[seat] == was
+    } else {
+      @seats[seat] == Seat {
+        ..was,
+        is_ready: false,
+        crossed_out: on_unchanged_habits(was.crossed_out, old @habits, @habits),
+      }
+    }
+  }
+
   // A habit is replaced if its owner named it, and otherwise stays.
   claim every seat, habit in old @habits {
     @is_over or (@habits[seat] != habit) == (old @hand.holdings[seat].guess?.habit() == habit)
@@ -217,14 +280,35 @@ fn Game.move_on(edit self) {
   draws = @deals_left.remove(0)
   @habits = next_habits(@habits, @hand, draws)
   next = dealt(draws, @habits, opener: (@hand.opener + 1) % @seats.size)
+  spec was = @seats
   @seats = @seats.map(seat => seat.after(@hand))
+  prove every seat in 0..was.size {
+    @seats[seat].crossed_out == on_unchanged_habits(was[seat].crossed_out, old @habits, @habits)
+  } by {
+    filter_same(
+      was[seat].crossed_out,
+      mark => not is_named_in(@hand, mark),
+      mark => (old @habits).get(mark.subject) == @habits.get(mark.subject),
+    )
+  }
+
   @past.push(replace(edit @hand, next))
 }
 
 // A note about a habit goes when the habit does.
 fn Seat.after(self, hand: Hand) -> Seat {
+  claim result == Seat {
+    ..self,
+    is_ready: false,
+    crossed_out: @crossed_out.filter(mark => not is_named_in(hand, mark)),
+  }
+
   crossed_out = @crossed_out.filter(mark => not hand.holdings[mark.subject].named_habit())
   Seat { ..self, is_ready: false, crossed_out }
+}
+
+spec fn is_named_in(hand: Hand, mark: Mark) -> Bool {
+  hand.holdings.get(mark.subject) is some(holding) and holding.named_habit()
 }
 
 fn judged(hand: Hand, habits: [Habit]) -> Hand {

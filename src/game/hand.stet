@@ -49,11 +49,21 @@ pub fn Hand.order(self) -> List<Int> {
 }
 
 // The seat that has to choose next, or none if everyone has.
-pub fn Hand.turn(self) -> Int? { @order().first_where(seat => @holdings[seat].choice is none) }
+pub fn Hand.turn(self) -> Int? {
+  claim (result is none) == @is_over()
+  claim if result is some(seat) {
+    0 <= seat < @holdings.size and @holdings[seat].choice is none
+  }
+
+  @order().first_where(seat => @holdings[seat].choice is none)
+}
 
 pub fn Hand.is_over(self) -> Bool { @holdings.all(holding => holding.choice is not none) }
 
 pub fn Hand.is_last_one_in(self, seat: Int) -> Bool {
+  claim result
+    == every other, holding in @holdings { other == seat or holding.choice == some(:fold) }
+
   @order().all(other => other == seat or @holdings[other].choice == some(:fold))
 }
 
@@ -139,6 +149,7 @@ pub fn Hand.gains(self) -> List<Int> {
   claim result.size == @holdings.size
   claim if @is_over() and @holdings.any(holding => holding.stays()) { result.sum() == 0 }
   claim @is_over() or every seat, holding in @holdings { result[seat] == -holding.stake() }
+  claim @is_over() or result.sum() == -@pot()
   claim if @is_over() {
     every seat, holding in @holdings {
       result[seat] == @winnings()[seat] - holding.stake() + @side_gain(seat)

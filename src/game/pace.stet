@@ -12,6 +12,8 @@ pub fn Game.timed<E>(edit self, now: Moment, move: fn(edit Game) fails E) {
 }
 
 pub fn Game.set_away(edit self, seat: Int, is_away: Bool) {
+  claim @moves_only_for(old self, old @seats[seat].player.id)
+
   @seats[seat].is_away = is_away
   @move_on_if_ready()
 }
@@ -28,6 +30,8 @@ pub fn Game.may_hurry(self, seat: Int, now: Moment) -> Bool {
 
 // Folds the player who is keeping everyone waiting, or between hands, deals the next.
 pub fn Game.hurry(edit self, seat: Int, now: Moment) {
+  claim if succeeds { @moves_only_for(old self, old @seats[seat].player.id) }
+
   if not @may_hurry(seat, now) {
     fail calls.invalid("Everyone gets a minute before they're hurried.")
   }
@@ -46,10 +50,13 @@ fn Game.house_turn(self) -> Int? {
 pub fn Game.house_time(self) -> Moment? { @house_turn().map(_ => @waiting_since + house_pause) }
 
 pub fn Game.take_house_turn(edit self) {
+  claim @moves_only_for(old self, "")
+  claim not old @is_over and not @is_over and @past == old @past
+
   seat = @house_turn() else panic("it's only called at house_time")
   regular = @seats[seat].player.regular else return @hand.choose(seat, :fold)
   seen = @sight(seat)
-  @hand.holdings[seat].stare = regulars.stare(seen)
+  if @hand.holdings[seat].stare is none { @hand.holdings[seat].stare = regulars.stare(seen) }
   @guess(seat, regulars.guess(seen))
   @hand.choose(seat, regular.choice(seen))
 }

@@ -60,6 +60,8 @@ fn likely_cards(sight: Sight, rival: Int) -> List<Cards> {
 // A regular only stares at a twitching ear, with a bet that's right at least three times in four.
 // So their stares are honest clues.
 pub fn stare(sight: Sight) -> Stare? {
+  claim result?.target != sight.me
+
   for rival in sight.rivals() {
     if sight.hand.holdings[rival].twitches != true { continue }
     likely = likely_cards(sight, rival)

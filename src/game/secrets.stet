@@ -75,6 +75,8 @@ proof fn same_hand(a: Hand, b: Hand, number: Int, me: Int) {
 // The same for any user. Someone who wasn't dealt in may know only who is playing, and whether the
 // game is over.
 pub spec fn Game.looks_alike_to(self, other: Game, user_id: Str) -> Bool {
+  opaque
+
   @is_over == other.is_over and @seats.size == other.seats.size and every seat in 0..@seats.size {
     @seats[seat].player == other.seats[seat].player
       and (@seats[seat].player.id != user_id or @is_alike_for(other, seat))
@@ -82,10 +84,13 @@ pub spec fn Game.looks_alike_to(self, other: Game, user_id: Str) -> Bool {
 }
 
 pub proof fn Game.keeps_secrets_from(self, other: Game, user_id: Str) {
-  claim if @looks_alike_to(other, user_id) { @players() == other.players() }
+  claim if @looks_alike_to(other, user_id) {
+    @players() == other.players() and @is_over == other.is_over
+  }
+
   claim if @looks_alike_to(other, user_id) { @seat_of(user_id) == other.seat_of(user_id) }
-  claim if @looks_alike_to(other, user_id) and @seat_of(user_id) is not none {
-    @hand.turn() == other.hand.turn()
+  claim if @looks_alike_to(other, user_id) and @seat_of(user_id) is some(me) {
+    every now: Moment { @may_hurry(me, now) == other.may_hurry(me, now) }
   }
 
   claim if @looks_alike_to(other, user_id)

@@ -57,8 +57,12 @@ fn take_step(edit game: Game, step: Step, now: Moment) -> Text? {
   none
 }
 
-fn people(seats: SeatCount) -> List<Player> {
-  List.filled_by(seats, seat => Player { id: "{seat}", name: "{seat}" })
+// The first is a person, since somebody has to ask for each hand.
+fn drawn_players(edit rng: random.Rng, seats: SeatCount) -> List<Player> {
+  List.filled_by(seats, seat => {
+    if seat > 0 and rng.chance(0.3) { return Player.of(Regular.all[seat - 1]) }
+    Player { id: "{seat}", name: "{seat}" }
+  })
 }
 
 // What a seat gains in a finished hand, worked out from the rules as the page states them.
@@ -94,11 +98,8 @@ fn model_gain(hand: Hand, me: Int) -> Int {
 
 test "any game keeps the rules, ends, and pays what the model does" (seed: u32, seats: SeatCount) {
   set_time_limit(2m)
-  var rng = random.new(seed), players = people(seats), now = Moment.epoch()
-  for seat in 1..seats {
-    if rng.chance(0.3) { players[seat] = Player.of(Regular.all[seat - 1]) }
-  }
-
+  var rng = random.new(seed), now = Moment.epoch()
+  players = drawn_players(edit rng, seats)
   var game = Game(players, drawn_luck(edit rng), now)
   while not game.is_over {
     (before, step) = (copy game, drawn_step(edit rng, seats))
@@ -114,6 +115,8 @@ test "any game keeps the rules, ends, and pays what the model does" (seed: u32, 
   expect game.chips() == List.filled_by(seats, seat => 50 + hands.sum(it => model_gain(it, seat)))
 }
 
+// The two games differ in one player's habits, from the first to the last. That player may be in
+// any seat, and may be a regular.
 test "nothing that a player sees or is refused depends on their habit, until they name it" (
   seed: u32,
   seats: SeatCount,
@@ -121,18 +124,81 @@ test "nothing that a player sees or is refused depends on their habit, until the
 ) {
   set_time_limit(2m)
   var rng = random.new(seed), now = Moment.epoch()
+  (players, me) = (drawn_players(edit rng, seats), rng.below(seats))
   var luck = drawn_luck(edit rng)
-  var first = Game(people(seats), luck, now)
-  habits = [luck.habits[0], other_habit]
-  luck.habits[0] = other_habit
-  var second = Game(people(seats), luck, now)
+  var first = Game(players, luck, now)
 
-  while first.hand_number() <= 4 {
-    expect first.sight(0) == second.sight(0)
-    step = drawn_step(edit rng, seats)
-    if step.seat == 0 and step.kind is :guess and habits.has(step.habit) { continue }
+  // If the first habit is the same, it can be named in both games, and then they differ in the
+  // next.
+  if rng.chance(0.5) { luck.habits[me] = other_habit }
+  for edit deal in luck.deals { deal[me].shift = 1 + rng.below(11) }
+  var second = Game(players, luck, now)
+
+  while not first.is_over {
+    expect first.sight(me) == second.sight(me)
+    var step = drawn_step(edit rng, seats)
+    if step.seat == me and rng.chance(0.5) { step.habit = first.habits[me] }
     now += 10s
-    expect take_step(edit first, step, now) == take_step(edit second, step, now)
+    turn = first.house_turn()
+    refusal = take_step(edit first, step, now)
+    if turn is some(rival) and rival != me {
+      // A regular reacts to the ear, as they're meant to, so they make the same moves in both.
+      moves = first.hand.holdings[rival]
+      second.timed(now, game => { game.hand.holdings[rival] = moves })
+    } else {
+      expect take_step(edit second, step, now) == refusal
+    }
+
+    // A guess that's right in just one game shows nothing while it's sealed, but mustn't be judged.
+    guessed = first.hand.holdings[me].guess?.habit()
+    if not first.is_over and (guessed == first.habits[me]) != (guessed == second.habits[me]) {
+      expect first.sight(me) == second.sight(me)
+      first.guess(me, none)
+      second.guess(me, none)
+    }
+  }
+
+  // The end tells them their last habit, and nothing more.
+  var last = second.sight(me)
+  last.seats[me].last_habit = first.habits[me]
+  expect last == first.sight(me) and last.hand.number == 12
+}
+
+// The same game, with all that's hidden from `me` in this hand drawn again.
+fn redrawn(game: Game, me: Int, edit rng: random.Rng) -> Game {
+  var other = copy game
+  other.deals_left = drawn_luck(edit rng).deals[..game.deals_left.size]
+  for seat, edit holding in other.hand.holdings {
+    habit = Habit.all[rng.below(12)]
+    cards = if seat == me { holding.cards } else { Cards(1 + rng.below(10), 1 + rng.below(10)) }
+    if seat != me and habit.fits(cards) != holding.twitches { continue }
+    other.habits[seat] = habit
+    holding = Holding { ..holding, cards, twitches: habit.fits(cards) }
+  }
+
+  other
+}
+
+test "a regular's moves don't depend on anything that's hidden from their seat" (
+  seed: u32,
+  seats: SeatCount,
+) {
+  set_time_limit(2m)
+  var rng = random.new(seed), players = drawn_players(edit rng, seats), now = Moment.epoch()
+  players[1] = Player.of(Regular.all[0])
+  var game = Game(players, drawn_luck(edit rng), now)
+  while not game.is_over {
+    now += 10s
+    seat = game.house_turn() else {
+      _ = take_step(edit game, drawn_step(edit rng, seats), now)
+      continue
+    }
+
+    var other = redrawn(game, seat, edit rng)
+    game.timed(now, current => current.take_house_turn())
+    other.take_house_turn()
+    (made, other_made) = (game.hand.holdings[seat], other.hand.holdings[seat])
+    expect Holding { ..other_made, twitches: made.twitches } == made
   }
 }
 

@@ -1,7 +1,9 @@
-// Proves that no query gives away a game's secrets, even by a refusal. Nothing calls this code.
-// game/secrets.stet says what a player may know. Add a proof for each new query that reads a game.
-import server/backend { Now, User }
+// Proves that no query, and no refusal of a move, gives away a game's secrets. Nothing calls this
+// code. game/secrets.stet says what a player may know. Add a proof for each new query of a game.
+import server/backend { Now, Tx, User }
 import server/private_rows { Private }
+import ../share/habits { Habit }
+import ../share/moves { Choice, HandId, Mark, Stare }
 import ./access
 import ./game/game { Game }
 import ./games
@@ -78,6 +80,56 @@ spec fn same_sight(a: State, b: State, user: User, game_id: Str) -> Bool {
       and access.sight(b, user, game_id) returns second {
     identical(first, second)
   }
+}
+
+// ## Moves
+
+// Every move that a user can ask for, with its arguments. Add a case for each new one.
+pub type Move =
+  | choose(Choice)
+  | stare(Stare)
+  | guess(Habit?)
+  | cross_out(Mark, Bool)
+  | get_ready
+  | set_away(Bool)
+  | hurry
+  | end_early
+
+fn make(move: Move, user: User, edit db: State, edit tx: Tx, hand: HandId) {
+  match move {
+    :choose(choice) => playing.choose(edit db, edit tx, hand, choice)
+    :stare(at) => playing.stare(edit db, edit tx, hand, at)
+    :guess(habit) => playing.guess(edit db, edit tx, hand, habit)
+    :cross_out(mark, is_crossed) => playing.cross_out(edit db, edit tx, hand, mark, is_crossed)
+    :get_ready => playing.get_ready(edit db, edit tx, hand)
+    :set_away(is_away) => playing.set_away(edit db, edit tx, hand, is_away)
+    :hurry => playing.hurry(edit db, edit tx, hand)
+    :end_early => games.end_early(user, edit db, edit tx, hand)
+  }
+}
+
+// Whether a move is refused, and in what words, doesn't depend on what's secret from its player.
+pub fn refusals_keep_secrets(
+  edit db: State,
+  edit tx: Tx,
+  user: User,
+  hand: HandId,
+  move: Move,
+  other: Game,
+) -> ProofOnly<Bool> fails nothing {
+  claim result
+
+  stored = db.games.get(hand.game_id) else return proof_only(true)
+  game = stored.read(private_rows.read_as(stored.owner)) else never
+  var swapped = copy db
+
+  // allow(lost-edit): the move is only tried on this copy, to see how it's refused.
+  swapped.games.put(hand.game_id, Private(stored.owner, other))
+  proof game.keeps_secrets_from(other, tx.user_id)
+  spec is_alike = game.looks_alike_to(other, tx.user_id)
+  first = outcome(() => make(move, user, edit db, edit tx, hand))
+  second = outcome(() => make(move, user, edit swapped, edit tx, hand))
+  proof_only(not is_alike or identical(first, second))
 }
 
 type Outcome<T, E> = replied(T) | refused(E)

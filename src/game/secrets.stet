@@ -88,6 +88,14 @@ pub proof fn Game.keeps_secrets_from(self, other: Game, user_id: Str) {
     @players() == other.players() and @is_over == other.is_over
   }
 
+  claim if @looks_alike_to(other, user_id) and @seat_of(user_id) is some(me) {
+    @past.size == other.past.size
+      and @seats.size == other.seats.size
+      and @hand.turn() == other.hand.turn()
+      and @hand.is_over() == other.hand.is_over()
+      and @hand.holdings[me].stare == other.hand.holdings[me].stare
+  }
+
   claim if @looks_alike_to(other, user_id) { @seat_of(user_id) == other.seat_of(user_id) }
   claim if @looks_alike_to(other, user_id) and @seat_of(user_id) is some(me) {
     every now: Moment { @may_hurry(me, now) == other.may_hurry(me, now) }

@@ -1,14 +1,15 @@
 import server/access_test { Customer }
-import server/scenarios { anonymous, wait }
+import server/scenarios { TestClient, anonymous, checkpoint, wait }
 import server/two_worlds
 import ../share/habits { Habit }
 import ../share/moves { Mark, Stare }
-import ./account { joined, signed_in }
+import ./account { joined, mailed_code, signed_in }
 import ./games { Party, party_of }
 import ./main { play }
 import ./people { invited }
 import ./seats { code_of, id_in_seat, table_for }
 import ./playing
+import ./reset
 
 // This fails if a user can see or change what's another's, or use what's only for staff. It finds
 // each export by itself.
@@ -34,7 +35,17 @@ test "only staff can tell what a member's email address is" with scenarios {
       () => admin.post_call(Server.people.invite("Ann", "ann@example.com", :member)),
       () => admin.post_call(Server.people.invite("Ann", "amy@example.com", :member)),
     )
+
+    come_and_go(bo, admin)
   })
+}
+
+// Has an outsider leave the owner's table, and remove the owner from one of their own, since
+// two_worlds can't work out how to do either.
+fn come_and_go(outsider: TestClient, owner: TestClient) {
+  outsider.send(Server.seats.leave(table_for([copy owner, copy outsider])))
+  hosted = table_for([copy outsider, copy owner])
+  outsider.send(Server.seats.remove(hosted, id_in_seat(outsider, hosted, 1)))
 }
 
 type Secret = guess | bet | note
@@ -46,8 +57,12 @@ test "nobody else can tell what a player has guessed, bet on or crossed out" wit
     party = party_of(["ann", "bo"])
     (ann, bo, hand) = (party.people[0], party.people[1], party.hand())
 
-    // A stare's outcome is public, so both bets have to be wrong.
-    wrong = Habit.all.filter(habit => not habit.fits(playing.own_cards(party, 1)))
+    // The outcome of a stare or a guess is public, so both have to be wrong.
+    wrong = Habit.all.filter(habit => match secret {
+      :guess => habit.fits(playing.own_cards(party, 0)) != party.sight(1).hand.holdings[0].twitches
+      :bet | :note => not habit.fits(playing.own_cards(party, 1))
+    })
+
     _ = worlds.secretly_either(
       owner: ann,
       outsiders: [copy bo, signed_in("admin"), anonymous()],
@@ -60,8 +75,16 @@ test "nobody else can tell what a player has guessed, bet on or crossed out" wit
     bo.send(Server.playing.cross_out(hand, Mark { subject: 0, habit: :odd }, true))
     for person in party.people { person.send(Server.playing.choose(hand, :stay)) }
     bo.send(Server.playing.get_ready(hand))
-    _ = bo.post_call(Server.playing.hurry(hand))
     _ = bo.post_call(Server.games.end_early(hand))
+
+    // This deals the next hand, so the secret is also looked for once its own is in the past.
+    wait(1m)
+    bo.send(Server.playing.hurry(hand))
+    come_and_go(bo, ann)
+    _ = joined("cy")
+    since = checkpoint()
+    anonymous().send(Server.reset.send_link("cy@example.com"))
+    anonymous().send(Server.reset.set_password(mailed_code("cy", since), "another-password"))
   })
 }
 

@@ -1,10 +1,10 @@
-import tasks
+import sim
 import test_tabs { BrowserTab, css }
 import server/scenarios { TestClient, kill }
 import ../share/habits { Habit }
 import ../share/moves { Choice, Stare }
 import ./account { joined, signed_in }
-import ./main { play }
+import ./main { play, race }
 import ./playing
 import ./seats { code_of, id_in_seat, table_for }
 import ./tables
@@ -113,15 +113,12 @@ test "a move from an earlier hand or game is refused" {
   })
 }
 
-test "one hand is dealt when everyone gets ready at once" {
+test "one hand is dealt when everyone gets ready at once" (seed: sim.Seed) {
   play(() => {
     party = party_of(["ann", "bo", "cy"])
     party.play_out()
     hand = party.hand()
-    _ = simulate(
-      only: [],
-      () => tasks.map_index(6, i => party.people[i % 3].post_call(Server.playing.get_ready(hand))),
-    )
+    _ = race(seed, 6, i => party.people[i % 3].post_call(Server.playing.get_ready(hand)))
     expect party.hand().number == 2 and party.sight(0).seats.all(seat => not seat.is_ready)
   })
 }
@@ -149,7 +146,7 @@ test "a choice is saved once, even if the server crashes or its disk fails" {
   })
 }
 
-test "if a player chooses just as they're hurried, only one of the two counts" {
+test "if a player chooses just as they're hurried, only one of the two counts" (seed: sim.Seed) {
   play(() => {
     party = party_of(["ann", "bo", "cy"])
     hand = party.hand()
@@ -159,11 +156,52 @@ test "if a player chooses just as they're hurried, only one of the two counts" {
       Server.playing.hurry(hand),
       Server.playing.hurry(hand),
     ]
-    replies = simulate(
-      only: [],
-      () => tasks.map_index(3, seat => party.people[seat].post_call(moves[seat])),
-    )
+    replies = race(seed, 3, seat => party.people[seat].post_call(moves[seat]))
     expect replies.count(reply => reply.status() == 400) == 2 and party.sight(0).hand.turn == 1
+    was_hurried = replies[0].status() == 400
+    expect party.sight(0).seats[0].is_away == was_hurried
+    expect party.sight(0).hand.holdings[0].choice == some(if was_hurried { :fold } else { :stay })
+  })
+}
+
+test "a guess, a deal and the host's ending the game can race" (seed: sim.Seed) {
+  play(() => {
+    party = party_of(["ann", "bo", "cy"])
+    party.play_out()
+    hand = party.hand()
+    for seat in [0, 2] { party.people[seat].send(Server.playing.get_ready(hand)) }
+    moves = [
+      Server.games.end_early(hand),
+      Server.playing.get_ready(hand),
+      Server.playing.guess(hand, :pair),
+    ]
+    replies = race(seed, 3, seat => party.people[seat].post_call(moves[seat]))
+    [ended, dealt, guessed] = replies.map(reply => reply.status() != 400) else never
+
+    // Whichever came first counts, and a guess is either judged in its own hand or refused.
+    cys = party.sight(2)
+    expect ended != dealt and cys.is_over == ended and cys.past.size == if dealt { 1 } else { 0 }
+    guesses = (cys.past + [cys.hand]).filter_map(played => played.holdings[2].guess)
+    expect guesses.size == if guessed { 1 } else { 0 }
+    expect guesses.all(guess => guess is :right(:pair) | :wrong(some(:pair)))
+  })
+}
+
+test "someone who leaves just as a game starts is either gone or dealt in" (seed: sim.Seed) {
+  play(() => {
+    people = ["ann", "bo", "cy"].map(name => joined(name))
+    party = Party { table_id: table_for(people), people }
+    moves = [Server.games.start(party.table_id, :short), Server.seats.leave(party.table_id)]
+    replies = race(seed, 2, seat => party.people[seat].post_call(moves[seat]))
+    names: List<Text> = if replies[1].contains("keeps their seat") {
+      ["ann", "bo", "cy"]
+    } else {
+      ["ann", "cy"]
+    }
+
+    expect party.sight(0).seats.map(seat => seat.name) == names
+    expect party.people[0].send(Server.tables.lobby(party.table_id)).guests.map(guest => guest.name)
+      == names
   })
 }
 

@@ -1,5 +1,8 @@
 // Scenes run the real main on a simulated network, disk and clock.
-import server/scenarios
+import random
+import sim
+import tasks
+import server/scenarios { Reply }
 import ./account { joined }  // so that stet eval has it
 
 // Starts the server and runs a scene.
@@ -13,4 +16,15 @@ pub fn play(scene: fn()) {
   ]
 
   scenarios.run(main, settings: settings, scene)
+}
+
+// Makes `count` calls together, and returns their replies. The seed staggers them a little, and a
+// test that takes one is also run with its tasks in a new order for each.
+pub fn race(seed: sim.Seed, count: Size, call: concurrent fn(Int) -> Reply) -> List<Reply> {
+  var rng = random.new(seed)
+  delays = List.filled_by(count, _ => 1ms * rng.below(3))
+  simulate(only: [], () => tasks.map_index(count, i => {
+    sim.sleep(delays[i])
+    call(i)
+  }))
 }

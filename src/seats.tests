@@ -1,8 +1,8 @@
-import tasks
+import sim
 import test_tabs { becomes_true, css, open_tab }
 import server/scenarios { TestClient }
 import ./account { join_by_form, joined }
-import ./main { play }
+import ./main { play, race }
 import ./tables
 
 with scenarios
@@ -38,16 +38,13 @@ test "a code gets a friend one seat, however they type it and however often" {
   })
 }
 
-test "seven friends race for five seats, and five get one" {
+test "seven friends race for five seats, and five get one" (seed: sim.Seed) {
   play(() => {
     ann = joined("ann")
     id = table_for([copy ann])
     code = code_of(ann, id)
     friends = ["bo", "cy", "di", "ed", "flo", "gus", "hal"].map(name => joined(name))
-    replies = simulate(
-      only: [],
-      () => tasks.map_index(friends.size, i => friends[i].post_call(Server.seats.join(code))),
-    )
+    replies = race(seed, friends.size, i => friends[i].post_call(Server.seats.join(code)))
     expect replies.count(reply => reply.contains("All 6 seats are taken.")) == 2
     expect names_at(ann, id).size == 6
   })

@@ -158,6 +158,12 @@ pub fn Game.check_is_at(self, hand_number: Int) {
 }
 
 pub fn Game.choose(edit self, seat: Int, choice: Choice) {
+  claim succeeds == ((old @hand).turn() == seat)
+  claim if succeeds {
+    @hand.holdings[seat].choice
+      == some(if (old @hand).is_last_one_in(seat) { Choice.stay } else { choice })
+  }
+
   claim if succeeds { @moves_only_for(old self, old @seats[seat].player.id) }
 
   if @hand.turn() != seat { fail calls.invalid("It isn't your turn.") }
@@ -166,6 +172,13 @@ pub fn Game.choose(edit self, seat: Int, choice: Choice) {
 
 // A still ear can be stared at too, or a stare would tell its target that they were twitching.
 pub fn Game.stare(edit self, seat: Int, stare: Stare) {
+  claim succeeds
+    == (not (old @hand).is_over()
+      and old @hand.holdings[seat].stare is none
+      and stare.target != seat
+      and stare.target < @seats.size)
+  claim if succeeds { @hand.holdings[seat].stare == stare }
+
   if @hand.is_over() {
     fail calls.invalid("It's too late to stare. The cards are face up.")
   }
@@ -182,6 +195,7 @@ pub fn Game.stare(edit self, seat: Int, stare: Stare) {
 // active until the next deal.
 pub fn Game.guess(edit self, seat: Int, habit: Habit?) {
   claim identical(@habits, old @habits)
+  claim @hand.holdings[seat].guess?.habit() == habit
 
   @hand.holdings[seat].guess = habit.map(named => Guess.sealed(named))
 }
@@ -193,6 +207,15 @@ pub fn Game.cross_out(edit self, seat: Int, mark: Mark, is_crossed: Bool) {
 }
 
 pub fn Game.get_ready(edit self, seat: Int) {
+  claim succeeds == (old @hand).is_over()
+
+  // The game does move on once nobody else is to be waited for.
+  claim if succeeds and every other, was in old @seats {
+    other == seat or was.is_ready or was.is_played_by_house()
+  } {
+    @is_over or @was_dealt_since(old self)
+  }
+
   claim if succeeds { @moves_only_for(old self, old @seats[seat].player.id) }
 
   @check_hand_is_over()

@@ -1,4 +1,5 @@
 import server/access_test { Customer }
+import server/request_search
 import server/scenarios { TestClient, anonymous, checkpoint, wait }
 import server/two_worlds
 import ../share/habits { Habit }
@@ -23,7 +24,16 @@ test "each route keeps users apart" with scenarios {
   ])
 }
 
-// The test above lets a `:shared` route send anything. This one plays a scene twice, changing only
+// The proofs leave out a call that panics, so this looks for one, or for any other 500.
+test "no request panics or breaks a rule" (seed: request_search.Seed) with scenarios {
+  set_time_limit(5m)
+
+  // The search tries these too, but each needs an unused invitation or link before it saves.
+  never_saving: [Str] = ["POST /_calls/people/withdraw", "POST /_calls/reset/set_password"]
+  request_search.run(play, seed, set_up_users, except: never_saving, requests: 200)
+}
+
+// The first test lets a `:shared` route send anything. This one plays a scene twice, changing only
 // a secret, and fails if any route then sends an outsider something different.
 test "only staff can tell what a member's email address is" with scenarios {
   set_time_limit(5m)

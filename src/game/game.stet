@@ -120,8 +120,6 @@ fn Game.chips(self) -> List<Int> {
     gains[index].sum() == 0 and gains[index].size == @seats.size
   }
 
-  prove gains[@past.size].sum() == if @hand.is_over() { 0 } else { -@hand.pot() }
-  prove gains.sum(in_hand => in_hand.sum()) == gains[@past.size].sum()
   chips = List.filled_by(@seats.size, seat => starting_chips + gains.sum(in_hand => in_hand[seat]))
   proof totals_add_up(chips, gains)
   chips
@@ -136,7 +134,6 @@ proof fn totals_add_up(chips: [Int], gains: [List<Int>]) {
   claim chips.sum() == starting_chips * chips.size + gains.sum(in_hand => in_hand.sum())
 
   seats = range_list(0, chips.size)
-  prove every in_hand in gains { in_hand.sum() == seats.sum(seat => in_hand.get(seat) else 0) }
   sum_by_rows_or_columns(
     gains,
     seats,
@@ -144,7 +141,6 @@ proof fn totals_add_up(chips: [Int], gains: [List<Int>]) {
     in_hand => in_hand.sum(),
     seat => (chips.get(seat) else 0) - starting_chips,
   )
-  prove chips.sum() == seats.sum(seat => chips.get(seat) else 0)
 }
 
 // ## Moves

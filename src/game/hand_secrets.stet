@@ -54,9 +54,6 @@ proof fn same_winners(a: Hand, b: Hand, me: Int) {
   claim a.winners() == b.winners()
 
   prove a.order() == b.order()
-  prove every seat in 0..a.holdings.size {
-    a.is_beaten(a.holdings[seat].cards) == b.is_beaten(b.holdings[seat].cards)
-  }
 
   filter_same(
     a.order(),

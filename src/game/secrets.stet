@@ -41,8 +41,6 @@ proof fn same_chips(a: Game, b: Game, me: Int) {
     if a.past[index].gains() returns first and b.past[index].gains() returns second {
       first == second
     }
-  } by {
-    same_gains(a.past[index], b.past[index], me)
   }
 }
 

@@ -16,7 +16,7 @@
 Secrets
 - Nobody is shown their own twitches.
 - Nobody is shown anyone's habit while it's active. That includes the host and the site's admins.
-- Nobody sees a rival's cards until the hand is over.
+- Nobody sees a rival's cards until the hand is over, or anything of the deals to come.
 - Only you see what your stare bet on, what you guessed wrongly, and what you've crossed out.
 - Only the people at a table see it, though its invitation shows its name and who is there. Only those
   who were dealt in see its game. There are no spectators, since they'd see every ear.
@@ -27,14 +27,20 @@ Play
 - A habit changes only when its owner has named it, and only from the next deal. The new one is
   never the same as the old.
 - Cards that have been dealt never change, and nor does a choice or a stare that's been made.
+- A guess stays sealed until the next deal or the game's end, and is then judged truly.
+- A game ends only between hands: after its last, or sooner if the host says so. It then never changes.
 - The pot goes to the highest total among those who stayed in.
 - No chip is made or lost.
 - You act only for yourself, on your turn, and in the hand that your screen showed. The exception is
-  that someone who keeps the table waiting, or sits out, is folded.
+  that someone who keeps the table waiting, or sits out, is folded. Nobody else makes them pay to
+  stay in, unless they're the last one in and so take the pot.
+- Only you say that you're ready, or change your notes. A deal clears everyone's readiness, and their
+  notes on any habit that it replaces.
 
 Tables
 - Nobody gets a seat without the table's invitation, or has two. A table seats six.
-- Only the host starts or ends a game, seats a regular, removes someone or closes the table.
+- Only the host starts a game or ends it early, seats a regular, removes someone or closes the table.
+- A game's players keep their seats, and their table, until it's over.
 
 ## Other rules that a player would notice
 - Anyone with an account can host, up to 20 tables at a time.

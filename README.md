@@ -11,31 +11,45 @@ A host opens a table and shares its link. The house's regulars, who are played b
 It needs Node 22.15 or later, and no settings. Create an account, and press "Play a practice game".
 
 ## How sure are the rules?
-**Proved**
-- The view of a game that's made for a player is from their own seat. It never has their own twitches, has every rival's ear in the current hand, and has no rival's cards until the hand is over.
-- Until the game ends, that view takes nothing from the active habits, apart from the twitches that they caused.
-- A deal makes each ear twitch just when its habit fits the cards. That each habit's condition matches its words is only tested.
-- A deal replaces a habit just when its owner has named it, with a different one, and leaves the last hand's twitches as they were.
-- A finished hand's whole pot goes to those who stayed in with the highest total, and the hand makes or loses no chips. That ties are split evenly, and what stares and guesses pay, are only tested.
-- No request lets a guest change anything about a table but their own seat.
+**Proved about secrets**
+- A player's view of a game is from their own seat, and never has their own twitches. In the current hand and every past one, it has each rival's ear and each choice as they were, and a rival's cards just when that hand is over.
+- Nothing else in it depends on a secret. Two games look the same to a player if they differ only in the active habits, the deals to come, that player's twitches, or their rivals' face-down cards, bets, sealed or wrong guesses, and notes. Whether a bet or a guess was right is public once it's settled, and the last habits are once the game is over.
+- The same goes for the reply to each of the four queries that read a game, and for whether and how each of the eight moves is refused. For someone who wasn't dealt in, those depend only on who is playing and whether the game is over. src/privacy.stet lists them by hand, so a new one isn't covered until it's added.
 
-**Checked on every save,** so that a change that broke one would be refused
-- Ears match their habits, and the chips add up.
-- A habit changes only at a deal, once it's been named. Dealt cards, choices and stares never change.
-- Nobody chooses, stares or guesses for another person, except to fold one who is away.
-- Only the host starts a game, and nobody has two seats.
+**Proved about play**
+- Each ear twitches just when its habit fits the cards. That each habit's condition matches its words is only tested.
+- A finished hand's whole pot goes to those who stayed in with the highest total, and a tie splits it evenly. Stares and guesses pay what NOTES.md says. No chip is made or lost. The size of the ante and the cost of staying in are only tested.
+- A game accepts a choice on its player's turn, a first stare at a rival's face-down cards, and a guess, and records each as it was made. The exception is that the last one in can't fold. It moves on once the last player is ready. That a request gets as far as the game is only tested.
+
+**Proved for every route and job,** including any that's added later, and also checked on every save
+- Only the host starts a game, from its first deal and with those at the table. Until it's over, the table keeps it, and its players keep their seats.
+- A game ends only between hands, and before its last hand only if the host ends it. Once it's over it never changes, and it can't be cleared away sooner.
+- Hands are dealt one at a time, as they were shuffled. Dealt cards, twitches, choices and stares never change.
+- A guess stays sealed until the next deal or the end, and is then judged truly. A deal replaces a habit just when its owner has named it, with a different one, and nothing else does.
+- Nobody changes another player's choice, stare, guess, readiness or notes. The exceptions are that the house takes a regular's turn, that a deal clears readiness and the notes on a replaced habit, and that someone who sits out is folded, or takes the pot as the last one in.
+- A choice is made only on its player's turn, and a stare only while the cards are face down. Whose turn comes next is only tested.
+- Someone is made to sit out only when their turn has lasted a minute. Unless the host ends it, a game moves on only when every other person is ready or sitting out, or has had a minute.
+- A guest changes nothing about a table but their own seat. Nobody seats another person, or opens a table in their name.
+
+The proofs are about the server, and not what the page draws. They leave out a call that panics and how long a reply takes, and they trust Stet's store and sign-in.
+
+**Only checked on every save,** so that a change that broke one would be refused
+- Nobody has two seats at a table.
+- Only the host clears away a finished game.
+- Only staff set someone else's name.
 
 **Only tested**
-- That bets, guesses and notes stay private, and that a player's refusals don't depend on their habit.
-- That strangers are kept out, and the rest of who may do what.
-- The shuffle, the turn order, the timers, the regulars and everything on the page.
-- Screens that are behind, races, lost replies and restarts.
+- That no move carries a secret into what a player sees afterward. Whole generated games try that for habits, in any seat and beside regulars, and scenes on the server try it for bets, guesses and notes.
+- That the regulars use only what their seat can see, and how they play.
+- That strangers are kept out, that a seat takes an invitation, and the rest of who may do what.
+- The shuffle, the house's timer, the stares, guesses and chips that a view reports, the notebook's sorting, and everything on the page.
+- Screens that are behind, races, lost replies, restarts, and that no request gets a 500.
 
 Nothing stops friends from telling each other what they see, or one person from taking two seats with two accounts. Whoever can read the server's data folder can read the habits and the cards.
 
 ## Where things are
-- src/game/ is the game, as plain functions. Start with game.stet, and seeing.stet for what a player may see.
-- src/state.stet has the saved data and its rules, and src/access.stet says who may see and do what. tables, seats, games and playing.stet are what the page calls.
+- src/game/ is the game, as plain functions. Start with game.stet, and seeing.stet for what a player is shown. secrets.stet and hand_secrets.stet say what they may know, and fair_play.stet how a game may change.
+- src/state.stet has the saved data and its rules, and src/access.stet says who may see and do what. tables, seats, games and playing.stet are what the page calls, and privacy.stet proves that those keep a game's secrets.
 - share/ has the habits, the stakes and the types that both sides use.
 - site/ is the page, which starts in site/src/app.stet.
 - Accounts are the starter's. Anyone can join, with a code that's mailed to them. Staff invite and disable people, and admins give roles and can demote or disable each other. Neither can see into a table.

@@ -1,5 +1,5 @@
 // What has to be true of every game that's saved, and of every change to one. State.rules asks
-// these, so they also hold for any move that's added later.
+// these, and is proved of every route, so they also hold for any move that's added later.
 part of game
 
 pub fn Game.ears_are_true(self) -> Bool {

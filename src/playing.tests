@@ -47,6 +47,21 @@ test "the host deals, and everyone's screen follows the turns" {
   })
 }
 
+test "a tab in the background says when it's your turn, well before you can be folded" {
+  play(() => {
+    people = [joined("ann"), joined("bo")]
+    party = Party { table_id: table_for(people), people }
+    (ann, bo) = (party.tab(0), party.tab(1))
+    for tab in [ann, bo] { tab.hide() }
+    party.people[0].send(Server.games.start(party.table_id, :short))
+    wait(15s)
+    expect [ann.title(), bo.title()] == ["Your turn · Fridays", "Fridays"]
+    party.people[0].send(Server.playing.choose(party.hand(), :stay))
+    wait(15s)
+    expect [ann.title(), bo.title()] == ["Fridays", "Your turn · Fridays"]
+  })
+}
+
 // What Cy should read if he folds, after Ann and Bo have stayed in with these totals.
 fn showdown(anns: Int, bos: Int) -> (Text, List<Text>) {
   if anns > bos {

@@ -62,6 +62,8 @@ Tables
   right one takes 4 chips from each rival, and a wrong one pays each of them 1.
 - The next hand is dealt when everyone is ready. After a minute's wait, any other player can deal it
   anyway, or fold the player whose turn it is, who then sits out until they say that they're back.
+- A table's tab says "Your turn" in its title. In the background it checks every ten seconds, though
+  a browser may slow that to once a minute.
 - Someone who sits out still pays the ante, and their ear still twitches.
 - The house takes two seconds over a regular's turn, or the turn of someone who sits out. Regulars are
   always ready, but no hand is dealt unless a person asks for it.

@@ -1,5 +1,6 @@
 // One table, which shows its game to those who are playing, and otherwise the results and the
 // lobby.
+import tab
 import ../../src/games
 import ../../src/tables
 import ./game/game_screen { GameScreen }
@@ -11,6 +12,16 @@ import ./lobby { TableLobby }
 view TableScreen(id: Text) at "/tables/{id}" in Shell {
   live lobby = await Server.tables.lobby(id)
   live latest = await Server.games.latest(id)
+
+  // Following changes rests in a hidden tab, which is just when its title has to say "Your turn".
+  task keep_title_fresh {
+    run while not tab.visible
+
+    loop {
+      await sleep(10s)
+      Server.refresh()
+    }
+  }
 
   <title>{@lobby.name}</title>
   if @latest is some(game) and not game.sight.is_over {

@@ -4,6 +4,9 @@ import sim
 import tasks
 import server/scenarios { Reply }
 import ./account { joined }  // so that stet eval has it
+import ./games
+import ./seats { code_of, table_for }
+import ./tables
 
 // Starts the server and runs a scene.
 pub fn play(scene: fn()) {
@@ -27,4 +30,25 @@ pub fn race(seed: sim.Seed, count: Size, call: concurrent fn(Int) -> Reply) -> L
     sim.sleep(delays[i])
     call(i)
   }))
+}
+
+type Flood = guessed_codes | refused_moves | saves
+
+test "one account can't flood the server, or hold up anyone else by trying" with scenarios {
+  play(() => {
+    (mal, ann) = (joined("mal"), joined("ann"))
+    code = code_of(mal, table_for([copy mal]))
+    flood = each(Flood.guessed_codes, :refused_moves, :saves)
+    started = Clock.monotonic()
+    let_in = List
+      .filled_by(1000, _ => match flood {
+        :guessed_codes => mal.post_call(Server.seats.invitation("AAAAA-AAAAA"))
+        :refused_moves => mal.post_call(Server.games.start("no-such-table", :long))
+        :saves => mal.post_call(Server.seats.join(code))
+      })
+      .count(reply => reply.status() != 429)
+
+    expect let_in <= 250 + (Clock.monotonic() - started).ms() / 20
+    _ = ann.send(Server.tables.open("Fridays"))
+  })
 }

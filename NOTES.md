@@ -72,3 +72,4 @@ Tables
   page on a player starts afresh when they get a new habit.
 - When a game ends, everyone who played sees each player's last habit. Equal chips share a place.
 - Staff and admins look after accounts, and have no powers at any table.
+- An account may make 50 calls a second, in bursts of up to 250, and have 32 open at once.

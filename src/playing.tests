@@ -271,3 +271,16 @@ test "what's crossed out is kept for that player, on that rival's page" {
     expect tab.count(css(".crossed")) == 0 and party.sight(2).crossed_out.is_empty()
   })
 }
+
+test "a player who races through their notebook, with two more tabs open, keeps every mark" {
+  play(() => {
+    party = party_of(["ann", "bo", "cy", "di", "ed", "flo"])
+    tabs = List.filled_by(3, _ => party.tab(0))
+    for page in ["bo", "cy", "di", "ed", "flo", "You"] {
+      tabs[0].click(role(:tab, page))
+      for habit in Habit.all { tabs[0].click("Cross out {habit.label}") }
+    }
+
+    expect party.sight(0).crossed_out.size == 72
+  })
+}

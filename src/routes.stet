@@ -12,10 +12,13 @@ import ./seats
 import ./state { database }
 import ./tables
 
-// To keep one user from filling the server, add `calls_per_tenant` (`stet doc OVERLOAD`).
 pub fn config() -> http.Config {
   http.Config {
     logged_params: ["id"],  // The log shows each mutation's id, so it mustn't be a secret.
+
+    // Anyone can make an account, so none may flood the log or search for invitations.
+    calls_per_tenant: 32,
+    calls_per_tenant_per_second: 50,
   }
 }
 

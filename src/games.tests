@@ -293,3 +293,36 @@ test "each person's list says where their table has got to" with test_tabs {
       == ["Your turn", "Hand 1 of 12", "Waiting for a deal", "You're in the next game"]
   })
 }
+
+test "long names fit a phone's screen, from the invitation to the results" with test_tabs {
+  set_time_limit(2m)
+  play(() => {
+    people = ["a", "b", "c", "d", "e", "f"].map(initial => joined(initial + "w".repeat(59)))
+    party = Party { table_id: people[0].send(Server.tables.open("W".repeat(40))), people }
+    (host, id) = (party.people[0], party.table_id)
+    for guest in party.people[1..] { _ = guest.send(Server.seats.join(code_of(host, id))) }
+    tab = host.open_tab("/")
+    tab.resize(360, 740)
+    var too_wide = ["/", "/join/{code_of(host, id)}", "/tables/{id}"].filter(path => {
+      tab.visit(path)
+      tab.overflows_horizontally(css("html"))
+    })
+
+    host.send(Server.games.start(id, :short))
+    for seat, person in party.people {
+      person.send(Server.playing.guess(party.hand(), :odd))
+      person.send(Server.playing.stare(party.hand(), Stare { target: (seat + 1) % 6, bet: :odd }))
+    }
+
+    party.next_hand()
+    party.play_out()
+    for screen in ["game", "results"] {
+      if screen == "results" { host.send(Server.games.end_early(party.hand())) }
+      scenarios.wait(2s)
+      tab.click("Hand by hand")
+      if tab.overflows_horizontally(css("html")) { too_wide.push(screen) }
+    }
+
+    expect too_wide == []
+  })
+}

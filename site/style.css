@@ -15,7 +15,7 @@
 .rules-sheet { width: min(38rem, 100vw); max-width: none }
 .rules-sheet > .row { margin-bottom: 1rem }
 .rules-sheet h1 { margin: 0 }
-.centered { text-align: center }
+.centered { text-align: center; overflow-wrap: anywhere }
 .centered > * { align-self: center; justify-self: center }
 .centered .row { justify-content: center }
 h1 { overflow-wrap: anywhere }

@@ -13,7 +13,9 @@
 header { display: flex; grid-column: 1 / -1; gap: 0.25rem 0.75rem; align-items: center; min-height: 2rem }
 h1 { margin: 0; overflow: hidden; font-size: 1.4rem; text-overflow: ellipsis; white-space: nowrap }
 .badge { margin: 0 auto 0 0 }
-.hands { grid-column: 1 / -1 }
+
+/* On a phone, the history reaches a little past its box on each side. */
+.hands { grid-column: 1 / -1; padding-inline: 0.25rem }
 
 @media (width >= 70rem) {
   .game { grid-template-columns: minmax(0, 1fr) 23rem }

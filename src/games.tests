@@ -1,7 +1,7 @@
 import sim
 import test_tabs { BrowserTab, css }
 import server/scenarios { TestClient, kill }
-import ../share/habits { Habit }
+import ../share/habits { Cards, Habit }
 import ../share/moves { Choice, Stare }
 import ./account { joined, signed_in }
 import ./main { play, race }
@@ -55,6 +55,24 @@ test "in a whole game, each ear twitches just as its habit says, and every chip 
         expect holding.twitches == habit.fits(holding.cards else never)
       }
     }
+  })
+}
+
+test "each game has a shuffle of its own, in which a rival's habit doesn't give yours away" {
+  play(() => {
+    party = party_of(["ann", "bo"])
+    var gaps = Set<Int>(), hands = Set<Cards>()
+    for _ in 0..20 {
+      hands.add(playing.own_cards(party, 0))
+      party.play_out()
+      party.people[0].send(Server.games.end_early(party.hand()))
+      [anns, bos] = party.sight(0).seats.filter_map(seat => seat.last_habit) else never
+      gaps.add((Int(anns) - Int(bos)).floor_mod(Habit.all.size))
+      party.people[0].send(Server.games.start(party.table_id, :short))
+    }
+
+    // A fair shuffle fails this about once in a billion runs.
+    expect gaps.size > 3 and hands.size > 3
   })
 }
 

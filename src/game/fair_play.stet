@@ -65,7 +65,8 @@ pub fn Game.ends_only_when_due(self, before: Game, is_by_host: Bool) -> Bool {
 }
 
 // Hands are dealt one at a time, from the shuffle that the game began with. So nobody can bring the
-// end nearer by dropping some.
+// end nearer by dropping some. A new habit comes from the shuffle too, since one that followed from
+// the old would be known to the whole table.
 pub fn Game.deals_as_shuffled(self, before: Game) -> Bool {
   if not @was_dealt_since(before) {
     return if @is_over { @deals_left.is_empty() } else { @deals_left == before.deals_left }
@@ -75,7 +76,10 @@ pub fn Game.deals_as_shuffled(self, before: Game) -> Bool {
   before.hand.is_over()
     and @past.size == before.past.size + 1
     and @deals_left == before.deals_left[1..]
-    and every seat, holding in @hand.holdings { holding.cards == draws[seat].cards }
+    and every seat, holding in @hand.holdings {
+      (habit, was) = (@habits[seat], before.habits[seat])
+      holding.cards == draws[seat].cards and (habit == was or habit == draws[seat].habit_after(was))
+    }
 }
 
 fn Game.was_dealt_since(self, before: Game) -> Bool { @past.size > before.past.size }

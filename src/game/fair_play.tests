@@ -278,6 +278,17 @@ test "no deal is dropped, changed, skipped or made in the middle of a hand" {
   }) == rule
 }
 
+test "a named habit is replaced by the one that was drawn, and not by one that anyone picks" {
+  var was = sample_at(:between_hands)
+  was.guess(0, :pair)
+  was.deals_left[0][0].shift = 3
+  expect broken_by("ann", was, game => game.move_on()) is none
+  expect broken_by("ann", was, game => {
+    game.move_on()
+    game.habits[0] = :neighbors
+  }) == "hands are dealt one at a time, as they were shuffled"
+}
+
 const own_moves = "nobody moves for another person, except to fold one who is away"
 const hurrying = "only someone who keeps the table waiting is made to sit out"
 

@@ -70,6 +70,10 @@ pub Game is store.Row
 // `luck` may have been drawn for more seats than there are players.
 pub fn Game.new(players: [Player], luck: Luck, now: Moment) -> Game {
   require 2 <= players.size <= luck.habits.size and not luck.deals.is_empty()
+  claim result.habits == luck.habits[..players.size]
+  claim every seat, holding in result.hand.holdings { holding.cards == luck.deals[0][seat].cards }
+  claim result.deals_left.size == luck.deals.size - 1
+  claim every index, draws in result.deals_left { draws == luck.deals[index + 1][..players.size] }
 
   habits: List<Habit> = luck.habits[..players.size]
   deals = luck.deals.map(deal => deal[..players.size].list())

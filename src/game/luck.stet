@@ -9,6 +9,7 @@ pub data Draw { cards: Cards, shift: Shift = 1 }
 // Each of the other habits is equally likely.
 pub fn Draw.habit_after(self, named: Habit) -> Habit {
   claim result != named
+  claim (Int(result) - Int(named)).floor_mod(Habit.all.size) == @shift
 
   Habit.all[(Int(named) + @shift) % Habit.all.size]
 }

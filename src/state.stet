@@ -238,6 +238,10 @@ fn move_rules(before: State, games: Games, edit tx: saved_state.Tx) {
     tx.keeps_rule("a choice or a stare is made only when it's open to that player", is_in_turn)
   proved require kept_turns
 
+  is_in_order = all_moves(before, games, (was, game) => game.passes_the_opening(was))
+  kept_order = tx.keeps_rule("the first turn moves round by one seat at each deal", is_in_order)
+  proved require kept_order
+
   has_waited = games.all_changes(before.games, (_, old_game, new_game) => {
     (some(stored), some(saved)) = (old_game, new_game) else return true
     is_host = is_host_of(before, stored, tx.user_id)

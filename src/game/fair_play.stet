@@ -150,6 +150,13 @@ pub fn Game.moves_in_turn(self, before: Game) -> Bool {
   }
 }
 
+// Choosing last is an advantage, so the first turn moves round by one seat at each deal.
+pub fn Game.passes_the_opening(self, before: Game) -> Bool {
+  was = before.hand.opener
+  next = if was == before.seats.size - 1 { 0 } else { was + 1 }
+  @same_hand_as(before).opener == was and (not @was_dealt_since(before) or @hand.opener == next)
+}
+
 // Short of the host's ending the game, it moves on only when nobody else is still looking at the
 // last hand, or they've had their minute.
 pub fn Game.waits_for_everyone(

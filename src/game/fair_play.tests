@@ -360,6 +360,17 @@ test "nobody chooses out of turn, or stares at themselves or at cards that are f
     == rule
 }
 
+test "the order of turns isn't changed in a hand, and moves round by one seat at a deal" {
+  rule = "the first turn moves round by one seat at each deal"
+  was = sample_at(each(Stage.mid_hand, :between_hands))
+  expect broken_by("cy", was, game => { game.hand.opener = 2 }) == rule
+  opener = each(0, 2)
+  expect broken_by("cy", sample_at(:between_hands), game => {
+    game.move_on()
+    game.hand.opener = opener
+  }) == rule
+}
+
 test "nobody is denied their minute to look at a hand" {
   rule = "a game moves on when everyone is ready, or has had a minute"
   expect broken_by("ann", sample_at(:between_hands), 59s, game => game.move_on()) == rule

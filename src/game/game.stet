@@ -62,6 +62,7 @@ pub type Game {
           and @judges_guesses_truly(old self)
           and @deals_as_shuffled(old self)
           and @moves_in_turn(old self)
+          and @passes_the_opening(old self)
       }
   }
 
@@ -208,6 +209,7 @@ pub fn Game.cross_out(edit self, seat: Int, mark: Mark, is_crossed: Bool) {
 
 pub fn Game.get_ready(edit self, seat: Int) {
   claim succeeds == (old @hand).is_over()
+  claim every other, was in old @seats { @seats[other].is_away == was.is_away }
 
   // The game does move on once nobody else is to be waited for.
   claim if succeeds and every other, was in old @seats {

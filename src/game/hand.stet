@@ -44,6 +44,11 @@ pub fn Hand.order(self) -> List<Int> {
     every j in 0..i { result[i] != result[j] }
   }
 
+  // They go up from the opener, and then round from the first seat.
+  claim every i in 0..result.size {
+    every j in 0..i { (result[j] < @opener, result[j]) < (result[i] < @opener, result[i]) }
+  }
+
   seats = List.filled_by(@holdings.size, seat => seat)
   seats.sorted_by(seat => seat < @opener)
 }
@@ -53,6 +58,13 @@ pub fn Hand.turn(self) -> Int? {
   claim (result is none) == @is_over()
   claim if result is some(seat) {
     0 <= seat < @holdings.size and @holdings[seat].choice is none
+  }
+
+  // Nobody is skipped.
+  claim if result is some(seat) {
+    every other, holding in @holdings {
+      if (other < @opener, other) < (seat < @opener, seat) { holding.choice is not none }
+    }
   }
 
   @order().first_where(seat => @holdings[seat].choice is none)

@@ -255,6 +255,11 @@ fn move_rules(before: State, games: Games, edit tx: saved_state.Tx) {
   keeps_time = all_moves(before, games, (was, game) => game.keeps_time(was, tx.now))
   kept_time = tx.keeps_rule("each wait is timed from its start", keeps_time)
   proved require kept_time
+
+  is_by_player = all_moves(before, games, (was, _) => was.is_open_to(tx.user_id))
+  kept_outsiders =
+    tx.keeps_rule("only its players change a game, or the house on its turn", is_by_player)
+  proved require kept_outsiders
 }
 
 // Tests each game that the change adds or edits.

@@ -84,6 +84,12 @@ pub fn Game.deals_as_shuffled(self, before: Game) -> Bool {
 
 fn Game.was_dealt_since(self, before: Game) -> Bool { @past.size > before.past.size }
 
+// The house, whose `player_id` is "", acts only on a turn that's its to take. So it never deals.
+pub fn Game.is_open_to(self, player_id: Str) -> Bool {
+  @seats.any(seat => seat.player.id == player_id)
+    or (player_id == "" and @hand.turn() is some(seat) and @seats[seat].is_played_by_house())
+}
+
 // Whether the change leaves every other player's moves, readiness and notes to them. Someone who
 // sits out may be folded, and the house, whose `player_id` is "", takes the regulars' turns.
 pub fn Game.moves_only_for(self, before: Game, player_id: Str) -> Bool {

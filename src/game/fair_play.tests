@@ -349,6 +349,17 @@ test "only the house moves for a regular, and only on their turn" {
   expect broken_by("", was, game => game.guess(2, :pair)) == own_moves
 }
 
+test "no stranger deals, hurries or folds a player, and the house only takes its own turns" {
+  (rule, outsider) = ("only its players change a game, or the house on its turn", each("mal", ""))
+  expect broken_by(outsider, sample_at(:between_hands), game => game.move_on()) == rule
+  expect broken_by(outsider, sample_at(:after_last_hand), game => game.move_on()) == rule
+  expect broken_by(outsider, sample_at(:mid_hand), game => game.set_away(1, true)) == rule
+
+  var away = sample_at(:mid_hand)
+  away.set_away(1, true)
+  expect broken_by("mal", away, game => game.take_house_turn()) == rule
+}
+
 test "nobody chooses out of turn, or stares at themselves or at cards that are face up" {
   (mid_hand, rule) =
     (sample_at(:mid_hand), "a choice or a stare is made only when it's open to that player")

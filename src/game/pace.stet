@@ -21,6 +21,11 @@ pub fn Game.set_away(edit self, seat: Int, is_away: Bool) {
 pub fn Game.may_hurry(self, seat: Int, now: Moment) -> Bool {
   claim if result { now - @waiting_since >= 1m }
 
+  // Nobody can hold up the table. After a minute, it's for this player or the house to move it on.
+  claim if now - @waiting_since >= 1m and not @is_over and not @seats[seat].is_away {
+    result or @hand.turn() == seat or @house_time() is not none
+  }
+
   not @is_over
     and not @seats[seat].is_away
     and @hand.turn() != seat
@@ -30,6 +35,11 @@ pub fn Game.may_hurry(self, seat: Int, now: Moment) -> Bool {
 
 // Folds the player who is keeping everyone waiting, or between hands, deals the next.
 pub fn Game.hurry(edit self, seat: Int, now: Moment) {
+  claim succeeds == (old self).may_hurry(seat, now)
+  claim if succeeds {
+    @is_over or @was_dealt_since(old self) or @hand.turn() != (old @hand).turn()
+  }
+
   claim if succeeds { @moves_only_for(old self, old @seats[seat].player.id) }
 
   if not @may_hurry(seat, now) {

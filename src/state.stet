@@ -115,8 +115,8 @@ pub State is saved_state.Stored {
     sits_down_freely = tables.all_changes(before.tables, (_, old_table, new_table) => {
       table = new_table else return true
       table.players.all(player => {
-        player.id == tx.user_id
-          or player.regular is not none
+        (player.id == tx.user_id and player.regular is none)
+          or (player.regular is some(regular) and player == Player.of(regular))
           or (old_table is some(was) and was.players.has(player))
       })
     })

@@ -51,6 +51,12 @@ test "nobody seats another person" {
   expect is_allowed("ann", current => current.tables.put("1", with_regular))
 }
 
+test "no person's seat is passed off as a regular's, which the house would play" {
+  disguised = Player { id: each("ann", "cy"), name: "Hazel", regular: :hazel }
+  table = CardTable { ..anns_table(), players: players(["bo"]) + [disguised] }
+  expect not is_allowed("ann", current => current.tables.put("1", table))
+}
+
 // ## Games
 
 // Returns whether the rules let Ann make this edit while her table plays the sample game, which Di

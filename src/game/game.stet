@@ -1,6 +1,7 @@
 // A game, from its first deal to its last. Its secrets are in private fields, so the rest of the
 // server can make moves but can't look.
 part fair_play
+part move_secrets
 part pace
 part secrets
 part seeing

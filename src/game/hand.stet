@@ -46,7 +46,9 @@ pub fn Hand.order(self) -> List<Int> {
 
   // They go up from the opener, and then round from the first seat.
   claim every i in 0..result.size {
-    every j in 0..i { (result[j] < @opener, result[j]) < (result[i] < @opener, result[i]) }
+    every j in 0..i {
+      (result[j] < @opener, result[j]) < (result[i] < @opener, result[i])
+    }
   }
 
   seats = List.filled_by(@holdings.size, seat => seat)

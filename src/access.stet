@@ -79,7 +79,9 @@ pub fn take_house_turn(edit db: State, edit tx: Tx, game_id: Str) {
   if tx.user_id != "" { panic("only the house's own job takes its turns") }
   stored = db.games.get(game_id) else panic("a row that's due is there")
   var game = opened(stored)
+  spec was = game
   game.timed(tx.now, current => current.take_house_turn())
+  prove game.hurries_fairly(was, tx.user_id, tx.now)
   db.games.put(game_id, Private(stored.owner, game))
 }
 

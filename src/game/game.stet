@@ -66,6 +66,10 @@ pub type Game {
           and @passes_the_opening(old self)
       }
   }
+  // Only sitting out and hurrying change who sits out.
+  claim every pub method except [timed, set_away, hurry] {
+    every seat, was in old @seats { @seats[seat].is_away == was.is_away }
+  }
 
 pub Game is store.Row
 
@@ -210,7 +214,6 @@ pub fn Game.cross_out(edit self, seat: Int, mark: Mark, is_crossed: Bool) {
 
 pub fn Game.get_ready(edit self, seat: Int) {
   claim succeeds == (old @hand).is_over()
-  claim every other, was in old @seats { @seats[other].is_away == was.is_away }
 
   // The game does move on once nobody else is to be waited for.
   claim if succeeds and every other, was in old @seats {

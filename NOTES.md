@@ -1,6 +1,17 @@
 # Notes
 
 ## Open questions
+- **May a regular's stare give away a player's own twitch?** Today it does, since a regular stares
+  only at a twitching ear, and nearly always once they've learned it. In 200 simulated practice games,
+  all 981 hands that drew a stare were twitches, and from the eleventh hand on, the stares matched the
+  player's ear in 1,997 hands of 2,000. It's kept as a way that "others react", which a sharp friend
+  would copy. If "never shown their own twitches" forbids it, regulars have to bluff by a secret
+  chance, which costs them chips and makes a habit harder to name.
+- **Should the host approve each seat?** Today anyone with the invitation sits down. So a player can
+  seat a second account and watch their own ear from it. And only a removal changes the invitation,
+  so someone who leaves first can keep coming back, until the host opens another table.
+- **Must the names at a table differ?** Today two players can both be "Sam", or one can be "you",
+  which makes "Staring at you" misleading. The alternative is to refuse the seat, or number them.
 - **May a player see their own twitches once a habit is over?** "While it's active" could be read
   as allowing that. They never do. They're told the old habit, and can work the twitches out.
 - **When is a player told that they've named their habit?** It stays active until the next deal, so
@@ -14,7 +25,7 @@
 
 ## Rules that always hold
 Secrets
-- Nobody is shown their own twitches.
+- Nobody is shown their own twitches, though a rival's stare may give one away.
 - Nobody is shown anyone's habit while it's active. That includes the host and the site's admins.
 - Nobody sees a rival's cards until the hand is over, or anything of the deals to come.
 - Only you see what your stare bet on, what you guessed wrongly, and what you've crossed out.
@@ -25,7 +36,7 @@ Secrets
 Play
 - An ear twitches on exactly those hands that meet its habit's condition.
 - A habit changes only when its owner has named it, and only from the next deal. The new one is
-  never the same as the old.
+  drawn by chance, and is never the same as the old.
 - Cards that have been dealt never change, and nor does a choice or a stare that's been made.
 - A guess stays sealed until the next deal or the game's end, and is then judged truly.
 - A game ends only between hands: after its last, or sooner if the host says so. It then never changes.

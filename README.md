@@ -8,26 +8,30 @@ A host opens a table and shares its link. The house's regulars, who are played b
     stet test           # checks the code and runs its tests
     stet prove          # proves its claims
 
-It needs Node 22.15 or later, and no settings. Create an account, and press "Play a practice game".
+It needs Node 22.15 or later, and no settings. One test of the layout needs Chromium. Create an account, and press "Play a practice game".
 
 ## How sure are the rules?
 **Proved about secrets**
 - A player's view of a game is from their own seat, and never has their own twitches. In the current hand and every past one, it has each rival's ear and each choice as they were, and a rival's cards just when that hand is over.
 - Nothing else in it depends on a secret. Two games look the same to a player if they differ only in the active habits, the deals to come, that player's twitches, or their rivals' face-down cards, bets, sealed or wrong guesses, and notes. Whether a bet or a guess was right is public once it's settled, and the last habits are once the game is over.
 - The same goes for the reply to each of the four queries that read a game, and for whether and how each of the eight moves is refused. For someone who wasn't dealt in, those depend only on who is playing and whether the game is over. src/privacy.stet lists them by hand, so a new one isn't covered until it's added.
+- When a player makes the same move in two such games, they still look the same afterward. That leaves out a move that finishes a hand, deals or ends the game, and the house's turns. src/game/move_secrets.stet lists the moves by hand too.
+
+None of this stops a rival's move from giving a secret away. **A regular's stare always means that its target is twitching,** which is the first open question in NOTES.md.
 
 **Proved about play**
 - Each ear twitches just when its habit fits the cards. That each habit's condition matches its words is only tested.
 - A finished hand's whole pot goes to those who stayed in with the highest total, and a tie splits it evenly. Stares and guesses pay what NOTES.md says. No chip is made or lost. The size of the ante and the cost of staying in are only tested.
-- A game accepts a choice on its player's turn, a first stare at a rival's face-down cards, and a guess, and records each as it was made. The exception is that the last one in can't fold. It moves on once the last player is ready. That a request gets as far as the game is only tested.
+- A game accepts a choice on its player's turn, a first stare at a rival's face-down cards, and a guess, and records each as it was made. The exception is that the last one in can't fold. It moves on once the last player is ready. After a minute's wait, any other player who isn't sitting out can hurry it, unless the turn is the house's to take. That a request gets as far as the game is only tested.
 
 **Proved for every route and job,** including any that's added later, and also checked on every save
 - Only the host starts a game, from its first deal and with those at the table. Until it's over, the table keeps it, and its players keep their seats.
 - A game ends only between hands, and before its last hand only if the host ends it. Once it's over it never changes, and it can't be cleared away sooner.
 - Hands are dealt one at a time, as they were shuffled. Dealt cards, twitches, choices and stares never change.
-- A guess stays sealed until the next deal or the end, and is then judged truly. A deal replaces a habit just when its owner has named it, with a different one, and nothing else does.
+- A guess stays sealed until the next deal or the end, and is then judged truly. A deal replaces a habit just when its owner has named it, with a different one that the shuffle picked, and nothing else does.
 - Nobody changes another player's choice, stare, guess, readiness or notes. The exceptions are that the house takes a regular's turn, that a deal clears readiness and the notes on a replaced habit, and that someone who sits out is folded, or takes the pot as the last one in.
-- A choice is made only on its player's turn, and a stare only while the cards are face down. Whose turn comes next is only tested.
+- A choice is made only on its player's turn, and a stare only while the cards are face down. Turns go round the table from the opener, who moves on by one seat at each deal.
+- Only a game's players change it, and the house on a turn that's its to take. So the house never deals.
 - Someone is made to sit out only when their turn has lasted a minute. Unless the host ends it, a game moves on only when every other person is ready or sitting out, or has had a minute.
 - A guest changes nothing about a table but their own seat. Nobody seats another person, or opens a table in their name.
 
@@ -39,11 +43,11 @@ The proofs are about the server, and not what the page draws. They leave out a c
 - Only staff set someone else's name.
 
 **Only tested**
-- That no move carries a secret into what a player sees afterward. Whole generated games try that for habits, in any seat and beside regulars, and scenes on the server try it for bets, guesses and notes.
+- That finishing a hand, dealing and ending a game reveal no more than they should. Whole generated games try that for habits, in any seat, with the regulars' reactions held the same. Scenes on the server try it for bets, guesses and notes, and check that a move doesn't show rivals which habit it named.
 - That the regulars use only what their seat can see, and how they play.
 - That strangers are kept out, that a seat takes an invitation, and the rest of who may do what.
-- The shuffle, the house's timer, the stares, guesses and chips that a view reports, the notebook's sorting, and everything on the page.
-- Screens that are behind, races, lost replies, restarts, and that no request gets a 500.
+- That each game gets a fair shuffle of its own, the house's timer, the stares, guesses and chips that a view reports, the notebook's sorting, and everything on the page.
+- Screens that are behind, races, lost replies, restarts, the limit on an account's calls, and that no request gets a 500.
 
 Nothing stops friends from telling each other what they see, or one person from taking two seats with two accounts. Whoever can read the server's data folder can read the habits and the cards.
 

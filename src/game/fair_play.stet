@@ -25,6 +25,7 @@ pub fn Game.keeps_what_was_played(self, before: Game) -> Bool {
     now = hand.holdings[seat]
     now.cards == was.cards
       and now.twitches == was.twitches
+      and now.whim == was.whim
       and (was.choice is none or now.choice == was.choice)
       and (was.stare is none or now.stare == was.stare)
   }
@@ -78,7 +79,9 @@ pub fn Game.deals_as_shuffled(self, before: Game) -> Bool {
     and @deals_left == before.deals_left[1..]
     and every seat, holding in @hand.holdings {
       (habit, was) = (@habits[seat], before.habits[seat])
-      holding.cards == draws[seat].cards and (habit == was or habit == draws[seat].habit_after(was))
+      holding.cards == draws[seat].cards
+        and holding.whim == draws[seat].whim
+        and (habit == was or habit == draws[seat].habit_after(was))
     }
 }
 

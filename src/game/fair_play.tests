@@ -3,6 +3,7 @@
 import random
 import ../../share/habits { Cards }
 import ../state { rule_broken }
+import ./luck { Whim }
 import ./regulars { Regular }
 
 type SeatCount = Int where 2 <= it <= 6
@@ -13,10 +14,19 @@ fn drawn_luck(edit rng: random.Rng) -> Luck {
     deals.push(List.filled_by(6, _ => Draw {
       cards: Cards(1 + rng.below(10), 1 + rng.below(10)),
       shift: 1 + rng.below(11),
+      whim: drawn_whim(edit rng),
     }))
   }
 
   Luck { habits: List.filled_by(6, _ => Habit.all[rng.below(12)]), deals }
+}
+
+fn drawn_whim(edit rng: random.Rng) -> Whim {
+  match rng.below(4) {
+    0 => :hold_back
+    1 => :feint(rng.below(60))
+    else => :ordinary
+  }
 }
 
 type Kind = stay | fold | stare | guess | cross_out | set_away | hurry | get_ready
@@ -286,6 +296,15 @@ test "a named habit is replaced by the one that was drawn, and not by one that a
   expect broken_by("ann", was, game => {
     game.move_on()
     game.habits[0] = :neighbors
+  }) == "hands are dealt one at a time, as they were shuffled"
+}
+
+test "a regular's whim is the one that was drawn, and doesn't change once it's dealt" {
+  expect broken_by("bo", sample_at(:mid_hand), game => { game.hand.holdings[2].whim = :hold_back })
+    == "what has been dealt, chosen or stared never changes"
+  expect broken_by("bo", sample_at(:between_hands), game => {
+    game.move_on()
+    game.hand.holdings[2].whim = :hold_back
   }) == "hands are dealt one at a time, as they were shuffled"
 }
 

@@ -77,7 +77,10 @@ pub Game is store.Row
 pub fn Game.new(players: [Player], luck: Luck, now: Moment) -> Game {
   require 2 <= players.size <= luck.habits.size and not luck.deals.is_empty()
   claim result.habits == luck.habits[..players.size]
-  claim every seat, holding in result.hand.holdings { holding.cards == luck.deals[0][seat].cards }
+  claim every seat, holding in result.hand.holdings {
+    holding.cards == luck.deals[0][seat].cards and holding.whim == luck.deals[0][seat].whim
+  }
+
   claim result.deals_left.size == luck.deals.size - 1
   claim every index, draws in result.deals_left { draws == luck.deals[index + 1][..players.size] }
 
@@ -101,6 +104,7 @@ fn dealt(draws: [Draw], habits: [Habit], opener: Size) -> Hand {
   holdings = List.filled_by(habits.size, seat => Holding {
     cards: draws[seat].cards,
     twitches: habits[seat].fits(draws[seat].cards),
+    whim: draws[seat].whim,
   })
 
   Hand { opener, holdings }

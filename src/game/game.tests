@@ -1,3 +1,5 @@
+import bytes
+import codec
 import ../../share/evidence
 import ../../share/habits { Cards }
 import ./luck { stacked }
@@ -243,4 +245,31 @@ test "on a regular's turn they stare, guess and choose" {
   thistles = game.hand.holdings[1]
   expect thistles.guess == some(:wrong(:wide_gap))
   expect thistles.stare == Stare { target: 0, bet: :even }
+}
+
+// ## Saved games
+
+// The second of four hands, as it was saved before there were whims or names had to differ. A
+// person named Thistle has 7 and 7 in every hand, and the regular has 4 and 9.
+const old_game = """
+  hwoVRlXXnzK3Dbia62f8AGKiAkbHteEBgtAlIIQHBwGC0CUghAQJogJGx7XhAYLQJSCEBwcBgtAlIIQECWLA9SbA
+  HjCiBCIUDB8esZnvAABgg98w2F2/oUdUaGlzdGxlR1RoaXN0bGXgAABgg98w2F2/oUdUaGlzdGxlT3JlZ3VsYXIt
+  dGhpc3RsZcAzEgCCclI6sQGiBY4gV2jHeSXVteHg4AHggtAlIIQHB+DgAeCC0CUghAQJoQJyUjqxAKIFjiBXaMd5
+  JdW14eDgAcAb2ILQJSCEBwfg4AHAG9iC0CUghAQJ
+  """
+
+test "a game that an earlier release saved opens, and plays to its end as it would have" {
+  saved = codec.from_base64(old_game.replace("\n", "")) else never
+  var game = bytes.read_row<Game>(saved) else panic("it didn't open")
+  expect game.hand_number() == 2 and game.players().map(it => it.name) == ["Thistle", "Thistle"]
+  for _ in 2..=4 {
+    while game.hand.turn() is some(seat) {
+      if seat == 0 { game.choose(0, :stay) } else { game.take_house_turn() }
+    }
+
+    expect game.hand.holdings[1].stare == Stare { target: 0, bet: :even }
+    game.get_ready(0)
+  }
+
+  expect game.is_over
 }

@@ -6,6 +6,7 @@ import ../../share/house_rules {
   ante, cost_to_stay, guess_penalty, guess_prize, stare_penalty, stare_prize,
 }
 import ../../share/moves { Choice, Stare }
+import ./luck { Whim }
 
 // What a player has named as their own habit. It's judged at the next deal.
 pub type Guess = sealed(Habit) | right(Habit) | wrong(Habit)
@@ -20,6 +21,7 @@ pub fn Guess.habit(self) -> Habit {
 pub data Holding {
   cards: Cards,
   twitches: Bool,
+  whim: Whim = :ordinary,
   choice: Choice? = none,
   stare: Stare? = none,
   guess: Guess? = none,

@@ -9,7 +9,7 @@ pub spec fn Hand.is_alike_for(self, other: Hand, me: Int) -> Bool {
     and every seat in 0..@holdings.size {
       (a, b) = (@holdings[seat], other.holdings[seat])
       if seat == me {
-        // Everything but your own ear.
+        // Everything but your own ear, and the whim that a regular would have had in your seat.
         a.cards == b.cards and a.choice == b.choice and a.stare == b.stare and a.guess == b.guess
       } else {
         // A rival's cards, and whether their stare was right, come out once the hand is over.

@@ -3,7 +3,7 @@
 part of game
 
 // Whether the games agree on all that the player in the seat `me` may know. Whatever isn't listed
-// here is a secret, such as the active habits, the deals to come and the rivals' notes.
+// here is a secret, such as the active habits, every whim, the deals to come and the rivals' notes.
 pub spec fn Game.is_alike_for(self, other: Game, me: Int) -> Bool {
   @is_over == other.is_over
     and (not @is_over or @habits == other.habits)

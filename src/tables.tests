@@ -41,6 +41,7 @@ test "a visitor can read the rules, and a player can without leaving their scree
       tab.click("How to play")
       expect tab.count(css(".habits li")) == 12
       expect tab.has_text(css(".rules"), "take 2 chips from them if you're right, and pay them 3")
+      expect tab.has_text(css(".rules"), "regulars sometimes feint or hold back")
     }
   })
 }

@@ -125,8 +125,8 @@ test "any game keeps the rules, ends, and pays what the model does" (seed: u32, 
   expect game.chips() == List.filled_by(seats, seat => 50 + hands.sum(it => model_gain(it, seat)))
 }
 
-// The two games differ in one player's habits, from the first to the last. That player may be in
-// any seat, and may be a regular.
+// The two games differ in one player's habits, from the first to the last, and in all their rivals'
+// whims. That player may be in any seat, and may be a regular.
 test "nothing that a player sees or is refused depends on their habit, until they name it" (
   seed: u32,
   seats: SeatCount,
@@ -142,6 +142,12 @@ test "nothing that a player sees or is refused depends on their habit, until the
   // next.
   if rng.chance(0.5) { luck.habits[me] = other_habit }
   for edit deal in luck.deals { deal[me].shift = 1 + rng.below(11) }
+  for edit deal in luck.deals {
+    for seat, edit draw in deal {
+      if seat != me { draw.whim = drawn_whim(edit rng) }
+    }
+  }
+
   var second = Game(players, luck, now)
 
   while not first.is_over {
@@ -153,7 +159,7 @@ test "nothing that a player sees or is refused depends on their habit, until the
     refusal = take_step(edit first, step, now)
     if turn is some(rival) and rival != me {
       // A regular reacts to the ear, as they're meant to, so they make the same moves in both.
-      moves = first.hand.holdings[rival]
+      moves = Holding { ..first.hand.holdings[rival], whim: second.hand.holdings[rival].whim }
       second.timed(now, game => { game.hand.holdings[rival] = moves })
     } else {
       expect take_step(edit second, step, now) == refusal
@@ -174,11 +180,17 @@ test "nothing that a player sees or is refused depends on their habit, until the
   expect last == first.sight(me) and last.hand.number == 12
 }
 
-// The same game, with all that's hidden from `me` in this hand drawn again.
+// The same game, with all that's hidden from `me` in this hand drawn again, apart from their own
+// whim. So is every whim of the hands before it.
 fn redrawn(game: Game, me: Int, edit rng: random.Rng) -> Game {
   var other = copy game
   other.deals_left = drawn_luck(edit rng).deals[..game.deals_left.size]
+  for edit hand in other.past {
+    for edit holding in hand.holdings { holding.whim = drawn_whim(edit rng) }
+  }
+
   for seat, edit holding in other.hand.holdings {
+    if seat != me { holding.whim = drawn_whim(edit rng) }
     habit = Habit.all[rng.below(12)]
     cards = if seat == me { holding.cards } else { Cards(1 + rng.below(10), 1 + rng.below(10)) }
     if seat != me and habit.fits(cards) != holding.twitches { continue }
@@ -204,11 +216,16 @@ test "a regular's moves don't depend on anything that's hidden from their seat" 
       continue
     }
 
-    var other = redrawn(game, seat, edit rng)
+    var other = redrawn(game, seat, edit rng), on_a_whim = copy game
+    on_a_whim.hand.holdings[seat].whim = drawn_whim(edit rng)
     game.timed(now, current => current.take_house_turn())
     other.take_house_turn()
     (made, other_made) = (game.hand.holdings[seat], other.hand.holdings[seat])
     expect Holding { ..other_made, twitches: made.twitches } == made
+
+    // Their own whim decides their stare, and nothing else.
+    on_a_whim.take_house_turn()
+    expect Holding { ..on_a_whim.hand.holdings[seat], whim: made.whim, stare: made.stare } == made
   }
 }
 

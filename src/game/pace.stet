@@ -65,8 +65,8 @@ pub fn Game.take_house_turn(edit self) {
 
   seat = @house_turn() else panic("it's only called at house_time")
   regular = @seats[seat].player.regular else return @hand.choose(seat, :fold)
-  seen = @sight(seat)
-  if @hand.holdings[seat].stare is none { @hand.holdings[seat].stare = regulars.stare(seen) }
+  (seen, whim) = (@sight(seat), @hand.holdings[seat].whim)
+  if @hand.holdings[seat].stare is none { @hand.holdings[seat].stare = regulars.stare(seen, whim) }
   @guess(seat, regulars.guess(seen))
   @hand.choose(seat, regular.choice(seen))
 }

@@ -1,8 +1,10 @@
-// The house's regulars, who can fill empty seats. They decide from a Sight, as a person does.
+// The house's regulars, who can fill empty seats. They decide from a Sight, as a person does, and
+// from their own whim in this hand.
 import ../../share/evidence
 import ../../share/habits { Cards, Habit, all_draws }
 import ../../share/moves { Choice, Stare }
 import ../../share/sight { Sight }
+import ./luck { Pick, Whim }
 
 // A regular stays in with at least a `caution` percent chance of winning, and bluffs on `bluffs`
 // hands in ten.
@@ -57,9 +59,19 @@ fn likely_cards(sight: Sight, rival: Int) -> List<Cards> {
   suspects(sight, rival).flat_map(habit => draws.filter(cards => habit.fits(cards) == twitches))
 }
 
-// A regular only stares at a twitching ear, with a bet that's right at least three times in four.
-// So their stares are honest clues.
-pub fn stare(sight: Sight) -> Stare? {
+// A regular who was always honest would show their rivals their own twitches.
+pub fn stare(sight: Sight, whim: Whim) -> Stare? {
+  claim result?.target != sight.me
+
+  match whim {
+    :ordinary => honest_stare(sight)
+    :hold_back => none
+    :feint(pick) => feint(sight, pick)
+  }
+}
+
+// It's at a twitching ear, with a bet that's right at least three times in four.
+fn honest_stare(sight: Sight) -> Stare? {
   claim result?.target != sight.me
 
   for rival in sight.rivals() {
@@ -73,6 +85,16 @@ pub fn stare(sight: Sight) -> Stare? {
   }
 
   none
+}
+
+// It's at whoever was picked, whatever their ear is doing, with the bet that's likeliest to be
+// right.
+fn feint(sight: Sight, pick: Pick) -> Stare {
+  rivals = sight.rivals()
+  target = rivals[pick % rivals.size]
+  likely = likely_cards(sight, target)
+  bet = Habit.all.max_by(habit => likely.count(cards => habit.fits(cards))) else never
+  Stare { target, bet }
 }
 
 // Once a regular has been read a few times, they look for what those hands had in common.

@@ -62,7 +62,7 @@ Removal is backend.Change {
 
 fn with_player(table: CardTable, player: Player) -> CardTable {
   if table.players.size >= max_seats { fail table_is_full() }
-  CardTable { ..table, players: table.players + [player] }
+  CardTable { ..table, players: table.players + [player.joining(table.players)] }
 }
 
 fn table_is_full() -> calls.CallError { calls.invalid("All {max_seats} seats are taken.") }

@@ -1,9 +1,11 @@
 import sim
 import test_tabs { becomes_true, css, open_tab }
 import server/scenarios { TestClient }
-import ./account { join_by_form, joined }
+import ./account { join_by_form, joined, joined_as }
+import ./games { Party }
 import ./main { play, race }
 import ./tables
+import ./playing
 
 with scenarios
 
@@ -86,6 +88,65 @@ test "the host can fill the table with regulars, and removing one keeps the code
     ann.send(Server.seats.remove(id, id_in_seat(ann, id, 3)))
     expect names_at(bo, id) == ["ann", "bo", "Bramble", "Thistle", "Hazel"]
     expect code_of(ann, id) == code
+  })
+}
+
+// ## Names
+
+pub fn people_named(names: [Str]) -> List<TestClient> {
+  List.filled_by(names.size, i => joined_as("person-{i}", names[i]))
+}
+
+test "the names at a table differ, and each lasts as long as its seat" with test_tabs {
+  play(() => {
+    everyone = people_named(["Sam", "Sam", "sam", "you", "Bramble", "Sam", "Sam 2"])
+    party = Party { table_id: table_for(everyone[..5]), people: everyone[..5] }
+    (host, id) = (everyone[0], party.table_id)
+    code = code_of(host, id)
+    host.send(Server.seats.add_regular(id))
+    names: List<Text> = ["Sam", "Sam 2", "sam 3", "you 2", "Bramble", "Bramble 2"]
+    expect names_at(host, id) == names and host.send(Server.tables.mine())[0].players == names
+    expect host.send(Server.tables.lobby(id)).guests.find_where(guest => guest.is_regular) == 5
+    expect everyone[5].open_tab("/join/{code}").is_visible("At the table: {names.join(", ")}")
+
+    tab = party.tab(0)
+    expect tab.texts(css(".places strong")) == names
+    tab.click("Deal the first hand")
+    expect party.sight(1).seats.map(seat => seat.name) == names
+    expect tab.texts(css(".rivals .who strong")) == names[1..]
+    for person in party.people { person.send(Server.playing.choose(party.hand(), :fold)) }
+    scenarios.wait(5s)
+    for button in ["More", "End the game", "End it"] { tab.click(button) }
+    expect tab.texts(css(".standings strong")).sorted() == (["You"] + names[1..]).sorted()
+
+    expect names_at(everyone[1], table_for([copy everyone[1]])) == ["Sam"]
+    expect everyone[1].send(Server.account.my_name()) == "Sam"
+
+    everyone[1].send(Server.seats.leave(id))
+    _ = everyone[2].send(Server.seats.join(code))
+    expect names_at(host, id) == ["Sam", "sam 3", "you 2", "Bramble", "Bramble 2"]
+    _ = everyone[5].send(Server.seats.join(code))
+    host.send(Server.seats.remove(id, id_in_seat(host, id, 4)))
+    _ = everyone[6].send(Server.seats.join(code))
+    expect names_at(host, id) == ["Sam", "sam 3", "you 2", "Bramble", "Sam 2", "Sam 2 2"]
+  })
+}
+
+test "a host who is named you gets a number, and so does the longest name" {
+  play(() => {
+    longest = "W".repeat(100)
+    people = people_named(["You", longest, longest])
+    expect names_at(people[0], table_for(people)) == ["You 2", longest, "{longest} 2"]
+  })
+}
+
+test "five Sams who sit down at once each get a number of their own" (seed: sim.Seed) {
+  play(() => {
+    sams = people_named(["Sam"; 6])
+    id = table_for(sams[..1])
+    code = code_of(sams[0], id)
+    _ = race(seed, 5, i => sams[i + 1].post_call(Server.seats.join(code)))
+    expect names_at(sams[0], id) == ["Sam", "Sam 2", "Sam 3", "Sam 4", "Sam 5", "Sam 6"]
   })
 }
 

@@ -6,7 +6,7 @@ import server/saved_state
 import server/store
 import ../share/house_rules { max_seats }
 import ./game/game { Game }
-import ./game/player { Player }
+import ./game/player { Player, is_same_name }
 import ./roles { Role }
 
 // A form shows the message that follows each `where`.
@@ -112,17 +112,7 @@ pub State is saved_state.Stored {
     )
     tx.guard_rule("nobody has two seats at a table", has_one_seat)
 
-    sits_down_freely = tables.all_changes(before.tables, (_, old_table, new_table) => {
-      table = new_table else return true
-      table.players.all(player => {
-        (player.id == tx.user_id and player.regular is none)
-          or (player.regular is some(regular) and player == Player.of(regular))
-          or (old_table is some(was) and was.players.has(player))
-      })
-    })
-
-    kept_seating = tx.keeps_rule("nobody seats another person", sits_down_freely)
-    proved require kept_seating
+    seat_rules(before, after, edit tx)
 
     keeps_game = tables.all_changes(before.tables, (_, old_table, new_table) => {
       was = old_table else return true
@@ -152,6 +142,32 @@ pub State is saved_state.Stored {
     kept_chips = checks.keeps_rule("no chip is made or lost", chips_add_up)
     proved require kept_chips
   }
+}
+
+// Who sits down, and under what name. A seat that was taken before names had to differ is let be.
+fn seat_rules(before: State, after: State, edit tx: saved_state.Tx) {
+  sits_down_freely = all_new_seats(before, after, (player, were_seated, _) => {
+    (player.id == tx.user_id and player.regular is none)
+      or (player.regular is some(regular) and player == Player.of(regular).joining(were_seated))
+  })
+
+  kept_seating = tx.keeps_rule("nobody seats another person", sits_down_freely)
+  proved require kept_seating
+
+  keeps_name = all_new_seats(before, after, (player, were_seated, _) => {
+    were_seated.all(other => other.id != player.id)
+  })
+
+  kept_names = tx.keeps_rule("a player keeps their name for as long as their seat", keeps_name)
+  proved require kept_names
+
+  has_own_name = all_new_seats(before, after, (player, _, seated) => {
+    not is_same_name(player.name, "you")
+      and seated.all(other => other.id == player.id or not is_same_name(player.name, other.name))
+  })
+
+  kept_apart = tx.keeps_rule("nobody sits down under a name that's taken", has_own_name)
+  proved require kept_apart
 }
 
 // How a game starts, goes from hand to hand, and ends.
@@ -260,6 +276,21 @@ fn move_rules(before: State, games: Games, edit tx: saved_state.Tx) {
   kept_outsiders =
     tx.keeps_rule("only its players change a game, or the house on its turn", is_by_player)
   proved require kept_outsiders
+}
+
+// Tests each seat that the change adds or edits, with everyone at its table before and after.
+fn all_new_seats(
+  before: State,
+  after: State,
+  holds: fn(Player, [Player], [Player]) -> Bool,
+) -> Bool {
+  after.tables.all_changes(before.tables, (_, old_table, new_table) => {
+    table = new_table else return true
+    were_seated: List<Player> = old_table?.players else []
+    table.players.all(
+      player => were_seated.has(player) or holds(player, were_seated, table.players)
+    )
+  })
 }
 
 // Tests each game that the change adds or edits.

@@ -57,6 +57,41 @@ test "no person's seat is passed off as a regular's, which the house would play"
   expect not is_allowed("ann", current => current.tables.put("1", table))
 }
 
+// Ann's table, with one more player after her and Bo.
+fn anns_table_with(player: Player) -> CardTable {
+  CardTable { ..anns_table(), players: anns_table().players + [player] }
+}
+
+test "nobody sits down under a name that's taken" {
+  (name, is_free) = each(("Bo 2", true), ("bo", false), (" BO ", false), ("You", false))
+  table = anns_table_with(Player { id: "cy", name })
+  expect is_allowed("cy", current => current.tables.put("1", table)) == is_free
+
+  own = CardTable { ..anns_table(code: "NEW"), players: [Player { id: "ann", name: "you" }] }
+  expect not is_allowed("ann", current => current.tables.put("2", own))
+}
+
+test "a regular has their own name, and a number only if they need one" {
+  table = anns_table_with(Player { ..Player.of(:hazel), name: each("Hazel 2", "Cy") })
+  expect not is_allowed("ann", current => current.tables.put("1", table))
+}
+
+test "a player keeps their name for as long as their seat" {
+  table = CardTable { ..anns_table(), players: players(["ann"]) + [Player { id: "bo", name: "B" }] }
+  expect not is_allowed(each("ann", "bo"), current => current.tables.put("1", table))
+}
+
+test "a table that was saved with two of one name can still change, and seat a third" {
+  sams = [Player { id: "ann", name: "Sam" }, Player { id: "bo", name: "Sam" }]
+  var before = State {}
+  before.tables.insert("1", CardTable { ..anns_table(), players: sams })
+  var after = copy before, tx = saved_state.fake_tx("cy", Moment.epoch())
+  third = Player { id: "cy", name: "Sam" }.joining(sams)
+  after.tables.put("1", CardTable { ..anns_table(), players: sams + [third] })
+  saved_state.run_rules(before, after, edit tx)
+  expect tx.broken_rule is none and third.name == "Sam 2"
+}
+
 // ## Games
 
 // Returns whether the rules let Ann make this edit while her table plays the sample game, which Di

@@ -74,7 +74,7 @@ Opening is backend.Change {
     }
 
     id = tx.new_id()
-    host = Player { id: user.id, name: account.name_of(db, user.id) }
+    host = Player { id: user.id, name: account.name_of(db, user.id) }.joining([])
     db.tables.insert(id, CardTable { name: @name, host_id: user.id, code: @code, players: [host] })
     id
   }

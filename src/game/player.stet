@@ -1,8 +1,41 @@
+import unicode
 import ./regulars { Regular }
 
-// Someone with a seat. A person's id is their account's.
+// Someone with a seat. A person's id is their account's, and `name` is what this table calls them.
 pub data Player { id: Text, name: Text, regular: Regular? = none }
 
 pub fn Player.of(regular: Regular) -> Player {
   Player { id: "regular-{regular.name}", name: regular.title, regular }
 }
+
+// The player as they sit down with these others, under a name that tells them apart.
+pub fn Player.joining(self, seated: [Player]) -> Player {
+  claim result.id == @id and result.regular == @regular
+  claim is_free(result.name, seated)
+
+  // They keep their name if they can, and otherwise it gets the lowest number that will do.
+  claim if is_free(@name, seated) {
+    result.name == @name
+  } else {
+    any lowest: Int {
+      lowest >= 2
+        and result.name == "{@name} {lowest}"
+        and every lower in 2..lowest { not is_free("{@name} {lower}", seated) }
+    }
+  }
+
+  if is_free(@name, seated) { return self }
+  var number = 2
+  while not is_free("{@name} {number}", seated) { number += 1 }
+  Player { ..self, name: "{@name} {number}" }
+}
+
+// The page calls whoever is looking at it "you".
+fn is_free(name: Str, seated: [Player]) -> Bool {
+  not is_same_name(name, "you") and not seated.any(other => is_same_name(name, other.name))
+}
+
+// It ignores capitals and spaces at either end, and counts a run of spaces as one.
+pub fn is_same_name(a: Str, b: Str) -> Bool { name_key(a) == name_key(b) }
+
+fn name_key(name: Str) -> Text { unicode.name_key(unicode.words(name).join(" ")) }

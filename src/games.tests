@@ -6,7 +6,7 @@ import ../share/moves { Choice, Stare }
 import ./account { joined, signed_in }
 import ./main { play, race }
 import ./playing
-import ./seats { code_of, id_in_seat, table_for }
+import ./seats { code_of, id_in_seat, people_named, table_for }
 import ./tables
 
 with scenarios
@@ -342,5 +342,37 @@ test "long names fit a phone's screen, from the invitation to the results" with 
     }
 
     expect too_wide == []
+  })
+}
+
+// Whether the numbers that tell names apart are all drawn inside these parts of the page.
+fn shows_numbers(tab: BrowserTab, part: Str) -> Bool {
+  (boxes, numbers) = (tab.bounding_boxes(css(part)), tab.bounding_boxes(css("{part} .end-number")))
+  not numbers.is_empty()
+    and numbers.all(
+      number => number.width > 0 and boxes.any(box => {
+        box.overlaps(number) and box.x <= number.x and number.x + number.width <= box.x + box.width
+      })
+    )
+}
+
+test "a name that's too long for its place still shows its number" with test_tabs {
+  set_time_limit(2m)
+  play(() => {
+    longest = "W".repeat(100)
+    people = people_named([longest[..]; 6])
+    party = Party { table_id: table_for(people), people }
+    tab = party.tab(0)
+    tab.resize(360, 740)
+    expect tab.texts(css(".places strong"))[..2] == [longest, "{longest} 2"]
+    expect shows_numbers(tab, ".places li")
+
+    tab.click("Deal the first hand")
+    expect shows_numbers(tab, ".seat") and shows_numbers(tab, "[role=tab]")
+
+    party.play_out()
+    party.people[0].send(Server.games.end_early(party.hand()))
+    scenarios.wait(2s)
+    expect shows_numbers(tab, ".standings li") and not tab.overflows_horizontally(css("html"))
   })
 }

@@ -23,7 +23,7 @@
 
 .places .vacant { gap: 0.5rem; border: 2px dashed #ffffff38; background: none; color: var(--felt-muted) }
 .vacant button { height: auto; max-width: 100%; white-space: normal }
-.places strong { max-width: 100%; overflow: hidden; text-overflow: ellipsis; white-space: nowrap }
+.places strong { max-width: 100% }
 .places small { color: var(--felt-muted) }
 .places .icon { position: absolute; inset: 0.25rem 0.25rem auto auto }
 .invite-code { font: 600 1.5rem ui-monospace, monospace; letter-spacing: 0.08em; user-select: all }

@@ -9,6 +9,7 @@ import ../../src/games
 import ../../src/seats
 import ../../src/tables { Guest, Lobby }
 import ./hare { Hare }
+import ./player_name { PlayerName }
 
 pub view TableLobby(lobby: Lobby) {
   <div class="felt dark">
@@ -40,7 +41,7 @@ pub view TableLobby(lobby: Lobby) {
 view Place(lobby: Lobby, seat: Int, guest: Guest) {
   <li>
     <Hare seat={seat}/>
-    <strong>{guest.name}</strong>
+    <strong><PlayerName name={guest.name}/></strong>
     <small>{standing(guest)}</small>
     if lobby.is_host and not guest.is_host {
       <button

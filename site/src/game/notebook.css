@@ -14,7 +14,7 @@ h2 { margin: 0; font: 700 1.15rem var(--font-heading) }
   padding: 0.25rem 0.15rem;
 }
 
-.tab-name { max-width: 100%; overflow: hidden; font-size: 0.8rem; text-overflow: ellipsis }
+.tab-name { max-width: 100%; font-size: 0.8rem }
 
 .hint { min-height: 2.5em; margin: 0 0 0.4rem; color: var(--muted-foreground); font-size: 0.85rem; line-height: 1.25 }
 

@@ -8,6 +8,7 @@ import ../../../share/moves { HandId, Mark }
 import ../../../share/sight { Sight }
 import ../../../src/playing
 import ../hare { Ears, Hare }
+import ../player_name { PlayerName }
 import ./exhibits { Exhibits }
 import ./words
 
@@ -25,7 +26,7 @@ pub view Notebook(sight: Sight, hand_id: HandId) {
     >
       view label(seat) {
         <Hare seat={seat} ears={if seat == sight.me { Ears.hidden } else { Ears.still }}/>
-        <span class="tab-name">{words.name(sight, seat)}</span>
+        <span class="tab-name"><PlayerName name={words.name(sight, seat)}/></span>
       }
     </tabs.Tabs>
     <tabs.Panel id="notebook">

@@ -25,7 +25,7 @@ li {
   background: var(--felt-shade);
 }
 
-strong { max-width: 100%; overflow: hidden; text-overflow: ellipsis; white-space: nowrap }
+strong { max-width: 100% }
 .first { box-shadow: 0 0 0 2px var(--gold), 0 0 1.5rem #f4c95d66 }
 .place { font: 700 1.2rem var(--font-heading) }
 .first .place, .final-chips { color: var(--gold); font-weight: 700 }

@@ -1,6 +1,7 @@
 // The standings once a game is over, when every habit can be told.
 import ../../../share/sight { Sight }
 import ../hare { Hare }
+import ../player_name { PlayerName }
 import ./guesses
 import ./words
 
@@ -23,7 +24,7 @@ view Standing(sight: Sight, seat: Int) {
   <li class.first={place(sight, seat) == 1}>
     <span class="place">{ordinal(place(sight, seat))}</span>
     <Hare seat={seat}/>
-    <strong>{words.name(sight, seat)}</strong>
+    <strong><PlayerName name={words.name(sight, seat)}/></strong>
     <span class="final-chips">{words.chips(@player.chips)}</span>
     if @player.last_habit is some(habit) {
       <span class="habit">"Last habit: twitching on {habit.condition}"</span>

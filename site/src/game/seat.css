@@ -24,7 +24,7 @@
 .is-twitching { background: var(--gold); color: #2b2105; font-weight: 700 }
 
 .who { max-width: 100%; line-height: 1.3 }
-.who strong { display: block; overflow: hidden; text-overflow: ellipsis; white-space: nowrap }
+.who strong { display: block }
 .chips, .doing { color: var(--felt-muted); font-size: 0.85rem }
 .chips { white-space: nowrap }
 .gain { display: inline-block; margin-inline-start: 0.35rem; color: #ffb4a8; font-size: 0.85rem; font-weight: 700 }

@@ -1,6 +1,7 @@
 // One player's place at the table during a game.
 import ../../../share/sight { Sight }
 import ../hare { Ears, Hare }
+import ../player_name { PlayerName }
 import ./cards { CardPair }
 import ./stares
 import ./words
@@ -28,7 +29,7 @@ pub view Seat(sight: Sight, seat: Int, children: view()) {
       <span class="ear" class.is-twitching={@ears is :twitching}>{ear_label(@ears)}</span>
     </div>
     <div class="who">
-      <strong>{words.name(sight, seat)}</strong>
+      <strong><PlayerName name={words.name(sight, seat)}/></strong>
       <span class="chips">{words.chips(@player.chips)}</span>
       if sight.hand.is_over() {
         <span class="gain" class.is-up={@holding.gain > 0}>{words.signed(@holding.gain)}</span>

@@ -1,0 +1,24 @@
+// A player's name on one line. If it has to be cut short, a number at its end still shows, since
+// that may be all that tells two players apart.
+
+pub view PlayerName(name: Str) {
+  (start, ending) = apart(name)
+
+  <span class="player-name">
+    <span class="start">{start}</span>
+    if ending is some(number) { <span class="end-number">" {number}"</span> }
+  </span>
+}
+
+// With six seats, a number that the table gives is a single digit.
+fn apart(name: Str) -> (Text, Text?) {
+  (start, some(last)) = name.cut_last(' ') else return (name, none)
+  if last.size == 1 and last[0].is_digit() { (start, last) } else { (name, none) }
+}
+
+test apart {
+  "Sam"     => ("Sam", none)
+  "Sam Lee" => ("Sam Lee", none)
+  "Sam 2"   => ("Sam", some("2"))
+  "Sam 2 2" => ("Sam 2", some("2"))
+}

@@ -124,6 +124,7 @@ fn set_up_users(name: Str) -> Customer {
   guest.send(Server.seats.leave(table_id))
   _ = guest.send(Server.seats.join(code_of(user, table_id)))
   user.send(Server.seats.remove(table_id, id_in_seat(user, table_id, 1)))
+  user.send(Server.seats.change_invitation(table_id))
   play_a_little(Party { table_id, people: [copy user, copy guest] })
 
   Customer {

@@ -17,6 +17,20 @@ export query invitation(_: User, db: State, code: Text) -> Invitation {
   Invitation { table_name: table.name, players: table.players.map(player => player.name) }
 }
 
+// The old code stops working, and everyone keeps their seat.
+export mutation change_invitation(_: User, table_id: Text) -> After<NewInvitation, ()> {
+  After(NewInvitation { table_id, code: invite_code.random() })
+}
+
+data NewInvitation { table_id: Text, code: Text }
+
+NewInvitation is backend.Change {
+  fn save(self, user: User, edit db: State, edit _tx: Tx) {
+    table = access.hosted_table(db, user, @table_id)
+    db.tables.put(@table_id, CardTable { ..table, code: @code })
+  }
+}
+
 // Returns the table's id.
 export mutation join(user: User, edit db: State, code: Text) -> Text {
   (id, table) = access.invited_table(db, code)

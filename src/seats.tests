@@ -1,8 +1,8 @@
 import sim
 import test_tabs { becomes_true, css, open_tab }
-import server/scenarios { TestClient }
-import ./account { join_by_form, joined, joined_as }
-import ./games { Party }
+import server/scenarios { TestClient, kill, start }
+import ./account { join_by_form, joined, joined_as, signed_in }
+import ./games { Party, party_of }
 import ./main { play, race }
 import ./tables
 import ./playing
@@ -87,6 +87,87 @@ test "the host can fill the table with regulars, and removing one keeps the code
     expect ann.send(Server.seats.add_regular(id)) fails e and e.message == "All 6 seats are taken."
     ann.send(Server.seats.remove(id, id_in_seat(ann, id, 3)))
     expect names_at(bo, id) == ["ann", "bo", "Bramble", "Thistle", "Hazel"]
+    expect code_of(ann, id) == code
+  })
+}
+
+// ## Changing the invitation
+
+fn is_unknown_code(error: calls.CallError) -> Bool {
+  error.kind is :not_found
+    and error.message == "No table has that code. Ask the host for the latest one."
+}
+
+test "an old invitation answers like any unknown code, and the new one gets a seat" {
+  play(() => {
+    (ann, bo, cy, di) = (joined("ann"), joined("bo"), joined("cy"), joined("di"))
+    id = table_for([copy ann, copy bo, copy cy])
+    old_code = code_of(bo, id)
+    bo.send(Server.seats.leave(id))
+    expect bo.send(Server.seats.invitation(old_code)).players == ["ann", "cy"]
+
+    ann.send(Server.seats.change_invitation(id))
+    if each(false, true) {
+      kill()
+      start([])
+    }
+
+    for code in [old_code, "AAAAA-AAAAA"] {
+      expect bo.send(Server.seats.invitation(code)) fails e and is_unknown_code(e)
+      expect bo.send(Server.seats.join(code)) fails e and is_unknown_code(e)
+    }
+
+    expect code_of(cy, id) == code_of(ann, id) and code_of(cy, id) != old_code
+    expect di.send(Server.seats.join(code_of(cy, id))) == id
+    expect names_at(ann, id) == ["ann", "cy", "di"]
+  })
+}
+
+test "only the host changes the invitation, which leaves a hand and every seat as they were" {
+  play(() => {
+    party = party_of(["ann", "cy"])
+    (ann, cy, id) = (party.people[0], party.people[1], party.table_id)
+    ann.send(Server.playing.choose(party.hand(), :stay))
+    (lobby, seen) = (cy.send(Server.tables.lobby(id)), [party.seen(0), party.seen(1)])
+
+    ann.send(Server.seats.change_invitation(id))
+    code = code_of(ann, id)
+    expect cy.send(Server.seats.change_invitation(id)) fails e and e.kind is :forbidden
+    for stranger in [joined("mal"), signed_in("admin")] {
+      expect stranger.send(Server.seats.change_invitation(id)) fails e and e.kind is :not_found
+    }
+
+    expect code != lobby.code and cy.send(Server.tables.lobby(id)) == tables.Lobby { ..lobby, code }
+    expect [party.seen(0), party.seen(1)] == seen
+  })
+}
+
+test "someone who sits down just as the invitation changes is either seated or refused" (
+  seed: sim.Seed,
+) {
+  play(() => {
+    (ann, bo) = (joined("ann"), joined("bo"))
+    id = table_for([copy ann])
+    old_code = code_of(ann, id)
+    replies = race(seed, 2, i => if i == 0 {
+      ann.post_call(Server.seats.change_invitation(id))
+    } else {
+      bo.post_call(Server.seats.join(old_code))
+    })
+
+    was_refused = replies[1].contains("No table has that code.")
+    expect names_at(ann, id).has("bo") != was_refused and code_of(ann, id) != old_code
+  })
+}
+
+test "a change that's sent again doesn't spoil the invitation that it made" {
+  play(() => {
+    ann = joined("ann")
+    id = table_for([copy ann])
+    same_call = ann.with_header("idempotency-key", "k1")
+    same_call.send(Server.seats.change_invitation(id))
+    code = code_of(ann, id)
+    same_call.send(Server.seats.change_invitation(id))
     expect code_of(ann, id) == code
   })
 }
@@ -188,5 +269,30 @@ test "a wrong code is explained, and a guest who is removed is told" with test_t
     host.click("Close this table")
     host.click("Close it")
     expect host.has_text(css("main"), "You aren't at a table yet.")
+  })
+}
+
+test "the host is asked before the invitation changes, and a guest sees the new one"
+    with test_tabs {
+  play(() => {
+    people = [joined("ann"), joined("cy")]
+    party = Party { table_id: table_for(people), people }
+    (host, guest, is_in_play) = (party.tab(0), party.tab(1), each(false, true))
+    old_code = code_of(party.people[0], party.table_id)
+    if is_in_play { host.click("Deal the first hand") }
+    for answer in ["Cancel", "Change it"] {
+      expect code_of(party.people[0], party.table_id) == old_code
+      if is_in_play { host.click("More") }
+      host.click("Change the invitation")
+      host.click(answer)
+    }
+
+    code = code_of(party.people[0], party.table_id)
+    expect code != old_code and host.is_visible("The invitation is changed.")
+    scenarios.wait(2s)
+    if is_in_play { guest.click("More") }
+    expect guest.is_visible(code) and not guest.is_visible("Change the invitation")
+    guest.click(if is_in_play { "Copy the invitation" } else { "Copy link" })
+    expect guest.copied() is some(link) and link.ends_with("/join/{code}")
   })
 }

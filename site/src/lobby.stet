@@ -30,7 +30,7 @@ pub view TableLobby(lobby: Lobby) {
     </ul>
   </div>
   <div class="columns">
-    <InviteCard code={lobby.code}/>
+    <InviteCard lobby={lobby}/>
     <StartCard lobby={lobby}/>
   </div>
   <div>
@@ -67,17 +67,24 @@ fn standing(guest: Guest) -> Str {
   if guest.is_me { "You" } else { "Guest" }
 }
 
-view InviteCard(code: Str) {
+view InviteCard(lobby: Lobby) {
   <section class="card stack">
     <h2>"Invite your friends"</h2>
     <p class="muted">"Send them the link, or read out this code."</p>
     <div class="row">
-      <strong class="invite-code">{code}</strong>
-      <button class="end" on.click={await copy_invitation(code)}>
+      <strong class="invite-code">{lobby.code}</strong>
+      <button class="end" on.click={await copy_invitation(lobby.code)}>
         <Icon name={icons.link}/>
         "Copy link"
       </button>
     </div>
+    if lobby.is_host {
+      <div>
+        <button class="small" on.click={await change_invitation(lobby.id)}>
+          "Change the invitation"
+        </button>
+      </div>
+    }
   </section>
 }
 
@@ -86,6 +93,14 @@ pub fn copy_invitation(code: Text) {
     toasts.show("The link is copied.", kind: :success)
   } else {
     toasts.show("Your browser wouldn't copy it. The code is {code}.", kind: :error, duration: 0s)
+  }
+}
+
+pub fn change_invitation(table_id: Text) {
+  detail = "The old link and code will stop working. Everyone here keeps their seat."
+  if await dialog.confirm("Change the invitation?", detail: detail, accept: "Change it") {
+    await Server.seats.change_invitation(table_id)
+    toasts.show("The invitation is changed.", kind: :success)
   }
 }
 

@@ -7,7 +7,7 @@ import ../../../share/sight { Sight }
 import ../../../src/games { SeenGame }
 import ../../../src/playing
 import ../../../src/tables { Lobby }
-import ../lobby { copy_invitation }
+import ../lobby { change_invitation, copy_invitation }
 import ./felt { Felt }
 import ./history { History }
 import ./notebook { Notebook }
@@ -39,10 +39,14 @@ view GameMenu(lobby: Lobby, sight: Sight, hand_id: HandId) {
         "Sit out"
       </menus.MenuItem>
     }
-    <menus.MenuItem on.click={await copy_invitation(lobby.code)}>
+    <menus.MenuItem aria-description={lobby.code} on.click={await copy_invitation(lobby.code)}>
       "Copy the invitation"
+      <small class="muted end" aria-hidden="true">{lobby.code}</small>
     </menus.MenuItem>
     if lobby.is_host {
+      <menus.MenuItem on.click={await change_invitation(lobby.id)}>
+        "Change the invitation"
+      </menus.MenuItem>
       <menus.MenuItem disabled={not sight.hand.is_over()} on.click={await end_early(hand_id)}>
         if sight.hand.is_over() { "End the game" } else { "End the game (between hands)" }
       </menus.MenuItem>

@@ -63,6 +63,14 @@ pub fn Game.take_house_turn(edit self) {
   claim @moves_only_for(old self, "")
   claim not old @is_over and not @is_over and @past == old @past
 
+  // A regular goes by what a person in their seat would see, and by their own whim in this hand.
+  claim if (old @hand).turn() is some(seat) and old @seats[seat].player.regular is some(regular) {
+    (seen, was, made) = ((old self).sight(seat), old @hand.holdings[seat], @hand.holdings[seat])
+    made.stare == (if was.stare is none { regulars.stare(seen, was.whim) } else { was.stare })
+      and made.guess?.habit() == regulars.guess(seen)
+      and ((old @hand).is_last_one_in(seat) or made.choice == regular.choice(seen))
+  }
+
   seat = @house_turn() else panic("it's only called at house_time")
   regular = @seats[seat].player.regular else return @hand.choose(seat, :fold)
   (seen, whim) = (@sight(seat), @hand.holdings[seat].whim)

@@ -12,23 +12,23 @@ pub fn Player.of(regular: Regular) -> Player {
 pub fn Player.joining(self, seated: [Player]) -> Player {
   claim result.id == @id and result.regular == @regular
   claim is_free(result.name, seated)
-
-  // They keep their name if they can, and otherwise it gets the lowest number that will do.
-  claim if is_free(@name, seated) {
-    result.name == @name
-  } else {
-    any lowest: Int {
-      lowest >= 2
-        and result.name == "{@name} {lowest}"
-        and every lower in 2..lowest { not is_free("{@name} {lower}", seated) }
-    }
-  }
+  claim result.name
+    == if is_free(@name, seated) { @name } else { "{@name} {lowest_free_number(@name, seated)}" }
 
   if is_free(@name, seated) { return self }
-  var number = 2
-  while not is_free("{@name} {number}", seated) { number += 1 }
-  Player { ..self, name: "{@name} {number}" }
+  Player { ..self, name: numbered(@name, lowest_free_number(@name, seated)) }
 }
+
+fn lowest_free_number(name: Str, seated: [Player]) -> Int {
+  claim result >= 2 and is_free(numbered(name, result), seated)
+  claim every lower in 2..result { not is_free(numbered(name, lower), seated) }
+
+  var number = 2
+  while not is_free(numbered(name, number), seated) { number += 1 }
+  number
+}
+
+fn numbered(name: Str, number: Int) -> Text { "{name} {number}" }
 
 // The page calls whoever is looking at it "you".
 fn is_free(name: Str, seated: [Player]) -> Bool {

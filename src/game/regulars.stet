@@ -62,6 +62,8 @@ fn likely_cards(sight: Sight, rival: Int) -> List<Cards> {
 // A regular who was always honest would show their rivals their own twitches.
 pub fn stare(sight: Sight, whim: Whim) -> Stare? {
   claim result?.target != sight.me
+  claim if whim is :hold_back { result is none }
+  claim if whim is :feint(_) { result is not none }
 
   match whim {
     :ordinary => honest_stare(sight)

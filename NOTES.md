@@ -44,12 +44,13 @@ Tables
 - Everyone at a table can pass its invitation on, and the host doesn't approve each seat.
 - The host can change the invitation at any time, during a game too, after confirming. Removing a
   person changes it as well, and leaving doesn't. The old link and code then answer like any unknown
-  code, and everyone keeps their seat and sees the new one.
+  code, and everyone keeps their seat and sees the new one. During a game it's in the More menu.
 - If a person or a regular sits down with a name that someone at the table has, or with "you", it gets
   a space and the lowest number from 2 up that makes it differ from every name there. That includes a
   host who opens a table. Nobody is refused for their name, and their account's is unchanged.
 - Names are compared without capitals or spaces at either end, and a run of spaces counts as one.
   Seats that were taken before names had to differ keep theirs.
+- A name that's too long for its place on the page is cut short, but its number still shows.
 - Someone who joins during a game waits for the next. Nobody leaves or is removed from a game that
   they're playing in, and a table can't be closed during one.
 - A game has 12, 20 or 30 hands, and the host can end it early between two of them. Starting another

@@ -82,6 +82,7 @@ pub fn take_house_turn(edit db: State, edit tx: Tx, game_id: Str) {
   spec was = game
   game.timed(tx.now, current => current.take_house_turn())
   prove game.hurries_fairly(was, tx.user_id, tx.now)
+  prove game.moves_only_for(was, tx.user_id)
   db.games.put(game_id, Private(stored.owner, game))
 }
 

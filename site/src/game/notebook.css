@@ -16,6 +16,9 @@ h2 { margin: 0; font: 700 1.15rem var(--font-heading) }
 
 .tab-name { max-width: 100%; font-size: 0.8rem }
 
+/* Otherwise the number on a long name is closer to the next tab's name than to its own. */
+.tab-name :global(.end-number) { padding-inline-end: 0.5rem }
+
 .hint { min-height: 2.5em; margin: 0 0 0.4rem; color: var(--muted-foreground); font-size: 0.85rem; line-height: 1.25 }
 
 .suspects {

@@ -25,7 +25,7 @@ None of this stops a player from drawing conclusions from a rival's move. A regu
 - A finished hand's whole pot goes to those who stayed in with the highest total, and a tie splits it evenly. Stares and guesses pay what NOTES.md says. No chip is made or lost. The size of the ante and the cost of staying in are only tested.
 - A game accepts a choice on its player's turn, a first stare at a rival's face-down cards, and a guess, and records each as it was made. The exception is that the last one in can't fold. It moves on once the last player is ready. After a minute's wait, any other player who isn't sitting out can hurry it, unless the turn is the house's to take. That a request gets as far as the game is only tested.
 - A regular who holds back doesn't stare. One who feints does, and never at themselves.
-- A name that's free is left as it is, and any other gets the lowest number from 2 up that frees it. That a person's name starts as their account's is only tested.
+- A name that's free is left as it is, and any other gets the lowest number from 2 up that frees it. That each person who sits down is named that way, from their account's name, is only tested.
 
 **Proved for every route and job,** including any that's added later, and also checked on every save
 - Only the host starts a game, from its first deal and with those at the table. Until it's over, the table keeps it, and its players keep their seats.
@@ -47,7 +47,7 @@ The proofs are about the server, and not what the page draws. They leave out a c
 - Only staff set someone else's name.
 
 **Only tested**
-- That finishing a hand, dealing and ending a game reveal no more than they should. Whole generated games try that for habits, in any seat, with the regulars' reactions held the same. Scenes on the server try it for bets, guesses and notes, and check that a move doesn't show rivals which habit it named.
+- That finishing a hand, dealing and ending a game reveal no more than they should. Whole generated games try that for habits and whims, in any seat, with the regulars' reactions held the same. Scenes on the server try it for bets, guesses and notes, and check that a move doesn't show rivals which habit it named.
 - How the regulars play, including whom a feint is at and what it bets on. Also the odds of each whim, and that it doesn't follow from anything else in the shuffle. In 200 games against two regulars, about 80% of the hands that drew a stare were twitches.
 - That strangers are kept out, that a seat takes an invitation, that an old invitation stops working, and the rest of who may do what.
 - That each game gets a fair shuffle of its own, the house's timer, the stares, guesses and chips that a view reports, the notebook's sorting, and everything on the page.

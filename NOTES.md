@@ -10,8 +10,10 @@ Secrets
 - Nobody is shown anyone's habit while it's active. That includes the host and the site's admins.
 - Nobody sees a rival's cards until the hand is over, or anything of the deals to come.
 - Only you see what your stare bet on, what you guessed wrongly, and what you've crossed out.
-- Only the people at a table see it, though its invitation shows its name and who is there. Only those
-  who were dealt in see its game. There are no spectators, since they'd see every ear.
+- Only the people at a table see it, though its invitation shows its name and who is there. Nobody
+  sees the cards, ears or moves of a hand that they weren't dealt into. There are no spectators, since
+  they'd see every ear.
+- No way of coming or going shows anyone an active habit or their own twitches.
 - Nobody is shown whether a regular feinted or held back, or whether they will. That chance is drawn
   separately for each regular, hand and game, and follows from nothing that a player ever sees.
 - Apart from their own chance in this hand, a regular knows only what a person in their seat would.
@@ -22,25 +24,33 @@ Play
   drawn by chance, and is never the same as the old.
 - Cards that have been dealt never change, and nor does a choice or a stare that's been made.
 - A guess stays sealed until the next deal or the game's end, and is then judged truly.
-- A game ends only between hands: after its last, or sooner if the host says so. It then never changes.
+- A game ends only between hands: after its last, or sooner if the host says so or fewer than two
+  would be dealt in. It then never changes.
 - The pot goes to the highest total among those who stayed in.
-- No chip is made or lost.
+- Each player brings 50 chips to a game, once, and their chips change only through hands that they
+  were dealt into. No chip is made or lost.
 - You act only for yourself, on your turn, and in the hand that your screen showed. The exception is
-  that someone who keeps the table waiting, or sits out, is folded. Nobody else makes them pay to
-  stay in, unless they're the last one in and so take the pot.
+  that someone who keeps the table waiting, sits out or has left is folded. Nobody else makes them pay
+  to stay in, unless they're the last one in and so take the pot.
 - Only you say that you're ready, or change your notes. A deal clears everyone's readiness, and their
-  notes on any habit that it replaces.
+  notes on any habit that it replaces. Someone who gives up their seat is no longer ready.
 
 Tables
 - Nobody gets a seat without the table's invitation, or has two. A table seats six.
+- A table always has one host, a person seated there, and only the host hands it on.
 - Only the host starts a game or ends it early, seats a regular, removes someone, changes the
   invitation or closes the table.
 - Whoever sits down gets a name that nobody else at the table has, and that isn't "you". They go by it
   at that table and in its games for as long as they keep the seat.
-- A game's players keep their seats, and their table, until it's over.
+- The name of anyone who has been dealt in stays taken until the game is over.
+- A game keeps its table until it's over.
 
 ## Other rules that a player would notice
-- Anyone with an account can host, up to 20 tables at a time.
+- Anyone with an account can host, up to 20 tables at a time. A practice game is at a new table, and
+  is offered whether or not you have one.
+- The host can hand the table to another person seated there at any time, after confirming, unless
+  that person hosts 20 already. They aren't asked. The old host becomes a guest, and nothing else
+  changes. A host who is waiting to be dealt in has all of a host's powers.
 - Everyone at a table can pass its invitation on, and the host doesn't approve each seat.
 - The host can change the invitation at any time, during a game too, after confirming. Removing a
   person changes it as well, and leaving doesn't. The old link and code then answer like any unknown
@@ -51,13 +61,29 @@ Tables
 - Names are compared without capitals or spaces at either end, and a run of spaces counts as one.
   Seats that were taken before names had to differ keep theirs.
 - A name that's too long for its place on the page is cut short, but its number still shows.
-- Someone who joins during a game waits for the next. Nobody leaves or is removed from a game that
-  they're playing in, and a table can't be closed during one.
+- Whoever sits down during a game is dealt in at the next deal, with 50 chips and a habit drawn by
+  chance, at the end of the seating order. If the game ends first, they were never in it. In a game
+  that began before people could come and go, they wait for the next game.
+- Someone who is waiting sees who is at the table, which hand it is and whether that's over, but no
+  chips. They can't ask for a deal, and nobody waits for them. So if only regulars are left in the
+  hand, the game rests until one of its people comes back or the host ends it.
+- During a game, a guest can leave, and the host can remove anyone else or seat a regular. Leaving and
+  removing ask for confirmation, and free the seat at once. A table can't be closed during a game.
+- A leaver's hand is finished as if they sat out, even a regular's. Their choice, stare and guess
+  stand, and they can be stared at until it's over. They get no cards from the next deal, and a habit
+  that they named is still replaced.
+- A leaver who sits down again during the same game has their name, chips, habit, notes and place in
+  the order, and is neither sitting out nor ready. That's at once if there has been no deal since, and
+  otherwise at the next deal. It goes for a regular too. The next game's order is the order in which
+  everyone last sat down.
+- If a leaver's name dates from before names had to differ, and is another's or "you", it's numbered
+  when they come back.
 - A game has 12, 20 or 30 hands, and the host can end it early between two of them. Starting another
   game replaces the last one's results.
 - The deck has four each of 1 to 10, and is shuffled for every hand.
 - Everyone starts with 50 chips. Chips can go below zero, so nobody is knocked out.
-- The ante is 1 chip, and staying in costs 2 more. The first turn moves round by a seat each hand.
+- The ante is 1 chip, and staying in costs 2 more. At each deal, the first turn passes to the next
+  player in the seating order who is dealt in.
 - If everyone else has folded, the last player takes the pot, even if they're sitting out.
 - Equal totals split the pot. Odd chips go to the winners who chose first.
 - Once a hand is over, all its cards are shown, including those that were folded.
@@ -66,7 +92,7 @@ Tables
 - A player may stare once in a hand, even after folding, and whether or not the ear is twitching. A
   right stare takes 2 chips from its target, and a wrong one pays them 3.
 - A player may have one sealed guess in a hand, and can change or withdraw it until it's judged. A
-  right one takes 4 chips from each rival, and a wrong one pays each of them 1.
+  right one takes 4 chips from each rival who was dealt into that hand, and a wrong one pays each 1.
 - The next hand is dealt when everyone is ready. After a minute's wait, any other player can deal it
   anyway, or fold the player whose turn it is, who then sits out until they say that they're back.
 - A table's tab says "Your turn" in its title. In the background it checks every ten seconds, though
@@ -80,7 +106,10 @@ Tables
   A feint looks, takes as long and pays like any other stare. In a game that began before regulars
   could feint, they never feint or hold back.
 - The notebook sorts the evidence, but never rules a habit out, apart from your own wrong guesses. Its
-  page on a player starts afresh when they get a new habit.
-- When a game ends, everyone who played sees each player's last habit. Equal chips share a place.
+  page on a player starts afresh when they get a new habit, even if you were away then. It has a page
+  for each player in this hand, and it and the history have only the hands that you were dealt into.
+- The results list everyone who was ever dealt in, with their chips, last habit and number of hands.
+  Equal chips share a place. Those who had no seat when the game ended come last, marked as having
+  left, and get no place. The count of habits that a player named is from your own hands only.
 - Staff and admins look after accounts, and have no powers at any table.
 - An account may make 50 calls a second, in bursts of up to 250, and have 32 open at once.

@@ -11,6 +11,7 @@ import ./people { invited }
 import ./seats { code_of, id_in_seat, table_for }
 import ./playing
 import ./reset
+import ./tables
 
 // This fails if a user can see or change what's another's, or use what's only for staff. It finds
 // each export by itself.
@@ -50,12 +51,14 @@ test "only staff can tell what a member's email address is" with scenarios {
   })
 }
 
-// Has an outsider leave the owner's table, and remove the owner from one of their own, since
-// two_worlds can't work out how to do either.
+// Has an outsider leave the owner's table, remove the owner from one of their own and hand them
+// another, since two_worlds can't work out how to do those.
 fn come_and_go(outsider: TestClient, owner: TestClient) {
   outsider.send(Server.seats.leave(table_for([copy owner, copy outsider])))
   hosted = table_for([copy outsider, copy owner])
   outsider.send(Server.seats.remove(hosted, id_in_seat(outsider, hosted, 1)))
+  handed = table_for([copy outsider, copy owner])
+  outsider.send(Server.tables.hand_over(handed, id_in_seat(outsider, handed, 1)))
 }
 
 type Secret = guess | bet | note
@@ -125,6 +128,8 @@ fn set_up_users(name: Str) -> Customer {
   _ = guest.send(Server.seats.join(code_of(user, table_id)))
   user.send(Server.seats.remove(table_id, id_in_seat(user, table_id, 1)))
   user.send(Server.seats.change_invitation(table_id))
+  user.send(Server.tables.hand_over(table_id, id_in_seat(user, table_id, 1)))
+  guest.send(Server.tables.hand_over(table_id, id_in_seat(user, table_id, 0)))
   play_a_little(Party { table_id, people: [copy user, copy guest] })
 
   Customer {

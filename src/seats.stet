@@ -83,7 +83,7 @@ fn table_is_full() -> calls.CallError { calls.invalid("All {max_seats} seats are
 
 fn without_player(db: State, table: CardTable, player_id: Str) -> CardTable {
   if player_id == table.host_id {
-    fail calls.invalid("The host can't leave, but can close the table.")
+    fail calls.invalid("The host can't leave without handing the table on.")
   }
 
   if access.now_playing(db, table).has(player_id) {

@@ -28,6 +28,10 @@ pub fn CardTable.has_seat_for(self, player_id: Str) -> Bool {
   @players.any(player => player.id == player_id)
 }
 
+fn CardTable.has_host(self) -> Bool {
+  @players.any(player => player.id == @host_id and player.regular is none)
+}
+
 pub data TableIndexes {
   code: store.Index<Text>,
   host: store.Index<Text>,
@@ -90,10 +94,7 @@ pub State is saved_state.Stored {
       only_own_name or tx.role >= Role.staff.rank(),
     )
 
-    is_own_table =
-      tables.all_new_values(before.tables, table => table.host_id, id => id == tx.user_id)
-    kept_hosts = tx.keeps_rule("nobody opens a table in someone else's name", is_own_table)
-    proved require kept_hosts
+    host_rules(before, after, edit tx)
 
     is_own_seat = tables.all_changes(before.tables, (_, old_table, new_table) => {
       previous = old_table else return true
@@ -131,8 +132,16 @@ pub State is saved_state.Stored {
     move_rules(before, games, edit tx)
   }
 
-  // A new release also tests these on all the games that it starts with.
+  // A new release also tests these on all the tables and games that it starts with.
   fn invariants(before: State, after: State, edit checks: saved_state.Checks) {
+    // A start has no earlier rows, so it tests every table.
+    has_host = after.tables.all_changes(before.tables, (_, old_table, new_table) => {
+      new_table?.has_host() != false or old_table?.has_host() == false
+    })
+
+    kept_host = checks.keeps_rule("a table's host is a person who is seated there", has_host)
+    proved require kept_host
+
     ears_are_true = all_saved(before, after.games, game => game.ears_are_true())
     kept_ears =
       checks.keeps_rule("an ear twitches on exactly the hands that fit its habit", ears_are_true)
@@ -142,6 +151,26 @@ pub State is saved_state.Stored {
     kept_chips = checks.keeps_rule("no chip is made or lost", chips_add_up)
     proved require kept_chips
   }
+}
+
+// Who comes to host a table.
+fn host_rules(before: State, after: State, edit tx: saved_state.Tx) {
+  is_own_table = after.tables.all_changes(before.tables, (_, old_table, new_table) => {
+    (none, some(table)) = (old_table, new_table) else return true
+    table.host_id == tx.user_id
+  })
+
+  kept_hosts = tx.keeps_rule("nobody opens a table in someone else's name", is_own_table)
+  proved require kept_hosts
+
+  is_handed_on = after.tables.all_changes(before.tables, (_, old_table, new_table) => {
+    (some(was), some(table)) = (old_table, new_table) else return true
+    table.host_id == was.host_id
+      or (was.host_id == tx.user_id and table == CardTable { ..was, host_id: table.host_id })
+  })
+
+  kept_handing = tx.keeps_rule("only the host hands a table on, and just as it is", is_handed_on)
+  proved require kept_handing
 }
 
 // Who sits down, and under what name. A seat that was taken before names had to differ is let be.

@@ -32,6 +32,25 @@ test "nobody opens a table in someone else's name" {
   expect not is_allowed("bo", current => current.tables.put("2", anns_table(["bo"], code: "NEW")))
 }
 
+test "only the host hands a table on, and just as it is" {
+  bos = CardTable { ..anns_table(), host_id: "bo" }
+  expect is_allowed("ann", current => current.tables.put("1", bos))
+  expect not is_allowed(each("bo", ""), current => current.tables.put("1", bos))
+  expect not is_allowed("ann", current => current.tables.put("1", CardTable { ..bos, code: "NEW" }))
+}
+
+test "a table's host is a person who is seated there" {
+  expect not is_allowed("ann", current => current.tables.put("1", anns_table(["bo"])))
+
+  var before = State {}
+  before.tables.insert("1", anns_table_with(Player.of(:hazel)))
+  host_id = each("cy", "regular-hazel")
+  var after = copy before, tx = saved_state.fake_tx("ann", Moment.epoch())
+  after.tables.put("1", CardTable { ..anns_table_with(Player.of(:hazel)), host_id })
+  saved_state.run_rules(before, after, edit tx)
+  expect tx.broken_rule?.text() == "a table's host is a person who is seated there"
+}
+
 test "all that a guest can change at a table is their own seat" {
   expect is_allowed("cy", current => current.tables.put("1", anns_table(["ann", "bo", "cy"])))
   expect is_allowed(each("ann", "bo"), current => current.tables.put("1", anns_table(["ann"])))

@@ -69,7 +69,7 @@ data Opening { name: TableName, code: Text }
 
 Opening is backend.Change {
   fn save(self, user: User, edit db: State, edit tx: Tx) -> Text {
-    if db.tables.count_by(it => it.host, user.id) >= max_hosted {
+    if not may_host_another(db, user.id) {
       fail calls.invalid("You already host {max_hosted} tables. Close one to make room.")
     }
 
@@ -78,6 +78,24 @@ Opening is backend.Change {
     db.tables.insert(id, CardTable { name: @name, host_id: user.id, code: @code, players: [host] })
     id
   }
+}
+
+fn may_host_another(db: State, user_id: Str) -> Bool {
+  db.tables.count_by(it => it.host, user_id) < max_hosted
+}
+
+// Makes another person the host, and the user a guest.
+export mutation hand_over(user: User, edit db: State, table_id: Text, player_id: Text) {
+  table = access.hosted_table(db, user, table_id)
+  heir = table.players.first_where(player => player.id == player_id)
+    else fail calls.not_found("They don't have a seat at this table.")
+  if heir.regular is not none { fail calls.invalid("A regular can't host a table.") }
+  if heir.id == table.host_id { fail calls.invalid("You're already the host.") }
+  if not may_host_another(db, heir.id) {
+    fail calls.invalid("{heir.name} already hosts {max_hosted} tables.")
+  }
+
+  db.tables.put(table_id, CardTable { ..table, host_id: heir.id })
 }
 
 export mutation close(user: User, edit db: State, table_id: Text) {

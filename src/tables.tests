@@ -1,7 +1,11 @@
-import test_tabs { css, open_tab }
+import sim
+import test_tabs { becomes_true, css, open_tab }
 import server/scenarios { kill, start }
 import ./account { joined }
-import ./main { play }
+import ./games { Party, party_of }
+import ./main { play, race }
+import ./seats { id_in_seat, table_for }
+import ./playing
 
 with scenarios
 
@@ -43,5 +47,99 @@ test "a visitor can read the rules, and a player can without leaving their scree
       expect tab.has_text(css(".rules"), "take 2 chips from them if you're right, and pay them 3")
       expect tab.has_text(css(".rules"), "regulars sometimes feint or hold back")
     }
+  })
+}
+
+// ## Handing the table on
+
+test "a table goes only from its host, to another person there who hosts fewer than 20" {
+  play(() => {
+    (ann, bo, cy, di) = (joined("ann"), joined("bo"), joined("cy"), joined("di"))
+    id = table_for([copy ann, copy bo, copy cy])
+    ann.send(Server.seats.add_regular(id))
+    [anns, bos, cys, brambles] = [0, 1, 2, 3].map(seat => id_in_seat(ann, id, seat)) else never
+    dis = id_in_seat(di, table_for([copy di]), 0)
+    for _ in 0..19 { _ = bo.send(Server.tables.open("Bo's")) }
+    twentieth = bo.send(Server.tables.open("Bo's"))
+
+    for (heir, reason) in [
+      (brambles, "A regular can't host a table."),
+      (dis, "They don't have a seat at this table."),
+      (anns, "You're already the host."),
+      (bos, "bo already hosts 20 tables."),
+    ] {
+      expect ann.send(Server.tables.hand_over(id, heir)) fails e and e.message == reason
+    }
+
+    for heir in [bos, cys] {
+      expect bo.send(Server.tables.hand_over(id, heir)) fails e and e.kind is :forbidden
+    }
+
+    bo.send(Server.tables.close(twentieth))
+    ann.send(Server.tables.hand_over(id, bos))
+    expect bo.send(Server.tables.open("One more")) fails e and e.message.contains("Close one")
+  })
+}
+
+test "handing a table on in mid-hand changes its host, and nothing else" {
+  play(() => {
+    party = party_of(["ann", "bo", "cy"])
+    (ann, cy, id) = (party.people[0], party.people[2], party.table_id)
+    ann.send(Server.playing.choose(party.hand(), :stay))
+    (was, seen) = (ann.send(Server.tables.lobby(id)), [0, 1, 2].map(seat => party.seen(seat)))
+
+    ann.send(Server.tables.hand_over(id, was.guests[2].id))
+    guests = was.guests.map(guest => Guest { ..guest, is_host: guest.name == "cy" })
+    expect ann.send(Server.tables.lobby(id)) == Lobby { ..was, is_host: false, guests }
+    expect [0, 1, 2].map(seat => party.seen(seat)) == seen
+
+    party.play_out()
+    for call in [
+      Server.seats.remove(id, was.guests[1].id),
+      Server.games.end_early(party.hand()),
+      Server.tables.hand_over(id, was.guests[0].id),
+    ] {
+      expect ann.send(call) fails e and e.kind is :forbidden
+    }
+
+    cy.send(Server.games.end_early(party.hand()))
+    ann.send(Server.seats.leave(id))
+  })
+}
+
+test "someone who leaves just as they're handed the table either hosts it or has gone" (
+  seed: sim.Seed,
+) {
+  play(() => {
+    people = [joined("ann"), joined("bo")]
+    id = table_for(people)
+    moves = [Server.tables.hand_over(id, id_in_seat(people[0], id, 1)), Server.seats.leave(id)]
+    replies = race(seed, 2, i => people[i].post_call(moves[i]))
+    hosting = people[0].send(Server.tables.lobby(id)).guests.map(guest => guest.is_host)
+    if replies[1].contains("The host can't leave") {
+      expect hosting == [false, true]
+    } else {
+      expect hosting == [true] and replies[0].contains("They don't have a seat")
+    }
+  })
+}
+
+test "the host is asked before the table is handed on, and everyone sees who has it"
+    with test_tabs {
+  play(() => {
+    people = [joined("ann"), joined("bo")]
+    party = Party { table_id: table_for(people), people }
+    (ann, bo) = (party.tab(0), party.tab(1))
+    ann.click("Add a regular")
+    expect not ann.is_visible("Make Bramble the host")
+    for answer in ["Cancel", "Hand it over"] {
+      expect ann.texts(css(".places small")) == ["Host", "Guest", "House regular"]
+      ann.click("Make bo the host")
+      ann.click(answer)
+    }
+
+    expect ann.texts(css(".places small")) == ["You", "Host", "House regular"]
+    expect ann.is_visible("Leave this table") and not ann.is_visible("Deal the first hand")
+    expect becomes_true(2s, () => bo.is_visible("Make ann the host"))
   })
 }

@@ -12,7 +12,7 @@
   display: grid;
   grid-template-columns: minmax(0, 1fr);
   place-items: center;
-  align-content: center;
+  align-content: start;
   min-height: 11rem;
   margin: 0;
   padding: 0.75rem 0.5rem;
@@ -21,10 +21,11 @@
   text-align: center;
 }
 
-.places .vacant { gap: 0.5rem; border: 2px dashed #ffffff38; background: none; color: var(--felt-muted) }
+.places .vacant { align-content: center; gap: 0.5rem; border: 2px dashed #ffffff38; background: none; color: var(--felt-muted) }
 .vacant button { height: auto; max-width: 100%; white-space: normal }
 .places strong { max-width: 100% }
 .places small { color: var(--felt-muted) }
+.places small + button:not(.icon) { margin-top: 0.35rem }
 .places .icon { position: absolute; inset: 0.25rem 0.25rem auto auto }
 .invite-code { font: 600 1.5rem ui-monospace, monospace; letter-spacing: 0.08em; user-select: all }
 

@@ -43,6 +43,15 @@ view Place(lobby: Lobby, seat: Int, guest: Guest) {
     <Hare seat={seat}/>
     <strong><PlayerName name={guest.name}/></strong>
     <small>{standing(guest)}</small>
+    if lobby.is_host and not guest.is_host and not guest.is_regular {
+      <button
+        class="small"
+        aria-label="Make {guest.name} the host"
+        on.click={await hand_over(lobby.id, guest)}
+      >
+        "Make host"
+      </button>
+    }
     if lobby.is_host and not guest.is_host {
       <button
         class="ghost icon small"
@@ -59,6 +68,13 @@ view Place(lobby: Lobby, seat: Int, guest: Guest) {
       </button>
     }
   </li>
+}
+
+fn hand_over(table_id: Text, guest: Guest) {
+  detail = "You'll be a guest, and only they can hand it back."
+  if await dialog.confirm("Hand the table to {guest.name}?", detail: detail, accept: "Hand it over") {
+    await Server.tables.hand_over(table_id, guest.id)
+  }
 }
 
 fn standing(guest: Guest) -> Str {

@@ -28,7 +28,7 @@ pub fn own_cards_by_reaction(sight: Sight, reaction: Reaction) -> List<Cards> {
 }
 
 fn reaction_to(hand: SeenHand, seat: Int) -> Reaction {
-  stares = hand.holdings.filter_map(holding => holding.stare).filter(stare => stare.target == seat)
+  stares = hand.holdings.values().filter_map(it => it.stare).filter(stare => stare.target == seat)
   if stares.is_empty() { return :ignored }
   if stares.any(stare => stare.is_right == true) { :read } else { :misread }
 }

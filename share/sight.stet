@@ -18,13 +18,13 @@ pub data SeenHolding {
   gain: Int,      // in all, which may be negative
 }
 
-// `holdings` is by seat, and `order` has the seats in the order that they choose.
+// `order` has the seats that were dealt in, in the order that they choose. `holdings` is by seat.
 pub data SeenHand {
   number: Int,
   order: List<Int>,
   turn: Int?,
   pot: Int,
-  holdings: List<SeenHolding>,
+  holdings: Map<Int, SeenHolding>,
 }
 
 pub data SeenSeat {
@@ -48,11 +48,11 @@ pub data Sight {
 
 pub fn SeenHand.is_over(self) -> Bool { @turn is none }
 
-// The other seats, in order from the one that chooses after the player's.
+// The other seats in this hand, in order from the one that chooses after the player's.
 pub fn Sight.rivals(self) -> List<Int> {
   claim not result.has(@me)
 
-  List.filled_by(@seats.size - 1, i => (@me + 1 + i) % @seats.size)
+  @hand.order.filter(seat => seat != @me).sorted_by(seat => (seat < @me, seat))
 }
 
 pub fn Sight.finished_hands(self) -> List<SeenHand> {

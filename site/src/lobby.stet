@@ -72,7 +72,11 @@ view Place(lobby: Lobby, seat: Int, guest: Guest) {
 
 fn hand_over(table_id: Text, guest: Guest) {
   detail = "You'll be a guest, and only they can hand it back."
-  if await dialog.confirm("Hand the table to {guest.name}?", detail: detail, accept: "Hand it over") {
+  if await dialog.confirm(
+    "Hand the table to {guest.name}?",
+    detail: detail,
+    accept: "Hand it over",
+  ) {
     await Server.tables.hand_over(table_id, guest.id)
   }
 }

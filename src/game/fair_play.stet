@@ -3,7 +3,9 @@
 part of game
 
 pub fn Game.ears_are_true(self) -> Bool {
-  every seat, holding in @hand.holdings { holding.twitches == @habits[seat].fits(holding.cards) }
+  every spot, holding in @hand.holdings {
+    holding.twitches == @habits[@hand.seats[spot]].fits(holding.cards)
+  }
 }
 
 pub fn Game.chips_add_up(self) -> Bool {
@@ -21,8 +23,8 @@ fn Game.same_hand_as(self, before: Game) -> read Hand { @past.get(before.past.si
 pub fn Game.keeps_what_was_played(self, before: Game) -> Bool {
   if @past.size < before.past.size or @past[..before.past.size] != before.past { return false }
   hand = @same_hand_as(before)
-  every seat, was in before.hand.holdings {
-    now = hand.holdings[seat]
+  hand.seats == before.hand.seats and every spot, was in before.hand.holdings {
+    now = hand.holdings[spot]
     now.cards == was.cards
       and now.twitches == was.twitches
       and now.whim == was.whim
@@ -33,19 +35,20 @@ pub fn Game.keeps_what_was_played(self, before: Game) -> Bool {
 
 pub fn Game.replaces_just_named_habits(self, before: Game) -> Bool {
   was_dealt = @was_dealt_since(before)
-  every seat, was in before.hand.holdings {
-    was_named = was.guess == some(:sealed(before.habits[seat]))
-    (@habits[seat] != before.habits[seat]) == (was_dealt and was_named)
+  every seat, was in before.habits {
+    (@habits[seat] != was) == (was_dealt and before.guess_of(seat) == some(:sealed(was)))
   }
 }
+
+fn Game.guess_of(self, seat: Int) -> Guess? { @hand.holdings[try @hand.spot_of(seat)].guess }
 
 // A verdict is shown to the table, so a guess stays sealed for as long as its habit is active.
 pub fn Game.judges_guesses_truly(self, before: Game) -> Bool {
   hand = @same_hand_as(before)
-  every seat, was in before.hand.holdings {
-    guess = hand.holdings[seat].guess
+  every spot, was in before.hand.holdings {
+    guess = hand.holdings[spot].guess
     if @is_over or @was_dealt_since(before) {
-      guess == true_verdict(was.guess, before.habits[seat])
+      guess == true_verdict(was.guess, before.habits[before.hand.seats[spot]])
     } else {
       guess is none | some(:sealed(_))
     }
@@ -77,11 +80,12 @@ pub fn Game.deals_as_shuffled(self, before: Game) -> Bool {
   before.hand.is_over()
     and @past.size == before.past.size + 1
     and @deals_left == before.deals_left[1..]
-    and every seat, holding in @hand.holdings {
+    and (every spot, holding in @hand.holdings {
+      holding.cards == draws[spot].cards and holding.whim == draws[spot].whim
+    })
+    and every spot, seat in before.hand.seats {
       (habit, was) = (@habits[seat], before.habits[seat])
-      holding.cards == draws[seat].cards
-        and holding.whim == draws[seat].whim
-        and (habit == was or habit == draws[seat].habit_after(was))
+      habit == was or habit == draws[spot].habit_after(was)
     }
 }
 
@@ -90,7 +94,9 @@ fn Game.was_dealt_since(self, before: Game) -> Bool { @past.size > before.past.s
 // The house, whose `player_id` is "", acts only on a turn that's its to take. So it never deals.
 pub fn Game.is_open_to(self, player_id: Str) -> Bool {
   @seats.any(seat => seat.player.id == player_id)
-    or (player_id == "" and @hand.turn() is some(seat) and @seats[seat].is_played_by_house())
+    or (player_id == ""
+      and @hand.seat_to_choose() is some(seat)
+      and @seats[seat].is_played_by_house())
 }
 
 // Whether the change leaves every other player's moves, readiness and notes to them. Someone who
@@ -101,7 +107,9 @@ pub fn Game.moves_only_for(self, before: Game, player_id: Str) -> Bool {
     was.player.id == player_id
       or (@keeps_seat_of(seat, before)
         and (@keeps_moves_of(seat, before)
-          or (player_id == "" and was.player.regular is not none and before.hand.turn() == seat)))
+          or (player_id == ""
+            and was.player.regular is not none
+            and before.hand.seat_to_choose() == seat)))
   }
 }
 
@@ -126,9 +134,10 @@ fn on_unchanged_habits(marks: [Mark], before: [Habit], after: [Habit]) -> List<M
 
 // Someone who sits out stays in only as the last one in, which wins them the pot.
 fn Game.keeps_moves_of(self, seat: Int, before: Game) -> Bool {
-  (was, moves) = (before.hand.holdings[seat], @same_hand_as(before).holdings[seat])
+  spot = before.hand.spot_of(seat) else return true
+  (was, moves) = (before.hand.holdings[spot], @same_hand_as(before).holdings[spot])
   others_folded = every other, holding in before.hand.holdings {
-    other == seat or holding.choice == some(:fold)
+    other == spot or holding.choice == some(:fold)
   }
 
   is_folded = @seats[seat].is_away
@@ -144,7 +153,7 @@ pub fn Game.hurries_fairly(self, before: Game, player_id: Str, now: Moment) -> B
     was.player.id == player_id
       or @seats[seat].is_away == was.is_away
       or (@seats[seat].is_away
-        and before.hand.turn() == seat
+        and before.hand.seat_to_choose() == seat
         and now - before.waiting_since >= patience)
   }
 }
@@ -152,9 +161,9 @@ pub fn Game.hurries_fairly(self, before: Game, player_id: Str, now: Moment) -> B
 // A choice is made on its seat's turn, and a stare is at a rival whose cards are still face down.
 pub fn Game.moves_in_turn(self, before: Game) -> Bool {
   hand = @same_hand_as(before)
-  every seat, was in before.hand.holdings {
-    moves = hand.holdings[seat]
-    (moves.choice == was.choice or before.hand.turn() == seat)
+  every spot, was in before.hand.holdings {
+    (moves, seat) = (hand.holdings[spot], before.hand.seats[spot])
+    (moves.choice == was.choice or before.hand.turn() == spot)
       and (moves.stare == was.stare or (moves.stare?.target != seat and not before.hand.is_over()))
   }
 }

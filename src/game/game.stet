@@ -35,10 +35,11 @@ pub type Game {
   deals_left: List<List<Draw>>,
   waiting_since: Moment,
 }
-  claim @seats.size >= 2 and @seats.size == @habits.size == @hand.holdings.size
+  claim 2 <= @seats.size == @habits.size
+  claim every seat in @hand.seats { seat < @seats.size }
   // An ear twitches just when its habit fits the cards.
-  claim every seat, holding in @hand.holdings {
-    holding.twitches == @habits[seat].fits(holding.cards)
+  claim every spot, holding in @hand.holdings {
+    holding.twitches == @habits[@hand.seats[spot]].fits(holding.cards)
   }
   // No guess at an active habit has been judged.
   claim @is_over or every holding in @hand.holdings { holding.guess is none | some(:sealed(_)) }
@@ -48,7 +49,7 @@ pub type Game {
   // No pot is left to nobody.
   claim any holding in @hand.holdings { holding.choice != some(:fold) }
   claim every hand in @past {
-    hand.holdings.size == @seats.size
+    hand.seats.all(seat => seat < @seats.size)
       and hand.is_over()
       and hand.holdings.any(holding => holding.stays())
   }
@@ -88,26 +89,25 @@ pub fn Game.new(players: [Player], luck: Luck, now: Moment) -> Game {
   deals = luck.deals.map(deal => deal[..players.size].list())
   Game {
     seats: players.map(player => Seat { player }),
-    hand: dealt(deals[0], habits, opener: 0),
+    hand: dealt(deals[0], habits, List.filled_by(players.size, seat => Size(seat)), opener: 0),
     habits,
     deals_left: deals[1..],
     waiting_since: now,
   }
 }
 
-fn dealt(draws: [Draw], habits: [Habit], opener: Size) -> Hand {
-  claim result.holdings.size == habits.size
-  claim every seat, holding in result.holdings {
-    holding.twitches == habits[seat].fits(holding.cards)
+fn dealt(draws: [Draw], habits: [Habit], seats: [Size], opener: Size) -> Hand {
+  claim every spot, holding in result.holdings {
+    holding.twitches == habits[seats[spot]].fits(holding.cards)
   }
 
-  holdings = List.filled_by(habits.size, seat => Holding {
-    cards: draws[seat].cards,
-    twitches: habits[seat].fits(draws[seat].cards),
-    whim: draws[seat].whim,
+  holdings = List.filled_by(seats.size, spot => Holding {
+    cards: draws[spot].cards,
+    twitches: habits[seats[spot]].fits(draws[spot].cards),
+    whim: draws[spot].whim,
   })
 
-  Hand { opener, holdings }
+  Hand { opener, seats, holdings }
 }
 
 // By seat.
@@ -117,6 +117,10 @@ pub fn Game.seat_of(self, player_id: Str) -> Int? {
   claim if result is some(seat) { @seats[seat].player.id == player_id }
 
   @seats.find_where(seat => seat.player.id == player_id)
+}
+
+fn Game.spot_of(self, seat: Int) -> Int {
+  @hand.spot_of(seat) else panic("only someone who is dealt in makes a move")
 }
 
 // The first hand is number 1.
@@ -129,32 +133,20 @@ fn Game.chips(self) -> List<Int> {
   claim result.sum() + (if @hand.is_over() { 0 } else { @hand.pot() })
     == starting_chips * @seats.size
 
-  gains = @past.map(hand => hand.gains()) + [@hand.gains()]
-  prove every index in 0..@past.size {
-    gains[index].sum() == 0 and gains[index].size == @seats.size
-  }
-
-  chips = List.filled_by(@seats.size, seat => starting_chips + gains.sum(in_hand => in_hand[seat]))
-  proof totals_add_up(chips, gains)
+  var chips = chips_after(@past, @seats.size)
+  @hand.pay(edit chips)
   chips
 }
 
-proof fn totals_add_up(chips: [Int], gains: [List<Int>]) {
-  require every in_hand in gains { in_hand.size == chips.size }
-  require every seat, total in chips {
-    total == starting_chips + gains.sum(in_hand => in_hand[seat])
+fn chips_after(hands: [Hand], seats: Size) -> List<Int> {
+  claim result.size == seats
+  claim if every hand in hands { hand.is_over() and hand.holdings.any(it => it.stays()) } {
+    result.sum() == starting_chips * seats
   }
 
-  claim chips.sum() == starting_chips * chips.size + gains.sum(in_hand => in_hand.sum())
-
-  seats = range_list(0, chips.size)
-  sum_by_rows_or_columns(
-    gains,
-    seats,
-    (in_hand, seat) => in_hand.get(seat) else 0,
-    in_hand => in_hand.sum(),
-    seat => (chips.get(seat) else 0) - starting_chips,
-  )
+  var chips = List.filled(seats, starting_chips)
+  for hand in hands { hand.pay(edit chips) }
+  chips
 }
 
 // ## Moves
@@ -168,46 +160,49 @@ pub fn Game.check_is_at(self, hand_number: Int) {
 }
 
 pub fn Game.choose(edit self, seat: Int, choice: Choice) {
-  claim succeeds == ((old @hand).turn() == seat)
+  claim succeeds == ((old @hand).seat_to_choose() == seat)
   claim if succeeds {
-    @hand.holdings[seat].choice
-      == some(if (old @hand).is_last_one_in(seat) { Choice.stay } else { choice })
+    spot = (old self).spot_of(seat)
+    @hand.holdings[spot].choice
+      == some(if (old @hand).is_last_one_in(spot) { Choice.stay } else { choice })
   }
 
   claim if succeeds { @moves_only_for(old self, old @seats[seat].player.id) }
 
-  if @hand.turn() != seat { fail calls.invalid("It isn't your turn.") }
-  @hand.choose(seat, choice)
+  if @hand.seat_to_choose() != seat { fail calls.invalid("It isn't your turn.") }
+  @hand.choose(@spot_of(seat), choice)
 }
 
 // A still ear can be stared at too, or a stare would tell its target that they were twitching.
 pub fn Game.stare(edit self, seat: Int, stare: Stare) {
   claim succeeds
     == (not (old @hand).is_over()
-      and old @hand.holdings[seat].stare is none
+      and old @hand.holdings[@spot_of(seat)].stare is none
       and stare.target != seat
-      and stare.target < @seats.size)
-  claim if succeeds { @hand.holdings[seat].stare == stare }
+      and @hand.has(stare.target))
+  claim if succeeds { @hand.holdings[@spot_of(seat)].stare == stare }
 
+  spot = @spot_of(seat)
   if @hand.is_over() {
     fail calls.invalid("It's too late to stare. The cards are face up.")
   }
 
-  if @hand.holdings[seat].stare is not none { fail calls.invalid("You get one stare in a hand.") }
-  if stare.target == seat or stare.target >= @seats.size {
+  if @hand.holdings[spot].stare is not none { fail calls.invalid("You get one stare in a hand.") }
+  if stare.target == seat or not @hand.has(stare.target) {
     fail calls.invalid("You can only stare at a rival.")
   }
 
-  @hand.holdings[seat].stare = stare
+  @hand.holdings[spot].stare = stare
 }
 
 // Seals a guess at the player's own habit, or withdraws it. It isn't judged yet, since the habit is
 // active until the next deal.
 pub fn Game.guess(edit self, seat: Int, habit: Habit?) {
   claim identical(@habits, old @habits)
-  claim @hand.holdings[seat].guess?.habit() == habit
+  claim @hand.holdings[@spot_of(seat)].guess?.habit() == habit
 
-  @hand.holdings[seat].guess = habit.map(named => Guess.sealed(named))
+  spot = @spot_of(seat)
+  @hand.holdings[spot].guess = habit.map(named => Guess.sealed(named))
 }
 
 pub fn Game.cross_out(edit self, seat: Int, mark: Mark, is_crossed: Bool) {
@@ -265,9 +260,10 @@ fn Game.move_on(edit self) {
   }
 
   // Every guess is judged truly, and nothing else about its hand changes, even if it's the last.
-  claim every seat, was in old @hand.holdings {
+  claim every spot, was in old @hand.holdings {
     played = if @is_over { @hand } else { @past[@past.size - 1] }
-    played.holdings[seat] == Holding { ..was, guess: true_verdict(was.guess, old @habits[seat]) }
+    verdict = true_verdict(was.guess, old @habits[@hand.seats[spot]])
+    played.holdings[spot] == Holding { ..was, guess: verdict }
   }
 
   // A deal starts everyone afresh, but keeps their notes on the habits that stay.
@@ -287,21 +283,21 @@ fn Game.move_on(edit self) {
 
   // A habit is replaced if its owner named it, and otherwise stays.
   claim every seat, habit in old @habits {
-    @is_over or (@habits[seat] != habit) == (old @hand.holdings[seat].guess?.habit() == habit)
+    @is_over or (@habits[seat] != habit) == ((old self).guess_of(seat)?.habit() == habit)
   }
 
   // The new hand's ears follow the new habits, and the old hand's stay as they were.
-  claim every seat, holding in @hand.holdings {
-    @is_over or holding.twitches == @habits[seat].fits(holding.cards)
+  claim every spot, holding in @hand.holdings {
+    @is_over or holding.twitches == @habits[@hand.seats[spot]].fits(holding.cards)
   }
 
-  claim every seat, holding in old @hand.holdings {
-    @is_over or @past[@past.size - 1].holdings[seat].twitches == holding.twitches
+  claim every spot, holding in old @hand.holdings {
+    @is_over or @past[@past.size - 1].holdings[spot].twitches == holding.twitches
   }
 
   // A guess that's shown to be right is of a habit that its owner no longer has.
-  claim every seat, habit in @habits {
-    @is_over or @past[@past.size - 1].holdings[seat].guess != some(:right(habit))
+  claim every spot, seat in old @hand.seats {
+    @is_over or @past[@past.size - 1].holdings[spot].guess != some(:right(@habits[seat]))
   }
 
   @hand = judged(@hand, @habits)
@@ -312,7 +308,7 @@ fn Game.move_on(edit self) {
 
   draws = @deals_left.remove(0)
   @habits = next_habits(@habits, @hand, draws)
-  next = dealt(draws, @habits, opener: (@hand.opener + 1) % @seats.size)
+  next = dealt(draws, @habits, @hand.seats, opener: (@hand.opener + 1) % @seats.size)
   spec was = @seats
   @seats = @seats.map(seat => seat.after(@hand))
   prove every seat in 0..was.size {
@@ -320,7 +316,7 @@ fn Game.move_on(edit self) {
   } by {
     filter_same(
       was[seat].crossed_out,
-      mark => not is_named_in(@hand, mark),
+      mark => not @hand.was_named_by(mark.subject),
       mark => (old @habits).get(mark.subject) == @habits.get(mark.subject),
     )
   }
@@ -330,34 +326,24 @@ fn Game.move_on(edit self) {
 
 // A note about a habit goes when the habit does.
 fn Seat.after(self, hand: Hand) -> Seat {
-  claim result == Seat {
-    ..self,
-    is_ready: false,
-    crossed_out: @crossed_out.filter(mark => not is_named_in(hand, mark)),
-  }
-
-  crossed_out = @crossed_out.filter(mark => not hand.holdings[mark.subject].named_habit())
+  crossed_out = @crossed_out.filter(mark => not hand.was_named_by(mark.subject))
   Seat { ..self, is_ready: false, crossed_out }
 }
 
-spec fn is_named_in(hand: Hand, mark: Mark) -> Bool {
-  hand.holdings.get(mark.subject) is some(holding) and holding.named_habit()
-}
-
 fn judged(hand: Hand, habits: [Habit]) -> Hand {
-  holdings = List.filled_by(hand.holdings.size, seat => {
-    holding = hand.holdings[seat]
+  holdings = List.filled_by(hand.holdings.size, spot => {
+    (holding, habit) = (hand.holdings[spot], habits[hand.seats[spot]])
     named = holding.guess?.habit() else return holding
-    Holding { ..holding, guess: if named == habits[seat] { :right(named) } else { :wrong(named) } }
+    Holding { ..holding, guess: if named == habit { :right(named) } else { :wrong(named) } }
   })
 
-  Hand { opener: hand.opener, holdings }
+  Hand { ..copy hand, holdings }
 }
 
 fn next_habits(habits: [Habit], hand: Hand, draws: [Draw]) -> List<Habit> {
   List.filled_by(habits.size, seat => {
-    if hand.holdings[seat].named_habit() {
-      draws[seat].habit_after(habits[seat])
+    if hand.spot_of(seat) is some(spot) and hand.holdings[spot].named_habit() {
+      draws[spot].habit_after(habits[seat])
     } else {
       habits[seat]
     }

@@ -13,7 +13,7 @@ pub fn sample() -> Game {
 }
 
 pub fn play_out(edit game: Game, choice: Choice = :stay) {
-  while game.hand.turn() is some(seat) { game.choose(seat, choice) }
+  while game.hand.seat_to_choose() is some(seat) { game.choose(seat, choice) }
 }
 
 pub fn next_hand(edit game: Game) {
@@ -62,7 +62,7 @@ test "a game can end early, but not in the middle of a hand" {
 // ## What each player sees
 
 test "a player sees their own cards and their rivals' ears" {
-  holdings = sample().sight(1).hand.holdings
+  holdings = sample().sight(1).hand.holdings.values()
   expect holdings.map(holding => holding.cards) == [none, some(Cards(4, 9)), none]
   expect holdings.map(holding => holding.twitches) == [some(true), none, some(false)]
 }
@@ -70,7 +70,7 @@ test "a player sees their own cards and their rivals' ears" {
 test "every card is shown after the hand, but still not a player's own ear" {
   var game = sample()
   play_out(edit game, :fold)
-  expect game.sight(0).hand.holdings.all(holding => holding.cards is not none)
+  expect game.sight(0).hand.holdings.all((_, holding) => holding.cards is not none)
   for _ in 0..3 { next_hand(edit game) }
   last = game.sight(0)
   expect (last.past + [last.hand]).all(hand => hand.holdings[0].twitches is none)
@@ -233,7 +233,7 @@ test "on a regular's turn they stare, guess and choose" {
   var game = Game(players(["ann"]) + [Player.of(:thistle)], luck, Moment.epoch())
   for _ in 0..4 {
     game.stare(0, Stare { target: 1, bet: :odd })
-    while game.hand.turn() is some(seat) {
+    while game.hand.seat_to_choose() is some(seat) {
       if seat == 0 { game.choose(0, :stay) } else { game.take_house_turn() }
     }
 
@@ -263,7 +263,7 @@ test "a game that an earlier release saved opens, and plays to its end as it wou
   var game = bytes.read_row<Game>(saved) else panic("it didn't open")
   expect game.hand_number() == 2 and game.players().map(it => it.name) == ["Thistle", "Thistle"]
   for _ in 2..=4 {
-    while game.hand.turn() is some(seat) {
+    while game.hand.seat_to_choose() is some(seat) {
       if seat == 0 { game.choose(0, :stay) } else { game.take_house_turn() }
     }
 
@@ -272,4 +272,31 @@ test "a game that an earlier release saved opens, and plays to its end as it wou
   }
 
   expect game.is_over
+}
+
+// The second of five hands of `sample`, as it was saved before people could come and go. In the
+// first, Ann named her habit, and Bo read Cy right and crossed out "Pair" for Cy. Bo has now stayed
+// in.
+const game_with_fixed_seats = """
+  hwoVRlXXnzK3Dbia62f8AGOjAxUXRse14cBiMQGC0CUghAcHwDZPAYLQJSCEBAnAYjEBgtAlIIQBAqMDFRdGx7Xh
+  wGIxAYLQJSCEBwfAYjEBgtAlIIQECcBiMQGC0CUghAECowMVF0bHteHAYjEBgtAlIIQHB8BiMQGC0CUghAQJwGIx
+  AYLQJSCEAQJjwJ/XwB4wwBtgowQiFAwfHrGZ7wAAYIPfMNhdv6FDYW5uQ2FubuAAAKEChRJTd8D1JgKD3zDYXb+h
+  QmJvQmJv4AAAYIPfMNhdv6FCY3lCY3ngAIJyUjqxAaMGFReOIFdox3kl1bXhwGIx4OAA4ILQJSCEBwfAYjHg4AHA
+  G9iC0CUghAQJwGIx4OAA4ILQJSCEAQKhAnJSOrEAowYVF44gV2jHeSXVteHAYjHBBlXA9SbgAcAb2ILQJSCEBwfA
+  YjHggrIAKLrAHjACAcAb2ILQJSCEBAnAYjHg4ADAG9iC0CUghAEC
+  """
+
+pub fn saved_with_fixed_seats() -> Game {
+  saved = codec.from_base64(game_with_fixed_seats.replace("\n", "")) else never
+  bytes.read_row<Game>(saved) else panic("it didn't open")
+}
+
+test "a game that was saved when every seat was dealt in opens as it was, and plays to its end" {
+  var game = saved_with_fixed_seats()
+  bos = game.sight(1)
+  expect game.chips() == [63, 42, 40] and bos.hand.order == [1, 2, 0] and bos.hand.turn == 2
+  expect bos.past[0].holdings[1].stare == SeenStare { target: 2, bet: :odd, is_right: true }
+  expect bos.crossed_out == [Mark { subject: 2, habit: :pair }]
+  for _ in 2..=5 { next_hand(edit game) }
+  expect game.is_over and game.chips() == [88, 33, 29]
 }

@@ -1,6 +1,7 @@
 // One hand of cards: whose turn it is, who wins, and what that does to their chips.
 part hand_secrets
 
+import server/store
 import ../../share/habits { Cards, Habit }
 import ../../share/house_rules {
   ante, cost_to_stay, guess_penalty, guess_prize, stare_penalty, stare_prize,
@@ -27,8 +28,43 @@ pub data Holding {
   guess: Guess? = none,
 }
 
-// `holdings` is by seat, and `opener` is the seat that chooses first.
-pub data Hand { opener: Size, holdings: List<Holding> } where opener < holdings.size
+// A game's seats may not all be dealt in, so a hand numbers its own players from 0, by
+// their *spot*. `seats` and `holdings` are by spot, and `opener` is the spot that chooses first. A
+// stare's target is a seat.
+pub data Hand { opener: Size, seats: List<Size>, holdings: List<Holding> }
+  where opener < holdings.size and seats.size == holdings.size and are_in_order(seats)
+
+pub fn are_in_order(seats: [Size]) -> Bool {
+  every spot in 0..seats.size {
+    every earlier in 0..spot { seats[earlier] < seats[spot] }
+  }
+}
+
+pub Hand is store.Row {
+  version = 2
+
+  fn upgrade(take old: HandV1) -> Hand {
+    seats = List.filled_by(old.holdings.size, seat => Size(seat))
+    Hand { opener: old.opener, seats, holdings: old.holdings }
+  }
+}
+
+// A hand as it was saved when every seat was dealt in.
+data HandV1 { opener: Size, holdings: List<Holding> } where opener < holdings.size
+
+pub HandV1 is store.Row
+
+pub fn Hand.has(self, seat: Int) -> Bool { @spot_of(seat) is not none }
+
+pub fn Hand.spot_of(self, seat: Int) -> Int? {
+  claim every spot, dealt in @seats { (dealt == seat) == (result == spot) }
+
+  @seats.find_where(dealt => dealt == seat)
+}
+
+pub fn Hand.was_named_by(self, seat: Int) -> Bool {
+  @spot_of(seat) is some(spot) and @holdings[spot].named_habit()
+}
 
 pub fn Holding.stays(self) -> Bool { @choice == some(:stay) }
 
@@ -38,89 +74,91 @@ pub fn Holding.stake(self) -> Int {
   if @stays() { ante + cost_to_stay } else { ante }
 }
 
-// Each seat, in the order that they choose.
+// Each spot, in the order that they choose.
 pub fn Hand.order(self) -> List<Int> {
-  claim every seat in 0..@holdings.size { result.has(seat) }
-  claim every seat in result { 0 <= seat < @holdings.size }
+  claim every spot in 0..@holdings.size { result.has(spot) }
+  claim every spot in result { 0 <= spot < @holdings.size }
   claim every i in 0..result.size {
     every j in 0..i { result[i] != result[j] }
   }
 
-  // They go up from the opener, and then round from the first seat.
+  // They go up from the opener, and then round from the first spot.
   claim every i in 0..result.size {
     every j in 0..i {
       (result[j] < @opener, result[j]) < (result[i] < @opener, result[i])
     }
   }
 
-  seats = List.filled_by(@holdings.size, seat => seat)
-  seats.sorted_by(seat => seat < @opener)
+  spots = List.filled_by(@holdings.size, spot => spot)
+  spots.sorted_by(spot => spot < @opener)
 }
 
-// The seat that has to choose next, or none if everyone has.
+// The spot that has to choose next, or none if everyone has.
 pub fn Hand.turn(self) -> Int? {
   claim (result is none) == @is_over()
-  claim if result is some(seat) {
-    0 <= seat < @holdings.size and @holdings[seat].choice is none
+  claim if result is some(spot) {
+    0 <= spot < @holdings.size and @holdings[spot].choice is none
   }
 
   // Nobody is skipped.
-  claim if result is some(seat) {
+  claim if result is some(spot) {
     every other, holding in @holdings {
-      if (other < @opener, other) < (seat < @opener, seat) { holding.choice is not none }
+      if (other < @opener, other) < (spot < @opener, spot) { holding.choice is not none }
     }
   }
 
-  @order().first_where(seat => @holdings[seat].choice is none)
+  @order().first_where(spot => @holdings[spot].choice is none)
 }
+
+pub fn Hand.seat_to_choose(self) -> Int? { @turn().map(spot => Int(@seats[spot])) }
 
 pub fn Hand.is_over(self) -> Bool { @holdings.all(holding => holding.choice is not none) }
 
-pub fn Hand.is_last_one_in(self, seat: Int) -> Bool {
+pub fn Hand.is_last_one_in(self, spot: Int) -> Bool {
   claim result
-    == every other, holding in @holdings { other == seat or holding.choice == some(:fold) }
+    == every other, holding in @holdings { other == spot or holding.choice == some(:fold) }
 
-  @order().all(other => other == seat or @holdings[other].choice == some(:fold))
+  @order().all(other => other == spot or @holdings[other].choice == some(:fold))
 }
 
 // The last one in has won already, so can't fold and leave the pot to nobody.
-pub fn Hand.choose(edit self, seat: Int, choice: Choice) {
-  require @turn() == seat
+pub fn Hand.choose(edit self, spot: Int, choice: Choice) {
+  require @turn() == spot
   claim if @is_over() { @holdings.any(holding => holding.stays()) }
 
-  made = if @is_last_one_in(seat) { Choice.stay } else { choice }
-  @holdings[seat].choice = made
+  made = if @is_last_one_in(spot) { Choice.stay } else { choice }
+  @holdings[spot].choice = made
 }
 
 pub fn Hand.pot(self) -> Int { @holdings.sum(holding => holding.stake()) }
 
-// The seats that stayed in with the highest total, in the order that they chose.
+// The spots that stayed in with the highest total, in the order that they chose.
 pub fn Hand.winners(self) -> List<Int> {
   claim every i in 0..result.size {
     every j in 0..i { result[i] != result[j] }
   }
 
-  claim every seat, holding in @holdings {
-    result.has(seat)
+  claim every spot, holding in @holdings {
+    result.has(spot)
       == (holding.stays() and every rival in @holdings {
         not rival.stays() or rival.cards.total() <= holding.cards.total()
       })
   }
 
-  @order().filter(seat => @holdings[seat].stays() and not @is_beaten(@holdings[seat].cards))
+  @order().filter(spot => @holdings[spot].stays() and not @is_beaten(@holdings[spot].cards))
 }
 
 fn Hand.is_beaten(self, cards: Cards) -> Bool {
   @holdings.any(rival => rival.stays() and rival.cards.total() > cards.total())
 }
 
-// What each seat takes from the pot. Odd chips go to the winners who chose first.
+// What each spot takes from the pot. Odd chips go to the winners who chose first.
 pub fn Hand.winnings(self) -> List<Int> {
   claim result.size == @holdings.size
   claim if @holdings.any(holding => holding.stays()) { result.sum() == @pot() }
-  claim every seat, chips in result { chips == 0 or @winners().has(seat) }
-  claim every place, seat in @winners() {
-    result[seat] == even_share(@pot(), @winners().size, place)
+  claim every spot, chips in result { chips == 0 or @winners().has(spot) }
+  claim every place, spot in @winners() {
+    result[spot] == even_share(@pot(), @winners().size, place)
   }
 
   winners = @winners()
@@ -130,7 +168,7 @@ pub fn Hand.winnings(self) -> List<Int> {
       is none
     or not winners.is_empty()
   var shares = List.filled(@holdings.size, 0), left = @pot()
-  for place, seat in winners {
+  for place, spot in winners {
     invariant shares.sum() + left == @pot()
     invariant if place == winners.size > 0 { left == 0 }
     invariant if winners.size > 0 {
@@ -146,7 +184,7 @@ pub fn Hand.winnings(self) -> List<Int> {
 
     share = left.ceil_div(winners.size - place)
     prove share == even_share(@pot(), winners.size, place)
-    shares[seat] += share
+    shares[spot] += share
     left -= share
   }
 
@@ -159,67 +197,81 @@ spec fn even_share(pot: Int, winners: Int, place: Int) -> Int {
   pot / winners + if place < pot % winners { 1 } else { 0 }
 }
 
-// How many chips each seat has gained, or lost if it's negative. Nothing that depends on a card
+// How many chips each spot has gained, or lost if it's negative. Nothing that depends on a card
 // counts until the hand is over.
 pub fn Hand.gains(self) -> List<Int> {
   claim result.size == @holdings.size
   claim if @is_over() and @holdings.any(holding => holding.stays()) { result.sum() == 0 }
-  claim @is_over() or every seat, holding in @holdings { result[seat] == -holding.stake() }
+  claim @is_over() or every spot, holding in @holdings { result[spot] == -holding.stake() }
   claim @is_over() or result.sum() == -@pot()
   claim if @is_over() {
-    every seat, holding in @holdings {
-      result[seat] == @winnings()[seat] - holding.stake() + @side_gain(seat)
+    every spot, holding in @holdings {
+      result[spot] == @winnings()[spot] - holding.stake() + @side_gain(spot)
     }
   }
 
   var gains = if @is_over() { @winnings() } else { List.filled(@holdings.size, 0) }
   spec paid_out = gains.sum()
-  for seat, holding in @holdings {
-    invariant gains.sum() == paid_out - @holdings[..seat].sum(earlier => earlier.stake())
+  for spot, holding in @holdings {
+    invariant gains.sum() == paid_out - @holdings[..spot].sum(earlier => earlier.stake())
 
-    gains[seat] -= holding.stake()
+    gains[spot] -= holding.stake()
   }
 
   if not @is_over() { return gains }
   spec from_pot = gains
-  for seat in 0..@holdings.size {
+  for spot in 0..@holdings.size {
     invariant every other in 0..gains.size {
-      gains[other] == from_pot[other] + if other < seat { @side_gain(other) } else { 0 }
+      gains[other] == from_pot[other] + if other < spot { @side_gain(other) } else { 0 }
     }
 
-    invariant gains.sum() == from_pot.sum() + range_list(0, seat).sum(other => @side_gain(other))
+    invariant gains.sum() == from_pot.sum() + range_list(0, spot).sum(other => @side_gain(other))
 
-    gains[seat] += @settle_with_rivals(seat)
+    gains[spot] += @settle_with_rivals(spot)
   }
 
   proof side_gains_cancel_out(self)
   gains
 }
 
-pub fn Hand.is_right(self, stare: Stare) -> Bool { stare.bet.fits(@holdings[stare.target].cards) }
+// Adds the gains to everyone's chips, which are by seat.
+pub fn Hand.pay(self, edit chips: List<Int>) {
+  claim chips.size == old chips.size and chips.sum() == (old chips).sum() + @gains().sum()
+  claim every spot, seat in @seats { chips[seat] == old chips[seat] + @gains()[spot] }
 
-// What a seat gains from its own stare and guess, and from everyone else's.
-fn Hand.settle_with_rivals(self, seat: Int) -> Int {
-  require 0 <= seat < @holdings.size
-  claim result == @side_gain(seat)
+  // Someone who wasn't dealt in neither gains nor loses.
+  claim every seat, had in old chips { @has(seat) or chips[seat] == had }
+
+  for spot, gain in @gains() { chips[@seats[spot]] += gain }
+}
+
+pub fn Hand.is_right(self, stare: Stare) -> Bool {
+  target = @spot_of(stare.target) else panic("only someone who is dealt in is stared at")
+  stare.bet.fits(@holdings[target].cards)
+}
+
+// What a spot gains from its own stare and guess, and from everyone else's.
+fn Hand.settle_with_rivals(self, spot: Int) -> Int {
+  require 0 <= spot < @holdings.size
+  claim result == @side_gain(spot)
 
   var gain = 0
   for rival in 0..@holdings.size {
     invariant gain
-      == range_list(0, rival).sum(other => @prize(seat, other))
-        - range_list(0, rival).sum(other => @prize(other, seat))
+      == range_list(0, rival).sum(other => @prize(spot, other))
+        - range_list(0, rival).sum(other => @prize(other, spot))
 
-    if rival != seat { gain += @won_from(seat, rival) - @won_from(rival, seat) }
+    if rival != spot { gain += @won_from(spot, rival) - @won_from(rival, spot) }
   }
 
   gain
 }
 
-// What a seat's stare and guess win from one rival. It's negative if they were wrong.
-fn Hand.won_from(self, seat: Int, rival: Int) -> Int {
-  holding = @holdings[seat]
+// What a spot's stare and guess win from one rival. It's negative if they were wrong.
+fn Hand.won_from(self, spot: Int, rival: Int) -> Int {
+  holding = @holdings[spot]
   by_stare = match holding.stare {
-    some(stare) if stare.target == rival => if @is_right(stare) {
+    some(stare) if stare.target == @seats[rival] => if @is_right(stare) {
       stare_prize
     } else {
       -stare_penalty
@@ -234,16 +286,16 @@ fn Hand.won_from(self, seat: Int, rival: Int) -> Int {
   }
 }
 
-spec fn Hand.side_gain(self, seat: Int) -> Int {
-  seats = range_list(0, @holdings.size)
-  seats.sum(rival => @prize(seat, rival)) - seats.sum(rival => @prize(rival, seat))
+spec fn Hand.side_gain(self, spot: Int) -> Int {
+  spots = range_list(0, @holdings.size)
+  spots.sum(rival => @prize(spot, rival)) - spots.sum(rival => @prize(rival, spot))
 }
 
 // The stakes as NOTES.md gives them.
-spec fn Hand.prize(self, seat: Int, rival: Int) -> Int {
-  (some(mine), some(theirs)) = (@holdings.get(seat), @holdings.get(rival)) else return 0
-  if seat == rival { return 0 }
-  (if mine.stare is some(stare) and stare.target == rival {
+spec fn Hand.prize(self, spot: Int, rival: Int) -> Int {
+  (some(mine), some(theirs)) = (@holdings.get(spot), @holdings.get(rival)) else return 0
+  if spot == rival { return 0 }
+  (if mine.stare is some(stare) and stare.target == @seats[rival] {
     if stare.bet.fits(theirs.cards) { 2 } else { -3 }
   } else {
     0
@@ -253,14 +305,14 @@ spec fn Hand.prize(self, seat: Int, rival: Int) -> Int {
 }
 
 proof fn side_gains_cancel_out(hand: Hand) {
-  claim range_list(0, hand.holdings.size).sum(seat => hand.side_gain(seat)) == 0
+  claim range_list(0, hand.holdings.size).sum(spot => hand.side_gain(spot)) == 0
 
-  seats = range_list(0, hand.holdings.size)
+  spots = range_list(0, hand.holdings.size)
   sum_by_rows_or_columns(
-    seats,
-    seats,
-    (seat, rival) => hand.prize(seat, rival),
-    seat => seats.sum(rival => hand.prize(seat, rival)),
-    seat => seats.sum(rival => hand.prize(rival, seat)),
+    spots,
+    spots,
+    (spot, rival) => hand.prize(spot, rival),
+    spot => spots.sum(rival => hand.prize(spot, rival)),
+    spot => spots.sum(rival => hand.prize(rival, spot)),
   )
 }

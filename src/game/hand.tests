@@ -1,7 +1,8 @@
 import ../../share/habits { Card }
 
 fn dealt(cards: [(Card, Card)], opener: Size = 0) -> Hand {
-  Hand { opener, holdings: cards.map(((a, b)) => Holding { cards: Cards(a, b), twitches: false }) }
+  holdings = cards.map(((a, b)) => Holding { cards: Cards(a, b), twitches: false })
+  Hand { opener, seats: List.filled_by(cards.size, seat => Size(seat)), holdings }
 }
 
 // Makes these choices in turn.
@@ -39,4 +40,14 @@ test "the last one in takes the pot, even if they try to fold" {
 
 test "chips don't show who is ahead before the hand is over" {
   expect played(dealt([(9, 9), (1, 1), (2, 2)]), [:stay, :stay]).gains() == [-3, -3, -1]
+}
+
+test "a hand is settled among the seats that were dealt into it" {
+  var hand = Hand { ..dealt([(9, 9), (1, 2), (3, 4)], opener: 1), seats: [1, 2, 4] }
+  expect hand.seat_to_choose() == 2
+  hand.holdings[1].stare = Stare { target: 1, bet: :pair }
+  hand.holdings[2].guess = :right(:odd)
+  var chips = List.filled(5, 50)
+  played(hand, [:fold, :stay, :stay]).pay(edit chips)
+  expect chips == [50, 50 + 4 - 2 - 4, 50 - 1 + 2 - 4, 50, 50 - 3 + 8]
 }

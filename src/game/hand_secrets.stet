@@ -4,23 +4,21 @@ part of hand
 
 // Whether the hands agree on all that the player in the seat `me` may know.
 pub spec fn Hand.is_alike_for(self, other: Hand, me: Int) -> Bool {
-  @opener == other.opener
-    and @holdings.size == other.holdings.size
-    and every seat in 0..@holdings.size {
-      (a, b) = (@holdings[seat], other.holdings[seat])
-      if seat == me {
-        // Everything but your own ear, and the whim that a regular would have had in your seat.
-        a.cards == b.cards and a.choice == b.choice and a.stare == b.stare and a.guess == b.guess
-      } else {
-        // A rival's cards, and whether their stare was right, come out once the hand is over.
-        a.twitches == b.twitches
-          and a.choice == b.choice
-          and a.stare?.target == b.stare?.target
-          and verdicts_alike(a.guess, b.guess)
-          and (not @is_over()
-            or (a.cards == b.cards and @was_right(a.stare) == other.was_right(b.stare)))
-      }
+  @opener == other.opener and @seats == other.seats and every spot in 0..@holdings.size {
+    (a, b) = (@holdings[spot], other.holdings[spot])
+    if @seats[spot] == me {
+      // Everything but your own ear, and the whim that a regular would have had in your seat.
+      a.cards == b.cards and a.choice == b.choice and a.stare == b.stare and a.guess == b.guess
+    } else {
+      // A rival's cards, and whether their stare was right, come out once the hand is over.
+      a.twitches == b.twitches
+        and a.choice == b.choice
+        and a.stare?.target == b.stare?.target
+        and verdicts_alike(a.guess, b.guess)
+        and (not @is_over()
+          or (a.cards == b.cards and @was_right(a.stare) == other.was_right(b.stare)))
     }
+  }
 }
 
 // Rivals hear that a guess was wrong, but not what it was, and nothing at all of a sealed one.
@@ -33,7 +31,9 @@ spec fn verdicts_alike(a: Guess?, b: Guess?) -> Bool {
 }
 
 spec fn Hand.was_right(self, stare: Stare?) -> Bool {
-  stare is some(made) and @holdings.get(made.target) is some(target) and made.bet.fits(target.cards)
+  stare is some(made)
+    and @spot_of(made.target) is some(spot)
+    and made.bet.fits(@holdings[spot].cards)
 }
 
 pub proof fn same_winnings(a: Hand, b: Hand, me: Int) {
@@ -57,18 +57,18 @@ proof fn same_winners(a: Hand, b: Hand, me: Int) {
 
   filter_same(
     a.order(),
-    seat => a.holdings[seat].stays() and not a.is_beaten(a.holdings[seat].cards),
-    seat => b.holdings[seat].stays() and not b.is_beaten(b.holdings[seat].cards),
+    spot => a.holdings[spot].stays() and not a.is_beaten(a.holdings[spot].cards),
+    spot => b.holdings[spot].stays() and not b.is_beaten(b.holdings[spot].cards),
   )
 }
 
-proof fn same_side_gain(a: Hand, b: Hand, me: Int, seat: Int) {
+proof fn same_side_gain(a: Hand, b: Hand, me: Int, spot: Int) {
   require a.is_alike_for(b, me), a.is_over()
-  claim a.side_gain(seat) == b.side_gain(seat)
+  claim a.side_gain(spot) == b.side_gain(spot)
 
-  seats = range_list(0, a.holdings.size)
-  sum_same(seats, rival => a.prize(seat, rival), rival => b.prize(seat, rival))
-  sum_same(seats, rival => a.prize(rival, seat), rival => b.prize(rival, seat))
+  spots = range_list(0, a.holdings.size)
+  sum_same(spots, rival => a.prize(spot, rival), rival => b.prize(spot, rival))
+  sum_same(spots, rival => a.prize(rival, spot), rival => b.prize(rival, spot))
 }
 
 pub proof fn same_gains(a: Hand, b: Hand, me: Int) {
@@ -77,8 +77,8 @@ pub proof fn same_gains(a: Hand, b: Hand, me: Int) {
 
   same_winnings(a, b, me)
   if a.is_over() {
-    prove every seat in 0..a.holdings.size { a.side_gain(seat) == b.side_gain(seat) } by {
-      same_side_gain(a, b, me, seat)
+    prove every spot in 0..a.holdings.size { a.side_gain(spot) == b.side_gain(spot) } by {
+      same_side_gain(a, b, me, spot)
     }
   }
 }

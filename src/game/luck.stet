@@ -14,8 +14,8 @@ expect every rivals in 1..max_seats { picks % rivals == 0 }
 // How a regular goes about staring in one hand. Nobody is ever shown it.
 pub type Whim = ordinary | hold_back | feint(Pick)
 
-// What one seat gets at a deal. `shift` picks their next habit, if they've just named the last.
-// Only a regular has a use for `whim`.
+// What one spot gets at a deal. `shift` picks the next habit of whoever had that spot in the last
+// hand, if they named theirs. Only a regular has a use for `whim`.
 pub data Draw { cards: Cards, shift: Shift = 1, whim: Whim = :ordinary }
 
 // Each of the other habits is equally likely.
@@ -26,7 +26,7 @@ pub fn Draw.habit_after(self, named: Habit) -> Habit {
   Habit.all[(Int(named) + @shift) % Habit.all.size]
 }
 
-// `habits` is by seat. `deals` is by hand, and then by seat.
+// `habits` is by seat. `deals` is by hand, and then by spot.
 pub data Luck { habits: List<Habit>, deals: List<List<Draw>> }
 
 // Each habit is drawn by itself, so that knowing your rivals' says nothing about yours.

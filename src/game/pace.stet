@@ -23,12 +23,12 @@ pub fn Game.may_hurry(self, seat: Int, now: Moment) -> Bool {
 
   // Nobody can hold up the table. After a minute, it's for this player or the house to move it on.
   claim if now - @waiting_since >= 1m and not @is_over and not @seats[seat].is_away {
-    result or @hand.turn() == seat or @house_time() is not none
+    result or @hand.seat_to_choose() == seat or @house_time() is not none
   }
 
   not @is_over
     and not @seats[seat].is_away
-    and @hand.turn() != seat
+    and @hand.seat_to_choose() != seat
     and @house_turn() is none
     and now - @waiting_since >= patience
 }
@@ -47,13 +47,13 @@ pub fn Game.hurry(edit self, seat: Int, now: Moment) {
   }
 
   slow = @hand.turn() else return @move_on()
-  @seats[slow].is_away = true
+  @seats[@hand.seats[slow]].is_away = true
   @hand.choose(slow, :fold)
 }
 
 // The seat whose turn it is, if that's for the house to take.
 fn Game.house_turn(self) -> Int? {
-  seat = try @hand.turn()
+  seat = try @hand.seat_to_choose()
   if @seats[seat].is_played_by_house() { seat } else { none }
 }
 
@@ -64,17 +64,20 @@ pub fn Game.take_house_turn(edit self) {
   claim not old @is_over and not @is_over and @past == old @past
 
   // A regular goes by what a person in their seat would see, and by their own whim in this hand.
-  claim if (old @hand).turn() is some(seat) and old @seats[seat].player.regular is some(regular) {
-    (seen, was, made) = ((old self).sight(seat), old @hand.holdings[seat], @hand.holdings[seat])
+  claim if (old @hand).turn() is some(spot)
+      and old @seats[@hand.seats[spot]].player.regular is some(regular) {
+    seen = (old self).sight(old @hand.seats[spot])
+    (was, made) = (old @hand.holdings[spot], @hand.holdings[spot])
     made.stare == (if was.stare is none { regulars.stare(seen, was.whim) } else { was.stare })
       and made.guess?.habit() == regulars.guess(seen)
-      and ((old @hand).is_last_one_in(seat) or made.choice == regular.choice(seen))
+      and ((old @hand).is_last_one_in(spot) or made.choice == regular.choice(seen))
   }
 
   seat = @house_turn() else panic("it's only called at house_time")
-  regular = @seats[seat].player.regular else return @hand.choose(seat, :fold)
-  (seen, whim) = (@sight(seat), @hand.holdings[seat].whim)
-  if @hand.holdings[seat].stare is none { @hand.holdings[seat].stare = regulars.stare(seen, whim) }
+  spot = @spot_of(seat)
+  regular = @seats[seat].player.regular else return @hand.choose(spot, :fold)
+  (seen, whim) = (@sight(seat), @hand.holdings[spot].whim)
+  if @hand.holdings[spot].stare is none { @hand.holdings[spot].stare = regulars.stare(seen, whim) }
   @guess(seat, regulars.guess(seen))
-  @hand.choose(seat, regular.choice(seen))
+  @hand.choose(spot, regular.choice(seen))
 }

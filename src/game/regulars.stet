@@ -22,7 +22,7 @@ pub fn Regular.choice(self, sight: Sight) -> Choice {
 
   // Rivals can't see these cards, so they serve as dice.
   roll = (mine.low * 7 + mine.high * 3 + sight.hand.number) % 10
-  nobody_stayed = sight.hand.holdings.all(holding => holding.choice != some(:stay))
+  nobody_stayed = sight.hand.holdings.all((_, holding) => holding.choice != some(:stay))
   if nobody_stayed and roll < @bluffs { :stay } else { :fold }
 }
 

@@ -146,7 +146,7 @@ test "a stare from the regulars is a good clue to a twitch, and never a sure one
     for number in 1..=20 {
       play_hand(edit current)
       holdings = current.sight(1).hand.holdings
-      is_stared_at = holdings.any(holding => holding.stare?.target == 0)
+      is_stared_at = holdings.any((_, holding) => holding.stare?.target == 0)
       twitches = holdings[0].twitches == true
       if is_stared_at { stared += 1 }
       if is_stared_at and twitches { stared_at_twitch += 1 }

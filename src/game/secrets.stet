@@ -91,7 +91,10 @@ pub proof fn Game.keeps_secrets_from(self, other: Game, user_id: Str) {
       and @seats.size == other.seats.size
       and @hand.turn() == other.hand.turn()
       and @hand.is_over() == other.hand.is_over()
-      and @hand.holdings[me].stare == other.hand.holdings[me].stare
+      and @hand.seats == other.hand.seats
+      and every spot, seat in @hand.seats {
+        seat != me or @hand.holdings[spot].stare == other.hand.holdings[spot].stare
+      }
   }
 
   claim if @looks_alike_to(other, user_id) { @seat_of(user_id) == other.seat_of(user_id) }

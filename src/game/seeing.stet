@@ -31,9 +31,10 @@ spec fn hides_twitch(hand: SeenHand, me: Int) -> Bool {
 // It has every rival's ear and every choice. Until everyone has chosen, you see your own cards and
 // no others. A habit that's been named is shown, which is where the notebook starts a new page.
 spec fn shows_truly(seen: SeenHand, hand: Hand, me: Int) -> Bool {
-  seen.holdings.size == hand.holdings.size and every seat, holding in hand.holdings {
-    shown = seen.holdings[seat]
-    (seat == me or shown.twitches == some(holding.twitches))
+  seen.holdings.size == hand.holdings.size and every spot, holding in hand.holdings {
+    seat = hand.seats[spot]
+    seen.holdings.get(seat) is some(shown)
+      and (seat == me or shown.twitches == some(holding.twitches))
       and shown.cards == (if seat == me or hand.is_over() { some(holding.cards) } else { none })
       and shown.choice == holding.choice
       and (shown.guess is some(:right(_))) == (holding.guess is some(:right(_)))
@@ -59,20 +60,32 @@ fn seen_hand(hand: Hand, number: Int, me: Int) -> SeenHand {
   claim hides_twitch(result, me) and shows_truly(result, hand, me)
 
   (is_over, gains, winnings) = (hand.is_over(), hand.gains(), hand.winnings())
-  holdings = List.filled_by(hand.holdings.size, seat => {
-    holding = hand.holdings[seat]
+  holdings = List.filled_by(hand.holdings.size, spot => {
+    (seat, holding) = (hand.seats[spot], hand.holdings[spot])
     SeenHolding {
       cards: if seat == me or is_over { holding.cards } else { none },
       twitches: if seat == me { none } else { holding.twitches },
       choice: holding.choice,
       stare: holding.stare.map(stare => seen_stare(hand, stare, is_mine: seat == me)),
       guess: seen_guess(holding.guess, is_mine: seat == me),
-      winnings: if is_over { winnings[seat] } else { 0 },
-      gain: gains[seat],
+      winnings: if is_over { winnings[spot] } else { 0 },
+      gain: gains[spot],
     }
   })
 
-  SeenHand { number, order: hand.order(), turn: hand.turn(), pot: hand.pot(), holdings }
+  SeenHand {
+    number,
+    order: hand.order().map(spot => Int(hand.seats[spot])),
+    turn: hand.seat_to_choose(),
+    pot: hand.pot(),
+    holdings: by_seat(hand.seats, holdings),
+  }
+}
+
+fn by_seat(seats: [Size], holdings: [SeenHolding]) -> Map<Int, SeenHolding> {
+  var found = Map<Int, SeenHolding>()
+  for spot, seat in seats { found[seat] = holdings[spot] }
+  found
 }
 
 fn seen_stare(hand: Hand, stare: Stare, is_mine: Bool) -> SeenStare {

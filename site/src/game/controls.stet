@@ -24,9 +24,9 @@ pub view Controls(sight: Sight, hand_id: HandId) {
 }
 
 view Choices(sight: Sight, hand_id: HandId) {
-  folded = sight.hand.holdings.count(holding => holding.choice == some(:fold))
+  folded = sight.hand.holdings.count((_, holding) => holding.choice == some(:fold))
 
-  if folded == sight.seats.size - 1 {
+  if folded == sight.rivals().size {
     <button class="primary" on.click={await Server.playing.choose(hand_id, :stay)}>
       "Take the pot"
     </button>

@@ -8,7 +8,7 @@ import ./habit_dialog { HabitDialog }
 import ./words
 
 pub view GuessButton(sight: Sight, hand_id: HandId) {
-  live rivals = sight.seats.size - 1
+  live rivals = sight.rivals().size
   var is_asking = false
 
   if sight.hand.holdings[sight.me].guess is some(:sealed(habit)) {

@@ -32,7 +32,7 @@ pub fn outcome(sight: Sight, hand: SeenHand) -> Text {
   who = names(sight, winners)
   total = hand.holdings[winners[0]].cards?.total() else panic("the hand is over")
   if winners.size > 1 { return "{who} split the pot with {total}." }
-  if hand.holdings.count(holding => holding.choice == some(:stay)) == 1 {
+  if hand.holdings.count((_, holding) => holding.choice == some(:stay)) == 1 {
     return "{who} took the pot unopposed, holding {total}."
   }
 

@@ -13,7 +13,14 @@ fn outcome_of(winnings: [Int]) -> Text {
     gain: won - 3,
   })
 
-  hand = SeenHand { number: 2, order: [1, 0], turn: none, pot: 6, holdings }
+  hand = SeenHand {
+    number: 2,
+    order: [1, 0],
+    turn: none,
+    pot: 6,
+    holdings: Map.of([0, 1], seat => (seat, holdings[seat])),
+  }
+
   seats = ["Ann", "Bo"].map(name => SeenSeat {
     name,
     chips: 50,

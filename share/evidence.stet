@@ -4,11 +4,9 @@ import ./habits { Cards, Habit }
 import ./moves { Mark }
 import ./sight { SeenHand, Sight }
 
-// The finished hands that this seat has played since they last got a new habit.
+// The finished hands that the player has seen this seat play with its active habit.
 fn hands_with_habit(sight: Sight, seat: Int) -> List<SeenHand> {
-  last_named = sight.past.find_last_where(hand => hand.holdings[seat].guess is some(:right(_)))
-  first = last_named.map(index => index + 1) else 0
-  sight.finished_hands()[first..]
+  sight.finished_hands().filter(hand => hand.holdings.has(seat) and not hand.old_habits.has(seat))
 }
 
 // A rival's cards in the hands when their ear twitched, or else in those when it didn't.

@@ -25,6 +25,7 @@ pub data SeenHand {
   turn: Int?,
   pot: Int,
   holdings: Map<Int, SeenHolding>,
+  old_habits: List<Int>,  // the seats whose habit has been replaced since
 }
 
 pub data SeenSeat {
@@ -36,6 +37,7 @@ pub data SeenSeat {
   last_habit: Habit?,  // This is none until the game is over.
 }
 
+// It has only the hands that the player was dealt into, and `hand` is the latest of them.
 pub data Sight {
   me: Int,
   length: Int,
@@ -47,6 +49,9 @@ pub data Sight {
 }
 
 pub fn SeenHand.is_over(self) -> Bool { @turn is none }
+
+// Everyone who has been dealt in.
+pub fn Sight.all_seats(self) -> List<Int> { List.filled_by(@seats.size, seat => seat) }
 
 // The other seats in this hand, in order from the one that chooses after the player's.
 pub fn Sight.rivals(self) -> List<Int> {

@@ -4,8 +4,10 @@ import calls
 import server/backend { Tx, User }
 import server/private_rows { Private }
 import ../share/moves { HandId }
+import ../share/progress { Progress }
 import ../share/sight { Sight }
 import ./game/game { Game }
+import ./game/player { Player }
 import ./invite_code
 import ./state { CardTable, State }
 
@@ -53,26 +55,61 @@ pub fn sight(db: State, user: User, game_id: Str) -> Sight? {
 
 pub fn may_hurry(db: State, user: User, game_id: Str, now: Moment) -> Bool {
   game = opened(db.games.get(game_id) else return false)
-  game.seat_of(user.id) is some(seat) and game.may_hurry(seat, now)
+  game.playing_seat(user.id) is some(seat) and game.may_hurry(seat, now)
 }
 
-// The ids of those who are playing at this table now. There are none between games.
-pub fn now_playing(db: State, at: CardTable) -> List<Text> {
+// Everyone who has been dealt into this table's game. There are none between games.
+pub fn dealt_in(db: State, at: CardTable) -> List<Player> {
   game_id = at.game_id else return []
   game = opened(db.games.get(game_id) else panic("a table's game is kept"))
-  if game.is_over { [] } else { game.players().map(player => player.id) }
+  if game.is_over { [] } else { game.players() }
 }
 
-pub fn is_in_play(db: State, at: CardTable) -> Bool { not now_playing(db, at).is_empty() }
+pub fn is_in_play(db: State, at: CardTable) -> Bool { not dealt_in(db, at).is_empty() }
+
+// This is none between games.
+pub fn progress(db: State, at: CardTable) -> Progress? {
+  game_id = try at.game_id
+  game = opened(db.games.get(game_id) else panic("a table's game is kept"))
+  if game.is_over { return none }
+  Progress {
+    hand_id: HandId { game_id, number: game.hand_number() },
+    is_between_hands: game.is_between_hands(),
+    waiters: game.waiters(at.players),
+  }
+}
 
 // Makes a move from the user's own seat, and saves the game. A query has no `edit db` to call this.
 pub fn make_move<E>(edit db: State, tx: Tx, hand: HandId, move: fn(edit Game, Int) fails E) {
   stored = db.games.get(hand.game_id) else fail not_dealt_in()
   var game = opened(stored)
-  seat = game.seat_of(tx.user_id) else fail not_dealt_in()
+  if game.seat_of(tx.user_id) is none { fail not_dealt_in() }
   game.check_is_at(hand.number)
+  seat = game.playing_seat(tx.user_id) else fail calls.not_found("You aren't in this hand.")
   game.timed(tx.now, current => move(edit current, seat))
   db.games.put(hand.game_id, Private(stored.owner, game))
+}
+
+// The host needn't have been dealt in.
+pub fn end_early(edit db: State, tx: Tx, user: User, hand: HandId) {
+  stored = db.games.get(hand.game_id) else fail not_dealt_in()
+  _ = hosted_table(db, user, stored.owner)
+  var game = opened(stored)
+  game.check_is_at(hand.number)
+  game.timed(tx.now, current => current.end_early())
+  db.games.put(hand.game_id, Private(stored.owner, game))
+}
+
+// Saves a table where someone has come or gone, and has `tell` pass that on to any game under way.
+pub fn reseat(edit db: State, tx: Tx, table_id: Str, at: CardTable, tell: fn(edit Game)) {
+  db.tables.put(table_id, at)
+  game_id = at.game_id else return
+  stored = db.games.get(game_id) else panic("a table's game is kept")
+  if stored.owner != table_id { panic("a table's game is its own") }
+  var game = opened(stored)
+  if game.is_over { return }
+  game.timed(tx.now, tell)
+  db.games.put(game_id, Private(stored.owner, game))
 }
 
 pub fn take_house_turn(edit db: State, edit tx: Tx, game_id: Str) {
@@ -84,11 +121,6 @@ pub fn take_house_turn(edit db: State, edit tx: Tx, game_id: Str) {
   prove game.hurries_fairly(was, tx.user_id, tx.now)
   prove game.moves_only_for(was, tx.user_id)
   db.games.put(game_id, Private(stored.owner, game))
-}
-
-pub fn check_hosts_game(db: State, user: User, game_id: Str) {
-  stored = db.games.get(game_id) else fail not_dealt_in()
-  _ = hosted_table(db, user, stored.owner)
 }
 
 fn opened(stored: Private<Game>) -> Game {

@@ -41,6 +41,5 @@ Start is backend.Change {
 }
 
 export mutation end_early(user: User, edit db: State, edit tx: Tx, hand: HandId) {
-  access.check_hosts_game(db, user, hand.game_id)
-  access.make_move(edit db, tx, hand, (game, _) => game.end_early())
+  access.end_early(edit db, tx, user, hand)
 }

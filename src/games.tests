@@ -106,6 +106,63 @@ test "a latecomer, a stranger and an admin can neither watch nor play" {
   })
 }
 
+// Seats someone at the table, who is then the last of the party.
+pub fn Party.joined_by(self, name: Str) -> Party {
+  late = joined(name)
+  _ = late.send(Server.seats.join(code_of(@people[0], @table_id)))
+  Party { ..self, people: @people + [late] }
+}
+
+test "a latecomer waits with no moves, isn't waited for, and then sees just their own hands" {
+  play(() => {
+    first = party_of(["ann", "bo", "cy"])
+    for _ in 0..2 { first.next_hand() }
+    party = first.joined_by("di")
+    (di, hand) = (party.people[3], party.hand())
+    for person in party.people {
+      progress = person.send(Server.tables.lobby(party.table_id)).progress else never
+      expect progress.waiters.map(waiter => (waiter.name, waiter.until)) == [("di", :next_hand)]
+    }
+
+    scenarios.wait(2m)
+    expect di.send(Server.games.latest(party.table_id)) is none
+    expect not di.send(Server.playing.may_hurry(hand.game_id))
+    for move in [
+      Server.playing.stare(hand, Stare { target: 0, bet: :odd }),
+      Server.playing.guess(hand, :odd),
+      Server.playing.hurry(hand),
+    ] {
+      expect di.send(move) fails e and e.kind is :not_found
+    }
+
+    first.next_hand()
+    dis = party.sight(3)
+    expect dis.past.is_empty() and dis.hand.number == 4 and dis.hand.order == [3, 0, 1, 2]
+    expect dis.seats[3].chips == 49 and dis.seats.sum(seat => seat.chips) + dis.hand.pot == 200
+  })
+}
+
+test "someone who sits down just as a hand is dealt is in it or waits for the next" (
+  seed: sim.Seed,
+) {
+  play(() => {
+    (party, cy) = (party_of(["ann", "bo"]), joined("cy"))
+    (ann, hand) = (party.people[0], party.hand())
+    code = code_of(ann, party.table_id)
+    party.play_out()
+    party.people[1].send(Server.playing.get_ready(hand))
+    _ = race(seed, 2, i => if i == 0 {
+      ann.post_call(Server.playing.get_ready(hand))
+    } else {
+      cy.post_call(Server.seats.join(code))
+    })
+
+    progress = cy.send(Server.tables.lobby(party.table_id)).progress else never
+    expect progress.hand_id.number == 2
+    expect party.sight(0).hand.order.size + progress.waiters.size == 3
+  })
+}
+
 test "during a game no player leaves or is removed, and the table stays open" {
   play(() => {
     party = party_of(["ann", "bo"])
@@ -308,7 +365,7 @@ test "each person's list says where their table has got to" with test_tabs {
     _ = late.send(Server.tables.open("Mondays"))
     statuses = (party.people + [late]).flat_map(it => it.open_tab("/").texts(css(".table-status")))
     expect statuses
-      == ["Your turn", "Hand 1 of 12", "Waiting for a deal", "You're in the next game"]
+      == ["Your turn", "Hand 1 of 12", "Waiting for a deal", "You're in the next hand"]
   })
 }
 

@@ -23,8 +23,11 @@ import ./state { database }
 claim never uses private_rows.read_as except [
   access.sight,
   access.may_hurry,
-  access.now_playing,
+  access.dealt_in,
+  access.progress,
   access.make_move,
+  access.end_early,
+  access.reseat,
   access.take_house_turn,
   state.State.rules,
   state.State.invariants,

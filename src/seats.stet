@@ -32,28 +32,24 @@ NewInvitation is backend.Change {
 }
 
 // Returns the table's id.
-export mutation join(user: User, edit db: State, code: Text) -> Text {
+export mutation join(user: User, edit db: State, edit tx: Tx, code: Text) -> Text {
   (id, table) = access.invited_table(db, code)
   if not table.has_seat_for(user.id) {
-    db.tables.put(id, with_player(table, Player {
-      id: user.id,
-      name: account.name_of(db, user.id),
-    }))
+    sit_down(edit db, tx, id, table, Player { id: user.id, name: account.name_of(db, user.id) })
   }
 
   id
 }
 
 // Seats the first of the house's regulars who isn't here yet.
-export mutation add_regular(user: User, edit db: State, table_id: Text) {
+export mutation add_regular(user: User, edit db: State, edit tx: Tx, table_id: Text) {
   table = access.hosted_table(db, user, table_id)
   free = Regular.all.map(regular => Player.of(regular)).filter(it => not table.has_seat_for(it.id))
-  db.tables.put(table_id, with_player(table, free.first() else fail table_is_full()))
+  sit_down(edit db, tx, table_id, table, free.first() else fail table_is_full())
 }
 
-export mutation leave(user: User, edit db: State, table_id: Text) {
-  table = access.table(db, user, table_id)
-  db.tables.put(table_id, without_player(db, table, user.id))
+export mutation leave(user: User, edit db: State, edit tx: Tx, table_id: Text) {
+  get_up(edit db, tx, table_id, access.table(db, user, table_id), user.id)
 }
 
 export mutation remove(_: User, table_id: Text, player_id: Text) -> After<Removal, ()> {
@@ -63,32 +59,35 @@ export mutation remove(_: User, table_id: Text, player_id: Text) -> After<Remova
 data Removal { table_id: Text, player_id: Text, new_code: Text }
 
 Removal is backend.Change {
-  fn save(self, user: User, edit db: State, edit _tx: Tx) {
+  fn save(self, user: User, edit db: State, edit tx: Tx) {
     table = access.hosted_table(db, user, @table_id)
     removed = table.players.first_where(player => player.id == @player_id)
       else fail calls.not_found("They've already left.")
 
     // A person knows the old code, and could come straight back with it.
     code = if removed.regular is none { @new_code } else { table.code }
-    db.tables.put(@table_id, CardTable { ..without_player(db, table, @player_id), code })
+    get_up(edit db, tx, @table_id, CardTable { ..table, code }, @player_id)
   }
 }
 
-fn with_player(table: CardTable, player: Player) -> CardTable {
+fn sit_down(edit db: State, tx: Tx, table_id: Str, table: CardTable, player: Player) {
   if table.players.size >= max_seats { fail table_is_full() }
-  CardTable { ..table, players: table.players + [player.joining(table.players)] }
+  named = player.joining(table.players)
+  players = table.players + [named]
+  access.reseat(edit db, tx, table_id, CardTable { ..table, players }, game => game.arrive(named))
 }
 
 fn table_is_full() -> calls.CallError { calls.invalid("All {max_seats} seats are taken.") }
 
-fn without_player(db: State, table: CardTable, player_id: Str) -> CardTable {
-  if player_id == table.host_id {
+fn get_up(edit db: State, tx: Tx, table_id: Str, table: CardTable, id: Str) {
+  if id == table.host_id {
     fail calls.invalid("The host can't leave without handing the table on.")
   }
 
-  if access.now_playing(db, table).has(player_id) {
+  if access.dealt_in(db, table).any(player => player.id == id) {
     fail calls.invalid("A player keeps their seat until the game is over.")
   }
 
-  CardTable { ..table, players: table.players.filter(player => player.id != player_id) }
+  players = table.players.filter(player => player.id != id)
+  access.reseat(edit db, tx, table_id, CardTable { ..table, players }, game => game.leave(id))
 }

@@ -128,6 +128,8 @@ pub State is saved_state.Stored {
       tx.keeps_rule("a table keeps its game, and that game's players, until it's over", keeps_game)
     proved require kept_game
 
+    tx.guard_rule("a game is played by those at its table", games_follow_tables(before, after))
+
     game_rules(before, games, edit tx)
     move_rules(before, games, edit tx)
   }
@@ -226,11 +228,15 @@ fn game_rules(before: State, games: Games, edit tx: saved_state.Tx) {
 
   keeps_players = games.all_changes(before.games, (_, old_game, new_game) => {
     (some(stored), some(saved)) = (old_game, new_game) else return true
-    saved.owner == stored.owner and opened(saved).players() == opened(stored).players()
+    saved.owner == stored.owner and opened(saved).keeps_its_players(opened(stored))
   })
 
   kept_players = tx.keeps_rule("a game keeps its table, and each player their seat", keeps_players)
   proved require kept_players
+
+  deals_to_all = all_moves(before, games, (was, game) => game.deals_to_those_seated(was))
+  kept_dealing = tx.keeps_rule("a hand is dealt to just those who have a seat", deals_to_all)
+  proved require kept_dealing
 
   stays_over = all_moves(before, games, (was, game) => not was.is_over or game == was)
   kept_results = tx.keeps_rule("a game that's over never changes", stays_over)
@@ -284,13 +290,11 @@ fn move_rules(before: State, games: Games, edit tx: saved_state.Tx) {
   proved require kept_turns
 
   is_in_order = all_moves(before, games, (was, game) => game.passes_the_opening(was))
-  kept_order = tx.keeps_rule("the first turn moves round by one seat at each deal", is_in_order)
+  kept_order = tx.keeps_rule("each deal passes the first turn to the next player", is_in_order)
   proved require kept_order
 
-  has_waited = games.all_changes(before.games, (_, old_game, new_game) => {
-    (some(stored), some(saved)) = (old_game, new_game) else return true
-    is_host = is_host_of(before, stored, tx.user_id)
-    opened(saved).waits_for_everyone(opened(stored), tx.user_id, is_host, tx.now)
+  has_waited = all_moves_by(before, games, tx.user_id, (was, game, is_host) => {
+    game.waits_for_everyone(was, tx.user_id, is_host, tx.now)
   })
 
   kept_waiting =
@@ -301,9 +305,19 @@ fn move_rules(before: State, games: Games, edit tx: saved_state.Tx) {
   kept_time = tx.keeps_rule("each wait is timed from its start", keeps_time)
   proved require kept_time
 
-  is_by_player = all_moves(before, games, (was, _) => was.is_open_to(tx.user_id))
+  is_own_coming = all_moves_by(before, games, tx.user_id, (was, game, is_host) => {
+    game.comes_and_goes_fairly(was, tx.user_id, is_host)
+  })
+
+  kept_coming = tx.keeps_rule("only the host decides that another comes or goes", is_own_coming)
+  proved require kept_coming
+
+  is_by_player = all_moves_by(before, games, tx.user_id, (was, game, is_host) => {
+    game.is_left_to_its_players(was, tx.user_id, is_host)
+  })
+
   kept_outsiders =
-    tx.keeps_rule("only its players change a game, or the house on its turn", is_by_player)
+    tx.keeps_rule("only those in a hand play it, or the house on its turn", is_by_player)
   proved require kept_outsiders
 }
 
@@ -332,6 +346,33 @@ fn all_moves(before: State, games: Games, holds: fn(Game, Game) -> Bool) -> Bool
   games.all_changes(before.games, (_, old_game, new_game) => {
     holds(opened(old_game else return true), opened(new_game else return true))
   })
+}
+
+// The same, with whether this user hosts the game.
+fn all_moves_by(
+  before: State,
+  games: Games,
+  user_id: Str,
+  holds: fn(Game, Game, Bool) -> Bool,
+) -> Bool {
+  games.all_changes(before.games, (_, old_game, new_game) => {
+    (some(stored), some(saved)) = (old_game, new_game) else return true
+    holds(opened(stored), opened(saved), is_host_of(before, stored, user_id))
+  })
+}
+
+// Either a table or its game may have been changed without the other.
+fn games_follow_tables(before: State, after: State) -> Bool {
+  after.tables.all_changes(before.tables, (_, _, new_table) => {
+    table = new_table else return true
+    game = opened(after.games.get(table.game_id else return true) else return false)
+    game.is_over or game.is_played_at(table.players)
+  })
+    and after.games.all_changes(before.games, (_, _, new_game) => {
+      stored = new_game else return true
+      table = after.tables.get(stored.owner) else return false
+      opened(stored).is_over or opened(stored).is_played_at(table.players)
+    })
 }
 
 fn is_host_of(state: State, game: Private<Game>, user_id: Str) -> Bool {

@@ -2,7 +2,7 @@
 // would notice if a rule were weakened or removed.
 
 import ../share/moves { Stare }
-import ./game/game { Cheat }
+import ./game/game { Cheat, at_table }
 
 fn players(ids: [Str]) -> List<Player> { ids.map(id => Player { id, name: id }) }
 
@@ -142,13 +142,15 @@ test "a game isn't moved to another table, or dealt to anyone but those at its o
 // Returns the rule that `user_id` would break by saving `game` in place of `was`. Either may be
 // none, for a game that's new or is cleared away. The first player is the table's host.
 pub fn rule_broken(was: Game?, game: Game?, user_id: Str, now: Moment) -> Text? {
-  seated = (was else game else never).players()
+  first = was else game else never
+  table = CardTable { ..anns_table(), host_id: first.players()[0].id, players: at_table(first) }
   var before = State {}
-  before.tables.put("table", CardTable { ..anns_table(), host_id: seated[0].id, players: seated })
+  before.tables.put("table", table)
   if was is some(saved) { before.games.put("1", Private("table", saved)) }
   var after = copy before, tx = saved_state.fake_tx(user_id, now)
   if game is some(saved) {
     after.games.put("1", Private("table", saved))
+    after.tables.put("table", CardTable { ..table, players: at_table(saved) })
   } else {
     after.games.remove("1")
   }

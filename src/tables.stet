@@ -1,6 +1,7 @@
 // Opening and closing a table, and seeing who is at it.
 import calls
 import server/backend { After, Tx, User }
+import ../share/progress { Progress, Until }
 import ./access
 import ./account
 import ./invite_code
@@ -9,7 +10,7 @@ import ./state { CardTable, State }
 
 pub type TableName = state.TableName
 
-pub type Status = between_games | playing_without_me | playing(hand: Int, of: Int) | my_turn
+pub type Status = between_games | waiting(Until) | playing(hand: Int, of: Int) | my_turn
 
 pub data ListedTable { key id: Text, name: Text, players: List<Text>, status: Status }
 
@@ -20,7 +21,7 @@ pub data Lobby {
   name: Text,
   code: Text,
   is_host: Bool,
-  is_in_play: Bool,
+  progress: Progress?,  // none between games
   guests: List<Guest>,
 }
 
@@ -36,9 +37,9 @@ export query mine(user: User, db: State) -> List<ListedTable> {
 }
 
 fn status_of(db: State, user: User, table: CardTable) -> Status {
-  game_id = table.game_id else return :between_games
-  if not access.is_in_play(db, table) { return :between_games }
-  sight = access.sight(db, user, game_id) else return :playing_without_me
+  progress = access.progress(db, table) else return :between_games
+  if progress.wait_of(user.id) is some(until) { return :waiting(until) }
+  sight = access.sight(db, user, progress.hand_id.game_id) else panic("they aren't waiting")
   if sight.hand.turn == sight.me { :my_turn } else { :playing(sight.hand.number, sight.length) }
 }
 
@@ -49,7 +50,7 @@ export query lobby(user: User, db: State, table_id: Text) -> Lobby {
     name: table.name,
     code: invite_code.hyphenated(table.code),
     is_host: access.is_host(user, table),
-    is_in_play: access.is_in_play(db, table),
+    progress: access.progress(db, table),
     guests: table.players.map(player => Guest {
       id: player.id,
       name: player.name,

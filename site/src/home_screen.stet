@@ -55,7 +55,8 @@ view TableCard(table: ListedTable) {
       <span class="table-status" class.my-turn={table.status is :my_turn}>
         match table.status {
           :between_games => "Waiting for a deal"
-          :playing_without_me => "You're in the next game"
+          :waiting(:next_hand) => "You're in the next hand"
+          :waiting(:next_game) => "You're in the next game"
           :playing(hand, length) => "Hand {hand} of {length}"
           :my_turn => "Your turn"
         }

@@ -127,8 +127,8 @@ pub fn change_invitation(table_id: Text) {
 view StartCard(lobby: Lobby) {
   <section class="card stack">
     <h2>"The next game"</h2>
-    if lobby.is_in_play {
-      <p class="muted">"A game is under way. You'll be dealt into the next one."</p>
+    if lobby.progress is not none {
+      <p class="muted">"A game is under way, and you're waiting to be dealt in."</p>
     } else if not lobby.is_host {
       <p class="muted">"The host will deal when everyone's here."</p>
     } else if lobby.guests.size < 2 {

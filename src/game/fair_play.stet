@@ -14,7 +14,48 @@ pub fn Game.chips_add_up(self) -> Bool {
 }
 
 pub fn Game.is_unplayed(self) -> Bool {
-  not @is_over and @past.is_empty() and @hand.holdings.all(is_untouched)
+  not @is_over
+    and @past.is_empty()
+    and @newcomers.is_empty()
+    and @hand.holdings.all(is_untouched)
+    and every seat in 0..@seats.size { @hand.has(seat) }
+}
+
+// Whether those in a game that's under way, or waiting to join it, are those at its table.
+pub fn Game.is_played_at(self, seated: [Player]) -> Bool {
+  present = @players() + @newcomers
+  present.all(player => seated.has(player))
+    and (present.size == seated.size or not @has_habit_to_spare())
+}
+
+// A seat stays its player's, or they'd see their own ears. A new one brings its chips, so it's only
+// added at a deal, for someone who was waiting and has none.
+pub fn Game.keeps_its_players(self, before: Game) -> Bool {
+  added: List<Player> = if @was_dealt_since(before) { before.newcomers } else { [] }
+  @seats.size == before.seats.size + added.size
+    and (every seat, was in before.seats { @seats[seat].player == was.player })
+    and (every index, player in added { @seats[before.seats.size + index] == Seat { player } })
+    and every seat in before.seats.size..@seats.size {
+      every earlier in 0..seat { @seats[earlier].player.id != @seats[seat].player.id }
+    }
+}
+
+pub fn Game.deals_to_those_seated(self, before: Game) -> Bool {
+  not @was_dealt_since(before) or every seat in 0..@seats.size { @hand.has(seat) }
+}
+
+// Each person comes and goes for themselves, but the host seats the regulars and can remove anyone.
+pub fn Game.comes_and_goes_fairly(self, before: Game, player_id: Str, is_by_host: Bool) -> Bool {
+  arrives_freely = @newcomers.all(player => {
+    before.newcomers.has(player) or may_seat(player, player_id, is_by_host)
+  })
+
+  waits_on = before.newcomers.all(player => player.id == player_id or @newcomers.has(player))
+  arrives_freely and (is_by_host or @was_dealt_since(before) or waits_on)
+}
+
+fn may_seat(player: Player, player_id: Str, is_by_host: Bool) -> Bool {
+  player.id == player_id or (is_by_host and player.regular is not none)
 }
 
 // The hand that was being played in `before`, as it is now.
@@ -35,7 +76,7 @@ pub fn Game.keeps_what_was_played(self, before: Game) -> Bool {
 
 pub fn Game.replaces_just_named_habits(self, before: Game) -> Bool {
   was_dealt = @was_dealt_since(before)
-  every seat, was in before.habits {
+  @habits.size == before.habits.size and every seat, was in before.habits {
     (@habits[seat] != was) == (was_dealt and before.guess_of(seat) == some(:sealed(was)))
   }
 }
@@ -91,12 +132,21 @@ pub fn Game.deals_as_shuffled(self, before: Game) -> Bool {
 
 fn Game.was_dealt_since(self, before: Game) -> Bool { @past.size > before.past.size }
 
+// Someone with no cards can only come or go, or end the game as its host.
+pub fn Game.is_left_to_its_players(self, before: Game, player_id: Str, is_by_host: Bool) -> Bool {
+  before.is_open_to(player_id) or @only_seating_differs(before) or (is_by_host and @is_over)
+}
+
 // The house, whose `player_id` is "", acts only on a turn that's its to take. So it never deals.
-pub fn Game.is_open_to(self, player_id: Str) -> Bool {
-  @seats.any(seat => seat.player.id == player_id)
+fn Game.is_open_to(self, player_id: Str) -> Bool {
+  @hand.seats.any(seat => @seats[seat].player.id == player_id)
     or (player_id == ""
       and @hand.seat_to_choose() is some(seat)
       and @seats[seat].is_played_by_house())
+}
+
+fn Game.only_seating_differs(self, before: Game) -> Bool {
+  not @is_over and not @was_dealt_since(before) and @hand == before.hand and @seats == before.seats
 }
 
 // Whether the change leaves every other player's moves, readiness and notes to them. Someone who
@@ -168,11 +218,11 @@ pub fn Game.moves_in_turn(self, before: Game) -> Bool {
   }
 }
 
-// Choosing last is an advantage, so the first turn moves round by one seat at each deal.
+// Choosing last is an advantage, so each deal passes the first turn to the next who is dealt in.
 pub fn Game.passes_the_opening(self, before: Game) -> Bool {
-  was = before.hand.opener
-  next = if was == before.seats.size - 1 { 0 } else { was + 1 }
-  @same_hand_as(before).opener == was and (not @was_dealt_since(before) or @hand.opener == next)
+  (was, now) = (before.hand.seats[before.hand.opener], @hand.seats[@hand.opener])
+  is_next = @hand.seats.all(seat => (now <= was, now) <= (seat <= was, seat))
+  @same_hand_as(before).opener == before.hand.opener and (not @was_dealt_since(before) or is_next)
 }
 
 // Short of the host's ending the game, it moves on only when nobody else is still looking at the

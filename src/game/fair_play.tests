@@ -386,7 +386,7 @@ test "only the house moves for a regular, and only on their turn" {
 }
 
 test "no stranger deals, hurries or folds a player, and the house only takes its own turns" {
-  (rule, outsider) = ("only its players change a game, or the house on its turn", each("mal", ""))
+  (rule, outsider) = ("only those in a hand play it, or the house on its turn", each("mal", ""))
   expect broken_by(outsider, sample_at(:between_hands), game => game.move_on()) == rule
   expect broken_by(outsider, sample_at(:after_last_hand), game => game.move_on()) == rule
   expect broken_by(outsider, sample_at(:mid_hand), game => game.set_away(1, true)) == rule
@@ -408,7 +408,7 @@ test "nobody chooses out of turn, or stares at themselves or at cards that are f
 }
 
 test "the order of turns isn't changed in a hand, and moves round by one seat at a deal" {
-  rule = "the first turn moves round by one seat at each deal"
+  rule = "each deal passes the first turn to the next player"
   was = sample_at(each(Stage.mid_hand, :between_hands))
   expect broken_by("cy", was, game => { game.hand.opener = 2 }) == rule
   opener = each(0, 2)

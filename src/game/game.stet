@@ -3,6 +3,7 @@
 part fair_play
 part move_secrets
 part pace
+part seating
 part secrets
 part seeing
 
@@ -11,6 +12,7 @@ import server/store
 import ../../share/habits { Habit }
 import ../../share/house_rules { patience, starting_chips }
 import ../../share/moves { Choice, Mark, Stare }
+import ../../share/progress { Waiter }
 import ../../share/sight { SeenGuess, SeenHand, SeenHolding, SeenSeat, SeenStare, Sight }
 import ./hand { Guess, Hand, Holding, same_gains, same_winnings }
 import ./luck { Draw, Luck }
@@ -27,15 +29,22 @@ data Seat {
 fn Seat.is_played_by_house(self) -> Bool { @is_away or @player.regular is not none }
 
 pub type Game {
-  seats: List<Seat>,
+  seats: List<Seat>,             // everyone who has been dealt in, in the seating order
+  newcomers: List<Player> = [],  // They get seats at the next deal.
   pub readonly is_over: Bool = false,
-  habits: List<Habit>,  // the active ones, by seat
+  habits: List<Habit>,  // the active ones by seat, and then those of the seats to come
   past: List<Hand> = [],
   hand: Hand,
   deals_left: List<List<Draw>>,
   waiting_since: Moment,
 }
-  claim 2 <= @seats.size == @habits.size
+  claim @seats.size >= 2 and @seats.size + @newcomers.size <= @habits.size
+  // Nobody waits for a second seat.
+  // allow(slow-guard): no more than six wait at a time.
+  claim every index, newcomer in @newcomers {
+    @seats.all(seat => seat.player.id != newcomer.id)
+      and every earlier in 0..index { @newcomers[earlier].id != newcomer.id }
+  }
   claim every seat in @hand.seats { seat < @seats.size }
   // An ear twitches just when its habit fits the cards.
   claim every spot, holding in @hand.holdings {
@@ -58,7 +67,8 @@ pub type Game {
   claim every pub method except [timed] {
     @waiting_since == old @waiting_since
       and if succeeds and not old @is_over {
-        @players() == (old self).players()
+        @keeps_its_players(old self)
+          and @deals_to_those_seated(old self)
           and @keeps_what_was_played(old self)
           and @replaces_just_named_habits(old self)
           and @judges_guesses_truly(old self)
@@ -74,24 +84,20 @@ pub type Game {
 
 pub Game is store.Row
 
-// `luck` may have been drawn for more seats than there are players.
+// `luck` may have been drawn for more seats than there are players, which leaves room for others.
 pub fn Game.new(players: [Player], luck: Luck, now: Moment) -> Game {
   require 2 <= players.size <= luck.habits.size and not luck.deals.is_empty()
-  claim result.habits == luck.habits[..players.size]
+  claim result.habits == luck.habits and result.deals_left == luck.deals[1..]
   claim every seat, holding in result.hand.holdings {
     holding.cards == luck.deals[0][seat].cards and holding.whim == luck.deals[0][seat].whim
   }
 
-  claim result.deals_left.size == luck.deals.size - 1
-  claim every index, draws in result.deals_left { draws == luck.deals[index + 1][..players.size] }
-
-  habits: List<Habit> = luck.habits[..players.size]
-  deals = luck.deals.map(deal => deal[..players.size].list())
+  seats = List.filled_by(players.size, seat => Size(seat))
   Game {
     seats: players.map(player => Seat { player }),
-    hand: dealt(deals[0], habits, List.filled_by(players.size, seat => Size(seat)), opener: 0),
-    habits,
-    deals_left: deals[1..],
+    hand: dealt(luck.deals[0], luck.habits, seats, opener: 0),
+    habits: luck.habits,
+    deals_left: luck.deals[1..],
     waiting_since: now,
   }
 }
@@ -125,6 +131,8 @@ fn Game.spot_of(self, seat: Int) -> Int {
 
 // The first hand is number 1.
 pub fn Game.hand_number(self) -> Int { @past.size + 1 }
+
+pub fn Game.is_between_hands(self) -> Bool { @hand.is_over() }
 
 pub fn Game.length(self) -> Int { @hand_number() + @deals_left.size }
 
@@ -268,7 +276,6 @@ fn Game.move_on(edit self) {
 
   // A deal starts everyone afresh, but keeps their notes on the habits that stay.
   claim @is_over or @hand.holdings.all(is_untouched)
-  claim @seats.size == old @seats.size
   claim every seat, was in old @seats {
     if @is_over {
       @seats[seat] == was
@@ -308,9 +315,9 @@ fn Game.move_on(edit self) {
 
   draws = @deals_left.remove(0)
   @habits = next_habits(@habits, @hand, draws)
-  next = dealt(draws, @habits, @hand.seats, opener: (@hand.opener + 1) % @seats.size)
   spec was = @seats
-  @seats = @seats.map(seat => seat.after(@hand))
+  @seats = @seats.map(seat => seat.after(@hand)) + @newcomers.map(player => Seat { player })
+  @newcomers.clear()
   prove every seat in 0..was.size {
     @seats[seat].crossed_out == on_unchanged_habits(was[seat].crossed_out, old @habits, @habits)
   } by {
@@ -321,6 +328,9 @@ fn Game.move_on(edit self) {
     )
   }
 
+  seats = List.filled_by(@seats.size, seat => Size(seat))
+  opener = seats.find_where(seat => seat > @hand.seats[@hand.opener]) else 0
+  next = dealt(draws, @habits, seats, opener)
   @past.push(replace(edit @hand, next))
 }
 

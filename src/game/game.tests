@@ -12,13 +12,15 @@ pub fn sample() -> Game {
   Game(players(["ann", "bo", "cy"]), luck, Moment.epoch())
 }
 
+pub fn at_table(game: Game) -> List<Player> { game.players() + game.newcomers }
+
 pub fn play_out(edit game: Game, choice: Choice = :stay) {
   while game.hand.seat_to_choose() is some(seat) { game.choose(seat, choice) }
 }
 
 pub fn next_hand(edit game: Game) {
   play_out(edit game)
-  for seat in 0..game.seats.size { game.get_ready(seat) }
+  for seat in copy game.hand.seats { game.get_ready(seat) }
 }
 
 test "an ear twitches when its habit fits the cards" {

@@ -26,13 +26,14 @@ pub fn Draw.habit_after(self, named: Habit) -> Habit {
   Habit.all[(Int(named) + @shift) % Habit.all.size]
 }
 
-// `habits` is by seat. `deals` is by hand, and then by spot.
+// `habits` is by seat, in the order that players come. `deals` is by hand, and then by spot.
 pub data Luck { habits: List<Habit>, deals: List<List<Draw>> }
 
-// Each habit is drawn by itself, so that knowing your rivals' says nothing about yours.
+// Each habit is drawn by itself, so that knowing your rivals' says nothing about yours. There are
+// enough for every seat to go to someone new during each hand.
 pub fn shuffle(seats: Size, hands: Size) -> Luck {
   Luck {
-    habits: List.filled_by(seats, _ => Habit.all[Random.below(Habit.all.size)]),
+    habits: List.filled_by(seats * (hands + 1), _ => Habit.all[Random.below(Habit.all.size)]),
     deals: List.filled_by(hands, _ => one_deal(seats)),
   }
 }

@@ -3,32 +3,66 @@
 part of game
 
 // Whether the games agree on all that the player in the seat `me` may know. Whatever isn't listed
-// here is a secret, such as the active habits, every whim, the deals to come and the rivals' notes.
+// here is a secret, such as the active habits, every whim, the deals to come, the rivals' notes,
+// and the cards, ears and moves of a hand that they weren't dealt into.
 pub spec fn Game.is_alike_for(self, other: Game, me: Int) -> Bool {
-  @is_over == other.is_over
+  @is_alike_for_anyone(other)
     and (not @is_over or @habits == other.habits)
-    and @deals_left.size == other.deals_left.size
     and @waiting_since == other.waiting_since
-    and @seats.size == other.seats.size
     and (every seat in 0..@seats.size { seats_alike(@seats[seat], other.seats[seat], seat == me) })
     and @hand.is_alike_for(other.hand, me)
+    and pasts_alike(@past, other.past, @seats.size, me)
+}
+
+// What anyone may know: who has come and gone, and how far the game has got.
+spec fn Game.is_alike_for_anyone(self, other: Game) -> Bool {
+  @is_over == other.is_over
     and @past.size == other.past.size
-    and every index in 0..@past.size { @past[index].is_alike_for(other.past[index], me) }
+    and @deals_left.size == other.deals_left.size
+    and @habits.size == other.habits.size
+    and @newcomers == other.newcomers
+    and @hand.seats == other.hand.seats
+    and @hand.is_over() == other.hand.is_over()
+    and @seats.size == other.seats.size
+    and every seat in 0..@seats.size { @seats[seat].player == other.seats[seat].player }
 }
 
 spec fn seats_alike(a: Seat, b: Seat, is_mine: Bool) -> Bool {
-  a.player == b.player
-    and a.is_ready == b.is_ready
+  a.is_ready == b.is_ready
     and a.is_away == b.is_away
     and (not is_mine or a.crossed_out == b.crossed_out)
 }
 
+// Of the hands that a player missed, they may know who was dealt in, what everyone's chips came to
+// in all, and whether a habit that they've seen in play has been replaced.
+spec fn pasts_alike(a: [Hand], b: [Hand], seats: Size, me: Int) -> Bool {
+  a.size == b.size
+    and (every index in 0..a.size {
+      a[index].seats == b[index].seats
+        and (not a[index].has(me)
+          or (a[index].is_alike_for(b[index], me) and every seat in a[index].seats {
+            is_named_since(a, index, seat) == is_named_since(b, index, seat)
+          }))
+    })
+    and (a.all(hand => hand.has(me)) or end_on_same_chips(a, b, seats))
+}
+
+spec fn is_named_since(hands: [Hand], first: Int, seat: Int) -> Bool {
+  any index in first..hands.size { hands[index].was_named_by(seat) }
+}
+
+spec fn end_on_same_chips(a: [Hand], b: [Hand], seats: Size) -> Bool {
+  if chips_after(a, seats) returns first and chips_after(b, seats) returns second {
+    first == second
+  }
+}
+
 pub proof fn sight_keeps_secrets(a: Game, b: Game, me: Int) {
   require a.is_alike_for(b, me)
-  claim if a.sight(me) returns first and b.sight(me) returns second { first == second }
+  claim if a.sight(me) returns first and b.sight(me) returns second { identical(first, second) }
 
-  same_hand(a.hand, b.hand, a.past.size + 1, me)
-  same_past(a, b, me)
+  same_hand(a.hand, b.hand, a.past.size + 1, [], me)
+  same_past(a.past, b.past, a.seats.size, me)
   same_chips(a, b, me)
 }
 
@@ -37,47 +71,32 @@ proof fn same_chips(a: Game, b: Game, me: Int) {
   claim if a.chips() returns first and b.chips() returns second { first == second }
 
   same_gains(a.hand, b.hand, me)
-  prove every index in 0..a.past.size {
-    if a.past[index].gains() returns first and b.past[index].gains() returns second {
-      first == second
-    }
+}
+
+proof fn same_past(a: [Hand], b: [Hand], seats: Size, me: Int) {
+  require pasts_alike(a, b, seats, me)
+  claim if seen_hands(a, me) returns first and seen_hands(b, me) returns second {
+    identical(first, second)
   }
 }
 
-proof fn same_past(a: Game, b: Game, me: Int) {
+proof fn same_hand(a: Hand, b: Hand, number: Int, old_habits: [Int], me: Int) {
   require a.is_alike_for(b, me)
-  claim if seen_hands(a.past, me) returns first and seen_hands(b.past, me) returns second {
-    first == second
-  }
-
-  prove every index in 0..a.past.size {
-    if seen_hand(a.past[index], index + 1, me) returns first
-        and seen_hand(b.past[index], index + 1, me) returns second {
-      first == second
-    }
-  } by {
-    same_hand(a.past[index], b.past[index], index + 1, me)
-  }
-}
-
-proof fn same_hand(a: Hand, b: Hand, number: Int, me: Int) {
-  require a.is_alike_for(b, me)
-  claim if seen_hand(a, number, me) returns first and seen_hand(b, number, me) returns second {
-    first == second
+  claim if seen_hand(a, number, old_habits, me) returns first
+      and seen_hand(b, number, old_habits, me) returns second {
+    identical(first, second)
   }
 
   same_gains(a, b, me)
   same_winnings(a, b, me)
 }
 
-// The same for any user. Someone who wasn't dealt in may know only who is playing, and whether the
-// game is over.
+// The same for any user. Someone with no cards may know only what anyone may.
 pub spec fn Game.looks_alike_to(self, other: Game, user_id: Str) -> Bool {
   opaque
 
-  @is_over == other.is_over and @seats.size == other.seats.size and every seat in 0..@seats.size {
-    @seats[seat].player == other.seats[seat].player
-      and (@seats[seat].player.id != user_id or @is_alike_for(other, seat))
+  @is_alike_for_anyone(other) and every seat in 0..@seats.size {
+    @seats[seat].player.id != user_id or @is_alike_for(other, seat)
   }
 }
 

@@ -6,10 +6,12 @@ pub fn Game.sight(self, me: Int) -> Sight {
   claim every hand in result.past { hides_twitch(hand, me) }
   claim hides_twitch(result.hand, me)
 
-  // This hand is shown as it is, and so is each one before it, which the notebook is built from.
-  claim shows_truly(result.hand, @hand, me)
-  claim result.past.size == @past.size
-  claim every index, hand in @past { shows_truly(result.past[index], hand, me) }
+  // They're shown just the hands that they were dealt into, each as it is.
+  claim every seen in result.past { is_one_of(seen, @past, me) }
+  claim shows_truly(result.hand, @hand, me) and result.hand.number == @past.size + 1
+  claim every index, hand in @past {
+    not hand.has(me) or any seen in result.past { seen.number == index + 1 }
+  }
 
   claim result.me == me
 
@@ -19,9 +21,13 @@ pub fn Game.sight(self, me: Int) -> Sight {
     is_over: @is_over,
     seats: seen_seats(@seats, @chips(), if @is_over { @habits } else { none }),
     past: seen_hands(@past, me),
-    hand: seen_hand(@hand, @hand_number(), me),
+    hand: seen_hand(@hand, @hand_number(), [], me),
     crossed_out: @seats[me].crossed_out,
   }
+}
+
+spec fn is_one_of(seen: SeenHand, hands: [Hand], me: Int) -> Bool {
+  hands.get(seen.number - 1) is some(hand) and hand.has(me) and shows_truly(seen, hand, me)
 }
 
 spec fn hides_twitch(hand: SeenHand, me: Int) -> Bool {
@@ -29,7 +35,7 @@ spec fn hides_twitch(hand: SeenHand, me: Int) -> Bool {
 }
 
 // It has every rival's ear and every choice. Until everyone has chosen, you see your own cards and
-// no others. A habit that's been named is shown, which is where the notebook starts a new page.
+// no others. A habit that's been named is shown.
 spec fn shows_truly(seen: SeenHand, hand: Hand, me: Int) -> Bool {
   seen.holdings.size == hand.holdings.size and every spot, holding in hand.holdings {
     seat = hand.seats[spot]
@@ -53,10 +59,18 @@ fn seen_seats(seats: [Seat], chips: [Int], last_habits: List<Habit>?) -> List<Se
 }
 
 fn seen_hands(hands: [Hand], me: Int) -> List<SeenHand> {
-  List.filled_by(hands.size, index => seen_hand(hands[index], index + 1, me))
+  indexes = List.filled_by(hands.size, index => index).filter(index => hands[index].has(me))
+  indexes.map(index => seen_hand(hands[index], index + 1, replaced_since(hands, index), me))
 }
 
-fn seen_hand(hand: Hand, number: Int, me: Int) -> SeenHand {
+// The seats in this past hand that have named their habit, then or later. It doesn't say in which
+// hand, since the player may not have been dealt into that.
+fn replaced_since(hands: [Hand], index: Int) -> List<Int> {
+  seats = hands[index].seats.map(seat => Int(seat))
+  seats.filter(seat => hands[index..].any(hand => hand.was_named_by(seat)))
+}
+
+fn seen_hand(hand: Hand, number: Int, old_habits: [Int], me: Int) -> SeenHand {
   claim hides_twitch(result, me) and shows_truly(result, hand, me)
 
   (is_over, gains, winnings) = (hand.is_over(), hand.gains(), hand.winnings())
@@ -79,6 +93,7 @@ fn seen_hand(hand: Hand, number: Int, me: Int) -> SeenHand {
     turn: hand.seat_to_choose(),
     pot: hand.pot(),
     holdings: by_seat(hand.seats, holdings),
+    old_habits,
   }
 }
 

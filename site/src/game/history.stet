@@ -1,4 +1,5 @@
-// Every finished hand, newest first, with how each player reacted in it.
+// Every finished hand that the player was dealt into, newest first, with how each player reacted in
+// it.
 import fields
 import extra/data_table
 import ../../../share/sight { SeenHand, SeenHolding, Sight }
@@ -12,8 +13,12 @@ Row is fields.Fields
 
 pub view History(sight: Sight) {
   live hands = sight.finished_hands()
+  live seats = sight.all_seats().filter(seat => {
+    sight.hand.holdings.has(seat) or sight.past.any(hand => hand.holdings.has(seat))
+  })
+
   live columns = [data_table.column("number", "Hand", sortable: false, cell_class: "card-top")]
-    + List.filled_by(sight.seats.size, seat => {
+    + @seats.map(seat => {
       data_table.column("{seat}", words.name(sight, seat), cell_class: "wrap", has_data: false)
     })
 
@@ -32,8 +37,12 @@ pub view History(sight: Sight) {
   >
     view cell(row, field) {
       if field.to_int() is some(seat) {
-        hand = @hands.get(row.number - 1) else return
-        <Entry sight={sight} holding={hand.holdings[seat]}/>
+        hand = @hands.first_where(it => it.number == row.number) else return
+        if hand.holdings.get(seat) is some(holding) {
+          <Entry sight={sight} holding={holding}/>
+        } else {
+          <small>"Not dealt in"</small>
+        }
       } else {
         "{row.number}"
       }

@@ -19,7 +19,8 @@ pub view Results(sight: Sight) {
 
 view Standing(sight: Sight, seat: Int) {
   live player = sight.seats[seat]
-  live named = sight.finished_hands().count(hand => hand.holdings[seat].guess is some(:right(_)))
+  live named =
+    sight.finished_hands().count(hand => hand.holdings.get(seat)?.guess is some(:right(_)))
 
   <li class.first={place(sight, seat) == 1}>
     <span class="place">{ordinal(place(sight, seat))}</span>

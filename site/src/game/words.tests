@@ -18,6 +18,7 @@ fn outcome_of(winnings: [Int]) -> Text {
     order: [1, 0],
     turn: none,
     pot: 6,
+    old_habits: [],
     holdings: Map.of([0, 1], seat => (seat, holdings[seat])),
   }
 

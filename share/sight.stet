@@ -31,9 +31,11 @@ pub data SeenHand {
 pub data SeenSeat {
   name: Text,
   chips: Int,
+  hands: Int,      // that they've been dealt into
   is_ready: Bool,  // for the next hand
   is_regular: Bool,
   is_away: Bool,
+  has_left: Bool,
   last_habit: Habit?,  // This is none until the game is over.
 }
 

@@ -45,12 +45,12 @@ pub fn invited_table(db: State, code: Str) -> (Text, CardTable) {
 // ## Games
 // Only the functions below can look inside a saved game, as main.stet claims.
 
-// The game from the user's own seat, or none if they weren't dealt in.
+// The game from the user's own seat, or none if they're waiting or were never dealt in.
 pub fn sight(db: State, user: User, game_id: Str) -> Sight? {
-  claim before Game.sight(game, seat) { game.seat_of(user.id) == seat }
+  claim before Game.sight(game, seat) { game.viewing_seat(user.id) == seat }
 
   game = opened(try db.games.get(game_id))
-  game.sight(try game.seat_of(user.id))
+  game.sight(try game.viewing_seat(user.id))
 }
 
 pub fn may_hurry(db: State, user: User, game_id: Str, now: Moment) -> Bool {

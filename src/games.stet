@@ -13,7 +13,7 @@ import ./state { CardTable, State }
 // `hand_id` is what to send with a move.
 pub data SeenGame { hand_id: HandId, sight: Sight }
 
-// The table's latest game, or none if the user wasn't dealt into it.
+// The table's latest game, or none if the user is waiting or was never dealt into it.
 export query latest(user: User, db: State, table_id: Text) -> SeenGame? {
   game_id = try access.table(db, user, table_id).game_id
   sight = try access.sight(db, user, game_id)

@@ -163,13 +163,11 @@ test "someone who sits down just as a hand is dealt is in it or waits for the ne
   })
 }
 
-test "during a game no player leaves or is removed, and the table stays open" {
+test "during a game the host doesn't leave, and the table stays open" {
   play(() => {
     party = party_of(["ann", "bo"])
-    (ann, bo, id) = (party.people[0], party.people[1], party.table_id)
-    expect bo.send(Server.seats.leave(id)) fails e and e.message.contains("keeps their seat")
-    expect ann.send(Server.seats.remove(id, id_in_seat(ann, id, 1))) fails e
-      and e.message.contains("keeps their seat")
+    (ann, id) = (party.people[0], party.table_id)
+    expect ann.send(Server.seats.leave(id)) fails e and e.message.contains("The host can't leave")
     expect ann.send(Server.tables.close(id)) fails e and e.message.contains("End the game")
   })
 }
@@ -262,21 +260,18 @@ test "a guess, a deal and the host's ending the game can race" (seed: sim.Seed) 
   })
 }
 
-test "someone who leaves just as a game starts is either gone or dealt in" (seed: sim.Seed) {
+test "someone who leaves just as a game starts is gone, even if they were dealt in" (
+  seed: sim.Seed,
+) {
   play(() => {
     people = ["ann", "bo", "cy"].map(name => joined(name))
     party = Party { table_id: table_for(people), people }
     moves = [Server.games.start(party.table_id, :short), Server.seats.leave(party.table_id)]
-    replies = race(seed, 2, seat => party.people[seat].post_call(moves[seat]))
-    names: List<Text> = if replies[1].contains("keeps their seat") {
-      ["ann", "bo", "cy"]
-    } else {
-      ["ann", "cy"]
-    }
-
-    expect party.sight(0).seats.map(seat => seat.name) == names
+    _ = race(seed, 2, seat => party.people[seat].post_call(moves[seat]))
+    present = party.sight(0).seats.filter(seat => not seat.has_left)
+    expect present.map(seat => seat.name) == ["ann", "cy"]
     expect party.people[0].send(Server.tables.lobby(party.table_id)).guests.map(guest => guest.name)
-      == names
+      == ["ann", "cy"]
   })
 }
 

@@ -72,7 +72,7 @@ Removal is backend.Change {
 
 fn sit_down(edit db: State, tx: Tx, table_id: Str, table: CardTable, player: Player) {
   if table.players.size >= max_seats { fail table_is_full() }
-  named = player.joining(table.players)
+  named = player.joining_game(table.players, access.dealt_in(db, table))
   players = table.players + [named]
   access.reseat(edit db, tx, table_id, CardTable { ..table, players }, game => game.arrive(named))
 }
@@ -82,10 +82,6 @@ fn table_is_full() -> calls.CallError { calls.invalid("All {max_seats} seats are
 fn get_up(edit db: State, tx: Tx, table_id: Str, table: CardTable, id: Str) {
   if id == table.host_id {
     fail calls.invalid("The host can't leave without handing the table on.")
-  }
-
-  if access.dealt_in(db, table).any(player => player.id == id) {
-    fail calls.invalid("A player keeps their seat until the game is over.")
   }
 
   players = table.players.filter(player => player.id != id)

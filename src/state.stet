@@ -119,13 +119,10 @@ pub State is saved_state.Stored {
       was = old_table else return true
       game = opened(before.games.get(was.game_id else return true) else return true)
       if game.is_over { return true }
-      table = new_table else return false
-      table.game_id == was.game_id
-        and was.players.all(player => game.seat_of(player.id) is none or table.players.has(player))
+      new_table is some(table) and table.game_id == was.game_id
     })
 
-    kept_game =
-      tx.keeps_rule("a table keeps its game, and that game's players, until it's over", keeps_game)
+    kept_game = tx.keeps_rule("a table keeps its game until it's over", keeps_game)
     proved require kept_game
 
     tx.guard_rule("a game is played by those at its table", games_follow_tables(before, after))
@@ -177,24 +174,26 @@ fn host_rules(before: State, after: State, edit tx: saved_state.Tx) {
 
 // Who sits down, and under what name. A seat that was taken before names had to differ is let be.
 fn seat_rules(before: State, after: State, edit tx: saved_state.Tx) {
-  sits_down_freely = all_new_seats(before, after, (player, were_seated, _) => {
+  sits_down_freely = all_new_seats(before, after, (player, were_seated, dealt_in, _) => {
     (player.id == tx.user_id and player.regular is none)
-      or (player.regular is some(regular) and player == Player.of(regular).joining(were_seated))
+      or (player.regular is some(regular)
+        and player == Player.of(regular).joining_game(were_seated, dealt_in))
   })
 
   kept_seating = tx.keeps_rule("nobody seats another person", sits_down_freely)
   proved require kept_seating
 
-  keeps_name = all_new_seats(before, after, (player, were_seated, _) => {
+  keeps_name = all_new_seats(before, after, (player, were_seated, _, _) => {
     were_seated.all(other => other.id != player.id)
   })
 
   kept_names = tx.keeps_rule("a player keeps their name for as long as their seat", keeps_name)
   proved require kept_names
 
-  has_own_name = all_new_seats(before, after, (player, _, seated) => {
+  has_own_name = all_new_seats(before, after, (player, _, dealt_in, seated) => {
     not is_same_name(player.name, "you")
       and seated.all(other => other.id == player.id or not is_same_name(player.name, other.name))
+      and dealt_in.all(other => other.id == player.id or not is_same_name(player.name, other.name))
   })
 
   kept_apart = tx.keeps_rule("nobody sits down under a name that's taken", has_own_name)
@@ -249,7 +248,7 @@ fn game_rules(before: State, games: Games, edit tx: saved_state.Tx) {
   })
 
   kept_end =
-    tx.keeps_rule("a game lasts until its last hand, or until the host ends it", ends_when_due)
+    tx.keeps_rule("a game ends after its last hand, with too few, or by the host", ends_when_due)
   proved require kept_end
 
   is_as_shuffled = all_moves(before, games, (was, game) => game.deals_as_shuffled(was))
@@ -321,19 +320,26 @@ fn move_rules(before: State, games: Games, edit tx: saved_state.Tx) {
   proved require kept_outsiders
 }
 
-// Tests each seat that the change adds or edits, with everyone at its table before and after.
+// Tests each seat that the change adds or edits, with those who were at its table, those who have
+// been dealt into a game that's under way there, and those who are at it now.
 fn all_new_seats(
   before: State,
   after: State,
-  holds: fn(Player, [Player], [Player]) -> Bool,
+  holds: fn(Player, [Player], [Player], [Player]) -> Bool,
 ) -> Bool {
   after.tables.all_changes(before.tables, (_, old_table, new_table) => {
     table = new_table else return true
     were_seated: List<Player> = old_table?.players else []
+    dealt_in = dealt_into(before, old_table?.game_id)
     table.players.all(
-      player => were_seated.has(player) or holds(player, were_seated, table.players)
+      player => were_seated.has(player) or holds(player, were_seated, dealt_in, table.players)
     )
   })
+}
+
+fn dealt_into(state: State, game_id: Text?) -> List<Player> {
+  stored = state.games.get(game_id else return []) else return []
+  if opened(stored).is_over { [] } else { opened(stored).players() }
 }
 
 // Tests each game that the change adds or edits.

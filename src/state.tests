@@ -127,7 +127,7 @@ fn is_allowed_in_play(make_edit: fn(edit State)) -> Bool {
 
 fn in_play(ids: [Str]) -> CardTable { CardTable { ..anns_table(ids), game_id: "game" } }
 
-test "a table keeps its game, and that game's players, until it's over" {
+test "a table keeps its game until it's over, and loses no player behind its back" {
   expect is_allowed_in_play(current => current.tables.put("1", in_play(["ann", "bo", "cy"])))
   expect not is_allowed_in_play(current => current.tables.put("1", in_play(["ann", "bo", "di"])))
   expect not is_allowed_in_play(current => current.tables.put("1", anns_table(["ann", "bo", "cy"])))

@@ -23,7 +23,7 @@ pub fn Game.is_unplayed(self) -> Bool {
 
 // Whether those in a game that's under way, or waiting to join it, are those at its table.
 pub fn Game.is_played_at(self, seated: [Player]) -> Bool {
-  present = @players() + @newcomers
+  present = @seats.filter(seat => not seat.has_left).map(seat => seat.player) + @newcomers
   present.all(player => seated.has(player))
     and (present.size == seated.size or not @has_habit_to_spare())
 }
@@ -33,15 +33,24 @@ pub fn Game.is_played_at(self, seated: [Player]) -> Bool {
 pub fn Game.keeps_its_players(self, before: Game) -> Bool {
   added: List<Player> = if @was_dealt_since(before) { before.newcomers } else { [] }
   @seats.size == before.seats.size + added.size
-    and (every seat, was in before.seats { @seats[seat].player == was.player })
+    and (every seat, was in before.seats { @seats[seat].keeps_player_of(was) })
     and (every index, player in added { @seats[before.seats.size + index] == Seat { player } })
     and every seat in before.seats.size..@seats.size {
       every earlier in 0..seat { @seats[earlier].player.id != @seats[seat].player.id }
     }
 }
 
+// Whoever comes back has the name that the table gives them, which State.rules also asks about.
+fn Seat.keeps_player_of(self, was: Seat) -> Bool {
+  @player == was.player
+    or (was.has_left
+      and not @has_left
+      and Player { ..@player, name: was.player.name } == was.player)
+}
+
 pub fn Game.deals_to_those_seated(self, before: Game) -> Bool {
-  not @was_dealt_since(before) or every seat in 0..@seats.size { @hand.has(seat) }
+  if not @was_dealt_since(before) { return true }
+  @hand.seats.size >= 2 and every seat, sitter in @seats { @hand.has(seat) != sitter.has_left }
 }
 
 // Each person comes and goes for themselves, but the host seats the regulars and can remove anyone.
@@ -51,7 +60,13 @@ pub fn Game.comes_and_goes_fairly(self, before: Game, player_id: Str, is_by_host
   })
 
   waits_on = before.newcomers.all(player => player.id == player_id or @newcomers.has(player))
-  arrives_freely and (is_by_host or @was_dealt_since(before) or waits_on)
+  arrives_freely
+    and (is_by_host or @was_dealt_since(before) or waits_on)
+    and every seat, was in before.seats {
+      @seats[seat].has_left == was.has_left
+        or may_seat(was.player, player_id, is_by_host)
+        or (is_by_host and @seats[seat].has_left)
+    }
 }
 
 fn may_seat(player: Player, player_id: Str, is_by_host: Bool) -> Bool {
@@ -101,12 +116,17 @@ fn true_verdict(guess: Guess?, habit: Habit) -> Guess? {
   if named == habit { :right(named) } else { :wrong(named) }
 }
 
-// The end reveals every habit, so it comes only between hands, and early only if the host says so.
+// The end reveals every habit, so it comes only between hands, and early only if the host says so
+// or nobody has a rival left.
 pub fn Game.ends_only_when_due(self, before: Game, is_by_host: Bool) -> Bool {
   if before.is_over or not @is_over { return true }
   before.hand.is_over()
     and not @was_dealt_since(before)
-    and (is_by_host or before.deals_left.is_empty())
+    and (is_by_host or before.deals_left.is_empty() or not @has_two_players())
+}
+
+fn Game.has_two_players(self) -> Bool {
+  @seats.count(seat => not seat.has_left) + @newcomers.size >= 2
 }
 
 // Hands are dealt one at a time, from the shuffle that the game began with. So nobody can bring the
@@ -132,25 +152,36 @@ pub fn Game.deals_as_shuffled(self, before: Game) -> Bool {
 
 fn Game.was_dealt_since(self, before: Game) -> Bool { @past.size > before.past.size }
 
-// Someone with no cards can only come or go, or end the game as its host.
+// Someone with no cards can only come or go. As the host they can also end the game, or bring on a
+// deal by removing a player.
 pub fn Game.is_left_to_its_players(self, before: Game, player_id: Str, is_by_host: Bool) -> Bool {
-  before.is_open_to(player_id) or @only_seating_differs(before) or (is_by_host and @is_over)
+  has_lost_player =
+    before.hand.seats.any(seat => @seats[seat].has_left and not before.seats[seat].has_left)
+  before.is_open_to(player_id)
+    or @only_seating_differs(before)
+    or (is_by_host and (@is_over or (has_lost_player and @was_dealt_since(before))))
 }
 
 // The house, whose `player_id` is "", acts only on a turn that's its to take. So it never deals.
 fn Game.is_open_to(self, player_id: Str) -> Bool {
-  @hand.seats.any(seat => @seats[seat].player.id == player_id)
+  @hand.seats.any(seat => @seats[seat].player.id == player_id and not @seats[seat].has_left)
     or (player_id == ""
       and @hand.seat_to_choose() is some(seat)
       and @seats[seat].is_played_by_house())
 }
 
 fn Game.only_seating_differs(self, before: Game) -> Bool {
-  not @is_over and not @was_dealt_since(before) and @hand == before.hand and @seats == before.seats
+  not @is_over
+    and not @was_dealt_since(before)
+    and @hand == before.hand
+    and every seat, was in before.seats {
+      @seats[seat] == was or @seats[seat].has_left != was.has_left
+    }
 }
 
 // Whether the change leaves every other player's moves, readiness and notes to them. Someone who
-// sits out may be folded, and the house, whose `player_id` is "", takes the regulars' turns.
+// sits out or has left may be folded, and the house, whose `player_id` is "", takes the regulars'
+// turns.
 pub fn Game.moves_only_for(self, before: Game, player_id: Str) -> Bool {
   if @was_dealt_since(before) and not @hand.holdings.all(is_untouched) { return false }
   every seat, was in before.seats {
@@ -159,6 +190,7 @@ pub fn Game.moves_only_for(self, before: Game, player_id: Str) -> Bool {
         and (@keeps_moves_of(seat, before)
           or (player_id == ""
             and was.player.regular is not none
+            and not was.has_left
             and before.hand.seat_to_choose() == seat)))
   }
 }
@@ -167,11 +199,13 @@ fn is_untouched(holding: Holding) -> Bool {
   holding.choice is none and holding.stare is none and holding.guess is none
 }
 
-// A deal clears a player's readiness, and their notes on each habit that it replaces.
+// A deal clears a player's readiness, and their notes on each habit that it replaces. Someone who
+// has left isn't ready.
 fn Game.keeps_seat_of(self, seat: Int, before: Game) -> Bool {
   (was, is_now) = (before.seats[seat], @seats[seat])
   if not @was_dealt_since(before) {
-    return is_now.is_ready == was.is_ready and is_now.crossed_out == was.crossed_out
+    return (is_now.is_ready == was.is_ready or (is_now.has_left and not is_now.is_ready))
+      and is_now.crossed_out == was.crossed_out
   }
 
   not is_now.is_ready
@@ -190,18 +224,20 @@ fn Game.keeps_moves_of(self, seat: Int, before: Game) -> Bool {
     other == spot or holding.choice == some(:fold)
   }
 
-  is_folded = @seats[seat].is_away
+  is_folded = (@seats[seat].is_away or @seats[seat].has_left)
     and moves.choice == some(if others_folded { Choice.stay } else { Choice.fold })
   (moves.choice == was.choice or is_folded)
     and moves.stare == was.stare
     and moves.guess?.habit() == was.guess?.habit()
 }
 
-// Each player says whether they're sitting out, unless their turn has lasted a minute.
+// Each player says whether they're sitting out, unless their turn has lasted a minute or they've
+// just come back.
 pub fn Game.hurries_fairly(self, before: Game, player_id: Str, now: Moment) -> Bool {
   every seat, was in before.seats {
     was.player.id == player_id
       or @seats[seat].is_away == was.is_away
+      or (was.has_left and not @seats[seat].has_left and not @seats[seat].is_away)
       or (@seats[seat].is_away
         and before.hand.seat_to_choose() == seat
         and now - before.waiting_since >= patience)
@@ -235,8 +271,13 @@ pub fn Game.waits_for_everyone(
   now: Moment,
 ) -> Bool {
   has_moved_on = @was_dealt_since(before) or (@is_over and not is_by_host)
-  not has_moved_on or now - before.waiting_since >= patience or before.seats.all(seat => {
-    seat.player.id == player_id or seat.is_ready or seat.is_away or seat.player.regular is not none
+  not has_moved_on or now - before.waiting_since >= patience or before.hand.seats.all(seat => {
+    was = before.seats[seat]
+    was.player.id == player_id
+      or was.is_ready
+      or was.is_away
+      or was.player.regular is not none
+      or @seats[seat].has_left
   })
 }
 

@@ -260,7 +260,7 @@ fn broken_by<E>(
   rule_broken(was, game, user_id, now)
 }
 
-const lasts = "a game lasts until its last hand, or until the host ends it"
+const lasts = "a game ends after its last hand, with too few, or by the host"
 
 test "only the host ends a game early, though anyone may end it after its last hand" {
   expect broken_by("ann", sample_at(:between_hands), game => game.end_early()) is none

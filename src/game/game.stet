@@ -23,10 +23,11 @@ data Seat {
   player: Player,
   is_ready: Bool = false,
   is_away: Bool = false,
+  has_left: Bool = false,
   crossed_out: List<Mark> = [],
 }
 
-fn Seat.is_played_by_house(self) -> Bool { @is_away or @player.regular is not none }
+fn Seat.is_played_by_house(self) -> Bool { @is_away or @has_left or @player.regular is not none }
 
 pub type Game {
   seats: List<Seat>,             // everyone who has been dealt in, in the seating order
@@ -77,8 +78,8 @@ pub type Game {
           and @passes_the_opening(old self)
       }
   }
-  // Only sitting out and hurrying change who sits out.
-  claim every pub method except [timed, set_away, hurry] {
+  // Only sitting out, hurrying and coming back change who sits out.
+  claim every pub method except [timed, set_away, hurry, arrive] {
     every seat, was in old @seats { @seats[seat].is_away == was.is_away }
   }
 
@@ -223,8 +224,8 @@ pub fn Game.get_ready(edit self, seat: Int) {
   claim succeeds == (old @hand).is_over()
 
   // The game does move on once nobody else is to be waited for.
-  claim if succeeds and every other, was in old @seats {
-    other == seat or was.is_ready or was.is_played_by_house()
+  claim if succeeds and every other in old @hand.seats {
+    other == seat or old @seats[other].is_ready or (old @seats[other]).is_played_by_house()
   } {
     @is_over or @was_dealt_since(old self)
   }
@@ -239,7 +240,8 @@ pub fn Game.get_ready(edit self, seat: Int) {
 // Someone has to have asked for the next hand, or an empty table would play on by itself.
 fn Game.move_on_if_ready(edit self) {
   is_wanted = @seats.any(seat => seat.is_ready)
-  if is_wanted and @seats.all(seat => seat.is_ready or seat.is_played_by_house()) { @move_on() }
+  is_agreed = @hand.seats.all(seat => @seats[seat].is_ready or @seats[seat].is_played_by_house())
+  if is_wanted and is_agreed { @move_on() }
 }
 
 pub fn Game.end_early(edit self) {
@@ -255,12 +257,13 @@ fn Game.check_hand_is_over(self) {
   if not @hand.is_over() { fail calls.invalid("This hand has to be played out first.") }
 }
 
-// Judges the guesses, and then deals the next hand, or ends the game after its last.
+// Judges the guesses, and then deals the next hand, or ends the game if there's to be none.
 fn Game.move_on(edit self) {
   proved require @hand.is_over()
 
-  // The game ends just when there's nothing left to deal, and with the habits that were guessed at.
-  claim @is_over == (old @deals_left).is_empty()
+  // The game ends just when there's nothing left to deal or too few to deal to, and with the habits
+  // that were guessed at.
+  claim @is_over == ((old @deals_left).is_empty() or (old self).has_too_few())
   claim if @is_over {
     @habits == old @habits and @past == old @past
   } else {
@@ -307,8 +310,10 @@ fn Game.move_on(edit self) {
     @is_over or @past[@past.size - 1].holdings[spot].guess != some(:right(@habits[seat]))
   }
 
+  is_last = @deals_left.is_empty() or @has_too_few()
   @hand = judged(@hand, @habits)
-  if @deals_left.is_empty() {
+  if is_last {
+    @deals_left.clear()
     @is_over = true
     return
   }
@@ -328,10 +333,16 @@ fn Game.move_on(edit self) {
     )
   }
 
-  seats = List.filled_by(@seats.size, seat => Size(seat))
+  seats = seats_taken(@seats)
   opener = seats.find_where(seat => seat > @hand.seats[@hand.opener]) else 0
   next = dealt(draws, @habits, seats, opener)
   @past.push(replace(edit @hand, next))
+}
+
+fn Game.has_too_few(self) -> Bool { seats_taken(@seats).size + @newcomers.size < 2 }
+
+fn seats_taken(seats: [Seat]) -> List<Size> {
+  List.filled_by(seats.size, seat => Size(seat)).filter(seat => not seats[seat].has_left)
 }
 
 // A note about a habit goes when the habit does.

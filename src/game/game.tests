@@ -12,7 +12,9 @@ pub fn sample() -> Game {
   Game(players(["ann", "bo", "cy"]), luck, Moment.epoch())
 }
 
-pub fn at_table(game: Game) -> List<Player> { game.players() + game.newcomers }
+pub fn at_table(game: Game) -> List<Player> {
+  game.seats.filter(seat => not seat.has_left).map(seat => seat.player) + game.newcomers
+}
 
 pub fn play_out(edit game: Game, choice: Choice = :stay) {
   while game.hand.seat_to_choose() is some(seat) { game.choose(seat, choice) }
@@ -20,7 +22,7 @@ pub fn play_out(edit game: Game, choice: Choice = :stay) {
 
 pub fn next_hand(edit game: Game) {
   play_out(edit game)
-  for seat in copy game.hand.seats { game.get_ready(seat) }
+  for seat in game.hand.seats.filter(seat => not game.seats[seat].has_left) { game.get_ready(seat) }
 }
 
 test "an ear twitches when its habit fits the cards" {

@@ -1,4 +1,4 @@
-// Keeping a game moving when a seat is a regular's, or its player has wandered off.
+// Keeping a game moving when a seat is a regular's, or its player has wandered off or left.
 part of game
 
 // The house waits this long before it moves for a seat, so that people can follow along.
@@ -65,7 +65,8 @@ pub fn Game.take_house_turn(edit self) {
 
   // A regular goes by what a person in their seat would see, and by their own whim in this hand.
   claim if (old @hand).turn() is some(spot)
-      and old @seats[@hand.seats[spot]].player.regular is some(regular) {
+      and old @seats[@hand.seats[spot]].player.regular is some(regular)
+      and not old @seats[@hand.seats[spot]].has_left {
     seen = (old self).sight(old @hand.seats[spot])
     (was, made) = (old @hand.holdings[spot], @hand.holdings[spot])
     made.stare == (if was.stare is none { regulars.stare(seen, was.whim) } else { was.stare })
@@ -75,6 +76,7 @@ pub fn Game.take_house_turn(edit self) {
 
   seat = @house_turn() else panic("it's only called at house_time")
   spot = @spot_of(seat)
+  if @seats[seat].has_left { return @hand.choose(spot, :fold) }
   regular = @seats[seat].player.regular else return @hand.choose(spot, :fold)
   (seen, whim) = (@sight(seat), @hand.holdings[spot].whim)
   if @hand.holdings[spot].stare is none { @hand.holdings[spot].stare = regulars.stare(seen, whim) }

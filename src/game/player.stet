@@ -19,6 +19,16 @@ pub fn Player.joining(self, seated: [Player]) -> Player {
   Player { ..self, name: numbered(@name, lowest_free_number(@name, seated)) }
 }
 
+// The same during a game, in which everyone who has been dealt in keeps their name.
+pub fn Player.joining_game(self, seated: [Player], dealt_in: [Player]) -> Player {
+  claim result.id == @id and result.regular == @regular
+  claim is_free(result.name, seated)
+  claim every other in dealt_in { other.id == @id or not is_same_name(result.name, other.name) }
+
+  name = dealt_in.first_where(other => other.id == @id)?.name else @name
+  Player { ..self, name }.joining(seated + dealt_in.filter(other => other.id != @id))
+}
+
 fn lowest_free_number(name: Str, seated: [Player]) -> Int {
   claim result >= 2 and is_free(numbered(name, result), seated)
   claim every lower in 2..result { not is_free(numbered(name, lower), seated) }

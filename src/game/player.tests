@@ -27,6 +27,15 @@ test "a name that's taken gets the lowest number that's free, after the whole of
   expect seated_as(["You", " YOU", "you 2", "your"]) == ["You 2", " YOU 3", "you 2 2", "your"]
 }
 
+test "a leaver's name stays theirs, unless it dates from before names had to differ" {
+  (ann, sam) = (Player { id: "1", name: "Ann" }, Player { id: "2", name: "Sam" })
+  (other_sam, second) = (Player { id: "3", name: "Sam" }, Player { id: "3", name: "Sam 2" })
+  expect other_sam.joining_game([ann], [ann, sam]) == second
+  expect other_sam.joining_game([ann], [ann, second]) == second
+  expect sam.joining_game([ann, second], [ann, sam, second]) == sam
+  expect other_sam.joining_game([ann, sam], [ann, sam, other_sam]) == second
+}
+
 type Spacing = tight | padded | spread
 data Typed { is_you: Bool, is_loud: Bool, spacing: Spacing, number: Int? }
 

@@ -10,8 +10,12 @@ pub spec fn Game.is_alike_for(self, other: Game, me: Int) -> Bool {
     and (not @is_over or @habits == other.habits)
     and @waiting_since == other.waiting_since
     and (every seat in 0..@seats.size { seats_alike(@seats[seat], other.seats[seat], seat == me) })
-    and @hand.is_alike_for(other.hand, me)
+    and (if @hand.has(me) { @hand.is_alike_for(other.hand, me) } else { @has_same_results(other) })
     and pasts_alike(@past, other.past, @seats.size, me)
+}
+
+spec fn Game.has_same_results(self, other: Game) -> Bool {
+  @is_over and if @chips() returns first and other.chips() returns second { first == second }
 }
 
 // What anyone may know: who has come and gone, and how far the game has got.
@@ -24,7 +28,10 @@ spec fn Game.is_alike_for_anyone(self, other: Game) -> Bool {
     and @hand.seats == other.hand.seats
     and @hand.is_over() == other.hand.is_over()
     and @seats.size == other.seats.size
-    and every seat in 0..@seats.size { @seats[seat].player == other.seats[seat].player }
+    and every seat in 0..@seats.size {
+      @seats[seat].player == other.seats[seat].player
+        and @seats[seat].has_left == other.seats[seat].has_left
+    }
 }
 
 spec fn seats_alike(a: Seat, b: Seat, is_mine: Bool) -> Bool {
@@ -61,7 +68,7 @@ pub proof fn sight_keeps_secrets(a: Game, b: Game, me: Int) {
   require a.is_alike_for(b, me)
   claim if a.sight(me) returns first and b.sight(me) returns second { identical(first, second) }
 
-  same_hand(a.hand, b.hand, a.past.size + 1, [], me)
+  if a.hand.has(me) { same_hand(a.hand, b.hand, a.past.size + 1, [], me) }
   same_past(a.past, b.past, a.seats.size, me)
   same_chips(a, b, me)
 }
@@ -70,7 +77,7 @@ proof fn same_chips(a: Game, b: Game, me: Int) {
   require a.is_alike_for(b, me)
   claim if a.chips() returns first and b.chips() returns second { first == second }
 
-  same_gains(a.hand, b.hand, me)
+  if a.hand.has(me) { same_gains(a.hand, b.hand, me) }
 }
 
 proof fn same_past(a: [Hand], b: [Hand], seats: Size, me: Int) {
@@ -91,12 +98,14 @@ proof fn same_hand(a: Hand, b: Hand, number: Int, old_habits: [Int], me: Int) {
   same_winnings(a, b, me)
 }
 
-// The same for any user. Someone with no cards may know only what anyone may.
+// The same for any user. Until the game is over, someone who has left or has no cards may know only
+// what anyone may.
 pub spec fn Game.looks_alike_to(self, other: Game, user_id: Str) -> Bool {
   opaque
 
   @is_alike_for_anyone(other) and every seat in 0..@seats.size {
-    @seats[seat].player.id != user_id or @is_alike_for(other, seat)
+    may_look = @is_over or (@hand.has(seat) and not @seats[seat].has_left)
+    @seats[seat].player.id != user_id or not may_look or @is_alike_for(other, seat)
   }
 }
 

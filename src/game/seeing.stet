@@ -8,20 +8,34 @@ pub fn Game.sight(self, me: Int) -> Sight {
 
   // They're shown just the hands that they were dealt into, each as it is.
   claim every seen in result.past { is_one_of(seen, @past, me) }
-  claim shows_truly(result.hand, @hand, me) and result.hand.number == @past.size + 1
+  claim if @hand.has(me) {
+    shows_truly(result.hand, @hand, me) and result.hand.number == @past.size + 1
+  } else {
+    is_one_of(result.hand, @past, me)
+  }
+
   claim every index, hand in @past {
-    not hand.has(me) or any seen in result.past { seen.number == index + 1 }
+    not hand.has(me)
+      or result.hand.number == index + 1
+      or any seen in result.past { seen.number == index + 1 }
   }
 
   claim result.me == me
+
+  var past = seen_hands(@past, me)
+  hand = if @hand.has(me) {
+    seen_hand(@hand, @hand_number(), [], me)
+  } else {
+    past.pop() else panic("every seat has been dealt in")
+  }
 
   Sight {
     me,
     length: @length(),
     is_over: @is_over,
-    seats: seen_seats(@seats, @chips(), if @is_over { @habits } else { none }),
-    past: seen_hands(@past, me),
-    hand: seen_hand(@hand, @hand_number(), [], me),
+    seats: seen_seats(@seats, @chips(), @hands_dealt(), if @is_over { @habits } else { none }),
+    past,
+    hand,
     crossed_out: @seats[me].crossed_out,
   }
 }
@@ -47,13 +61,27 @@ spec fn shows_truly(seen: SeenHand, hand: Hand, me: Int) -> Bool {
   }
 }
 
-fn seen_seats(seats: [Seat], chips: [Int], last_habits: List<Habit>?) -> List<SeenSeat> {
+// By seat.
+fn Game.hands_dealt(self) -> List<Int> {
+  List.filled_by(@seats.size, seat => {
+    @past.count(hand => hand.has(seat)) + if @hand.has(seat) { 1 } else { 0 }
+  })
+}
+
+fn seen_seats(
+  seats: [Seat],
+  chips: [Int],
+  hands: [Int],
+  last_habits: List<Habit>?,
+) -> List<SeenSeat> {
   List.filled_by(seats.size, seat => SeenSeat {
     name: seats[seat].player.name,
     chips: chips[seat],
+    hands: hands[seat],
     is_ready: seats[seat].is_ready,
     is_regular: seats[seat].player.regular is not none,
     is_away: seats[seat].is_away,
+    has_left: seats[seat].has_left,
     last_habit: last_habits.map(habits => habits[seat]),
   })
 }

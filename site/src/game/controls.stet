@@ -50,7 +50,8 @@ view HurryButton(sight: Sight, hand_id: HandId) {
 
 fn awaited(sight: Sight) -> List<Text> {
   if sight.hand.turn is some(seat) { return [sight.seats[seat].name] }
-  sight.seats
-    .filter(seat => not (seat.is_ready or seat.is_away or seat.is_regular))
+  sight.hand.order.sorted()
+    .map(seat => sight.seats[seat])
+    .filter(seat => not (seat.is_ready or seat.is_away or seat.has_left or seat.is_regular))
     .map(seat => seat.name)
 }

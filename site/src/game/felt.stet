@@ -11,7 +11,7 @@ pub view Felt(sight: Sight, hand_id: HandId) {
   live may_stare = not sight.hand.is_over() and sight.hand.holdings[sight.me].stare is none
 
   <section class="felt dark" aria-label="The table">
-    if sight.past.last() is some(previous) {
+    if sight.past.last() is some(previous) and previous.number == sight.hand.number - 1 {
       for i, verdict in guesses.verdicts(sight, previous) key i {
         <p class="verdict" role="status">{verdict}</p>
       }

@@ -13,7 +13,10 @@ import ./exhibits { Exhibits }
 import ./words
 
 pub view Notebook(sight: Sight, hand_id: HandId) {
-  var subject = sight.rivals()[0]
+  var picked = sight.rivals()[0]
+
+  // Whoever was picked may not be in this hand.
+  live subject = if sight.hand.holdings.has(@picked) { @picked } else { sight.rivals()[0] }
 
   <aside class="card notebook" aria-label="Your notebook">
     <h2>"Your notebook"</h2>
@@ -22,7 +25,7 @@ pub view Notebook(sight: Sight, hand_id: HandId) {
       aria-label="Whose ear"
       items={sight.rivals() + [sight.me]}
       selected={@subject}
-      on.select={@subject = value}
+      on.select={@picked = value}
     >
       view label(seat) {
         <Hare seat={seat} ears={if seat == sight.me { Ears.hidden } else { Ears.still }}/>

@@ -54,6 +54,7 @@ table ear_label(ears: Ears) -> Str {
 
 fn doing(sight: Sight, seat: Int) -> Text {
   holding = sight.hand.holdings[seat]
+  if sight.seats[seat].has_left { return "Has left" }
   if sight.seats[seat].is_ready { return "Ready" }
   if holding.winnings > 0 { return "Won {holding.winnings}" }
   if sight.seats[seat].is_away { return "Sitting out" }

@@ -25,9 +25,11 @@ fn outcome_of(winnings: [Int]) -> Text {
   seats = ["Ann", "Bo"].map(name => SeenSeat {
     name,
     chips: 50,
+    hands: 2,
     is_ready: false,
     is_regular: false,
     is_away: false,
+    has_left: false,
     last_habit: none,
   })
 

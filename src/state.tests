@@ -139,6 +139,29 @@ test "a game isn't moved to another table, or dealt to anyone but those at its o
   expect not is_allowed_in_play(current => current.games.put("next", Private("1", game.sample())))
 }
 
+test "nobody leaves a game and keeps their seat at its table" {
+  var left = game.sample()
+  left.leave("cy")
+  expect not is_allowed_in_play(current => current.games.put("game", Private("1", left)))
+  expect is_allowed_in_play(current => {
+    current.games.put("game", Private("1", left))
+    current.tables.put("1", in_play(["ann", "bo", "di"]))
+  })
+}
+
+test "nobody sits down under the name of someone who has left the game" {
+  var left = game.sample(), before = State {}
+  left.leave("cy")
+  before.tables.insert("1", in_play(["ann", "bo"]))
+  before.games.insert("game", Private("1", left))
+  (name, is_free) = each(("CY", false), ("CY 2", true))
+  seated = players(["ann", "bo"]) + [Player { id: "di", name }]
+  var after = copy before, tx = saved_state.fake_tx("di", Moment.epoch())
+  after.tables.put("1", CardTable { ..in_play([]), players: seated })
+  saved_state.run_rules(before, after, edit tx)
+  expect (tx.broken_rule is none) == is_free
+}
+
 // Returns the rule that `user_id` would break by saving `game` in place of `was`. Either may be
 // none, for a game that's new or is cleared away. The first player is the table's host.
 pub fn rule_broken(was: Game?, game: Game?, user_id: Str, now: Moment) -> Text? {

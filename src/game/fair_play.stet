@@ -24,8 +24,9 @@ pub fn Game.is_unplayed(self) -> Bool {
 // Whether those in a game that's under way, or waiting to join it, are those at its table.
 pub fn Game.is_played_at(self, seated: [Player]) -> Bool {
   present = @seats.filter(seat => not seat.has_left).map(seat => seat.player) + @newcomers
-  present.all(player => seated.has(player))
-    and (present.size == seated.size or not @has_habit_to_spare())
+  present.all(player => seated.has(player)) and seated.all(player => {
+    present.has(player) or (@seat_of(player.id) is none and not @has_habit_to_spare())
+  })
 }
 
 // A seat stays its player's, or they'd see their own ears. A new one brings its chips, so it's only

@@ -1,6 +1,7 @@
 // Whole games of generated moves, legal or not, beside a plain model of the chips. After those come
 // changes that no move can make, which `State.rules` has to refuse.
 import random
+import ../../share/evidence
 import ../../share/habits { Cards }
 import ../state { rule_broken }
 import ./luck { Whim }
@@ -18,7 +19,7 @@ fn drawn_luck(edit rng: random.Rng) -> Luck {
     }))
   }
 
-  Luck { habits: List.filled_by(6, _ => Habit.all[rng.below(12)]), deals }
+  Luck { habits: List.filled_by(78, _ => Habit.all[rng.below(12)]), deals }
 }
 
 fn drawn_whim(edit rng: random.Rng) -> Whim {
@@ -29,28 +30,55 @@ fn drawn_whim(edit rng: random.Rng) -> Whim {
   }
 }
 
-type Kind = stay | fold | stare | guess | cross_out | set_away | hurry | get_ready
+type Kind = stay | fold | stare | guess | cross_out | set_away | hurry | get_ready | come_or_go
 
 data Step { seat: Int, kind: Kind, target: Size, habit: Habit }
 
-fn drawn_step(edit rng: random.Rng, seats: SeatCount) -> Step {
+// People come and go only if the table `is_busy`.
+fn drawn_step(edit rng: random.Rng, game: Game, is_busy: Bool) -> Step {
+  kinds = Kind.all.filter(kind => kind is not :come_or_go or (is_busy and rng.chance(0.3)))
   Step {
-    seat: rng.below(seats),
-    kind: Kind.all[rng.below(Kind.all.size)],
-    target: rng.below(7),
+    seat: game.hand.seats[rng.below(game.hand.seats.size)],
+    kind: kinds[rng.below(kinds.size)],
+    target: rng.below(game.seats.size + 5),
     habit: Habit.all[rng.below(12)],
   }
+}
+
+// Who comes or goes in this step. It's never the host, who has the first seat.
+fn visitor(game: Game, step: Step) -> Player {
+  if 0 < step.target < game.seats.size { return game.seats[step.target].player }
+  regular = Regular.all.get(Int(step.habit))
+    else return Player { id: step.habit.name, name: step.habit.name }
+  Player.of(regular)
+}
+
+fn come_or_go(edit game: Game, player: Player) {
+  if at_table(game).has(player) { return game.leave(player.id) }
+  if at_table(game).size < 6 { game.arrive(player) }
+}
+
+// Whose change it is. The host seats the regulars, and removes some of those who go.
+fn mover(game: Game, step: Step) -> Text {
+  if step.kind is not :come_or_go {
+    return if game.house_time() is none { game.seats[step.seat].player.id } else { "" }
+  }
+
+  player = visitor(game, step)
+  is_removed = step.seat == 0 and at_table(game).has(player)
+  if is_removed or player.regular is not none { "0" } else { player.id }
 }
 
 // Returns the message if the step is refused.
 fn take_step(edit game: Game, step: Step, now: Moment) -> Text? {
   Step { seat, kind, target, habit } = step
-  if game.house_time() is not none {
+  if game.house_time() is not none and kind is not :come_or_go {
     game.timed(now, current => current.take_house_turn())
     return none
   }
 
-  if game.seats[seat].player.regular is not none { return none }
+  is_person = game.seats[seat].player.regular is none and not game.seats[seat].has_left
+  if not is_person and kind is not :come_or_go { return none }
   game.timed(now, current => match kind {
     :stay => current.choose(seat, :stay)
     :fold => current.choose(seat, :fold)
@@ -60,6 +88,7 @@ fn take_step(edit game: Game, step: Step, now: Moment) -> Text? {
     :set_away => current.set_away(seat, target == 0)
     :hurry => current.hurry(seat, now)
     :get_ready => current.get_ready(seat)
+    :come_or_go => come_or_go(edit current, visitor(current, step))
   }) catch refusal {
     return refusal.message
   }
@@ -76,7 +105,8 @@ fn drawn_players(edit rng: random.Rng, seats: SeatCount) -> List<Player> {
 }
 
 // What a seat gains in a finished hand, worked out from the rules as the page states them.
-fn model_gain(hand: Hand, me: Int) -> Int {
+fn model_gain(hand: Hand, my_seat: Size) -> Int {
+  me = hand.seats.find(my_seat) else return 0
   seats = hand.holdings.size
   in_turn = List.filled_by(seats, i => (hand.opener + i) % seats)
   stayers = in_turn.filter(seat => hand.holdings[seat].choice == some(:stay))
@@ -89,9 +119,10 @@ fn model_gain(hand: Hand, me: Int) -> Int {
 
   for seat, holding in hand.holdings {
     if holding.stare is some(stare) {
-      won = if stare.bet.fits(hand.holdings[stare.target].cards) { 2 } else { -3 }
+      target = hand.seats.find(stare.target) else panic("they weren't dealt in")
+      won = if stare.bet.fits(hand.holdings[target].cards) { 2 } else { -3 }
       if seat == me { gain += won }
-      if stare.target == me { gain -= won }
+      if target == me { gain -= won }
     }
 
     from_each = match holding.guess {
@@ -106,31 +137,98 @@ fn model_gain(hand: Hand, me: Int) -> Int {
   gain
 }
 
-test "any game keeps the rules, ends, and pays what the model does" (seed: u32, seats: SeatCount) {
+test "any game keeps the rules, ends, and pays what the model does" (
+  seed: u32,
+  seats: SeatCount,
+  is_busy: Bool,
+) {
   set_time_limit(2m)
   var rng = random.new(seed), now = Moment.epoch()
   players = drawn_players(edit rng, seats)
   var game = Game(players, drawn_luck(edit rng), now)
+  var seated_at_deals = [players].list()
   while not game.is_over {
-    (before, step) = (copy game, drawn_step(edit rng, seats))
+    (before, step) = (copy game, drawn_step(edit rng, game, is_busy))
     now += 10s
     if take_step(edit game, step, now) is not none { expect game == before }
     if game == before { continue }
-    mover = if before.house_time() is none { players[step.seat].id } else { "" }
-    expect rule_broken(before, game, mover, now) is none
+    expect rule_broken(before, game, mover(before, step), now) is none
+    if game.hand_number() == before.hand_number() { continue }
+    seated_at_deals.push(at_table(before).filter(player => {
+      step.kind is not :come_or_go or player != visitor(before, step)
+    }))
   }
 
   hands = game.past + [game.hand]
-  expect hands.size == 12
-  expect game.chips() == List.filled_by(seats, seat => 50 + hands.sum(it => model_gain(it, seat)))
+  expect hands.size == 12 or (is_busy and at_table(game).size < 2)
+  expect game.chips()
+    == List.filled_by(game.seats.size, seat => 50 + hands.sum(it => model_gain(it, seat)))
+
+  // Everyone has one seat, in the order that they were first dealt in, and sees just their hands.
+  var order = List<Player>()
+  for player in seated_at_deals.flat_map(seated => seated) {
+    if not order.has(player) { order.push(player) }
+  }
+
+  expect game.players() == order
+  for seat, player in order {
+    theirs = List.filled_by(hands.size, i => i + 1).filter(n => seated_at_deals[n - 1].has(player))
+    sight = game.sight(seat)
+    expect sight.finished_hands().map(hand => hand.number) == theirs
+    expect game.sight(0).seats[seat].hands == theirs.size
+  }
+}
+
+test "whoever comes and goes, the notebook's evidence is all of the active habit" (
+  seed: u32,
+  seats: SeatCount,
+) {
+  set_time_limit(2m)
+  var rng = random.new(seed), now = Moment.epoch()
+  var game = Game(drawn_players(edit rng, seats), drawn_luck(edit rng), now)
+  var first_hands = List.filled(78, 1)  // with each seat's active habit
+  while not game.is_over {
+    var step = drawn_step(edit rng, game, is_busy: true)
+    if step.kind is :guess and rng.chance(0.3) { step.habit = game.habits[step.seat] }
+    (number, habits) = (game.hand_number(), copy game.habits)
+    now += 10s
+    _ = take_step(edit game, step, now)
+    if game.hand_number() == number { continue }
+    for seat, habit in habits {
+      if game.habits[seat] != habit { first_hands[seat] = number + 1 }
+    }
+
+    for me in game.hand.seats {
+      sight = game.sight(me)
+      for rival in sight.rivals() {
+        shared = game.past[first_hands[rival] - 1..].filter(it => it.has(me) and it.has(rival))
+        held = shared.map(hand => hand.holdings[hand.spot_of(rival) else never].cards)
+        for twitched in [true, false] {
+          expect evidence.cards_by_ear(sight, rival, twitched)
+            == held.filter(cards => game.habits[rival].fits(cards) == twitched)
+        }
+      }
+    }
+  }
+}
+
+// Draws again each rival's whim in this hand, and the habit that `me` would get by naming theirs.
+fn redraw_around(edit game: Game, me: Int, edit rng: random.Rng) {
+  for spot, seat in copy game.hand.seats {
+    if seat != me { game.hand.holdings[spot].whim = drawn_whim(edit rng) }
+    if seat == me and not game.deals_left.is_empty() {
+      game.deals_left[0][spot].shift = 1 + rng.below(11)
+    }
+  }
 }
 
 // The two games differ in one player's habits, from the first to the last, and in all their rivals'
-// whims. That player may be in any seat, and may be a regular.
+// whims. That player may be in any seat, may be a regular, and may leave and come back.
 test "nothing that a player sees or is refused depends on their habit, until they name it" (
   seed: u32,
   seats: SeatCount,
   other_habit: Habit,
+  is_busy: Bool,
 ) {
   set_time_limit(2m)
   var rng = random.new(seed), now = Moment.epoch()
@@ -141,32 +239,27 @@ test "nothing that a player sees or is refused depends on their habit, until the
   // If the first habit is the same, it can be named in both games, and then they differ in the
   // next.
   if rng.chance(0.5) { luck.habits[me] = other_habit }
-  for edit deal in luck.deals { deal[me].shift = 1 + rng.below(11) }
-  for edit deal in luck.deals {
-    for seat, edit draw in deal {
-      if seat != me { draw.whim = drawn_whim(edit rng) }
-    }
-  }
-
   var second = Game(players, luck, now)
 
   while not first.is_over {
+    redraw_around(edit second, me, edit rng)
     expect first.sight(me) == second.sight(me)
-    var step = drawn_step(edit rng, seats)
+    var step = drawn_step(edit rng, first, is_busy)
     if step.seat == me and rng.chance(0.5) { step.habit = first.habits[me] }
     now += 10s
     turn = first.house_turn()
     refusal = take_step(edit first, step, now)
-    if turn is some(rival) and rival != me {
+    if turn is some(rival) and rival != me and step.kind is not :come_or_go {
       // A regular reacts to the ear, as they're meant to, so they make the same moves in both.
-      moves = Holding { ..first.hand.holdings[rival], whim: second.hand.holdings[rival].whim }
-      second.timed(now, game => { game.hand.holdings[rival] = moves })
+      spot = first.spot_of(rival)
+      moves = Holding { ..first.hand.holdings[spot], whim: second.hand.holdings[spot].whim }
+      second.timed(now, game => { game.hand.holdings[spot] = moves })
     } else {
       expect take_step(edit second, step, now) == refusal
     }
 
     // A guess that's right in just one game shows nothing while it's sealed, but mustn't be judged.
-    guessed = first.hand.holdings[me].guess?.habit()
+    guessed = first.guess_of(me)?.habit()
     if not first.is_over and (guessed == first.habits[me]) != (guessed == second.habits[me]) {
       expect first.sight(me) == second.sight(me)
       first.guess(me, none)
@@ -177,19 +270,24 @@ test "nothing that a player sees or is refused depends on their habit, until the
   // The end tells them their last habit, and nothing more.
   var last = second.sight(me)
   last.seats[me].last_habit = first.habits[me]
-  expect last == first.sight(me) and last.hand.number == 12
+  expect last == first.sight(me) and (is_busy or last.hand.number == 12)
 }
 
 // The same game, with all that's hidden from `me` in this hand drawn again, apart from their own
-// whim. So is every whim of the hands before it.
+// whim. So is every whim of the hands before it, and every ear of those that they missed.
 fn redrawn(game: Game, me: Int, edit rng: random.Rng) -> Game {
   var other = copy game
   other.deals_left = drawn_luck(edit rng).deals[..game.deals_left.size]
   for edit hand in other.past {
-    for edit holding in hand.holdings { holding.whim = drawn_whim(edit rng) }
+    was_missed = not hand.has(me)
+    for edit holding in hand.holdings {
+      holding.whim = drawn_whim(edit rng)
+      if was_missed { holding.twitches = rng.chance(0.5) }
+    }
   }
 
-  for seat, edit holding in other.hand.holdings {
+  for spot, edit holding in other.hand.holdings {
+    seat = game.hand.seats[spot]
     if seat != me { holding.whim = drawn_whim(edit rng) }
     habit = Habit.all[rng.below(12)]
     cards = if seat == me { holding.cards } else { Cards(1 + rng.below(10), 1 + rng.below(10)) }
@@ -204,6 +302,7 @@ fn redrawn(game: Game, me: Int, edit rng: random.Rng) -> Game {
 test "a regular's moves don't depend on anything that's hidden from their seat" (
   seed: u32,
   seats: SeatCount,
+  is_busy: Bool,
 ) {
   set_time_limit(2m)
   var rng = random.new(seed), players = drawn_players(edit rng, seats), now = Moment.epoch()
@@ -212,20 +311,21 @@ test "a regular's moves don't depend on anything that's hidden from their seat" 
   while not game.is_over {
     now += 10s
     seat = game.house_turn() else {
-      _ = take_step(edit game, drawn_step(edit rng, seats), now)
+      _ = take_step(edit game, drawn_step(edit rng, game, is_busy), now)
       continue
     }
 
+    spot = game.spot_of(seat)
     var other = redrawn(game, seat, edit rng), on_a_whim = copy game
-    on_a_whim.hand.holdings[seat].whim = drawn_whim(edit rng)
+    on_a_whim.hand.holdings[spot].whim = drawn_whim(edit rng)
     game.timed(now, current => current.take_house_turn())
     other.take_house_turn()
-    (made, other_made) = (game.hand.holdings[seat], other.hand.holdings[seat])
+    (made, other_made) = (game.hand.holdings[spot], other.hand.holdings[spot])
     expect Holding { ..other_made, twitches: made.twitches } == made
 
     // Their own whim decides their stare, and nothing else.
     on_a_whim.take_house_turn()
-    expect Holding { ..on_a_whim.hand.holdings[seat], whim: made.whim, stare: made.stare } == made
+    expect Holding { ..on_a_whim.hand.holdings[spot], whim: made.whim, stare: made.stare } == made
   }
 }
 
@@ -462,4 +562,81 @@ test "a guess isn't judged early, falsely or not at all, even in the last hand" 
 
     expect broken == rule
   }
+}
+
+// ## Cheats by coming and going
+
+const di = Player { id: "di", name: "di" }
+
+// The sample game between hands, with room for Di.
+fn sample_with_room() -> Game {
+  var game = sample_at(:between_hands)
+  game.habits.extend([Habit.odd, :even])
+  for edit deal in game.deals_left { deal.push(Draw { cards: Cards(5, 6) }) }
+  game
+}
+
+test "nobody gets chips before a deal, twice, or without having waited" {
+  rule = "a game keeps its table, and each player their seat"
+  var was = sample_with_room()
+  expect broken_by("di", was, game => game.seats.push(Seat { player: di })) == rule
+
+  was.leave("cy")
+  was.newcomers.push(was.seats[2].player)
+  expect broken_by("ann", was, game => game.move_on()) == rule
+}
+
+test "a hand isn't dealt to a leaver, without a newcomer, or to one player" {
+  rule = "a hand is dealt to just those who have a seat"
+  var was = sample_with_room()
+  was.leave("cy")
+  was.arrive(di)
+  expect broken_by("ann", was, game => game.move_on()) is none
+  expect broken_by("ann", was, game => {
+    game.move_on()
+    game.hand.seats = [0, 1, 2]
+  }) == rule
+
+  expect broken_by("ann", sample_with_room(), game => {
+    game.move_on()
+    for seat in 1..3 { game.seats[seat].has_left = true }
+    game.hand = Hand { opener: 0, seats: [0], holdings: game.hand.holdings[..1] }
+  }) == rule
+}
+
+test "a guest ends a game early only if nobody would have a rival" {
+  var was = sample_with_room()
+  was.leave("cy")
+  expect broken_by("bo", was, game => game.end_early()) == lasts
+  was.get_ready(0)
+  expect broken_by("bo", was, game => game.leave("bo")) is none
+}
+
+test "only the host decides that another comes or goes, and can't bring a person back" {
+  var was = sample_with_room()
+  was.arrive(di)
+  was.leave("cy")
+  for (mover_id, is_host) in [("ann", true), ("mal", false)] {
+    for id in ["bo", "di"] {
+      var game = copy was
+      game.leave(id)
+      expect game.comes_and_goes_fairly(was, mover_id, is_host) == is_host
+    }
+
+    for player in [was.seats[2].player, Player { id: "ed", name: "ed" }, Player.of(:hazel)] {
+      var game = copy was
+      game.arrive(player)
+      expect game.comes_and_goes_fairly(was, mover_id, is_host)
+        == (is_host and player.regular is not none)
+    }
+  }
+}
+
+test "someone who has left or is waiting doesn't play, deal or hurry, even as the host" {
+  rule = "only those in a hand play it, or the house on its turn"
+  var was = sample_with_room()
+  was.arrive(di)
+  for id in ["bo", "ann"] { was.leave(id) }
+  expect broken_by("bo", was, game => game.guess(1, :pair)) == rule
+  expect broken_by(each("ann", "bo", "di"), was, game => game.move_on()) == rule
 }

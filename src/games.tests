@@ -33,14 +33,25 @@ pub fn Party.tab(self, seat: Int) -> BrowserTab { @people[seat].open_tab("/table
 
 pub fn Party.play_out(self, choice: Choice = :stay) {
   while @sight(0).hand.turn is some(seat) {
-    @people[seat].send(Server.playing.choose(@hand(), choice))
+    if is_up_to_them(@sight(0), seat) {
+      @people[seat].send(Server.playing.choose(@hand(), choice))
+    } else {
+      scenarios.wait(3s)
+    }
   }
 }
 
+// A party's people may have left, or be waiting, and the house takes some turns.
 pub fn Party.next_hand(self) {
   @play_out()
-  hand = @hand()
-  for person in @people { person.send(Server.playing.get_ready(hand)) }
+  (hand, sight) = (@hand(), @sight(0))
+  for seat in sight.hand.order.sorted().filter(it => is_up_to_them(sight, it)) {
+    @people[seat].send(Server.playing.get_ready(hand))
+  }
+}
+
+fn is_up_to_them(sight: Sight, seat: Int) -> Bool {
+  not sight.seats[seat].has_left and not sight.seats[seat].is_regular
 }
 
 test "in a whole game, each ear twitches just as its habit says, and every chip is kept" {
@@ -290,6 +301,66 @@ test "the results rank the players, share a place in a tie, and tell every habit
     habits = party.sight(0).seats.filter_map(seat => seat.last_habit)
     expect tab.texts(css(".habit"))
       == [2, 0, 1].map(seat => "Last habit: twitching on {habits[seat].condition}")
+  })
+}
+
+test "the results have everyone who was dealt in, with those who left last and unplaced"
+    with test_tabs {
+  set_time_limit(2m)
+  play(() => {
+    people = people_named(["Ann", "Bo", "Cy", "Sam", "Gus", "Sam"])
+    party = Party { table_id: table_for(people[..4]), people: people[..4] }
+    (ann, id) = (people[0], party.table_id)
+    for _ in 0..2 { ann.send(Server.seats.add_regular(id)) }
+    ann.send(Server.games.start(id, :short))
+    old_code = code_of(ann, id)
+    expect people[4].send(Server.seats.join(old_code)) fails e and e.message.contains("All 6 seats")
+
+    // The others lose a stare at Sam in every hand, so he has the most chips.
+    for _ in 1..=10 {
+      bet = if playing.own_cards(party, 3).total() % 2 == 1 { Habit.even } else { Habit.odd }
+      for person in people[..3] {
+        person.send(Server.playing.stare(party.hand(), Stare { target: 3, bet }))
+      }
+
+      party.next_hand()
+    }
+
+    ann.send(Server.seats.remove(id, id_in_seat(ann, id, 3)))
+    expect people[3].send(Server.seats.join(old_code)) fails e and e.kind is :not_found
+    _ = people[5].send(Server.seats.join(code_of(ann, id)))
+    party.next_hand()
+    expect party.sight(0).hand.order.sorted() == [0, 1, 2, 4, 5, 6]
+    Party { ..party, people: people + [copy people[5]] }.next_hand()
+
+    last = party.sight(0)
+    expect last.is_over and last.seats.sum(seat => seat.chips) == 350
+    expect last.seats.max_by(seat => seat.chips)?.name == "Sam"
+    tab = party.tab(0)
+    (names, places) = (tab.texts(css(".standings strong")), tab.texts(css(".place")))
+    hands = tab.texts(css(".hands-played"))
+    expect names.size == 7 and (names[6], places[6], hands[6]) == ("Sam", "Left", "11 hands")
+    expect places[0] == "1st" and places[..6].all(place => place[0].is_digit())
+    expect hands[names.find("Sam 2") else never] == "1 hand" and tab.count(css(".habit")) == 7
+    expect not tab.is_visible("Sam won the game")
+  })
+}
+
+test "a player who is left alone wins at the next deal, and a leaver can come and see that"
+    with test_tabs {
+  play(() => {
+    party = party_of(["ann", "bo"])
+    (ann, bo, id) = (party.people[0], party.people[1], party.table_id)
+    party.play_out(:fold)
+    bo.send(Server.seats.leave(id))
+    tab = party.tab(0)
+    expect tab.count(css(".habit")) == 0
+    tab.click("Next hand")
+    expect tab.is_visible("You won the game") and tab.texts(css(".place")) == ["1st", "Left"]
+    expect tab.texts(css(".final-chips")) == ["49 chips", "51 chips"]
+
+    _ = bo.send(Server.seats.join(code_of(ann, id)))
+    expect party.tab(1).texts(css(".place")) == ["1st", "Left"]
   })
 }
 

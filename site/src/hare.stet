@@ -3,8 +3,11 @@
 // A player's own ears are under a hat.
 pub type Ears = still | twitching | hidden
 
+// This is how many hare.css has. A game may have more seats, as people come and go.
+const furs = 6
+
 pub view Hare(seat: Int, ears: Ears = :still) {
-  <svg class="hare fur-{seat}" viewBox="0 0 120 140" aria-hidden="true">
+  <svg class="hare fur-{seat % furs}" viewBox="0 0 120 140" aria-hidden="true">
     if ears is :twitching {
       <path class="flutter" d="M76 14q5-6 12-7M80 24q3-4 8-5M110 62q5-4 7-11"/>
     }

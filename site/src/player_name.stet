@@ -10,15 +10,20 @@ pub view PlayerName(name: Str) {
   </span>
 }
 
-// With six seats, a number that the table gives is a single digit.
+// A name stays taken for a whole game, so a number that the table gives has up to three digits.
 fn apart(name: Str) -> (Text, Text?) {
   (start, some(last)) = name.cut_last(' ') else return (name, none)
-  if last.size == 1 and last[0].is_digit() { (start, last) } else { (name, none) }
+  if 1 <= last.size <= 3 and last.bytes.all(byte => byte.is_digit()) {
+    (start, last)
+  } else {
+    (name, none)
+  }
 }
 
 test apart {
   "Sam"     => ("Sam", none)
   "Sam Lee" => ("Sam Lee", none)
   "Sam 2"   => ("Sam", some("2"))
+  "Sam 12"  => ("Sam", some("12"))
   "Sam 2 2" => ("Sam 2", some("2"))
 }

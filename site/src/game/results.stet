@@ -6,11 +6,14 @@ import ./guesses
 import ./words
 
 pub view Results(sight: Sight) {
-  live ranked = sight.hand.order.sorted_by(seat => (place(sight, seat), seat))
+  live ranked = sight.all_seats().sorted_by(seat => (sight.seats[seat].has_left, -sight.seats[seat].chips))
 
   <section class="felt dark" aria-label="Results">
     <h2>{headline(sight)}</h2>
-    for i, verdict in guesses.verdicts(sight, sight.hand) key i { <p class="late">{verdict}</p> }
+    // The player may not have been dealt into the last hand.
+    if sight.hand.number == sight.length {
+      for i, verdict in guesses.verdicts(sight, sight.hand) key i { <p class="late">{verdict}</p> }
+    }
     <ol class="standings">
       for seat in @ranked { <Standing sight={sight} seat={seat}/> }
     </ol>
@@ -22,11 +25,12 @@ view Standing(sight: Sight, seat: Int) {
   live named =
     sight.finished_hands().count(hand => hand.holdings.get(seat)?.guess is some(:right(_)))
 
-  <li class.first={place(sight, seat) == 1}>
-    <span class="place">{ordinal(place(sight, seat))}</span>
+  <li class.first={place(sight, seat) == 1} class.has-left={@player.has_left}>
+    <span class="place">{place(sight, seat).map(ordinal) else "Left"}</span>
     <Hare seat={seat}/>
     <strong><PlayerName name={words.name(sight, seat)}/></strong>
     <span class="final-chips">{words.chips(@player.chips)}</span>
+    <span class="hands-played">{@player.hands.with_noun("hand", "hands")}</span>
     if @player.last_habit is some(habit) {
       <span class="habit">"Last habit: twitching on {habit.condition}"</span>
     }
@@ -36,9 +40,10 @@ view Standing(sight: Sight, seat: Int) {
   </li>
 }
 
-// Players with the same chips share a place.
-fn place(sight: Sight, seat: Int) -> Int {
-  1 + sight.seats.count(other => other.chips > sight.seats[seat].chips)
+// Players with the same chips share a place, and those who left have none.
+fn place(sight: Sight, seat: Int) -> Int? {
+  if sight.seats[seat].has_left { return none }
+  1 + sight.seats.count(other => not other.has_left and other.chips > sight.seats[seat].chips)
 }
 
 table ordinal(place: Int) -> Text {
@@ -49,7 +54,8 @@ table ordinal(place: Int) -> Text {
 }
 
 fn headline(sight: Sight) -> Text {
-  winners = sight.hand.order.sorted().filter(seat => place(sight, seat) == 1)
+  winners = sight.all_seats().filter(seat => place(sight, seat) == 1)
+  if winners.is_empty() { return "Nobody stayed to the end" }
   who = words.names(sight, winners)
   if winners.size > 1 { "{who} tied for the win" } else { "{who} won the game" }
 }

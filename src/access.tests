@@ -152,6 +152,8 @@ fn play_a_little(party: Party) {
   wait(1m)
   host.send(Server.playing.hurry(party.hand()))
   party.people[1].send(Server.playing.set_away(party.hand(), false))
+  party.people[1].send(Server.seats.leave(party.table_id))
+  _ = party.people[1].send(Server.seats.join(code_of(host, party.table_id)))
   party.play_out()
   host.send(Server.games.end_early(party.hand()))
   host.send(Server.games.start(party.table_id, :short))

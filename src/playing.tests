@@ -168,7 +168,7 @@ test "a stare is seen by its target, and is settled when the cards are shown" {
 }
 
 // A habit that would have made this seat's ear do the opposite of what Ann sees it doing.
-fn a_wrong_guess(party: Party, seat: Int) -> Habit {
+pub fn a_wrong_guess(party: Party, seat: Int) -> Habit {
   (cards, twitches) = (own_cards(party, seat), party.sight(0).hand.holdings[seat].twitches)
   Habit.all.first_where(habit => habit.fits(cards) != twitches) else never
 }

@@ -1,6 +1,8 @@
 import sim
-import test_tabs { becomes_true, css, open_tab }
+import test_tabs { becomes_true, css, open_tab, role }
 import server/scenarios { TestClient, kill, start }
+import ../share/habits { Habit }
+import ../share/moves { Mark, Stare }
 import ./account { join_by_form, joined, joined_as, signed_in }
 import ./games { Party, party_of }
 import ./main { play, race }
@@ -294,5 +296,192 @@ test "the host is asked before the invitation changes, and a guest sees the new 
     expect guest.is_visible(code) and not guest.is_visible("Change the invitation")
     guest.click(if is_in_play { "Copy the invitation" } else { "Copy link" })
     expect guest.copied() is some(link) and link.ends_with("/join/{code}")
+  })
+}
+
+// ## Coming and going during a game
+
+fn come_back(party: Party, seat: Int) {
+  _ = party.people[seat].send(Server.seats.join(code_of(party.people[0], party.table_id)))
+}
+
+test "a latecomer and the players all see that she's waiting, until she's dealt in" with test_tabs {
+  play(() => {
+    party = party_of(["ann", "bo", "cy"])
+    party.people[1].send(Server.playing.guess(party.hand(), :pair))
+    (bo, di) = (party.tab(1), party.joined_by("di").tab(3))
+    expect di.is_visible("The game is at hand 1. You'll be in the next hand.")
+    expect di.count(css(".seat, .cards, .twitching")) == 0 and not di.is_visible("End the game")
+    expect becomes_true(2s, () => bo.is_visible("ann is the host. Waiting for the next hand: di."))
+
+    party.next_hand()
+    scenarios.wait(2s)
+    expect di.is_visible("Hand 2 of 12") and di.count(css(".rivals .ear")) == 3
+    expect di.count(css(".verdict")) == 0 and bo.count(css(".verdict")) == 1
+    expect bo.texts(css(".company")) == ["ann is the host."]
+    di.click("Hand by hand")
+    expect di.is_visible("No hand has been finished yet.")
+    bo.click("Hand by hand")
+    expect bo.count(css(".entry")) == 3 and bo.is_visible("Not dealt in")
+  })
+}
+
+test "a guest leaves from the game after confirming, and can then neither see nor move"
+    with test_tabs {
+  play(() => {
+    party = party_of(["ann", "bo", "cy"])
+    (ann, bo, hand) = (party.tab(0), party.tab(1), party.hand())
+    for answer in ["Cancel", "Leave"] {
+      expect names_at(party.people[0], party.table_id).size == 3
+      for button in ["More", "Leave this table", answer] { bo.click(button) }
+    }
+
+    expect bo.address() == "/" and names_at(party.people[0], party.table_id) == ["ann", "cy"]
+    expect party.people[1].send(Server.games.latest(party.table_id)) fails e
+      and e.kind is :not_found
+    for move in [Server.playing.guess(hand, :pair), Server.playing.set_away(hand, false)] {
+      expect party.people[1].send(move) fails e and e.kind is :not_found
+    }
+
+    party.play_out()
+    scenarios.wait(2s)
+    expect playing.at_seat(ann, "bo", ".doing") == ["Has left"]
+    ann.click("Next hand")
+    expect ann.is_visible("Waiting for cy")
+
+    // Her notebook was open at Bo's page.
+    party.people[2].send(Server.playing.get_ready(hand))
+    scenarios.wait(2s)
+    expect ann.texts(css(".rivals .who strong")) == ["cy"]
+    expect ann.texts(css("[role=tab][aria-selected=true]")) == ["cy"]
+    ann.click("Name my habit")
+    expect ann.has_text(css("dialog"), "you win 4 chips")
+  })
+}
+
+test "someone who comes back hands later has their own hands and notes, even after a restart"
+    with test_tabs {
+  play(() => {
+    party = party_of(["ann", "bo", "cy"], :usual)
+    (ann, bo, first) = (party.people[0], party.people[1], party.hand())
+    for subject in [0, 2] {
+      bo.send(Server.playing.cross_out(first, Mark { subject, habit: :pair }, true))
+    }
+
+    wrong = playing.a_wrong_guess(party, 1)
+    bo.send(Server.playing.guess(first, wrong))
+    bo.send(Server.seats.leave(party.table_id))
+    party.next_hand()
+    chips = party.sight(0).seats[1].chips
+    expect chips == 50 - 1 - 2
+    expect ann.send(Server.playing.stare(party.hand(), Stare { target: 1, bet: :odd })) fails _
+
+    // Ann tries each habit that Cy's view of her ear allows, until she has named hers.
+    var tried = List<Habit>()
+    while not party.sight(0).past.any(hand => hand.holdings[0].guess is some(:right(_))) {
+      seen = party.sight(2).finished_hands().map(hand => hand.holdings[0])
+      habit = Habit.all.first_where(habit => {
+        not tried.has(habit) and seen.all(it => habit.fits(it.cards else never) == it.twitches)
+      }) else never
+
+      tried.push(habit)
+      ann.send(Server.playing.guess(party.hand(), habit))
+      party.next_hand()
+    }
+
+    if each(false, true) {
+      kill()
+      start([])
+    }
+
+    come_back(party, 1)
+    tab = party.tab(1)
+    expect tab.is_visible("You're waiting to be dealt in")
+    party.next_hand()
+    scenarios.wait(2s)
+    bos = party.sight(1)
+    expect bos.past.map(hand => hand.number) == [1] and bos.seats[1].chips == chips - 1
+    expect tab.count(css(".verdict")) == 0
+    for (page, cards, crossed) in [("cy", 1, "Pair"), ("ann", 0, ""), ("You", 1, wrong.label)] {
+      tab.click(role(:tab, page))
+      expect tab.count(css(".exhibit")) == cards
+        and tab.texts(css(".crossed")).join(", ") == crossed
+    }
+  })
+}
+
+test "the host removes players and seats regulars from the game, and is asked before a removal"
+    with test_tabs {
+  play(() => {
+    party = party_of(["ann", "bo"])
+    (tab, ann, id) = (party.tab(0), party.people[0], party.table_id)
+    for button in ["More", "Manage the seats", "Add a regular"] { tab.click(button) }
+    expect tab.texts(css(".places .badge")) == ["Waiting"]
+    party.next_hand()
+    party.play_out()
+    chips = party.sight(0).seats.map(seat => seat.chips)
+    for name in ["bo", "Bramble"] {
+      for answer in ["Cancel", "Remove"] {
+        expect names_at(ann, id).has(name)
+        for button in ["Remove {name}", answer] { tab.click(button) }
+      }
+    }
+
+    expect names_at(ann, id) == ["ann"]
+    tab.click("Add a regular")
+    expect names_at(ann, id) == ["ann", "Bramble"] and tab.count(css(".places .badge")) == 0
+    expect party.sight(0).seats.map(seat => seat.chips) == chips
+  })
+}
+
+test "a host who was never dealt in ends a game that only regulars are left in, and starts another"
+    with test_tabs {
+  play(() => {
+    (ann, di) = (joined("ann"), joined("di"))
+    id = table_for([copy ann])
+    for _ in 0..2 { ann.send(Server.seats.add_regular(id)) }
+    ann.send(Server.games.start(id, :short))
+    _ = di.send(Server.seats.join(code_of(ann, id)))
+    (anns, dis) = (ann.open_tab("/tables/{id}"), di.open_tab("/tables/{id}"))
+    for button in ["More", "Manage the seats", "Make di the host", "Hand it over", "Close"] {
+      anns.click(button)
+    }
+
+    expect anns.is_visible("di is the host. Waiting for the next hand: di.")
+    expect becomes_true(2s, () => dis.is_visible("End the game (between hands)"))
+    expect dis.is_disabled("End the game (between hands)")
+    for button in ["More", "Leave this table", "Leave"] { anns.click(button) }
+
+    scenarios.wait(10m)
+    expect dis.is_visible("The game is at hand 1.")
+      and dis.has_text(css("main"), "The host can end")
+    for button in ["End the game", "End it"] { dis.click(button) }
+    expect di.send(Server.games.latest(id)) is none and dis.count(css(".standings")) == 0
+    dis.click("Deal the first hand")
+    expect dis.is_visible("Hand 1 of 20")
+  })
+}
+
+test "when everyone comes and goes at once, nobody gets two seats or a second 50 chips" (
+  seed: sim.Seed,
+) {
+  play(() => {
+    party = party_of(["ann", "bo", "cy"])
+    (ann, id, di) = (party.people[0], party.table_id, joined("di"))
+    (code, hand) = (code_of(ann, id), party.hand())
+    party.play_out()
+    _ = race(seed, 7, i => match i {
+      0 => ann.post_call(Server.playing.get_ready(hand))
+      1 | 2 => party.people[i].post_call(Server.seats.leave(id))
+      3 | 4 => party.people[i - 2].post_call(Server.seats.join(code))
+      else => di.post_call(Server.seats.join(code))
+    })
+
+    (sight, seated) = (party.sight(0), names_at(ann, id))
+    names = sight.seats.map(seat => seat.name)
+    expect names == ["ann", "bo", "cy"] or names == ["ann", "bo", "cy", "di"]
+    expect sight.is_over or sight.seats.all(seat => seat.has_left != seated.has(seat.name))
+    in_pot = if sight.hand.is_over() { 0 } else { sight.hand.pot }
+    expect sight.seats.sum(seat => seat.chips) + in_pot == 50 * names.size
   })
 }

@@ -25,7 +25,7 @@
 .vacant button { height: auto; max-width: 100%; white-space: normal }
 .places strong { max-width: 100% }
 .places small { color: var(--felt-muted) }
-.places small + button:not(.icon) { margin-top: 0.35rem }
+.places :is(.badge, .hand-over) { margin-top: 0.35rem }
 .places .icon { position: absolute; inset: 0.25rem 0.25rem auto auto }
 .invite-code { font: 600 1.5rem ui-monospace, monospace; letter-spacing: 0.08em; user-select: all }
 

@@ -1,4 +1,4 @@
-// A table between games, where people take their seats.
+// A table as it looks to someone who isn't playing, and its seats, which the players can open too.
 import browser { window }
 import icons { Icon }
 import router
@@ -10,8 +10,25 @@ import ../../src/seats
 import ../../src/tables { Guest, Lobby }
 import ./hare { Hare }
 import ./player_name { PlayerName }
+import ./waiting { WaitingCard }
 
 pub view TableLobby(lobby: Lobby) {
+  if lobby.progress is some(progress) { <WaitingCard lobby={lobby} progress={progress}/> }
+  <Places lobby={lobby}/>
+  <div class="columns">
+    <InviteCard lobby={lobby}/>
+    if lobby.progress is none { <StartCard lobby={lobby}/> }
+  </div>
+  <div>
+    if not lobby.is_host {
+      <button class="ghost" on.click={await leave(lobby)}>"Leave this table"</button>
+    } else if lobby.progress is none {
+      <CloseButton lobby={lobby}/>
+    }
+  </div>
+}
+
+pub view Places(lobby: Lobby) {
   <div class="felt dark">
     <ul class="places" aria-label="Seats" tabindex="-1">
       for seat, guest in lobby.guests key guest.id {
@@ -29,13 +46,6 @@ pub view TableLobby(lobby: Lobby) {
       }
     </ul>
   </div>
-  <div class="columns">
-    <InviteCard lobby={lobby}/>
-    <StartCard lobby={lobby}/>
-  </div>
-  <div>
-    if lobby.is_host { <CloseButton lobby={lobby}/> } else { <LeaveButton lobby={lobby}/> }
-  </div>
 }
 
 view Place(lobby: Lobby, seat: Int, guest: Guest) {
@@ -43,9 +53,10 @@ view Place(lobby: Lobby, seat: Int, guest: Guest) {
     <Hare seat={seat}/>
     <strong><PlayerName name={guest.name}/></strong>
     <small>{standing(guest)}</small>
+    if lobby.progress?.wait_of(guest.id) is not none { <span class="badge">"Waiting"</span> }
     if lobby.is_host and not guest.is_host and not guest.is_regular {
       <button
-        class="small"
+        class="small hand-over"
         aria-label="Make {guest.name} the host"
         on.click={await hand_over(lobby.id, guest)}
       >
@@ -56,18 +67,25 @@ view Place(lobby: Lobby, seat: Int, guest: Guest) {
       <button
         class="ghost icon small"
         aria-label="Remove {guest.name}"
-        on.click={
-          detail = "The invitation will change, so that they can't use it again."
-          if guest.is_regular
-              or await dialog.confirm("Remove {guest.name}?", detail: detail, accept: "Remove") {
-            await Server.seats.remove(lobby.id, guest.id)
-          }
-        }
+        on.click={await remove(lobby, guest)}
       >
         <Icon name={icons.x}/>
       </button>
     }
   </li>
+}
+
+fn remove(lobby: Lobby, guest: Guest) {
+  detail = if guest.is_regular {
+    "If you seat them again during this game, they carry on with their chips."
+  } else {
+    "The invitation will change, so that they can't use it again."
+  }
+
+  is_harmless = guest.is_regular and lobby.progress is none
+  if is_harmless or await dialog.confirm("Remove {guest.name}?", detail: detail, accept: "Remove") {
+    await Server.seats.remove(lobby.id, guest.id)
+  }
 }
 
 fn hand_over(table_id: Text, guest: Guest) {
@@ -127,9 +145,7 @@ pub fn change_invitation(table_id: Text) {
 view StartCard(lobby: Lobby) {
   <section class="card stack">
     <h2>"The next game"</h2>
-    if lobby.progress is not none {
-      <p class="muted">"A game is under way, and you're waiting to be dealt in."</p>
-    } else if not lobby.is_host {
+    if not lobby.is_host {
       <p class="muted">"The host will deal when everyone's here."</p>
     } else if lobby.guests.size < 2 {
       <p class="muted">
@@ -166,16 +182,15 @@ view CloseButton(lobby: Lobby) {
   </button>
 }
 
-view LeaveButton(lobby: Lobby) {
-  <button
-    class="ghost"
-    on.click={
-      if await dialog.confirm("Leave {lobby.name}?", accept: "Leave") {
-        await Server.seats.leave(lobby.id)
-        router.replace("/")
-      }
-    }
-  >
-    "Leave this table"
-  </button>
+pub fn leave(lobby: Lobby) {
+  detail = if lobby.progress is none {
+    ""
+  } else {
+    "The game goes on without you. If you sit down again before it ends, you carry on with your chips."
+  }
+
+  if await dialog.confirm("Leave {lobby.name}?", detail: detail, accept: "Leave") {
+    await Server.seats.leave(lobby.id)
+    router.replace("/")
+  }
 }

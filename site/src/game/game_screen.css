@@ -14,6 +14,10 @@ header { display: flex; grid-column: 1 / -1; gap: 0.25rem 0.75rem; align-items: 
 h1 { margin: 0; overflow: hidden; font-size: 1.4rem; text-overflow: ellipsis; white-space: nowrap }
 .badge { margin: 0 auto 0 0 }
 
+.seats-dialog { width: 58rem }
+.seats-dialog .row { margin-bottom: 0.75rem }
+.seats-dialog h2 { margin: 0 }
+
 /* On a phone, the history reaches a little past its box on each side. */
 .hands { grid-column: 1 / -1; padding-inline: 0.25rem }
 

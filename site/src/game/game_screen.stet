@@ -7,7 +7,8 @@ import ../../../share/sight { Sight }
 import ../../../src/games { SeenGame }
 import ../../../src/playing
 import ../../../src/tables { Lobby }
-import ../lobby { change_invitation, copy_invitation }
+import ../lobby { Places, change_invitation, copy_invitation, leave }
+import ../waiting { Company, end_early, end_label }
 import ./felt { Felt }
 import ./history { History }
 import ./notebook { Notebook }
@@ -22,7 +23,10 @@ pub view GameScreen(lobby: Lobby, game: SeenGame) {
       <p class="badge">"Hand {@sight.hand.number} of {@sight.length}"</p>
       <GameMenu lobby={lobby} sight={@sight} hand_id={game.hand_id}/>
     </header>
-    <Felt sight={@sight} hand_id={game.hand_id}/>
+    <div>
+      <Felt sight={@sight} hand_id={game.hand_id}/>
+      <Company lobby={lobby}/>
+    </div>
     <Notebook sight={@sight} hand_id={game.hand_id}/>
     <details class="hands">
       <summary>"Hand by hand"</summary>
@@ -32,6 +36,8 @@ pub view GameScreen(lobby: Lobby, game: SeenGame) {
 }
 
 view GameMenu(lobby: Lobby, sight: Sight, hand_id: HandId) {
+  var is_showing_seats = false
+
   <menus.Menu class="ghost icon" aria-label="More">
     view label() { <Icon name={icons.ellipsis}/> }
     if not sight.seats[sight.me].is_away {
@@ -39,6 +45,9 @@ view GameMenu(lobby: Lobby, sight: Sight, hand_id: HandId) {
         "Sit out"
       </menus.MenuItem>
     }
+    <menus.MenuItem on.click={@is_showing_seats = true}>
+      if lobby.is_host { "Manage the seats" } else { "See the seats" }
+    </menus.MenuItem>
     <menus.MenuItem aria-description={lobby.code} on.click={await copy_invitation(lobby.code)}>
       "Copy the invitation"
       <small class="muted end" aria-hidden="true">{lobby.code}</small>
@@ -47,16 +56,25 @@ view GameMenu(lobby: Lobby, sight: Sight, hand_id: HandId) {
       <menus.MenuItem on.click={await change_invitation(lobby.id)}>
         "Change the invitation"
       </menus.MenuItem>
-      <menus.MenuItem disabled={not sight.hand.is_over()} on.click={await end_early(hand_id)}>
-        if sight.hand.is_over() { "End the game" } else { "End the game (between hands)" }
-      </menus.MenuItem>
+      if lobby.progress is some(progress) {
+        <menus.MenuItem
+          disabled={not progress.is_between_hands}
+          on.click={await end_early(progress)}
+        >
+          {end_label(progress)}
+        </menus.MenuItem>
+      }
+    } else {
+      <menus.MenuItem on.click={await leave(lobby)}>"Leave this table"</menus.MenuItem>
     }
   </menus.Menu>
-}
-
-fn end_early(hand_id: HandId) {
-  detail = "The chips stand as they are, and every habit is revealed."
-  if await dialog.confirm("End the game now?", detail: detail, accept: "End it") {
-    await Server.games.end_early(hand_id)
+  if @is_showing_seats {
+    <dialog.Dialog class="seats-dialog" aria-label="Seats" on.close={@is_showing_seats = false}>
+      <div class="row">
+        <h2>"Seats"</h2>
+        <button class="end" on.click={@is_showing_seats = false}>"Close"</button>
+      </div>
+      <Places lobby={lobby}/>
+    </dialog.Dialog>
   }
 }

@@ -6,7 +6,8 @@ import ./guesses
 import ./words
 
 pub view Results(sight: Sight) {
-  live ranked = sight.all_seats().sorted_by(seat => (sight.seats[seat].has_left, -sight.seats[seat].chips))
+  live ranked =
+    sight.all_seats().sorted_by(seat => (sight.seats[seat].has_left, -sight.seats[seat].chips))
 
   <section class="felt dark" aria-label="Results">
     <h2>{headline(sight)}</h2>

@@ -499,3 +499,47 @@ test "a name that's too long for its place still shows its number" with test_tab
     expect shows_numbers(tab, ".standings li") and not tab.overflows_horizontally(css("html"))
   })
 }
+
+test "on a phone, six players' ears, cards and buttons are in view together" with test_tabs {
+  set_time_limit(2m)
+  play(() => {
+    is_worst = each(false, true)
+    longest = "W".repeat(100)
+    names: [Str] = ["Ann", "Bo", "Cy", "Di", "Ed", "Flo"]
+    people = people_named(if is_worst { [longest[..]; 6] } else { names })
+    party = Party { table_id: table_for(people), people }
+    party.people[0].send(Server.games.start(party.table_id, :short))
+    for _ in 1..6 { party.next_hand() }
+    for seat in if is_worst { [1, 2, 3, 4, 5].list() } else { [1].list() } {
+      party.people[seat].send(
+        Server.playing.guess(party.hand(), playing.a_wrong_guess(party, seat))
+      )
+    }
+
+    party.next_hand()
+    if is_worst {
+      for seat, person in party.people {
+        person.send(Server.playing.stare(party.hand(), Stare {
+          target: (seat + 1) % 6,
+          bet: :big_card,
+        }))
+      }
+    }
+
+    tab = party.people[0].open_tab("/")
+    tab.resize(390, 800)
+    tab.click("Fridays")
+    expect tab.is_visible("Stay in for 2") and tab.is_visible("Fold")
+    parts = [(".rivals .hare", 5), (".rivals .ear", 5), (".mine .face", 2), (".controls button", 2)]
+    for (part, count) in parts.list() + if is_worst { [] } else { [(".verdict", 1)] } {
+      boxes = tab.bounding_boxes(css(part))
+      expect boxes.size == count
+      expect boxes.all(box => 0 <= box.y and box.y + box.height <= 800)
+      expect boxes.all(box => 0 <= box.x and box.x + box.width <= 390)
+    }
+
+    tab.visit("/")
+    tab.click("Play a practice game")
+    expect tab.is_visible("Practice table") and tab.is_visible("Hand 1 of 20")
+  })
+}

@@ -10,7 +10,12 @@ view HomeScreen() at "/" in Shell {
   live my_tables = await Server.tables.mine()
 
   <main class="flow">
-    <h1>"Your tables"</h1>
+    <header>
+      <h1>"Your tables"</h1>
+      if not @my_tables.is_empty() {
+        <button on.click={await start_practice()}>"Play a practice game"</button>
+      }
+    </header>
     if @my_tables.is_empty() {
       <PracticeOffer/>
     } else {
@@ -30,18 +35,15 @@ view PracticeOffer() {
     <p>
       "You aren't at a table yet. Bramble and Clover, the house's regulars, will show you how it goes."
     </p>
-    <button
-      class="primary"
-      on.click={
-        id = await Server.tables.open("Practice table")
-        for _ in 0..2 { await Server.seats.add_regular(id) }
-        await Server.games.start(id, :usual)
-        router.push("/tables/{id}")
-      }
-    >
-      "Play a practice game"
-    </button>
+    <button class="primary" on.click={await start_practice()}>"Play a practice game"</button>
   </div>
+}
+
+fn start_practice() {
+  id = await Server.tables.open("Practice table")
+  for _ in 0..2 { await Server.seats.add_regular(id) }
+  await Server.games.start(id, :usual)
+  router.push("/tables/{id}")
 }
 
 view TableCard(table: ListedTable) {

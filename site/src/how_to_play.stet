@@ -35,6 +35,13 @@ pub view HowToPlay() {
       "deal. If you're right, you take {guess_prize} chips from each rival, and get a new habit from that "
       "deal on. If not, you pay them {guess_penalty} each."
     </Rule>
+    <Rule seat={4} ears={:still} title="Come and go">
+      "Sit down during a game, and you're dealt in at the next hand with {starting_chips} chips. You only "
+      "ever see the hands that you were dealt into. If you leave, that hand is finished as if you sat out, "
+      "and your stare and guess stand. Come back before the end to carry on with your chips, habit and notes, "
+      "or else you get no place in the results. A game ends if fewer than two are left, and a host who wants "
+      "to go hands the table on first."
+    </Rule>
     <h2>"An ear can twitch on…"</h2>
     <ul class="habits">
       for habit in Habit.all {

@@ -10,6 +10,16 @@ pub view PlayerName(name: Str) {
   </span>
 }
 
+// The same for the middle of a sentence that has little room.
+pub fn shortened(name: Str) -> Text {
+  (start, ending) = apart(name)
+  if start.char_count() <= longest_in_sentence { return name }
+  kept = start.chars.list()[..longest_in_sentence - 1].map(char => "{char}").join("")
+  if ending is some(number) { "{kept}… {number}" } else { "{kept}…" }
+}
+
+const longest_in_sentence = 16
+
 // A name stays taken for a whole game, so a number that the table gives has up to three digits.
 fn apart(name: Str) -> (Text, Text?) {
   (start, some(last)) = name.cut_last(' ') else return (name, none)
@@ -26,4 +36,10 @@ test apart {
   "Sam 2"   => ("Sam", some("2"))
   "Sam 12"  => ("Sam", some("12"))
   "Sam 2 2" => ("Sam 2", some("2"))
+}
+
+test shortened {
+  "Alexandra Jones 2"     => "Alexandra Jones 2"
+  "Éléonore de la Tour"   => "Éléonore de la …"
+  "Alexandra Johnstone 2" => "Alexandra Johns… 2"
 }

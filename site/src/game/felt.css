@@ -38,9 +38,15 @@
 .controls :global(.waiting) { margin: 0; color: var(--felt-muted); text-align: center; overflow-wrap: anywhere }
 
 @media (width < 48rem) {
-  .felt { gap: 0.75rem }
-  .rivals { flex-wrap: wrap; gap: 0.35rem }
+  .felt { gap: 0.6rem }
+  .rivals { gap: 0.2rem }
+
+  /* However many there are, they can't push the buttons off the screen. */
+  .verdict { order: 1; font-size: 0.9rem }
+
   .middle { padding-inline: 0.5rem }
+  .pot { width: 3.6rem; height: 3.6rem; border-width: 4px }
+  .pot strong { font-size: 1.25rem }
   .news { font-size: 1.1rem }
   .controls { grid-auto-columns: 1fr; grid-auto-flow: column; align-items: center; width: 100%; min-height: 2.6rem }
 }

@@ -16,7 +16,7 @@ pub view Felt(sight: Sight, hand_id: HandId) {
         <p class="verdict" role="status">{verdict}</p>
       }
     }
-    <div class="rivals">
+    <div class="rivals" class.crowded={sight.rivals().size > 3}>
       for seat in sight.rivals() {
         <Seat sight={sight} seat={seat}>
           // The keys close a dialog that's left open when the next hand is dealt.

@@ -57,4 +57,12 @@
 @media (width < 48rem) {
   .seat { --card-width: 2rem; --hare-size: 3.25rem; flex: 1 1 6.2rem; max-width: 9rem; padding: 0.5rem 0.25rem }
   .mine { --card-width: 3rem; flex: 1; column-gap: 0.25rem; justify-content: space-around; max-width: none }
+
+  /* Four or five rivals share one row, so that your own cards and buttons are in view with their ears. */
+  :global(.crowded) .seat { --card-width: 1.7rem; --hare-size: 2.9rem; gap: 0.3rem; padding-inline: 0.1rem; border-radius: 0.7rem }
+  :global(.crowded) :is(.ear, .chips, .gain, .doing, .stare) { font-size: 0.68rem; line-height: 1.35 }
+  :global(.crowded) .ear { padding-inline: 0.2rem }
+  :global(.crowded) .who strong { font-size: 0.8rem }
+  :global(.crowded) .stare { min-height: 2.7em; padding-inline: 0.15rem }
+  :global(.crowded) .extra > :global(button) { gap: 0.15rem; padding-inline: 0.25rem; font-size: 0.72rem }
 }

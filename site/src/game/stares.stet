@@ -4,6 +4,7 @@ import ../../../share/house_rules { stare_penalty, stare_prize }
 import ../../../share/moves { HandId, Stare }
 import ../../../share/sight { SeenStare, Sight }
 import ../../../src/playing
+import ../player_name
 import ./habit_dialog { HabitDialog }
 
 pub view StareButton(sight: Sight, hand_id: HandId, target: Size) {
@@ -37,7 +38,12 @@ pub view StareButton(sight: Sight, hand_id: HandId, target: Size) {
 }
 
 pub fn describe(sight: Sight, stare: SeenStare) -> Text {
-  target = if stare.target == sight.me { "you" } else { sight.seats[stare.target].name }
+  target = if stare.target == sight.me {
+    "you"
+  } else {
+    player_name.shortened(sight.seats[stare.target].name)
+  }
+
   what = match stare.is_right {
     none => "Staring at {target}"
     some(true) => "Read {target} right"

@@ -6,7 +6,8 @@ import ./sight { SeenHand, Sight }
 
 // The finished hands that the player has seen this seat play with its active habit.
 fn hands_with_habit(sight: Sight, seat: Int) -> List<SeenHand> {
-  sight.finished_hands().filter(hand => hand.holdings.has(seat) and not hand.old_habits.has(seat))
+  sight.finished_hands()
+    .filter(hand => hand.holdings.has(seat) and not hand.old_habits.any(it => it == seat))
 }
 
 // A rival's cards in the hands when their ear twitched, or else in those when it didn't.

@@ -25,7 +25,7 @@ pub data SeenHand {
   turn: Int?,
   pot: Int,
   holdings: Map<Int, SeenHolding>,
-  old_habits: List<Int>,  // the seats whose habit has been replaced since
+  old_habits: List<Size>,  // the seats whose habit has been replaced since
 }
 
 pub data SeenSeat {

@@ -100,16 +100,39 @@ pub fn end_early(edit db: State, tx: Tx, user: User, hand: HandId) {
   db.games.put(hand.game_id, Private(stored.owner, game))
 }
 
-// Saves a table where someone has come or gone, and has `tell` pass that on to any game under way.
-pub fn reseat(edit db: State, tx: Tx, table_id: Str, at: CardTable, tell: fn(edit Game)) {
-  db.tables.put(table_id, at)
+// Tells any game that's under way at this table that someone has sat down.
+pub fn arrive(edit db: State, tx: Tx, table_id: Str, at: CardTable, player: Player) {
   game_id = at.game_id else return
+  var game = game_of(db, table_id, game_id)
+  if game.is_over { return }
+  game.timed(tx.now, current => current.arrive(player))
+  db.games.put(game_id, Private(table_id, game))
+}
+
+// The same for someone who has left, or been removed.
+pub fn leave(edit db: State, tx: Tx, table_id: Str, at: CardTable, player_id: Str) {
+  game_id = at.game_id else return
+  var game = game_of(db, table_id, game_id)
+  if game.is_over { return }
+  spec was = game
+  game.timed(tx.now, current => current.leave(player_id))
+  prove game.follows_fairly_from(was)
+  prove game.keeps_time(was, tx.now)
+  prove game.hurries_fairly(was, tx.user_id, tx.now)
+  prove game.waits_for_everyone(was, tx.user_id, false, tx.now)
+  prove game.comes_and_goes_fairly(was, tx.user_id, true)
+  prove game.comes_and_goes_fairly(was, player_id, false)
+  prove game.is_left_to_its_players(was, tx.user_id, true)
+  prove game.is_left_to_its_players(was, player_id, false)
+  prove game.moves_only_for(was, tx.user_id)
+  db.games.put(game_id, Private(table_id, game))
+  prove db.games.row(game_id) is some(saved) and opened(saved).moves_only_for(was, tx.user_id)
+}
+
+fn game_of(db: State, table_id: Str, game_id: Str) -> Game {
   stored = db.games.get(game_id) else panic("a table's game is kept")
   if stored.owner != table_id { panic("a table's game is its own") }
-  var game = opened(stored)
-  if game.is_over { return }
-  game.timed(tx.now, tell)
-  db.games.put(game_id, Private(stored.owner, game))
+  opened(stored)
 }
 
 pub fn take_house_turn(edit db: State, edit tx: Tx, game_id: Str) {

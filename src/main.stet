@@ -27,7 +27,8 @@ claim never uses private_rows.read_as except [
   access.progress,
   access.make_move,
   access.end_early,
-  access.reseat,
+  access.arrive,
+  access.leave,
   access.take_house_turn,
   state.State.rules,
   state.State.invariants,

@@ -8,7 +8,8 @@ import ./access
 import ./game/game { Game }
 import ./games
 import ./playing
-import ./state { State }
+import ./seats
+import ./state { CardTable, State }
 import ./tables
 
 // Another version of the game that's saved under `game_id`.
@@ -72,6 +73,16 @@ fn cannot_tell<T: Owned, E>(
     if game.looks_alike_to(swap.other, user.id) { same_sight(was, db, user, id) }
   }
 
+  prove every table: CardTable {
+    if game.looks_alike_to(swap.other, user.id) { same_progress(was, db, table) }
+  } by {
+    game.shows_same_waiters(swap.other, user.id, table.players)
+  }
+
+  prove every table: CardTable {
+    if game.looks_alike_to(swap.other, user.id) { same_status(was, db, user, table) }
+  }
+
   proof_only(not game.looks_alike_to(swap.other, user.id) or identical(before, after))
 }
 
@@ -79,6 +90,19 @@ spec fn same_sight(a: State, b: State, user: User, game_id: Str) -> Bool {
   if access.sight(a, user, game_id) returns first
       and access.sight(b, user, game_id) returns second {
     identical(first, second)
+  }
+}
+
+spec fn same_progress(a: State, b: State, table: CardTable) -> Bool {
+  if access.progress(a, table) returns first and access.progress(b, table) returns second {
+    identical(first, second)
+  }
+}
+
+spec fn same_status(a: State, b: State, user: User, table: CardTable) -> Bool {
+  if tables.status_of(a, user, table) returns first
+      and tables.status_of(b, user, table) returns second {
+    first == second
   }
 }
 
@@ -130,6 +154,37 @@ pub fn refusals_keep_secrets(
   first = outcome(() => make(move, user, edit db, edit tx, hand))
   second = outcome(() => make(move, user, edit swapped, edit tx, hand))
   proof_only(not is_alike or identical(first, second))
+}
+
+// The ways to come or go that can be called here. A removal is the same change as leaving.
+pub type Seating = join(code: Text) | add_regular(table_id: Text) | leave(table_id: Text)
+
+fn reseat(seating: Seating, user: User, edit db: State, edit tx: Tx) {
+  match seating {
+    :join(code) => _ = seats.join(user, edit db, edit tx, code)
+    :add_regular(table_id) => seats.add_regular(user, edit db, edit tx, table_id)
+    :leave(table_id) => seats.leave(user, edit db, edit tx, table_id)
+  }
+}
+
+// Whether coming or going is refused doesn't depend on the game at all.
+pub fn seating_keeps_secrets(
+  edit db: State,
+  edit tx: Tx,
+  user: User,
+  seating: Seating,
+  swap: Swap,
+) -> ProofOnly<Bool> fails nothing {
+  claim result
+
+  stored = db.games.get(swap.game_id) else return proof_only(true)
+  var swapped = copy db
+
+  // allow(lost-edit): it's only tried on this copy, to see how it's refused.
+  swapped.games.put(swap.game_id, Private(stored.owner, swap.other))
+  first = outcome(() => reseat(seating, user, edit db, edit tx))
+  second = outcome(() => reseat(seating, user, edit swapped, edit tx))
+  proof_only(identical(first, second))
 }
 
 type Outcome<T, E> = replied(T) | refused(E)

@@ -73,8 +73,8 @@ Removal is backend.Change {
 fn sit_down(edit db: State, tx: Tx, table_id: Str, table: CardTable, player: Player) {
   if table.players.size >= max_seats { fail table_is_full() }
   named = player.joining_game(table.players, access.dealt_in(db, table))
-  players = table.players + [named]
-  access.reseat(edit db, tx, table_id, CardTable { ..table, players }, game => game.arrive(named))
+  db.tables.put(table_id, CardTable { ..table, players: table.players + [named] })
+  access.arrive(edit db, tx, table_id, table, named)
 }
 
 fn table_is_full() -> calls.CallError { calls.invalid("All {max_seats} seats are taken.") }
@@ -85,5 +85,6 @@ fn get_up(edit db: State, tx: Tx, table_id: Str, table: CardTable, id: Str) {
   }
 
   players = table.players.filter(player => player.id != id)
-  access.reseat(edit db, tx, table_id, CardTable { ..table, players }, game => game.leave(id))
+  db.tables.put(table_id, CardTable { ..table, players })
+  access.leave(edit db, tx, table_id, table, id)
 }

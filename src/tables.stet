@@ -36,7 +36,7 @@ export query mine(user: User, db: State) -> List<ListedTable> {
   })
 }
 
-fn status_of(db: State, user: User, table: CardTable) -> Status {
+pub fn status_of(db: State, user: User, table: CardTable) -> Status {
   progress = access.progress(db, table) else return :between_games
   if progress.wait_of(user.id) is some(until) { return :waiting(until) }
   sight = access.sight(db, user, progress.hand_id.game_id) else panic("they aren't waiting")

@@ -74,6 +74,18 @@ fn may_seat(player: Player, player_id: Str, is_by_host: Bool) -> Bool {
   player.id == player_id or (is_by_host and player.regular is not none)
 }
 
+// The rules of play that don't depend on who makes the change.
+pub spec fn Game.follows_fairly_from(self, before: Game) -> Bool {
+  @keeps_its_players(before)
+    and @deals_to_those_seated(before)
+    and @keeps_what_was_played(before)
+    and @replaces_just_named_habits(before)
+    and @judges_guesses_truly(before)
+    and @deals_as_shuffled(before)
+    and @moves_in_turn(before)
+    and @passes_the_opening(before)
+}
+
 // The hand that was being played in `before`, as it is now.
 fn Game.same_hand_as(self, before: Game) -> read Hand { @past.get(before.past.size) else @hand }
 
@@ -156,19 +168,25 @@ fn Game.was_dealt_since(self, before: Game) -> Bool { @past.size > before.past.s
 // Someone with no cards can only come or go. As the host they can also end the game, or bring on a
 // deal by removing a player.
 pub fn Game.is_left_to_its_players(self, before: Game, player_id: Str, is_by_host: Bool) -> Bool {
-  has_lost_player =
-    before.hand.seats.any(seat => @seats[seat].has_left and not before.seats[seat].has_left)
   before.is_open_to(player_id)
     or @only_seating_differs(before)
-    or (is_by_host and (@is_over or (has_lost_player and @was_dealt_since(before))))
+    or (is_by_host and (@is_over or (@has_lost_player_since(before) and @was_dealt_since(before))))
 }
 
 // The house, whose `player_id` is "", acts only on a turn that's its to take. So it never deals.
 fn Game.is_open_to(self, player_id: Str) -> Bool {
-  @hand.seats.any(seat => @seats[seat].player.id == player_id and not @seats[seat].has_left)
+  (any seat, sitter in @seats {
+    sitter.player.id == player_id and @hand.has(seat) and not sitter.has_left
+  })
     or (player_id == ""
       and @hand.seat_to_choose() is some(seat)
       and @seats[seat].is_played_by_house())
+}
+
+fn Game.has_lost_player_since(self, before: Game) -> Bool {
+  any seat, was in before.seats {
+    @is_gone_from(seat) and not was.has_left and before.hand.has(seat)
+  }
 }
 
 fn Game.only_seating_differs(self, before: Game) -> Bool {
@@ -271,16 +289,24 @@ pub fn Game.waits_for_everyone(
   is_by_host: Bool,
   now: Moment,
 ) -> Bool {
-  has_moved_on = @was_dealt_since(before) or (@is_over and not is_by_host)
-  not has_moved_on or now - before.waiting_since >= patience or before.hand.seats.all(seat => {
-    was = before.seats[seat]
+  (is_by_host and not @was_dealt_since(before))
+    or now - before.waiting_since >= patience
+    or @has_waited_for_all(before, player_id)
+}
+
+fn Game.has_waited_for_all(self, before: Game, player_id: Str) -> Bool {
+  has_moved_on = @was_dealt_since(before) or @is_over
+  not has_moved_on or every seat, was in before.seats {
     was.player.id == player_id
       or was.is_ready
       or was.is_away
       or was.player.regular is not none
-      or @seats[seat].has_left
-  })
+      or @is_gone_from(seat)
+      or not before.hand.has(seat)
+  }
 }
+
+fn Game.is_gone_from(self, seat: Int) -> Bool { @seats.get(seat)?.has_left == true }
 
 // That minute starts when the turn passes or a hand is dealt, and at no other time.
 pub fn Game.keeps_time(self, before: Game, now: Moment) -> Bool {

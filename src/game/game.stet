@@ -12,9 +12,9 @@ import server/store
 import ../../share/habits { Habit }
 import ../../share/house_rules { patience, starting_chips }
 import ../../share/moves { Choice, Mark, Stare }
-import ../../share/progress { Waiter }
+import ../../share/progress { Until, Waiter }
 import ../../share/sight { SeenGuess, SeenHand, SeenHolding, SeenSeat, SeenStare, Sight }
-import ./hand { Guess, Hand, Holding, same_gains, same_winnings }
+import ./hand { Guess, Hand, Holding, are_in_order, same_gains, same_winnings }
 import ./luck { Draw, Luck }
 import ./player { Player }
 import ./regulars
@@ -67,16 +67,16 @@ pub type Game {
   // `timed`. The proofs of `State.rules` rest on this.
   claim every pub method except [timed] {
     @waiting_since == old @waiting_since
-      and if succeeds and not old @is_over {
-        @keeps_its_players(old self)
-          and @deals_to_those_seated(old self)
-          and @keeps_what_was_played(old self)
-          and @replaces_just_named_habits(old self)
-          and @judges_guesses_truly(old self)
-          and @deals_as_shuffled(old self)
-          and @moves_in_turn(old self)
-          and @passes_the_opening(old self)
-      }
+      and if succeeds and not old @is_over { @follows_fairly_from(old self) }
+  }
+  // Only the host's move ends it before it's due.
+  claim every pub method except [timed, end_early] {
+    if succeeds { @ends_only_when_due(old self, false) }
+  }
+  // Only arriving and leaving change who is there.
+  claim every pub method except [timed, arrive, leave] {
+    (every seat, was in old @seats { @seats[seat].has_left == was.has_left })
+      and (@newcomers == old @newcomers or (@was_dealt_since(old self) and @newcomers.is_empty()))
   }
   // Only sitting out, hurrying and coming back change who sits out.
   claim every pub method except [timed, set_away, hurry, arrive] {
@@ -142,20 +142,48 @@ fn Game.chips(self) -> List<Int> {
   claim result.sum() + (if @hand.is_over() { 0 } else { @hand.pot() })
     == starting_chips * @seats.size
 
-  var chips = chips_after(@past, @seats.size)
-  @hand.pay(edit chips)
+  // Each player has their 50, and what they've gained in each hand.
+  claim if gains_in(@past, @seats.size) returns gains {
+    every seat, chips in result {
+      chips == 50 + gains.sum(in_hand => in_hand[seat]) + @hand.gains_by_seat(@seats.size)[seat]
+    }
+  }
+
+  plus(chips_after(@past, @seats.size), @hand.gains_by_seat(@seats.size))
+}
+
+fn chips_after(hands: [Hand], seats: Size) -> List<Int> { totals(gains_in(hands, seats), seats) }
+
+// By hand, and then by seat.
+fn gains_in(hands: [Hand], seats: Size) -> List<List<Int>> {
+  claim result.size == hands.size
+  claim every index, in_hand in result { in_hand == hands[index].gains_by_seat(seats) }
+
+  hands.map(hand => hand.gains_by_seat(seats))
+}
+
+fn totals(gains: [List<Int>], seats: Size) -> List<Int> {
+  proved require every in_hand in gains { in_hand.size == seats }
+  claim result.size == seats
+  claim every seat, chips in result {
+    chips == starting_chips + gains.sum(in_hand => in_hand[seat])
+  }
+
+  claim if every in_hand in gains { in_hand.sum() == 0 } { result.sum() == starting_chips * seats }
+
+  var chips = List.filled(seats, starting_chips)
+  for in_hand in gains { chips = plus(chips, in_hand) }
   chips
 }
 
-fn chips_after(hands: [Hand], seats: Size) -> List<Int> {
-  claim result.size == seats
-  claim if every hand in hands { hand.is_over() and hand.holdings.any(it => it.stays()) } {
-    result.sum() == starting_chips * seats
-  }
+fn plus(chips: [Int], gains: [Int]) -> List<Int> {
+  proved require chips.size == gains.size
+  claim result.size == chips.size and result.sum() == chips.sum() + gains.sum()
+  claim every seat, total in result { total == chips[seat] + gains[seat] }
 
-  var chips = List.filled(seats, starting_chips)
-  for hand in hands { hand.pay(edit chips) }
-  chips
+  var sums = List<Int>()
+  for seat, had in chips { sums.push(had + gains[seat]) }
+  sums
 }
 
 // ## Moves
@@ -231,17 +259,19 @@ pub fn Game.get_ready(edit self, seat: Int) {
   }
 
   claim if succeeds { @moves_only_for(old self, old @seats[seat].player.id) }
+  claim if succeeds and not old @is_over {
+    @has_waited_for_all(old self, old @seats[seat].player.id)
+  }
 
   @check_hand_is_over()
   @seats[seat].is_ready = true
-  @move_on_if_ready()
+  if @is_ready_to_move_on() { @move_on() }
 }
 
 // Someone has to have asked for the next hand, or an empty table would play on by itself.
-fn Game.move_on_if_ready(edit self) {
-  is_wanted = @seats.any(seat => seat.is_ready)
-  is_agreed = @hand.seats.all(seat => @seats[seat].is_ready or @seats[seat].is_played_by_house())
-  if is_wanted and is_agreed { @move_on() }
+fn Game.is_ready_to_move_on(self) -> Bool {
+  @seats.any(seat => seat.is_ready)
+    and @hand.seats.all(seat => { @seats[seat].is_ready or @seats[seat].is_played_by_house() })
 }
 
 pub fn Game.end_early(edit self) {
@@ -263,11 +293,18 @@ fn Game.move_on(edit self) {
 
   // The game ends just when there's nothing left to deal or too few to deal to, and with the habits
   // that were guessed at.
-  claim @is_over == ((old @deals_left).is_empty() or (old self).has_too_few())
+  claim @is_over == ((old @deals_left).is_empty() or not (old self).has_two_players())
   claim if @is_over {
     @habits == old @habits and @past == old @past
   } else {
     @past.size == old @past.size + 1
+  }
+
+  claim @waiting_since == old @waiting_since and (old @is_over or @follows_fairly_from(old self))
+  claim if @is_over {
+    @newcomers == old @newcomers and @seats == old @seats
+  } else {
+    @newcomers.is_empty()
   }
 
   // Every guess is judged truly, and nothing else about its hand changes, even if it's the last.
@@ -310,9 +347,9 @@ fn Game.move_on(edit self) {
     @is_over or @past[@past.size - 1].holdings[spot].guess != some(:right(@habits[seat]))
   }
 
-  is_last = @deals_left.is_empty() or @has_too_few()
+  seats = next_seats(@seats, @newcomers.size)
   @hand = judged(@hand, @habits)
-  if is_last {
+  if @deals_left.is_empty() or seats.size < 2 {
     @deals_left.clear()
     @is_over = true
     return
@@ -333,16 +370,33 @@ fn Game.move_on(edit self) {
     )
   }
 
-  seats = seats_taken(@seats)
   opener = seats.find_where(seat => seat > @hand.seats[@hand.opener]) else 0
   next = dealt(draws, @habits, seats, opener)
   @past.push(replace(edit @hand, next))
 }
 
-fn Game.has_too_few(self) -> Bool { seats_taken(@seats).size + @newcomers.size < 2 }
+// The seats that the next hand is dealt to, with a new one for each newcomer.
+fn next_seats(seats: [Seat], newcomers: Size) -> List<Size> {
+  claim are_in_order(result)
+  claim result.size == seats.count(seat => not seat.has_left) + newcomers
+  claim every seat in result { seat < seats.size + newcomers }
+  claim every seat in 0..seats.size + newcomers {
+    result.has(seat) == (seat >= seats.size or not seats[seat].has_left)
+  }
 
-fn seats_taken(seats: [Seat]) -> List<Size> {
-  List.filled_by(seats.size, seat => Size(seat)).filter(seat => not seats[seat].has_left)
+  var dealt_to = List<Size>()
+  for seat in 0..seats.size + newcomers {
+    invariant are_in_order(dealt_to) and every earlier in dealt_to { earlier < seat }
+    invariant dealt_to.size
+      == seats[..min(seat, seats.size)].count(it => not it.has_left) + max(0, seat - seats.size)
+    invariant every earlier in 0..seat {
+      dealt_to.has(earlier) == (earlier >= seats.size or not seats[earlier].has_left)
+    }
+
+    if seat >= seats.size or not seats[seat].has_left { dealt_to.push(seat) }
+  }
+
+  dealt_to
 }
 
 // A note about a habit goes when the habit does.

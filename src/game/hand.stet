@@ -234,15 +234,30 @@ pub fn Hand.gains(self) -> List<Int> {
   gains
 }
 
-// Adds the gains to everyone's chips, which are by seat.
-pub fn Hand.pay(self, edit chips: List<Int>) {
-  claim chips.size == old chips.size and chips.sum() == (old chips).sum() + @gains().sum()
-  claim every spot, seat in @seats { chips[seat] == old chips[seat] + @gains()[spot] }
-
+// The same for each of a game's seats.
+pub fn Hand.gains_by_seat(self, seats: Size) -> List<Int> {
   // Someone who wasn't dealt in neither gains nor loses.
-  claim every seat, had in old chips { @has(seat) or chips[seat] == had }
+  claim every seat, gain in result { @has(seat) or gain == 0 }
 
-  for spot, gain in @gains() { chips[@seats[spot]] += gain }
+  spread(@gains(), @seats, seats)
+}
+
+fn spread(gains: [Int], dealt: [Size], seats: Size) -> List<Int> {
+  proved require are_in_order(dealt) and gains.size == dealt.size
+  claim result.size == seats and result.sum() == gains.sum()
+  claim every spot, seat in dealt { result[seat] == gains[spot] }
+  claim every seat, gain in result { dealt.has(Size(seat)) or gain == 0 }
+
+  var by_seat = List.filled(seats, 0)
+  for spot, gain in gains {
+    invariant by_seat.sum() == gains[..spot].sum()
+    invariant every done in 0..spot { by_seat[dealt[done]] == gains[done] }
+    invariant every seat, had in by_seat { dealt[..spot].has(Size(seat)) or had == 0 }
+
+    by_seat[dealt[spot]] = gain
+  }
+
+  by_seat
 }
 
 pub fn Hand.is_right(self, stare: Stare) -> Bool {

@@ -47,7 +47,6 @@ test "a hand is settled among the seats that were dealt into it" {
   expect hand.seat_to_choose() == 2
   hand.holdings[1].stare = Stare { target: 1, bet: :pair }
   hand.holdings[2].guess = :right(:odd)
-  var chips = List.filled(5, 50)
-  played(hand, [:fold, :stay, :stay]).pay(edit chips)
-  expect chips == [50, 50 + 4 - 2 - 4, 50 - 1 + 2 - 4, 50, 50 - 3 + 8]
+  expect played(hand, [:fold, :stay, :stay]).gains_by_seat(5)
+    == [0, 4 - 2 - 4, -1 + 2 - 4, 0, -3 + 8]
 }

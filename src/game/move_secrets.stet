@@ -82,6 +82,18 @@ pub fn hurrying_keeps_secrets(
   stays_alike(a, b, me, game => game.hurry(seat, now))
 }
 
+pub fn arriving_keeps_secrets(a: Game, b: Game, me: Int, player: Player) -> ProofOnly<Bool> {
+  claim result
+
+  stays_alike(a, b, me, game => game.arrive(player))
+}
+
+pub fn leaving_keeps_secrets(a: Game, b: Game, me: Int, player_id: Str) -> ProofOnly<Bool> {
+  claim result
+
+  stays_alike(a, b, me, game => game.leave(player_id))
+}
+
 // Whether two games that are alike for `me` still are after the same move. Refusals are for
 // privacy.stet.
 fn stays_alike<E>(a: Game, b: Game, me: Int, move: fn(edit Game) fails E) -> ProofOnly<Bool>
@@ -89,10 +101,10 @@ fn stays_alike<E>(a: Game, b: Game, me: Int, move: fn(edit Game) fails E) -> Pro
   var first = copy a, second = copy b
   move(edit first) catch _ { return proof_only(true) }
   move(edit second) catch _ { return proof_only(true) }
-  prove if a.is_alike_for(b, me) {
+  prove if a.is_alike_for(b, me) and a.hand.has(me) {
     a.hand.turn() == b.hand.turn() and a.hand.is_over() == b.hand.is_over()
   } by {
-    if a.is_alike_for(b, me) { same_winnings(a.hand, b.hand, me) }
+    if a.is_alike_for(b, me) and a.hand.has(me) { same_winnings(a.hand, b.hand, me) }
   }
 
   proof_only(

@@ -13,9 +13,11 @@ pub fn Game.timed<E>(edit self, now: Moment, move: fn(edit Game) fails E) {
 
 pub fn Game.set_away(edit self, seat: Int, is_away: Bool) {
   claim @moves_only_for(old self, old @seats[seat].player.id)
+  claim old @is_over or @has_waited_for_all(old self, old @seats[seat].player.id)
+  claim every other, was in old @seats { other == seat or @seats[other].is_away == was.is_away }
 
   @seats[seat].is_away = is_away
-  @move_on_if_ready()
+  if @is_ready_to_move_on() { @move_on() }
 }
 
 pub fn Game.may_hurry(self, seat: Int, now: Moment) -> Bool {

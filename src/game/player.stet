@@ -22,7 +22,8 @@ pub fn Player.joining(self, seated: [Player]) -> Player {
 // The same during a game, in which everyone who has been dealt in keeps their name.
 pub fn Player.joining_game(self, seated: [Player], dealt_in: [Player]) -> Player {
   claim result.id == @id and result.regular == @regular
-  claim is_free(result.name, seated)
+  claim not is_same_name(result.name, "you")
+  claim every other in seated { not is_same_name(result.name, other.name) }
   claim every other in dealt_in { other.id == @id or not is_same_name(result.name, other.name) }
 
   name = dealt_in.first_where(other => other.id == @id)?.name else @name

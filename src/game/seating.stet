@@ -14,12 +14,24 @@ pub fn Game.viewing_seat(self, player_id: Str) -> Int? {
 
 // Those who are at the table with no cards, in the order that they sat down.
 pub fn Game.waiters(self, seated: [Player]) -> List<Waiter> {
-  seated.filter_map(player => {
-    if @playing_seat(player.id) is not none { return none }
-    is_known = @seat_of(player.id) is not none or @is_newcomer(player.id)
-    is_due = is_known and not @deals_left.is_empty()
-    Waiter { id: player.id, name: player.name, until: if is_due { :next_hand } else { :next_game } }
-  })
+  those_waiting(seated, seated.map(player => @wait_of(player.id)))
+}
+
+fn those_waiting(seated: [Player], waits: [Until?]) -> List<Waiter> {
+  var waiters = List<Waiter>()
+  for index, player in seated {
+    if waits[index] is some(until) {
+      waiters.push(Waiter { id: player.id, name: player.name, until })
+    }
+  }
+
+  waiters
+}
+
+fn Game.wait_of(self, player_id: Str) -> Until? {
+  if @playing_seat(player_id) is not none { return none }
+  is_known = @seat_of(player_id) is not none or @is_newcomer(player_id)
+  if is_known and not @deals_left.is_empty() { :next_hand } else { :next_game }
 }
 
 fn Game.is_newcomer(self, player_id: Str) -> Bool {
@@ -31,6 +43,13 @@ fn Game.has_habit_to_spare(self) -> Bool { @seats.size + @newcomers.size < @habi
 
 // Someone who has been dealt in gets their own seat back, with its chips, habit and notes.
 pub fn Game.arrive(edit self, player: Player) {
+  claim @hand == old @hand and @past == old @past and @habits == old @habits
+  claim match (old self).seat_of(player.id) {
+    some(seat) => not old @seats[seat].has_left
+      or @seats[seat] == Seat { ..old @seats[seat], player, has_left: false, is_away: false }
+    none => not (old self).has_habit_to_spare() or @is_newcomer(player.id)
+  }
+
   seat = @seat_of(player.id) else {
     if not @is_newcomer(player.id) and @has_habit_to_spare() { @newcomers.push(player) }
     return
@@ -45,9 +64,29 @@ pub fn Game.arrive(edit self, player: Player) {
 
 // The house finishes their hand, as it does for someone who sits out.
 pub fn Game.leave(edit self, player_id: Str) {
+  claim not @is_newcomer(player_id)
+  claim if (old self).seat_of(player_id) is some(seat) { @seats[seat].has_left }
+
+  // The host may be the one who asks, so it makes nobody's move for them.
+  claim old @is_over or every mover: Text {
+    @moves_only_for(old self, mover) and @has_waited_for_all(old self, mover)
+  }
+
+  // Nobody else comes or goes.
+  claim @comes_and_goes_fairly(old self, player_id, false)
+  claim every player in @newcomers { (old @newcomers).has(player) }
+  claim every seat, was in old @seats { not was.has_left or @seats[seat].has_left }
+
+  // It moves on only if they were in the hand.
+  claim old @is_over or @is_left_to_its_players(old self, player_id, false)
+  claim old @is_over
+    or @only_seating_differs(old self)
+    or @is_over
+    or (@has_lost_player_since(old self) and @was_dealt_since(old self))
+
   seat = @seat_of(player_id) else return @newcomers.retain(player => player.id != player_id)
   if @seats[seat].has_left { return }
   @seats[seat].is_ready = false
   @seats[seat].has_left = true
-  if @hand.has(seat) { @move_on_if_ready() }
+  if @hand.has(seat) and @is_ready_to_move_on() { @move_on() }
 }

@@ -87,22 +87,57 @@ fn seen_seats(
 }
 
 fn seen_hands(hands: [Hand], me: Int) -> List<SeenHand> {
-  indexes = List.filled_by(hands.size, index => index).filter(index => hands[index].has(me))
-  indexes.map(index => seen_hand(hands[index], index + 1, replaced_since(hands, index), me))
+  indexes_with(hands, me).map(index => seen_past_hand(hands, index, me))
+}
+
+fn seen_past_hand(hands: [Hand], index: Int, me: Int) -> SeenHand {
+  seen_hand(hands[index], index + 1, replaced_since(hands, index), me)
+}
+
+fn indexes_with(hands: [Hand], seat: Int) -> List<Int> {
+  claim result == range_list(0, hands.size).filter(index => hands[index].has(seat))
+
+  var indexes = List<Int>()
+  for index, hand in hands {
+    invariant indexes == range_list(0, index).filter(earlier => hands[earlier].has(seat))
+
+    if hand.has(seat) { indexes.push(index) }
+  }
+
+  indexes
 }
 
 // The seats in this past hand that have named their habit, then or later. It doesn't say in which
 // hand, since the player may not have been dealt into that.
-fn replaced_since(hands: [Hand], index: Int) -> List<Int> {
-  seats = hands[index].seats.map(seat => Int(seat))
-  seats.filter(seat => hands[index..].any(hand => hand.was_named_by(seat)))
+fn replaced_since(hands: [Hand], index: Int) -> List<Size> {
+  hands[index].seats.filter(seat => was_named_since(hands, index, seat))
 }
 
-fn seen_hand(hand: Hand, number: Int, old_habits: [Int], me: Int) -> SeenHand {
-  claim hides_twitch(result, me) and shows_truly(result, hand, me)
+fn was_named_since(hands: [Hand], first: Int, seat: Int) -> Bool {
+  claim result == is_named_since(hands, first, seat)
 
+  hands[first..].any(hand => hand.was_named_by(seat))
+}
+
+fn seen_hand(hand: Hand, number: Int, old_habits: [Size], me: Int) -> SeenHand {
+  claim hides_twitch(result, me) and shows_truly(result, hand, me) and result.number == number
+
+  SeenHand {
+    number,
+    order: seats_at(hand.seats, hand.order()),
+    turn: hand.seat_to_choose(),
+    pot: hand.pot(),
+    holdings: by_seat(hand.seats, seen_holdings(hand, me)),
+    old_habits,
+  }
+}
+
+fn seats_at(seats: [Size], spots: [Int]) -> List<Int> { spots.map(spot => Int(seats[spot])) }
+
+// By spot.
+fn seen_holdings(hand: Hand, me: Int) -> List<SeenHolding> {
   (is_over, gains, winnings) = (hand.is_over(), hand.gains(), hand.winnings())
-  holdings = List.filled_by(hand.holdings.size, spot => {
+  List.filled_by(hand.holdings.size, spot => {
     (seat, holding) = (hand.seats[spot], hand.holdings[spot])
     SeenHolding {
       cards: if seat == me or is_over { holding.cards } else { none },
@@ -114,20 +149,23 @@ fn seen_hand(hand: Hand, number: Int, old_habits: [Int], me: Int) -> SeenHand {
       gain: gains[spot],
     }
   })
-
-  SeenHand {
-    number,
-    order: hand.order().map(spot => Int(hand.seats[spot])),
-    turn: hand.seat_to_choose(),
-    pot: hand.pot(),
-    holdings: by_seat(hand.seats, holdings),
-    old_habits,
-  }
 }
 
 fn by_seat(seats: [Size], holdings: [SeenHolding]) -> Map<Int, SeenHolding> {
+  proved require are_in_order(seats)
+  claim result.size == seats.size
+  claim every seat, _ in result { seats.has(seat) }
+  claim every spot, seat in seats { result.get(seat) == holdings[spot] }
+
   var found = Map<Int, SeenHolding>()
-  for spot, seat in seats { found[seat] = holdings[spot] }
+  for spot, seat in seats {
+    invariant found.size == spot
+    invariant every done in 0..spot { found.get(seats[done]) == holdings[done] }
+    invariant every later in spot..seats.size { not found.has(seats[later]) }
+
+    found[seat] = holdings[spot]
+  }
+
   found
 }
 

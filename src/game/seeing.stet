@@ -20,6 +20,10 @@ pub fn Game.sight(self, me: Int) -> Sight {
       or any seen in result.past { seen.number == index + 1 }
   }
 
+  claim every index, seen in result.past {
+    seen.number < (result.past.get(index + 1) else result.hand).number
+  }
+
   claim result.me == me
 
   var past = seen_hands(@past, me)
@@ -40,8 +44,14 @@ pub fn Game.sight(self, me: Int) -> Sight {
   }
 }
 
+// It also says whose habit has been named since, which is where the notebook starts a new page.
 spec fn is_one_of(seen: SeenHand, hands: [Hand], me: Int) -> Bool {
-  hands.get(seen.number - 1) is some(hand) and hand.has(me) and shows_truly(seen, hand, me)
+  hands.get(seen.number - 1) is some(hand)
+    and hand.has(me)
+    and shows_truly(seen, hand, me)
+    and every seat in hand.seats {
+      seen.old_habits.has(seat) == is_named_since(hands, seen.number - 1, seat)
+    }
 }
 
 spec fn hides_twitch(hand: SeenHand, me: Int) -> Bool {
@@ -96,6 +106,7 @@ fn seen_past_hand(hands: [Hand], index: Int, me: Int) -> SeenHand {
 
 fn indexes_with(hands: [Hand], seat: Int) -> List<Int> {
   claim result == range_list(0, hands.size).filter(index => hands[index].has(seat))
+  claim every i in 1..result.size { result[i - 1] < result[i] }
 
   var indexes = List<Int>()
   for index, hand in hands {

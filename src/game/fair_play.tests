@@ -640,3 +640,14 @@ test "someone who has left or is waiting doesn't play, deal or hurry, even as th
   expect broken_by("bo", was, game => game.guess(1, :pair)) == rule
   expect broken_by(each("ann", "bo", "di"), was, game => game.move_on()) == rule
 }
+
+test "a leaver whose name dates from before names had to differ comes back with a number" {
+  var was = sample_with_room()
+  for seat in 1..3 { was.seats[seat].player.name = "Sam" }
+  was.leave("cy")
+  cy = was.seats[2].player
+  numbered = cy.joining_game(at_table(was), was.players())
+  expect numbered.name == "Sam 2" and broken_by("cy", was, game => game.arrive(numbered)) is none
+  expect broken_by("cy", was, game => game.arrive(cy))
+    == "nobody sits down under a name that's taken"
+}

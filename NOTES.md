@@ -61,6 +61,9 @@ Tables
 - Names are compared without capitals or spaces at either end, and a run of spaces counts as one.
   Seats that were taken before names had to differ keep theirs.
 - A name that's too long for its place on the page is cut short, but its number still shows.
+- On a phone, up to five rivals share one row, and the last hand's guesses are announced below your
+  buttons. A guess is announced only to those who were dealt into both its hand and the next, or in
+  the results if its hand was the last.
 - Whoever sits down during a game is dealt in at the next deal, with 50 chips and a habit drawn by
   chance, at the end of the seating order. If the game ends first, they were never in it. In a game
   that began before people could come and go, they wait for the next game.
@@ -68,7 +71,8 @@ Tables
   chips. They can't ask for a deal, and nobody waits for them. So if only regulars are left in the
   hand, the game rests until one of its people comes back or the host ends it.
 - During a game, a guest can leave, and the host can remove anyone else or seat a regular. Leaving and
-  removing ask for confirmation, and free the seat at once. A table can't be closed during a game.
+  removing ask for confirmation, and free the seat at once. The seats are in the More menu. A table
+  can't be closed during a game.
 - A leaver's hand is finished as if they sat out, even a regular's. Their choice, stare and guess
   stand, and they can be stared at until it's over. They get no cards from the next deal, and a habit
   that they named is still replaced.

@@ -116,6 +116,8 @@ pub fn leave(edit db: State, tx: Tx, table_id: Str, at: CardTable, player_id: St
   if game.is_over { return }
   spec was = game
   game.timed(tx.now, current => current.leave(player_id))
+
+  // These carry the claims of `Game.leave` over to `State.rules`.
   prove game.follows_fairly_from(was)
   prove game.keeps_time(was, tx.now)
   prove game.hurries_fairly(was, tx.user_id, tx.now)

@@ -156,7 +156,7 @@ pub fn refusals_keep_secrets(
   proof_only(not is_alike or identical(first, second))
 }
 
-// The ways to come or go that can be called here. A removal is the same change as leaving.
+// The ways to come or go, apart from a removal, which draws a new invitation.
 pub type Seating = join(code: Text) | add_regular(table_id: Text) | leave(table_id: Text)
 
 fn reseat(seating: Seating, user: User, edit db: State, edit tx: Tx) {

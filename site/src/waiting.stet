@@ -23,7 +23,7 @@ pub view WaitingCard(lobby: Lobby, progress: Progress) {
     </p>
     if @is_resting {
       <p class="muted">
-        "Nobody who is in this hand is here to ask for the next. The host can end the game, and start another."
+        "There's no person left in this hand to ask for the next. The host can end the game, and start another."
       </p>
     }
     if lobby.is_host {

@@ -5,14 +5,15 @@ None.
 
 ## Rules that always hold
 Secrets
-- Nobody is shown their own twitches, even once the habit is over. A regular's stare is a clue to
-  them, and never a certainty.
+- Nobody is shown their own twitches, even once the habit is over. So a stare at you is never shown
+  with your ear, or counted by it. A regular's stare is a clue to them, and never a certainty.
 - Nobody is shown anyone's habit while it's active. That includes the host and the site's admins.
 - Nobody sees a rival's cards until the hand is over, or anything of the deals to come.
 - Only you see what your stare bet on, what you guessed wrongly, and what you've crossed out.
 - Only the people at a table see it, though its invitation shows its name and who is there. Nobody
   sees the cards, ears or moves of a hand that they weren't dealt into. There are no spectators, since
   they'd see every ear.
+- Someone who has never sat at a table can't tell which hand its game is at, or whether that's over.
 - No way of coming or going shows anyone an active habit or their own twitches.
 - Nobody is shown whether a regular feinted or held back, or whether they will. That chance is drawn
   separately for each regular, hand and game, and follows from nothing that a player ever sees.
@@ -112,6 +113,14 @@ Tables
 - The notebook sorts the evidence, but never rules a habit out, apart from your own wrong guesses. Its
   page on a player starts afresh when they get a new habit, even if you were away then. It has a page
   for each player in this hand, and it and the history have only the hands that you were dealt into.
+- A rival's page, a regular's too, counts the stares that they made at a twitching ear and at a still
+  one, right or wrong, once each hand is over. It counts just the stares that "Hand by hand" gives an
+  ear for, so none at you and none from a hand that you missed. With none it says "No stares to go by
+  yet.", as it always does in a game of two. The count lasts the whole game, through new habits and
+  coming and going. Your own page has none, and nor does the dialog for a stare.
+- "Hand by hand" says what the ear of a stare's target was doing, unless it's yours. The table doesn't.
+- During a game, a player has the same hare in the list of seats as on the table. Someone who is
+  waiting has the one that they'd be dealt in with. Between games, the list has the next game's.
 - The results list everyone who was ever dealt in, with their chips, last habit and number of hands.
   Equal chips share a place. Those who had no seat when the game ended come last, marked as having
   left, and get no place. The count of habits that a player named is from your own hands only.

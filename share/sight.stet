@@ -52,6 +52,9 @@ pub data Sight {
 
 pub fn SeenHand.is_over(self) -> Bool { @turn is none }
 
+// Whether the ear that was stared at twitched in this hand. It's none if that's your own.
+pub fn SeenHand.twitches_under(self, stare: SeenStare) -> Bool? { @holdings[stare.target].twitches }
+
 // Everyone who has been dealt in.
 pub fn Sight.all_seats(self) -> List<Int> { List.filled_by(@seats.size, seat => seat) }
 

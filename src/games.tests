@@ -1,5 +1,7 @@
 import sim
 import test_tabs { BrowserTab, css }
+import server/rules
+import server/saved_state
 import server/scenarios { TestClient, kill }
 import ../share/habits { Cards, Habit }
 import ../share/moves { Choice, Stare }
@@ -19,6 +21,26 @@ pub fn party_of(names: [Str], length: Length = :short) -> Party {
   table_id = table_for(people)
   people[0].send(Server.games.start(table_id, length))
   Party { table_id, people }
+}
+
+// Starts a game with these habits and deals. No route allows that, so it's done with the server
+// off.
+pub fn Party.start_with(self, luck: Luck) {
+  host_id = id_in_seat(@people[0], @table_id, 0)
+  kill()
+  scenarios.main_host().run_function(() => {
+    with saved_state.Store = state.database.open(state.store_options) {
+      state.database.change(rules.no_caller(), (db, tx) => {
+        saved_state.act_as(edit tx, host_id)
+        table = db.tables.get(@table_id) else never
+        game_id = tx.new_id()
+        db.games.insert(game_id, Private(@table_id, Game(table.players, luck, tx.now)))
+        db.tables.put(@table_id, CardTable { ..table, game_id })
+      })
+    }
+  })
+
+  scenarios.start([])
 }
 
 pub fn Party.seen(self, seat: Int) -> SeenGame {

@@ -2,10 +2,12 @@
 import test_tabs { BrowserTab, becomes_true, css, role, wait }
 import server/scenarios
 import ../share/habits { Cards, Habit }
+import ../share/moves { Stare }
 import ./account { joined }
+import ./game/luck { Draw, Luck }
 import ./games { Party, party_of }
 import ./main { play }
-import ./seats { table_for }
+import ./seats { people_named, table_for }
 
 with scenarios, test_tabs
 
@@ -282,5 +284,69 @@ test "a player who races through their notebook, with two more tabs open, keeps 
     }
 
     expect party.sight(0).crossed_out.size == 72
+  })
+}
+
+// ## Whose stares follow the ears
+
+// Ann's and Bo's habits are "8 or less", Cy's is "Pair" and Di's is "Odd total". Whoever isn't
+// named below holds 9 and 10.
+fn four_friends() -> Party {
+  people = people_named(["Ann", "Bo", "Cy", "Di"])
+  party = Party { table_id: table_for(people), people }
+  var deals = List.filled(12, List.filled(4, Draw { cards: Cards(9, 10) }))
+  deals[0][2].cards = Cards(4, 4)
+  deals[1][2].cards = Cards(3, 8)
+  deals[2][3].cards = Cards(2, 5)
+  deals[3][3].cards = Cards(6, 8)
+  deals[4][0].cards = Cards(1, 2)
+  party.start_with(Luck { habits: [:low_total, :low_total, :pair, :odd], deals })
+  party
+}
+
+fn stare_from(party: Party, seat: Int, at: Size, bet: Habit) {
+  party.people[seat].send(Server.playing.stare(party.hand(), Stare { target: at, bet }))
+}
+
+// Plays the first four hands of `four_friends`.
+fn play_four_stares(party: Party) {
+  for (seat, at, bet) in [(1, 2, Habit.even), (1, 2, :odd), (1, 3, :pair), (0, 3, :both_high)] {
+    stare_from(party, seat, at, bet)
+    party.next_hand()
+  }
+}
+
+// The stares in a seat's column of "Hand by hand", newest first.
+fn stares_under(tab: BrowserTab, seat: Int) -> List<Text> {
+  tab.texts(css(".history tbody tr > :nth-child({seat + 2}) .stared"))
+}
+
+test "the history says which ear a stare was at, unless it's yours, and the table doesn't" {
+  play(() => {
+    party = four_friends()
+    play_four_stares(party)
+    [ann, bo, cy] = [0, 1, 2].map(seat => party.tab(seat)) else never
+    for tab in [ann, bo, cy] { tab.click("Hand by hand") }
+    expect stares_under(ann, 1) == [
+      "Misread Di (twitching ear)",
+      "Read Cy right (still ear)",
+      "Read Cy right (twitching ear)",
+    ]
+    expect stares_under(ann, 0) == ["Read Di right: Both over 5 (still ear)"]
+    expect stares_under(bo, 0) == ["Read Di right (still ear)"]
+    cys: List<Text> = ["Misread Di (twitching ear)", "Read you right", "Read you right"]
+    expect stares_under(cy, 1) == cys
+
+    stare_from(party, 1, at: 2, bet: :odd)
+    party.play_out()
+    wait(2s)
+    expect at_seat(ann, "Bo", ".stare") == ["Read Cy right"]
+
+    // The end tells Cy his habit, but still not his twitches.
+    party.people[0].send(Server.games.end_early(party.hand()))
+    wait(2s)
+    for tab in [ann, cy] { tab.click("Hand by hand") }
+    expect stares_under(ann, 1)[0] == "Read Cy right (still ear)"
+    expect stares_under(cy, 1) == ["Read you right"] + cys
   })
 }

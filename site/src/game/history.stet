@@ -39,7 +39,7 @@ pub view History(sight: Sight) {
       if field.to_int() is some(seat) {
         hand = @hands.first_where(it => it.number == row.number) else return
         if hand.holdings.get(seat) is some(holding) {
-          <Entry sight={sight} holding={holding}/>
+          <Entry sight={sight} hand={hand} holding={holding}/>
         } else {
           <small>"Not dealt in"</small>
         }
@@ -50,7 +50,7 @@ pub view History(sight: Sight) {
   </data_table.Table>
 }
 
-view Entry(sight: Sight, holding: SeenHolding) {
+view Entry(sight: Sight, hand: SeenHand, holding: SeenHolding) {
   <div class="entry">
     <CardPair cards={holding.cards}/>
     <div>
@@ -58,7 +58,9 @@ view Entry(sight: Sight, holding: SeenHolding) {
         "{result(holding)} {words.signed(holding.gain)}"
       </span>
       if holding.twitches == true { <small class="twitched">"Twitched"</small> }
-      if holding.stare is some(stare) { <small>{stares.describe(sight, stare)}</small> }
+      if holding.stare is some(stare) {
+        <small class="stared">{stares.describe_with_ear(sight, hand, stare)}</small>
+      }
       match holding.guess {
         some(:right(habit)) => <small class="named">"Named it: {habit.label}"</small>
         some(:wrong(_)) => <small>"Guessed wrong"</small>

@@ -2,7 +2,7 @@
 import icons { Icon }
 import ../../../share/house_rules { stare_penalty, stare_prize }
 import ../../../share/moves { HandId, Stare }
-import ../../../share/sight { SeenStare, Sight }
+import ../../../share/sight { SeenHand, SeenStare, Sight }
 import ../../../src/playing
 import ../player_name
 import ./habit_dialog { HabitDialog }
@@ -51,4 +51,13 @@ pub fn describe(sight: Sight, stare: SeenStare) -> Text {
   }
 
   if stare.bet is some(bet) { "{what}: {bet.label}" } else { what }
+}
+
+pub fn describe_with_ear(sight: Sight, hand: SeenHand, stare: SeenStare) -> Text {
+  what = describe(sight, stare)
+  match hand.twitches_under(stare) {
+    some(true) => "{what} (twitching ear)"
+    some(false) => "{what} (still ear)"
+    none => what
+  }
 }

@@ -1,5 +1,5 @@
-// What a player has seen that bears on each active habit. It stops short of drawing conclusions,
-// since that's the game.
+// What a player has seen that bears on each active habit, and on each rival's stares. It stops
+// short of drawing conclusions, since that's the game.
 import ./habits { Cards, Habit }
 import ./moves { Mark }
 import ./sight { SeenHand, Sight }
@@ -15,6 +15,14 @@ pub fn cards_by_ear(sight: Sight, rival: Int, twitched: Bool) -> List<Cards> {
   hands_with_habit(sight, rival)
     .filter(hand => hand.holdings[rival].twitches == twitched)
     .filter_map(hand => hand.holdings[rival].cards)
+}
+
+// How often a rival has stared at a twitching ear, or else at a still one, whatever anyone's habit
+// was then. A stare at the player is neither, since they can't see their own ear.
+pub fn stares_by_ear(sight: Sight, rival: Int, twitched: Bool) -> Int {
+  sight.finished_hands().count(hand => {
+    hand.holdings.get(rival)?.stare is some(stare) and hand.twitches_under(stare) == twitched
+  })
 }
 
 // How the table treated a player's hand. It was read if any stare at it was right.

@@ -7,7 +7,7 @@ import ./account { joined }
 import ./game/luck { Draw, Luck }
 import ./games { Party, party_of }
 import ./main { play }
-import ./seats { people_named, table_for }
+import ./seats { come_back, people_named, table_for }
 
 with scenarios, test_tabs
 
@@ -299,7 +299,6 @@ fn four_friends() -> Party {
   deals[1][2].cards = Cards(3, 8)
   deals[2][3].cards = Cards(2, 5)
   deals[3][3].cards = Cards(6, 8)
-  deals[4][0].cards = Cards(1, 2)
   party.start_with(Luck { habits: [:low_total, :low_total, :pair, :odd], deals })
   party
 }
@@ -348,5 +347,94 @@ test "the history says which ear a stare was at, unless it's yours, and the tabl
     for tab in [ann, cy] { tab.click("Hand by hand") }
     expect stares_under(ann, 1)[0] == "Read Cy right (still ear)"
     expect stares_under(cy, 1) == ["Read you right"] + cys
+  })
+}
+
+// The line about stares on someone's page of the notebook, once the tab has caught up.
+fn line_on(tab: BrowserTab, name: Str) -> Text {
+  wait(2s)
+  tab.click(role(:tab, name))
+  tab.texts(css(".stare-count")).join("\n")
+}
+
+const no_stares = "No stares to go by yet."
+
+test "a stare is counted on its maker's page as soon as its hand is over" {
+  play(() => {
+    party = four_friends()
+    tab = party.tab(0)
+    stare_from(party, 1, at: 2, bet: :even)
+    expect line_on(tab, "Bo") == no_stares
+    party.play_out()
+    expect line_on(tab, "Bo") == "Stares: 1 at a twitching ear, 0 at a still one."
+    expect line_on(tab, "Cy") == no_stares and at_seat(tab, "Bo", ".stare") == ["Read Cy right"]
+    tab.click("Hand by hand")
+    expect stares_under(tab, 1) == ["Read Cy right (twitching ear)"]
+  })
+}
+
+test "stares are counted by the ear, right or wrong, apart from those at you and your own" {
+  play(() => {
+    party = four_friends()
+    play_four_stares(party)
+    [ann, bo, cy, di] = [0, 1, 2, 3].map(seat => party.tab(seat)) else never
+    expect line_on(ann, "Bo") == "Stares: 2 at a twitching ear, 1 at a still one."
+    expect line_on(ann, "You") == ""
+    expect line_on(bo, "Ann") == "Stares: 0 at a twitching ear, 1 at a still one."
+    expect line_on(cy, "Bo") == "Stares: 1 at a twitching ear, 0 at a still one."
+    expect line_on(di, "Bo") == "Stares: 1 at a twitching ear, 1 at a still one."
+    expect line_on(di, "Ann") == no_stares
+  })
+}
+
+test "the count outlasts new habits, leaving and a restart, but not its game" {
+  play(() => {
+    party = four_friends()
+    play_four_stares(party)
+    [ann, bo, cy, di] = party.people else never
+    (tab, line) = (party.tab(0), "Stares: 2 at a twitching ear, 1 at a still one.")
+    bo.send(Server.playing.guess(party.hand(), :low_total))
+    cy.send(Server.playing.guess(party.hand(), :pair))
+    di.send(Server.seats.leave(party.table_id))
+    party.next_hand()
+    expect line_on(tab, "Bo") == line and tab.is_visible("Hand 6 of 12")
+    expect tab.count(css("aside .exhibit")) == 0
+
+    bo.send(Server.seats.leave(party.table_id))
+    scenarios.kill()
+    scenarios.start([])
+    party.next_hand()
+    stare_from(party, 0, at: 2, bet: :odd)
+    come_back(party, 1)
+    party.next_hand()
+    tab.reload()
+    expect line_on(tab, "Bo") == line and tab.is_visible("Hand 8 of 12")
+
+    // Bo missed Ann's stare in hand 7.
+    expect line_on(party.tab(1), "Ann") == "Stares: 0 at a twitching ear, 1 at a still one."
+
+    party.play_out()
+    ann.send(Server.games.end_early(party.hand()))
+    ann.send(Server.games.start(party.table_id, :short))
+    expect line_on(tab, "Bo") == no_stares and tab.is_visible("Hand 1 of 12")
+  })
+}
+
+test "a regular's stares are counted like a person's" {
+  play(() => {
+    people = people_named(["Ann"])
+    party = Party { table_id: table_for(people), people }
+    for _ in 0..2 { people[0].send(Server.seats.add_regular(party.table_id)) }
+    deal: List<Draw> = [
+      Draw { cards: Cards(9, 10) },
+      Draw { cards: Cards(9, 10), whim: :feint(0) },
+      Draw { cards: Cards(4, 4), whim: :hold_back },
+    ]
+
+    party.start_with(Luck { habits: List.filled(3, Habit.pair), deals: List.filled(20, deal) })
+    tab = party.tab(0)
+    party.play_out()
+    expect line_on(tab, "Bramble") == "Stares: 1 at a twitching ear, 0 at a still one."
+    expect line_on(tab, "Clover") == no_stares
   })
 }

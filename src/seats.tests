@@ -301,7 +301,7 @@ test "the host is asked before the invitation changes, and a guest sees the new 
 
 // ## Coming and going during a game
 
-fn come_back(party: Party, seat: Int) {
+pub fn come_back(party: Party, seat: Int) {
   _ = party.people[seat].send(Server.seats.join(code_of(party.people[0], party.table_id)))
 }
 

@@ -46,6 +46,7 @@ test "a visitor can read the rules, and a player can without leaving their scree
       expect tab.count(css(".habits li")) == 12
       expect tab.has_text(css(".rules"), "take 2 chips from them if you're right, and pay them 3")
       expect tab.has_text(css(".rules"), "regulars sometimes feint or hold back")
+      expect tab.has_text(css(".rules"), "counts those that they made at a twitching ear")
       expect tab.has_text(css(".rules"), "you're dealt in at the next hand with 50 chips")
     }
   })

@@ -28,7 +28,9 @@ pub view HowToPlay() {
     <Rule seat={2} ears={:still} title="Stare when you know">
       "Once a hand, you can stare at a rival and bet on what they hold. You take {stare_prize} chips "
       "from them if you're right, and pay them {stare_penalty} if you're wrong. They see the stare, but not the bet. "
-      "The house's regulars sometimes feint or hold back, so their stare is a clue and never a certainty."
+      "The house's regulars sometimes feint or hold back, so their stare is a clue and never a certainty. "
+      "To show whose stares follow the ears, each rival's page in your notebook counts those that they made "
+      "at a twitching ear and at a still one. It leaves out stares at you, since you can't see your own ear."
     </Rule>
     <Rule seat={0} ears={:hidden} title="Name your own habit">
       "What did the hands that drew stares have in common? Seal a guess, and it's judged at the next "

@@ -212,6 +212,39 @@ test "whoever comes and goes, the notebook's evidence is all of the active habit
   }
 }
 
+// The ears that `rival` has stared at, as the game knows them, in the hands that `me` saw finished.
+// Nobody may learn of their own ear from the count.
+fn model_ears_stared_at(game: Game, me: Size, rival: Size) -> List<Bool> {
+  (game.past + [game.hand]).filter(hand => hand.is_over() and hand.has(me)).filter_map(hand => {
+    stare = try hand.holdings[try hand.seats.find(rival)].stare
+    if stare.target == me { return none }
+    hand.holdings[hand.seats.find(stare.target) else never].twitches
+  })
+}
+
+test "whoever comes and goes, the notebook counts each stare at another's ear that you saw settled" (
+  seed: u32,
+  seats: SeatCount,
+) {
+  set_time_limit(2m)
+  var rng = random.new(seed), now = Moment.epoch()
+  var game = Game(drawn_players(edit rng, seats), drawn_luck(edit rng), now)
+  while not game.is_over {
+    var step = drawn_step(edit rng, game, is_busy: true)
+    if step.kind is :guess and rng.chance(0.3) { step.habit = game.habits[step.seat] }
+    now += 10s
+    _ = take_step(edit game, step, now)
+    me = game.hand.seats[rng.below(game.hand.seats.size)]
+    sight = game.sight(me)
+    for rival in sight.rivals() {
+      ears = model_ears_stared_at(game, me, rival)
+      for twitched in [true, false] {
+        expect evidence.stares_by_ear(sight, rival, twitched) == ears.count(it => it == twitched)
+      }
+    }
+  }
+}
+
 // Draws again each rival's whim in this hand, and the habit that `me` would get by naming theirs.
 fn redraw_around(edit game: Game, me: Int, edit rng: random.Rng) {
   for spot, seat in copy game.hand.seats {

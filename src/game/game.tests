@@ -301,6 +301,7 @@ test "a game that was saved when every seat was dealt in opens as it was, and pl
   expect game.chips() == [63, 42, 40] and bos.hand.order == [1, 2, 0] and bos.hand.turn == 2
   expect bos.past[0].holdings[1].stare == SeenStare { target: 2, bet: :odd, is_right: true }
   expect bos.crossed_out == [Mark { subject: 2, habit: :pair }]
+  expect [true, false].map(it => evidence.stares_by_ear(game.sight(0), 1, twitched: it)) == [0, 1]
   for _ in 2..=5 { next_hand(edit game) }
   expect game.is_over and game.chips() == [88, 33, 29]
 }

@@ -19,6 +19,7 @@ h2 { margin: 0; font: 700 1.15rem var(--font-heading) }
 /* Otherwise the number on a long name is closer to the next tab's name than to its own. */
 .tab-name :global(.end-number) { padding-inline-end: 0.5rem }
 
+.stare-count { margin: 0 0 0.5rem; font-size: 0.85rem; font-weight: 600 }
 .hint { min-height: 2.5em; margin: 0 0 0.4rem; color: var(--muted-foreground); font-size: 0.85rem; line-height: 1.25 }
 
 .suspects {

@@ -42,6 +42,7 @@ view NotebookPage(sight: Sight, hand_id: HandId, subject: Size) {
   var theory: Habit? = none
 
   <Exhibits sight={sight} subject={subject} theory={@theory}/>
+  if subject != sight.me { <p class="stare-count">{stare_count(sight, subject)}</p> }
   <p class="hint">
     if @theory is some(habit) {
       "Ringed: the hands where an ear would twitch on {habit.condition}."
@@ -59,6 +60,13 @@ view NotebookPage(sight: Sight, hand_id: HandId, subject: Size) {
       />
     }
   </ul>
+}
+
+fn stare_count(sight: Sight, rival: Int) -> Text {
+  twitching = evidence.stares_by_ear(sight, rival, twitched: true)
+  still = evidence.stares_by_ear(sight, rival, twitched: false)
+  if twitching + still == 0 { return "No stares to go by yet." }
+  "Stares: {twitching} at a twitching ear, {still} at a still one."
 }
 
 view Suspect(sight: Sight, hand_id: HandId, mark: Mark, edit theory: Habit?) {

@@ -1,5 +1,5 @@
 import sim
-import test_tabs { becomes_true, css, open_tab, role }
+import test_tabs { BrowserTab, becomes_true, css, open_tab, role }
 import server/scenarios { TestClient, kill, start }
 import ../share/habits { Habit }
 import ../share/moves { Mark, Stare }
@@ -431,6 +431,51 @@ test "the host removes players and seats regulars from the game, and is asked be
     tab.click("Add a regular")
     expect names_at(ann, id) == ["ann", "Bramble"] and tab.count(css(".places .badge")) == 0
     expect party.sight(0).seats.map(seat => seat.chips) == chips
+  })
+}
+
+// The fur of each hare in the list of seats, and of these players' on the table.
+fn listed_furs(tab: BrowserTab) -> List<Int> {
+  List.filled_by(tab.count(css(".places .hare")), i => fur_in(tab, ".places li:nth-child({i + 1})"))
+}
+
+fn table_furs(tab: BrowserTab, names: [Str]) -> List<Int> {
+  names.map(name => fur_in(tab, ".seat[aria-label={name}]"))
+}
+
+fn fur_in(tab: BrowserTab, part: Str) -> Int {
+  [0, 1, 2, 3, 4, 5].first_where(fur => tab.count(css("{part} .fur-{fur}")) == 1) else never
+}
+
+test "each player has the same hare in the list of seats as on the table, whoever comes and goes"
+    with test_tabs {
+  play(() => {
+    party = party_of(["ann", "bo", "cy", "di", "ed", "flo"])
+    for seat in [1, 3] { party.people[seat].send(Server.seats.leave(party.table_id)) }
+    tab = party.tab(0)
+    for button in ["More", "Manage the seats"] { tab.click(button) }
+    for _ in 1..=2 {
+      expect tab.texts(css(".places strong")) == ["ann", "cy", "ed", "flo"]
+      expect listed_furs(tab) == [0, 2, 4, 5]
+      expect table_furs(tab, ["You", "cy", "ed", "flo"]) == [0, 2, 4, 5]
+      party.next_hand()
+      scenarios.wait(2s)
+    }
+
+    // Gus gets the seventh seat, and so the first fur. Both have theirs while they wait, too.
+    with_gus = party.joined_by("gus")
+    come_back(party, 1)
+    scenarios.wait(2s)
+    expect listed_furs(tab) == [0, 2, 4, 5, 0, 1]
+    party.next_hand()
+    scenarios.wait(2s)
+    expect listed_furs(tab) == [0, 2, 4, 5, 0, 1]
+    expect table_furs(tab, ["You", "cy", "ed", "flo", "gus", "bo"]) == [0, 2, 4, 5, 0, 1]
+
+    with_gus.play_out()
+    party.people[0].send(Server.games.end_early(party.hand()))
+    scenarios.wait(2s)
+    expect listed_furs(tab) == [0, 1, 2, 3, 4, 5]
   })
 }
 

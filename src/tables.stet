@@ -14,7 +14,14 @@ pub type Status = between_games | waiting(Until) | playing(hand: Int, of: Int) |
 
 pub data ListedTable { key id: Text, name: Text, players: List<Text>, status: Status }
 
-pub data Guest { key id: Text, name: Text, is_host: Bool, is_me: Bool, is_regular: Bool }
+pub data Guest {
+  key id: Text,
+  name: Text,
+  seat: Int,  // in the game under way, or else in the next
+  is_host: Bool,
+  is_me: Bool,
+  is_regular: Bool,
+}
 
 pub data Lobby {
   id: Text,
@@ -51,14 +58,21 @@ export query lobby(user: User, db: State, table_id: Text) -> Lobby {
     code: invite_code.hyphenated(table.code),
     is_host: access.is_host(user, table),
     progress: access.progress(db, table),
-    guests: table.players.map(player => Guest {
-      id: player.id,
-      name: player.name,
-      is_host: player.id == table.host_id,
-      is_me: player.id == user.id,
-      is_regular: player.regular is not none,
-    }),
+    guests: guests(user, table, access.dealt_in(db, table)),
   }
+}
+
+fn guests(user: User, table: CardTable, dealt_in: [Player]) -> List<Guest> {
+  // A game keeps a leaver's seat, and adds newcomers' at the end.
+  by_seat = dealt_in + table.players.filter(player => dealt_in.all(other => other.id != player.id))
+  table.players.map(player => Guest {
+    id: player.id,
+    name: player.name,
+    seat: by_seat.find_where(other => other.id == player.id) else panic("everyone is listed"),
+    is_host: player.id == table.host_id,
+    is_me: player.id == user.id,
+    is_regular: player.regular is not none,
+  })
 }
 
 // Returns the new table's id.

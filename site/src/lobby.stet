@@ -31,9 +31,7 @@ pub view TableLobby(lobby: Lobby) {
 pub view Places(lobby: Lobby) {
   <div class="felt dark">
     <ul class="places" aria-label="Seats" tabindex="-1">
-      for seat, guest in lobby.guests key guest.id {
-        <Place lobby={lobby} seat={seat} guest={guest}/>
-      }
+      for guest in lobby.guests { <Place lobby={lobby} guest={guest}/> }
       for seat in lobby.guests.size..max_seats {
         <li class="vacant">
           "Empty seat"
@@ -48,9 +46,9 @@ pub view Places(lobby: Lobby) {
   </div>
 }
 
-view Place(lobby: Lobby, seat: Int, guest: Guest) {
+view Place(lobby: Lobby, guest: Guest) {
   <li>
-    <Hare seat={seat}/>
+    <Hare seat={guest.seat}/>
     <strong><PlayerName name={guest.name}/></strong>
     <small>{standing(guest)}</small>
     if lobby.progress?.wait_of(guest.id) is not none { <span class="badge">"Waiting"</span> }

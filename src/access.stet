@@ -15,6 +15,8 @@ import ./state { CardTable, State }
 
 // The tables at which `user` has a seat, with their ids, newest first.
 pub fn tables(db: State, user: User) -> List<(Text, CardTable)> {
+  claim every (id, found) in result { db.tables.row(id) == found and found.has_seat_for(user.id) }
+
   db.tables.all_with_key(it => it.player, user.id).reversed().map(row => (row.key(), row.value()))
 }
 

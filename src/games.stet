@@ -25,9 +25,9 @@ export mutation start(_: User, table_id: Text, length: Length) -> After<Start, (
   After(Start { table_id, luck: luck.shuffle(max_seats, length.hands) })
 }
 
-data Start { table_id: Text, luck: Luck }
+pub data Start { table_id: Text, luck: Luck }
 
-Start is backend.Change {
+pub Start is backend.Change {
   fn save(self, user: User, edit db: State, edit tx: Tx) {
     table = access.hosted_table(db, user, @table_id)
     if access.is_in_play(db, table) { fail calls.invalid("A game has already started.") }

@@ -4,7 +4,7 @@ import server/rules
 import server/saved_state
 import server/scenarios { TestClient, kill }
 import ../share/habits { Cards, Habit }
-import ../share/moves { Choice, Stare }
+import ../share/moves { Choice, Mark, Stare }
 import ./account { joined, signed_in }
 import ./main { play, race }
 import ./playing
@@ -136,6 +136,61 @@ test "a latecomer, a stranger and an admin can neither watch nor play" {
 
     expect late.send(Server.playing.choose(party.hand(), :fold)) fails e and e.kind is :not_found
     late.send(Server.seats.leave(party.table_id))
+  })
+}
+
+// Everything that someone can ask about the party's table or try in its game, with a move for each
+// of these hands, and the status and body of each answer.
+fn answers_to(asker: TestClient, party: Party, numbers: [Int]) -> List<(Int, Text)> {
+  (ann, id, game_id) = (party.people[0], party.table_id, party.hand().game_id)
+  moves = numbers
+    .map(number => HandId { game_id, number })
+    .flat_map(
+      hand => [
+        Server.playing.choose(hand, :stay),
+        Server.playing.stare(hand, Stare { target: 0, bet: :odd }),
+        Server.playing.guess(hand, :odd),
+        Server.playing.cross_out(hand, Mark { subject: 0, habit: :odd }, true),
+        Server.playing.get_ready(hand),
+        Server.playing.set_away(hand, true),
+        Server.playing.hurry(hand),
+        Server.games.end_early(hand),
+      ].list()
+    )
+
+  changes = [
+    Server.games.start(id, :short),
+    Server.seats.add_regular(id),
+    Server.seats.change_invitation(id),
+    Server.seats.leave(id),
+    Server.seats.remove(id, id_in_seat(ann, id, 1)),
+    Server.tables.close(id),
+    Server.tables.hand_over(id, id_in_seat(ann, id, 1)),
+  ]
+
+  replies = (moves + changes.list()).map(call => asker.post_call(call)) + [
+    asker.post_call(Server.games.latest(id)),
+    asker.post_call(Server.playing.may_hurry(game_id)),
+    asker.post_call(Server.seats.invitation(code_of(ann, id))),
+    asker.post_call(Server.tables.lobby(id)),
+    asker.post_call(Server.tables.mine()),
+  ]
+
+  replies.map(reply => (reply.status(), reply.body))
+}
+
+test "a stranger gets the same answers in the middle of hand 1 as between hands 9 and 10" {
+  play(() => {
+    (party, gus) = (party_of(["ann", "bo"]), joined("gus"))
+    _ = gus.send(Server.tables.open("Gus's"))
+    party.people[0].send(Server.playing.choose(party.hand(), :stay))
+    at_first = answers_to(gus, party, [1, 9, 10])
+    expect at_first.count(((status, _)) => status == 404) == at_first.size - 3
+
+    for _ in 1..9 { party.next_hand() }
+    party.play_out()
+    scenarios.wait(2m)
+    expect party.hand().number == 9 and answers_to(gus, party, [1, 9, 10]) == at_first
   })
 }
 

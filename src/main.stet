@@ -18,6 +18,7 @@ import ./people
 import ./privacy
 import ./routes
 import ./state { database }
+import ./strangers
 
 // Nothing else can look inside a saved game.
 claim never uses private_rows.read_as except [

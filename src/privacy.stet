@@ -80,6 +80,10 @@ fn cannot_tell<T: Owned, E>(
   }
 
   prove every table: CardTable {
+    if game.looks_alike_to(swap.other, user.id) { same_dealt_in(was, db, table) }
+  }
+
+  prove every table: CardTable {
     if game.looks_alike_to(swap.other, user.id) { same_status(was, db, user, table) }
   }
 
@@ -95,6 +99,12 @@ spec fn same_sight(a: State, b: State, user: User, game_id: Str) -> Bool {
 
 spec fn same_progress(a: State, b: State, table: CardTable) -> Bool {
   if access.progress(a, table) returns first and access.progress(b, table) returns second {
+    identical(first, second)
+  }
+}
+
+spec fn same_dealt_in(a: State, b: State, table: CardTable) -> Bool {
+  if access.dealt_in(a, table) returns first and access.dealt_in(b, table) returns second {
     identical(first, second)
   }
 }
@@ -187,8 +197,8 @@ pub fn seating_keeps_secrets(
   proof_only(identical(first, second))
 }
 
-type Outcome<T, E> = replied(T) | refused(E)
+pub type Outcome<T, E> = replied(T) | refused(E)
 
-fn outcome<T, E>(ask: fn() -> T fails E) -> Outcome<T, E> {
+pub fn outcome<T, E>(ask: fn() -> T fails E) -> Outcome<T, E> {
   :replied(ask() catch refusal { return :refused(refusal) })
 }

@@ -22,9 +22,9 @@ export mutation change_invitation(_: User, table_id: Text) -> After<NewInvitatio
   After(NewInvitation { table_id, code: invite_code.random() })
 }
 
-data NewInvitation { table_id: Text, code: Text }
+pub data NewInvitation { table_id: Text, code: Text }
 
-NewInvitation is backend.Change {
+pub NewInvitation is backend.Change {
   fn save(self, user: User, edit db: State, edit _tx: Tx) {
     table = access.hosted_table(db, user, @table_id)
     db.tables.put(@table_id, CardTable { ..table, code: @code })
@@ -56,9 +56,9 @@ export mutation remove(_: User, table_id: Text, player_id: Text) -> After<Remova
   After(Removal { table_id, player_id, new_code: invite_code.random() })
 }
 
-data Removal { table_id: Text, player_id: Text, new_code: Text }
+pub data Removal { table_id: Text, player_id: Text, new_code: Text }
 
-Removal is backend.Change {
+pub Removal is backend.Change {
   fn save(self, user: User, edit db: State, edit tx: Tx) {
     table = access.hosted_table(db, user, @table_id)
     removed = table.players.first_where(player => player.id == @player_id)

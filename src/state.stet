@@ -40,6 +40,10 @@ pub data TableIndexes {
 
 pub TableIndexes is store.Indexes<Text, CardTable> {
   fn add_keys(edit self, _id: Text, table: CardTable) {
+    claim every id: Text {
+      @player.has(id) == ((old @player).has(id) or table.has_seat_for(id))
+    }
+
     @code.add_unique(table.code)
     @host.add(table.host_id)
     for player in table.players { @player.add(player.id) }

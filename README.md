@@ -1,6 +1,6 @@
 # The Twitching Ear
 
-A card bluffing game for two to six friends. Each hand you get two cards and stay in or fold, and the highest total takes the pot. Everyone also has a hidden habit, such as twitching on a pair, and you can see every ear but your own. Learn a rival's habit and you can *stare* at them, which is a side bet on their cards. Notice which of your hands draw stares, and you can name your own habit, win chips and get a new one.
+A card bluffing game for two to six friends. Each hand you get two cards and stay in or fold, and the highest total takes the pot. Everyone also has a hidden habit, such as twitching on a pair, and you can see every ear but your own. Learn a rival's habit and you can *stare* at them, which is a side bet on their cards. Notice which of your hands draw stares, and you can name your own habit, win chips and get a new one. Your notebook keeps the evidence, and counts how often each rival stares at a twitching ear and at a still one.
 
 A host opens a table and shares its link. The house's regulars, who are played by the server, can fill empty seats. They sometimes feint or hold back, so their stares are clues and not certainties. Friends can arrive, leave and come back during a game, and the host can hand the table on. The page has the rules under "How to play", and NOTES.md has the details.
 
@@ -14,7 +14,8 @@ It needs Node 22.15 or later, and no settings. Three tests of the layout need Ch
 **Proved about secrets**
 - A player's view of a game is from their own seat, and never has their own twitches. It has just the hands that they were dealt into, in order. In each it has every rival's ear and each choice as they were, and a rival's cards just when that hand is over.
 - Nothing else in it depends on a secret. Two games look the same to a player if they differ only in the active habits, the deals to come, any regular's *whim* (the chance that has them feint or hold back) in any hand, that player's twitches, their rivals' face-down cards, bets, sealed or wrong guesses, and notes, or the cards, ears and moves of a hand that they weren't dealt into. Of the hands that they missed, they may know who was dealt in, what everyone's chips came to, and whether a habit that they'd seen in play was replaced. Whether a bet or a guess was right is public once it's settled, and the last habits are once the game is over.
-- The same goes for the reply to each of the four queries that read a game, and for whether and how each of the eight moves is refused. For someone who is waiting, has left or was never there, those depend only on who has come and gone, which hand it is of how many, and whether that hand or the game is over. Whether sitting down, seating a regular or leaving is refused doesn't depend on the game at all. src/privacy.stet lists them by hand, so a new one isn't covered until it's added, and nor is a removal or handing the table on.
+- The same goes for the reply to each of the four queries that read a game, and for whether and how each of the eight moves is refused. For someone who is waiting or has left, those depend only on who has come and gone, which hand it is of how many, and whether that hand or the game is over. Whether sitting down, seating a regular or leaving is refused doesn't depend on the game at all. src/privacy.stet lists them by hand, so a new one isn't covered until it's added, and nor is a removal or handing the table on.
+- Someone who has no seat at a table, and was never dealt into its game, can't tell which hand that's at or whether the hand is over. They get the same answer whatever the game holds, from those four queries and the invitation, from the eight moves with any hand's number, and from trying to start a game, change the invitation, remove someone, hand the table on or close it. src/strangers.stet lists those by hand too.
 - When a player makes the same move in two such games, or someone comes or goes, they still look the same afterward to those who were dealt into that hand. That leaves out a move that finishes a hand, deals or ends the game, and the house's turns. src/game/move_secrets.stet lists the moves by hand too.
 - When the house takes a regular's turn, their stare, guess and choice are worked out from the view that a person in that seat would get. All else that they use is their own whim in this hand, and only for the stare.
 
@@ -54,8 +55,8 @@ The proofs are about the server, and not what the page draws. They leave out a c
 **Only tested**
 - That finishing a hand, dealing and ending a game reveal no more than they should. Whole generated games try that for habits and whims, in any seat and with people coming and going, with the regulars' reactions held the same. Scenes on the server try it for bets, guesses and notes, and check that a move doesn't show rivals which habit it named.
 - How the regulars play, including whom a feint is at and what it bets on. Also the odds of each whim, and that it doesn't follow from anything else in the shuffle. In 200 games against two regulars, about 80% of the hands that drew a stare were twitches.
-- That strangers are kept out, that a seat takes an invitation, that an old invitation stops working, that nobody is handed a 21st table, and the rest of who may do what.
-- That each game gets a fair shuffle of its own, the house's timer, the stares, guesses, chips and counts of hands that a view reports, who is shown as waiting, the notebook's sorting, the places in the results, and everything on the page.
+- That strangers are kept out of the table itself, that a seat takes an invitation, that an old invitation stops working, that nobody is handed a 21st table, and the rest of who may do what.
+- That each game gets a fair shuffle of its own, the house's timer, the stares, guesses, chips and counts of hands that a view reports, who is shown as waiting, the notebook's sorting, its count of stares and that this agrees with "Hand by hand", whose hare is whose, the places in the results, and everything on the page.
 - That games which earlier releases saved still open and play to their end.
 - Screens that are behind, races, lost replies, restarts, the limit on an account's calls, and that no request gets a 500.
 
@@ -63,7 +64,7 @@ A player who missed hands can still draw conclusions about them from everyone's 
 
 ## Where things are
 - src/game/ is the game, as plain functions. Start with game.stet, then seating.stet for coming and going, and seeing.stet for what a player is shown. secrets.stet and hand_secrets.stet say what they may know, and fair_play.stet how a game may change.
-- src/state.stet has the saved data and its rules, and src/access.stet says who may see and do what. tables, seats, games and playing.stet are what the page calls, and privacy.stet proves that those keep a game's secrets.
+- src/state.stet has the saved data and its rules, and src/access.stet says who may see and do what. tables, seats, games and playing.stet are what the page calls, and privacy.stet and strangers.stet prove that those keep a game's secrets.
 - share/ has the habits, the stakes and the types that both sides use.
 - site/ is the page, which starts in site/src/app.stet.
 - Accounts are the starter's. Anyone can join, with a code that's mailed to them. Staff invite and disable people, and admins give roles and can demote or disable each other. Neither can see into a table.

@@ -11,40 +11,53 @@ A host opens a table and shares its link. The house's regulars, who are played b
 It needs Node 22.15 or later, and no settings. Three tests of the layout need Chromium. Create an account, and press "Play a practice game".
 
 ## How sure are the rules?
+The proofs are about the server, and not what the page draws. They leave out a call that panics and how long a reply takes, and they trust Stet's store and sign-in.
+
 **Proved about secrets**
-- A player's view of a game is from their own seat, and never has their own twitches. It has just the hands that they were dealt into, in order. In each it has every rival's ear and each choice as they were, and a rival's cards just when that hand is over.
-- Nothing else in it depends on a secret. Two games look the same to a player if they differ only in the active habits, the deals to come, any regular's *whim* (the chance that has them feint or hold back) in any hand, that player's twitches, their rivals' face-down cards, bets, sealed or wrong guesses, and notes, or the cards, ears and moves of a hand that they weren't dealt into. Of the hands that they missed, they may know who was dealt in, what everyone's chips came to, and whether a habit that they'd seen in play was replaced. Whether a bet or a guess was right is public once it's settled, and the last habits are once the game is over.
-- The same goes for the reply to each of the four queries that read a game, and for whether and how each of the eight moves is refused. For someone who is waiting or has left, those depend only on who has come and gone, which hand it is of how many, and whether that hand or the game is over. Whether sitting down, seating a regular or leaving is refused doesn't depend on the game at all. src/privacy.stet lists them by hand, so a new one isn't covered until it's added, and nor is a removal or handing the table on.
-- Someone who has no seat at a table, and was never dealt into its game, can't tell which hand that's at or whether the hand is over. They get the same answer whatever the game holds, from those four queries and the invitation, from the eight moves with any hand's number, and from trying to start a game, change the invitation, remove someone, hand the table on or close it. src/strangers.stet lists those by hand too.
-- When a player makes the same move in two such games, or someone comes or goes, they still look the same afterward to those who were dealt into that hand. That leaves out a move that finishes a hand, deals or ends the game, and the house's turns. src/game/move_secrets.stet lists the moves by hand too.
-- When the house takes a regular's turn, their stare, guess and choice are worked out from the view that a person in that seat would get. All else that they use is their own whim in this hand, and only for the stare.
+- You see a game from your own seat, and never see your own twitches. You see just the hands that you were dealt into, in order, with every rival's ear and everyone's choice. You see a rival's cards just when that hand is over.
+- Nothing that you see depends on these secrets:
+  - anyone's active habit, until the game is over
+  - your own twitches, and the deals to come
+  - a rival's face-down cards, notes, sealed or wrong guesses, or what their stare bet on, though everyone learns whether a stare or a guess was right once it's settled
+  - a regular's *whim*, which is the chance that has them feint or hold back in a hand
+  - the cards, ears and moves of a hand that you missed, though you may learn who was dealt in, what everyone's chips came to, and whether a habit that you'd seen in play was replaced
+- Nor do those secrets affect the server's answers about your tables, or whether and how it refuses a move. Whether it refuses to seat you or a regular, or to let you leave, doesn't depend on the game at all. The host's other actions, such as removing someone, aren't covered, apart from ending the game.
+- While you're waiting or have left, those answers tell you no more than who has come and gone, which hand it is of how many, and whether that hand or the game is over. Once the game is over, anyone at the table who was dealt in sees it from their seat again.
+- Someone who has no seat at a table, and was never dealt into its game, can't tell which hand it's at or whether that hand is over. Whatever they ask or try, they get the same answer however the game stands.
+- A move, or someone's coming or going, lets no secret slip into what the hand's players see afterward. That isn't proved of the house's turns, of a move that finishes a hand, deals or ends the game, or of the habit that the move itself names.
+- A regular stares, guesses and chooses from just what a person in their seat would see. All else that they use is their own whim in this hand, and only for the stare.
+
+The requests and moves that these cover are listed by hand, in src/privacy.stet, src/strangers.stet and src/game/move_secrets.stet, so a new one isn't covered until it's added.
 
 None of this stops a player from drawing conclusions from a rival's move. A regular's stare is a good clue to a twitch, and someone who sees a regular stare at a third player's still ear can tell that it's a feint.
 
 **Proved about play**
-- Each ear twitches just when its habit fits the cards. That each habit's condition matches its words is only tested.
-- A finished hand's whole pot goes to those who stayed in with the highest total, and a tie splits it evenly. Stares and guesses pay what NOTES.md says. No chip is made or lost. A player's chips are their 50 and what they've gained in each hand, which is nothing in a hand that they weren't dealt into. The size of the ante and the cost of staying in are only tested.
-- A game accepts a choice on its player's turn, a first stare at a rival's face-down cards, and a guess, and records each as it was made. The exception is that the last one in can't fold. It moves on once the last player is ready. After a minute's wait, any other player who isn't sitting out can hurry it, unless the turn is the house's to take. That a request gets as far as the game is only tested.
-- Someone who sits down again gets their own seat back, with its habit and notes, and isn't sitting out. Anyone else waits for the next deal, if the game has a habit to spare. Someone who leaves is no longer playing or waiting. That every new game has enough habits, and that a leaver's going deals a hand that was waiting only for them, are only tested.
-- A regular who holds back doesn't stare. One who feints does, and never at themselves.
-- A name that's free is left as it is, and any other gets the lowest number from 2 up that frees it. That each person who sits down is named that way, from their account's name or the one that they had in this game, is only tested.
 
-**Proved for every route and job,** including any that's added later, and also checked on every save
-- Only the host starts a game, from its first deal and with those at the table. Until it's over, the table keeps it.
-- A seat in a game stays its player's. A new one is added only at a deal, at the end of the order, for someone who was waiting and has none, so nobody brings 50 chips twice. Each hand is dealt to just those who haven't left, and to at least two.
+These are about the game itself. That the server hands it each request, and as it was sent, is only tested.
+- Each ear twitches just when its habit fits the cards. That each habit's condition matches its words is only tested.
+- A finished hand's whole pot goes to those who stayed in with the highest total, and a tie splits it evenly. Stares and guesses pay what NOTES.md says. The size of the ante and the cost of staying in are only tested.
+- No chip is made or lost. Each player starts with 50, and gains or loses nothing in a hand that they weren't dealt into. That what a hand pays each player is added to that player's chips is only tested.
+- You can choose on your turn, stare once at a rival whose cards are face down, and guess, and each is recorded as you made it. The exception is that the last one in can't fold.
+- The game moves on once the last player is ready. After a minute's wait, any other player who isn't sitting out can hurry it, unless the turn is the house's to take.
+- Someone who leaves is no longer playing or waiting. If they sit down again, they get their own seat back, with its habit and notes, and aren't sitting out. That the next hand is dealt when the only player it was waiting for leaves is only tested.
+- A newcomer waits for the next deal, provided that the game's shuffle drew enough habits for them to have one. That a new game's always does is only tested.
+- A regular who holds back doesn't stare. One who feints does, and never at themselves.
+- A name that's free is left as it is, and any other gets the lowest number from 2 up that frees it. That each person's name starts from their account's, or from the one that they had in this game, and is numbered that way, is only tested.
+
+**Proved for every request and background job,** including any that's added later, and also checked on every save
+- Only the host starts a game. It begins at its first deal, with those at the table, and isn't replaced until it's over.
+- A seat in a game stays its player's. A new seat is added only at a deal, at the end of the order, for someone who was waiting and has never had one, so nobody brings 50 chips twice. Each hand is dealt to just those who haven't left, and to at least two.
 - People come to a game and go for themselves, except that the host seats the regulars and can remove anyone.
 - A game ends only between hands, and before its last hand only if the host ends it or fewer than two would be dealt in. Once it's over it never changes, and it can't be cleared away sooner.
 - Hands are dealt one at a time, as they were shuffled. Dealt cards, twitches, whims, choices and stares never change.
-- A guess stays sealed until the next deal or the end, and is then judged truly. A deal replaces a habit just when its owner has named it, with a different one that the shuffle picked, and nothing else does.
+- A guess stays sealed until the next deal or the end, and is then judged truly. A deal replaces a habit just when its owner has named it, with a different one that the shuffle picked. Nothing else changes a habit.
 - Nobody changes another player's choice, stare, guess, readiness or notes. The exceptions are that the house takes a regular's turn, that a deal clears readiness and the notes on a replaced habit, that someone who is removed is no longer ready, and that someone who sits out or has left is folded, or takes the pot as the last one in.
 - A choice is made only on its player's turn, and a stare only while the cards are face down. Turns go round the table from the opener, and each deal passes the opening to the next who is dealt in.
-- Only those who are in the hand, and haven't left, play it, and the house on a turn that's its to take. So the house never deals. Anyone else only comes or goes, or as the host ends the game or brings on a deal by removing a player.
+- Only those who are in a hand, and haven't left, can play it. The house takes only the turn of a regular, or of someone who sits out or has left, and never deals. Anyone else can only come or go, though a host can also end the game, or bring on a deal by removing a player.
 - Someone is made to sit out only when their turn has lasted a minute. Unless the host ends it, a game moves on only when every other person in the hand is ready, sitting out or gone, or has had a minute.
 - A guest changes nothing about a table but their own seat, so only the host changes its invitation. Nobody seats another person, or opens a table in their name.
 - A table's host is a person who is seated there. Only the host hands it on, and that changes nothing else about the table.
-- Whoever sits down has a name that differs from every other at the table, from that of anyone else who has been dealt into a game under way, and from "you", and keeps it for as long as the seat. Which names count as the same is only tested. Seats that were taken before this rule may still share a name.
-
-The proofs are about the server, and not what the page draws. They leave out a call that panics and how long a reply takes, and they trust Stet's store and sign-in.
+- Whoever sits down has a name that nobody else has at the table or in its game under way, and that isn't "you". They keep it for as long as they keep the seat. Which names count as the same is only tested. Seats that were taken before this rule may still share a name.
 
 **Only checked on every save,** so that a change that broke one would be refused
 - Nobody has two seats at a table.

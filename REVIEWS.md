@@ -27,3 +27,40 @@ README.md or NOTES.md allows each of these, and I saw each happen.
 - A stranger, an admin, an old invitation, a removal repeated after a restart, eight copies of a move at once, seats out of range, names with HTML, line breaks or nothing visible, inviting an address that has an account, and whether a restart repeats the shuffle.
 - On the page, two tabs left open through four random runs of 330 steps, compared every tenth step with fresh ones, and pictures of six players on a desktop and a phone.
 - In a scratch copy, two planted slips: no finished hand changes anyone's chips, and the server swaps "stay" and "fold". All 212 claims were still proved, so README.md now says that those links are only tested.
+
+## 2027-01-09, of 528bbfd
+This looked where the review above didn't. The code hasn't changed since, so its two bugs are still open. I too found no secret shown, no chip miscounted, no lost data and no panic. There are four more bugs, all in what the page shows, and only the first can cost anyone chips.
+
+### Bugs
+1. **A player who stays in and then sits out looks as if they're out of the hand.**
+   - Input: Bo, Cy and Ann are playing, and choose in that order. Bo presses "Stay in for 2", and then "Sit out" in the More menu. Cy folds, and it's Ann's turn.
+   - Right answer: Ann's table says that Bo has stayed in. His choice stands, she has to beat him, and README.md says that you see everyone's choice.
+   - What it did: it said "Sitting out" under Bo and "Folded" under Cy, so Ann seemed to be the only one left. No word on her screen said that Bo was in. In a game of four, one who had stayed in and one who had folded both read "Sitting out", and differed only in their chips and in how dim their cards were. Both then left and read "Has left", and the one who had stayed in took the pot of 10. Anyone can do this on purpose, to lure a weak hand in.
+2. **A name in Hebrew scrambles the words of a stare.**
+   - Input: Ann stares at שרה, betting on "14 or more".
+   - Right answer: "Staring at", the name, a colon, and then "14 or more".
+   - What it did: from left to right it drew "Staring at 14", a colon, the name, and then "or more".
+3. **The page doesn't fit a screen that's 320 pixels wide,** such as a small phone's.
+   - Input: at that width, open the list of tables. Or in a game of six, seal a guess of "Both under 6".
+   - Right answer: everything is in view without scrolling sideways, as it is at 360.
+   - What it did: the page was 347 wide, and "Sign out" was cut to "Sign o". In the game, the × that withdraws the guess was off the screen, and the rivals' cards overlapped each other.
+4. **Someone who waits for the next game is shown a hare that they don't get.**
+   - Input: Ann, Bo and Cy are playing 12 hands, and Bo leaves after hand 11. Di sits down during hand 12, and is told "You'll be in the next game." Ann then starts that game.
+   - Right answer: one hare throughout, since NOTES.md says that someone who is waiting "has the one that they'd be dealt in with".
+   - What it did: Di's hare was orange while she waited, and cream once she was dealt in.
+
+### For the owner to decide
+README.md or NOTES.md allows each of these, and I saw each happen.
+- **A leader can skip the game and still win it.** Cy won hand 1 and left. He sat down again after hand 12's cards were shown, and came first with 52 chips from "1 hand". Sitting out would have cost him 11 antes. Leaving cost nothing, and he needed only the invitation and a free seat.
+- **The server's downtime counts against a player's minute.** It was stopped for 62 seconds during Bo's turn. As soon as it was back, Ann could fold him and make him sit out, though he'd had no chance to move.
+- **A latecomer can be promised a hand that never comes.** A host who was playing with two regulars sat out. Bo sat down, and over a minute later was still told "You'll be in the next hand." He can't ask for a deal, and the notice that nobody is left to ask for one doesn't show for those who sit out.
+- **A table whose host is disabled can never start another game.** Its guests are still told "The host will deal when everyone's here."
+- **A note made just as a hand is dealt is refused.** On a line that was a second slow, Ann crossed out two of Bo's habits as he pressed "Next hand". Both marks were undone, though his habit hadn't changed. She was told "The next hand has been dealt."
+
+### What I tried
+- In Chromium, on the built server: a double click, a double tap and a held Enter on "Next hand", a click just as a deal changes the button, a session that ends under an open dialog, a second account in the same browser, wrong addresses, and plain HTTP under a local network's name.
+- Pictures of hand 30 with six players, at 320 wide, on a phone held sideways and in dark mode, with Hebrew, Arabic and emoji in the names.
+- Whether a rival's sealed guess or note causes any traffic on your page, or shows in the stamp that it follows changes by. Neither does.
+- About the largest game there can be: 30 hands, with five new people called Sam in each, for 146 seats. The chips added up, the names all differed, no choice took over 6 ms, and "Hand by hand" opened in about half a second.
+- Accounts: joining with an address that's invited or taken, staff inviting again or deleting an invited admin, deleting an account that's in use, an ADMIN_EMAIL that a member already has, and a practice game at the limit of 20 tables.
+- README.md's steps for going online, in a scratch copy. The release was built and its tests passed. This toolchain lacks the extra tools that `--verify` and `stet deploy docker` need, so those and the backup weren't tried.

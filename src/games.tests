@@ -6,6 +6,7 @@ import server/scenarios { TestClient, kill }
 import ../share/habits { Cards, Habit }
 import ../share/moves { Choice, Mark, Stare }
 import ./account { joined, signed_in }
+import ./game/luck { Draw }
 import ./main { play, race }
 import ./playing
 import ./seats { code_of, id_in_seat, people_named, table_for }
@@ -41,6 +42,16 @@ pub fn Party.start_with(self, luck: Luck) {
   })
 
   scenarios.start([])
+}
+
+// A game of 12 hands, in which everyone's habit is "Odd total" and the spot `best` has the best
+// cards every time.
+pub fn stacked_party(names: [Str], best: Int) -> Party {
+  people = people_named(names)
+  party = Party { table_id: table_for(people), people }
+  deal = List.filled_by(6, spot => Draw { cards: if spot == best { Cards(9, 10) } else { Cards(1, 2) } })
+  party.start_with(Luck { habits: List.filled(12, Habit.odd), deals: List.filled(12, deal) })
+  party
 }
 
 pub fn Party.seen(self, seat: Int) -> SeenGame {

@@ -2,10 +2,10 @@
 import test_tabs { BrowserTab, becomes_true, css, role, wait }
 import server/scenarios
 import ../share/habits { Cards, Habit }
-import ../share/moves { Stare }
+import ../share/moves { Choice, Stare }
 import ./account { joined }
 import ./game/luck { Draw, Luck }
-import ./games { Party, party_of }
+import ./games { Party, party_of, stacked_party }
 import ./main { play }
 import ./seats { come_back, people_named, table_for }
 
@@ -213,6 +213,58 @@ test "a guess can be withdrawn" {
     tab = party.tab(0)
     tab.click("Withdraw your guess of Pair")
     expect tab.is_visible("Name my habit") and party.sight(0).hand.holdings[0].guess is none
+  })
+}
+
+// ## Who has stayed in
+
+// The words under each of these players, once the tab has caught up.
+fn words_under(tab: BrowserTab, names: [Str]) -> List<Text> {
+  wait(1s)
+  names.flat_map(name => at_seat(tab, name, ".doing"))
+}
+
+test "a choice or a win still shows once its player has sat out or left" {
+  play(() => {
+    party = stacked_party(["Ann", "Bo", "Cy", "Di"], best: 1)
+    [ann, bo, cy, _] = party.people else never
+    (tab, hand) = (party.tab(3), party.hand())
+    ann.send(Server.playing.choose(hand, :fold))
+    for (person, choice) in [(bo, Choice.stay), (cy, Choice.fold)] {
+      person.send(Server.playing.choose(hand, choice))
+      person.send(Server.playing.set_away(hand, true))
+    }
+
+    expect words_under(tab, ["Ann", "Bo", "Cy"])
+      == ["Folded", "Stayed in, sitting out", "Folded, sitting out"]
+    for person in [bo, cy] { person.send(Server.seats.leave(party.table_id)) }
+    expect words_under(tab, ["Bo", "Cy"]) == ["Stayed in, has left", "Folded, has left"]
+    tab.click("Stay in for 2")
+    expect words_under(tab, ["Bo"]) == ["Won 8, has left"]
+  })
+}
+
+test "someone who sits out or leaves before their turn is just that, until the house has chosen" {
+  play(() => {
+    party = stacked_party(["Ann", "Bo", "Cy"], best: 2)
+    [_, bo, cy] = party.people else never
+    (tab, hand) = (party.tab(0), party.hand())
+    bo.send(Server.playing.set_away(hand, true))
+    cy.send(Server.seats.leave(party.table_id))
+    expect words_under(tab, ["Bo", "Cy"]) == ["Sitting out", "Has left"]
+    tab.click("Stay in for 2")
+    wait(5s)
+    expect words_under(tab, ["Bo", "Cy"]) == ["Folded, sitting out", "Folded, has left"]
+  })
+}
+
+test "a winner who sits out is shown as both, and someone who is ready as just that" {
+  play(() => {
+    party = stacked_party(["Ann", "Bo", "Cy"], best: 1)
+    party.play_out()
+    party.people[2].send(Server.playing.get_ready(party.hand()))
+    for person in party.people[1..] { person.send(Server.playing.set_away(party.hand(), true)) }
+    expect words_under(party.tab(0), ["Bo", "Cy"]) == ["Won 9, sitting out", "Ready"]
   })
 }
 

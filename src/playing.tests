@@ -1,4 +1,5 @@
 // Playing a hand through the page.
+import random
 import test_tabs { BrowserTab, becomes_true, css, role, wait }
 import server/scenarios
 import ../share/habits { Cards, Habit }
@@ -265,6 +266,48 @@ test "a winner who sits out is shown as both, and someone who is ready as just t
     party.people[2].send(Server.playing.get_ready(party.hand()))
     for person in party.people[1..] { person.send(Server.playing.set_away(party.hand(), true)) }
     expect words_under(party.tab(0), ["Bo", "Cy"]) == ["Won 9, sitting out", "Ready"]
+  })
+}
+
+type Doing = choose | sit_out | be_back | leave | sit_down | keep_waiting
+
+// Ann is last to choose in hand 2, and never does, so it lasts as long as the test.
+test "whatever the others do, the table says just who has stayed in and who has folded" (
+  seed: u32,
+) {
+  play(() => {
+    names: [Str] = ["Ann", "Bo", "Cy", "Di", "Ed"]
+    party = stacked_party(names, best: 1)
+    party.next_hand()
+    (tab, hand) = (party.tab(0), party.hand())
+    var rng = random.new(seed)
+    for _ in 0..20 {
+      (seat, choice) = (1 + rng.below(4), Choice.all[rng.below(2)])
+      person = party.people[seat]
+
+      // It doesn't matter if a step is refused.
+      match Doing.all[rng.below(Doing.all.size)] {
+        :choose => if party.sight(0).hand.turn is some(turn) and turn != 0 {
+          _ = party.people[turn].post_call(Server.playing.choose(hand, choice))
+        }
+        :sit_out => _ = person.post_call(Server.playing.set_away(hand, true))
+        :be_back => _ = person.post_call(Server.playing.set_away(hand, false))
+        :leave => _ = person.post_call(Server.seats.leave(party.table_id))
+        :sit_down => come_back(party, seat)
+        :keep_waiting => {
+          wait(1m)
+          _ = party.people[0].post_call(Server.playing.hurry(hand))
+        }
+      }
+
+      // The house has then taken every turn that it's going to.
+      wait(10s)
+      for i, words in words_under(tab, names[1..]) {
+        made = party.sight(0).hand.holdings[i + 1].choice
+        expect words.starts_with("Stayed in") == (made == some(:stay))
+        expect words.starts_with("Folded") == (made == some(:fold))
+      }
+    }
   })
 }
 

@@ -27,6 +27,7 @@ Play
 - A guess stays sealed until the next deal or the game's end, and is then judged truly.
 - A game ends only between hands: after its last, or sooner if the host says so or fewer than two
   would be dealt in. It then never changes.
+- Until a hand is over, its players can read who has stayed in.
 - The pot goes to the highest total among those who stayed in.
 - Each player brings 50 chips to a game, once, and their chips change only through hands that they
   were dealt into. No chip is made or lost.
@@ -103,6 +104,8 @@ Tables
 - A table's tab says "Your turn" in its title. In the background it checks every ten seconds, though
   a browser may slow that to once a minute.
 - Someone who sits out still pays the ante, and their ear still twitches.
+- The table gives a player's choice or winnings first, and then whether they sit out or have left, as
+  in "Stayed in, sitting out" or "Won 8, has left". Someone who is ready is just "Ready".
 - The house takes two seconds over a regular's turn, or the turn of someone who sits out. Regulars are
   always ready, but no hand is dealt unless a person asks for it.
 - In eight hands of ten, by chance, a regular stares only at a twitching ear, and only when fairly

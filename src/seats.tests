@@ -345,7 +345,7 @@ test "a guest leaves from the game after confirming, and can then neither see no
 
     party.play_out()
     scenarios.wait(2s)
-    expect playing.at_seat(ann, "bo", ".doing") == ["Has left"]
+    expect playing.at_seat(ann, "bo", ".doing") == ["Folded, has left"]
     ann.click("Next hand")
     expect ann.is_visible("Waiting for cy")
 

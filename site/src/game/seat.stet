@@ -1,5 +1,5 @@
 // One player's place at the table during a game.
-import ../../../share/sight { Sight }
+import ../../../share/sight { SeenHolding, Sight }
 import ../hare { Ears, Hare }
 import ../player_name { PlayerName }
 import ./cards { CardPair }
@@ -52,16 +52,24 @@ table ear_label(ears: Ears) -> Str {
   :hidden    => "You can't tell"
 }
 
+// A choice stands when its player sits out or leaves, so it's said first.
 fn doing(sight: Sight, seat: Int) -> Text {
-  holding = sight.hand.holdings[seat]
-  if sight.seats[seat].has_left { return "Has left" }
-  if sight.seats[seat].is_ready { return "Ready" }
+  player = sight.seats[seat]
+  if player.is_ready { return "Ready" }
+  if played(sight.hand.holdings[seat]) is some(what) {
+    if player.has_left { return "{what}, has left" }
+    return if player.is_away { "{what}, sitting out" } else { what }
+  }
+
+  if player.has_left { return "Has left" }
+  if player.is_away { return "Sitting out" }
+  if sight.hand.turn == seat { "Choosing…" } else { "Yet to choose" }
+}
+
+fn played(holding: SeenHolding) -> Text? {
   if holding.winnings > 0 { return "Won {holding.winnings}" }
-  if sight.seats[seat].is_away { return "Sitting out" }
-  match holding.choice {
-    some(:stay) => "Stayed in"
-    some(:fold) => "Folded"
-    none if sight.hand.turn == seat => "Choosing…"
-    none => "Yet to choose"
+  match try holding.choice {
+    :stay => "Stayed in"
+    :fold => "Folded"
   }
 }

@@ -9,7 +9,7 @@ import ./account { joined, signed_in }
 import ./game/luck { Draw }
 import ./main { play, race }
 import ./playing
-import ./seats { code_of, id_in_seat, people_named, table_for }
+import ./seats { code_of, come_back, id_in_seat, people_named, table_for }
 import ./tables
 
 with scenarios
@@ -49,7 +49,8 @@ pub fn Party.start_with(self, luck: Luck) {
 pub fn stacked_party(names: [Str], best: Int) -> Party {
   people = people_named(names)
   party = Party { table_id: table_for(people), people }
-  deal = List.filled_by(6, spot => Draw { cards: if spot == best { Cards(9, 10) } else { Cards(1, 2) } })
+  deal =
+    List.filled_by(6, spot => Draw { cards: if spot == best { Cards(9, 10) } else { Cards(1, 2) } })
   party.start_with(Luck { habits: List.filled(12, Habit.odd), deals: List.filled(12, deal) })
   party
 }
@@ -71,6 +72,14 @@ pub fn Party.play_out(self, choice: Choice = :stay) {
     } else {
       scenarios.wait(3s)
     }
+  }
+}
+
+// Everyone folds but this seat.
+pub fn Party.leave_pot_to(self, winner: Int) {
+  while @sight(0).hand.turn is some(seat) {
+    choice = if seat == winner { Choice.stay } else { Choice.fold }
+    @people[seat].send(Server.playing.choose(@hand(), choice))
   }
 }
 
@@ -449,6 +458,72 @@ test "a player who is left alone wins at the next deal, and a leaver can come an
 
     _ = bo.send(Server.seats.join(code_of(ann, id)))
     expect party.tab(1).texts(css(".place")) == ["1st", "Left"]
+  })
+}
+
+// Each line of the results, as in "1st Bo, 74 chips, 12 hands".
+fn standings(tab: BrowserTab) -> List<Text> {
+  [places, names, chips, hands] = [
+    ".place", ".standings strong", ".final-chips", ".hands-played",
+  ].map(part => tab.texts(css(part))) else never
+  List.filled_by(places.size, i => "{places[i]} {names[i]}, {chips[i]}, {hands[i]}")
+}
+
+test "a leader who goes once the last cards are shown still wins" with test_tabs {
+  play(() => {
+    party = stacked_party(["Ann", "Bo", "Cy"], best: 1)
+    (ann, id) = (party.people[0], party.table_id)
+    for number in 1..=12 {
+      party.leave_pot_to(1)
+      if number < 12 { party.next_hand() }
+    }
+
+    removal = Server.seats.remove(id, id_in_seat(ann, id, 1))
+    if each(true, false) { ann.send(removal) } else { party.people[1].send(Server.seats.leave(id)) }
+    kill()
+    scenarios.start([])
+    (tab, cys) = (party.tab(0), party.tab(2))
+    cys.click("See the results")
+
+    // It's too late to end the game early.
+    if each(true, false) {
+      tab.click("See the results")
+    } else {
+      for button in ["More", "End the game", "End it"] { tab.click(button) }
+    }
+
+    expect tab.is_visible("Bo won the game") and tab.count(css(".has-left")) == 0
+    expect standings(tab)
+      == ["1st Bo, 74 chips, 12 hands", "2nd You, 38 chips, 12 hands", "2nd Cy, 38 chips, 12 hands"]
+  })
+}
+
+test "a leaver has a place only if they're back before the last deal" with test_tabs {
+  play(() => {
+    (party, back_in) = (stacked_party(["Ann", "Bo", "Cy"], best: 1), each(11, 12))
+    for number in 1..=12 {
+      if number == back_in { come_back(party, 2) }
+      party.leave_pot_to(if number <= 2 { 2 } else { number % 2 })
+      if number == 2 { party.people[2].send(Server.seats.leave(party.table_id)) }
+      party.next_hand()
+    }
+
+    tab = party.tab(0)
+    if back_in == 12 {
+      expect tab.is_visible("You and Bo tied for the win")
+      expect standings(tab) == [
+        "1st You, 48 chips, 12 hands",
+        "1st Bo, 48 chips, 12 hands",
+        "Left Cy, 54 chips, 2 hands",
+      ]
+    } else {
+      expect tab.is_visible("Cy won the game")
+      expect standings(tab) == [
+        "1st Cy, 53 chips, 3 hands",
+        "2nd You, 49 chips, 12 hands",
+        "3rd Bo, 48 chips, 12 hands",
+      ]
+    }
   })
 }
 

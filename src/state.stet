@@ -272,6 +272,10 @@ fn game_rules(before: State, games: Games, edit tx: saved_state.Tx) {
   kept_verdicts =
     tx.keeps_rule("a guess is judged truly, and only as its hand is left behind", judges_truly)
   proved require kept_verdicts
+
+  places_fairly = all_moves(before, games, (was, game) => game.gives_places_fairly(was))
+  kept_places = tx.keeps_rule("a full game's places go to those in its final hand", places_fairly)
+  proved require kept_places
 }
 
 // Who may move for whom, and when.

@@ -84,6 +84,7 @@ pub spec fn Game.follows_fairly_from(self, before: Game) -> Bool {
     and @deals_as_shuffled(before)
     and @moves_in_turn(before)
     and @passes_the_opening(before)
+    and @gives_places_fairly(before)
 }
 
 // The hand that was being played in `before`, as it is now.
@@ -136,6 +137,16 @@ pub fn Game.ends_only_when_due(self, before: Game, is_by_host: Bool) -> Bool {
   before.hand.is_over()
     and not @was_dealt_since(before)
     and (is_by_host or before.deals_left.is_empty() or not @has_two_players())
+}
+
+// The final deal settles who gets a place, so that nobody can be put out of the results after it,
+// or slip into them. If a game ends sooner, the places go to those who are still there.
+pub fn Game.gives_places_fairly(self, before: Game) -> Bool {
+  if before.is_over or not @is_over { return true }
+  every seat, sitter in @seats {
+    @has_place(seat)
+      == if before.deals_left.is_empty() { before.hand.has(seat) } else { not sitter.has_left }
+  }
 }
 
 fn Game.has_two_players(self) -> Bool {

@@ -176,6 +176,8 @@ test "any game keeps the rules, ends, and pays what the model does" (
     sight = game.sight(seat)
     expect sight.finished_hands().map(hand => hand.number) == theirs
     expect game.sight(0).seats[seat].hands == theirs.size
+    is_placed = if hands.size == 12 { theirs.has(12) } else { at_table(game).has(player) }
+    expect game.sight(0).seats[seat].has_place == is_placed
   }
 }
 

@@ -12,6 +12,9 @@ pub fn Game.viewing_seat(self, player_id: Str) -> Int? {
   if @is_over { @seat_of(player_id) } else { @playing_seat(player_id) }
 }
 
+// Whether the results rank this seat.
+fn Game.has_place(self, seat: Int) -> Bool { @is_over and not @seats[seat].has_left }
+
 // Those who are at the table with no cards, in the order that they sat down.
 pub fn Game.waiters(self, seated: [Player]) -> List<Waiter> {
   those_waiting(seated, seated.map(player => @wait_of(player.id)))

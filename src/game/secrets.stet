@@ -72,15 +72,23 @@ pub proof fn sight_keeps_secrets(a: Game, b: Game, me: Int) {
   same_past(a.past, b.past, a.seats.size, me)
   same_chips(a, b, me)
   same_hands_dealt(a, b, me)
-  if a.chips() returns chips and a.hands_dealt() returns hands {
-    same_seats(a, b, chips, hands, if a.is_over { a.habits } else { none }, me)
+  if a.chips() returns chips and a.hands_dealt() returns hands and a.have_places() returns places {
+    same_seats(a, b, chips, hands, places, if a.is_over { a.habits } else { none }, me)
   }
 }
 
-proof fn same_seats(a: Game, b: Game, chips: [Int], hands: [Int], habits: List<Habit>?, me: Int) {
+proof fn same_seats(
+  a: Game,
+  b: Game,
+  chips: [Int],
+  hands: [Int],
+  places: [Bool],
+  habits: List<Habit>?,
+  me: Int,
+) {
   require a.is_alike_for(b, me)
-  claim if seen_seats(a.seats, chips, hands, habits) returns first
-      and seen_seats(b.seats, chips, hands, habits) returns second {
+  claim if seen_seats(a.seats, chips, hands, places, habits) returns first
+      and seen_seats(b.seats, chips, hands, places, habits) returns second {
     identical(first, second)
   }
 }

@@ -25,6 +25,8 @@ pub fn Game.sight(self, me: Int) -> Sight {
   }
 
   claim result.me == me
+  claim result.seats.size == @seats.size
+  claim every seat, seen in result.seats { seen.has_place == @has_place(seat) }
 
   var past = seen_hands(@past, me)
   hand = if @hand.has(me) {
@@ -37,7 +39,13 @@ pub fn Game.sight(self, me: Int) -> Sight {
     me,
     length: @length(),
     is_over: @is_over,
-    seats: seen_seats(@seats, @chips(), @hands_dealt(), if @is_over { @habits } else { none }),
+    seats: seen_seats(
+      @seats,
+      @chips(),
+      @hands_dealt(),
+      @have_places(),
+      if @is_over { @habits } else { none },
+    ),
     past,
     hand,
     crossed_out: @seats[me].crossed_out,
@@ -78,10 +86,14 @@ fn Game.hands_dealt(self) -> List<Int> {
   })
 }
 
+// By seat.
+fn Game.have_places(self) -> List<Bool> { List.filled_by(@seats.size, seat => @has_place(seat)) }
+
 fn seen_seats(
   seats: [Seat],
   chips: [Int],
   hands: [Int],
+  have_places: [Bool],
   last_habits: List<Habit>?,
 ) -> List<SeenSeat> {
   List.filled_by(seats.size, seat => SeenSeat {
@@ -92,6 +104,7 @@ fn seen_seats(
     is_regular: seats[seat].player.regular is not none,
     is_away: seats[seat].is_away,
     has_left: seats[seat].has_left,
+    has_place: have_places[seat],
     last_habit: last_habits.map(habits => habits[seat]),
   })
 }

@@ -7,7 +7,7 @@ import ./words
 
 pub view Results(sight: Sight) {
   live ranked =
-    sight.all_seats().sorted_by(seat => (sight.seats[seat].has_left, -sight.seats[seat].chips))
+    sight.all_seats().sorted_by(seat => (not sight.seats[seat].has_place, -sight.seats[seat].chips))
 
   <section class="felt dark" aria-label="Results">
     <h2>{headline(sight)}</h2>
@@ -26,7 +26,7 @@ view Standing(sight: Sight, seat: Int) {
   live named =
     sight.finished_hands().count(hand => hand.holdings.get(seat)?.guess is some(:right(_)))
 
-  <li class.first={place(sight, seat) == 1} class.has-left={@player.has_left}>
+  <li class.first={place(sight, seat) == 1} class.has-left={not @player.has_place}>
     <span class="place">{place(sight, seat).map(ordinal) else "Left"}</span>
     <Hare seat={seat}/>
     <strong><PlayerName name={words.name(sight, seat)}/></strong>
@@ -41,10 +41,10 @@ view Standing(sight: Sight, seat: Int) {
   </li>
 }
 
-// Players with the same chips share a place, and those who left have none.
+// Players with the same chips share a place.
 fn place(sight: Sight, seat: Int) -> Int? {
-  if sight.seats[seat].has_left { return none }
-  1 + sight.seats.count(other => not other.has_left and other.chips > sight.seats[seat].chips)
+  if not sight.seats[seat].has_place { return none }
+  1 + sight.seats.count(other => other.has_place and other.chips > sight.seats[seat].chips)
 }
 
 table ordinal(place: Int) -> Text {

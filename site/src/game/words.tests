@@ -30,6 +30,7 @@ fn outcome_of(winnings: [Int]) -> Text {
     is_regular: false,
     is_away: false,
     has_left: false,
+    has_place: false,
     last_habit: none,
   })
 

@@ -17,7 +17,7 @@ test "someone who keeps the table waiting is folded, and sits out until they're 
       and e.message == "Everyone gets a minute before they're hurried."
     wait(10s)
     bo.click("Fold for them")
-    expect at_seat(bo, "ann", ".doing") == ["Sitting out"]
+    expect at_seat(bo, "ann", ".doing") == ["Folded, sitting out"]
     for button in ["Take the pot", "Next hand", "Stay in for 2"] {
       wait(1s)
       bo.click(button)

@@ -28,6 +28,7 @@ Play
 - A game ends only between hands: after its last, or sooner if the host says so or fewer than two
   would be dealt in. It then never changes.
 - Until a hand is over, its players can read who has stayed in.
+- Once the final hand is dealt, no coming or going changes who gets a place.
 - The pot goes to the highest total among those who stayed in.
 - Each player brings 50 chips to a game, once, and their chips change only through hands that they
   were dealt into. No chip is made or lost.
@@ -125,7 +126,9 @@ Tables
 - During a game, a player has the same hare in the list of seats as on the table. Someone who is
   waiting has the one that they'd be dealt in with. Between games, the list has the next game's.
 - The results list everyone who was ever dealt in, with their chips, last habit and number of hands.
-  Equal chips share a place. Those who had no seat when the game ended come last, marked as having
-  left, and get no place. The count of habits that a player named is from your own hands only.
+  Equal chips share a place. The count of habits that a player named is from your own hands only.
+- When a game reaches its full length, the places go to just those who were dealt into its final hand,
+  even if it's the host who then ends it. If it ends sooner, or was over before there was this rule,
+  they go to those who had a seat when it ended. The others come last, marked "Left".
 - Staff and admins look after accounts, and have no powers at any table.
 - An account may make 50 calls a second, in bursts of up to 250, and have 32 open at once.

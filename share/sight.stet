@@ -36,7 +36,7 @@ pub data SeenSeat {
   is_regular: Bool,
   is_away: Bool,
   has_left: Bool,
-  has_place: Bool,  // in the results, so nobody has one until the game is over
+  has_place: Bool,     // in the results, so nobody has one until the game is over
   last_habit: Habit?,  // This is none until the game is over.
 }
 

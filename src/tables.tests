@@ -48,6 +48,7 @@ test "a visitor can read the rules, and a player can without leaving their scree
       expect tab.has_text(css(".rules"), "regulars sometimes feint or hold back")
       expect tab.has_text(css(".rules"), "counts those that they made at a twitching ear")
       expect tab.has_text(css(".rules"), "you're dealt in at the next hand with 50 chips")
+      expect tab.has_text(css(".rules"), "to just those who were dealt into its final hand")
     }
   })
 }

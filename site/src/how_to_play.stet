@@ -40,9 +40,13 @@ pub view HowToPlay() {
     <Rule seat={4} ears={:still} title="Come and go">
       "Sit down during a game, and you're dealt in at the next hand with {starting_chips} chips. You only "
       "ever see the hands that you were dealt into. If you leave, that hand is finished as if you sat out, "
-      "and your stare and guess stand. Come back before the end to carry on with your chips, habit and notes, "
-      "or else you get no place in the results. A game ends if fewer than two are left, and a host who wants "
-      "to go hands the table on first."
+      "and your stare and guess stand. Come back before the last deal to carry on with your chips, habit and "
+      "notes. A game ends if fewer than two are left, and a host who wants to go hands the table on first."
+    </Rule>
+    <Rule seat={5} ears={:still} title="Be in the final hand">
+      "When a game reaches its full length, the places go to just those who were dealt into its final hand. "
+      "Leaving, being removed or sitting down after that deal changes nobody's place. If a game ends sooner, "
+      "they go to the players who still have a seat. The others come last, marked \"Left\"."
     </Rule>
     <h2>"An ear can twitch on…"</h2>
     <ul class="habits">

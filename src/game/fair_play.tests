@@ -647,6 +647,16 @@ test "a guest ends a game early only if nobody would have a rival" {
   expect broken_by("bo", was, game => game.leave("bo")) is none
 }
 
+test "the last hand's players get the places in a full game, and in no other" {
+  var was = sample_at(each(Stage.between_hands, :after_last_hand))
+  was.leave("cy")
+  expect broken_by("ann", was, game => game.end_early()) is none
+  expect broken_by("ann", was, game => {
+    game.end_early()
+    game.ran_full_length = not game.ran_full_length
+  }) == "a full game's places go to those in its final hand"
+}
+
 test "only the host decides that another comes or goes, and can't bring a person back" {
   var was = sample_with_room()
   was.arrive(di)

@@ -33,7 +33,8 @@ pub type Game {
   seats: List<Seat>,             // everyone who has been dealt in, in the seating order
   newcomers: List<Player> = [],  // They get seats at the next deal.
   pub readonly is_over: Bool = false,
-  habits: List<Habit>,  // the active ones by seat, and then those of the seats to come
+  ran_full_length: Bool = false,  // It's set as the game ends, but earlier releases didn't set it.
+  habits: List<Habit>,            // the active ones by seat, and then those of the seats to come
   past: List<Hand> = [],
   hand: Hand,
   deals_left: List<List<Draw>>,
@@ -279,8 +280,17 @@ pub fn Game.end_early(edit self) {
   claim if succeeds { @is_over }
 
   @check_hand_is_over()
+  @finish()
+}
+
+// Judges the guesses, and ends the game.
+fn Game.finish(edit self) {
+  proved require @hand.is_over()
+
+  @hand = judged(@hand, @habits)
+  @ran_full_length = @deals_left.is_empty()
   @deals_left.clear()
-  @move_on()
+  @is_over = true
 }
 
 fn Game.check_hand_is_over(self) {
@@ -348,13 +358,9 @@ fn Game.move_on(edit self) {
   }
 
   seats = next_seats(@seats, @newcomers.size)
-  @hand = judged(@hand, @habits)
-  if @deals_left.is_empty() or seats.size < 2 {
-    @deals_left.clear()
-    @is_over = true
-    return
-  }
+  if @deals_left.is_empty() or seats.size < 2 { return @finish() }
 
+  @hand = judged(@hand, @habits)
   draws = @deals_left.remove(0)
   @habits = next_habits(@habits, @hand, draws)
   spec was = @seats

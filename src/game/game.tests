@@ -305,3 +305,31 @@ test "a game that was saved when every seat was dealt in opens as it was, and pl
   for _ in 2..=5 { next_hand(edit game) }
   expect game.is_over and game.chips() == [88, 33, 29]
 }
+
+// Bo took all 12 hands from Ann and Cy, and was removed before the results. It ended, and was
+// saved, when places still went to those who had a seat at the end.
+const game_placed_by_seat = """
+  iAoVRlVJf9efMrcNuJrrZ/wAYGBswPUmwPUmwPUmwPUmwPUmwPUmwPUmwPUmwPUmwPUmwPUmwPUmowUiFAwfhW0e
+  sZnvAQAAYIPfMNhdv6FDYW5uQ2FubuAAAAFgg98w2F2/oUJib0Jib+ABAABgg98w2F2/oUJjeUJjeeABhAAAclI6
+  sTK3AgKjBhUXjiBXaMd5JdW14cBiMeDgAMBYvYLQJSCEAQLAYjHg4ADAG9iC0CUghAECwGIx4OAAwFi9gtAlIIQB
+  AkMAAQKrBAAAclI6sTK3AgCjBhUXjiBXaMd5JdW14cBiMeDgAMBYvYLQJSCEAQLAYjHg4ADAG9iC0CUghAECwGIx
+  4OAAwFi9gtAlIIQBAkMAAQICAaMGFReOIFdox3kl1bXhwGIx4OAAwFi9gtAlIIQBAsBiMeDgAMAb2ILQJSCEAQLA
+  YjHg4ADAWL2C0CUghAECQwABAgICowYVF44gV2jHeSXVteHAYjHg4ADAWL2C0CUghAECwGIx4OAAwBvYgtAlIIQB
+  AsBiMeDgAMBYvYLQJSCEAQJDAAECAgCjBhUXjiBXaMd5JdW14cBiMeDgAMBYvYLQJSCEAQLAYjHg4ADAG9iC0CUg
+  hAECwGIx4OAAwFi9gtAlIIQBAkMAAQICAaMGFReOIFdox3kl1bXhwGIx4OAAwFi9gtAlIIQBAsBiMeDgAMAb2ILQ
+  JSCEAQLAYjHg4ADAWL2C0CUghAECQwABAgICowYVF44gV2jHeSXVteHAYjHg4ADAWL2C0CUghAECwGIx4OAAwBvY
+  gtAlIIQBAsBiMeDgAMBYvYLQJSCEAQJDAAECAgCjBhUXjiBXaMd5JdW14cBiMeDgAMBYvYLQJSCEAQLAYjHg4ADA
+  G9iC0CUghAECwGIx4OAAwFi9gtAlIIQBAkMAAQICAaMGFReOIFdox3kl1bXhwGIx4OAAwFi9gtAlIIQBAsBiMeDg
+  AMAb2ILQJSCEAQLAYjHg4ADAWL2C0CUghAECQwABAgICowYVF44gV2jHeSXVteHAYjHg4ADAWL2C0CUghAECwGIx
+  4OAAwBvYgtAlIIQBAsBiMeDgAMBYvYLQJSCEAQJDAAECAgCjBhUXjiBXaMd5JdW14cBiMeDgAMBYvYLQJSCEAQLA
+  YjHg4ADAG9iC0CUghAECwGIx4OAAwFi9gtAlIIQBAkMAAQICAaMGFReOIFdox3kl1bXhwGIx4OAAwFi9gtAlIIQB
+  AsBiMeDgAMAb2ILQJSCEAQLAYjHg4ADAWL2C0CUghAECQwABAg==
+  """
+
+test "a game that was over before the final hand settled the places keeps its results" {
+  saved = codec.from_base64(game_placed_by_seat.replace("\n", "")) else never
+  anns = (bytes.read_row<Game>(saved) else panic("it didn't open")).sight(0)
+  expect anns.is_over and anns.length == 12
+  expect anns.seats.map(seat => (seat.chips, seat.has_place))
+    == [(38, true), (74, false), (38, true)]
+}

@@ -13,7 +13,9 @@ pub fn Game.viewing_seat(self, player_id: Str) -> Int? {
 }
 
 // Whether the results rank this seat.
-fn Game.has_place(self, seat: Int) -> Bool { @is_over and not @seats[seat].has_left }
+fn Game.has_place(self, seat: Int) -> Bool {
+  @is_over and if @ran_full_length { @hand.has(seat) } else { not @seats[seat].has_left }
+}
 
 // Those who are at the table with no cards, in the order that they sat down.
 pub fn Game.waiters(self, seated: [Player]) -> List<Waiter> {

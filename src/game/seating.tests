@@ -208,6 +208,19 @@ test "someone who missed the last hand sees the results, and still just their ow
   expect bos.seats.map(seat => (seat.hands, seat.has_left)) == [(2, false), (1, false), (2, false)]
 }
 
+test "the places go by the final hand only if it was dealt" {
+  hands = each(2, 3)
+  var game = game_of(["ann", "bo", "cy"], hands: hands)
+  game.leave("cy")
+  next_hand(edit game)
+  game.arrive(person("cy"))
+  play_out(edit game)
+  game.leave("bo")
+  expect game.sight(0).seats.all(seat => not seat.has_place)
+  game.end_early()
+  expect game.have_places() == [true, hands == 2, hands == 3]
+}
+
 test "people leave and come back in a game that an earlier release began" {
   var game = saved_with_fixed_seats()
   game.leave("bo")

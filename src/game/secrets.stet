@@ -7,7 +7,7 @@ part of game
 // and the cards, ears and moves of a hand that they weren't dealt into.
 pub spec fn Game.is_alike_for(self, other: Game, me: Int) -> Bool {
   @is_alike_for_anyone(other)
-    and (not @is_over or @habits == other.habits)
+    and (not @is_over or (@habits == other.habits and @ran_full_length == other.ran_full_length))
     and @waiting_since == other.waiting_since
     and (every seat in 0..@seats.size { seats_alike(@seats[seat], other.seats[seat], seat == me) })
     and (if @hand.has(me) { @hand.is_alike_for(other.hand, me) } else { @has_same_results(other) })

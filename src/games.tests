@@ -461,6 +461,33 @@ test "a player who is left alone wins at the next deal, and a leaver can come an
   })
 }
 
+const guesses_are_paid_first = "Any sealed guesses are judged and paid first, so the chips may change. Every habit is then revealed."
+
+// The words under the question that's being asked.
+pub fn warning(tab: BrowserTab) -> Text { tab.texts(css("dialog p")).join("\n") }
+
+test "the host is told that ending the game pays any guess, whether or not there is one"
+    with test_tabs {
+  play(() => {
+    (party, has_guessed) = (stacked_party(["Ann", "Bo"], best: 0), each(true, false))
+    if has_guessed {
+      party.people[1].send(Server.playing.guess(party.hand(), :odd))
+    }
+
+    party.play_out()
+    tab = party.tab(0)
+    for button in ["More", "End the game"] { tab.click(button) }
+    expect warning(tab) == guesses_are_paid_first
+    tab.click("End it")
+    expect standings(tab).join("; ")
+      == if has_guessed {
+        "1st Bo, 51 chips, 1 hand; 2nd You, 49 chips, 1 hand"
+      } else {
+        "1st You, 53 chips, 1 hand; 2nd Bo, 47 chips, 1 hand"
+      }
+  })
+}
+
 // Each line of the results, as in "1st Bo, 74 chips, 12 hands".
 fn standings(tab: BrowserTab) -> List<Text> {
   [places, names, chips, hands] = [

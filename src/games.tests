@@ -488,6 +488,49 @@ test "the host is told that ending the game pays any guess, whether or not there
   })
 }
 
+type Sealed = nothing | right | wrong
+
+// A host who is waiting to be dealt in has a button of her own. The words mustn't vary, or they'd
+// show that someone has sealed a guess.
+test "ending a game does just what its host is told, whatever has been sealed" (
+  sealed: [Sealed; 3],
+  is_host_waiting: Bool,
+) with test_tabs {
+  play(() => {
+    party = stacked_party(["Ann", "Bo", "Cy"], best: 0).joined_by("di")
+    (ann, id) = (party.people[0], party.table_id)
+    for seat, guess in sealed {
+      if guess is :nothing { continue }
+      habit = if guess is :right { Habit.odd } else { Habit.pair }
+      party.people[seat].send(Server.playing.guess(party.hand(), habit))
+    }
+
+    party.play_out()
+    if is_host_waiting {
+      ann.send(Server.tables.hand_over(id, id_in_seat(ann, id, 3)))
+    }
+
+    (before, tab) = (party.sight(0), party.tab(if is_host_waiting { 3 } else { 0 }))
+    if not is_host_waiting { tab.click("More") }
+    tab.click("End the game")
+    told = warning(tab)
+    tab.click("End it")
+
+    from_each = sealed.map(guess => match guess {
+      :nothing => 0
+      :right => 4
+      :wrong => -1
+    })
+
+    for seat, player in party.sight(0).seats {
+      paid = 2 * from_each[seat] - (from_each.sum() - from_each[seat])
+      expect player.chips == before.seats[seat].chips + paid and player.last_habit == some(:odd)
+    }
+
+    expect told == guesses_are_paid_first
+  })
+}
+
 // Each line of the results, as in "1st Bo, 74 chips, 12 hands".
 fn standings(tab: BrowserTab) -> List<Text> {
   [places, names, chips, hands] = [

@@ -87,6 +87,8 @@ Tables
   when they come back.
 - A game has 12, 20 or 30 hands, and the host can end it early between two of them. Starting another
   game replaces the last one's results.
+- Before ending a game, the host is told that any sealed guesses are judged and paid first. The words
+  are the same whether or not there is one.
 - The deck has four each of 1 to 10, and is shuffled for every hand.
 - Everyone starts with 50 chips. Chips can go below zero, so nobody is knocked out.
 - The ante is 1 chip, and staying in costs 2 more. At each deal, the first turn passes to the next

@@ -60,7 +60,7 @@ pub fn end_label(progress: Progress) -> Str {
 }
 
 pub fn end_early(progress: Progress) {
-  detail = "The chips stand as they are, and every habit is revealed."
+  detail = "Any sealed guesses are judged and paid first, so the chips may change. Every habit is then revealed."
   if await dialog.confirm("End the game now?", detail: detail, accept: "End it") {
     await Server.games.end_early(progress.hand_id)
   }

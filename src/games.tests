@@ -532,7 +532,7 @@ test "ending a game does just what its host is told, whatever has been sealed" (
 }
 
 // Each line of the results, as in "1st Bo, 74 chips, 12 hands".
-fn standings(tab: BrowserTab) -> List<Text> {
+pub fn standings(tab: BrowserTab) -> List<Text> {
   [places, names, chips, hands] = [
     ".place", ".standings strong", ".final-chips", ".hands-played",
   ].map(part => tab.texts(css(part))) else never

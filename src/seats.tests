@@ -4,7 +4,7 @@ import server/scenarios { TestClient, kill, start }
 import ../share/habits { Habit }
 import ../share/moves { Mark, Stare }
 import ./account { join_by_form, joined, joined_as, signed_in }
-import ./games { Party, party_of }
+import ./games { Party, party_of, stacked_party, standings, warning }
 import ./main { play, race }
 import ./tables
 import ./playing
@@ -528,5 +528,67 @@ test "when everyone comes and goes at once, nobody gets two seats or a second 50
     expect sight.is_over or sight.seats.all(seat => seat.has_left != seated.has(seat.name))
     in_pot = if sight.hand.is_over() { 0 } else { sight.hand.pot }
     expect sight.seats.sum(seat => seat.chips) + in_pot == 50 * names.size
+  })
+}
+
+// ## What a leaver is told
+
+const keeps_place = "This is the last hand. You still get your place in the results."
+const goes_on = "The game goes on without you."
+const too_few = "That leaves too few players. Unless someone sits down first, the game ends with this hand and you get no place."
+const may_come_back = "The game goes on without you. If you sit down again before the last deal, you carry on with your chips."
+
+// Presses "Leave this table", which is in a menu for someone who has cards.
+fn ask_to_leave(tab: BrowserTab) -> Text {
+  if tab.is_visible("More") { tab.click("More") }
+  tab.click("Leave this table")
+  warning(tab)
+}
+
+test "one of two players is told that leaving ends the game, unless someone is waiting"
+    with test_tabs {
+  play(() => {
+    party = stacked_party(["Ann", "Bo"], best: 1)
+    (ann, waiter) = (party.people[0], each("nobody", "a person", "a regular"))
+    party.play_out()
+    ann.send(Server.playing.get_ready(party.hand()))
+    if waiter == "a person" { _ = party.joined_by("cy") }
+    if waiter == "a regular" { ann.send(Server.seats.add_regular(party.table_id)) }
+    tab = party.tab(1)
+    expect ask_to_leave(tab) == if waiter == "nobody" { too_few } else { may_come_back }
+    tab.click("Leave")
+    if waiter == "nobody" {
+      expect standings(party.tab(0)) == ["1st You, 47 chips, 1 hand", "Left Bo, 53 chips, 1 hand"]
+    } else {
+      expect party.tab(0).is_visible("Hand 2 of 12")
+    }
+  })
+}
+
+test "in the final hand, only someone who was dealt into it is promised a place" with test_tabs {
+  play(() => {
+    party = stacked_party(["Ann", "Bo", "Cy"], best: 1)
+    party.people[2].send(Server.seats.leave(party.table_id))
+    for _ in 1..12 { party.next_hand() }
+    party.play_out()
+    expect ask_to_leave(party.tab(1)) == keeps_place
+    come_back(party, 2)
+    tab = party.tab(2)
+    expect ask_to_leave(tab) == goes_on
+    tab.click("Cancel")
+    expect names_at(party.people[0], party.table_id) == ["Ann", "Bo", "Cy"]
+  })
+}
+
+test "a leaver is asked again if what they were told has stopped being true" with test_tabs {
+  play(() => {
+    party = stacked_party(["Ann", "Bo", "Cy"], best: 1)
+    (ann, id, tab) = (party.people[0], party.table_id, party.tab(1))
+    expect ask_to_leave(tab) == may_come_back
+    party.people[2].send(Server.seats.leave(id))
+    tab.click("Leave")
+    expect warning(tab) == too_few and names_at(ann, id) == ["Ann", "Bo"]
+    tab.click("Leave")
+    expect names_at(ann, id) == ["Ann"]
   })
 }

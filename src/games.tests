@@ -44,14 +44,13 @@ pub fn Party.start_with(self, luck: Luck) {
   scenarios.start([])
 }
 
-// A game of 12 hands, in which everyone's habit is "Odd total" and the spot `best` has the best
-// cards every time.
-pub fn stacked_party(names: [Str], best: Int) -> Party {
+// A game in which everyone's habit is "Odd total", and the spot `best` always has the best cards.
+pub fn stacked_party(names: [Str], best: Int, hands: Size = 12) -> Party {
   people = people_named(names)
   party = Party { table_id: table_for(people), people }
   deal =
     List.filled_by(6, spot => Draw { cards: if spot == best { Cards(9, 10) } else { Cards(1, 2) } })
-  party.start_with(Luck { habits: List.filled(12, Habit.odd), deals: List.filled(12, deal) })
+  party.start_with(Luck { habits: List.filled(12, Habit.odd), deals: List.filled(hands, deal) })
   party
 }
 

@@ -1,3 +1,4 @@
+import random
 import sim
 import test_tabs { BrowserTab, becomes_true, css, open_tab, role }
 import server/scenarios { TestClient, kill, start }
@@ -577,6 +578,48 @@ test "in the final hand, only someone who was dealt into it is promised a place"
     expect ask_to_leave(tab) == goes_on
     tab.click("Cancel")
     expect names_at(party.people[0], party.table_id) == ["Ann", "Bo", "Cy"]
+  })
+}
+
+// The right words are worked out from what then happens, and not from how the table stood.
+test "whoever has come and gone, what a leaver is told comes true" (seed: u32, is_last_hand: Bool)
+    with test_tabs {
+  play(() => {
+    var rng = random.new(seed)
+    players = stacked_party(["Ann", "Bo", "Cy", "Di"], best: 1, hands: 3)
+    (ann, id) = (players.people[0], players.table_id)
+    for person in players.people[2..] {
+      if rng.chance(0.5) { person.send(Server.seats.leave(id)) }
+    }
+
+    for _ in 0..if is_last_hand { 2 } else { 1 } { players.next_hand() }
+    party = players.joined_by("Ed")
+    leaver = 1 + rng.below(4)
+    come_back(party, leaver)
+    for seat in 1..5 {
+      if seat != leaver and rng.chance(0.7) {
+        _ = party.people[seat].post_call(Server.seats.leave(id))
+      }
+
+      if rng.chance(0.15) { come_back(party, seat) }
+    }
+
+    if rng.chance(0.2) { ann.send(Server.seats.add_regular(id)) }
+    if rng.chance(0.5) { party.play_out() }
+    tab = party.tab(leaver)
+    told = ask_to_leave(tab)
+    tab.click("Leave")
+    party.next_hand()
+
+    sight = party.sight(0)
+    has_place = sight.seats.get(leaver)?.has_place == true
+    expect told == match (sight.is_over, sight.length, has_place) {
+      (false, _, _) => may_come_back
+      (true, 3, true) => keeps_place
+      (true, 3, false) => goes_on
+      (true, _, false) => too_few
+      else => panic("a leaver has a place in a game that ended early")
+    }
   })
 }
 

@@ -76,6 +76,11 @@ Tables
 - During a game, a guest can leave, and the host can remove anyone else or seat a regular. Leaving and
   removing ask for confirmation, and free the seat at once. The seats are in the More menu. A table
   can't be closed during a game.
+- During a game, someone who asks to leave is told the first of these that applies: that they keep
+  their place, if they were dealt into the final hand; just that the game goes on, if it's the final
+  hand and they weren't; that it ends with this hand and they get no place, if fewer than two would be
+  dealt in next; or else that they can come back before the last deal. If another of those applies by
+  the time that they confirm, they're asked again.
 - A leaver's hand is finished as if they sat out, even a regular's. Their choice, stare and guess
   stand, and they can be stared at until it's over. They get no cards from the next deal, and a habit
   that they named is still replaced.

@@ -76,6 +76,7 @@ pub fn progress(db: State, at: CardTable) -> Progress? {
   if game.is_over { return none }
   Progress {
     hand_id: HandId { game_id, number: game.hand_number() },
+    is_last_hand: game.hand_number() == game.length(),
     is_between_hands: game.is_between_hands(),
     waiters: game.waiters(at.players),
   }

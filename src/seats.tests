@@ -5,6 +5,7 @@ import server/scenarios { TestClient, kill, start }
 import ../share/habits { Habit }
 import ../share/moves { Mark, Stare }
 import ./account { join_by_form, joined, joined_as, signed_in }
+import ./game/luck
 import ./games { Party, party_of, stacked_party, standings, warning }
 import ./main { play, race }
 import ./tables
@@ -620,6 +621,17 @@ test "whoever has come and gone, what a leaver is told comes true" (seed: u32, i
       (true, _, false) => too_few
       else => panic("a leaver has a place in a game that ended early")
     }
+  })
+}
+
+test "someone who is waiting for the next game doesn't keep this one going" with test_tabs {
+  play(() => {
+    people = people_named(["Ann", "Bo"])
+    party = Party { table_id: table_for(people), people }
+
+    // Like a game that began before people could come and go, this has no habit to spare.
+    party.start_with(luck.stacked([(:pair, 7, 7), (:odd, 4, 9)]))
+    expect ask_to_leave(party.joined_by("Cy").tab(1)) == too_few
   })
 }
 

@@ -181,14 +181,32 @@ view CloseButton(lobby: Lobby) {
 }
 
 pub fn leave(lobby: Lobby) {
-  detail = if lobby.progress is none {
-    ""
-  } else {
-    "The game goes on without you. If you sit down again before it ends, you carry on with your chips."
+  var told = what_leaving_does(lobby)
+  while await dialog.confirm("Leave {lobby.name}?", detail: told, accept: "Leave") {
+    // Someone else may have gone, or a hand been dealt, while the question was open.
+    latest = what_leaving_does(await Server.tables.lobby(lobby.id))
+    if latest == told or latest.is_empty() {
+      await Server.seats.leave(lobby.id)
+      return router.replace("/")
+    }
+
+    told = latest
+  }
+}
+
+// There's nothing to say between games.
+fn what_leaving_does(lobby: Lobby) -> Text {
+  progress = lobby.progress else return ""
+  if progress.is_last_hand {
+    has_cards = lobby.guests.any(guest => guest.is_me and progress.wait_of(guest.id) is none)
+    if has_cards { return "This is the last hand. You still get your place in the results." }
+    return "The game goes on without you."
   }
 
-  if await dialog.confirm("Leave {lobby.name}?", detail: detail, accept: "Leave") {
-    await Server.seats.leave(lobby.id)
-    router.replace("/")
+  dealt_in_next = lobby.guests.count(guest => not guest.is_me and progress.wait_of(guest.id) != some(:next_game))
+  if dealt_in_next < 2 {
+    return "That leaves too few players. Unless someone sits down first, the game ends with this hand and you get no place."
   }
+
+  "The game goes on without you. If you sit down again before the last deal, you carry on with your chips."
 }

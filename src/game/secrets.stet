@@ -253,6 +253,7 @@ pub proof fn Game.keeps_secrets_from(self, other: Game, user_id: Str) {
     @players() == other.players()
       and @is_over == other.is_over
       and @past.size == other.past.size
+      and @deals_left.size == other.deals_left.size
       and @seats.size == other.seats.size
       and @hand.seats == other.hand.seats
       and @hand.is_over() == other.hand.is_over()

@@ -1,9 +1,15 @@
 // Whether the page fits the screen. These run in Chromium.
-import test_tabs { BrowserTab, css, wait }
+import test_tabs { BrowserTab, css, open_tab, wait }
 import server/scenarios
+import ../share/habits { Habit }
+import ../share/moves { Stare }
+import ./account { signed_in }
 import ./games { stacked_party }
 import ./main { play }
+import ./people { invited }
 import ./playing { at_seat }
+import ./seats { code_of, people_named, table_for }
+import ./tables
 
 with scenarios, test_tabs
 
@@ -49,5 +55,117 @@ test "the list of tables and a game of six fit a narrow phone" {
     expect at_seat(tab, "Cy", ".doing") == ["Stayed in, sitting out"]
     expect are_cards_in_line(tab) and are_cards_apart(tab)
     expect not tab.overflows_horizontally(css("html"))
+  })
+}
+
+// ## Every screen, from 320 pixels up
+
+// The common phones, and either side of each width at which the layout changes.
+const widths = [320, 344, 360, 390, 480, 600, 767, 768, 895, 896, 1119, 1120]
+
+// What's wrong with the screen that's showing, at each width.
+fn misfits(tab: BrowserTab, screen: Str) -> List<Text> {
+  wait(2s)
+  var faults = List<Text>()
+  for width in widths {
+    tab.resize(width, 740)
+    for part in ["html", "dialog", "[role=menu]", ".felt", ".rivals .seat", ".mine", "button"] {
+      if tab.is_visible(css(part)) and tab.overflows_horizontally(css(part)) {
+        faults.push("{screen} at {width}: {part} overflows")
+      }
+    }
+
+    if not is_in_view(tab, ":is(a, button, input):not(.history *)", width) {
+      faults.push("{screen} at {width}: a control is cut off")
+    }
+
+    if tab.is_visible(css(".rivals")) and not (are_cards_in_line(tab) and are_cards_apart(tab)) {
+      faults.push("{screen} at {width}: the cards are out of line or overlap")
+    }
+  }
+
+  faults
+}
+
+fn misfits_at(tab: BrowserTab, paths: [Text]) -> List<Text> {
+  paths.flat_map(path => {
+    tab.visit(path)
+    misfits(tab, path)
+  })
+}
+
+// The same once these buttons have been pressed. It then closes what they opened.
+fn misfits_behind(tab: BrowserTab, buttons: [Str]) -> List<Text> {
+  for button in buttons { tab.click(button) }
+  faults = misfits(tab, buttons.join(", "))
+  tab.press("escape")
+  faults
+}
+
+const longest_name = "W".repeat(100)
+
+test "every screen outside a game fits" {
+  set_time_limit(5m)
+  play(() => {
+    people = people_named([longest_name[..]; 6])
+    (host, id) = (people[0], table_for(people[..5]))
+    _ = host.send(Server.tables.open("W".repeat(40)))
+    _ = invited("w".repeat(60))
+    tab = host.open_tab("/")
+    var faults = misfits_at(open_tab("/"), [
+      "/", "/how-to-play", "/forgot-password", "/reset", "/nowhere",
+    ])
+      + misfits_at(signed_in("admin").open_tab("/"), [
+        "/",
+        "/account",
+        "/people",
+        "/join/{code_of(host, id)}",
+      ])
+      + misfits_at(tab, ["/", "/tables/{id}"])
+    for button in ["How to play", "Remove {longest_name} 2"] {
+      faults += misfits_behind(tab, [button])
+    }
+
+    expect faults == []
+  })
+}
+
+test "every screen of a game fits, with the rivals' cards in line and apart" {
+  set_time_limit(5m)
+  play(() => {
+    (size, name) = (each(2..=6), each("Bo", longest_name))
+    party = stacked_party(List.filled(size, name), best: 1)
+    (host, hand, tab) = (party.people[0], party.hand(), party.tab(0))
+    host.send(Server.playing.guess(hand, Habit.all.max_by(habit => habit.label.size)))
+    party.people[1].send(Server.playing.stare(hand, Stare { target: 0, bet: :odd }))
+    var faults = misfits(tab, "a new hand")
+
+    host.send(Server.playing.stare(hand, Stare { target: 1, bet: :threes }))
+    party.play_out()
+    party.people[size - 1].send(Server.playing.set_away(hand, true))
+    tab.click("Hand by hand")
+    faults += misfits(tab, "a showdown")
+
+    host.send(Server.games.end_early(hand))
+    faults += misfits(tab, "the results")
+    expect faults == []
+  })
+}
+
+test "a game's menu and dialogs fit, and so does the screen of someone who is waiting" {
+  set_time_limit(5m)
+  play(() => {
+    party = stacked_party([longest_name[..]; 5], best: 1).joined_by("di")
+    party.next_hand()
+    (tab, di) = (party.tab(0), party.people[5])
+    var faults = misfits_behind(tab, ["Stare at {longest_name} 2"])
+      + misfits_behind(tab, ["Name my habit"])
+      + misfits_behind(tab, ["More"])
+      + misfits_behind(tab, ["More", "Manage the seats"])
+      + misfits_behind(party.tab(1), ["More", "Leave this table"])
+
+    di.send(Server.seats.leave(party.table_id))
+    faults += misfits(party.joined_by("ed").tab(6), "waiting")
+    expect faults == []
   })
 }

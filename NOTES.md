@@ -64,6 +64,8 @@ Tables
 - Names are compared without capitals or spaces at either end, and a run of spaces counts as one.
   Seats that were taken before names had to differ keep theirs.
 - A name that's too long for its place on the page is cut short, but its number still shows.
+- From 320 pixels wide, every screen fits without scrolling sideways, and the rivals' cards are in line
+  and apart. "Hand by hand" may scroll within itself.
 - On a phone, up to five rivals share one row, and the last hand's guesses are announced below your
   buttons. A guess is announced only to those who were dealt into both its hand and the next, or in
   the results if its hand was the last.

@@ -10,15 +10,15 @@
   --felt-muted: #c4ddd0;
 }
 
-.brand { font-family: var(--font-heading); font-size: 1.15rem; white-space: nowrap }
-.bar-buttons { flex-wrap: nowrap; gap: 0.25rem }
+.brand { font-family: var(--font-heading); font-size: 1.15rem; line-height: 1.1; white-space: normal }
+.bar-buttons { flex: none; flex-wrap: nowrap; gap: 0.25rem }
 .rules-sheet { width: min(38rem, 100vw); max-width: none }
 .rules-sheet > .row { margin-bottom: 1rem }
 .rules-sheet h1 { margin: 0 }
 .centered { text-align: center; overflow-wrap: anywhere }
 .centered > * { align-self: center; justify-self: center }
 .centered .row { justify-content: center }
-h1 { overflow-wrap: anywhere }
+h1, dialog h2 { overflow-wrap: anywhere }
 
 /* The card table's cloth is the same in light and dark. */
 .felt {
@@ -35,6 +35,10 @@ h1 { overflow-wrap: anywhere }
 @media (width < 48rem) {
   .brand { font-size: 1rem }
   .felt { padding: 0.6rem; border-width: 0.25rem; border-radius: 1.1rem }
+}
+
+@media (width < 22.5rem) {
+  .shell > header { column-gap: 0.25rem; padding-inline: 0.5rem }
 }
 
 .sign-in { width: 100%; max-width: 24rem; margin-inline: auto }

@@ -63,13 +63,18 @@ test "the list of tables and a game of six fit a narrow phone" {
 // The common phones, and either side of each width at which the layout changes.
 const widths = [320, 344, 360, 390, 480, 600, 767, 768, 895, 896, 1119, 1120]
 
+// Nothing may be wider than one of these that it's in.
+const boxes: [Str] = [
+  "html", "dialog", "form", "[role=menu]", "button", ".felt", ".seat", ".places li",
+]
+
 // What's wrong with the screen that's showing, at each width.
 fn misfits(tab: BrowserTab, screen: Str) -> List<Text> {
   wait(2s)
   var faults = List<Text>()
   for width in widths {
     tab.resize(width, 740)
-    for part in ["html", "dialog", "[role=menu]", ".felt", ".rivals .seat", ".mine", "button"] {
+    for part in boxes {
       if tab.is_visible(css(part)) and tab.overflows_horizontally(css(part)) {
         faults.push("{screen} at {width}: {part} overflows")
       }

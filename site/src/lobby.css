@@ -22,7 +22,7 @@
 }
 
 .places .vacant { align-content: center; gap: 0.5rem; border: 2px dashed #ffffff38; background: none; color: var(--felt-muted) }
-.vacant button { height: auto; max-width: 100%; white-space: normal }
+.vacant button, .hand-over { height: auto; max-width: 100%; white-space: normal }
 .places strong { max-width: 100% }
 .places small { color: var(--felt-muted) }
 .places :is(.badge, .hand-over) { margin-top: 0.35rem }
@@ -31,5 +31,5 @@
 
 @media (width < 48rem) {
   .places { grid-template-columns: repeat(3, minmax(0, 1fr)); gap: 0.5rem; --hare-size: 3.5rem }
-  .places li { min-height: 8.5rem }
+  .places li { min-height: 8.5rem; padding-inline: 0.25rem }
 }

@@ -199,11 +199,15 @@ fn what_leaving_does(lobby: Lobby) -> Text {
   progress = lobby.progress else return ""
   if progress.is_last_hand {
     has_cards = lobby.guests.any(guest => guest.is_me and progress.wait_of(guest.id) is none)
-    if has_cards { return "This is the last hand. You still get your place in the results." }
+    if has_cards {
+      return "This is the last hand. You still get your place in the results."
+    }
+
     return "The game goes on without you."
   }
 
-  dealt_in_next = lobby.guests.count(guest => not guest.is_me and progress.wait_of(guest.id) != some(:next_game))
+  dealt_in_next =
+    lobby.guests.count(guest => not guest.is_me and progress.wait_of(guest.id) != some(:next_game))
   if dealt_in_next < 2 {
     return "That leaves too few players. Unless someone sits down first, the game ends with this hand and you get no place."
   }

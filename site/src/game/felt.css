@@ -1,5 +1,6 @@
 .felt { display: grid; grid-template-columns: minmax(0, 1fr); gap: 0.75rem }
-.rivals, .near-side, .middle { display: flex; justify-content: center; gap: 0.6rem }
+.rivals { display: grid; grid-auto-columns: minmax(0, 10.5rem); grid-auto-flow: column; justify-content: center; column-gap: 0.6rem }
+.near-side, .middle { display: flex; justify-content: center }
 .middle { align-items: center; gap: 1rem }
 .near-side { flex-wrap: wrap; align-items: center; gap: 0.75rem 1.25rem }
 
@@ -39,7 +40,7 @@
 
 @media (width < 48rem) {
   .felt { gap: 0.6rem }
-  .rivals { gap: 0.2rem }
+  .rivals { grid-auto-columns: minmax(0, 9rem); column-gap: 0.2rem }
 
   /* However many there are, they can't push the buttons off the screen. */
   .verdict { order: 1; font-size: 0.9rem }

@@ -89,7 +89,13 @@ pub fn make_move<E>(edit db: State, tx: Tx, hand: HandId, move: fn(edit Game, In
   if game.seat_of(tx.user_id) is none { fail not_dealt_in() }
   game.check_is_at(hand.number)
   seat = game.playing_seat(tx.user_id) else fail calls.not_found("You aren't in this hand.")
+  spec was = game
   game.timed(tx.now, current => move(edit current, seat))
+
+  // These steps are for the proofs of `State.rules`.
+  prove game.follows_fairly_from(was)
+  prove game.keeps_time(was, tx.now)
+  prove game.comes_and_goes_fairly(was, tx.user_id, false)
   db.games.put(hand.game_id, Private(stored.owner, game))
 }
 
@@ -108,7 +114,17 @@ pub fn arrive(edit db: State, tx: Tx, table_id: Str, at: CardTable, player: Play
   game_id = at.game_id else return
   var game = game_of(db, table_id, game_id)
   if game.is_over { return }
+  spec was = game
   game.timed(tx.now, current => current.arrive(player))
+
+  // These steps are for the proofs of `State.rules`.
+  prove game.follows_fairly_from(was)
+  prove game.keeps_time(was, tx.now)
+  prove game.hurries_fairly(was, tx.user_id, tx.now)
+  prove game.waits_for_everyone(was, tx.user_id, false, tx.now)
+  prove game.comes_and_goes_fairly(was, player.id, false)
+  prove game.is_left_to_its_players(was, tx.user_id, false)
+  prove game.moves_only_for(was, tx.user_id)
   db.games.put(game_id, Private(table_id, game))
 }
 

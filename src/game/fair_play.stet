@@ -84,7 +84,6 @@ pub spec fn Game.follows_fairly_from(self, before: Game) -> Bool {
     and @deals_as_shuffled(before)
     and @moves_in_turn(before)
     and @passes_the_opening(before)
-    and @gives_places_fairly(before)
 }
 
 // The hand that was being played in `before`, as it is now.

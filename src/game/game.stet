@@ -70,6 +70,10 @@ pub type Game {
     @waiting_since == old @waiting_since
       and if succeeds and not old @is_over { @follows_fairly_from(old self) }
   }
+  // However it ends, it records whether its final hand was dealt.
+  claim every pub method except [timed] {
+    old @is_over or not @is_over or @ran_full_length == (old @deals_left).is_empty()
+  }
   // Only the host's move ends it before it's due.
   claim every pub method except [timed, end_early] {
     if succeeds { @ends_only_when_due(old self, false) }

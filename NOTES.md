@@ -1,7 +1,10 @@
 # Notes
 
 ## Open questions
-None.
+- Going after the final deal is meant to change nobody's place, but play is also meant to be as
+  before. So someone who leaves or is removed before their turn in the final hand is still folded.
+  They get a place, but in a close game the lost pot can make it a lower one. Should the host be
+  unable to remove a player until the final hand's cards are shown?
 
 ## Rules that always hold
 Secrets

@@ -8,7 +8,7 @@ A host opens a table and shares its link. The house's regulars, who are played b
     stet test           # checks the code and runs its tests
     stet prove          # proves its claims
 
-It needs Node 22.15 or later, and no settings. Three tests of the layout need Chromium. Create an account, and press "Play a practice game".
+It needs Node 22.15 or later, and no settings. The tests of the layout need Chromium. Create an account, and press "Play a practice game".
 
 ## How sure are the rules?
 The proofs are about the server, and not what the page draws. They leave out a call that panics and how long a reply takes, and they trust Stet's store and sign-in.
@@ -49,6 +49,7 @@ These are about the game itself. That the server hands it each request, and as i
 - A seat in a game stays its player's. A new seat is added only at a deal, at the end of the order, for someone who was waiting and has never had one, so nobody brings 50 chips twice. Each hand is dealt to just those who haven't left, and to at least two.
 - People come to a game and go for themselves, except that the host seats the regulars and can remove anyone.
 - A game ends only between hands, and before its last hand only if the host ends it or fewer than two would be dealt in. Once it's over it never changes, and it can't be cleared away sooner.
+- When a game reaches its full length, the places go to just those who were dealt into its final hand, whoever comes or goes after that deal. If it ends sooner, they go to those who still have a seat. That the page ranks those players by their chips is only tested.
 - Hands are dealt one at a time, as they were shuffled. Dealt cards, twitches, whims, choices and stares never change.
 - A guess stays sealed until the next deal or the end, and is then judged truly. A deal replaces a habit just when its owner has named it, with a different one that the shuffle picked. Nothing else changes a habit.
 - Nobody changes another player's choice, stare, guess, readiness or notes. The exceptions are that the house takes a regular's turn, that a deal clears readiness and the notes on a replaced habit, that someone who is removed is no longer ready, and that someone who sits out or has left is folded, or takes the pot as the last one in.
@@ -69,9 +70,13 @@ These are about the game itself. That the server hands it each request, and as i
 - That finishing a hand, dealing and ending a game reveal no more than they should. Whole generated games try that for habits and whims, in any seat and with people coming and going, with the regulars' reactions held the same. Scenes on the server try it for bets, guesses and notes, and check that a move doesn't show rivals which habit it named.
 - How the regulars play, including whom a feint is at and what it bets on. Also the odds of each whim, and that it doesn't follow from anything else in the shuffle. In 200 games against two regulars, about 80% of the hands that drew a stare were twitches.
 - That strangers are kept out of the table itself, that a seat takes an invitation, that an old invitation stops working, that nobody is handed a 21st table, and the rest of who may do what.
-- That each game gets a fair shuffle of its own, the house's timer, the stares, guesses, chips and counts of hands that a view reports, who is shown as waiting, the notebook's sorting, its count of stares and that this agrees with "Hand by hand", whose hare is whose, the places in the results, and everything on the page.
-- That games which earlier releases saved still open and play to their end.
+- That each game gets a fair shuffle of its own, the house's timer, the stares, guesses, chips and counts of hands that a view reports, who is shown as waiting, the notebook's sorting, its count of stares and that this agrees with "Hand by hand", whose hare is whose, the order of the results, and everything on the page.
+- That the table says who has stayed in, whoever sits out or leaves, and that what you're told before you leave or end a game comes true. Generated scenes try both.
+- That every screen fits, with the rivals' cards in line and apart, at twelve widths from 320 pixels up.
+- That games which earlier releases saved still open and play to their end, or keep their results.
 - Screens that are behind, races, lost replies, restarts, the limit on an account's calls, and that no request gets a 500.
+
+The rule about places starts at the final deal. Before it, a host can still remove a leader, who then gets no place, and a leader can stay away, pay no antes and come back in time to win. After it, someone who goes before their turn is still folded, which can cost them that pot.
 
 A player who missed hands can still draw conclusions about them from everyone's chips. Nothing stops friends from telling each other what they see, or one person from taking two seats with two accounts. Different letters that merely look alike count as different, so "Sam" with a Cyrillic "а", or with an invisible character in it, gets no number beside a plain "Sam". Whoever can read the server's data folder can read the habits, the whims and the cards.
 
@@ -87,7 +92,7 @@ The page uses Stet's look, dialogs, menus, tabs, toasts, avatar, icons and data 
 ## Putting it online
 Stet's pages are experimental, and `stet doc KNOWN.pages` lists their known bugs.
 
-For a hosting service, run `stet release --verify --target x86_64-linux-gnu` and then `stet deploy docker`, which adds a Dockerfile and out/backup. Ship everything in out/, and give it these settings. `stet doc DEPLOY BACKUPS` has the rest. Take a backup before an upgrade, since a release from before people could come and go won't open a game that this one has saved.
+For a hosting service, run `stet release --verify --target x86_64-linux-gnu` and then `stet deploy docker`, which adds a Dockerfile and out/backup. Ship everything in out/, and give it these settings. `stet doc DEPLOY BACKUPS` has the rest. Take a backup before an upgrade, since a release from before the final hand settled the places won't open a game that this one has saved.
 - HOST=0.0.0.0 serves other machines, and PORT is 8080 by default. HOSTS lists the names that people call it by, separated by commas, such as notes.example.com or a router's nas.lan or nas.fritz.box. The server refuses any other, apart from an address or a local name such as localhost.
 - STET_BEHIND_PROXY=https says that a proxy in front of it handles TLS. With no proxy, as on a local network, set it to `none`. Passwords and cookies then travel unencrypted.
 - DATA is the folder that it saves in, which has to be on a disk that lasts. After the first start, set DATA_THERE=1, so that it won't start empty if that disk is missing. Back it up with `out/backup --from FOLDER --to NEW_FOLDER`, and never with cp.

@@ -1,11 +1,5 @@
 # Notes
 
-## Open questions
-- Going after the final deal is meant to change nobody's place, but play is also meant to be as
-  before. So someone who leaves or is removed before their turn in the final hand is still folded.
-  They get a place, but in a close game the lost pot can make it a lower one. Should the host be
-  unable to remove a player until the final hand's cards are shown?
-
 ## Rules that always hold
 Secrets
 - Nobody is shown their own twitches, even once the habit is over. So a stare at you is never shown
@@ -78,9 +72,9 @@ Tables
 - Someone who is waiting sees who is at the table, which hand it is and whether that's over, but no
   chips. They can't ask for a deal, and nobody waits for them. So if only regulars are left in the
   hand, the game rests until one of its people comes back or the host ends it.
-- During a game, a guest can leave, and the host can remove anyone else or seat a regular. Leaving and
-  removing ask for confirmation, and free the seat at once. The seats are in the More menu. A table
-  can't be closed during a game.
+- During a game, even in its final hand, a guest can leave, and the host can remove anyone else or
+  seat a regular. Leaving and removing ask for confirmation, and free the seat at once. The seats are
+  in the More menu. A table can't be closed during a game.
 - During a game, someone who asks to leave is told the first of these that applies: that they keep
   their place, if they were dealt into the final hand; just that the game goes on, if it's the final
   hand and they weren't; that it ends with this hand and they get no place, if fewer than two would be
@@ -135,8 +129,9 @@ Tables
   yet.", as it always does in a game of two. The count lasts the whole game, through new habits and
   coming and going. Your own page has none, and nor does the dialog for a stare.
 - "Hand by hand" says what the ear of a stare's target was doing, unless it's yours. The table doesn't.
-- During a game, a player has the same hare in the list of seats as on the table. Someone who is
-  waiting has the one that they'd be dealt in with. Between games, the list has the next game's.
+- During a game, a player has the same hare in the list of seats as on the table. Someone who waits
+  for the next hand has the one that they'd be dealt in with, but someone who waits for the next game
+  may get another. Between games, the list has the next game's.
 - The results list everyone who was ever dealt in, with their chips, last habit and number of hands.
   Equal chips share a place. The count of habits that a player named is from your own hands only.
 - When a game reaches its full length, the places go to just those who were dealt into its final hand,

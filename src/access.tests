@@ -5,12 +5,13 @@ import server/two_worlds
 import ../share/habits { Habit }
 import ../share/moves { Mark, Stare }
 import ./account { joined, mailed_code, signed_in }
-import ./games { Party, party_of }
+import ./games
 import ./main { play }
 import ./people { invited }
-import ./seats { code_of, id_in_seat, table_for }
 import ./playing
 import ./reset
+import ./scenes { Party, code_of, id_in_seat, own_cards, party_of, table_for }
+import ./seats
 import ./tables
 
 // This fails if a user can see or change what's another's, or use what's only for staff. It finds
@@ -72,8 +73,8 @@ test "nobody else can tell what a player has guessed, bet on or crossed out" wit
 
     // The outcome of a stare or a guess is public, so both have to be wrong.
     wrong = Habit.all.filter(habit => match secret {
-      :guess => habit.fits(playing.own_cards(party, 0)) != party.sight(1).hand.holdings[0].twitches
-      :bet | :note => not habit.fits(playing.own_cards(party, 1))
+      :guess => habit.fits(own_cards(party, 0)) != party.sight(1).hand.holdings[0].twitches
+      :bet | :note => not habit.fits(own_cards(party, 1))
     })
 
     _ = worlds.secretly_either(

@@ -1,99 +1,19 @@
 import sim
 import test_tabs { BrowserTab, css }
-import server/rules
-import server/saved_state
 import server/scenarios { TestClient, kill }
 import ../share/habits { Cards, Habit }
 import ../share/moves { Choice, Mark, Stare }
 import ./account { joined, signed_in }
-import ./game/luck { Draw }
 import ./main { play, race }
 import ./playing
-import ./seats { code_of, come_back, id_in_seat, people_named, table_for }
+import ./scenes {
+  Party, code_of, come_back, id_in_seat, own_cards, party_of, people_named, stacked_party,
+  standings, table_for, warning,
+}
+import ./seats
 import ./tables
 
 with scenarios
-
-// People who are playing a game together, by seat. The first is the host.
-pub data Party { table_id: Text, people: List<TestClient> }
-
-pub fn party_of(names: [Str], length: Length = :short) -> Party {
-  people = names.map(name => joined(name))
-  table_id = table_for(people)
-  people[0].send(Server.games.start(table_id, length))
-  Party { table_id, people }
-}
-
-// Starts a game with these habits and deals. No route allows that, so it's done with the server
-// off.
-pub fn Party.start_with(self, luck: Luck) {
-  host_id = id_in_seat(@people[0], @table_id, 0)
-  kill()
-  scenarios.main_host().run_function(() => {
-    with saved_state.Store = state.database.open(state.store_options) {
-      state.database.change(rules.no_caller(), (db, tx) => {
-        saved_state.act_as(edit tx, host_id)
-        table = db.tables.get(@table_id) else never
-        game_id = tx.new_id()
-        db.games.insert(game_id, Private(@table_id, Game(table.players, luck, tx.now)))
-        db.tables.put(@table_id, CardTable { ..table, game_id })
-      })
-    }
-  })
-
-  scenarios.start([])
-}
-
-// A game in which everyone's habit is "Odd total", and the spot `best` always has the best cards.
-pub fn stacked_party(names: [Str], best: Int, hands: Size = 12) -> Party {
-  people = people_named(names)
-  party = Party { table_id: table_for(people), people }
-  deal =
-    List.filled_by(6, spot => Draw { cards: if spot == best { Cards(9, 10) } else { Cards(1, 2) } })
-  party.start_with(Luck { habits: List.filled(12, Habit.odd), deals: List.filled(hands, deal) })
-  party
-}
-
-pub fn Party.seen(self, seat: Int) -> SeenGame {
-  @people[seat].send(Server.games.latest(@table_id)) else panic("they weren't dealt in")
-}
-
-pub fn Party.sight(self, seat: Int) -> Sight { @seen(seat).sight }
-
-pub fn Party.hand(self) -> HandId { @seen(0).hand_id }
-
-pub fn Party.tab(self, seat: Int) -> BrowserTab { @people[seat].open_tab("/tables/{@table_id}") }
-
-pub fn Party.play_out(self, choice: Choice = :stay) {
-  while @sight(0).hand.turn is some(seat) {
-    if is_up_to_them(@sight(0), seat) {
-      @people[seat].send(Server.playing.choose(@hand(), choice))
-    } else {
-      scenarios.wait(3s)
-    }
-  }
-}
-
-// Everyone folds but this seat.
-pub fn Party.leave_pot_to(self, winner: Int) {
-  while @sight(0).hand.turn is some(seat) {
-    choice = if seat == winner { Choice.stay } else { Choice.fold }
-    @people[seat].send(Server.playing.choose(@hand(), choice))
-  }
-}
-
-// A party's people may have left, or be waiting, and the house takes some turns.
-pub fn Party.next_hand(self) {
-  @play_out()
-  (hand, sight) = (@hand(), @sight(0))
-  for seat in sight.hand.order.sorted().filter(it => is_up_to_them(sight, it)) {
-    @people[seat].send(Server.playing.get_ready(hand))
-  }
-}
-
-fn is_up_to_them(sight: Sight, seat: Int) -> Bool {
-  not sight.seats[seat].has_left and not sight.seats[seat].is_regular
-}
 
 test "in a whole game, each ear twitches just as its habit says, and every chip is kept" {
   play(() => {
@@ -115,7 +35,7 @@ test "each game has a shuffle of its own, in which a rival's habit doesn't give 
     party = party_of(["ann", "bo"])
     var gaps = Set<Int>(), hands = Set<Cards>()
     for _ in 0..20 {
-      hands.add(playing.own_cards(party, 0))
+      hands.add(own_cards(party, 0))
       party.play_out()
       party.people[0].send(Server.games.end_early(party.hand()))
       [anns, bos] = party.sight(0).seats.filter_map(seat => seat.last_habit) else never
@@ -211,13 +131,6 @@ test "a stranger gets the same answers in the middle of hand 1 as between hands 
     scenarios.wait(2m)
     expect party.hand().number == 9 and answers_to(gus, party, [1, 9, 10]) == at_first
   })
-}
-
-// Seats someone at the table, who is then the last of the party.
-pub fn Party.joined_by(self, name: Str) -> Party {
-  late = joined(name)
-  _ = late.send(Server.seats.join(code_of(@people[0], @table_id)))
-  Party { ..self, people: @people + [late] }
 }
 
 test "a latecomer waits with no moves, isn't waited for, and then sees just their own hands" {
@@ -414,7 +327,7 @@ test "the results have everyone who was dealt in, with those who left last and u
 
     // The others lose a stare at Sam in every hand, so he has the most chips.
     for _ in 1..=10 {
-      bet = if playing.own_cards(party, 3).total() % 2 == 1 { Habit.even } else { Habit.odd }
+      bet = if own_cards(party, 3).total() % 2 == 1 { Habit.even } else { Habit.odd }
       for person in people[..3] {
         person.send(Server.playing.stare(party.hand(), Stare { target: 3, bet }))
       }
@@ -461,9 +374,6 @@ test "a player who is left alone wins at the next deal, and a leaver can come an
 }
 
 const guesses_are_paid_first = "Any sealed guesses are judged and paid first, so the chips may change. Every habit is then revealed."
-
-// The words under the question that's being asked.
-pub fn warning(tab: BrowserTab) -> Text { tab.texts(css("dialog p")).join("\n") }
 
 test "the host is told that ending the game pays any guess, whether or not there is one"
     with test_tabs {
@@ -530,14 +440,6 @@ test "ending a game does just what its host is told, whatever has been sealed" (
   })
 }
 
-// Each line of the results, as in "1st Bo, 74 chips, 12 hands".
-pub fn standings(tab: BrowserTab) -> List<Text> {
-  [places, names, chips, hands] = [
-    ".place", ".standings strong", ".final-chips", ".hands-played",
-  ].map(part => tab.texts(css(part))) else never
-  List.filled_by(places.size, i => "{places[i]} {names[i]}, {chips[i]}, {hands[i]}")
-}
-
 test "a leader who goes once the last cards are shown still wins" with test_tabs {
   play(() => {
     party = stacked_party(["Ann", "Bo", "Cy"], best: 1)
@@ -601,7 +503,7 @@ test "the history has each finished hand, newest first" with test_tabs {
     party = party_of(["ann", "bo"])
     for number in 1..=2 {
       if number == 2 {
-        is_odd = playing.own_cards(party, 0).total() % 2 == 1
+        is_odd = own_cards(party, 0).total() % 2 == 1
         bet = if is_odd { Habit.odd } else { Habit.even }
         party.people[1].send(Server.playing.stare(party.hand(), Stare { target: 0, bet }))
       }
@@ -664,114 +566,5 @@ test "each person's list says where their table has got to" with test_tabs {
     statuses = (party.people + [late]).flat_map(it => it.open_tab("/").texts(css(".table-status")))
     expect statuses
       == ["Your turn", "Hand 1 of 12", "Waiting for a deal", "You're in the next hand"]
-  })
-}
-
-test "long names fit a phone's screen, from the invitation to the results" with test_tabs {
-  set_time_limit(2m)
-  play(() => {
-    people = ["a", "b", "c", "d", "e", "f"].map(initial => joined(initial + "w".repeat(59)))
-    party = Party { table_id: people[0].send(Server.tables.open("W".repeat(40))), people }
-    (host, id) = (party.people[0], party.table_id)
-    for guest in party.people[1..] { _ = guest.send(Server.seats.join(code_of(host, id))) }
-    tab = host.open_tab("/")
-    tab.resize(360, 740)
-    var too_wide = ["/", "/join/{code_of(host, id)}", "/tables/{id}"].filter(path => {
-      tab.visit(path)
-      tab.overflows_horizontally(css("html"))
-    })
-
-    host.send(Server.games.start(id, :short))
-    for seat, person in party.people {
-      person.send(Server.playing.guess(party.hand(), :odd))
-      person.send(Server.playing.stare(party.hand(), Stare { target: (seat + 1) % 6, bet: :odd }))
-    }
-
-    party.next_hand()
-    party.play_out()
-    for screen in ["game", "results"] {
-      if screen == "results" { host.send(Server.games.end_early(party.hand())) }
-      scenarios.wait(2s)
-      tab.click("Hand by hand")
-      if tab.overflows_horizontally(css("html")) { too_wide.push(screen) }
-    }
-
-    expect too_wide == []
-  })
-}
-
-// Whether the numbers that tell names apart are all drawn inside these parts of the page.
-fn shows_numbers(tab: BrowserTab, part: Str) -> Bool {
-  (boxes, numbers) = (tab.bounding_boxes(css(part)), tab.bounding_boxes(css("{part} .end-number")))
-  not numbers.is_empty()
-    and numbers.all(
-      number => number.width > 0 and boxes.any(box => {
-        box.overlaps(number) and box.x <= number.x and number.x + number.width <= box.x + box.width
-      })
-    )
-}
-
-test "a name that's too long for its place still shows its number" with test_tabs {
-  set_time_limit(2m)
-  play(() => {
-    longest = "W".repeat(100)
-    people = people_named([longest[..]; 6])
-    party = Party { table_id: table_for(people), people }
-    tab = party.tab(0)
-    tab.resize(360, 740)
-    expect tab.texts(css(".places strong"))[..2] == [longest, "{longest} 2"]
-    expect shows_numbers(tab, ".places li")
-
-    tab.click("Deal the first hand")
-    expect shows_numbers(tab, ".seat") and shows_numbers(tab, "[role=tab]")
-
-    party.play_out()
-    party.people[0].send(Server.games.end_early(party.hand()))
-    scenarios.wait(2s)
-    expect shows_numbers(tab, ".standings li") and not tab.overflows_horizontally(css("html"))
-  })
-}
-
-test "on a phone, six players' ears, cards and buttons are in view together" with test_tabs {
-  set_time_limit(2m)
-  play(() => {
-    is_worst = each(false, true)
-    longest = "W".repeat(100)
-    names: [Str] = ["Ann", "Bo", "Cy", "Di", "Ed", "Flo"]
-    people = people_named(if is_worst { [longest[..]; 6] } else { names })
-    party = Party { table_id: table_for(people), people }
-    party.people[0].send(Server.games.start(party.table_id, :short))
-    for _ in 1..6 { party.next_hand() }
-    for seat in if is_worst { [1, 2, 3, 4, 5].list() } else { [1].list() } {
-      party.people[seat].send(
-        Server.playing.guess(party.hand(), playing.a_wrong_guess(party, seat))
-      )
-    }
-
-    party.next_hand()
-    if is_worst {
-      for seat, person in party.people {
-        person.send(Server.playing.stare(party.hand(), Stare {
-          target: (seat + 1) % 6,
-          bet: :big_card,
-        }))
-      }
-    }
-
-    tab = party.people[0].open_tab("/")
-    tab.resize(390, 800)
-    tab.click("Fridays")
-    expect tab.is_visible("Stay in for 2") and tab.is_visible("Fold")
-    parts = [(".rivals .hare", 5), (".rivals .ear", 5), (".mine .face", 2), (".controls button", 2)]
-    for (part, count) in parts.list() + if is_worst { [] } else { [(".verdict", 1)] } {
-      boxes = tab.bounding_boxes(css(part))
-      expect boxes.size == count
-      expect boxes.all(box => 0 <= box.y and box.y + box.height <= 800)
-      expect boxes.all(box => 0 <= box.x and box.x + box.width <= 390)
-    }
-
-    tab.visit("/")
-    tab.click("Play a practice game")
-    expect tab.is_visible("Practice table") and tab.is_visible("Hand 1 of 20")
   })
 }

@@ -1,9 +1,9 @@
 import test_tabs { wait }
 import server/scenarios { kill, start }
 import ./account { joined }
-import ./games { party_of }
 import ./main { play }
-import ./playing { at_seat }
+import ./playing
+import ./scenes { at_seat, party_of }
 
 with scenarios, test_tabs
 

@@ -5,7 +5,8 @@ import tasks
 import server/scenarios { Reply }
 import ./account { joined }  // so that stet eval has it
 import ./games
-import ./seats { code_of, table_for }
+import ./scenes { code_of, table_for }
+import ./seats
 import ./tables
 
 // Starts the server and runs a scene.

@@ -6,20 +6,15 @@ import ../share/habits { Cards, Habit }
 import ../share/moves { Choice, Stare }
 import ./account { joined }
 import ./game/luck { Draw, Luck }
-import ./games { Party, party_of, stacked_party }
+import ./games
 import ./main { play }
-import ./seats { come_back, people_named, table_for }
+import ./scenes {
+  Party, a_wrong_guess, at_seat, come_back, own_cards, party_of, people_named, stacked_party,
+  table_for,
+}
+import ./seats
 
 with scenarios, test_tabs
-
-// The texts of a part of someone's place at the table.
-pub fn at_seat(tab: BrowserTab, name: Str, part: Str) -> List<Text> {
-  tab.texts(css(".seat[aria-label={name}] {part}"))
-}
-
-pub fn own_cards(party: Party, seat: Int) -> Cards {
-  party.sight(seat).hand.holdings[seat].cards else panic("they see their own")
-}
 
 fn faces(cards: Cards) -> List<Text> { ["{cards.low}", "{cards.high}"] }
 
@@ -168,12 +163,6 @@ test "a stare is seen by its target, and is settled when the cards are shown" {
     expect at_seat(bo, "ann", ".stare") == [if is_right { "Read you right" } else { "Misread you" }]
     expect at_seat(bo, "You", ".chips") == [if is_right { "47 chips" } else { "52 chips" }]
   })
-}
-
-// A habit that would have made this seat's ear do the opposite of what Ann sees it doing.
-pub fn a_wrong_guess(party: Party, seat: Int) -> Habit {
-  (cards, twitches) = (own_cards(party, seat), party.sight(0).hand.holdings[seat].twitches)
-  Habit.all.first_where(habit => habit.fits(cards) != twitches) else never
 }
 
 test "a player who tries each habit in turn is wrong until they're right, and everyone hears" {

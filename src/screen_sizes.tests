@@ -3,12 +3,13 @@ import test_tabs { BrowserTab, css, open_tab, wait }
 import server/scenarios
 import ../share/habits { Habit }
 import ../share/moves { Stare }
-import ./account { signed_in }
-import ./games { stacked_party }
+import ./account { joined, signed_in }
+import ./games
 import ./main { play }
 import ./people { invited }
-import ./playing { at_seat }
-import ./seats { code_of, people_named, table_for }
+import ./playing
+import ./scenes { Party, a_wrong_guess, at_seat, code_of, people_named, stacked_party, table_for }
+import ./seats
 import ./tables
 
 with scenarios, test_tabs
@@ -58,13 +59,120 @@ test "the list of tables and a game of six fit a narrow phone" {
   })
 }
 
+test "long names fit a phone's screen, from the invitation to the results" {
+  set_time_limit(2m)
+  play(() => {
+    people = ["a", "b", "c", "d", "e", "f"].map(initial => joined(initial + "w".repeat(59)))
+    party = Party { table_id: people[0].send(Server.tables.open("W".repeat(40))), people }
+    (host, id) = (party.people[0], party.table_id)
+    for guest in party.people[1..] { _ = guest.send(Server.seats.join(code_of(host, id))) }
+    tab = host.open_tab("/")
+    tab.resize(360, 740)
+    var too_wide = ["/", "/join/{code_of(host, id)}", "/tables/{id}"].filter(path => {
+      tab.visit(path)
+      tab.overflows_horizontally(css("html"))
+    })
+
+    host.send(Server.games.start(id, :short))
+    for seat, person in party.people {
+      person.send(Server.playing.guess(party.hand(), :odd))
+      person.send(Server.playing.stare(party.hand(), Stare { target: (seat + 1) % 6, bet: :odd }))
+    }
+
+    party.next_hand()
+    party.play_out()
+    for screen in ["game", "results"] {
+      if screen == "results" { host.send(Server.games.end_early(party.hand())) }
+      scenarios.wait(2s)
+      tab.click("Hand by hand")
+      if tab.overflows_horizontally(css("html")) { too_wide.push(screen) }
+    }
+
+    expect too_wide == []
+  })
+}
+
+// Whether the numbers that tell names apart are all drawn inside these parts of the page.
+fn shows_numbers(tab: BrowserTab, part: Str) -> Bool {
+  (boxes, numbers) = (tab.bounding_boxes(css(part)), tab.bounding_boxes(css("{part} .end-number")))
+  not numbers.is_empty()
+    and numbers.all(
+      number => number.width > 0 and boxes.any(box => {
+        box.overlaps(number) and box.x <= number.x and number.x + number.width <= box.x + box.width
+      })
+    )
+}
+
+test "a name that's too long for its place still shows its number" {
+  set_time_limit(2m)
+  play(() => {
+    longest = "W".repeat(100)
+    people = people_named([longest[..]; 6])
+    party = Party { table_id: table_for(people), people }
+    tab = party.tab(0)
+    tab.resize(360, 740)
+    expect tab.texts(css(".places strong"))[..2] == [longest, "{longest} 2"]
+    expect shows_numbers(tab, ".places li")
+
+    tab.click("Deal the first hand")
+    expect shows_numbers(tab, ".seat") and shows_numbers(tab, "[role=tab]")
+
+    party.play_out()
+    party.people[0].send(Server.games.end_early(party.hand()))
+    scenarios.wait(2s)
+    expect shows_numbers(tab, ".standings li") and not tab.overflows_horizontally(css("html"))
+  })
+}
+
+test "on a phone, six players' ears, cards and buttons are in view together" {
+  set_time_limit(2m)
+  play(() => {
+    is_worst = each(false, true)
+    longest = "W".repeat(100)
+    names: [Str] = ["Ann", "Bo", "Cy", "Di", "Ed", "Flo"]
+    people = people_named(if is_worst { [longest[..]; 6] } else { names })
+    party = Party { table_id: table_for(people), people }
+    party.people[0].send(Server.games.start(party.table_id, :short))
+    for _ in 1..6 { party.next_hand() }
+    for seat in if is_worst { [1, 2, 3, 4, 5].list() } else { [1].list() } {
+      party.people[seat].send(Server.playing.guess(party.hand(), a_wrong_guess(party, seat)))
+    }
+
+    party.next_hand()
+    if is_worst {
+      for seat, person in party.people {
+        person.send(Server.playing.stare(party.hand(), Stare {
+          target: (seat + 1) % 6,
+          bet: :big_card,
+        }))
+      }
+    }
+
+    tab = party.people[0].open_tab("/")
+    tab.resize(390, 800)
+    tab.click("Fridays")
+    expect tab.is_visible("Stay in for 2") and tab.is_visible("Fold")
+    parts = [(".rivals .hare", 5), (".rivals .ear", 5), (".mine .face", 2), (".controls button", 2)]
+    for (part, count) in parts.list() + if is_worst { [] } else { [(".verdict", 1)] } {
+      boxes = tab.bounding_boxes(css(part))
+      expect boxes.size == count
+      expect boxes.all(box => 0 <= box.y and box.y + box.height <= 800)
+      expect boxes.all(box => 0 <= box.x and box.x + box.width <= 390)
+    }
+
+    tab.visit("/")
+    tab.click("Play a practice game")
+    expect tab.is_visible("Practice table") and tab.is_visible("Hand 1 of 20")
+  })
+}
+
 // ## Every screen, from 320 pixels up
 
 // The common phones, and either side of each width at which the layout changes.
 const widths = [320, 344, 360, 390, 480, 600, 767, 768, 895, 896, 1119, 1120]
 
 // Nothing may be wider than one of these that it's in.
-const boxes: [Str] = [
+const containers: [Str] = [
   "html", "dialog", "form", "[role=menu]", "button", ".felt", ".seat", ".places li",
 ]
 
@@ -74,7 +182,7 @@ fn misfits(tab: BrowserTab, screen: Str) -> List<Text> {
   var faults = List<Text>()
   for width in widths {
     tab.resize(width, 740)
-    for part in boxes {
+    for part in containers {
       if tab.is_visible(css(part)) and tab.overflows_horizontally(css(part)) {
         faults.push("{screen} at {width}: {part} overflows")
       }

@@ -6,31 +6,16 @@ import ../share/habits { Habit }
 import ../share/moves { Mark, Stare }
 import ./account { join_by_form, joined, joined_as, signed_in }
 import ./game/luck
-import ./games { Party, party_of, stacked_party, standings, warning }
+import ./games
 import ./main { play, race }
-import ./tables
 import ./playing
+import ./scenes {
+  Party, a_wrong_guess, at_seat, code_of, come_back, id_in_seat, names_at, party_of, people_named,
+  stacked_party, standings, table_for, warning,
+}
+import ./tables
 
 with scenarios
-
-// Opens a table for the first of these people, seats the rest in order, and returns its id.
-pub fn table_for(people: [TestClient]) -> Text {
-  id = people[0].send(Server.tables.open("Fridays"))
-  for guest in people[1..] { _ = guest.send(Server.seats.join(code_of(people[0], id))) }
-  id
-}
-
-pub fn code_of(guest: TestClient, table_id: Str) -> Text {
-  guest.send(Server.tables.lobby(table_id)).code
-}
-
-pub fn id_in_seat(guest: TestClient, table_id: Str, seat: Int) -> Text {
-  copy guest.send(Server.tables.lobby(table_id)).guests[seat].id
-}
-
-fn names_at(guest: TestClient, table_id: Str) -> List<Text> {
-  guest.send(Server.tables.lobby(table_id)).guests.map(other => other.name)
-}
 
 test "a code gets a friend one seat, however they type it and however often" {
   play(() => {
@@ -178,10 +163,6 @@ test "a change that's sent again doesn't spoil the invitation that it made" {
 
 // ## Names
 
-pub fn people_named(names: [Str]) -> List<TestClient> {
-  List.filled_by(names.size, i => joined_as("person-{i}", names[i]))
-}
-
 test "the names at a table differ, and each lasts as long as its seat" with test_tabs {
   play(() => {
     everyone = people_named(["Sam", "Sam", "sam", "you", "Bramble", "Sam", "Sam 2"])
@@ -303,10 +284,6 @@ test "the host is asked before the invitation changes, and a guest sees the new 
 
 // ## Coming and going during a game
 
-pub fn come_back(party: Party, seat: Int) {
-  _ = party.people[seat].send(Server.seats.join(code_of(party.people[0], party.table_id)))
-}
-
 test "a latecomer and the players all see that she's waiting, until she's dealt in" with test_tabs {
   play(() => {
     party = party_of(["ann", "bo", "cy"])
@@ -347,7 +324,7 @@ test "a guest leaves from the game after confirming, and can then neither see no
 
     party.play_out()
     scenarios.wait(2s)
-    expect playing.at_seat(ann, "bo", ".doing") == ["Folded, has left"]
+    expect at_seat(ann, "bo", ".doing") == ["Folded, has left"]
     ann.click("Next hand")
     expect ann.is_visible("Waiting for cy")
 
@@ -370,7 +347,7 @@ test "someone who comes back hands later has their own hands and notes, even aft
       bo.send(Server.playing.cross_out(first, Mark { subject, habit: :pair }, true))
     }
 
-    wrong = playing.a_wrong_guess(party, 1)
+    wrong = a_wrong_guess(party, 1)
     bo.send(Server.playing.guess(first, wrong))
     bo.send(Server.seats.leave(party.table_id))
     party.next_hand()

@@ -2,10 +2,11 @@ import sim
 import test_tabs { becomes_true, css, open_tab }
 import server/scenarios { kill, start }
 import ./account { joined }
-import ./games { Party, party_of }
+import ./games
 import ./main { play, race }
-import ./seats { id_in_seat, table_for }
 import ./playing
+import ./scenes { Party, id_in_seat, party_of, table_for }
+import ./seats
 
 with scenarios
 

@@ -10,7 +10,7 @@ import ./main { play }
 import ./people { invited }
 import ./playing
 import ./reset
-import ./scenes { Party, code_of, id_in_seat, own_cards, party_of, table_for }
+import ./scenes { Party, code_of, id_in_seat, party_of, table_for }
 import ./seats
 import ./tables
 
@@ -68,13 +68,13 @@ test "nobody else can tell what a player has guessed, bet on or crossed out" wit
   set_time_limit(5m)
   secret = each(Secret.guess, Secret.bet, Secret.note)
   two_worlds.run(play, worlds => {
-    party = party_of(["ann", "bo"])
+    party = party_of(["Ann", "Bo"])
     (ann, bo, hand) = (party.people[0], party.people[1], party.hand())
 
     // The outcome of a stare or a guess is public, so both have to be wrong.
     wrong = Habit.all.filter(habit => match secret {
-      :guess => habit.fits(own_cards(party, 0)) != party.sight(1).hand.holdings[0].twitches
-      :bet | :note => not habit.fits(own_cards(party, 1))
+      :guess => habit.fits(party.cards_of(0)) != party.sight(1).hand.holdings[0].twitches
+      :bet | :note => not habit.fits(party.cards_of(1))
     })
 
     _ = worlds.secretly_either(
@@ -147,14 +147,14 @@ fn play_a_little(party: Party) {
   host = party.people[0]
   host.send(Server.games.start(party.table_id, :short))
   host.send(Server.playing.guess(party.hand(), :pair))
-  host.send(Server.playing.stare(party.hand(), Stare { target: 1, bet: :odd }))
+  party.stare(0, at: 1, bet: :odd)
   host.send(Server.playing.cross_out(party.hand(), Mark { subject: 1, habit: :odd }, true))
   party.next_hand()
   wait(1m)
   host.send(Server.playing.hurry(party.hand()))
   party.people[1].send(Server.playing.set_away(party.hand(), false))
-  party.people[1].send(Server.seats.leave(party.table_id))
-  _ = party.people[1].send(Server.seats.join(code_of(host, party.table_id)))
+  party.leave(1)
+  party.come_back(1)
   party.play_out()
   host.send(Server.games.end_early(party.hand()))
   host.send(Server.games.start(party.table_id, :short))

@@ -7,8 +7,8 @@ import ./account { joined, signed_in }
 import ./main { play, race }
 import ./playing
 import ./scenes {
-  Party, code_of, come_back, id_in_seat, own_cards, party_of, people_named, stacked_party,
-  standings, table_for, warning,
+  Party, code_of, id_in_seat, party_of, people_named, seated_party, stacked_party, standings,
+  warning,
 }
 import ./seats
 import ./tables
@@ -17,7 +17,7 @@ with scenarios
 
 test "in a whole game, each ear twitches just as its habit says, and every chip is kept" {
   play(() => {
-    party = party_of(["ann", "bo", "cy"])
+    party = party_of(["Ann", "Bo", "Cy"])
     for _ in 0..12 { party.next_hand() }
     last = party.sight(0)
     expect last.is_over and last.seats.sum(seat => seat.chips) == 150
@@ -32,10 +32,10 @@ test "in a whole game, each ear twitches just as its habit says, and every chip 
 
 test "each game has a shuffle of its own, in which a rival's habit doesn't give yours away" {
   play(() => {
-    party = party_of(["ann", "bo"])
+    party = party_of(["Ann", "Bo"])
     var gaps = Set<Int>(), hands = Set<Cards>()
     for _ in 0..20 {
-      hands.add(own_cards(party, 0))
+      hands.add(party.cards_of(0))
       party.play_out()
       party.people[0].send(Server.games.end_early(party.hand()))
       [anns, bos] = party.sight(0).seats.filter_map(seat => seat.last_habit) else never
@@ -50,7 +50,7 @@ test "each game has a shuffle of its own, in which a rival's habit doesn't give 
 
 test "only the host starts or ends a game, and not alone or twice" {
   play(() => {
-    party = party_of(["ann", "bo"])
+    party = party_of(["Ann", "Bo"])
     (ann, bo, id) = (party.people[0], party.people[1], party.table_id)
     expect ann.send(Server.games.start(id, :long)) fails e and e.message.contains("already started")
     party.play_out()
@@ -64,10 +64,10 @@ test "only the host starts or ends a game, and not alone or twice" {
 
 test "a latecomer, a stranger and an admin can neither watch nor play" {
   play(() => {
-    (party, late) = (party_of(["ann", "bo"]), joined("cy"))
-    _ = late.send(Server.seats.join(code_of(party.people[0], party.table_id)))
+    (party, late) = (party_of(["Ann", "Bo"]), joined("Cy"))
+    _ = late.send(Server.seats.join(party.code()))
     expect late.send(Server.games.latest(party.table_id)) is none
-    for outsider in [joined("mal"), signed_in("admin")] {
+    for outsider in [joined("Mal"), signed_in("admin")] {
       expect outsider.send(Server.games.latest(party.table_id)) fails e and e.kind is :not_found
       expect outsider.send(Server.playing.choose(party.hand(), :fold)) fails e
         and e.kind is :not_found
@@ -120,7 +120,7 @@ fn answers_to(asker: TestClient, party: Party, numbers: [Int]) -> List<(Int, Tex
 
 test "a stranger gets the same answers in the middle of hand 1 as between hands 9 and 10" {
   play(() => {
-    (party, gus) = (party_of(["ann", "bo"]), joined("gus"))
+    (party, gus) = (party_of(["Ann", "Bo"]), joined("Gus"))
     _ = gus.send(Server.tables.open("Gus's"))
     party.people[0].send(Server.playing.choose(party.hand(), :stay))
     at_first = answers_to(gus, party, [1, 9, 10])
@@ -135,13 +135,13 @@ test "a stranger gets the same answers in the middle of hand 1 as between hands 
 
 test "a latecomer waits with no moves, isn't waited for, and then sees just their own hands" {
   play(() => {
-    first = party_of(["ann", "bo", "cy"])
+    first = party_of(["Ann", "Bo", "Cy"])
     for _ in 0..2 { first.next_hand() }
-    party = first.joined_by("di")
+    party = first.joined_by("Di")
     (di, hand) = (party.people[3], party.hand())
     for person in party.people {
       progress = person.send(Server.tables.lobby(party.table_id)).progress else never
-      expect progress.waiters.map(waiter => (waiter.name, waiter.until)) == [("di", :next_hand)]
+      expect progress.waiters.map(waiter => (waiter.name, waiter.until)) == [("Di", :next_hand)]
     }
 
     scenarios.wait(2m)
@@ -166,7 +166,7 @@ test "someone who sits down just as a hand is dealt is in it or waits for the ne
   seed: sim.Seed,
 ) {
   play(() => {
-    (party, cy) = (party_of(["ann", "bo"]), joined("cy"))
+    (party, cy) = (party_of(["Ann", "Bo"]), joined("Cy"))
     (ann, hand) = (party.people[0], party.hand())
     code = code_of(ann, party.table_id)
     party.play_out()
@@ -185,7 +185,7 @@ test "someone who sits down just as a hand is dealt is in it or waits for the ne
 
 test "during a game the host doesn't leave, and the table stays open" {
   play(() => {
-    party = party_of(["ann", "bo"])
+    party = party_of(["Ann", "Bo"])
     (ann, id) = (party.people[0], party.table_id)
     expect ann.send(Server.seats.leave(id)) fails e and e.message.contains("The host can't leave")
     expect ann.send(Server.tables.close(id)) fails e and e.message.contains("End the game")
@@ -194,7 +194,7 @@ test "during a game the host doesn't leave, and the table stays open" {
 
 test "a move from an earlier hand or game is refused" {
   play(() => {
-    party = party_of(["ann", "bo"])
+    party = party_of(["Ann", "Bo"])
     (ann, bo, first) = (party.people[0], party.people[1], party.hand())
     party.next_hand()
     expect bo.send(Server.playing.choose(first, :fold)) fails e and e.message.contains("next hand")
@@ -208,7 +208,7 @@ test "a move from an earlier hand or game is refused" {
 
 test "one hand is dealt when everyone gets ready at once" (seed: sim.Seed) {
   play(() => {
-    party = party_of(["ann", "bo", "cy"])
+    party = party_of(["Ann", "Bo", "Cy"])
     party.play_out()
     hand = party.hand()
     _ = race(seed, 6, i => party.people[i % 3].post_call(Server.playing.get_ready(hand)))
@@ -218,7 +218,7 @@ test "one hand is dealt when everyone gets ready at once" (seed: sim.Seed) {
 
 test "a game goes on where it was after the server is killed" {
   play(() => {
-    party = party_of(["ann", "bo"])
+    party = party_of(["Ann", "Bo"])
     party.next_hand()
     party.people[1].send(Server.playing.choose(party.hand(), :stay))
     before = party.sight(0)
@@ -230,7 +230,7 @@ test "a game goes on where it was after the server is killed" {
 
 test "a choice is saved once, even if the server crashes or its disk fails" {
   play(() => {
-    party = party_of(["ann", "bo"])
+    party = party_of(["Ann", "Bo"])
     same_call = party.people[0].with_header("idempotency-key", "first-choice")
     staying = Server.playing.choose(party.hand(), :stay)
     _ = simulate(() => same_call.post_call(staying))
@@ -241,7 +241,7 @@ test "a choice is saved once, even if the server crashes or its disk fails" {
 
 test "if a player chooses just as they're hurried, only one of the two counts" (seed: sim.Seed) {
   play(() => {
-    party = party_of(["ann", "bo", "cy"])
+    party = party_of(["Ann", "Bo", "Cy"])
     hand = party.hand()
     scenarios.wait(61s)
     moves = [
@@ -259,7 +259,7 @@ test "if a player chooses just as they're hurried, only one of the two counts" (
 
 test "a guess, a deal and the host's ending the game can race" (seed: sim.Seed) {
   play(() => {
-    party = party_of(["ann", "bo", "cy"])
+    party = party_of(["Ann", "Bo", "Cy"])
     party.play_out()
     hand = party.hand()
     for seat in [0, 2] { party.people[seat].send(Server.playing.get_ready(hand)) }
@@ -284,14 +284,13 @@ test "someone who leaves just as a game starts is gone, even if they were dealt 
   seed: sim.Seed,
 ) {
   play(() => {
-    people = ["ann", "bo", "cy"].map(name => joined(name))
-    party = Party { table_id: table_for(people), people }
+    party = seated_party(["Ann", "Bo", "Cy"])
     moves = [Server.games.start(party.table_id, :short), Server.seats.leave(party.table_id)]
     _ = race(seed, 2, seat => party.people[seat].post_call(moves[seat]))
     present = party.sight(0).seats.filter(seat => not seat.has_left)
-    expect present.map(seat => seat.name) == ["ann", "cy"]
+    expect present.map(seat => seat.name) == ["Ann", "Cy"]
     expect party.people[0].send(Server.tables.lobby(party.table_id)).guests.map(guest => guest.name)
-      == ["ann", "cy"]
+      == ["Ann", "Cy"]
   })
 }
 
@@ -299,12 +298,12 @@ test "someone who leaves just as a game starts is gone, even if they were dealt 
 
 test "the results rank the players, share a place in a tie, and tell every habit" with test_tabs {
   play(() => {
-    party = party_of(["ann", "bo", "cy"])
+    party = party_of(["Ann", "Bo", "Cy"])
     party.play_out(:fold)
     tab = party.tab(0)
     for button in ["More", "End the game", "End it"] { tab.click(button) }
-    expect tab.is_visible("cy won the game") and tab.is_visible("Deal the first hand")
-    expect tab.texts(css(".standings strong")) == ["cy", "You", "bo"]
+    expect tab.is_visible("Cy won the game") and tab.is_visible("Deal the first hand")
+    expect tab.texts(css(".standings strong")) == ["Cy", "You", "Bo"]
     expect tab.texts(css(".place")) == ["1st", "2nd", "2nd"]
     expect tab.texts(css(".final-chips")) == ["52 chips", "49 chips", "49 chips"]
     habits = party.sight(0).seats.filter_map(seat => seat.last_habit)
@@ -318,7 +317,7 @@ test "the results have everyone who was dealt in, with those who left last and u
   set_time_limit(2m)
   play(() => {
     people = people_named(["Ann", "Bo", "Cy", "Sam", "Gus", "Sam"])
-    party = Party { table_id: table_for(people[..4]), people: people[..4] }
+    party = Party(people[..4])
     (ann, id) = (people[0], party.table_id)
     for _ in 0..2 { ann.send(Server.seats.add_regular(id)) }
     ann.send(Server.games.start(id, :short))
@@ -327,9 +326,8 @@ test "the results have everyone who was dealt in, with those who left last and u
 
     // The others lose a stare at Sam in every hand, so he has the most chips.
     for _ in 1..=10 {
-      bet = if own_cards(party, 3).total() % 2 == 1 { Habit.even } else { Habit.odd }
-      for person in people[..3] {
-        person.send(Server.playing.stare(party.hand(), Stare { target: 3, bet }))
+      for seat in 0..3 {
+        party.stare(seat, at: 3, bet: party.bet_on_total(3, is_right: false))
       }
 
       party.next_hand()
@@ -358,7 +356,7 @@ test "the results have everyone who was dealt in, with those who left last and u
 test "a player who is left alone wins at the next deal, and a leaver can come and see that"
     with test_tabs {
   play(() => {
-    party = party_of(["ann", "bo"])
+    party = party_of(["Ann", "Bo"])
     (ann, bo, id) = (party.people[0], party.people[1], party.table_id)
     party.play_out(:fold)
     bo.send(Server.seats.leave(id))
@@ -406,7 +404,7 @@ test "ending a game does just what its host is told, whatever has been sealed" (
   is_host_waiting: Bool,
 ) with test_tabs {
   play(() => {
-    party = stacked_party(["Ann", "Bo", "Cy"], best: 0).joined_by("di")
+    party = stacked_party(["Ann", "Bo", "Cy"], best: 0).joined_by("Di")
     (ann, id) = (party.people[0], party.table_id)
     for seat, guess in sealed {
       if guess is :nothing { continue }
@@ -450,7 +448,7 @@ test "a leader who goes once the last cards are shown still wins" with test_tabs
     }
 
     removal = Server.seats.remove(id, id_in_seat(ann, id, 1))
-    if each(true, false) { ann.send(removal) } else { party.people[1].send(Server.seats.leave(id)) }
+    if each(true, false) { ann.send(removal) } else { party.leave(1) }
     kill()
     scenarios.start([])
     (tab, cys) = (party.tab(0), party.tab(2))
@@ -473,9 +471,9 @@ test "a leaver has a place only if they're back before the last deal" with test_
   play(() => {
     (party, back_in) = (stacked_party(["Ann", "Bo", "Cy"], best: 1), each(11, 12))
     for number in 1..=12 {
-      if number == back_in { come_back(party, 2) }
+      if number == back_in { party.come_back(2) }
       party.leave_pot_to(if number <= 2 { 2 } else { number % 2 })
-      if number == 2 { party.people[2].send(Server.seats.leave(party.table_id)) }
+      if number == 2 { party.leave(2) }
       party.next_hand()
     }
 
@@ -500,12 +498,10 @@ test "a leaver has a place only if they're back before the last deal" with test_
 
 test "the history has each finished hand, newest first" with test_tabs {
   play(() => {
-    party = party_of(["ann", "bo"])
+    party = party_of(["Ann", "Bo"])
     for number in 1..=2 {
       if number == 2 {
-        is_odd = own_cards(party, 0).total() % 2 == 1
-        bet = if is_odd { Habit.odd } else { Habit.even }
-        party.people[1].send(Server.playing.stare(party.hand(), Stare { target: 0, bet }))
+        party.stare(1, at: 0, bet: party.bet_on_total(0, is_right: true))
       }
 
       party.play_out(:fold)
@@ -525,7 +521,7 @@ test "the history has each finished hand, newest first" with test_tabs {
 
 test "the history of the longest game is all there" with test_tabs {
   play(() => {
-    party = party_of(["ann", "bo"], :long)
+    party = party_of(["Ann", "Bo"], :long)
     for _ in 0..30 { party.next_hand() }
     tab = party.tab(0)
     tab.click("Hand by hand")
@@ -535,33 +531,33 @@ test "the history of the longest game is all there" with test_tabs {
 
 test "a tab that sleeps through the end of a game wakes up in the next" with test_tabs {
   play(() => {
-    party = party_of(["ann", "bo", "cy"])
+    party = party_of(["Ann", "Bo", "Cy"])
     tab = party.tab(1)
     tab.hide()
     party.play_out()
     party.people[0].send(Server.games.end_early(party.hand()))
-    party.people[2].send(Server.seats.leave(party.table_id))
+    party.leave(2)
     party.people[0].send(Server.games.start(party.table_id, :usual))
     tab.show()
     expect tab.is_visible("Hand 1 of 20")
-    expect tab.texts(css("[role=tab][aria-selected=true]")) == ["ann"]
+    expect tab.texts(css("[role=tab][aria-selected=true]")) == ["Ann"]
   })
 }
 
 test "a player can invite a latecomer without leaving the game" with test_tabs {
   play(() => {
-    party = party_of(["ann", "bo"])
+    party = party_of(["Ann", "Bo"])
     tab = party.tab(1)
     for button in ["More", "Copy the invitation"] { tab.click(button) }
-    code = code_of(party.people[0], party.table_id)
+    code = party.code()
     expect tab.copied() is some(link) and link.ends_with("/join/{code}")
   })
 }
 
 test "each person's list says where their table has got to" with test_tabs {
   play(() => {
-    (party, late) = (party_of(["ann", "bo"]), joined("cy"))
-    _ = late.send(Server.seats.join(code_of(party.people[0], party.table_id)))
+    (party, late) = (party_of(["Ann", "Bo"]), joined("Cy"))
+    _ = late.send(Server.seats.join(party.code()))
     _ = late.send(Server.tables.open("Mondays"))
     statuses = (party.people + [late]).flat_map(it => it.open_tab("/").texts(css(".table-status")))
     expect statuses

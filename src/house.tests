@@ -9,7 +9,7 @@ with scenarios, test_tabs
 
 test "someone who keeps the table waiting is folded, and sits out until they're back" {
   play(() => {
-    party = party_of(["ann", "bo"])
+    party = party_of(["Ann", "Bo"])
     (ann, bo) = (party.tab(0), party.tab(1))
     wait(55s)
     expect not bo.is_visible("Fold for them")
@@ -17,7 +17,7 @@ test "someone who keeps the table waiting is folded, and sits out until they're 
       and e.message == "Everyone gets a minute before they're hurried."
     wait(10s)
     bo.click("Fold for them")
-    expect at_seat(bo, "ann", ".doing") == ["Folded, sitting out"]
+    expect at_seat(bo, "Ann", ".doing") == ["Folded, sitting out"]
     for button in ["Take the pot", "Next hand", "Stay in for 2"] {
       wait(1s)
       bo.click(button)
@@ -32,19 +32,19 @@ test "someone who keeps the table waiting is folded, and sits out until they're 
 
 test "the next hand can be dealt without someone who hasn't asked for it" {
   play(() => {
-    party = party_of(["ann", "bo"])
+    party = party_of(["Ann", "Bo"])
     party.play_out()
     tab = party.tab(0)
     tab.click("Next hand")
     wait(65s)
     tab.click("Go on anyway")
-    expect tab.is_visible("Hand 2 of 12") and at_seat(tab, "bo", ".doing") == ["Choosing…"]
+    expect tab.is_visible("Hand 2 of 12") and at_seat(tab, "Bo", ".doing") == ["Choosing…"]
   })
 }
 
 test "the house still folds for someone who sits out after a restart" {
   play(() => {
-    party = party_of(["ann", "bo"])
+    party = party_of(["Ann", "Bo"])
     tab = party.tab(1)
     tab.click("More")
     tab.click("Sit out")
@@ -58,7 +58,7 @@ test "the house still folds for someone who sits out after a restart" {
 
 test "a newcomer can practice with the regulars, who take their own turns" {
   play(() => {
-    tab = joined("ann").open_tab("/")
+    tab = joined("Ann").open_tab("/")
     tab.click("Play a practice game")
     tab.click("Stay in for 2")
     expect tab.is_visible("It's Bramble's turn.")

@@ -4,14 +4,10 @@ import test_tabs { BrowserTab, becomes_true, css, role, wait }
 import server/scenarios
 import ../share/habits { Cards, Habit }
 import ../share/moves { Choice, Stare }
-import ./account { joined }
 import ./game/luck { Draw, Luck }
 import ./games
 import ./main { play }
-import ./scenes {
-  Party, a_wrong_guess, at_seat, come_back, own_cards, party_of, people_named, stacked_party,
-  table_for,
-}
+import ./scenes { Party, at_seat, party_of, seated_party, stacked_party }
 import ./seats
 
 with scenarios, test_tabs
@@ -20,35 +16,33 @@ fn faces(cards: Cards) -> List<Text> { ["{cards.low}", "{cards.high}"] }
 
 test "the host deals, and everyone's screen follows the turns" {
   play(() => {
-    people = [joined("ann"), joined("bo")]
-    party = Party { table_id: table_for(people), people }
+    party = seated_party(["Ann", "Bo"])
     (ann, bo) = (party.tab(0), party.tab(1))
     expect not bo.is_visible("Deal the first hand")
     ann.type("Length", "short")
     ann.click("Deal the first hand")
     expect becomes_true(2s, () => bo.is_visible("Hand 1 of 12"))
-    expect bo.is_visible("Waiting for ann") and not bo.is_visible("Fold")
+    expect bo.is_visible("Waiting for Ann") and not bo.is_visible("Fold")
     expect ann.title() == "Your turn · Fridays" and bo.title() == "Fridays"
 
-    expect ann.is_visible("Your turn. You're holding {own_cards(party, 0).total()}.")
+    expect ann.is_visible("Your turn. You're holding {party.cards_of(0).total()}.")
     ann.click("Fold")
     wait(2s)
     bo.click("Take the pot")
-    expect bo.is_visible("You took the pot unopposed, holding {own_cards(party, 1).total()}.")
-    expect at_seat(bo, "You", ".chips") == ["51 chips"] and at_seat(bo, "ann", ".gain") == ["−1"]
+    expect bo.is_visible("You took the pot unopposed, holding {party.cards_of(1).total()}.")
+    expect at_seat(bo, "You", ".chips") == ["51 chips"] and at_seat(bo, "Ann", ".gain") == ["−1"]
     expect at_seat(bo, "You", ".doing") == ["Won 4"]
     bo.click("Next hand")
-    expect bo.is_visible("Waiting for ann")
+    expect bo.is_visible("Waiting for Ann")
     wait(2s)
     ann.click("Next hand")
-    expect ann.is_visible("Hand 2 of 12") and ann.is_visible("It's bo's turn.")
+    expect ann.is_visible("Hand 2 of 12") and ann.is_visible("It's Bo's turn.")
   })
 }
 
 test "a tab in the background says when it's your turn, well before you can be folded" {
   play(() => {
-    people = [joined("ann"), joined("bo")]
-    party = Party { table_id: table_for(people), people }
+    party = seated_party(["Ann", "Bo"])
     (ann, bo) = (party.tab(0), party.tab(1))
     for tab in [ann, bo] { tab.hide() }
     party.people[0].send(Server.games.start(party.table_id, :short))
@@ -63,21 +57,21 @@ test "a tab in the background says when it's your turn, well before you can be f
 // What Cy should read if he folds, after Ann and Bo have stayed in with these totals.
 fn showdown(anns: Int, bos: Int) -> (Text, List<Text>) {
   if anns > bos {
-    return ("ann took the pot with {anns}.", ["54 chips", "47 chips", "49 chips"])
+    return ("Ann took the pot with {anns}.", ["54 chips", "47 chips", "49 chips"])
   }
 
   if bos > anns {
-    return ("bo took the pot with {bos}.", ["47 chips", "54 chips", "49 chips"])
+    return ("Bo took the pot with {bos}.", ["47 chips", "54 chips", "49 chips"])
   }
 
-  ("ann and bo split the pot with {bos}.", ["51 chips", "50 chips", "49 chips"])
+  ("Ann and Bo split the pot with {bos}.", ["51 chips", "50 chips", "49 chips"])
 }
 
 test "a showdown shows the cards, the pot, the winner and the chips" {
   play(() => {
-    party = party_of(["ann", "bo", "cy"])
-    (anns, bos, tab) = (own_cards(party, 0), own_cards(party, 1), party.tab(2))
-    expect at_seat(tab, "You", ".face") == faces(own_cards(party, 2))
+    party = party_of(["Ann", "Bo", "Cy"])
+    (anns, bos, tab) = (party.cards_of(0), party.cards_of(1), party.tab(2))
+    expect at_seat(tab, "You", ".face") == faces(party.cards_of(2))
     expect tab.count(css(".back")) == 4 and tab.texts(css(".pot strong")) == ["3"]
     for seat in 0..2 {
       party.people[seat].send(Server.playing.choose(party.hand(), :stay))
@@ -86,7 +80,7 @@ test "a showdown shows the cards, the pot, the winner and the chips" {
     wait(2s)
     tab.click("Fold")
 
-    expect at_seat(tab, "ann", ".face") == faces(anns) and at_seat(tab, "bo", ".face") == faces(bos)
+    expect at_seat(tab, "Ann", ".face") == faces(anns) and at_seat(tab, "Bo", ".face") == faces(bos)
     expect tab.texts(css(".pot strong")) == ["7"]
     (news, chips) = showdown(anns.total(), bos.total())
     expect tab.is_visible(news) and tab.texts(css(".chips")) == chips
@@ -95,13 +89,13 @@ test "a showdown shows the cards, the pot, the winner and the chips" {
 
 test "a rival's ear is drawn twitching on just the hands that it does, and your own never" {
   play(() => {
-    party = party_of(["ann", "bo"])
+    party = party_of(["Ann", "Bo"])
     tab = party.tab(0)
     var drawn = List<Bool>()
     for _ in 0..12 {
       wait(1s)
-      is_drawn = tab.count(css(".seat[aria-label=bo] .twitching")) == 1
-      expect at_seat(tab, "bo", ".ear") == [if is_drawn { "Twitching!" } else { "Ear is still" }]
+      is_drawn = tab.count(css(".seat[aria-label=Bo] .twitching")) == 1
+      expect at_seat(tab, "Bo", ".ear") == [if is_drawn { "Twitching!" } else { "Ear is still" }]
       expect tab.count(css(".mine .twitching")) == 0
       expect at_seat(tab, "You", ".ear") == ["You can't tell"]
       drawn.push(is_drawn)
@@ -117,19 +111,19 @@ test "a rival's ear is drawn twitching on just the hands that it does, and your 
 
 test "a choice counts once, whatever the network does" {
   play(() => {
-    party = party_of(["ann", "bo"])
+    party = party_of(["Ann", "Bo"])
     tab = party.tab(0)
     tab.set_network(each(:lost_request(1), :lost_reply(1), :repeat(5s)))
     tab.click("Stay in for 2")
     wait(45s)
-    expect at_seat(tab, "You", ".chips") == ["47 chips"] and tab.is_visible("It's bo's turn.")
+    expect at_seat(tab, "You", ".chips") == ["47 chips"] and tab.is_visible("It's Bo's turn.")
     expect not tab.has_text(css("body"), "It isn't your turn.")
   })
 }
 
 test "a second device that's behind is told why its choice didn't count" {
   play(() => {
-    party = party_of(["ann", "bo"])
+    party = party_of(["Ann", "Bo"])
     tab = party.tab(0)
     tab.set_network(:late_request(2s))
     tab.click("Fold")
@@ -141,33 +135,28 @@ test "a second device that's behind is told why its choice didn't count" {
 
 test "a stare is seen by its target, and is settled when the cards are shown" {
   play(() => {
-    party = party_of(["ann", "bo", "cy"])
+    party = party_of(["Ann", "Bo", "Cy"])
     (ann, bo, is_right) = (party.tab(0), party.tab(1), each(true, false))
-    bet = if (own_cards(party, 1).total() % 2 == 1) == is_right {
-      "Odd total"
-    } else {
-      "Even total"
-    }
-
-    ann.click("Stare at bo")
+    bet = party.bet_on_total(1, is_right).label
+    ann.click("Stare at Bo")
     ear = if party.sight(2).hand.holdings[1].twitches == true { "twitching" } else { "still" }
     expect ann.has_text(css("dialog"), "Their ear is {ear}.")
     ann.click(bet)
     ann.click(css("dialog button.primary"))
-    expect at_seat(ann, "You", ".stare") == ["Staring at bo: {bet}"]
-    expect not ann.is_visible("Stare at cy")
-    expect becomes_true(2s, () => at_seat(bo, "ann", ".stare") == ["Staring at you"])
+    expect at_seat(ann, "You", ".stare") == ["Staring at Bo: {bet}"]
+    expect not ann.is_visible("Stare at Cy")
+    expect becomes_true(2s, () => at_seat(bo, "Ann", ".stare") == ["Staring at you"])
 
     party.play_out(:fold)
     wait(2s)
-    expect at_seat(bo, "ann", ".stare") == [if is_right { "Read you right" } else { "Misread you" }]
+    expect at_seat(bo, "Ann", ".stare") == [if is_right { "Read you right" } else { "Misread you" }]
     expect at_seat(bo, "You", ".chips") == [if is_right { "47 chips" } else { "52 chips" }]
   })
 }
 
 test "a player who tries each habit in turn is wrong until they're right, and everyone hears" {
   play(() => {
-    party = party_of(["ann", "bo", "cy"])
+    party = party_of(["Ann", "Bo", "Cy"])
     (ann, bo) = (party.tab(0), party.tab(1))
     for habit in Habit.all[..11] {
       ann.click("Name my habit")
@@ -179,8 +168,8 @@ test "a player who tries each habit in turn is wrong until they're right, and ev
       wait(2s)
       if ann.is_visible("You named it! Your ear twitched on {habit.condition}.") {
         expect bo.texts(css(".verdict"))
-          == ["ann named it! Their ear twitched on {habit.condition}."]
-        party.people[1].send(Server.playing.guess(party.hand(), a_wrong_guess(party, 1)))
+          == ["Ann named it! Their ear twitched on {habit.condition}."]
+        party.people[1].send(Server.playing.guess(party.hand(), party.wrong_guess_for(1)))
         party.play_out()
         party.people[0].send(Server.games.end_early(party.hand()))
         wait(2s)
@@ -191,14 +180,14 @@ test "a player who tries each habit in turn is wrong until they're right, and ev
       expect ann.is_visible("You guessed wrong. Your habit wasn't {habit.condition}.")
       ann.click(role(:tab, "You"))
       expect ann.is_disabled("Bring back {habit.label}")
-      expect bo.texts(css(".verdict")) == ["ann tried to name their habit, and missed."]
+      expect bo.texts(css(".verdict")) == ["Ann tried to name their habit, and missed."]
     }
   })
 }
 
 test "a guess can be withdrawn" {
   play(() => {
-    party = party_of(["ann", "bo"])
+    party = party_of(["Ann", "Bo"])
     party.people[0].send(Server.playing.guess(party.hand(), :pair))
     tab = party.tab(0)
     tab.click("Withdraw your guess of Pair")
@@ -282,7 +271,7 @@ test "whatever the others do, the table says just who has stayed in and who has 
         :sit_out => _ = person.post_call(Server.playing.set_away(hand, true))
         :be_back => _ = person.post_call(Server.playing.set_away(hand, false))
         :leave => _ = person.post_call(Server.seats.leave(party.table_id))
-        :sit_down => come_back(party, seat)
+        :sit_down => party.come_back(seat)
         :keep_waiting => {
           wait(1m)
           _ = party.people[0].post_call(Server.playing.hurry(hand))
@@ -308,16 +297,16 @@ fn pile(tab: BrowserTab, title: Str, only: Str = "") -> List<Text> {
 
 test "the notebook sorts a rival's hands by their ear, and rings those that fit a theory" {
   play(() => {
-    party = party_of(["ann", "bo", "cy"])
+    party = party_of(["Ann", "Bo", "Cy"])
     var twitched = List<Cards>(), still = List<Cards>()
     for _ in 0..10 {
       edit sorted = if party.sight(1).hand.holdings[2].twitches == true { twitched } else { still }
-      sorted.push(own_cards(party, 2))
+      sorted.push(party.cards_of(2))
       party.next_hand()
     }
 
     tab = party.tab(0)
-    tab.click(role(:tab, "cy"))
+    tab.click(role(:tab, "Cy"))
     expect pile(tab, "Twitched on") == twitched.flat_map(faces)
     expect pile(tab, "Was still on") == still.flat_map(faces)
     tab.click("Try A 9 or a 10")
@@ -327,12 +316,11 @@ test "the notebook sorts a rival's hands by their ear, and rings those that fit 
 
 test "a player's own page has the hands that were stared at" {
   play(() => {
-    party = party_of(["ann", "bo"])
-    first = own_cards(party, 0)
-    bet = if first.total() % 2 == 1 { Habit.odd } else { Habit.even }
-    party.people[1].send(Server.playing.stare(party.hand(), Stare { target: 0, bet }))
+    party = party_of(["Ann", "Bo"])
+    first = party.cards_of(0)
+    party.stare(1, at: 0, bet: party.bet_on_total(0, is_right: true))
     party.next_hand()
-    second = own_cards(party, 0)
+    second = party.cards_of(0)
     party.next_hand()
 
     tab = party.tab(0)
@@ -345,24 +333,24 @@ test "a player's own page has the hands that were stared at" {
 
 test "what's crossed out is kept for that player, on that rival's page" {
   play(() => {
-    party = party_of(["ann", "bo", "cy"])
+    party = party_of(["Ann", "Bo", "Cy"])
     tab = party.tab(0)
     for label in ["Cross out Pair", "Cross out Odd total", "Bring back Pair"] { tab.click(label) }
     tab.reload()
     expect tab.texts(css(".crossed")) == ["Odd total"]
-    tab.click("Stare at bo")
+    tab.click("Stare at Bo")
     expect tab.texts(css("dialog .crossed")) == ["Odd total"]
     tab.click("Cancel")
-    tab.click(role(:tab, "cy"))
+    tab.click(role(:tab, "Cy"))
     expect tab.count(css(".crossed")) == 0 and party.sight(2).crossed_out.is_empty()
   })
 }
 
 test "a player who races through their notebook, with two more tabs open, keeps every mark" {
   play(() => {
-    party = party_of(["ann", "bo", "cy", "di", "ed", "flo"])
+    party = party_of(["Ann", "Bo", "Cy", "Di", "Ed", "Flo"])
     tabs = List.filled_by(3, _ => party.tab(0))
-    for page in ["bo", "cy", "di", "ed", "flo", "You"] {
+    for page in ["Bo", "Cy", "Di", "Ed", "Flo", "You"] {
       tabs[0].click(role(:tab, page))
       for habit in Habit.all { tabs[0].click("Cross out {habit.label}") }
     }
@@ -376,8 +364,7 @@ test "a player who races through their notebook, with two more tabs open, keeps 
 // Ann's and Bo's habits are "8 or less", Cy's is "Pair" and Di's is "Odd total". Whoever isn't
 // named below holds 9 and 10.
 fn four_friends() -> Party {
-  people = people_named(["Ann", "Bo", "Cy", "Di"])
-  party = Party { table_id: table_for(people), people }
+  party = seated_party(["Ann", "Bo", "Cy", "Di"])
   var deals = List.filled(12, List.filled(4, Draw { cards: Cards(9, 10) }))
   deals[0][2].cards = Cards(4, 4)
   deals[1][2].cards = Cards(3, 8)
@@ -387,14 +374,10 @@ fn four_friends() -> Party {
   party
 }
 
-fn stare_from(party: Party, seat: Int, at: Size, bet: Habit) {
-  party.people[seat].send(Server.playing.stare(party.hand(), Stare { target: at, bet }))
-}
-
 // Plays the first four hands of `four_friends`.
 fn play_four_stares(party: Party) {
   for (seat, at, bet) in [(1, 2, Habit.even), (1, 2, :odd), (1, 3, :pair), (0, 3, :both_high)] {
-    stare_from(party, seat, at, bet)
+    party.stare(seat, at, bet)
     party.next_hand()
   }
 }
@@ -420,7 +403,7 @@ test "the history says which ear a stare was at, unless it's yours, and the tabl
     cys: List<Text> = ["Misread Di (twitching ear)", "Read you right", "Read you right"]
     expect stares_under(cy, 1) == cys
 
-    stare_from(party, 1, at: 2, bet: :odd)
+    party.stare(1, at: 2, bet: :odd)
     party.play_out()
     wait(2s)
     expect at_seat(ann, "Bo", ".stare") == ["Read Cy right"]
@@ -447,7 +430,7 @@ test "a stare is counted on its maker's page as soon as its hand is over" {
   play(() => {
     party = four_friends()
     tab = party.tab(0)
-    stare_from(party, 1, at: 2, bet: :even)
+    party.stare(1, at: 2, bet: :even)
     expect line_on(tab, "Bo") == no_stares
     party.play_out()
     expect line_on(tab, "Bo") == "Stares: 1 at a twitching ear, 0 at a still one."
@@ -488,8 +471,8 @@ test "the count outlasts new habits, leaving and a restart, but not its game" {
     scenarios.kill()
     scenarios.start([])
     party.next_hand()
-    stare_from(party, 0, at: 2, bet: :odd)
-    come_back(party, 1)
+    party.stare(0, at: 2, bet: :odd)
+    party.come_back(1)
     party.next_hand()
     tab.reload()
     expect line_on(tab, "Bo") == line and tab.is_visible("Hand 8 of 12")
@@ -506,9 +489,11 @@ test "the count outlasts new habits, leaving and a restart, but not its game" {
 
 test "a regular's stares are counted like a person's" {
   play(() => {
-    people = people_named(["Ann"])
-    party = Party { table_id: table_for(people), people }
-    for _ in 0..2 { people[0].send(Server.seats.add_regular(party.table_id)) }
+    party = seated_party(["Ann"])
+    for _ in 0..2 {
+      party.people[0].send(Server.seats.add_regular(party.table_id))
+    }
+
     deal: List<Draw> = [
       Draw { cards: Cards(9, 10) },
       Draw { cards: Cards(9, 10), whim: :feint(0) },

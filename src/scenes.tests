@@ -7,26 +7,29 @@ import server/saved_state
 import server/scenarios { TestClient, kill }
 import ../share/habits { Cards, Habit }
 import ../share/house_rules { Length }
-import ../share/moves { Choice, HandId }
+import ../share/moves { Choice, HandId, Stare }
 import ../share/sight { Sight }
-import ./account { joined, joined_as }
+import ./account { joined_as }
 import ./game/game { Game }
 import ./game/luck { Draw, Luck }
 import ./games { SeenGame }
 import ./playing
 import ./seats
-import ./state { CardTable }
+import ./state { CardTable, TableName }
 import ./tables
 
-// ## Tables
+// ## People and tables
 
+// Their addresses go by their order, so that they may have any names, even the same one.
 pub fn people_named(names: [Str]) -> List<TestClient> {
-  List.filled_by(names.size, i => joined_as("person-{i}", names[i]))
+  List.filled_by(names.size, number => person(number, names[number]))
 }
 
+fn person(number: Int, name: Str) -> TestClient { joined_as("person-{number}", name) }
+
 // Opens a table for the first of these people, seats the rest in order, and returns its id.
-pub fn table_for(people: [TestClient]) -> Text {
-  id = people[0].send(Server.tables.open("Fridays"))
+pub fn table_for(people: [TestClient], name: TableName = "Fridays") -> Text {
+  id = people[0].send(Server.tables.open(name))
   for guest in people[1..] { _ = guest.send(Server.seats.join(code_of(people[0], id))) }
   id
 }
@@ -45,20 +48,26 @@ pub fn names_at(guest: TestClient, table_id: Str) -> List<Text> {
 
 // ## Parties
 
-// People who are playing a game together, by seat. The first is the host.
+// People who are at a table together, by seat. The first is the host.
 pub data Party { table_id: Text, people: List<TestClient> }
 
+pub fn Party.new(people: [TestClient], table_name: TableName = "Fridays") -> Party {
+  Party { table_id: table_for(people, table_name), people }
+}
+
+// A party whose game hasn't started.
+pub fn seated_party(names: [Str]) -> Party { Party(people_named(names)) }
+
+// A party at the first deal of a shuffled game.
 pub fn party_of(names: [Str], length: Length = :short) -> Party {
-  people = names.map(name => joined(name))
-  table_id = table_for(people)
-  people[0].send(Server.games.start(table_id, length))
-  Party { table_id, people }
+  party = seated_party(names)
+  party.people[0].send(Server.games.start(party.table_id, length))
+  party
 }
 
 // A game in which everyone's habit is "Odd total", and the spot `best` always has the best cards.
 pub fn stacked_party(names: [Str], best: Int, hands: Size = 12) -> Party {
-  people = people_named(names)
-  party = Party { table_id: table_for(people), people }
+  party = seated_party(names)
   deal =
     List.filled_by(6, spot => Draw { cards: if spot == best { Cards(9, 10) } else { Cards(1, 2) } })
   party.start_with(Luck { habits: List.filled(12, Habit.odd), deals: List.filled(hands, deal) })
@@ -85,16 +94,18 @@ pub fn Party.start_with(self, luck: Luck) {
   scenarios.start([])
 }
 
-// Seats someone at the table, who is then the last of the party.
+pub fn Party.code(self) -> Text { code_of(@people[0], @table_id) }
+
+// Seats someone new at the table, who is then the last of the party.
 pub fn Party.joined_by(self, name: Str) -> Party {
-  late = joined(name)
-  _ = late.send(Server.seats.join(code_of(@people[0], @table_id)))
+  late = person(@people.size, name)
+  _ = late.send(Server.seats.join(@code()))
   Party { ..self, people: @people + [late] }
 }
 
-pub fn come_back(party: Party, seat: Int) {
-  _ = party.people[seat].send(Server.seats.join(code_of(party.people[0], party.table_id)))
-}
+pub fn Party.leave(self, seat: Int) { @people[seat].send(Server.seats.leave(@table_id)) }
+
+pub fn Party.come_back(self, seat: Int) { _ = @people[seat].send(Server.seats.join(@code())) }
 
 // ## Playing
 
@@ -106,14 +117,24 @@ pub fn Party.sight(self, seat: Int) -> Sight { @seen(seat).sight }
 
 pub fn Party.hand(self) -> HandId { @seen(0).hand_id }
 
-pub fn own_cards(party: Party, seat: Int) -> Cards {
-  party.sight(seat).hand.holdings[seat].cards else panic("they see their own")
+pub fn Party.cards_of(self, seat: Int) -> Cards {
+  @sight(seat).hand.holdings[seat].cards else panic("they see their own")
 }
 
-// A habit that would have made this seat's ear do the opposite of what Ann sees it doing.
-pub fn a_wrong_guess(party: Party, seat: Int) -> Habit {
-  (cards, twitches) = (own_cards(party, seat), party.sight(0).hand.holdings[seat].twitches)
+// The bet on an odd or an even total that's right about this seat's cards, or else wrong.
+pub fn Party.bet_on_total(self, seat: Int, is_right: Bool) -> Habit {
+  is_odd = @cards_of(seat).total() % 2 == 1
+  if is_odd == is_right { :odd } else { :even }
+}
+
+// A habit that would have made this seat's ear do the opposite of what the host sees it doing.
+pub fn Party.wrong_guess_for(self, seat: Int) -> Habit {
+  (cards, twitches) = (@cards_of(seat), @sight(0).hand.holdings[seat].twitches)
   Habit.all.first_where(habit => habit.fits(cards) != twitches) else never
+}
+
+pub fn Party.stare(self, seat: Int, at: Size, bet: Habit) {
+  @people[seat].send(Server.playing.stare(@hand(), Stare { target: at, bet }))
 }
 
 pub fn Party.play_out(self, choice: Choice = :stay) {

@@ -2,17 +2,19 @@
 import test_tabs { BrowserTab, css, open_tab, wait }
 import server/scenarios
 import ../share/habits { Habit }
-import ../share/moves { Stare }
 import ./account { joined, signed_in }
 import ./games
 import ./main { play }
 import ./people { invited }
 import ./playing
-import ./scenes { Party, a_wrong_guess, at_seat, code_of, people_named, stacked_party, table_for }
-import ./seats
+import ./scenes {
+  Party, at_seat, code_of, party_of, people_named, seated_party, stacked_party, table_for,
+}
 import ./tables
 
 with scenarios, test_tabs
+
+const longest_name = "W".repeat(100)
 
 // Whether all that matches is between the screen's sides.
 fn is_in_view(tab: BrowserTab, part: Str, width: Int) -> Bool {
@@ -63,9 +65,8 @@ test "long names fit a phone's screen, from the invitation to the results" {
   set_time_limit(2m)
   play(() => {
     people = ["a", "b", "c", "d", "e", "f"].map(initial => joined(initial + "w".repeat(59)))
-    party = Party { table_id: people[0].send(Server.tables.open("W".repeat(40))), people }
+    party = Party(people, table_name: "W".repeat(40))
     (host, id) = (party.people[0], party.table_id)
-    for guest in party.people[1..] { _ = guest.send(Server.seats.join(code_of(host, id))) }
     tab = host.open_tab("/")
     tab.resize(360, 740)
     var too_wide = ["/", "/join/{code_of(host, id)}", "/tables/{id}"].filter(path => {
@@ -76,7 +77,7 @@ test "long names fit a phone's screen, from the invitation to the results" {
     host.send(Server.games.start(id, :short))
     for seat, person in party.people {
       person.send(Server.playing.guess(party.hand(), :odd))
-      person.send(Server.playing.stare(party.hand(), Stare { target: (seat + 1) % 6, bet: :odd }))
+      party.stare(seat, at: (seat + 1) % 6, bet: :odd)
     }
 
     party.next_hand()
@@ -106,12 +107,10 @@ fn shows_numbers(tab: BrowserTab, part: Str) -> Bool {
 test "a name that's too long for its place still shows its number" {
   set_time_limit(2m)
   play(() => {
-    longest = "W".repeat(100)
-    people = people_named([longest[..]; 6])
-    party = Party { table_id: table_for(people), people }
+    party = seated_party([longest_name[..]; 6])
     tab = party.tab(0)
     tab.resize(360, 740)
-    expect tab.texts(css(".places strong"))[..2] == [longest, "{longest} 2"]
+    expect tab.texts(css(".places strong"))[..2] == [longest_name, "{longest_name} 2"]
     expect shows_numbers(tab, ".places li")
 
     tab.click("Deal the first hand")
@@ -128,24 +127,16 @@ test "on a phone, six players' ears, cards and buttons are in view together" {
   set_time_limit(2m)
   play(() => {
     is_worst = each(false, true)
-    longest = "W".repeat(100)
     names: [Str] = ["Ann", "Bo", "Cy", "Di", "Ed", "Flo"]
-    people = people_named(if is_worst { [longest[..]; 6] } else { names })
-    party = Party { table_id: table_for(people), people }
-    party.people[0].send(Server.games.start(party.table_id, :short))
+    party = party_of(if is_worst { [longest_name[..]; 6] } else { names })
     for _ in 1..6 { party.next_hand() }
     for seat in if is_worst { [1, 2, 3, 4, 5].list() } else { [1].list() } {
-      party.people[seat].send(Server.playing.guess(party.hand(), a_wrong_guess(party, seat)))
+      party.people[seat].send(Server.playing.guess(party.hand(), party.wrong_guess_for(seat)))
     }
 
     party.next_hand()
     if is_worst {
-      for seat, person in party.people {
-        person.send(Server.playing.stare(party.hand(), Stare {
-          target: (seat + 1) % 6,
-          bet: :big_card,
-        }))
-      }
+      for seat in 0..6 { party.stare(seat, at: (seat + 1) % 6, bet: :big_card) }
     }
 
     tab = party.people[0].open_tab("/")
@@ -215,8 +206,6 @@ fn misfits_behind(tab: BrowserTab, buttons: [Str]) -> List<Text> {
   faults
 }
 
-const longest_name = "W".repeat(100)
-
 test "every screen outside a game fits" {
   set_time_limit(5m)
   play(() => {
@@ -250,10 +239,10 @@ test "every screen of a game fits, with the rivals' cards in line and apart" {
     party = stacked_party(List.filled(size, name), best: 1)
     (host, hand, tab) = (party.people[0], party.hand(), party.tab(0))
     host.send(Server.playing.guess(hand, Habit.all.max_by(habit => habit.label.size)))
-    party.people[1].send(Server.playing.stare(hand, Stare { target: 0, bet: :odd }))
+    party.stare(1, at: 0, bet: :odd)
     var faults = misfits(tab, "a new hand")
 
-    host.send(Server.playing.stare(hand, Stare { target: 1, bet: :threes }))
+    party.stare(0, at: 1, bet: :threes)
     party.play_out()
     party.people[size - 1].send(Server.playing.set_away(hand, true))
     tab.click("Hand by hand")
@@ -268,17 +257,17 @@ test "every screen of a game fits, with the rivals' cards in line and apart" {
 test "a game's menu and dialogs fit, and so does the screen of someone who is waiting" {
   set_time_limit(5m)
   play(() => {
-    party = stacked_party([longest_name[..]; 5], best: 1).joined_by("di")
+    party = stacked_party([longest_name[..]; 5], best: 1).joined_by("Di")
     party.next_hand()
-    (tab, di) = (party.tab(0), party.people[5])
+    tab = party.tab(0)
     var faults = misfits_behind(tab, ["Stare at {longest_name} 2"])
       + misfits_behind(tab, ["Name my habit"])
       + misfits_behind(tab, ["More"])
       + misfits_behind(tab, ["More", "Manage the seats"])
       + misfits_behind(party.tab(1), ["More", "Leave this table"])
 
-    di.send(Server.seats.leave(party.table_id))
-    faults += misfits(party.joined_by("ed").tab(6), "waiting")
+    party.leave(5)
+    faults += misfits(party.joined_by("Ed").tab(6), "waiting")
     expect faults == []
   })
 }

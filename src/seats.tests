@@ -10,7 +10,7 @@ import ./games
 import ./main { play, race }
 import ./playing
 import ./scenes {
-  Party, a_wrong_guess, at_seat, code_of, come_back, id_in_seat, names_at, party_of, people_named,
+  Party, at_seat, code_of, id_in_seat, names_at, party_of, people_named, seated_party,
   stacked_party, standings, table_for, warning,
 }
 import ./tables
@@ -19,22 +19,22 @@ with scenarios
 
 test "a code gets a friend one seat, however they type it and however often" {
   play(() => {
-    (ann, bo) = (joined("ann"), joined("bo"))
+    (ann, bo) = (joined("Ann"), joined("Bo"))
     id = table_for([copy ann])
     expect bo.send(Server.tables.lobby(id)) fails e and e.kind is :not_found
     expect bo.send(Server.seats.join("AAAAA-AAAAA")) fails e and e.message.contains("No table has")
     expect bo.send(Server.seats.join(code_of(ann, id).lower_ascii())) == id
     expect bo.send(Server.seats.join(code_of(ann, id))) == id
-    expect names_at(bo, id) == ["ann", "bo"]
+    expect names_at(bo, id) == ["Ann", "Bo"]
   })
 }
 
 test "seven friends race for five seats, and five get one" (seed: sim.Seed) {
   play(() => {
-    ann = joined("ann")
+    ann = joined("Ann")
     id = table_for([copy ann])
     code = code_of(ann, id)
-    friends = ["bo", "cy", "di", "ed", "flo", "gus", "hal"].map(name => joined(name))
+    friends = ["Bo", "Cy", "Di", "Ed", "Flo", "Gus", "Hal"].map(name => joined(name))
     replies = race(seed, friends.size, i => friends[i].post_call(Server.seats.join(code)))
     expect replies.count(reply => reply.contains("All 6 seats are taken.")) == 2
     expect names_at(ann, id).size == 6
@@ -43,7 +43,7 @@ test "seven friends race for five seats, and five get one" (seed: sim.Seed) {
 
 test "someone who is removed can't come back with the code that they had" {
   play(() => {
-    (ann, bo) = (joined("ann"), joined("bo"))
+    (ann, bo) = (joined("Ann"), joined("Bo"))
     id = table_for([copy ann, copy bo])
     old_code = code_of(bo, id)
     ann.send(Server.seats.remove(id, id_in_seat(ann, id, 1)))
@@ -54,13 +54,13 @@ test "someone who is removed can't come back with the code that they had" {
 
 test "a guest can leave, and only the host can remove someone or close the table" {
   play(() => {
-    (ann, bo) = (joined("ann"), joined("bo"))
-    id = table_for([copy ann, copy bo, joined("cy")])
+    (ann, bo) = (joined("Ann"), joined("Bo"))
+    id = table_for([copy ann, copy bo, joined("Cy")])
     expect bo.send(Server.seats.remove(id, id_in_seat(bo, id, 2))) fails e and e.kind is :forbidden
     expect bo.send(Server.tables.close(id)) fails e and e.kind is :forbidden
     expect ann.send(Server.seats.leave(id)) fails e and e.message.contains("The host can't leave")
     bo.send(Server.seats.leave(id))
-    expect names_at(ann, id) == ["ann", "cy"]
+    expect names_at(ann, id) == ["Ann", "Cy"]
     ann.send(Server.tables.close(id))
     expect ann.send(Server.tables.mine()).is_empty()
   })
@@ -68,14 +68,14 @@ test "a guest can leave, and only the host can remove someone or close the table
 
 test "the host can fill the table with regulars, and removing one keeps the code" {
   play(() => {
-    (ann, bo) = (joined("ann"), joined("bo"))
+    (ann, bo) = (joined("Ann"), joined("Bo"))
     id = table_for([copy ann, copy bo])
     code = code_of(ann, id)
     expect bo.send(Server.seats.add_regular(id)) fails e and e.kind is :forbidden
     for _ in 0..4 { ann.send(Server.seats.add_regular(id)) }
     expect ann.send(Server.seats.add_regular(id)) fails e and e.message == "All 6 seats are taken."
     ann.send(Server.seats.remove(id, id_in_seat(ann, id, 3)))
-    expect names_at(bo, id) == ["ann", "bo", "Bramble", "Thistle", "Hazel"]
+    expect names_at(bo, id) == ["Ann", "Bo", "Bramble", "Thistle", "Hazel"]
     expect code_of(ann, id) == code
   })
 }
@@ -89,11 +89,11 @@ fn is_unknown_code(error: calls.CallError) -> Bool {
 
 test "an old invitation answers like any unknown code, and the new one gets a seat" {
   play(() => {
-    (ann, bo, cy, di) = (joined("ann"), joined("bo"), joined("cy"), joined("di"))
+    (ann, bo, cy, di) = (joined("Ann"), joined("Bo"), joined("Cy"), joined("Di"))
     id = table_for([copy ann, copy bo, copy cy])
     old_code = code_of(bo, id)
     bo.send(Server.seats.leave(id))
-    expect bo.send(Server.seats.invitation(old_code)).players == ["ann", "cy"]
+    expect bo.send(Server.seats.invitation(old_code)).players == ["Ann", "Cy"]
 
     ann.send(Server.seats.change_invitation(id))
     if each(false, true) {
@@ -108,13 +108,13 @@ test "an old invitation answers like any unknown code, and the new one gets a se
 
     expect code_of(cy, id) == code_of(ann, id) and code_of(cy, id) != old_code
     expect di.send(Server.seats.join(code_of(cy, id))) == id
-    expect names_at(ann, id) == ["ann", "cy", "di"]
+    expect names_at(ann, id) == ["Ann", "Cy", "Di"]
   })
 }
 
 test "only the host changes the invitation, which leaves a hand and every seat as they were" {
   play(() => {
-    party = party_of(["ann", "cy"])
+    party = party_of(["Ann", "Cy"])
     (ann, cy, id) = (party.people[0], party.people[1], party.table_id)
     ann.send(Server.playing.choose(party.hand(), :stay))
     (lobby, seen) = (cy.send(Server.tables.lobby(id)), [party.seen(0), party.seen(1)])
@@ -122,7 +122,7 @@ test "only the host changes the invitation, which leaves a hand and every seat a
     ann.send(Server.seats.change_invitation(id))
     code = code_of(ann, id)
     expect cy.send(Server.seats.change_invitation(id)) fails e and e.kind is :forbidden
-    for stranger in [joined("mal"), signed_in("admin")] {
+    for stranger in [joined("Mal"), signed_in("admin")] {
       expect stranger.send(Server.seats.change_invitation(id)) fails e and e.kind is :not_found
     }
 
@@ -135,7 +135,7 @@ test "someone who sits down just as the invitation changes is either seated or r
   seed: sim.Seed,
 ) {
   play(() => {
-    (ann, bo) = (joined("ann"), joined("bo"))
+    (ann, bo) = (joined("Ann"), joined("Bo"))
     id = table_for([copy ann])
     old_code = code_of(ann, id)
     replies = race(seed, 2, i => if i == 0 {
@@ -145,13 +145,13 @@ test "someone who sits down just as the invitation changes is either seated or r
     })
 
     was_refused = replies[1].contains("No table has that code.")
-    expect names_at(ann, id).has("bo") != was_refused and code_of(ann, id) != old_code
+    expect names_at(ann, id).has("Bo") != was_refused and code_of(ann, id) != old_code
   })
 }
 
 test "a change that's sent again doesn't spoil the invitation that it made" {
   play(() => {
-    ann = joined("ann")
+    ann = joined("Ann")
     id = table_for([copy ann])
     same_call = ann.with_header("idempotency-key", "k1")
     same_call.send(Server.seats.change_invitation(id))
@@ -166,7 +166,7 @@ test "a change that's sent again doesn't spoil the invitation that it made" {
 test "the names at a table differ, and each lasts as long as its seat" with test_tabs {
   play(() => {
     everyone = people_named(["Sam", "Sam", "sam", "you", "Bramble", "Sam", "Sam 2"])
-    party = Party { table_id: table_for(everyone[..5]), people: everyone[..5] }
+    party = Party(everyone[..5])
     (host, id) = (everyone[0], party.table_id)
     code = code_of(host, id)
     host.send(Server.seats.add_regular(id))
@@ -220,7 +220,7 @@ test "five Sams who sit down at once each get a number of their own" (seed: sim.
 
 test "a host's link takes a newcomer through signing up to a seat" with test_tabs {
   play(() => {
-    host = joined("ann").open_tab("/")
+    host = joined("Ann").open_tab("/")
     host.type("Table name", "Fridays")
     host.click("Open the table")
     host.click("Copy link")
@@ -229,17 +229,17 @@ test "a host's link takes a newcomer through signing up to a seat" with test_tab
 
     friend = open_tab(path, browser: "phone")
     expect friend.has_text(css("main"), "You've been invited to a table.")
-    join_by_form(friend, "bo")
+    join_by_form(friend, "Bo")
     expect friend.is_visible("You're invited to Fridays")
     friend.click("Take a seat")
-    expect becomes_true(2s, () => host.texts(css(".places strong")) == ["ann", "bo"])
+    expect becomes_true(2s, () => host.texts(css(".places strong")) == ["Ann", "Bo"])
     expect friend.count(css(".vacant")) == 4 and not friend.is_visible("Close this table")
   })
 }
 
 test "a wrong code is explained, and a guest who is removed is told" with test_tabs {
   play(() => {
-    (ann, guest) = (joined("ann"), joined("bo").open_tab("/"))
+    (ann, guest) = (joined("Ann"), joined("Bo").open_tab("/"))
     id = table_for([copy ann])
     guest.type("Their code", "nonsense")
     guest.click("Take a seat")
@@ -248,7 +248,7 @@ test "a wrong code is explained, and a guest who is removed is told" with test_t
     guest.click("Take a seat")
 
     host = ann.open_tab("/tables/{id}")
-    host.click("Remove bo")
+    host.click("Remove Bo")
     host.click("Remove")
     expect becomes_true(2s, () => guest.has_text(css("h1"), "You don't have a seat"))
     host.click("Close this table")
@@ -260,19 +260,18 @@ test "a wrong code is explained, and a guest who is removed is told" with test_t
 test "the host is asked before the invitation changes, and a guest sees the new one"
     with test_tabs {
   play(() => {
-    people = [joined("ann"), joined("cy")]
-    party = Party { table_id: table_for(people), people }
+    party = seated_party(["Ann", "Cy"])
     (host, guest, is_in_play) = (party.tab(0), party.tab(1), each(false, true))
-    old_code = code_of(party.people[0], party.table_id)
+    old_code = party.code()
     if is_in_play { host.click("Deal the first hand") }
     for answer in ["Cancel", "Change it"] {
-      expect code_of(party.people[0], party.table_id) == old_code
+      expect party.code() == old_code
       if is_in_play { host.click("More") }
       host.click("Change the invitation")
       host.click(answer)
     }
 
-    code = code_of(party.people[0], party.table_id)
+    code = party.code()
     expect code != old_code and host.is_visible("The invitation is changed.")
     scenarios.wait(2s)
     if is_in_play { guest.click("More") }
@@ -286,18 +285,18 @@ test "the host is asked before the invitation changes, and a guest sees the new 
 
 test "a latecomer and the players all see that she's waiting, until she's dealt in" with test_tabs {
   play(() => {
-    party = party_of(["ann", "bo", "cy"])
+    party = party_of(["Ann", "Bo", "Cy"])
     party.people[1].send(Server.playing.guess(party.hand(), :pair))
-    (bo, di) = (party.tab(1), party.joined_by("di").tab(3))
+    (bo, di) = (party.tab(1), party.joined_by("Di").tab(3))
     expect di.is_visible("The game is at hand 1. You'll be in the next hand.")
     expect di.count(css(".seat, .cards, .twitching")) == 0 and not di.is_visible("End the game")
-    expect becomes_true(2s, () => bo.is_visible("ann is the host. Waiting for the next hand: di."))
+    expect becomes_true(2s, () => bo.is_visible("Ann is the host. Waiting for the next hand: Di."))
 
     party.next_hand()
     scenarios.wait(2s)
     expect di.is_visible("Hand 2 of 12") and di.count(css(".rivals .ear")) == 3
     expect di.count(css(".verdict")) == 0 and bo.count(css(".verdict")) == 1
-    expect bo.texts(css(".company")) == ["ann is the host."]
+    expect bo.texts(css(".company")) == ["Ann is the host."]
     di.click("Hand by hand")
     expect di.is_visible("No hand has been finished yet.")
     bo.click("Hand by hand")
@@ -308,14 +307,14 @@ test "a latecomer and the players all see that she's waiting, until she's dealt 
 test "a guest leaves from the game after confirming, and can then neither see nor move"
     with test_tabs {
   play(() => {
-    party = party_of(["ann", "bo", "cy"])
+    party = party_of(["Ann", "Bo", "Cy"])
     (ann, bo, hand) = (party.tab(0), party.tab(1), party.hand())
     for answer in ["Cancel", "Leave"] {
       expect names_at(party.people[0], party.table_id).size == 3
       for button in ["More", "Leave this table", answer] { bo.click(button) }
     }
 
-    expect bo.address() == "/" and names_at(party.people[0], party.table_id) == ["ann", "cy"]
+    expect bo.address() == "/" and names_at(party.people[0], party.table_id) == ["Ann", "Cy"]
     expect party.people[1].send(Server.games.latest(party.table_id)) fails e
       and e.kind is :not_found
     for move in [Server.playing.guess(hand, :pair), Server.playing.set_away(hand, false)] {
@@ -324,15 +323,15 @@ test "a guest leaves from the game after confirming, and can then neither see no
 
     party.play_out()
     scenarios.wait(2s)
-    expect at_seat(ann, "bo", ".doing") == ["Folded, has left"]
+    expect at_seat(ann, "Bo", ".doing") == ["Folded, has left"]
     ann.click("Next hand")
-    expect ann.is_visible("Waiting for cy")
+    expect ann.is_visible("Waiting for Cy")
 
     // Her notebook was open at Bo's page.
     party.people[2].send(Server.playing.get_ready(hand))
     scenarios.wait(2s)
-    expect ann.texts(css(".rivals .who strong")) == ["cy"]
-    expect ann.texts(css("[role=tab][aria-selected=true]")) == ["cy"]
+    expect ann.texts(css(".rivals .who strong")) == ["Cy"]
+    expect ann.texts(css("[role=tab][aria-selected=true]")) == ["Cy"]
     ann.click("Name my habit")
     expect ann.has_text(css("dialog"), "you win 4 chips")
   })
@@ -341,13 +340,13 @@ test "a guest leaves from the game after confirming, and can then neither see no
 test "someone who comes back hands later has their own hands and notes, even after a restart"
     with test_tabs {
   play(() => {
-    party = party_of(["ann", "bo", "cy"], :usual)
+    party = party_of(["Ann", "Bo", "Cy"], :usual)
     (ann, bo, first) = (party.people[0], party.people[1], party.hand())
     for subject in [0, 2] {
       bo.send(Server.playing.cross_out(first, Mark { subject, habit: :pair }, true))
     }
 
-    wrong = a_wrong_guess(party, 1)
+    wrong = party.wrong_guess_for(1)
     bo.send(Server.playing.guess(first, wrong))
     bo.send(Server.seats.leave(party.table_id))
     party.next_hand()
@@ -373,7 +372,7 @@ test "someone who comes back hands later has their own hands and notes, even aft
       start([])
     }
 
-    come_back(party, 1)
+    party.come_back(1)
     tab = party.tab(1)
     expect tab.is_visible("You're waiting to be dealt in")
     party.next_hand()
@@ -381,7 +380,7 @@ test "someone who comes back hands later has their own hands and notes, even aft
     bos = party.sight(1)
     expect bos.past.map(hand => hand.number) == [1] and bos.seats[1].chips == chips - 1
     expect tab.count(css(".verdict")) == 0
-    for (page, cards, crossed) in [("cy", 1, "Pair"), ("ann", 0, ""), ("You", 1, wrong.label)] {
+    for (page, cards, crossed) in [("Cy", 1, "Pair"), ("Ann", 0, ""), ("You", 1, wrong.label)] {
       tab.click(role(:tab, page))
       expect tab.count(css(".exhibit")) == cards
         and tab.texts(css(".crossed")).join(", ") == crossed
@@ -392,23 +391,23 @@ test "someone who comes back hands later has their own hands and notes, even aft
 test "the host removes players and seats regulars from the game, and is asked before a removal"
     with test_tabs {
   play(() => {
-    party = party_of(["ann", "bo"])
+    party = party_of(["Ann", "Bo"])
     (tab, ann, id) = (party.tab(0), party.people[0], party.table_id)
     for button in ["More", "Manage the seats", "Add a regular"] { tab.click(button) }
     expect tab.texts(css(".places .badge")) == ["Waiting"]
     party.next_hand()
     party.play_out()
     chips = party.sight(0).seats.map(seat => seat.chips)
-    for name in ["bo", "Bramble"] {
+    for name in ["Bo", "Bramble"] {
       for answer in ["Cancel", "Remove"] {
         expect names_at(ann, id).has(name)
         for button in ["Remove {name}", answer] { tab.click(button) }
       }
     }
 
-    expect names_at(ann, id) == ["ann"]
+    expect names_at(ann, id) == ["Ann"]
     tab.click("Add a regular")
-    expect names_at(ann, id) == ["ann", "Bramble"] and tab.count(css(".places .badge")) == 0
+    expect names_at(ann, id) == ["Ann", "Bramble"] and tab.count(css(".places .badge")) == 0
     expect party.sight(0).seats.map(seat => seat.chips) == chips
   })
 }
@@ -429,27 +428,27 @@ fn fur_in(tab: BrowserTab, part: Str) -> Int {
 test "each player has the same hare in the list of seats as on the table, whoever comes and goes"
     with test_tabs {
   play(() => {
-    party = party_of(["ann", "bo", "cy", "di", "ed", "flo"])
-    for seat in [1, 3] { party.people[seat].send(Server.seats.leave(party.table_id)) }
+    party = party_of(["Ann", "Bo", "Cy", "Di", "Ed", "Flo"])
+    for seat in [1, 3] { party.leave(seat) }
     tab = party.tab(0)
     for button in ["More", "Manage the seats"] { tab.click(button) }
     for _ in 1..=2 {
-      expect tab.texts(css(".places strong")) == ["ann", "cy", "ed", "flo"]
+      expect tab.texts(css(".places strong")) == ["Ann", "Cy", "Ed", "Flo"]
       expect listed_furs(tab) == [0, 2, 4, 5]
-      expect table_furs(tab, ["You", "cy", "ed", "flo"]) == [0, 2, 4, 5]
+      expect table_furs(tab, ["You", "Cy", "Ed", "Flo"]) == [0, 2, 4, 5]
       party.next_hand()
       scenarios.wait(2s)
     }
 
     // Gus gets the seventh seat, and so the first fur. Both have theirs while they wait, too.
-    with_gus = party.joined_by("gus")
-    come_back(party, 1)
+    with_gus = party.joined_by("Gus")
+    party.come_back(1)
     scenarios.wait(2s)
     expect listed_furs(tab) == [0, 2, 4, 5, 0, 1]
     party.next_hand()
     scenarios.wait(2s)
     expect listed_furs(tab) == [0, 2, 4, 5, 0, 1]
-    expect table_furs(tab, ["You", "cy", "ed", "flo", "gus", "bo"]) == [0, 2, 4, 5, 0, 1]
+    expect table_furs(tab, ["You", "Cy", "Ed", "Flo", "Gus", "Bo"]) == [0, 2, 4, 5, 0, 1]
 
     with_gus.play_out()
     party.people[0].send(Server.games.end_early(party.hand()))
@@ -461,17 +460,17 @@ test "each player has the same hare in the list of seats as on the table, whoeve
 test "a host who was never dealt in ends a game that only regulars are left in, and starts another"
     with test_tabs {
   play(() => {
-    (ann, di) = (joined("ann"), joined("di"))
+    (ann, di) = (joined("Ann"), joined("Di"))
     id = table_for([copy ann])
     for _ in 0..2 { ann.send(Server.seats.add_regular(id)) }
     ann.send(Server.games.start(id, :short))
     _ = di.send(Server.seats.join(code_of(ann, id)))
     (anns, dis) = (ann.open_tab("/tables/{id}"), di.open_tab("/tables/{id}"))
-    for button in ["More", "Manage the seats", "Make di the host", "Hand it over", "Close"] {
+    for button in ["More", "Manage the seats", "Make Di the host", "Hand it over", "Close"] {
       anns.click(button)
     }
 
-    expect anns.is_visible("di is the host. Waiting for the next hand: di.")
+    expect anns.is_visible("Di is the host. Waiting for the next hand: Di.")
     expect becomes_true(2s, () => dis.is_visible("End the game (between hands)"))
     expect dis.is_disabled("End the game (between hands)")
     for button in ["More", "Leave this table", "Leave"] { anns.click(button) }
@@ -490,8 +489,8 @@ test "when everyone comes and goes at once, nobody gets two seats or a second 50
   seed: sim.Seed,
 ) {
   play(() => {
-    party = party_of(["ann", "bo", "cy"])
-    (ann, id, di) = (party.people[0], party.table_id, joined("di"))
+    party = party_of(["Ann", "Bo", "Cy"])
+    (ann, id, di) = (party.people[0], party.table_id, joined("Di"))
     (code, hand) = (code_of(ann, id), party.hand())
     party.play_out()
     _ = race(seed, 7, i => match i {
@@ -503,7 +502,7 @@ test "when everyone comes and goes at once, nobody gets two seats or a second 50
 
     (sight, seated) = (party.sight(0), names_at(ann, id))
     names = sight.seats.map(seat => seat.name)
-    expect names == ["ann", "bo", "cy"] or names == ["ann", "bo", "cy", "di"]
+    expect names == ["Ann", "Bo", "Cy"] or names == ["Ann", "Bo", "Cy", "Di"]
     expect sight.is_over or sight.seats.all(seat => seat.has_left != seated.has(seat.name))
     in_pot = if sight.hand.is_over() { 0 } else { sight.hand.pot }
     expect sight.seats.sum(seat => seat.chips) + in_pot == 50 * names.size
@@ -531,7 +530,7 @@ test "one of two players is told that leaving ends the game, unless someone is w
     (ann, waiter) = (party.people[0], each("nobody", "a person", "a regular"))
     party.play_out()
     ann.send(Server.playing.get_ready(party.hand()))
-    if waiter == "a person" { _ = party.joined_by("cy") }
+    if waiter == "a person" { _ = party.joined_by("Cy") }
     if waiter == "a regular" { ann.send(Server.seats.add_regular(party.table_id)) }
     tab = party.tab(1)
     expect ask_to_leave(tab) == if waiter == "nobody" { too_few } else { may_come_back }
@@ -547,11 +546,11 @@ test "one of two players is told that leaving ends the game, unless someone is w
 test "in the final hand, only someone who was dealt into it is promised a place" with test_tabs {
   play(() => {
     party = stacked_party(["Ann", "Bo", "Cy"], best: 1)
-    party.people[2].send(Server.seats.leave(party.table_id))
+    party.leave(2)
     for _ in 1..12 { party.next_hand() }
     party.play_out()
     expect ask_to_leave(party.tab(1)) == keeps_place
-    come_back(party, 2)
+    party.come_back(2)
     tab = party.tab(2)
     expect ask_to_leave(tab) == goes_on
     tab.click("Cancel")
@@ -573,13 +572,13 @@ test "whoever has come and gone, what a leaver is told comes true" (seed: u32, i
     for _ in 0..if is_last_hand { 2 } else { 1 } { players.next_hand() }
     party = players.joined_by("Ed")
     leaver = 1 + rng.below(4)
-    come_back(party, leaver)
+    party.come_back(leaver)
     for seat in 1..5 {
       if seat != leaver and rng.chance(0.7) {
         _ = party.people[seat].post_call(Server.seats.leave(id))
       }
 
-      if rng.chance(0.15) { come_back(party, seat) }
+      if rng.chance(0.15) { party.come_back(seat) }
     }
 
     if rng.chance(0.2) { ann.send(Server.seats.add_regular(id)) }
@@ -603,8 +602,7 @@ test "whoever has come and gone, what a leaver is told comes true" (seed: u32, i
 
 test "someone who is waiting for the next game doesn't keep this one going" with test_tabs {
   play(() => {
-    people = people_named(["Ann", "Bo"])
-    party = Party { table_id: table_for(people), people }
+    party = seated_party(["Ann", "Bo"])
 
     // Like a game that began before people could come and go, this has no habit to spare.
     party.start_with(luck.stacked([(:pair, 7, 7), (:odd, 4, 9)]))
@@ -617,7 +615,7 @@ test "a leaver is asked again if what they were told has stopped being true" wit
     party = stacked_party(["Ann", "Bo", "Cy"], best: 1)
     (ann, id, tab) = (party.people[0], party.table_id, party.tab(1))
     expect ask_to_leave(tab) == may_come_back
-    party.people[2].send(Server.seats.leave(id))
+    party.leave(2)
     tab.click("Leave")
     expect warning(tab) == too_few and names_at(ann, id) == ["Ann", "Bo"]
     tab.click("Leave")

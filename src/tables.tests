@@ -5,24 +5,24 @@ import ./account { joined }
 import ./games
 import ./main { play, race }
 import ./playing
-import ./scenes { Party, id_in_seat, party_of, table_for }
+import ./scenes { id_in_seat, party_of, seated_party, table_for }
 import ./seats
 
 with scenarios
 
 test "a host sees their own tables, newest first, and nobody else does" with test_tabs {
   play(() => {
-    ann = joined("ann")
+    ann = joined("Ann")
     _ = ann.send(Server.tables.open("Mondays"))
     _ = ann.send(Server.tables.open("Fridays"))
     expect ann.open_tab("/").texts(css(".table-list h2")) == ["Fridays", "Mondays"]
-    expect joined("bo").open_tab("/").has_text(css("main"), "You aren't at a table yet.")
+    expect joined("Bo").open_tab("/").has_text(css("main"), "You aren't at a table yet.")
   })
 }
 
 test "a table is opened once, even if that's sent again after a restart" {
   play(() => {
-    ann = joined("ann")
+    ann = joined("Ann")
     same_call = ann.with_header("idempotency-key", "k1")
     _ = same_call.send(Server.tables.open("Fridays"))
     kill()
@@ -34,7 +34,7 @@ test "a table is opened once, even if that's sent again after a restart" {
 
 test "nobody hosts more than 20 tables" {
   play(() => {
-    ann = joined("ann")
+    ann = joined("Ann")
     for _ in 0..20 { _ = ann.send(Server.tables.open("Fridays")) }
     expect ann.send(Server.tables.open("One more")) fails e and e.message.contains("Close one")
   })
@@ -42,7 +42,7 @@ test "nobody hosts more than 20 tables" {
 
 test "a visitor can read the rules, and a player can without leaving their screen" with test_tabs {
   play(() => {
-    for tab in [open_tab("/"), joined("ann").open_tab("/")] {
+    for tab in [open_tab("/"), joined("Ann").open_tab("/")] {
       tab.click("How to play")
       expect tab.count(css(".habits li")) == 12
       expect tab.has_text(css(".rules"), "take 2 chips from them if you're right, and pay them 3")
@@ -58,7 +58,7 @@ test "a visitor can read the rules, and a player can without leaving their scree
 
 test "a table goes only from its host, to another person there who hosts fewer than 20" {
   play(() => {
-    (ann, bo, cy, di) = (joined("ann"), joined("bo"), joined("cy"), joined("di"))
+    (ann, bo, cy, di) = (joined("Ann"), joined("Bo"), joined("Cy"), joined("Di"))
     id = table_for([copy ann, copy bo, copy cy])
     ann.send(Server.seats.add_regular(id))
     [anns, bos, cys, brambles] = [0, 1, 2, 3].map(seat => id_in_seat(ann, id, seat)) else never
@@ -70,7 +70,7 @@ test "a table goes only from its host, to another person there who hosts fewer t
       (brambles, "A regular can't host a table."),
       (dis, "They don't have a seat at this table."),
       (anns, "You're already the host."),
-      (bos, "bo already hosts 20 tables."),
+      (bos, "Bo already hosts 20 tables."),
     ] {
       expect ann.send(Server.tables.hand_over(id, heir)) fails e and e.message == reason
     }
@@ -87,13 +87,13 @@ test "a table goes only from its host, to another person there who hosts fewer t
 
 test "handing a table on in mid-hand changes its host, and nothing else" {
   play(() => {
-    party = party_of(["ann", "bo", "cy"])
+    party = party_of(["Ann", "Bo", "Cy"])
     (ann, cy, id) = (party.people[0], party.people[2], party.table_id)
     ann.send(Server.playing.choose(party.hand(), :stay))
     (was, seen) = (ann.send(Server.tables.lobby(id)), [0, 1, 2].map(seat => party.seen(seat)))
 
     ann.send(Server.tables.hand_over(id, was.guests[2].id))
-    guests = was.guests.map(guest => Guest { ..guest, is_host: guest.name == "cy" })
+    guests = was.guests.map(guest => Guest { ..guest, is_host: guest.name == "Cy" })
     expect ann.send(Server.tables.lobby(id)) == Lobby { ..was, is_host: false, guests }
     expect [0, 1, 2].map(seat => party.seen(seat)) == seen
 
@@ -115,7 +115,7 @@ test "someone who leaves just as they're handed the table either hosts it or has
   seed: sim.Seed,
 ) {
   play(() => {
-    people = [joined("ann"), joined("bo")]
+    people = [joined("Ann"), joined("Bo")]
     id = table_for(people)
     moves = [Server.tables.hand_over(id, id_in_seat(people[0], id, 1)), Server.seats.leave(id)]
     replies = race(seed, 2, i => people[i].post_call(moves[i]))
@@ -131,19 +131,18 @@ test "someone who leaves just as they're handed the table either hosts it or has
 test "the host is asked before the table is handed on, and everyone sees who has it"
     with test_tabs {
   play(() => {
-    people = [joined("ann"), joined("bo")]
-    party = Party { table_id: table_for(people), people }
+    party = seated_party(["Ann", "Bo"])
     (ann, bo) = (party.tab(0), party.tab(1))
     ann.click("Add a regular")
     expect not ann.is_visible("Make Bramble the host")
     for answer in ["Cancel", "Hand it over"] {
       expect ann.texts(css(".places small")) == ["Host", "Guest", "House regular"]
-      ann.click("Make bo the host")
+      ann.click("Make Bo the host")
       ann.click(answer)
     }
 
     expect ann.texts(css(".places small")) == ["You", "Host", "House regular"]
     expect ann.is_visible("Leave this table") and not ann.is_visible("Deal the first hand")
-    expect becomes_true(2s, () => bo.is_visible("Make ann the host"))
+    expect becomes_true(2s, () => bo.is_visible("Make Ann the host"))
   })
 }

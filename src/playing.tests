@@ -154,6 +154,23 @@ test "a stare is seen by its target, and is settled when the cards are shown" {
   })
 }
 
+test "a player whose chips are below zero is still dealt in, and can stay in" {
+  play(() => {
+    party = stacked_party(["Ann", "Bo"], best: 0)
+    for _ in 1..=9 {
+      party.stare(1, at: 0, bet: :pair)
+      party.next_hand()
+    }
+
+    tab = party.tab(1)
+    expect tab.is_visible("Hand 10 of 12")
+    expect at_seat(tab, "You", ".chips") == ["-5 chips"]
+    expect at_seat(tab, "Ann", ".chips") == ["103 chips"]
+    tab.click("Stay in for 2")
+    expect at_seat(tab, "You", ".chips") == ["-7 chips"]
+  })
+}
+
 test "a player who tries each habit in turn is wrong until they're right, and everyone hears" {
   play(() => {
     party = party_of(["Ann", "Bo", "Cy"])

@@ -1,5 +1,5 @@
 // Ending a game through the page, and the results that it then shows.
-import test_tabs { css }
+import test_tabs { becomes_true, css }
 import server/scenarios { kill }
 import ../share/habits { Habit }
 import ./games
@@ -26,6 +26,51 @@ test "the results rank the players, share a place in a tie, and tell every habit
     habits = party.sight(0).seats.filter_map(seat => seat.last_habit)
     expect tab.texts(css(".habit"))
       == [2, 0, 1].map(seat => "Last habit: twitching on {habits[seat].condition}")
+  })
+}
+
+test "four players with different chips are first to fourth" {
+  play(() => {
+    party = stacked_party(["Ann", "Bo", "Cy", "Di"], best: 0)
+    for index, winner in [0, 0, 0, 1, 1, 2] {
+      if index > 0 { party.next_hand() }
+      party.leave_pot_to(winner)
+    }
+
+    party.people[0].send(Server.games.end_early(party.hand()))
+    expect standings(party.tab(0)) == [
+      "1st You, 56 chips, 6 hands",
+      "2nd Bo, 52 chips, 6 hands",
+      "3rd Cy, 48 chips, 6 hands",
+      "4th Di, 44 chips, 6 hands",
+    ]
+  })
+}
+
+test "the results and the history tell the last hand's guesses, but not your own twitch" {
+  play(() => {
+    party = stacked_party(["Ann", "Bo"], best: 0)
+    for seat, habit in [Habit.pair, :odd] {
+      party.people[seat].send(Server.playing.guess(party.hand(), habit))
+    }
+
+    party.play_out()
+    party.people[0].send(Server.games.end_early(party.hand()))
+    tab = party.tab(0)
+    expect tab.is_visible("Bo won the game")
+    expect standings(tab) == ["1st Bo, 52 chips, 1 hand", "2nd You, 48 chips, 1 hand"]
+    expect tab.texts(css(".late")) == [
+      "You guessed wrong. Your habit wasn't a pair.",
+      "Bo named it! Their ear twitched on an odd total.",
+    ]
+
+    tab.click("Hand by hand")
+    [anns, bos] = [2, 3].map(column => {
+      tab.texts(css(".history tbody tr > :nth-child({column}) :is(.result, small)"))
+    }) else never
+
+    expect anns == ["Won −2", "Guessed wrong"]
+    expect bos == ["Beaten +2", "Twitched", "Named it: Odd total"]
   })
 }
 
@@ -83,6 +128,23 @@ test "a player who is left alone wins at the next deal, and a leaver can come an
 
     _ = bo.send(Server.seats.join(code_of(ann, id)))
     expect party.tab(1).texts(css(".place")) == ["1st", "Left"]
+  })
+}
+
+test "nobody wins a game that all its players have left" {
+  play(() => {
+    players = stacked_party(["Ann", "Bo"], best: 0)
+    players.leave_pot_to(0)
+    party = players.joined_by("Cy")
+    (ann, cy, id, hand) = (party.people[0], party.people[2], party.table_id, party.hand())
+    ann.send(Server.tables.hand_over(id, id_in_seat(ann, id, 2)))
+    for seat in 0..2 { party.leave(seat) }
+    cy.send(Server.games.end_early(hand))
+
+    _ = ann.send(Server.seats.join(code_of(cy, id)))
+    tab = party.tab(0)
+    expect tab.is_visible("Nobody stayed to the end") and tab.count(css(".has-left")) == 2
+    expect standings(tab) == ["Left You, 51 chips, 1 hand", "Left Bo, 49 chips, 1 hand"]
   })
 }
 
@@ -178,6 +240,24 @@ test "a leader who goes once the last cards are shown still wins" {
     expect tab.is_visible("Bo won the game") and tab.count(css(".has-left")) == 0
     expect standings(tab)
       == ["1st Bo, 74 chips, 12 hands", "2nd You, 38 chips, 12 hands", "2nd Cy, 38 chips, 12 hands"]
+  })
+}
+
+test "a leader who is removed before choosing in the final hand is folded, but has a place" {
+  play(() => {
+    party = stacked_party(["Ann", "Bo"], best: 1)
+    (ann, id) = (party.people[0], party.table_id)
+    for number in 1..=11 {
+      party.leave_pot_to(number % 2)
+      party.next_hand()
+    }
+
+    ann.send(Server.seats.remove(id, id_in_seat(ann, id, 1)))
+    tab = party.tab(0)
+    expect becomes_true(5s, () => tab.is_visible("Take the pot"))
+    for button in ["Take the pot", "See the results"] { tab.click(button) }
+    expect tab.is_visible("You and Bo tied for the win")
+    expect standings(tab) == ["1st You, 50 chips, 12 hands", "1st Bo, 50 chips, 12 hands"]
   })
 }
 

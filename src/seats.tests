@@ -304,6 +304,40 @@ test "a latecomer and the players all see that she's waiting, until she's dealt 
   })
 }
 
+test "someone who sits down during the final hand waits for the next game, and everyone is told"
+    with test_tabs {
+  play(() => {
+    players = stacked_party(["Ann", "Bo", "Cy"], best: 0)
+    for _ in 1..11 { players.next_hand() }
+    players.play_out()
+    players.leave(1)
+    players.next_hand()
+
+    party = players.joined_by("Di")
+    di = party.tab(3)
+    expect di.is_visible("The game is at hand 12. You'll be in the next game.")
+    di.visit("/")
+    expect di.texts(css(".table-status")) == ["You're in the next game"]
+    expect party.tab(0).is_visible("You're the host. Waiting for the next game: Di.")
+  })
+}
+
+test "a leaver can't be removed or guess, and nobody makes a note on an empty seat" {
+  play(() => {
+    party = party_of(["Ann", "Bo", "Cy"])
+    (ann, bo, id, hand) = (party.people[0], party.people[1], party.table_id, party.hand())
+    (bos_id, code) = (id_in_seat(ann, id, 1), party.code())
+    party.leave(1)
+    expect ann.send(Server.seats.remove(id, bos_id)) fails e
+      and e.message == "They've already left."
+    expect party.code() == code
+    expect bo.send(Server.playing.guess(hand, :odd)) fails e
+      and e.message == "You aren't in this hand."
+    note = Server.playing.cross_out(hand, Mark { subject: 3, habit: :odd }, true)
+    expect ann.send(note) fails e and e.message == "Nobody is in that seat."
+  })
+}
+
 test "a guest leaves from the game after confirming, and can then neither see nor move"
     with test_tabs {
   play(() => {
@@ -620,5 +654,23 @@ test "a leaver is asked again if what they were told has stopped being true" wit
     expect warning(tab) == too_few and names_at(ann, id) == ["Ann", "Bo"]
     tab.click("Leave")
     expect names_at(ann, id) == ["Ann"]
+  })
+}
+
+test "a leaver isn't asked again if the game has ended in the meantime" with test_tabs {
+  play(() => {
+    party = stacked_party(["Ann", "Bo", "Cy"], best: 1)
+    party.play_out()
+    (ann, tab) = (party.people[0], party.tab(1))
+    expect ask_to_leave(tab) == may_come_back
+    ann.send(Server.games.end_early(party.hand()))
+    has_caught_up = each(false, true)
+    if has_caught_up {
+      expect becomes_true(2s, () => tab.count(css(".standings")) == 1)
+    }
+
+    tab.click("Leave")
+    expect tab.address() == "/" and tab.is_visible("Your tables") and warning(tab) == ""
+    expect names_at(ann, party.table_id) == ["Ann", "Cy"]
   })
 }

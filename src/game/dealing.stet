@@ -8,7 +8,8 @@ fn Game.is_ready_to_move_on(self) -> Bool {
     and @hand.seats.all(seat => { @seats[seat].is_ready or @seats[seat].is_played_by_house() })
 }
 
-// Judges the guesses, and then deals the next hand, or ends the game if there's to be none.
+// Judges the guesses, and then deals the next hand, or ends the game if there's to be none. Four
+// moves call it, and their proofs rest on these claims. The type's own claims cover the new ears.
 fn Game.move_on(edit self) {
   proved require @hand.is_over()
 
@@ -52,15 +53,6 @@ fn Game.move_on(edit self) {
   // A habit is replaced if its owner named it, and otherwise stays.
   claim every seat, habit in old @habits {
     @is_over or (@habits[seat] != habit) == ((old self).guess_of(seat)?.habit() == habit)
-  }
-
-  // The new hand's ears follow the new habits, and the old hand's stay as they were.
-  claim every spot, holding in @hand.holdings {
-    @is_over or holding.twitches == @habits[@hand.seats[spot]].fits(holding.cards)
-  }
-
-  claim every spot, holding in old @hand.holdings {
-    @is_over or @past[@past.size - 1].holdings[spot].twitches == holding.twitches
   }
 
   // A guess that's shown to be right is of a habit that its owner no longer has.

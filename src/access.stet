@@ -7,7 +7,7 @@ import ../share/moves { HandId }
 import ../share/progress { Progress }
 import ../share/sight { Sight }
 import ./game/game { Game }
-import ./game/player { Player }
+import ./game/player { Player, house_id }
 import ./invite_code
 import ./state { CardTable, State }
 
@@ -157,7 +157,7 @@ fn game_of(db: State, table_id: Str, game_id: Str) -> Game {
 }
 
 pub fn take_house_turn(edit db: State, edit tx: Tx, game_id: Str) {
-  if tx.user_id != "" { panic("only the house's own job takes its turns") }
+  if tx.user_id != house_id { panic("only the house's own job takes its turns") }
   stored = db.games.get(game_id) else panic("a row that's due is there")
   var game = opened(stored)
   spec was = game

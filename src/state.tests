@@ -3,6 +3,7 @@
 
 import ../share/moves { Stare }
 import ./game/game { Cheat, at_table }
+import ./game/player { house_id }
 
 fn players(ids: [Str]) -> List<Player> { ids.map(id => Player { id, name: id }) }
 
@@ -35,7 +36,7 @@ test "nobody opens a table in someone else's name" {
 test "only the host hands a table on, and just as it is" {
   bos = CardTable { ..anns_table(), host_id: "bo" }
   expect is_allowed("ann", current => current.tables.put("1", bos))
-  expect not is_allowed(each("bo", ""), current => current.tables.put("1", bos))
+  expect not is_allowed(each("bo", house_id), current => current.tables.put("1", bos))
   expect not is_allowed("ann", current => current.tables.put("1", CardTable { ..bos, code: "NEW" }))
 }
 

@@ -183,12 +183,12 @@ pub fn Game.is_left_to_its_players(self, before: Game, player_id: Str, is_by_hos
     or (is_by_host and (@is_over or (@has_lost_player_since(before) and @was_dealt_since(before))))
 }
 
-// The house, whose `player_id` is "", acts only on a turn that's its to take. So it never deals.
+// The house acts only on a turn that's its to take. So it never deals.
 fn Game.is_open_to(self, player_id: Str) -> Bool {
   (any seat, sitter in @seats {
     sitter.player.id == player_id and @hand.has(seat) and not sitter.has_left
   })
-    or (player_id == ""
+    or (player_id == house_id
       and @hand.seat_to_choose() is some(seat)
       and @seats[seat].is_played_by_house())
 }
@@ -209,15 +209,14 @@ fn Game.only_seating_differs(self, before: Game) -> Bool {
 }
 
 // Whether the change leaves every other player's moves, readiness and notes to them. Someone who
-// sits out or has left may be folded, and the house, whose `player_id` is "", takes the regulars'
-// turns.
+// sits out or has left may be folded, and the house takes the regulars' turns.
 pub fn Game.moves_only_for(self, before: Game, player_id: Str) -> Bool {
   if @was_dealt_since(before) and not @hand.holdings.all(is_untouched) { return false }
   every seat, was in before.seats {
     was.player.id == player_id
       or (@keeps_seat_of(seat, before)
         and (@keeps_moves_of(seat, before)
-          or (player_id == ""
+          or (player_id == house_id
             and was.player.regular is not none
             and not was.has_left
             and before.hand.seat_to_choose() == seat)))

@@ -61,7 +61,7 @@ fn come_or_go(edit game: Game, player: Player) {
 // Whose change it is. The host seats the regulars, and removes some of those who go.
 fn mover(game: Game, step: Step) -> Text {
   if step.kind is not :come_or_go {
-    return if game.house_time() is none { game.seats[step.seat].player.id } else { "" }
+    return if game.house_time() is none { game.seats[step.seat].player.id } else { house_id }
   }
 
   player = visitor(game, step)
@@ -399,7 +399,8 @@ const lasts = "a game ends after its last hand, with too few, or by the host"
 
 test "only the host ends a game early, though anyone may end it after its last hand" {
   expect broken_by("ann", sample_at(:between_hands), game => game.end_early()) is none
-  expect broken_by(each("bo", ""), sample_at(:between_hands), game => game.end_early()) == lasts
+  expect broken_by(each("bo", house_id), sample_at(:between_hands), game => game.end_early())
+    == lasts
   expect broken_by("bo", sample_at(:after_last_hand), game => game.move_on()) is none
 }
 
@@ -466,7 +467,7 @@ const hurrying = "only someone who keeps the table waiting is made to sit out"
 test "someone who sits out is folded, and is only made to stay as the last one in" {
   var away = sample_at(:mid_hand)
   for seat in 1..3 { away.set_away(seat, true) }
-  mover = each("ann", "")
+  mover = each("ann", house_id)
   expect broken_by(mover, away, game => game.choose(1, :fold)) is none
   expect broken_by(mover, away, game => game.choose(1, :stay)) == own_moves
   expect broken_by(mover, away, game => game.set_away(1, false)) == hurrying
@@ -515,13 +516,14 @@ test "a deal is no cover for moving for someone else" {
 test "only the house moves for a regular, and only on their turn" {
   var was = sample_at(:mid_hand)
   for seat in 1..3 { was.seats[seat].player = Player.of(Regular.all[seat]) }
-  expect broken_by("", was, game => game.take_house_turn()) is none
+  expect broken_by(house_id, was, game => game.take_house_turn()) is none
   expect broken_by("ann", was, game => game.take_house_turn()) == own_moves
-  expect broken_by("", was, game => game.guess(2, :pair)) == own_moves
+  expect broken_by(house_id, was, game => game.guess(2, :pair)) == own_moves
 }
 
 test "no stranger deals, hurries or folds a player, and the house only takes its own turns" {
-  (rule, outsider) = ("only those in a hand play it, or the house on its turn", each("mal", ""))
+  (rule, outsider) =
+    ("only those in a hand play it, or the house on its turn", each("mal", house_id))
   expect broken_by(outsider, sample_at(:between_hands), game => game.move_on()) == rule
   expect broken_by(outsider, sample_at(:after_last_hand), game => game.move_on()) == rule
   expect broken_by(outsider, sample_at(:mid_hand), game => game.set_away(1, true)) == rule

@@ -19,7 +19,7 @@ import ../../share/progress { Until, Waiter }
 import ../../share/sight { SeenGuess, SeenHand, SeenHolding, SeenSeat, SeenStare, Sight }
 import ./hand { Guess, Hand, Holding, are_in_order, same_gains, same_winnings }
 import ./luck { Draw, Luck }
-import ./player { Player }
+import ./player { Player, house_id }
 import ./regulars
 
 data Seat {

@@ -62,7 +62,7 @@ fn Game.house_turn(self) -> Int? {
 pub fn Game.house_time(self) -> Moment? { @house_turn().map(_ => @waiting_since + house_pause) }
 
 pub fn Game.take_house_turn(edit self) {
-  claim @moves_only_for(old self, "")
+  claim @moves_only_for(old self, house_id)
   claim not old @is_over and not @is_over and @past == old @past
 
   // A regular goes by what a person in their seat would see, and by their own whim in this hand.

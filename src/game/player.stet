@@ -4,6 +4,9 @@ import ./regulars { Regular }
 // Someone with a seat. A person's id is their account's, and `name` is what this table calls them.
 pub data Player { id: Text, name: Text, regular: Regular? = none }
 
+// The house takes its turns in a background job, whose changes have this in place of a user's id.
+pub const house_id = ""
+
 pub fn Player.of(regular: Regular) -> Player {
   Player { id: "regular-{regular.name}", name: regular.title, regular }
 }

@@ -1,8 +1,12 @@
+// What the game's tests share, and the tests of whole games. Each part has its own tests beside it.
 import bytes
 import codec
+import random
 import ../../share/evidence
 import ../../share/habits { Cards }
-import ./luck { stacked }
+import ../state { rule_broken }
+import ./luck { Whim, stacked }
+import ./regulars { Regular }
 
 pub fn players(names: [Str]) -> List<Player> { names.map(name => Player { id: name, name }) }
 
@@ -25,198 +29,6 @@ pub fn next_hand(edit game: Game) {
   for seat in game.hand.seats.filter(seat => not game.seats[seat].has_left) { game.get_ready(seat) }
 }
 
-test "an ear twitches when its habit fits the cards" {
-  expect sample().hand.holdings.map(holding => holding.twitches) == [true, true, false]
-}
-
-test "a player chooses once, on their turn" {
-  var game = sample()
-  expect game.choose(1, :stay) fails e and e.message == "It isn't your turn."
-  game.choose(0, :fold)
-  expect game.choose(0, :stay) fails e and e.message == "It isn't your turn."
-}
-
-test "the next hand is dealt when everyone is ready, and the next seat opens it" {
-  var game = sample()
-  expect game.get_ready(0) fails e and e.message == "This hand has to be played out first."
-  play_out(edit game)
-  for seat in [0, 1, 1] { game.get_ready(seat) }
-  expect game.hand_number() == 1
-  game.get_ready(2)
-  expect game.hand_number() == 2 and game.hand.turn() == 1
-  expect game.chips() == [55, 46, 46]  // Each has paid the new ante.
-  expect game.check_is_at(1) fails e and e.message == "The next hand has been dealt."
-}
-
-test "the game ends after its last hand" {
-  var game = sample()
-  for _ in 0..3 { next_hand(edit game) }
-  expect game.is_over and game.hand_number() == 3 and game.chips() == [68, 41, 41]
-  expect game.check_is_at(3) fails e and e.message == "That game is over."
-}
-
-test "a game can end early, but not in the middle of a hand" {
-  var game = sample()
-  expect game.end_early() fails _
-  play_out(edit game)
-  game.end_early()
-  expect game.is_over and game.length() == 1
-}
-
-// ## What each player sees
-
-test "a player sees their own cards and their rivals' ears" {
-  holdings = sample().sight(1).hand.holdings.values()
-  expect holdings.map(holding => holding.cards) == [none, some(Cards(4, 9)), none]
-  expect holdings.map(holding => holding.twitches) == [some(true), none, some(false)]
-}
-
-test "every card is shown after the hand, but still not a player's own ear" {
-  var game = sample()
-  play_out(edit game, :fold)
-  expect game.sight(0).hand.holdings.all((_, holding) => holding.cards is not none)
-  for _ in 0..3 { next_hand(edit game) }
-  last = game.sight(0)
-  expect (last.past + [last.hand]).all(hand => hand.holdings[0].twitches is none)
-}
-
-test "the habits are shown only once the game is over" {
-  var game = sample()
-  play_out(edit game)
-  expect game.sight(0).seats.all(seat => seat.last_habit is none)
-  game.end_early()
-  expect game.sight(0).seats.filter_map(seat => seat.last_habit) == [:pair, :odd, :big_card]
-}
-
-// ## Stares
-
-test "a right stare takes 2 chips and a wrong one pays 3, by the cards and not the habit" {
-  var game = sample()
-  game.stare(1, Stare { target: 0, bet: :even })
-  game.stare(2, Stare { target: 1, bet: :pair })
-  expect game.chips() == [49, 49, 49]
-  play_out(edit game)
-  expect game.chips() == [54, 52, 44]
-}
-
-test "a stare's target sees it, and later whether it was right, but never the bet" {
-  var game = sample()
-  game.stare(1, Stare { target: 0, bet: :pair })
-  expect game.sight(1).hand.holdings[1].stare == SeenStare { target: 0, bet: :pair, is_right: none }
-  play_out(edit game)
-  expect game.sight(0).hand.holdings[1].stare == SeenStare { target: 0, bet: none, is_right: true }
-}
-
-test "a player gets one stare, at a rival, while the cards are face down" {
-  var game = sample()
-  expect game.stare(0, Stare { target: each(0, 3), bet: :odd }) fails e
-    and e.message == "You can only stare at a rival."
-  game.choose(0, :fold)
-  game.stare(0, Stare { target: 2, bet: :odd })
-  expect game.stare(0, Stare { target: 1, bet: :odd }) fails e and e.message.contains("one stare")
-  play_out(edit game)
-  expect game.stare(1, Stare { target: 0, bet: :pair }) fails e and e.message.contains("too late")
-}
-
-// ## Naming a habit
-
-test "a named habit is replaced from the next deal, and not before" {
-  var game = sample()
-  game.guess(0, :pair)
-  play_out(edit game)
-  expect game.sight(1).hand.holdings[0].twitches == true and game.chips() == [56, 47, 47]
-
-  next_hand(edit game)
-  expect game.habits == [:neighbors, :odd, :big_card]
-  bos = game.sight(1)
-  expect bos.past[0].holdings[0].twitches == true and bos.hand.holdings[0].twitches == false
-  expect bos.past[0].holdings[0].guess == some(:right(:pair))
-  expect game.chips() == [63, 42, 42]  // She has 4 from each, and all have paid the new ante.
-}
-
-test "a wrong guess costs a chip to each rival, who don't see what it was" {
-  var game = sample()
-  game.guess(0, :even)  // This fits her cards, but isn't her habit.
-  next_hand(edit game)
-  expect game.habits[0] == :pair and game.chips() == [53, 47, 47]
-  expect game.sight(0).past[0].holdings[0].guess == some(:wrong(:even))
-  expect game.sight(1).past[0].holdings[0].guess == some(:wrong(none))
-}
-
-test "only the last guess in a hand counts, and rivals see no sign of a sealed one" {
-  var game = sample()
-  game.guess(0, :pair)
-  expect game.sight(1) == sample().sight(1)
-  game.guess(0, none)
-  next_hand(edit game)
-  expect game.habits[0] == :pair and game.chips() == [55, 46, 46]
-}
-
-test "a guess in the last hand is judged as the game ends" {
-  var game = sample()
-  play_out(edit game)
-  game.guess(1, :odd)
-  game.end_early()
-  expect game.chips() == [52, 55, 43] and game.sight(0).seats[1].last_habit == some(:odd)
-}
-
-// ## Notebooks
-
-test "the evidence and the notes about a habit go when it's replaced, and the rest stay" {
-  var game = sample()
-  for subject in 0..2 { game.cross_out(2, Mark { subject, habit: :even }, true) }
-  next_hand(edit game)
-  expect evidence.cards_by_ear(game.sight(2), 0, twitched: true) == [Cards(7, 7)]
-  expect game.sight(1).crossed_out.is_empty()
-
-  game.guess(0, :pair)
-  next_hand(edit game)
-  play_out(edit game)
-  cys = game.sight(2)
-  expect evidence.cards_by_ear(cys, 0, twitched: true).is_empty()
-  expect evidence.cards_by_ear(cys, 0, twitched: false) == [Cards(7, 7)]
-  expect evidence.cards_by_ear(cys, 1, twitched: true).size == 3
-  expect cys.crossed_out == [Mark { subject: 1, habit: :even }]
-}
-
-test "a player's own hands are sorted by how the table stared at them" {
-  var game = sample()
-  game.stare(1, Stare { target: 0, bet: :odd })
-  game.stare(2, Stare { target: 0, bet: :pair })
-  game.guess(0, :even)
-  next_hand(edit game)
-  game.stare(1, Stare { target: 2, bet: :pair })
-  next_hand(edit game)
-  counts = evidence.Reaction.all.map(it => evidence.own_cards_by_reaction(game.sight(0), it).size)
-  expect counts == [1, 0, 1]
-  expect evidence.own_cards_by_reaction(game.sight(2), :misread) == [Cards(1, 2)]
-  expect evidence.wrong_guesses(game.sight(0)) == [:even]
-}
-
-// ## Pace
-
-test "a rival can hurry someone after a minute, which only a turn starts again" {
-  var game = sample()
-  start = Moment.epoch()
-  game.timed(start + 30s, current => current.choose(0, :stay))
-  game.timed(start + 80s, current => current.guess(1, :pair))
-  expect not game.may_hurry(0, start + 89s)
-  expect game.may_hurry(0, start + 90s) and not game.may_hurry(1, start + 90s)
-  game.hurry(0, start + 90s)
-  expect game.hand.holdings[1].choice == some(:fold) and game.seats[1].is_away
-}
-
-test "the next hand doesn't wait for someone who sits out, but isn't dealt to an empty table" {
-  var game = sample()
-  play_out(edit game)
-  for seat in 0..3 { game.set_away(seat, true) }
-  expect game.hand_number() == 1
-  for seat in 0..2 { game.set_away(seat, false) }
-  game.get_ready(0)
-  game.set_away(1, true)
-  expect game.hand_number() == 2
-}
-
 // ## Cheats, which state.tests tries to save
 
 pub type Cheat = still_an_ear | swap_cards | take_back_a_fold | swap_habit_early | fold_everyone
@@ -232,23 +44,363 @@ pub fn cheat(edit game: Game, how: Cheat) {
   }
 }
 
-test "on a regular's turn they stare, guess and choose" {
-  luck = stacked([(:pair, 7, 7), (:odd, 4, 9)], hands: 4)
-  var game = Game(players(["ann"]) + [Player.of(:thistle)], luck, Moment.epoch())
-  for _ in 0..4 {
-    game.stare(0, Stare { target: 1, bet: :odd })
-    while game.hand.seat_to_choose() is some(seat) {
-      if seat == 0 { game.choose(0, :stay) } else { game.take_house_turn() }
-    }
+// ## Whole games of generated moves, legal or not
 
-    game.get_ready(0)
+type SeatCount = Int where 2 <= it <= 6
+
+fn drawn_luck(edit rng: random.Rng) -> Luck {
+  var deals = List<List<Draw>>()
+  for _ in 0..12 {
+    deals.push(List.filled_by(6, _ => Draw {
+      cards: Cards(1 + rng.below(10), 1 + rng.below(10)),
+      shift: 1 + rng.below(11),
+      whim: drawn_whim(edit rng),
+    }))
   }
 
-  // Thistle's 4 and 9 fit three habits, of which a wide gap is the first. Ann's 7 and 7 fit four,
-  // and most of the hands that those allow have an even total.
-  thistles = game.hand.holdings[1]
-  expect thistles.guess == some(:wrong(:wide_gap))
-  expect thistles.stare == Stare { target: 0, bet: :even }
+  Luck { habits: List.filled_by(78, _ => Habit.all[rng.below(12)]), deals }
+}
+
+fn drawn_whim(edit rng: random.Rng) -> Whim {
+  match rng.below(4) {
+    0 => :hold_back
+    1 => :feint(rng.below(60))
+    else => :ordinary
+  }
+}
+
+type Kind = stay | fold | stare | guess | cross_out | set_away | hurry | get_ready | come_or_go
+
+data Step { seat: Int, kind: Kind, target: Size, habit: Habit }
+
+// People come and go only if the table `is_busy`.
+fn drawn_step(edit rng: random.Rng, game: Game, is_busy: Bool) -> Step {
+  kinds = Kind.all.filter(kind => kind is not :come_or_go or (is_busy and rng.chance(0.3)))
+  Step {
+    seat: game.hand.seats[rng.below(game.hand.seats.size)],
+    kind: kinds[rng.below(kinds.size)],
+    target: rng.below(game.seats.size + 5),
+    habit: Habit.all[rng.below(12)],
+  }
+}
+
+// Who comes or goes in this step. It's never the host, who has the first seat.
+fn visitor(game: Game, step: Step) -> Player {
+  if 0 < step.target < game.seats.size { return game.seats[step.target].player }
+  regular = Regular.all.get(Int(step.habit))
+    else return Player { id: step.habit.name, name: step.habit.name }
+  Player.of(regular)
+}
+
+fn come_or_go(edit game: Game, player: Player) {
+  if at_table(game).has(player) { return game.leave(player.id) }
+  if at_table(game).size < 6 { game.arrive(player) }
+}
+
+// Whose change it is. The host seats the regulars, and removes some of those who go.
+fn mover(game: Game, step: Step) -> Text {
+  if step.kind is not :come_or_go {
+    return if game.house_time() is none { game.seats[step.seat].player.id } else { house_id }
+  }
+
+  player = visitor(game, step)
+  is_removed = step.seat == 0 and at_table(game).has(player)
+  if is_removed or player.regular is not none { "0" } else { player.id }
+}
+
+// Returns the message if the step is refused.
+fn take_step(edit game: Game, step: Step, now: Moment) -> Text? {
+  Step { seat, kind, target, habit } = step
+  if game.house_time() is not none and kind is not :come_or_go {
+    game.timed(now, current => current.take_house_turn())
+    return none
+  }
+
+  is_person = game.seats[seat].player.regular is none and not game.seats[seat].has_left
+  if not is_person and kind is not :come_or_go { return none }
+  game.timed(now, current => match kind {
+    :stay => current.choose(seat, :stay)
+    :fold => current.choose(seat, :fold)
+    :stare => current.stare(seat, Stare { target, bet: habit })
+    :guess => current.guess(seat, habit)
+    :cross_out => current.cross_out(seat, Mark { subject: target, habit }, true)
+    :set_away => current.set_away(seat, target == 0)
+    :hurry => current.hurry(seat, now)
+    :get_ready => current.get_ready(seat)
+    :come_or_go => come_or_go(edit current, visitor(current, step))
+  }) catch refusal {
+    return refusal.message
+  }
+
+  none
+}
+
+// The first is a person, since somebody has to ask for each hand.
+fn drawn_players(edit rng: random.Rng, seats: SeatCount) -> List<Player> {
+  List.filled_by(seats, seat => {
+    if seat > 0 and rng.chance(0.3) { return Player.of(Regular.all[seat - 1]) }
+    Player { id: "{seat}", name: "{seat}" }
+  })
+}
+
+// What a seat gains in a finished hand, worked out from the rules as the page states them.
+fn model_gain(hand: Hand, my_seat: Size) -> Int {
+  me = hand.seats.find(my_seat) else return 0
+  seats = hand.holdings.size
+  in_turn = List.filled_by(seats, i => (hand.opener + i) % seats)
+  stayers = in_turn.filter(seat => hand.holdings[seat].choice == some(:stay))
+  best = stayers.map(seat => hand.holdings[seat].cards.total()).max() else panic("nobody stayed")
+  winners = stayers.filter(seat => hand.holdings[seat].cards.total() == best)
+  var gain = if stayers.has(me) { -3 } else { -1 }
+  for chip in 0..seats + 2 * stayers.size {
+    if winners[chip % winners.size] == me { gain += 1 }
+  }
+
+  for seat, holding in hand.holdings {
+    if holding.stare is some(stare) {
+      target = hand.seats.find(stare.target) else panic("they weren't dealt in")
+      won = if stare.bet.fits(hand.holdings[target].cards) { 2 } else { -3 }
+      if seat == me { gain += won }
+      if target == me { gain -= won }
+    }
+
+    from_each = match holding.guess {
+      some(:right(_)) => 4
+      some(:wrong(_)) => -1
+      else => 0
+    }
+
+    gain += if seat == me { from_each * (seats - 1) } else { -from_each }
+  }
+
+  gain
+}
+
+test "any game keeps the rules, ends, and pays what the model does" (
+  seed: u32,
+  seats: SeatCount,
+  is_busy: Bool,
+) {
+  set_time_limit(2m)
+  var rng = random.new(seed), now = Moment.epoch()
+  players = drawn_players(edit rng, seats)
+  var game = Game(players, drawn_luck(edit rng), now)
+  var seated_at_deals = [players].list()
+  while not game.is_over {
+    (before, step) = (copy game, drawn_step(edit rng, game, is_busy))
+    now += 10s
+    if take_step(edit game, step, now) is not none { expect game == before }
+    if game == before { continue }
+    expect rule_broken(before, game, mover(before, step), now) is none
+    if game.hand_number() == before.hand_number() { continue }
+    seated_at_deals.push(at_table(before).filter(player => {
+      step.kind is not :come_or_go or player != visitor(before, step)
+    }))
+  }
+
+  hands = game.past + [game.hand]
+  expect hands.size == 12 or (is_busy and at_table(game).size < 2)
+  expect game.chips()
+    == List.filled_by(game.seats.size, seat => 50 + hands.sum(it => model_gain(it, seat)))
+
+  // Everyone has one seat, in the order that they were first dealt in, and sees just their hands.
+  var order = List<Player>()
+  for player in seated_at_deals.flat_map(seated => seated) {
+    if not order.has(player) { order.push(player) }
+  }
+
+  expect game.players() == order
+  for seat, player in order {
+    theirs = List.filled_by(hands.size, i => i + 1).filter(n => seated_at_deals[n - 1].has(player))
+    sight = game.sight(seat)
+    expect sight.finished_hands().map(hand => hand.number) == theirs
+    expect game.sight(0).seats[seat].hands == theirs.size
+    is_placed = if hands.size == 12 { theirs.has(12) } else { at_table(game).has(player) }
+    expect game.sight(0).seats[seat].has_place == is_placed
+  }
+}
+
+test "whoever comes and goes, the notebook's evidence is all of the active habit" (
+  seed: u32,
+  seats: SeatCount,
+) {
+  set_time_limit(2m)
+  var rng = random.new(seed), now = Moment.epoch()
+  var game = Game(drawn_players(edit rng, seats), drawn_luck(edit rng), now)
+  var first_hands = List.filled(78, 1)  // with each seat's active habit
+  while not game.is_over {
+    var step = drawn_step(edit rng, game, is_busy: true)
+    if step.kind is :guess and rng.chance(0.3) { step.habit = game.habits[step.seat] }
+    (number, habits) = (game.hand_number(), copy game.habits)
+    now += 10s
+    _ = take_step(edit game, step, now)
+    if game.hand_number() == number { continue }
+    for seat, habit in habits {
+      if game.habits[seat] != habit { first_hands[seat] = number + 1 }
+    }
+
+    for me in game.hand.seats {
+      sight = game.sight(me)
+      for rival in sight.rivals() {
+        shared = game.past[first_hands[rival] - 1..].filter(it => it.has(me) and it.has(rival))
+        held = shared.map(hand => hand.holdings[hand.spot_of(rival) else never].cards)
+        for twitched in [true, false] {
+          expect evidence.cards_by_ear(sight, rival, twitched)
+            == held.filter(cards => game.habits[rival].fits(cards) == twitched)
+        }
+      }
+    }
+  }
+}
+
+// The ears that `rival` has stared at, as the game knows them, in the hands that `me` saw finished.
+// Nobody may learn of their own ear from the count.
+fn model_ears_stared_at(game: Game, me: Size, rival: Size) -> List<Bool> {
+  (game.past + [game.hand]).filter(hand => hand.is_over() and hand.has(me)).filter_map(hand => {
+    stare = try hand.holdings[try hand.seats.find(rival)].stare
+    if stare.target == me { return none }
+    hand.holdings[hand.seats.find(stare.target) else never].twitches
+  })
+}
+
+test "whoever comes and goes, the notebook counts each stare at another's ear that you saw settled" (
+  seed: u32,
+  seats: SeatCount,
+) {
+  set_time_limit(2m)
+  var rng = random.new(seed), now = Moment.epoch()
+  var game = Game(drawn_players(edit rng, seats), drawn_luck(edit rng), now)
+  while not game.is_over {
+    var step = drawn_step(edit rng, game, is_busy: true)
+    if step.kind is :guess and rng.chance(0.3) { step.habit = game.habits[step.seat] }
+    now += 10s
+    _ = take_step(edit game, step, now)
+    me = game.hand.seats[rng.below(game.hand.seats.size)]
+    sight = game.sight(me)
+    for rival in sight.rivals() {
+      ears = model_ears_stared_at(game, me, rival)
+      for twitched in [true, false] {
+        expect evidence.stares_by_ear(sight, rival, twitched) == ears.count(it => it == twitched)
+      }
+    }
+  }
+}
+
+// Draws again each rival's whim in this hand, and the habit that `me` would get by naming theirs.
+fn redraw_around(edit game: Game, me: Int, edit rng: random.Rng) {
+  for spot, seat in copy game.hand.seats {
+    if seat != me { game.hand.holdings[spot].whim = drawn_whim(edit rng) }
+    if seat == me and not game.deals_left.is_empty() {
+      game.deals_left[0][spot].shift = 1 + rng.below(11)
+    }
+  }
+}
+
+// The two games differ in one player's habits, from the first to the last, and in all their rivals'
+// whims. That player may be in any seat, may be a regular, and may leave and come back.
+test "nothing that a player sees or is refused depends on their habit, until they name it" (
+  seed: u32,
+  seats: SeatCount,
+  other_habit: Habit,
+  is_busy: Bool,
+) {
+  set_time_limit(2m)
+  var rng = random.new(seed), now = Moment.epoch()
+  (players, me) = (drawn_players(edit rng, seats), rng.below(seats))
+  var luck = drawn_luck(edit rng)
+  var first = Game(players, luck, now)
+
+  // If the first habit is the same, it can be named in both games, and then they differ in the
+  // next.
+  if rng.chance(0.5) { luck.habits[me] = other_habit }
+  var second = Game(players, luck, now)
+
+  while not first.is_over {
+    redraw_around(edit second, me, edit rng)
+    expect first.sight(me) == second.sight(me)
+    var step = drawn_step(edit rng, first, is_busy)
+    if step.seat == me and rng.chance(0.5) { step.habit = first.habits[me] }
+    now += 10s
+    turn = first.house_turn()
+    refusal = take_step(edit first, step, now)
+    if turn is some(rival) and rival != me and step.kind is not :come_or_go {
+      // A regular reacts to the ear, as they're meant to, so they make the same moves in both.
+      spot = first.spot_of(rival)
+      moves = Holding { ..first.hand.holdings[spot], whim: second.hand.holdings[spot].whim }
+      second.timed(now, game => { game.hand.holdings[spot] = moves })
+    } else {
+      expect take_step(edit second, step, now) == refusal
+    }
+
+    // A guess that's right in just one game shows nothing while it's sealed, but mustn't be judged.
+    guessed = first.guess_of(me)?.habit()
+    if not first.is_over and (guessed == first.habits[me]) != (guessed == second.habits[me]) {
+      expect first.sight(me) == second.sight(me)
+      first.guess(me, none)
+      second.guess(me, none)
+    }
+  }
+
+  // The end tells them their last habit, and nothing more.
+  var last = second.sight(me)
+  last.seats[me].last_habit = first.habits[me]
+  expect last == first.sight(me) and (is_busy or last.hand.number == 12)
+}
+
+// The same game, with all that's hidden from `me` in this hand drawn again, apart from their own
+// whim. So is every whim of the hands before it, and every ear of those that they missed.
+fn redrawn(game: Game, me: Int, edit rng: random.Rng) -> Game {
+  var other = copy game
+  other.deals_left = drawn_luck(edit rng).deals[..game.deals_left.size]
+  for edit hand in other.past {
+    was_missed = not hand.has(me)
+    for edit holding in hand.holdings {
+      holding.whim = drawn_whim(edit rng)
+      if was_missed { holding.twitches = rng.chance(0.5) }
+    }
+  }
+
+  for spot, edit holding in other.hand.holdings {
+    seat = game.hand.seats[spot]
+    if seat != me { holding.whim = drawn_whim(edit rng) }
+    habit = Habit.all[rng.below(12)]
+    cards = if seat == me { holding.cards } else { Cards(1 + rng.below(10), 1 + rng.below(10)) }
+    if seat != me and habit.fits(cards) != holding.twitches { continue }
+    other.habits[seat] = habit
+    holding = Holding { ..holding, cards, twitches: habit.fits(cards) }
+  }
+
+  other
+}
+
+test "a regular's moves don't depend on anything that's hidden from their seat" (
+  seed: u32,
+  seats: SeatCount,
+  is_busy: Bool,
+) {
+  set_time_limit(2m)
+  var rng = random.new(seed), players = drawn_players(edit rng, seats), now = Moment.epoch()
+  players[1] = Player.of(Regular.all[0])
+  var game = Game(players, drawn_luck(edit rng), now)
+  while not game.is_over {
+    now += 10s
+    seat = game.house_turn() else {
+      _ = take_step(edit game, drawn_step(edit rng, game, is_busy), now)
+      continue
+    }
+
+    spot = game.spot_of(seat)
+    var other = redrawn(game, seat, edit rng), on_a_whim = copy game
+    on_a_whim.hand.holdings[spot].whim = drawn_whim(edit rng)
+    game.timed(now, current => current.take_house_turn())
+    other.take_house_turn()
+    (made, other_made) = (game.hand.holdings[spot], other.hand.holdings[spot])
+    expect Holding { ..other_made, twitches: made.twitches } == made
+
+    // Their own whim decides their stare, and nothing else.
+    on_a_whim.take_house_turn()
+    expect Holding { ..on_a_whim.hand.holdings[spot], whim: made.whim, stare: made.stare } == made
+  }
 }
 
 // ## Saved games

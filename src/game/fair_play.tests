@@ -1,4 +1,5 @@
-// Changes that no move can make, which `State.rules` has to refuse.
+// Cheats, which are changes to a game that no request can make. Each goes through `broken_by` or
+// `rule_broken`, and names the rule that has to refuse it.
 import ../../share/habits { Cards }
 import ../state { rule_broken }
 import ./regulars { Regular }
@@ -19,6 +20,13 @@ fn sample_at(stage: Stage) -> Game {
   game
 }
 
+// The middle of its first hand, once Ann has also sealed a right guess at her habit.
+fn sample_with_guess() -> Game {
+  var game = sample_at(:mid_hand)
+  game.guess(0, :pair)
+  game
+}
+
 // Returns the rule that `user_id` would break by this change, once the table has `waited` so long.
 fn broken_by<E>(
   user_id: Str,
@@ -32,32 +40,28 @@ fn broken_by<E>(
   rule_broken(was, game, user_id, now)
 }
 
-const lasts = "a game ends after its last hand, with too few, or by the host"
+// ## Cheats with the cards, the habits and the chips
 
-test "only the host ends a game early, though anyone may end it after its last hand" {
-  expect broken_by("ann", sample_at(:between_hands), game => game.end_early()) is none
-  expect broken_by(each("bo", house_id), sample_at(:between_hands), game => game.end_early())
-    == lasts
-  expect broken_by("bo", sample_at(:after_last_hand), game => game.move_on()) is none
+test "a hand's cards aren't swapped, and a fold isn't taken back" {
+  (was, rule) = (sample_with_guess(), "what has been dealt, chosen or stared never changes")
+  expect broken_by("ann", was, 0s, game => { game.hand.holdings[0].cards = Cards(10, 10) }) == rule
+  expect broken_by("ann", was, 0s, game => { game.hand.holdings[0].choice = :stay }) == rule
 }
 
-test "not even the host ends a game in the middle of a hand, or clears it away before its end" {
-  expect broken_by("ann", sample_at(:mid_hand), game => { game.is_over = true }) == lasts
-  expect broken_by("ann", sample_at(:between_hands), game => {
-    game.move_on()
-    game.is_over = true
-  }) == lasts
-
-  expect rule_broken(sample_at(:after_last_hand), none, "ann", Moment.epoch()) == lasts
-  expect rule_broken(sample_at(:ended), none, "ann", Moment.epoch()) is none
-  expect rule_broken(sample_at(:ended), none, "bo", Moment.epoch())
-    == "only the host clears a game away"
+test "a named habit isn't replaced before the next deal" {
+  expect broken_by("ann", sample_with_guess(), 0s, game => { game.habits[0] = :even })
+    == "a habit changes when it's been named, at the next deal"
 }
 
-test "a game that's over isn't reopened or played on" {
-  (ended, rule) = (sample_at(:ended), "a game that's over never changes")
-  expect broken_by("ann", ended, game => { game.is_over = false }) == rule
-  expect broken_by("ann", ended, game => game.guess(0, :pair)) == rule
+// Each cheat has somehow been saved already, which leaves only the invariants to notice.
+test "no move is saved in a game with a false ear, or a pot that's left to nobody" {
+  var stilled = sample_with_guess(), all_folded = sample_with_guess()
+  stilled.hand.holdings[0].twitches = false
+  expect broken_by("ann", stilled, 0s, game => game.guess(0, :odd))
+    == "an ear twitches on exactly the hands that fit its habit"
+
+  for edit holding in all_folded.hand.holdings { holding.choice = :fold }
+  expect broken_by("ann", all_folded, 0s, game => game.guess(0, :odd)) == "no chip is made or lost"
 }
 
 test "no deal is dropped, changed, skipped or made in the middle of a hand" {
@@ -98,8 +102,81 @@ test "a regular's whim is the one that was drawn, and doesn't change once it's d
   }) == "hands are dealt one at a time, as they were shuffled"
 }
 
+test "a guess isn't judged early, falsely or not at all, even in the last hand" {
+  rule = "a guess is judged truly, and only as its hand is left behind"
+  var was = sample_at(each(Stage.between_hands, :after_last_hand))
+  was.guess(0, :odd)
+  expect broken_by("ann", was, game => game.move_on()) is none
+  expect broken_by("ann", was, game => { game.hand.holdings[0].guess = :wrong(:odd) }) == rule
+  for verdict in [Guess.right(:odd), :sealed(:odd), :wrong(:even)] {
+    broken = broken_by("ann", was, game => {
+      game.move_on()
+      edit hand = if game.is_over { game.hand } else { game.past[0] }
+      hand.holdings[0].guess = verdict
+    })
+
+    expect broken == rule
+  }
+}
+
+// ## Cheats at the start and the end
+
+test "only the host starts a game" {
+  expect rule_broken(none, sample(), "ann", Moment.epoch()) is none
+  expect rule_broken(none, sample(), "bo", Moment.epoch()) == "only the host starts a game"
+}
+
+test "a game doesn't start partway through, or already over" {
+  rule = "a game starts from its first deal, with those at its table"
+  var second_hand = sample()
+  next_hand(edit second_hand)
+  for game in [sample_at(:mid_hand), second_hand, sample_at(:ended)] {
+    expect rule_broken(none, game, "ann", Moment.epoch()) == rule
+  }
+}
+
+const lasts = "a game ends after its last hand, with too few, or by the host"
+
+test "only the host ends a game early, though anyone may end it after its last hand" {
+  expect broken_by("ann", sample_at(:between_hands), game => game.end_early()) is none
+  expect broken_by(each("bo", house_id), sample_at(:between_hands), game => game.end_early())
+    == lasts
+  expect broken_by("bo", sample_at(:after_last_hand), game => game.move_on()) is none
+}
+
+test "not even the host ends a game in the middle of a hand, or clears it away before its end" {
+  expect broken_by("ann", sample_at(:mid_hand), game => { game.is_over = true }) == lasts
+  expect broken_by("ann", sample_at(:between_hands), game => {
+    game.move_on()
+    game.is_over = true
+  }) == lasts
+
+  expect rule_broken(sample_at(:after_last_hand), none, "ann", Moment.epoch()) == lasts
+  expect rule_broken(sample_at(:ended), none, "ann", Moment.epoch()) is none
+  expect rule_broken(sample_at(:ended), none, "bo", Moment.epoch())
+    == "only the host clears a game away"
+}
+
+test "a game that's over isn't reopened or played on" {
+  (ended, rule) = (sample_at(:ended), "a game that's over never changes")
+  expect broken_by("ann", ended, game => { game.is_over = false }) == rule
+  expect broken_by("ann", ended, game => game.guess(0, :pair)) == rule
+}
+
+// ## Cheats with turns and time
+
 const own_moves = "nobody moves for another person, except to fold one who is away"
 const hurrying = "only someone who keeps the table waiting is made to sit out"
+
+test "nobody moves for another person, except to fold one who is away" {
+  (was, at_cy) = (sample_with_guess(), Stare { target: 2, bet: :odd })
+  expect broken_by("bo", was, 0s, game => game.choose(1, :stay)) is none
+  expect broken_by("cy", was, 0s, game => game.choose(1, :stay)) == own_moves
+  expect broken_by("cy", was, 0s, game => game.guess(0, :odd)) == own_moves
+  expect broken_by("cy", was, 0s, game => game.stare(1, at_cy)) == own_moves
+  expect broken_by("cy", was, 60s, game => game.hurry(2, was.waiting_since + 60s)) is none
+  expect broken_by("cy", was, 59s, game => game.hurry(2, was.waiting_since + 60s)) == hurrying
+}
 
 test "someone who sits out is folded, and is only made to stay as the last one in" {
   var away = sample_at(:mid_hand)
@@ -207,37 +284,6 @@ test "the clock is neither put back nor left running into the next turn" {
   expect rule_broken(was, untimed, "bo", was.waiting_since + 59s) == rule
 }
 
-test "a game doesn't start partway through, or already over" {
-  rule = "a game starts from its first deal, with those at its table"
-  var second_hand = sample()
-  next_hand(edit second_hand)
-  for game in [sample_at(:mid_hand), second_hand, sample_at(:ended)] {
-    expect rule_broken(none, game, "ann", Moment.epoch()) == rule
-  }
-}
-
-test "players don't change seats, which would show them their own ears" {
-  expect broken_by("ann", sample_at(:mid_hand), game => game.seats.swap(0, 1))
-    == "a game keeps its table, and each player their seat"
-}
-
-test "a guess isn't judged early, falsely or not at all, even in the last hand" {
-  rule = "a guess is judged truly, and only as its hand is left behind"
-  var was = sample_at(each(Stage.between_hands, :after_last_hand))
-  was.guess(0, :odd)
-  expect broken_by("ann", was, game => game.move_on()) is none
-  expect broken_by("ann", was, game => { game.hand.holdings[0].guess = :wrong(:odd) }) == rule
-  for verdict in [Guess.right(:odd), :sealed(:odd), :wrong(:even)] {
-    broken = broken_by("ann", was, game => {
-      game.move_on()
-      edit hand = if game.is_over { game.hand } else { game.past[0] }
-      hand.holdings[0].guess = verdict
-    })
-
-    expect broken == rule
-  }
-}
-
 // ## Cheats by coming and going
 
 const di = Player { id: "di", name: "di" }
@@ -248,6 +294,11 @@ fn sample_with_room() -> Game {
   game.habits.extend([Habit.odd, :even])
   for edit deal in game.deals_left { deal.push(Draw { cards: Cards(5, 6) }) }
   game
+}
+
+test "players don't change seats, which would show them their own ears" {
+  expect broken_by("ann", sample_at(:mid_hand), game => game.seats.swap(0, 1))
+    == "a game keeps its table, and each player their seat"
 }
 
 test "nobody gets chips before a deal, twice, or without having waited" {

@@ -29,21 +29,6 @@ pub fn next_hand(edit game: Game) {
   for seat in game.hand.seats.filter(seat => not game.seats[seat].has_left) { game.get_ready(seat) }
 }
 
-// ## Cheats, which state.tests tries to save
-
-pub type Cheat = still_an_ear | swap_cards | take_back_a_fold | swap_habit_early | fold_everyone
-
-// This starts from `sample`, in which Ann has folded and guessed her habit.
-pub fn cheat(edit game: Game, how: Cheat) {
-  match how {
-    :still_an_ear => game.hand.holdings[0].twitches = false
-    :swap_cards => game.hand.holdings[0].cards = Cards(10, 10)
-    :take_back_a_fold => game.hand.holdings[0].choice = :stay
-    :swap_habit_early => game.habits[0] = :even
-    :fold_everyone => for edit holding in game.hand.holdings { holding.choice = :fold }
-  }
-}
-
 // ## Whole games of generated moves, legal or not
 
 type SeatCount = Int where 2 <= it <= 6

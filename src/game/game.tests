@@ -33,6 +33,10 @@ pub fn next_hand(edit game: Game) {
 
 type SeatCount = Int where 2 <= it <= 6
 
+// As in a real shuffle, there's a habit for each of six players, and for six more in each of the 12
+// hands.
+const habits_drawn = 6 + 6 * 12
+
 fn drawn_luck(edit rng: random.Rng) -> Luck {
   var deals = List<List<Draw>>()
   for _ in 0..12 {
@@ -43,7 +47,7 @@ fn drawn_luck(edit rng: random.Rng) -> Luck {
     }))
   }
 
-  Luck { habits: List.filled_by(78, _ => Habit.all[rng.below(12)]), deals }
+  Luck { habits: List.filled_by(habits_drawn, _ => Habit.all[rng.below(12)]), deals }
 }
 
 fn drawn_whim(edit rng: random.Rng) -> Whim {
@@ -129,24 +133,24 @@ fn drawn_players(edit rng: random.Rng, seats: SeatCount) -> List<Player> {
 }
 
 // What a seat gains in a finished hand, worked out from the rules as the page states them.
-fn model_gain(hand: Hand, my_seat: Size) -> Int {
-  me = hand.seats.find(my_seat) else return 0
-  seats = hand.holdings.size
-  in_turn = List.filled_by(seats, i => (hand.opener + i) % seats)
-  stayers = in_turn.filter(seat => hand.holdings[seat].choice == some(:stay))
-  best = stayers.map(seat => hand.holdings[seat].cards.total()).max() else panic("nobody stayed")
-  winners = stayers.filter(seat => hand.holdings[seat].cards.total() == best)
-  var gain = if stayers.has(me) { -3 } else { -1 }
-  for chip in 0..seats + 2 * stayers.size {
-    if winners[chip % winners.size] == me { gain += 1 }
+fn model_gain(hand: Hand, seat: Size) -> Int {
+  my_spot = hand.seats.find(seat) else return 0
+  spots = hand.holdings.size
+  in_turn = List.filled_by(spots, i => (hand.opener + i) % spots)
+  stayers = in_turn.filter(spot => hand.holdings[spot].choice == some(:stay))
+  best = stayers.map(spot => hand.holdings[spot].cards.total()).max() else panic("nobody stayed")
+  winners = stayers.filter(spot => hand.holdings[spot].cards.total() == best)
+  var gain = if stayers.has(my_spot) { -3 } else { -1 }
+  for chip in 0..spots + 2 * stayers.size {
+    if winners[chip % winners.size] == my_spot { gain += 1 }
   }
 
-  for seat, holding in hand.holdings {
+  for spot, holding in hand.holdings {
     if holding.stare is some(stare) {
       target = hand.seats.find(stare.target) else panic("they weren't dealt in")
       won = if stare.bet.fits(hand.holdings[target].cards) { 2 } else { -3 }
-      if seat == me { gain += won }
-      if target == me { gain -= won }
+      if spot == my_spot { gain += won }
+      if target == my_spot { gain -= won }
     }
 
     from_each = match holding.guess {
@@ -155,7 +159,7 @@ fn model_gain(hand: Hand, my_seat: Size) -> Int {
       else => 0
     }
 
-    gain += if seat == me { from_each * (seats - 1) } else { -from_each }
+    gain += if spot == my_spot { from_each * (spots - 1) } else { -from_each }
   }
 
   gain
@@ -212,7 +216,7 @@ test "whoever comes and goes, the notebook's evidence is all of the active habit
   set_time_limit(2m)
   var rng = random.new(seed), now = Moment.epoch()
   var game = Game(drawn_players(edit rng, seats), drawn_luck(edit rng), now)
-  var first_hands = List.filled(78, 1)  // with each seat's active habit
+  var first_hands = List.filled(habits_drawn, 1)  // with each seat's active habit
   while not game.is_over {
     var step = drawn_step(edit rng, game, is_busy: true)
     if step.kind is :guess and rng.chance(0.3) { step.habit = game.habits[step.seat] }
@@ -388,20 +392,24 @@ test "a regular's moves don't depend on anything that's hidden from their seat" 
   }
 }
 
-// ## Saved games
+// ## Games that earlier releases saved
+
+fn opened(base64: Str) -> Game {
+  saved = codec.from_base64(base64.replace("\n", "")) else never
+  bytes.read_row<Game>(saved) else panic("it didn't open")
+}
 
 // The second of four hands, as it was saved before there were whims or names had to differ. A
 // person named Thistle has 7 and 7 in every hand, and the regular has 4 and 9.
-const old_game = """
+const game_without_whims = """
   hwoVRlXXnzK3Dbia62f8AGKiAkbHteEBgtAlIIQHBwGC0CUghAQJogJGx7XhAYLQJSCEBwcBgtAlIIQECWLA9SbA
   HjCiBCIUDB8esZnvAABgg98w2F2/oUdUaGlzdGxlR1RoaXN0bGXgAABgg98w2F2/oUdUaGlzdGxlT3JlZ3VsYXIt
   dGhpc3RsZcAzEgCCclI6sQGiBY4gV2jHeSXVteHg4AHggtAlIIQHB+DgAeCC0CUghAQJoQJyUjqxAKIFjiBXaMd5
   JdW14eDgAcAb2ILQJSCEBwfg4AHAG9iC0CUghAQJ
   """
 
-test "a game that an earlier release saved opens, and plays to its end as it would have" {
-  saved = codec.from_base64(old_game.replace("\n", "")) else never
-  var game = bytes.read_row<Game>(saved) else panic("it didn't open")
+test "a game that was saved before whims opens, and plays to its end as it would have" {
+  var game = opened(game_without_whims)
   expect game.hand_number() == 2 and game.players().map(it => it.name) == ["Thistle", "Thistle"]
   for _ in 2..=4 {
     while game.hand.seat_to_choose() is some(seat) {
@@ -427,10 +435,7 @@ const game_with_fixed_seats = """
   YjHggrIAKLrAHjACAcAb2ILQJSCEBAnAYjHg4ADAG9iC0CUghAEC
   """
 
-pub fn saved_with_fixed_seats() -> Game {
-  saved = codec.from_base64(game_with_fixed_seats.replace("\n", "")) else never
-  bytes.read_row<Game>(saved) else panic("it didn't open")
-}
+pub fn saved_with_fixed_seats() -> Game { opened(game_with_fixed_seats) }
 
 test "a game that was saved when every seat was dealt in opens as it was, and plays to its end" {
   var game = saved_with_fixed_seats()
@@ -464,8 +469,7 @@ const game_placed_by_seat = """
   """
 
 test "a game that was over before the final hand settled the places keeps its results" {
-  saved = codec.from_base64(game_placed_by_seat.replace("\n", "")) else never
-  anns = (bytes.read_row<Game>(saved) else panic("it didn't open")).sight(0)
+  anns = opened(game_placed_by_seat).sight(0)
   expect anns.is_over and anns.length == 12
   expect anns.seats.map(seat => (seat.chips, seat.has_place))
     == [(38, true), (74, false), (38, true)]

@@ -1,15 +1,13 @@
 // A table as it looks to someone who isn't playing, and its seats, which the players can open too.
 import browser { window }
 import icons { Icon }
-import router
-import widgets/dialog
-import widgets/toasts
 import ../../share/house_rules { Length, max_seats }
 import ../../src/games
 import ../../src/seats
 import ../../src/tables { Guest, Lobby }
 import ./hare { Hare }
 import ./player_name { PlayerName }
+import ./table_actions { change_invitation, close, copy_invitation, hand_over, leave, remove }
 import ./waiting { WaitingCard }
 
 pub view TableLobby(lobby: Lobby) {
@@ -23,7 +21,7 @@ pub view TableLobby(lobby: Lobby) {
     if not lobby.is_host {
       <button class="ghost" on.click={await leave(lobby)}>"Leave this table"</button>
     } else if lobby.progress is none {
-      <CloseButton lobby={lobby}/>
+      <button class="ghost" on.click={await close(lobby)}>"Close this table"</button>
     }
   </div>
 }
@@ -73,30 +71,6 @@ view Place(lobby: Lobby, guest: Guest) {
   </li>
 }
 
-fn remove(lobby: Lobby, guest: Guest) {
-  detail = if guest.is_regular {
-    "If you seat them again during this game, they carry on with their chips."
-  } else {
-    "The invitation will change, so that they can't use it again."
-  }
-
-  is_harmless = guest.is_regular and lobby.progress is none
-  if is_harmless or await dialog.confirm("Remove {guest.name}?", detail: detail, accept: "Remove") {
-    await Server.seats.remove(lobby.id, guest.id)
-  }
-}
-
-fn hand_over(table_id: Text, guest: Guest) {
-  detail = "You'll be a guest, and only they can hand it back."
-  if await dialog.confirm(
-    "Hand the table to {guest.name}?",
-    detail: detail,
-    accept: "Hand it over",
-  ) {
-    await Server.tables.hand_over(table_id, guest.id)
-  }
-}
-
 fn standing(guest: Guest) -> Str {
   if guest.is_host { return "Host" }
   if guest.is_regular { return "House regular" }
@@ -124,22 +98,6 @@ view InviteCard(lobby: Lobby) {
   </section>
 }
 
-pub fn copy_invitation(code: Text) {
-  if await Clipboard.write("{window.origin}/join/{code}") {
-    toasts.show("The link is copied.", kind: :success)
-  } else {
-    toasts.show("Your browser wouldn't copy it. The code is {code}.", kind: :error, duration: 0s)
-  }
-}
-
-pub fn change_invitation(table_id: Text) {
-  detail = "The old link and code will stop working. Everyone here keeps their seat."
-  if await dialog.confirm("Change the invitation?", detail: detail, accept: "Change it") {
-    await Server.seats.change_invitation(table_id)
-    toasts.show("The invitation is changed.", kind: :success)
-  }
-}
-
 view StartCard(lobby: Lobby) {
   <section class="card stack">
     <h2>"The next game"</h2>
@@ -163,54 +121,4 @@ view StartCard(lobby: Lobby) {
       </form>
     }
   </section>
-}
-
-view CloseButton(lobby: Lobby) {
-  <button
-    class="ghost"
-    on.click={
-      question = "Close {lobby.name} for everyone?"
-      if await dialog.confirm(question, accept: "Close it", is_destructive: true) {
-        await Server.tables.close(lobby.id)
-        router.replace("/")
-      }
-    }
-  >
-    "Close this table"
-  </button>
-}
-
-pub fn leave(lobby: Lobby) {
-  var told = what_leaving_does(lobby)
-  while await dialog.confirm("Leave {lobby.name}?", detail: told, accept: "Leave") {
-    // Someone else may have gone, or a hand been dealt, while the question was open.
-    latest = what_leaving_does(await Server.tables.lobby(lobby.id))
-    if latest == told or latest.is_empty() {
-      await Server.seats.leave(lobby.id)
-      return router.replace("/")
-    }
-
-    told = latest
-  }
-}
-
-// There's nothing to say between games.
-fn what_leaving_does(lobby: Lobby) -> Text {
-  progress = lobby.progress else return ""
-  if progress.is_last_hand {
-    has_cards = lobby.guests.any(guest => guest.is_me and progress.wait_of(guest.id) is none)
-    if has_cards {
-      return "This is the last hand. You still get your place in the results."
-    }
-
-    return "The game goes on without you."
-  }
-
-  dealt_in_next =
-    lobby.guests.count(guest => not guest.is_me and progress.wait_of(guest.id) != some(:next_game))
-  if dealt_in_next < 2 {
-    return "That leaves too few players. Unless someone sits down first, the game ends with this hand and you get no place."
-  }
-
-  "The game goes on without you. If you sit down again before the last deal, you carry on with your chips."
 }

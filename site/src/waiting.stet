@@ -1,9 +1,9 @@
 // What's said of those who have a seat during a game, but no cards.
-import widgets/dialog
 import ../../share/progress { Progress, Until }
 import ../../src/games
 import ../../src/tables { Lobby }
 import ./game/words
+import ./table_actions { end_early, end_label }
 
 // For someone who is waiting themselves.
 pub view WaitingCard(lobby: Lobby, progress: Progress) {
@@ -53,15 +53,4 @@ pub view Company(lobby: Lobby) {
 table awaited(until: Until) -> Str {
   :next_hand => "the next hand"
   :next_game => "the next game"
-}
-
-pub fn end_label(progress: Progress) -> Str {
-  if progress.is_between_hands { "End the game" } else { "End the game (between hands)" }
-}
-
-pub fn end_early(progress: Progress) {
-  detail = "Any sealed guesses are judged and paid first, so the chips may change. Every habit is then revealed."
-  if await dialog.confirm("End the game now?", detail: detail, accept: "End it") {
-    await Server.games.end_early(progress.hand_id)
-  }
 }

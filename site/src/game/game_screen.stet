@@ -7,8 +7,9 @@ import ../../../share/sight { Sight }
 import ../../../src/games { SeenGame }
 import ../../../src/playing
 import ../../../src/tables { Lobby }
-import ../lobby { Places, change_invitation, copy_invitation, leave }
-import ../waiting { Company, end_early, end_label }
+import ../lobby { Places }
+import ../table_actions { change_invitation, copy_invitation, end_early, end_label, leave }
+import ../waiting { Company }
 import ./felt { Felt }
 import ./history { History }
 import ./notebook { Notebook }

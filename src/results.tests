@@ -143,7 +143,7 @@ test "nobody wins a game that all its players have left" {
 
     _ = ann.send(Server.seats.join(code_of(cy, id)))
     tab = party.tab(0)
-    expect tab.is_visible("Nobody stayed to the end") and tab.count(css(".has-left")) == 2
+    expect tab.is_visible("Nobody stayed to the end") and tab.count(css(".has-no-place")) == 2
     expect standings(tab) == ["Left You, 51 chips, 1 hand", "Left Bo, 49 chips, 1 hand"]
   })
 }
@@ -237,7 +237,7 @@ test "a leader who goes once the last cards are shown still wins" {
       for button in ["More", "End the game", "End it"] { tab.click(button) }
     }
 
-    expect tab.is_visible("Bo won the game") and tab.count(css(".has-left")) == 0
+    expect tab.is_visible("Bo won the game") and tab.count(css(".has-no-place")) == 0
     expect standings(tab)
       == ["1st Bo, 74 chips, 12 hands", "2nd You, 38 chips, 12 hands", "2nd Cy, 38 chips, 12 hands"]
   })

@@ -172,7 +172,7 @@ fn is_up_to_them(sight: Sight, seat: Int) -> Bool {
 
 pub fn Party.tab(self, seat: Int) -> BrowserTab { @people[seat].open_tab("/tables/{@table_id}") }
 
-// The texts of a part of someone's place at the table.
+// The texts of a part of someone's seat at the table.
 pub fn at_seat(tab: BrowserTab, name: Str, part: Str) -> List<Text> {
   tab.texts(css(".seat[aria-label={name}] {part}"))
 }

@@ -110,8 +110,8 @@ test "a name that's too long for its place still shows its number" {
     party = seated_party([longest_name[..]; 6])
     tab = party.tab(0)
     tab.resize(360, 740)
-    expect tab.texts(css(".places strong"))[..2] == [longest_name, "{longest_name} 2"]
-    expect shows_numbers(tab, ".places li")
+    expect tab.texts(css(".seat-list strong"))[..2] == [longest_name, "{longest_name} 2"]
+    expect shows_numbers(tab, ".seat-list li")
 
     tab.click("Deal the first hand")
     expect shows_numbers(tab, ".seat") and shows_numbers(tab, "[role=tab]")
@@ -164,7 +164,7 @@ const widths = [320, 344, 360, 390, 480, 600, 767, 768, 895, 896, 1119, 1120]
 
 // Nothing may be wider than one of these that it's in.
 const containers: [Str] = [
-  "html", "dialog", "form", "[role=menu]", "button", ".felt", ".seat", ".places li",
+  "html", "dialog", "form", "[role=menu]", "button", ".felt", ".seat", ".seat-list li",
 ]
 
 // What's wrong with the screen that's showing, at each width.

@@ -1,10 +1,10 @@
 import random
 import sim
 import test_tabs { BrowserTab, becomes_true, css, open_tab, role }
-import server/scenarios { TestClient, kill, start }
+import server/scenarios { kill, start }
 import ../share/habits { Habit }
 import ../share/moves { Mark, Stare }
-import ./account { join_by_form, joined, joined_as, signed_in }
+import ./account { join_by_form, joined, signed_in }
 import ./game/luck
 import ./games
 import ./main { play, race }
@@ -176,7 +176,7 @@ test "the names at a table differ, and each lasts as long as its seat" with test
     expect everyone[5].open_tab("/join/{code}").is_visible("At the table: {names.join(", ")}")
 
     tab = party.tab(0)
-    expect tab.texts(css(".places strong")) == names
+    expect tab.texts(css(".seat-list strong")) == names
     tab.click("Deal the first hand")
     expect party.sight(1).seats.map(seat => seat.name) == names
     expect tab.texts(css(".rivals .who strong")) == names[1..]
@@ -232,7 +232,7 @@ test "a host's link takes a newcomer through signing up to a seat" with test_tab
     join_by_form(friend, "Bo")
     expect friend.is_visible("You're invited to Fridays")
     friend.click("Take a seat")
-    expect becomes_true(2s, () => host.texts(css(".places strong")) == ["Ann", "Bo"])
+    expect becomes_true(2s, () => host.texts(css(".seat-list strong")) == ["Ann", "Bo"])
     expect friend.count(css(".vacant")) == 4 and not friend.is_visible("Close this table")
   })
 }
@@ -428,7 +428,7 @@ test "the host removes players and seats regulars from the game, and is asked be
     party = party_of(["Ann", "Bo"])
     (tab, ann, id) = (party.tab(0), party.people[0], party.table_id)
     for button in ["More", "Manage the seats", "Add a regular"] { tab.click(button) }
-    expect tab.texts(css(".places .badge")) == ["Waiting"]
+    expect tab.texts(css(".seat-list .badge")) == ["Waiting"]
     party.next_hand()
     party.play_out()
     chips = party.sight(0).seats.map(seat => seat.chips)
@@ -441,14 +441,17 @@ test "the host removes players and seats regulars from the game, and is asked be
 
     expect names_at(ann, id) == ["Ann"]
     tab.click("Add a regular")
-    expect names_at(ann, id) == ["Ann", "Bramble"] and tab.count(css(".places .badge")) == 0
+    expect names_at(ann, id) == ["Ann", "Bramble"] and tab.count(css(".seat-list .badge")) == 0
     expect party.sight(0).seats.map(seat => seat.chips) == chips
   })
 }
 
 // The fur of each hare in the list of seats, and of these players' on the table.
 fn listed_furs(tab: BrowserTab) -> List<Int> {
-  List.filled_by(tab.count(css(".places .hare")), i => fur_in(tab, ".places li:nth-child({i + 1})"))
+  List.filled_by(
+    tab.count(css(".seat-list .hare")),
+    i => fur_in(tab, ".seat-list li:nth-child({i + 1})"),
+  )
 }
 
 fn table_furs(tab: BrowserTab, names: [Str]) -> List<Int> {
@@ -467,7 +470,7 @@ test "each player has the same hare in the list of seats as on the table, whoeve
     tab = party.tab(0)
     for button in ["More", "Manage the seats"] { tab.click(button) }
     for _ in 1..=2 {
-      expect tab.texts(css(".places strong")) == ["Ann", "Cy", "Ed", "Flo"]
+      expect tab.texts(css(".seat-list strong")) == ["Ann", "Cy", "Ed", "Flo"]
       expect listed_furs(tab) == [0, 2, 4, 5]
       expect table_furs(tab, ["You", "Cy", "Ed", "Flo"]) == [0, 2, 4, 5]
       party.next_hand()

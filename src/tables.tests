@@ -136,12 +136,12 @@ test "the host is asked before the table is handed on, and everyone sees who has
     ann.click("Add a regular")
     expect not ann.is_visible("Make Bramble the host")
     for answer in ["Cancel", "Hand it over"] {
-      expect ann.texts(css(".places small")) == ["Host", "Guest", "House regular"]
+      expect ann.texts(css(".seat-list small")) == ["Host", "Guest", "House regular"]
       ann.click("Make Bo the host")
       ann.click(answer)
     }
 
-    expect ann.texts(css(".places small")) == ["You", "Host", "House regular"]
+    expect ann.texts(css(".seat-list small")) == ["You", "Host", "House regular"]
     expect ann.is_visible("Leave this table") and not ann.is_visible("Deal the first hand")
     expect becomes_true(2s, () => bo.is_visible("Make Ann the host"))
   })

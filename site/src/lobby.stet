@@ -1,18 +1,15 @@
-// A table as it looks to someone who isn't playing, and its seats, which the players can open too.
-import browser { window }
+// A table as it looks to someone who isn't playing.
 import icons { Icon }
-import ../../share/house_rules { Length, max_seats }
+import ../../share/house_rules { Length }
 import ../../src/games
-import ../../src/seats
-import ../../src/tables { Guest, Lobby }
-import ./hare { Hare }
-import ./player_name { PlayerName }
-import ./table_actions { change_invitation, close, copy_invitation, hand_over, leave, remove }
+import ../../src/tables { Lobby }
+import ./seat_list { SeatList }
+import ./table_actions { change_invitation, close, copy_invitation, leave }
 import ./waiting { WaitingCard }
 
 pub view TableLobby(lobby: Lobby) {
   if lobby.progress is some(progress) { <WaitingCard lobby={lobby} progress={progress}/> }
-  <Places lobby={lobby}/>
+  <SeatList lobby={lobby}/>
   <div class="columns">
     <InviteCard lobby={lobby}/>
     if lobby.progress is none { <StartCard lobby={lobby}/> }
@@ -24,57 +21,6 @@ pub view TableLobby(lobby: Lobby) {
       <button class="ghost" on.click={await close(lobby)}>"Close this table"</button>
     }
   </div>
-}
-
-pub view Places(lobby: Lobby) {
-  <div class="felt dark">
-    <ul class="places" aria-label="Seats" tabindex="-1">
-      for guest in lobby.guests { <Place lobby={lobby} guest={guest}/> }
-      for seat in lobby.guests.size..max_seats {
-        <li class="vacant">
-          "Empty seat"
-          if lobby.is_host and seat == lobby.guests.size {
-            <button class="small" on.click={await Server.seats.add_regular(lobby.id)}>
-              "Add a regular"
-            </button>
-          }
-        </li>
-      }
-    </ul>
-  </div>
-}
-
-view Place(lobby: Lobby, guest: Guest) {
-  <li>
-    <Hare seat={guest.seat}/>
-    <strong><PlayerName name={guest.name}/></strong>
-    <small>{standing(guest)}</small>
-    if lobby.progress?.wait_of(guest.id) is not none { <span class="badge">"Waiting"</span> }
-    if lobby.is_host and not guest.is_host and not guest.is_regular {
-      <button
-        class="small hand-over"
-        aria-label="Make {guest.name} the host"
-        on.click={await hand_over(lobby.id, guest)}
-      >
-        "Make host"
-      </button>
-    }
-    if lobby.is_host and not guest.is_host {
-      <button
-        class="ghost icon small"
-        aria-label="Remove {guest.name}"
-        on.click={await remove(lobby, guest)}
-      >
-        <Icon name={icons.x}/>
-      </button>
-    }
-  </li>
-}
-
-fn standing(guest: Guest) -> Str {
-  if guest.is_host { return "Host" }
-  if guest.is_regular { return "House regular" }
-  if guest.is_me { "You" } else { "Guest" }
 }
 
 view InviteCard(lobby: Lobby) {

@@ -1,6 +1,5 @@
 // What's said of those who have a seat during a game, but no cards.
 import ../../share/progress { Progress, Until }
-import ../../src/games
 import ../../src/tables { Lobby }
 import ./game/words
 import ./table_actions { end_early, end_label }

@@ -1,4 +1,4 @@
-// The table during a game: rivals along the far side, the pot, and the player's own place.
+// The table during a game: rivals along the far side, the pot, and the player's own seat.
 import ../../../share/moves { HandId }
 import ../../../share/sight { Sight }
 import ./controls { Controls }

@@ -7,7 +7,7 @@ import ../../../share/sight { Sight }
 import ../../../src/games { SeenGame }
 import ../../../src/playing
 import ../../../src/tables { Lobby }
-import ../lobby { Places }
+import ../seat_list { SeatList }
 import ../table_actions { change_invitation, copy_invitation, end_early, end_label, leave }
 import ../waiting { Company }
 import ./felt { Felt }
@@ -75,7 +75,7 @@ view GameMenu(lobby: Lobby, sight: Sight, hand_id: HandId) {
         <h2>"Seats"</h2>
         <button class="end" on.click={@is_showing_seats = false}>"Close"</button>
       </div>
-      <Places lobby={lobby}/>
+      <SeatList lobby={lobby}/>
     </dialog.Dialog>
   }
 }

@@ -29,8 +29,8 @@ strong { max-width: 100% }
 .first { box-shadow: 0 0 0 2px var(--gold), 0 0 1.5rem #f4c95d66 }
 .place { font: 700 1.2rem var(--font-heading) }
 .first .place, .final-chips { color: var(--gold); font-weight: 700 }
-.has-left { border: 2px dashed #ffffff38; background: none }
-.has-left .place { color: var(--felt-muted); font-weight: 400 }
+.has-no-place { border: 2px dashed #ffffff38; background: none }
+.has-no-place .place { color: var(--felt-muted); font-weight: 400 }
 .habit, .hands-played { color: var(--felt-muted); font-size: 0.85rem; line-height: 1.25 }
 
 @media (width < 48rem) {

@@ -26,7 +26,7 @@ view Standing(sight: Sight, seat: Int) {
   live named =
     sight.finished_hands().count(hand => hand.holdings.get(seat)?.guess is some(:right(_)))
 
-  <li class.first={place(sight, seat) == 1} class.has-left={not @player.has_place}>
+  <li class.first={place(sight, seat) == 1} class.has-no-place={not @player.has_place}>
     <span class="place">{place(sight, seat).map(ordinal) else "Left"}</span>
     <Hare seat={seat}/>
     <strong><PlayerName name={words.name(sight, seat)}/></strong>

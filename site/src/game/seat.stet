@@ -1,4 +1,4 @@
-// One player's place at the table during a game.
+// One player's seat at the table during a game.
 import ../../../share/sight { SeenHolding, Sight }
 import ../hare { Ears, Hare }
 import ../player_name { PlayerName }

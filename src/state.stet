@@ -94,7 +94,7 @@ pub State is saved_state.Stored {
   // nothing is saved. Each `keeps_rule` is also proved, for every route and job.
   fn rules(before: State, after: State, edit tx: saved_state.Tx) {
     // A new table won't compile until it's listed here.
-    State { names, tables: _, games } = after
+    State { names, tables, games } = after
 
     only_own_name = names.all_changes(before.names, (member_id, _, _) => member_id == tx.user_id)
     tx.guard_rule(
@@ -106,7 +106,20 @@ pub State is saved_state.Stored {
     host_rules(before, after, edit tx)
     seat_rules(before, after, edit tx)
     name_rules(before, after, edit tx)
-    table_game_rules(before, after, edit tx)
+
+    // These two tie a table to its game. At least one `proved require` has to stay in this
+    // function, since that's what passes the groups' proofs on to each route.
+    keeps_game = tables.all_changes(before.tables, (_, old_table, new_table) => {
+      was = old_table else return true
+      game = opened(before.games.get(was.game_id else return true) else return true)
+      if game.is_over { return true }
+      new_table is some(table) and table.game_id == was.game_id
+    })
+
+    kept_game = tx.keeps_rule("a table keeps its game until it's over", keeps_game)
+    proved require kept_game
+
+    tx.guard_rule("a game is played by those at its table", games_follow_tables(before, after))
 
     // These are in game_rules.stet.
     start_rules(before, games, edit tx)
@@ -115,9 +128,6 @@ pub State is saved_state.Stored {
     deal_rules(before, games, edit tx)
     move_rules(before, games, edit tx)
     pace_rules(before, games, edit tx)
-
-    // The groups' proofs pass on to each route only if this function has such a line of its own.
-    proved require true
   }
 
   // A new release also tests these on all the tables and games that it starts with.
@@ -139,6 +149,20 @@ pub State is saved_state.Stored {
     kept_chips = checks.keeps_rule("no chip is made or lost", chips_add_up)
     proved require kept_chips
   }
+}
+
+// Either a table or its game may have been changed without the other.
+fn games_follow_tables(before: State, after: State) -> Bool {
+  after.tables.all_changes(before.tables, (_, _, new_table) => {
+    table = new_table else return true
+    game = opened(after.games.get(table.game_id else return true) else return false)
+    game.is_over or game.is_played_at(table.players)
+  })
+    and after.games.all_changes(before.games, (_, _, new_game) => {
+      stored = new_game else return true
+      table = after.tables.get(stored.owner) else return false
+      opened(stored).is_over or opened(stored).is_played_at(table.players)
+    })
 }
 
 // Tests each game that the change adds or edits.

@@ -69,21 +69,6 @@ fn name_rules(before: State, after: State, edit tx: saved_state.Tx) {
   proved require kept_apart
 }
 
-// How a table and its game go together.
-fn table_game_rules(before: State, after: State, edit tx: saved_state.Tx) {
-  keeps_game = after.tables.all_changes(before.tables, (_, old_table, new_table) => {
-    was = old_table else return true
-    game = opened(before.games.get(was.game_id else return true) else return true)
-    if game.is_over { return true }
-    new_table is some(table) and table.game_id == was.game_id
-  })
-
-  kept_game = tx.keeps_rule("a table keeps its game until it's over", keeps_game)
-  proved require kept_game
-
-  tx.guard_rule("a game is played by those at its table", games_follow_tables(before, after))
-}
-
 // Tests each seat that the change adds or edits, with those who were at its table, those who have
 // been dealt into a game that's under way there, and those who are at it now.
 fn all_new_seats(
@@ -109,18 +94,4 @@ fn dealt_into(state: State, game_id: Text?) -> List<Player> {
 fn only_seat_differs(a: CardTable, b: CardTable, player_id: Str) -> Bool {
   CardTable { ..a, players: a.players.filter(player => player.id != player_id) }
     == CardTable { ..b, players: b.players.filter(player => player.id != player_id) }
-}
-
-// Either a table or its game may have been changed without the other.
-fn games_follow_tables(before: State, after: State) -> Bool {
-  after.tables.all_changes(before.tables, (_, _, new_table) => {
-    table = new_table else return true
-    game = opened(after.games.get(table.game_id else return true) else return false)
-    game.is_over or game.is_played_at(table.players)
-  })
-    and after.games.all_changes(before.games, (_, _, new_game) => {
-      stored = new_game else return true
-      table = after.tables.get(stored.owner) else return false
-      opened(stored).is_over or opened(stored).is_played_at(table.players)
-    })
 }

@@ -129,19 +129,6 @@ pub type Move =
   | hurry
   | end_early
 
-fn make(move: Move, user: User, edit db: State, edit tx: Tx, hand: HandId) {
-  match move {
-    :choose(choice) => playing.choose(edit db, edit tx, hand, choice)
-    :stare(at) => playing.stare(edit db, edit tx, hand, at)
-    :guess(habit) => playing.guess(edit db, edit tx, hand, habit)
-    :cross_out(mark, is_crossed) => playing.cross_out(edit db, edit tx, hand, mark, is_crossed)
-    :get_ready => playing.get_ready(edit db, edit tx, hand)
-    :set_away(is_away) => playing.set_away(edit db, edit tx, hand, is_away)
-    :hurry => playing.hurry(edit db, edit tx, hand)
-    :end_early => games.end_early(user, edit db, edit tx, hand)
-  }
-}
-
 // Whether a move is refused, and in what words, doesn't depend on what's secret from its player.
 pub fn refusals_keep_secrets(
   edit db: State,
@@ -153,6 +140,45 @@ pub fn refusals_keep_secrets(
 ) -> ProofOnly<Bool> fails nothing {
   claim result
 
+  match move {
+    :choose(choice) => refuses_alike(edit db, edit tx, hand, other, (it, its_tx, at) => {
+      playing.choose(edit it, edit its_tx, at, choice)
+    })
+    :stare(stare) => refuses_alike(edit db, edit tx, hand, other, (it, its_tx, at) => {
+      playing.stare(edit it, edit its_tx, at, stare)
+    })
+    :guess(habit) => refuses_alike(edit db, edit tx, hand, other, (it, its_tx, at) => {
+      playing.guess(edit it, edit its_tx, at, habit)
+    })
+    :cross_out(mark, is_out) => refuses_alike(edit db, edit tx, hand, other, (it, its_tx, at) => {
+      playing.cross_out(edit it, edit its_tx, at, mark, is_out)
+    })
+    :get_ready => refuses_alike(edit db, edit tx, hand, other, (it, its_tx, at) => {
+      playing.get_ready(edit it, edit its_tx, at)
+    })
+    :set_away(is_away) => refuses_alike(edit db, edit tx, hand, other, (it, its_tx, at) => {
+      playing.set_away(edit it, edit its_tx, at, is_away)
+    })
+    :hurry => refuses_alike(edit db, edit tx, hand, other, (it, its_tx, at) => {
+      playing.hurry(edit it, edit its_tx, at)
+    })
+    :end_early => refuses_alike(edit db, edit tx, hand, other, (it, its_tx, at) => {
+      games.end_early(user, edit it, edit its_tx, at)
+    })
+  }
+}
+
+// Tries one move on the saved game and on `other`. It has a claim of its own so that each move is
+// proved by itself, since all of them at once are too much for the prover.
+fn refuses_alike<E>(
+  edit db: State,
+  edit tx: Tx,
+  hand: HandId,
+  other: Game,
+  make: fn(edit State, edit Tx, HandId) fails E,
+) -> ProofOnly<Bool> fails nothing {
+  claim result
+
   stored = db.games.get(hand.game_id) else return proof_only(true)
   game = stored.read(private_rows.read_as(stored.owner)) else never
   var swapped = copy db
@@ -161,8 +187,11 @@ pub fn refusals_keep_secrets(
   swapped.games.put(hand.game_id, Private(stored.owner, other))
   proof game.keeps_secrets_from(other, tx.user_id)
   spec is_alike = game.looks_alike_to(other, tx.user_id)
-  first = outcome(() => make(move, user, edit db, edit tx, hand))
-  second = outcome(() => make(move, user, edit swapped, edit tx, hand))
+  first = outcome(() => make(edit db, edit tx, hand))
+  second = outcome(() => make(edit swapped, edit tx, hand))
+
+  // It takes one search to show that both are refused or neither is, and another for the words.
+  prove not is_alike or (first is :replied(_)) == (second is :replied(_))
   proof_only(not is_alike or identical(first, second))
 }
 

@@ -74,6 +74,23 @@ fn may_seat(player: Player, player_id: Str, is_by_host: Bool) -> Bool {
   player.id == player_id or (is_by_host and player.regular is not none)
 }
 
+// The rules that each change in access.stet is proved to keep, on the way to `State.rules`.
+pub spec fn Game.is_fair_change(
+  self,
+  before: Game,
+  player_id: Str,
+  is_by_host: Bool,
+  now: Moment,
+) -> Bool {
+  @follows_fairly_from(before)
+    and @keeps_time(before, now)
+    and @hurries_fairly(before, player_id, now)
+    and @moves_only_for(before, player_id)
+    and @waits_for_everyone(before, player_id, is_by_host, now)
+    and @comes_and_goes_fairly(before, player_id, is_by_host)
+    and @is_left_to_its_players(before, player_id, is_by_host)
+}
+
 // The rules of play that don't depend on who makes the change.
 pub spec fn Game.follows_fairly_from(self, before: Game) -> Bool {
   @keeps_its_players(before)

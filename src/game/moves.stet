@@ -32,6 +32,7 @@ pub fn Game.stare(edit self, seat: Int, stare: Stare) {
       and stare.target != seat
       and @hand.has(stare.target))
   claim if succeeds { @hand.holdings[@spot_of(seat)].stare == stare }
+  claim if succeeds { @moves_only_for(old self, old @seats[seat].player.id) }
 
   spot = @spot_of(seat)
   if @hand.is_over() {
@@ -51,6 +52,7 @@ pub fn Game.stare(edit self, seat: Int, stare: Stare) {
 pub fn Game.guess(edit self, seat: Int, habit: Habit?) {
   claim identical(@habits, old @habits)
   claim @hand.holdings[@spot_of(seat)].guess?.habit() == habit
+  claim @moves_only_for(old self, old @seats[seat].player.id)
 
   spot = @spot_of(seat)
   @hand.holdings[spot].guess = habit.map(named => Guess.sealed(named))
@@ -64,6 +66,7 @@ pub fn Game.cross_out(edit self, seat: Int, mark: Mark, is_crossed: Bool) {
 
 pub fn Game.get_ready(edit self, seat: Int) {
   claim succeeds == (old @hand).is_over()
+  claim if fails refusal { identical(refusal, not_played_out()) }
 
   // The game does move on once nobody else is to be waited for.
   claim if succeeds and every other in old @hand.seats {
@@ -84,6 +87,7 @@ pub fn Game.get_ready(edit self, seat: Int) {
 
 pub fn Game.end_early(edit self) {
   claim succeeds == (old @hand).is_over()
+  claim if fails refusal { identical(refusal, not_played_out()) }
   claim if succeeds { @is_over }
 
   @check_hand_is_over()
@@ -91,5 +95,8 @@ pub fn Game.end_early(edit self) {
 }
 
 fn Game.check_hand_is_over(self) {
-  if not @hand.is_over() { fail calls.invalid("This hand has to be played out first.") }
+  if not @hand.is_over() { fail not_played_out() }
 }
+
+// The moves claim this refusal, so that privacy.stet's proof needn't read on into a deal.
+fn not_played_out() -> calls.CallError { calls.invalid("This hand has to be played out first.") }

@@ -38,19 +38,24 @@ pub fn Game.may_hurry(self, seat: Int, now: Moment) -> Bool {
 // Folds the player who is keeping everyone waiting, or between hands, deals the next.
 pub fn Game.hurry(edit self, seat: Int, now: Moment) {
   claim succeeds == (old self).may_hurry(seat, now)
+  claim if fails refusal { identical(refusal, too_soon()) }
   claim if succeeds {
     @is_over or @was_dealt_since(old self) or @hand.turn() != (old @hand).turn()
   }
 
   claim if succeeds { @moves_only_for(old self, old @seats[seat].player.id) }
+  claim if succeeds { @hurries_fairly(old self, old @seats[seat].player.id, now) }
 
-  if not @may_hurry(seat, now) {
-    fail calls.invalid("Everyone gets a minute before they're hurried.")
-  }
+  if not @may_hurry(seat, now) { fail too_soon() }
 
   slow = @hand.turn() else return @move_on()
   @seats[@hand.seats[slow]].is_away = true
   @hand.choose(slow, :fold)
+}
+
+// `hurry` claims this refusal, so that privacy.stet's proof needn't read on into a deal.
+fn too_soon() -> calls.CallError {
+  calls.invalid("Everyone gets a minute before they're hurried.")
 }
 
 // The seat whose turn it is, if that's for the house to take.

@@ -55,6 +55,10 @@ pub fn Game.arrive(edit self, player: Player) {
     none => not (old self).has_habit_to_spare() or @is_newcomer(player.id)
   }
 
+  // Nobody else comes or goes, and nobody's move is made for them.
+  claim @comes_and_goes_fairly(old self, player.id, false)
+  claim old @is_over or @only_seating_differs(old self)
+
   seat = @seat_of(player.id) else {
     if not @is_newcomer(player.id) and @has_habit_to_spare() { @newcomers.push(player) }
     return

@@ -1,19 +1,47 @@
 # The Twitching Ear
 
-A card bluffing game for two to six friends. Each hand you get two cards and stay in or fold, and the highest total takes the pot. Everyone also has a hidden habit, such as twitching on a pair, and you can see every ear but your own. Learn a rival's habit and you can *stare* at them, which is a side bet on their cards. Notice which of your hands draw stares, and you can name your own habit, win chips and get a new one. Your notebook keeps the evidence, and counts how often each rival stares at a twitching ear and at a still one.
+The Twitching Ear is a card bluffing game that two to six friends play in their browsers. In each hand you get two cards and stay in or fold, and the highest total takes the pot. Everyone also has a hidden habit, such as twitching on a pair, and you can see every ear but your own.
 
-A host opens a table and shares its link. The house's regulars, who are played by the server, can fill empty seats. They sometimes feint or hold back, so their stares are clues and not certainties. Friends can arrive, leave and come back during a game, and the host can hand the table on. The page has the rules under "How to play", and NOTES.md has the details.
+Once you've learned a rival's habit you can *stare* at them, which is a side bet on their cards. If you notice which of your own hands draw stares, you can name your habit, win chips and get a new one. Your notebook keeps the evidence. Whoever has the most chips after the last hand wins.
 
-    stet run --watch    # serves it at http://127.0.0.1:8081, and prints the codes that it would mail
-    stet test           # checks the code and runs its tests
-    stet prove          # proves its claims
+A host opens a table and shares its link, and friends can arrive, leave and come back during a game. The house's *regulars*, who are played by the server, can fill the empty seats. They sometimes feint or hold back, so their stares are clues and not certainties. The page explains the game under "How to play", and NOTES.md has the detailed rules.
 
-It needs Node 22.15 or later, and no settings. The tests of the layout need Chromium. Create an account, and press "Play a practice game".
+## Your first game
+You need Stet and Node 22.15 or later. In this example, Ann and Bo share one computer. To play with a friend who is somewhere else, see "Putting it online".
 
-## How sure are the rules?
-The proofs are about the server, and not what the page draws. They leave out a call that panics and how long a reply takes, and they trust Stet's store and sign-in.
+1. Start the server from this folder, and leave it running. The first build takes a few minutes, and it's ready when it prints "Open http://127.0.0.1:8081".
 
-**Proved about secrets**
+       stet run --watch
+
+2. Ann opens http://127.0.0.1:8081 and presses "Create an account". She enters ann@example.com, her name and a password such as `twitching-ears`, and presses "Join".
+3. The page says that it has emailed her a code, but this server prints its mail in the terminal instead. She types the code from there under "Code", and presses "Join" again. It differs each time, and looks like this:
+
+       mail: not sent, to "ann@example.com": "Your code to join"
+       mail:   jub4-qyjp-e5j9
+
+4. Under "Host a table", she names the table "Fridays" and presses "Open the table". She then presses "Copy link".
+5. Bo opens that link in a private window or another browser, so that he isn't signed in as Ann. He creates an account for bo@example.com in the same way, and presses "Take a seat".
+6. Ann presses "Deal the first hand". Both now see "Hand 1 of 20", their own cards and the other's ear. It's Ann's turn, so she presses "Stay in for 2" or "Fold".
+
+To try the game by yourself, press "Play a practice game" after step 3, which seats you with two regulars.
+
+## What's proved, and what's only tested
+A proof covers every input, and a test covers just the ones that it tries. SPEC.md has four rules, and all four are proved of the server:
+- You're never shown your own twitches.
+- You're never shown anyone's habit while it's active.
+- An ear twitches on exactly those hands that meet its habit's condition.
+- A habit that has been named is replaced, and only from the next deal.
+
+It's also proved that the pot goes to the highest total that stayed in, that no chip is made or lost, that nobody plays for another person unless they're away or have kept the table waiting, and that a full game's places go to those in its final hand.
+
+The page is only tested, and so is how the regulars play. It's also only tested that the server passes each request to the game as it was sent, that each habit's condition matches its words, that the shuffle is fair, and that a showdown, a deal or a game's end reveals no more than it should. The proofs leave out a call that panics and how long a reply takes, and they trust Stet's store and sign-in.
+
+    stet prove          # proves the claims
+    stet test           # checks the code and runs its tests, a few of which need Chromium
+
+The rest of this section has the details.
+
+### Proved about secrets
 - You see a game from your own seat, and never see your own twitches. You see just the hands that you were dealt into, in order, with every rival's ear and everyone's choice. You see a rival's cards just when that hand is over.
 - Nothing that you see depends on these secrets:
   - anyone's active habit, until the game is over
@@ -29,10 +57,7 @@ The proofs are about the server, and not what the page draws. They leave out a c
 
 The requests and moves that these cover are listed by hand, in src/privacy.stet, src/strangers.stet and src/game/move_secrets.stet, so a new one isn't covered until it's added.
 
-None of this stops a player from drawing conclusions from a rival's move. A regular's stare is a good clue to a twitch, and someone who sees a regular stare at a third player's still ear can tell that it's a feint.
-
-**Proved about play**
-
+### Proved about play
 These are about the game itself. That the server hands it each request, and as it was sent, is only tested.
 - Each ear twitches just when its habit fits the cards. That each habit's condition matches its words is only tested.
 - A finished hand's whole pot goes to those who stayed in with the highest total, and a tie splits it evenly. Stares and guesses pay what NOTES.md says. The size of the ante and the cost of staying in are only tested.
@@ -44,7 +69,8 @@ These are about the game itself. That the server hands it each request, and as i
 - A regular who holds back doesn't stare. One who feints does, and never at themselves.
 - A name that's free is left as it is, and any other gets the lowest number from 2 up that frees it. That each person's name starts from their account's, or from the one that they had in this game, and is numbered that way, is only tested.
 
-**Proved for every request and background job,** including any that's added later, and also checked on every save
+### Proved for every request and background job
+These cover any that's added later, and are also checked on every save.
 - Only the host starts a game. It begins at its first deal, with those at the table, and isn't replaced until it's over.
 - A seat in a game stays its player's. A new seat is added only at a deal, at the end of the order, for someone who was waiting and has never had one, so nobody brings 50 chips twice. Each hand is dealt to just those who haven't left, and to at least two.
 - People come to a game and go for themselves, except that the host seats the regulars and can remove anyone.
@@ -60,31 +86,54 @@ These are about the game itself. That the server hands it each request, and as i
 - A table's host is a person who is seated there. Only the host hands it on, and that changes nothing else about the table.
 - Whoever sits down has a name that nobody else has at the table or in its game under way, and that isn't "you". They keep it for as long as they keep the seat. Which names count as the same is only tested. Seats that were taken before this rule may still share a name.
 
-**Only checked on every save,** so that a change that broke one would be refused
+### Only checked on every save
+A change that broke one of these would be refused.
 - Nobody has two seats at a table.
 - Those who are in a game, or waiting to join it, are those at its table.
 - Only the host clears away a finished game.
 - Only staff set someone else's name.
 
-**Only tested**
-- That finishing a hand, dealing and ending a game reveal no more than they should. Whole generated games try that for habits and whims, in any seat and with people coming and going, with the regulars' reactions held the same. Scenes on the server try it for bets, guesses and notes, and check that a move doesn't show rivals which habit it named.
-- How the regulars play, including whom a feint is at and what it bets on. Also the odds of each whim, and that it doesn't follow from anything else in the shuffle. In 200 games against two regulars, about 80% of the hands that drew a stare were twitches.
-- That strangers are kept out of the table itself, that a seat takes an invitation, that an old invitation stops working, that nobody is handed a 21st table, and the rest of who may do what.
-- That each game gets a fair shuffle of its own, the house's timer, the stares, guesses, chips and counts of hands that a view reports, who is shown as waiting, the notebook's sorting, its count of stares and that this agrees with "Hand by hand", whose hare is whose, the order of the results, and everything on the page.
-- That the table says who has stayed in, whoever sits out or leaves, and that what you're told before you leave or end a game comes true. Generated scenes try both.
-- That every screen fits, with the rivals' cards in line and apart, at twelve widths from 320 pixels up.
-- That games which earlier releases saved still open and play to their end, or keep their results.
-- Screens that are behind, races, lost replies, restarts, the limit on an account's calls, and that no request gets a 500.
+### Only tested
+- Finishing a hand, dealing and ending a game reveal no more than they should. Whole generated games try that for habits and whims, in any seat and with people coming and going, with the regulars' reactions held the same. Scenes on the server try it for bets, guesses and notes, and check that a move doesn't show rivals which habit it named.
+- The regulars play as NOTES.md says, down to whom a feint is at and what it bets on. Each whim has its stated odds, and doesn't follow from anything else in the shuffle. In 200 games against two regulars, about 80% of the hands that drew a stare were twitches.
+- Strangers are kept out of the table itself, a seat takes an invitation, an old invitation stops working, and nobody is handed a 21st table. The rest of who may do what is only tested too.
+- Each game gets a fair shuffle of its own, and the house takes its turns on time.
+- A view reports the right stares, guesses, chips, counts of hands and people who are waiting.
+- The page shows what it should. That includes the notebook's sorting, its count of stares, which agrees with "Hand by hand", whose hare is whose, and the order of the results.
+- The table says who has stayed in, whoever sits out or leaves, and what you're told before you leave or end a game comes true. Generated scenes try both.
+- Every screen fits, with the rivals' cards in line and apart, at twelve widths from 320 pixels up.
+- Games that earlier releases saved still open and play to their end, or keep their results.
+- The app copes with screens that are behind, races, lost replies and restarts. An account's calls are limited, and no request gets a 500.
 
-The rule about places starts at the final deal. Before it, a host can still remove a leader, who then gets no place, and a leader can stay away, pay no antes and come back in time to win. After it, someone who goes before their turn is still folded, which can cost them that pot.
+## Limits
+**Scores and places**
+- No score lasts from game to game, and someone who leaves for good never sees the results.
+- Before the final deal, a host can remove a leader, who then gets no place. A leader can also stay away, pay no antes and come back in time to win.
+- The host can remove a player during the final hand too. Anyone who goes then keeps a place, but is folded if they haven't chosen yet, and the lost pot can make it a lower one.
 
-A player who missed hands can still draw conclusions about them from everyone's chips. Nothing stops friends from telling each other what they see, or one person from taking two seats with two accounts. Different letters that merely look alike count as different, so "Sam" with a Cyrillic "а", or with an invisible character in it, gets no number beside a plain "Sam". Whoever can read the server's data folder can read the habits, the whims and the cards.
+**Tables and waiting**
+- Nobody can take over from a host who vanishes or is disabled.
+- A latecomer waits for as long as every person in the game sits out.
+- The server's downtime counts against a player's minute.
+- "Add a regular" seats the first who is free, who may not be the one just removed.
+- A note that's made just as a hand is dealt is refused.
+
+**Names**
+- Two long names can be cut to the same words, and a name in Hebrew can scramble a stare's words.
+- Letters that merely look alike count as different. So "Sam" with a Cyrillic "а", or with an invisible character in it, gets no number beside a plain "Sam".
+
+**Secrets**
+- Players can draw conclusions from what they do see. A regular's stare is a good clue to a twitch, a regular's stare at a third player's still ear must be a feint, and everyone's chips say something about the hands that you missed.
+- Nothing stops friends from telling each other what they see, or one person from taking two seats with two accounts.
+- Whoever can read the server's data folder can read the habits, the whims and the cards.
 
 ## Where things are
-- src/game/ is the game, as plain functions. Start with game.stet, then seating.stet for coming and going, and seeing.stet for what a player is shown. secrets.stet and hand_secrets.stet say what they may know, and fair_play.stet how a game may change.
-- src/state.stet has the saved data and its rules, and src/access.stet says who may see and do what. tables, seats, games and playing.stet are what the page calls, and privacy.stet and strangers.stet prove that those keep a game's secrets.
+- src/game/ is the game, as plain functions. game.stet has its type, and moves.stet, dealing.stet, chips.stet, pace.stet and seating.stet say how it's played. seeing.stet says what a player is shown, secrets.stet and hand_secrets.stet what they may know, and fair_play.stet how a game may change.
+- src/state.stet has the saved data and lists its rules, which are in table_rules.stet and game_rules.stet. src/access.stet says who may see and do what, and is the only way to a saved game.
+- The page calls tables.stet, seats.stet, games.stet and playing.stet in src/, and privacy.stet and strangers.stet prove that those keep a game's secrets.
 - share/ has the habits, the stakes and the types that both sides use.
-- site/ is the page, which starts in site/src/app.stet.
+- site/ is the page, which starts in site/src/app.stet. The screen of a game is in site/src/game/.
+- Most tests are in a .tests file beside their code. The *scenes* in src/ run the real page against the real server, and src/scenes.tests has their helpers.
 - Accounts are the starter's. Anyone can join, with a code that's mailed to them. Staff invite and disable people, and admins give roles and can demote or disable each other. Neither can see into a table.
 
 The page uses Stet's look, dialogs, menus, tabs, toasts, avatar, icons and data table. A habit is picked from plain buttons and not a select or a combobox, since all twelve have to stay in view beside the evidence. The standings are portraits and not a table. There are no keyboard shortcuts, since a stray key would fold a hand, and no resizable panes, since neither the table nor the notebook has a use for more room.

@@ -129,7 +129,7 @@ A change that broke one of these would be refused.
 
 ## Where things are
 - src/game/ is the game, as plain functions. game.stet has its type, and moves.stet, dealing.stet, chips.stet, pace.stet and seating.stet say how it's played. seeing.stet says what a player is shown, secrets.stet and hand_secrets.stet what they may know, and fair_play.stet how a game may change.
-- src/state.stet has the saved data and lists its rules, which are in table_rules.stet and game_rules.stet. src/access.stet says who may see and do what, and is the only way to a saved game.
+- src/state.stet has the saved data and lists its rules, which are in table_rules.stet and game_rules.stet. src/access.stet says who may see and do what, and is where a request opens or changes a saved game.
 - The page calls tables.stet, seats.stet, games.stet and playing.stet in src/, and privacy.stet and strangers.stet prove that those keep a game's secrets.
 - share/ has the habits, the stakes and the types that both sides use.
 - site/ is the page, which starts in site/src/app.stet. The screen of a game is in site/src/game/.
